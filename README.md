@@ -1,0 +1,3 @@
+# release-notes
+
+Writes a mobile app's release notes from a text file of change messages.

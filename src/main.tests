@@ -1,0 +1,66 @@
+// These tests run the real main on a simulated machine.
+import server/scenarios { CommandResult, run_command, start_command }
+
+const week = """
+  === a1
+  fix(sync): Saved articles no longer vanish
+
+  The cache was cleared too early.
+
+  === a2
+  chore: Update the linter
+
+  === a3
+  feat: Search your saved articles
+
+  === a4
+  perf: The app starts sooner
+  """
+
+const week_notes = """
+  What's new
+
+  New
+  - Search your saved articles
+
+  Improved
+  - The app starts sooner
+
+  Fixed
+  - Saved articles no longer vanish
+
+  """
+
+fn with_tool(scene: fn()) {
+  scenarios.run(main, autostart: false, files: [("week", week)], scene)
+}
+
+test "it reads a file or standard input" with scenarios {
+  with_tool(() => {
+    expect run_command("week") == CommandResult { stdout: week_notes }
+    expect run_command("", input: week) == CommandResult { stdout: week_notes }
+    expect run_command("-", input: week) == CommandResult { stdout: week_notes }
+  })
+}
+
+test "an empty file has nothing to announce" with scenarios {
+  with_tool(() => {
+    expect run_command("") == CommandResult { stdout: "What's new\n\nNothing to announce.\n" }
+  })
+}
+
+test "a missing file or a wrong option exits with 2" with scenarios {
+  with_tool(() => {
+    expect run_command("x")
+      == CommandResult { exit_code: 2, stderr: "release-notes: \"x\": no such file or folder\n" }
+    expect run_command("--loud week").exit_code == 2
+  })
+}
+
+test "a reader that goes away ends the tool with 141" with scenarios {
+  with_tool(() => {
+    process = start_command("week")
+    process.close_output()
+    expect process.wait_for_exit(1m) == 141
+  })
+}

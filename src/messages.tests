@@ -1,0 +1,49 @@
+fn problem_of(content: Str) -> Problem? { parse("=== a\n{content}")[0].problem }
+
+test "a message has an id, a heading and prose" {
+  text = "\n=== a1\nfeat(search)!: Find: anything\n\n  It's quick.\n=====\n\n===b2\n\nFix:Mend it"
+  expect parse(text) == [
+    Message {
+      id: "a1",
+      line_number: 2,
+      heading: "feat(search)!: Find: anything",
+      kind: :feat,
+      summary: "Find: anything",
+      prose: ["It's quick.", "====="],
+    },
+    Message { id: "b2", line_number: 8, heading: "Fix:Mend it", kind: :fix, summary: "Mend it" },
+  ]
+}
+
+test "a file from Windows reads the same" {
+  expect parse("\u{feff}=== a\r\nfeat: Maps\r\n\r\nProse\r\n")
+    == parse("=== a\nfeat: Maps\n\nProse")
+}
+
+test "a blank file has no messages" { expect parse(each("", "\n", " \n\t\n")).is_empty() }
+
+test "the types that users don't see are upkeep" {
+  word = each("build", "chore", "ci", "docs", "refactor", "style", "test")
+  expect parse("=== a\n{word}: Tidy")[0].kind == :upkeep
+}
+
+test "text with no usable id is a message with a problem" {
+  start = each("", "===\n", "=== two words\n", "=== a,b\n", "=== a\u{1b}\n")
+  messages = parse("{start}feat: Maps\n=== b\nfeat: Search")
+  expect messages.map(message => message.summary) == ["Maps", "Search"]
+  expect messages[0].problem == :no_id and messages[1].problem is none
+}
+
+test problem_of {
+  ""                             => :no_heading
+  "Update things"                => :untyped_heading
+  ": Maps"                       => :untyped_heading
+  "feat(maps: Zoom"              => :untyped_heading
+  "wip: Maps"                    => :unknown_type("wip")
+  "feat: "                       => :no_summary
+  "feat: Caf\u{fffd}s"           => :damaged_summary
+  "feat: \u{1b}[2J"              => :damaged_summary
+  "feat: Cafés\tand 地図"        => none
+  "feat: Maps\n== b\nfix: Crash" => :second_heading("fix: Crash")
+  "fix: Crash\nFix: wait.\nDone" => none
+}
