@@ -2,14 +2,27 @@
 import cli
 import io
 import ./messages
+import ./outcomes { Entry }
 import ./public_notes
+import ./tester_list
 
-// Writes release notes from a file of change messages.
+type Document = public | testers
+
+// Writes public release notes and a tester's list from a file of change messages.
 data Options {
   file: cli.FileOrDash?,  // the messages, oldest first (default: standard input)
+  only: Document?,        // write just one of the two
 }
 
-Options is cli.Cli { file as "FILE" }
+Options is cli.Cli { file as "FILE", only as "--only" }
+
+fn documents(entries: [Entry], only: Document?) -> Text {
+  match only {
+    some(:public) => public_notes.write(entries)
+    some(:testers) => tester_list.write(entries)
+    none => "{public_notes.write(entries)}\n{"-".repeat(60)}\n\n{tester_list.write(entries)}"
+  }
+}
 
 fn main() -> u8 {
   options = cli.read<Options>("release-notes") catch e { return cli.report(e) }
@@ -17,10 +30,14 @@ fn main() -> u8 {
     return io.report(2, "release-notes: {e}")
   }
 
-  output = public_notes.write(messages.parse(input.utf8_lossy()))
-  io.with_stdout(add => add(output)) catch e {
+  entries = outcomes.judge(messages.parse(input.utf8_lossy()))
+  io.with_stdout(add => add(documents(entries, options.only))) catch e {
     return io.report(3, "release-notes: the output is incomplete: {e}")
   }
 
-  0
+  match entries.count(entry => entry.needs_review()) {
+    0 => 0
+    1 => io.report(1, "release-notes: 1 message needs review")
+    count => io.report(1, "release-notes: {count} messages need review")
+  }
 }

@@ -37,15 +37,37 @@ fn with_tool(scene: fn()) {
 
 test "it reads a file or standard input" with scenarios {
   with_tool(() => {
-    expect run_command("week") == CommandResult { stdout: week_notes }
-    expect run_command("", input: week) == CommandResult { stdout: week_notes }
-    expect run_command("-", input: week) == CommandResult { stdout: week_notes }
+    expect run_command("--only public week") == CommandResult { stdout: week_notes }
+    expect run_command("--only public", input: week) == CommandResult { stdout: week_notes }
+    expect run_command("--only public -", input: week) == CommandResult { stdout: week_notes }
   })
 }
 
 test "an empty file has nothing to announce" with scenarios {
   with_tool(() => {
-    expect run_command("") == CommandResult { stdout: "What's new\n\nNothing to announce.\n" }
+    expect run_command("--only public").stdout == "What's new\n\nNothing to announce.\n"
+    expect run_command("--only testers").stdout == "Tester's list: 0 messages\n"
+  })
+}
+
+test "by default it writes both documents" with scenarios {
+  with_tool(() => {
+    list = run_command("--only testers week").stdout
+    expect list.starts_with("Tester's list: 4 messages\n")
+    expect run_command("week")
+      == CommandResult { stdout: "{week_notes}\n{"-".repeat(60)}\n\n{list}" }
+  })
+}
+
+test "messages that need review stay out of the notes, and the exit code is 1" with scenarios {
+  with_tool(() => {
+    expect run_command("--only public", input: "{week}\n=== b1\nfaet: Maps") == CommandResult {
+      exit_code: 1,
+      stdout: week_notes,
+      stderr: "release-notes: 1 message needs review\n",
+    }
+
+    expect run_command("", input: "===\n===").stderr == "release-notes: 2 messages need review\n"
   })
 }
 

@@ -7,3 +7,15 @@ pub type Problem =
   | no_summary
   | damaged_summary
   | second_heading(Text)
+
+pub fn Problem.explanation(self) -> Text {
+  match self {
+    :no_id => "it doesn't begin with a line such as \"=== a1\", which gives it a one-word id"
+    :no_heading => "it has no heading"
+    :untyped_heading => "its heading isn't of the form \"type: summary\""
+    :unknown_type(word) => "\"{word}\" isn't a known type"
+    :no_summary => "its heading has no summary"
+    :damaged_summary => "its summary has control characters, or bytes that aren't UTF-8"
+    :second_heading(line) => "\"{line}\" looks like another message, with no \"===\" line"
+  }
+}

@@ -1,18 +1,18 @@
 // Writes the notes that users read. They hold summaries, and nothing else from any message.
-import ./messages { Kind, Message }
+import ./outcomes { Entry, News }
 
-table Section | title: Str | kind: Kind {
-  added       | "New"      | :feat
-  improved    | "Improved" | :perf
-  fixed       | "Fixed"    | :fix
+table title(news: News) -> Str {
+  :added    => "New"
+  :improved => "Improved"
+  :fixed    => "Fixed"
 }
 
-pub fn write(messages: [Message]) -> Text {
+pub fn write(entries: [Entry]) -> Text {
   var body = ""
-  for section in Section.all {
-    news = messages.filter(message => message.kind == section.kind and message.problem is none)
-    if not news.is_empty() { body.add("\n{section.title}\n") }
-    for message in news { body.add("- {message.summary}\n") }
+  for news in News.all {
+    announced = entries.filter(entry => entry.outcome == :announced(news))
+    if not announced.is_empty() { body.add("\n{title(news)}\n") }
+    for entry in announced { body.add("- {entry.message.summary}\n") }
   }
 
   if body.is_empty() { "What's new\n\nNothing to announce.\n" } else { "What's new\n{body}" }

@@ -1,0 +1,58 @@
+// Writes the tester's list, which says what became of each message, and why.
+import printf
+import ./outcomes { Entry, Outcome }
+
+// The sections are printed in this order.
+table Section | title: Str {
+  review      | "Needs review"
+  announced   | "In the public notes"
+  upkeep      | "Internal"
+}
+
+table section_for(outcome: Outcome) -> Section {
+  :unclear(_)   => :review
+  :announced(_) => :announced
+  :upkeep       => :upkeep
+}
+
+fn section_of(entry: Entry) -> Section { section_for(entry.outcome) }
+
+// Returns the entries' positions in the order that they're listed.
+fn listing_order(entries: [Entry]) -> List<Int> {
+  List.filled_by(entries.size, at => at).sorted_by(at => Int(section_of(entries[at])))
+}
+
+pub fn write(entries: [Entry]) -> Text {
+  var out = "Tester's list: {entries.size.with_noun("message", "messages")}\n"
+  order = listing_order(entries)
+  for group in order.chunks_by(at => section_of(entries[at])) {
+    out.add("\n{section_of(entries[group[0]]).title} ({group.size})\n")
+    for at in group { write_entry(edit out, entries[at]) }
+  }
+
+  out
+}
+
+fn write_entry(edit out: Text, entry: Entry) {
+  message = entry.message
+  id = if message.id.is_empty() { "(no id)" } else { message.id[..] }
+  write_line(edit out, "- {id}, line {message.line_number}: {message.heading}")
+  write_line(edit out, "  {explanation(entry.outcome)}")
+  for line in message.prose { write_line(edit out, "  > {line}") }
+}
+
+// Messages are other people's text, which mustn't be able to control a terminal or forge a line.
+fn write_line(edit out: Text, line: Str) {
+  out.add(printf.replace_control_chars(line.replace("\t", " ").trim_end()))
+  out.push('\n')
+}
+
+fn explanation(outcome: Outcome) -> Text {
+  match outcome {
+    :unclear(problem) => "can't be classified: {problem.explanation()}"
+    :announced(:added) => "announced as new"
+    :announced(:improved) => "announced as an improvement"
+    :announced(:fixed) => "announced as a fix"
+    :upkeep => "nothing for users to see"
+  }
+}

@@ -1,0 +1,46 @@
+import ./messages
+import ./outcomes
+
+fn list_for(text: Str) -> Text { write(outcomes.judge(messages.parse(text))) }
+
+test "messages are grouped by what became of them, with those for review first" {
+  text = """
+    === a1
+    chore: Update the linter
+    === a2
+    fix(sync): Saved articles no longer vanish
+
+    The cache was cleared too early.
+    === a3
+    Update things
+    ===
+    === a5
+    feat: Search
+    """
+  expect list_for(text) == """
+    Tester's list: 5 messages
+
+    Needs review (2)
+    - a3, line 7: Update things
+      can't be classified: its heading isn't of the form "type: summary"
+    - (no id), line 9:
+      can't be classified: it doesn't begin with a line such as "=== a1", which gives it a one-word id
+
+    In the public notes (2)
+    - a2, line 3: fix(sync): Saved articles no longer vanish
+      announced as a fix
+      > The cache was cleared too early.
+    - a5, line 10: feat: Search
+      announced as new
+
+    Internal (1)
+    - a1, line 1: chore: Update the linter
+      nothing for users to see
+
+    """
+}
+
+test "prose can't control the terminal" {
+  list = list_for("=== a\nfeat: Maps\n\nOne\u{1b}[2J\ttwo\r- b")
+  expect list.ends_with("  > One\u{fffd}[2J two\u{fffd}- b\n")
+}
