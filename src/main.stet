@@ -3,6 +3,7 @@ import cli
 import io
 import ./messages
 import ./outcomes { Entry }
+import ./platforms { Platform }
 import ./public_notes
 import ./tester_list
 
@@ -12,15 +13,17 @@ type Document = public | testers
 data Options {
   file: cli.FileOrDash?,  // the messages, oldest first (default: standard input)
   only: Document?,        // write just one of the two
+  platform: Platform?,    // write for one platform (default: both)
 }
 
-Options is cli.Cli { file as "FILE", only as "--only" }
+Options is cli.Cli { file as "FILE", only as "--only", platform as "--platform" }
 
-fn documents(entries: [Entry], only: Document?) -> Text {
+fn documents(entries: [Entry], platforms: [Platform], only: Document?) -> Text {
   match only {
-    some(:public) => public_notes.write(entries)
+    some(:public) => public_notes.write(entries, platforms)
     some(:testers) => tester_list.write(entries)
-    none => "{public_notes.write(entries)}\n{"-".repeat(60)}\n\n{tester_list.write(entries)}"
+    none =>
+      "{public_notes.write(entries, platforms)}\n{"-".repeat(60)}\n\n{tester_list.write(entries)}"
   }
 }
 
@@ -30,8 +33,10 @@ fn main() -> u8 {
     return io.report(2, "release-notes: {e}")
   }
 
-  entries = outcomes.judge(messages.parse(input.utf8_lossy()))
-  io.with_stdout(add => add(documents(entries, options.only))) catch e {
+  platforms =
+    Platform.all.filter(platform => options.platform is none or options.platform == platform)
+  entries = outcomes.judge(messages.parse(input.utf8_lossy()), platforms)
+  io.with_stdout(add => add(documents(entries, platforms, options.only))) catch e {
     return io.report(3, "release-notes: the output is incomplete: {e}")
   }
 

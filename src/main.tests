@@ -71,6 +71,15 @@ test "messages that need review stay out of the notes, and the exit code is 1" w
   })
 }
 
+test "--platform keeps the other platform's changes in the tester's list" with scenarios {
+  with_tool(() => {
+    output = run_command("--platform ios", input: "=== a\nfeat: Widgets\nPlatform: android").stdout
+    expect output.starts_with("What's new\n\nNothing to announce.\n")
+    expect output.contains("For another platform (1)\n- a, line 1: feat: Widgets\n")
+    expect run_command("--platform web week").exit_code == 2
+  })
+}
+
 test "a missing file or a wrong option exits with 2" with scenarios {
   with_tool(() => {
     expect run_command("x")

@@ -1,6 +1,7 @@
 // Reads the text of a change file into messages. Each is read by itself, and reading never fails:
 // a message that makes no sense comes back with its problem.
 import unicode
+import ./platforms { Platform }
 import ./problems { Problem }
 
 // What a heading's type makes of a message. Upkeep is work that users don't see.
@@ -13,10 +14,21 @@ pub data Message {
   kind: Kind = :unknown,
   summary: Text = "",
   prose: List<Text> = [],
+  platforms: List<Platform> = [],  // With no label, this is empty, which means all of them.
   problem: Problem? = none,
 }
 
 const type_letters = ascii_set_where(c => c is 'a'..='z' | 'A'..='Z')
+const label_letters = ascii_set_where(c => c is 'a'..='z' | 'A'..='Z' | '0'..='9' | '-' | '_')
+
+// The labels that affect the notes.
+type Label = platform
+
+// Labels that are only for people, as is any whose name ends in "-by". The rest need review, since
+// a misspelled label could otherwise put a change in notes where it doesn't belong.
+const remarks: List<Text> = [
+  "bug", "cc", "change-id", "closes", "issue", "link", "note", "refs", "test", "ticket",
+]
 
 table kind_of_type(word: Str) -> Kind {
   "feat" => :feat
@@ -58,7 +70,7 @@ fn parse_message(lines: [Str], first_line_number: Int) -> Message? {
   }
 
   message.read_heading(content[heading_at])
-  message.read_prose(content[heading_at + 1..])
+  message.read_body(content[heading_at + 1..].filter(line => not line.is_empty()))
   message
 }
 
@@ -93,15 +105,53 @@ fn Message.read_heading(edit self, line: Str) {
   if not @summary.char_list().all(c => is_legible(c)) { @object(:damaged_summary) }
 }
 
-fn Message.read_prose(edit self, lines: [Str]) {
-  for line in lines {
-    if line.is_empty() { continue }
-    @prose.push(line)
+// Splits `Name: value` into its name and its value. A URL isn't a label.
+fn split_label(line: Str) -> (Str, Str)? {
+  name_end = line.bytes.skip(0, label_letters)
+  value = try line[name_end..].trim_start().strip_prefix(":")
+  if not line[0].is_letter() or value.starts_with("//") { return none }
+  (line[..name_end], unicode.trim(value))
+}
 
+// The closing labels are all that follows the last line that isn't a label.
+fn Message.read_body(edit self, lines: [Str]) {
+  last_prose = lines.find_last_where(line => split_label(line) is none) else -1
+  for at, line in lines {
     // A forgotten marker would hide a whole message in another's prose. A capital, as in
     // "Fix: wait for the lock", marks a sentence.
     if split_heading(line) is some((word, _)) and kind_of_type(word) is not :unknown {
       @object(:second_heading(line))
     }
+
+    (name, value) = split_label(line) else {
+      @prose.push(line)
+      continue
+    }
+
+    key = name.lower_ascii()
+    is_closing = at > last_prose
+    if Label.from_name(key) is some(label) {
+      if not is_closing { @object(:misplaced_label(name)) }
+      for item in value.split(',') { @read_label(label, unicode.trim(item)) }
+    } else {
+      is_remark = remarks.has(key) or key.ends_with("-by")
+      if is_closing and not is_remark { @object(:unknown_label(name)) }
+      @prose.push(line)
+    }
   }
+}
+
+fn Message.read_label(edit self, label: Label, value: Str) {
+  if value.is_empty() { return @object(:empty_label(label.name)) }
+  match label {
+    :platform => {
+      platform =
+        Platform.from_name(value.lower_ascii()) else return @object(:unknown_platform(value))
+      @platforms.push_unique(platform)
+    }
+  }
+}
+
+pub fn Message.is_for(self, platform: Platform) -> Bool {
+  @platforms.is_empty() or @platforms.has(platform)
 }

@@ -47,3 +47,34 @@ test problem_of {
   "feat: Maps\n== b\nfix: Crash" => :second_heading("fix: Crash")
   "fix: Crash\nFix: wait.\nDone" => none
 }
+
+test "closing labels are read, and remarks are kept as prose" {
+  [message] = parse("""
+    === a
+    feat: Widgets
+
+    Why: people asked.
+    https://example.com/widgets
+
+    PLATFORM : iOS
+    Ticket: 12
+
+    Signed-off-by: Ann
+    """)
+    else panic("one message")
+  expect message.problem is none and message.platforms == [:ios]
+  expect message.prose
+    == ["Why: people asked.", "https://example.com/widgets", "Ticket: 12", "Signed-off-by: Ann"]
+}
+
+test "a label can be repeated, or hold a list" {
+  labels = each("Platform: ios, android", "Platform:ios\nPlatform: android, ios")
+  expect parse("=== a\nfeat: Maps\n{labels}")[0].platforms == [:ios, :android]
+}
+
+test "a doubtful label is a problem" {
+  expect problem_of("feat: Maps\nPlatfrom: ios") == :unknown_label("Platfrom")
+  expect problem_of("feat: Maps\nPlatform: ios\nMore prose") == :misplaced_label("Platform")
+  expect problem_of("feat: Maps\nPlatform: {each("", "ios,")}") == :empty_label("platform")
+  expect problem_of("feat: Maps\nPlatform: ios, web") == :unknown_platform("web")
+}

@@ -7,6 +7,10 @@ pub type Problem =
   | no_summary
   | damaged_summary
   | second_heading(Text)
+  | misplaced_label(Text)
+  | unknown_label(Text)
+  | empty_label(Text)
+  | unknown_platform(Text)
 
 pub fn Problem.explanation(self) -> Text {
   match self {
@@ -17,5 +21,9 @@ pub fn Problem.explanation(self) -> Text {
     :no_summary => "its heading has no summary"
     :damaged_summary => "its summary has control characters, or bytes that aren't UTF-8"
     :second_heading(line) => "\"{line}\" looks like another message, with no \"===\" line"
+    :misplaced_label(name) => "prose follows its \"{name}\" label, and labels have to come last"
+    :unknown_label(name) => "\"{name}\" isn't a known label"
+    :empty_label(name) => "its \"{name}\" label lacks a value"
+    :unknown_platform(name) => "\"{name}\" isn't a known platform"
   }
 }

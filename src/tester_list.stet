@@ -2,20 +2,26 @@
 import printf
 import ./outcomes { Entry, Outcome }
 
-// The sections are printed in this order.
-table Section | title: Str {
-  review      | "Needs review"
-  announced   | "In the public notes"
-  upkeep      | "Internal"
+// The sections are printed in this order. If a message fares differently on each platform, it goes
+// in the first that fits.
+table Section    | title: Str {
+  review         | "Needs review"
+  announced      | "In the public notes"
+  upkeep         | "Internal"
+  other_platform | "For another platform"
 }
 
 table section_for(outcome: Outcome) -> Section {
-  :unclear(_)   => :review
-  :announced(_) => :announced
-  :upkeep       => :upkeep
+  :unclear(_)     => :review
+  :announced(_)   => :announced
+  :upkeep         => :upkeep
+  :other_platform => :other_platform
 }
 
-fn section_of(entry: Entry) -> Section { section_for(entry.outcome) }
+fn section_of(entry: Entry) -> Section {
+  sections = entry.verdicts.map(verdict => section_for(verdict.outcome))
+  sections.min_by(section => Int(section)) else panic("notes are for at least one platform")
+}
 
 // Returns the entries' positions in the order that they're listed.
 fn listing_order(entries: [Entry]) -> List<Int> {
@@ -37,7 +43,15 @@ fn write_entry(edit out: Text, entry: Entry) {
   message = entry.message
   id = if message.id.is_empty() { "(no id)" } else { message.id[..] }
   write_line(edit out, "- {id}, line {message.line_number}: {message.heading}")
-  write_line(edit out, "  {explanation(entry.outcome)}")
+  first = entry.verdicts[0].outcome
+  if entry.verdicts.all(verdict => verdict.outcome == first) {
+    write_line(edit out, "  {explanation(first)}")
+  } else {
+    for verdict in entry.verdicts {
+      write_line(edit out, "  {verdict.platform.title}: {explanation(verdict.outcome)}")
+    }
+  }
+
   for line in message.prose { write_line(edit out, "  > {line}") }
 }
 
@@ -54,5 +68,6 @@ fn explanation(outcome: Outcome) -> Text {
     :announced(:improved) => "announced as an improvement"
     :announced(:fixed) => "announced as a fix"
     :upkeep => "nothing for users to see"
+    :other_platform => "not for this platform"
   }
 }

@@ -1,7 +1,8 @@
 import ./messages
 import ./outcomes
+import ./platforms { Platform }
 
-fn list_for(text: Str) -> Text { write(outcomes.judge(messages.parse(text))) }
+fn list_for(text: Str) -> Text { write(outcomes.judge(messages.parse(text), Platform.all)) }
 
 test "messages are grouped by what became of them, with those for review first" {
   text = """
@@ -43,4 +44,16 @@ test "messages are grouped by what became of them, with those for review first" 
 test "prose can't control the terminal" {
   list = list_for("=== a\nfeat: Maps\n\nOne\u{1b}[2J\ttwo\r- b")
   expect list.ends_with("  > One\u{fffd}[2J two\u{fffd}- b\n")
+}
+
+test "a message that fares differently on each platform is still listed once" {
+  expect list_for("=== a\nfeat: Widgets\nPlatform: android") == """
+    Tester's list: 1 message
+
+    In the public notes (1)
+    - a, line 1: feat: Widgets
+      iOS: not for this platform
+      Android: announced as new
+
+    """
 }

@@ -1,0 +1,4 @@
+pub table Platform | title: Str {
+  ios              | "iOS"
+  android          | "Android"
+}
