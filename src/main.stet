@@ -2,7 +2,7 @@
 import cli
 import io
 import ./messages
-import ./outcomes { Entry }
+import ./outcomes { Report }
 import ./platforms { Platform }
 import ./public_notes
 import ./tester_list
@@ -14,16 +14,18 @@ data Options {
   file: cli.FileOrDash?,  // the messages, oldest first (default: standard input)
   only: Document?,        // write just one of the two
   platform: Platform?,    // write for one platform (default: both)
+  since: Text?,           // start from this release (default: the last)
 }
 
-Options is cli.Cli { file as "FILE", only as "--only", platform as "--platform" }
+Options is cli.Cli {
+  since as "--since VERSION", file as "FILE", only as "--only", platform as "--platform"
+}
 
-fn documents(entries: [Entry], platforms: [Platform], only: Document?) -> Text {
+fn documents(report: Report, only: Document?) -> Text {
   match only {
-    some(:public) => public_notes.write(entries, platforms)
-    some(:testers) => tester_list.write(entries)
-    none =>
-      "{public_notes.write(entries, platforms)}\n{"-".repeat(60)}\n\n{tester_list.write(entries)}"
+    some(:public) => public_notes.write(report)
+    some(:testers) => tester_list.write(report)
+    none => "{public_notes.write(report)}\n{"-".repeat(60)}\n\n{tester_list.write(report)}"
   }
 }
 
@@ -35,12 +37,15 @@ fn main() -> u8 {
 
   platforms =
     Platform.all.filter(platform => options.platform is none or options.platform == platform)
-  entries = outcomes.judge(messages.parse(input.utf8_lossy()), platforms)
-  io.with_stdout(add => add(documents(entries, platforms, options.only))) catch e {
+  report = outcomes.report(messages.parse(input.utf8_lossy()), platforms, options.since) catch e {
+    return io.report(2, "release-notes: there's no release {e.version} for {e.platform.title}")
+  }
+
+  io.with_stdout(add => add(documents(report, options.only))) catch e {
     return io.report(3, "release-notes: the output is incomplete: {e}")
   }
 
-  match entries.count(entry => entry.needs_review()) {
+  match report.entries.count(entry => entry.needs_review()) {
     0 => 0
     1 => io.report(1, "release-notes: 1 message needs review")
     count => io.report(1, "release-notes: {count} messages need review")

@@ -46,7 +46,9 @@ test "it reads a file or standard input" with scenarios {
 test "an empty file has nothing to announce" with scenarios {
   with_tool(() => {
     expect run_command("--only public").stdout == "What's new\n\nNothing to announce.\n"
-    expect run_command("--only testers").stdout == "Tester's list: 0 messages\n"
+    expect run_command("--only testers").stdout
+      == "Tester's list: 0 messages\n"
+        + "iOS: changes since the start\nAndroid: changes since the start\n"
   })
 }
 
@@ -77,6 +79,16 @@ test "--platform keeps the other platform's changes in the tester's list" with s
     expect output.starts_with("What's new\n\nNothing to announce.\n")
     expect output.contains("For another platform (1)\n- a, line 1: feat: Widgets\n")
     expect run_command("--platform web week").exit_code == 2
+  })
+}
+
+test "--since starts from an earlier release" with scenarios {
+  input = "=== r1\nrelease: 1.0\n{week}\n=== r2\nrelease: 1.1"
+  with_tool(() => {
+    expect run_command("--only public", input: input).stdout.contains("Nothing to announce.")
+    expect run_command("--only public --since 1.0", input: input).stdout == week_notes
+    expect run_command("--since 0.9", input: input)
+      == CommandResult { exit_code: 2, stderr: "release-notes: there's no release 0.9 for iOS\n" }
   })
 }
 

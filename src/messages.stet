@@ -5,7 +5,7 @@ import ./platforms { Platform }
 import ./problems { Problem }
 
 // What a heading's type makes of a message. Upkeep is work that users don't see.
-pub type Kind = feat | fix | perf | upkeep | unknown
+pub type Kind = feat | fix | perf | upkeep | release | unknown
 
 pub data Message {
   id: Text = "",  // This is empty if the message has no usable id.
@@ -31,11 +31,12 @@ const remarks: List<Text> = [
 ]
 
 table kind_of_type(word: Str) -> Kind {
-  "feat" => :feat
-  "fix"  => :fix
-  "perf" => :perf
+  "feat"    => :feat
+  "fix"     => :fix
+  "perf"    => :perf
+  "release" => :release
   "build" or "chore" or "ci" or "docs" or "refactor" or "style" or "test" => :upkeep
-  else   => :unknown
+  else      => :unknown
 }
 
 pub fn parse(text: Str) -> List<Message> {

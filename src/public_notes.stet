@@ -1,5 +1,5 @@
 // Writes the notes that users read. They hold summaries, and nothing else from any message.
-import ./outcomes { Entry, News }
+import ./outcomes { Entry, News, Report }
 import ./platforms { Platform }
 
 table title(news: News) -> Str {
@@ -23,15 +23,16 @@ fn announcements(entries: [Entry], news: News) -> Map<Text, Set<Platform>> {
   found
 }
 
-// `platforms` are those that the notes are for. A line names its own if it isn't for all of them.
-pub fn write(entries: [Entry], platforms: [Platform]) -> Text {
+// A line names its platforms if it isn't for all of those in the report.
+pub fn write(report: Report) -> Text {
   var body = ""
   for news in News.all {
-    lines = announcements(entries, news)
+    lines = announcements(report.entries, news)
     if not lines.is_empty() { body.add("\n{title(news)}\n") }
     for summary, own in lines {
       names = own.map(platform => platform.title).join(", ")
-      body.add(if own.size == platforms.size { "- {summary}\n" } else { "- {summary} ({names})\n" })
+      is_for_all = own.size == report.baselines.size
+      body.add(if is_for_all { "- {summary}\n" } else { "- {summary} ({names})\n" })
     }
   }
 

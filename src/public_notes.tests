@@ -1,9 +1,6 @@
-import ./messages
-import ./outcomes
+import ./helpers { report_for }
 
-fn notes_for(text: Str, platforms: [Platform]) -> Text {
-  write(outcomes.judge(messages.parse(text), platforms), platforms)
-}
+fn notes_for(text: Str, platforms: [Platform]) -> Text { write(report_for(text, platforms)) }
 
 const week = """
   === a1
@@ -36,4 +33,9 @@ test "notes for both platforms mark what only one gets, and say each thing once"
 
 test "notes for one platform leave the other out" {
   expect notes_for(week, [:ios]) == "What's new\n\nNew\n- Widgets\n- Offline maps\n"
+}
+
+test "a platform that missed a release still hears of its changes" {
+  text = "=== a\nfeat: Maps\n=== r\nrelease: 1.1\nPlatform: ios\n=== b\nfeat: Search"
+  expect notes_for(text, Platform.all) == "What's new\n\nNew\n- Maps (Android)\n- Search\n"
 }

@@ -1,8 +1,7 @@
-import ./messages
-import ./outcomes
+import ./helpers { report_for }
 import ./platforms { Platform }
 
-fn list_for(text: Str) -> Text { write(outcomes.judge(messages.parse(text), Platform.all)) }
+fn list_for(text: Str) -> Text { write(report_for(text, Platform.all)) }
 
 test "messages are grouped by what became of them, with those for review first" {
   text = """
@@ -20,6 +19,8 @@ test "messages are grouped by what became of them, with those for review first" 
     """
   expect list_for(text) == """
     Tester's list: 5 messages
+    iOS: changes since the start
+    Android: changes since the start
 
     Needs review (2)
     - a3, line 7: Update things
@@ -49,11 +50,27 @@ test "prose can't control the terminal" {
 test "a message that fares differently on each platform is still listed once" {
   expect list_for("=== a\nfeat: Widgets\nPlatform: android") == """
     Tester's list: 1 message
+    iOS: changes since the start
+    Android: changes since the start
 
     In the public notes (1)
     - a, line 1: feat: Widgets
       iOS: not for this platform
       Android: announced as new
+
+    """
+}
+
+test "messages from before the last release get a line each, and no review" {
+  expect list_for("=== a\nfeat: Maps\nProse\n=== b\nOops\n=== r\nrelease: 1.0") == """
+    Tester's list: 3 messages
+    iOS: changes since release 1.0
+    Android: changes since release 1.0
+
+    From earlier releases (3)
+    - a, line 1: feat: Maps
+    - b, line 4: Oops
+    - r, line 6: release: 1.0
 
     """
 }
