@@ -5,7 +5,7 @@ import ./platforms { Platform }
 import ./problems { Problem }
 
 // What a heading's type makes of a message. Upkeep is work that users don't see.
-pub type Kind = feat | fix | perf | upkeep | release | unknown
+pub type Kind = feat | fix | perf | upkeep | revert | release | unknown
 
 pub data Message {
   id: Text = "",  // This is empty if the message has no usable id.
@@ -15,6 +15,7 @@ pub data Message {
   summary: Text = "",
   prose: List<Text> = [],
   platforms: List<Platform> = [],  // With no label, this is empty, which means all of them.
+  reverts: List<Text> = [],
   problem: Problem? = none,
 }
 
@@ -22,7 +23,7 @@ const type_letters = ascii_set_where(c => c is 'a'..='z' | 'A'..='Z')
 const label_letters = ascii_set_where(c => c is 'a'..='z' | 'A'..='Z' | '0'..='9' | '-' | '_')
 
 // The labels that affect the notes.
-type Label = platform
+type Label = platform | reverts
 
 // Labels that are only for people, as is any whose name ends in "-by". The rest need review, since
 // a misspelled label could otherwise put a change in notes where it doesn't belong.
@@ -35,6 +36,7 @@ table kind_of_type(word: Str) -> Kind {
   "fix"     => :fix
   "perf"    => :perf
   "release" => :release
+  "revert"  => :revert
   "build" or "chore" or "ci" or "docs" or "refactor" or "style" or "test" => :upkeep
   else      => :unknown
 }
@@ -72,6 +74,7 @@ fn parse_message(lines: [Str], first_line_number: Int) -> Message? {
 
   message.read_heading(content[heading_at])
   message.read_body(content[heading_at + 1..].filter(line => not line.is_empty()))
+  message.check_labels()
   message
 }
 
@@ -150,7 +153,14 @@ fn Message.read_label(edit self, label: Label, value: Str) {
         Platform.from_name(value.lower_ascii()) else return @object(:unknown_platform(value))
       @platforms.push_unique(platform)
     }
+    :reverts => @reverts.push(value)
   }
+}
+
+// Checks that the labels suit the heading's type.
+fn Message.check_labels(edit self) {
+  if @kind is :revert and @reverts.is_empty() { @object(:missing_label("Reverts")) }
+  if @kind is not :revert and not @reverts.is_empty() { @object(:unsuitable_label("Reverts")) }
 }
 
 pub fn Message.is_for(self, platform: Platform) -> Bool {

@@ -78,3 +78,9 @@ test "a doubtful label is a problem" {
   expect problem_of("feat: Maps\nPlatform: {each("", "ios,")}") == :empty_label("platform")
   expect problem_of("feat: Maps\nPlatform: ios, web") == :unknown_platform("web")
 }
+
+test "the labels have to suit the type" {
+  expect problem_of("revert: No maps\nReverts: a, b") is none
+  expect problem_of("revert: No maps") == :missing_label("Reverts")
+  expect problem_of("fix: Crash\nReverts: a") == :unsuitable_label("Reverts")
+}

@@ -1,4 +1,5 @@
 // Decides what each message means for users. Both documents are written from these decisions.
+import ./history
 import ./messages { Message }
 import ./platforms { Platform }
 import ./problems { Problem }
@@ -17,10 +18,11 @@ pub data Report { baselines: List<Baseline>, entries: List<Entry> }
 
 // The report starts from the release named `since`, or else from the last one.
 pub fn report(messages: [Message], platforms: [Platform], since: Str?) -> Report {
-  var entries = messages.map(message => Entry { message, verdicts: [] })
-  baselines = platforms.map(platform => releases.baseline(messages, platform, since))
+  changes = history.link(messages)
+  var entries = changes.map(change => Entry { message: change.message, verdicts: [] })
+  baselines = platforms.map(platform => releases.baseline(changes, platform, since))
   for baseline in baselines {
-    for at, outcome in judge(messages, baseline) {
+    for at, outcome in judge(changes.map(change => change.message), baseline) {
       entries[at].verdicts.push(Verdict { platform: baseline.platform, outcome })
     }
   }
@@ -46,7 +48,7 @@ fn outcome_of(message: Message, platform: Platform, is_old: Bool) -> Outcome {
     :feat => :announced(:added)
     :perf => :announced(:improved)
     :fix => :announced(:fixed)
-    :upkeep => :upkeep
+    :upkeep | :revert => :upkeep
     :release => :release
     :unknown => panic("a message of unknown kind has a problem")
   }

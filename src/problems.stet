@@ -11,6 +11,15 @@ pub type Problem =
   | unknown_label(Text)
   | empty_label(Text)
   | unknown_platform(Text)
+  | missing_label(Text)
+  | unsuitable_label(Text)
+  | repeated_id(first_line: Int)
+  | unknown_reference(Text)
+  | ambiguous_reference(Text)
+  | later_reference(Text)
+  | unclear_reference(Text)
+  | not_a_change(Text)
+  | no_shared_platform
 
 pub fn Problem.explanation(self) -> Text {
   match self {
@@ -25,5 +34,14 @@ pub fn Problem.explanation(self) -> Text {
     :unknown_label(name) => "\"{name}\" isn't a known label"
     :empty_label(name) => "its \"{name}\" label lacks a value"
     :unknown_platform(name) => "\"{name}\" isn't a known platform"
+    :missing_label(name) => "its type needs a \"{name}\" label"
+    :unsuitable_label(name) => "its type can't have a \"{name}\" label"
+    :repeated_id(first_line) => "its id was already used on line {first_line}"
+    :unknown_reference(id) => "it names \"{id}\", which isn't an id in this file"
+    :ambiguous_reference(id) => "it names {id}, which could be more than one message"
+    :later_reference(id) => "it names {id}, which doesn't come before it (the oldest goes first)"
+    :unclear_reference(id) => "it names {id}, which can't be classified either"
+    :not_a_change(id) => "it names {id}, where it should name the change itself"
+    :no_shared_platform => "it has no platform in common with what it names"
   }
 }

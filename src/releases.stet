@@ -1,5 +1,5 @@
 // Finds the release that the notes start from. Each platform has its own, as they can ship apart.
-import ./messages { Message }
+import ./history { Change }
 import ./platforms { Platform }
 
 // A platform's users have the app as it stood after the first `released` messages.
@@ -8,19 +8,19 @@ pub data Baseline { platform: Platform, released: Size, version: Text? }
 pub data UnknownRelease { platform: Platform, version: Text }
 
 // Returns the platform's last release, or its last with this version if one is given.
-pub fn baseline(messages: [Message], platform: Platform, version: Str?) -> Baseline {
-  found = messages.find_last_where(message => is_release(message, platform, version))
+pub fn baseline(changes: [Change], platform: Platform, version: Str?) -> Baseline {
+  found = changes.find_last_where(change => is_release(change, platform, version))
   if found is some(at) {
-    return Baseline { platform, released: at + 1, version: messages[at].summary }
+    return Baseline { platform, released: at + 1, version: changes[at].message.summary }
   }
 
   if version is some(wanted) { fail UnknownRelease { platform, version: wanted } }
   Baseline { platform, released: 0, version: none }
 }
 
-fn is_release(message: Message, platform: Platform, version: Str?) -> Bool {
-  message.kind is :release
-    and message.problem is none
-    and message.is_for(platform)
-    and (version is none or version == message.summary)
+fn is_release(change: Change, platform: Platform, version: Str?) -> Bool {
+  change.message.kind is :release
+    and change.is_clear()
+    and change.platforms.has(platform)
+    and (version is none or version == change.message.summary)
 }

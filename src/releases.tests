@@ -1,6 +1,7 @@
+import ./history
 import ./messages
 
-const history = """
+const text = """
   === r1
   release: 1.0
   === a
@@ -14,18 +15,18 @@ const history = """
   """
 
 test "each platform starts from its own last release" {
-  all = messages.parse(history)
+  all = history.link(messages.parse(text))
   expect baseline(all, :ios, none) == Baseline { platform: :ios, released: 3, version: "1.1" }
   expect baseline(all, :android, none)
     == Baseline { platform: :android, released: 1, version: "1.0" }
 }
 
 test "an earlier release can be chosen, if the platform had it" {
-  all = messages.parse(history)
+  all = history.link(messages.parse(text))
   expect baseline(all, :ios, "1.0").released == 1
   expect baseline(all, :android, "1.1") fails UnknownRelease { platform: :android, .. }
 }
 
 test "with no release, every message is new" {
-  expect baseline(messages.parse("=== a\nfeat: Maps"), :ios, none).released == 0
+  expect baseline(history.link(messages.parse("=== a\nfeat: Maps")), :ios, none).released == 0
 }

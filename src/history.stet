@@ -1,0 +1,76 @@
+// Links each message to those that it names. A message whose links make no sense gets a problem.
+import ./messages { Message }
+import ./platforms { Platform }
+import ./problems { Problem }
+
+pub data Change {
+  message: Message,
+  // The platforms that it's for, leaving out any that have none of the changes that it names.
+  platforms: List<Platform>,
+  // The positions of the changes that it names. They're all earlier, unless it has a problem.
+  reverts: List<Size> = [],
+}
+
+pub fn Change.is_clear(self) -> Bool { @message.problem is none }
+
+// Where an id is first used, and whether it's used again.
+data Use { at: Size, is_repeated: Bool = false }
+
+type Index { uses: Map<Text, Use> = Map() }
+
+fn Index.new(messages: [Message]) -> Index {
+  var index = Index {}
+  for at, message in messages {
+    if message.id.is_empty() { continue }
+    edit use = index.uses.get_or_insert(message.id, Use { at })
+    if use.at != at { use.is_repeated = true }
+  }
+
+  index
+}
+
+pub fn link(messages: [Message]) -> List<Change> {
+  index = Index(messages)
+  var changes = List<Change>()
+  for at, message in messages {
+    platforms = Platform.all.filter(platform => message.is_for(platform))
+    var change = Change { message, platforms }
+    if index.uses.get(message.id) is some(use) and use.at != at {
+      change.message.object(:repeated_id(messages[use.at].line_number))
+    }
+
+    change.reverts = change.follow(message.reverts, index, changes)
+    changes.push(change)
+  }
+
+  changes
+}
+
+// Returns the positions of the messages with these ids, and checks that each can be relied on.
+fn Change.follow(edit self, ids: [Text], index: Index, earlier: [Change]) -> List<Size> {
+  var targets = List<Size>()
+  for id in ids {
+    use = index.uses.get(id) else {
+      @message.object(:unknown_reference(id))
+      continue
+    }
+
+    targets.push(use.at)
+    if reference_problem(id, use, earlier) is some(problem) { @message.object(problem) }
+  }
+
+  if @is_clear() and not targets.is_empty() {
+    @platforms.retain(platform => targets.any(target => earlier[target].platforms.has(platform)))
+    if @platforms.is_empty() { @message.object(:no_shared_platform) }
+  }
+
+  targets
+}
+
+fn reference_problem(id: Str, use: Use, earlier: [Change]) -> Problem? {
+  if use.is_repeated { return :ambiguous_reference(id) }
+  target = earlier.get(use.at) else return :later_reference(id)
+  if not target.is_clear() { return :unclear_reference(id) }
+  if target.message.kind is :release { return :not_a_change(id) }
+  none
+}

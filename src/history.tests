@@ -1,0 +1,26 @@
+import ./messages
+
+fn last_change(text: Str) -> Change { link(messages.parse(text)).last() else panic("a message") }
+
+fn last_problem(text: Str) -> Problem? { last_change(text).message.problem }
+
+const maps = "=== a\nfeat: Maps\nPlatform: ios\n"
+
+test "a reversal is linked to what it names, and is only for those changes' platforms" {
+  one = last_change("{maps}=== r\nrevert: No maps\nReverts: a")
+  expect one.is_clear() and one.reverts == [0] and one.platforms == [:ios]
+  both = last_change("{maps}=== b\nfeat: Search\n=== r\nrevert: Neither\nReverts: b, a")
+  expect both.is_clear() and both.reverts == [1, 0] and both.platforms == [:ios, :android]
+}
+
+test "a link that can't be relied on is a problem" {
+  reversal = "=== r\nrevert: No maps\nReverts: a\n"
+  expect last_problem(reversal) == :unknown_reference("a")
+  expect last_problem("{maps}{maps}") == :repeated_id(1)
+  expect last_problem("{maps}{maps}{reversal}") == :ambiguous_reference("a")
+  expect last_problem("=== a\nOops\n{reversal}") == :unclear_reference("a")
+  expect last_problem("=== a\nrelease: 1.0\n{reversal}") == :not_a_change("a")
+  expect last_problem("{maps}{reversal}Platform: android") == :no_shared_platform
+  expect last_problem("=== r\nrevert: Myself\nReverts: r") == :later_reference("r")
+  expect link(messages.parse("{reversal}{maps}"))[0].message.problem == :later_reference("a")
+}
