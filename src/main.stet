@@ -1,10 +1,9 @@
 // The command itself. Only this module uses ports.
 import cli
 import io
-import ./messages
-import ./outcomes { Report }
 import ./platforms { Platform }
 import ./public_notes
+import ./report { Report }
 import ./tester_list
 
 type Document = public | testers
@@ -37,7 +36,7 @@ fn main() -> u8 {
 
   platforms =
     Platform.all.filter(platform => options.platform is none or options.platform == platform)
-  report = outcomes.report(messages.parse(input.utf8_lossy()), platforms, options.since) catch e {
+  report = Report(input.utf8_lossy(), platforms, options.since) catch e {
     return io.report(2, "release-notes: there's no release {e.version} for {e.platform.title}")
   }
 

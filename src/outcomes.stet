@@ -1,55 +1,75 @@
-// Decides what each message means for users. Both documents are written from these decisions.
-import ./history
-import ./messages { Message }
-import ./platforms { Platform }
+// Decides what each message means for a platform's users, by comparing what they got in the last
+// release with what they're about to get.
+import ./history { Change }
+import ./messages { Kind }
 import ./problems { Problem }
 import ./releases { Baseline }
+import ./snapshot { Cause, Presence }
 
-pub type News = added | improved | fixed
+pub type Outcome =
+  | unclear(Problem)
+  | added
+  | improved
+  | fixed
+  | removed(Cause)     // a feature that users had
+  | taken_back(Cause)  // a fix or a speed-up that users had
+  | out(Cause)
+  | reversal
+  | upkeep
+  | release
+  | earlier
+  | other_platform
 
-pub type Outcome = unclear(Problem) | announced(News) | upkeep | release | earlier | other_platform
+pub type News = added | improved | fixed | removed
 
-pub data Verdict { platform: Platform, outcome: Outcome }
+// Only an outcome that has news reaches the public notes.
+pub fn Outcome.news(self) -> News? {
+  match self {
+    :added => :added
+    :improved => :improved
+    :fixed => :fixed
+    :removed(_) => :removed
+    :unclear(_) | :taken_back(_) | :out(_) | :reversal | :upkeep | :release => none
+    :earlier | :other_platform => none
+  }
+}
 
-// A message, with a verdict for each platform that the notes are for.
-pub data Entry { message: Message, verdicts: List<Verdict> }
+// Returns each change's outcome on the baseline's platform.
+pub fn judge(changes: [Change], baseline: Baseline) -> List<Outcome> {
+  before = snapshot.presences(changes[..baseline.released], baseline.platform)
+  now = snapshot.presences(changes, baseline.platform)
+  List.filled_by(changes.size, at => compare(changes[at], before.get(at), now[at]))
+}
 
-pub data Report { baselines: List<Baseline>, entries: List<Entry> }
-
-// The report starts from the release named `since`, or else from the last one.
-pub fn report(messages: [Message], platforms: [Platform], since: Str?) -> Report {
-  changes = history.link(messages)
-  var entries = changes.map(change => Entry { message: change.message, verdicts: [] })
-  baselines = platforms.map(platform => releases.baseline(changes, platform, since))
-  for baseline in baselines {
-    for at, outcome in judge(changes.map(change => change.message), baseline) {
-      entries[at].verdicts.push(Verdict { platform: baseline.platform, outcome })
-    }
+// `before` is none for a change that came after the last release.
+fn compare(change: Change, before: Presence?, now: Presence) -> Outcome {
+  kind = change.message.kind
+  if change.message.problem is some(problem) {
+    return if before is none { :unclear(problem) } else { :earlier }
   }
 
-  Report { baselines, entries }
+  match (before, now) {
+    (none, :absent) => :other_platform
+    (some(_), :absent) | (some(:live), :live) | (some(:out(_)), :out(_)) => :earlier
+    (_, :live) => arrival(kind)
+    (some(:live), :out(cause)) => departure(kind, cause)
+    (_, :out(cause)) => :out(cause)
+  }
 }
 
-// Returns each message's outcome on one platform.
-fn judge(messages: [Message], baseline: Baseline) -> List<Outcome> {
-  List.filled_by(
-    messages.size,
-    at => outcome_of(messages[at], baseline.platform, at < baseline.released),
-  )
-}
-
-pub fn Entry.needs_review(self) -> Bool { @verdicts.any(verdict => verdict.outcome is :unclear(_)) }
-
-fn outcome_of(message: Message, platform: Platform, is_old: Bool) -> Outcome {
-  if is_old { return :earlier }
-  if message.problem is some(problem) { return :unclear(problem) }
-  if not message.is_for(platform) { return :other_platform }
-  match message.kind {
-    :feat => :announced(:added)
-    :perf => :announced(:improved)
-    :fix => :announced(:fixed)
-    :upkeep | :revert => :upkeep
+fn arrival(kind: Kind) -> Outcome {
+  match kind {
+    :feat => :added
+    :perf => :improved
+    :fix => :fixed
+    :upkeep => :upkeep
+    :revert => :reversal
     :release => :release
     :unknown => panic("a message of unknown kind has a problem")
   }
+}
+
+fn departure(kind: Kind, cause: Cause) -> Outcome {
+  if kind is :feat { return :removed(cause) }
+  if kind is :fix | :perf { :taken_back(cause) } else { :out(cause) }
 }

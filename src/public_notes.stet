@@ -1,11 +1,13 @@
 // Writes the notes that users read. They hold summaries, and nothing else from any message.
-import ./outcomes { Entry, News, Report }
+import ./outcomes { News }
 import ./platforms { Platform }
+import ./report { Entry, Report }
 
 table title(news: News) -> Str {
   :added    => "New"
   :improved => "Improved"
   :fixed    => "Fixed"
+  :removed  => "No longer available"
 }
 
 // Returns the platforms for each summary that's announced as this kind of news. Changes with the
@@ -14,8 +16,8 @@ fn announcements(entries: [Entry], news: News) -> Map<Text, Set<Platform>> {
   var found = Map<Text, Set<Platform>>()
   for entry in entries {
     for verdict in entry.verdicts {
-      if verdict.outcome == :announced(news) {
-        found.get_or_insert(entry.message.summary, Set()).add(verdict.platform)
+      if verdict.outcome.news() == news {
+        found.get_or_insert(entry.change.message.summary, Set()).add(verdict.platform)
       }
     }
   }

@@ -1,6 +1,4 @@
-import ./helpers { report_for }
-
-fn notes_for(text: Str, platforms: [Platform]) -> Text { write(report_for(text, platforms)) }
+fn notes_for(text: Str, platforms: [Platform]) -> Text { write(Report(text, platforms, none)) }
 
 const week = """
   === a1
@@ -38,4 +36,9 @@ test "notes for one platform leave the other out" {
 test "a platform that missed a release still hears of its changes" {
   text = "=== a\nfeat: Maps\n=== r\nrelease: 1.1\nPlatform: ios\n=== b\nfeat: Search"
   expect notes_for(text, Platform.all) == "What's new\n\nNew\n- Maps (Android)\n- Search\n"
+}
+
+test "a feature that users lose is announced in its own words" {
+  text = "=== a\nfeat: Maps\n=== r\nrelease: 1.0\n=== b\nrevert: It crashes\nReverts: a"
+  expect notes_for(text, Platform.all) == "What's new\n\nNo longer available\n- Maps\n"
 }

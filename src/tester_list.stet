@@ -1,24 +1,34 @@
 // Writes the tester's list, which says what became of each message, and why.
 import printf
-import ./outcomes { Entry, Outcome, Report }
+import ./history { Change }
+import ./outcomes { Outcome }
+import ./report { Entry, Report }
+import ./snapshot { Cause }
 
 // The sections are printed in this order. If a message fares differently on each platform, it goes
 // in the first that fits.
 table Section    | title: Str {
   review         | "Needs review"
   announced      | "In the public notes"
+  unannounced    | "In this release, but not announced"
+  undone         | "Undone"
+  controls       | "Reversals and switches"
   upkeep         | "Internal"
   earlier        | "From earlier releases"
   other_platform | "For another platform"
 }
 
-table section_for(outcome: Outcome) -> Section {
-  :unclear(_)     => :review
-  :announced(_)   => :announced
-  :upkeep         => :upkeep
-  :release        => :upkeep
-  :earlier        => :earlier
-  :other_platform => :other_platform
+fn section_for(outcome: Outcome) -> Section {
+  match outcome {
+    :unclear(_) => :review
+    :added | :improved | :fixed | :removed(_) => :announced
+    :taken_back(_) => :unannounced
+    :out(_) => :undone
+    :reversal => :controls
+    :upkeep | :release => :upkeep
+    :earlier => :earlier
+    :other_platform => :other_platform
+  }
 }
 
 fn section_of(entry: Entry) -> Section {
@@ -42,24 +52,25 @@ pub fn write(report: Report) -> Text {
   order = listing_order(entries)
   for group in order.chunks_by(at => section_of(entries[at])) {
     out.add("\n{section_of(entries[group[0]]).title} ({group.size})\n")
-    for at in group { write_entry(edit out, entries[at]) }
+    for at in group { write_entry(edit out, entries[at], entries) }
   }
 
   out
 }
 
-fn write_entry(edit out: Text, entry: Entry) {
-  message = entry.message
+fn write_entry(edit out: Text, entry: Entry, entries: [Entry]) {
+  message = entry.change.message
   id = if message.id.is_empty() { "(no id)" } else { message.id[..] }
   write_line(edit out, "- {id}, line {message.line_number}: {message.heading}")
   if section_of(entry) is :earlier { return }
 
   first = entry.verdicts[0].outcome
   if entry.verdicts.all(verdict => verdict.outcome == first) {
-    write_line(edit out, "  {explanation(first)}")
+    write_line(edit out, "  {explanation(first, entry.change, entries)}")
   } else {
     for verdict in entry.verdicts {
-      write_line(edit out, "  {verdict.platform.title}: {explanation(verdict.outcome)}")
+      why = explanation(verdict.outcome, entry.change, entries)
+      write_line(edit out, "  {verdict.platform.title}: {why}")
     }
   }
 
@@ -72,15 +83,25 @@ fn write_line(edit out: Text, line: Str) {
   out.push('\n')
 }
 
-fn explanation(outcome: Outcome) -> Text {
+fn explanation(outcome: Outcome, change: Change, entries: [Entry]) -> Text {
   match outcome {
     :unclear(problem) => "can't be classified: {problem.explanation()}"
-    :announced(:added) => "announced as new"
-    :announced(:improved) => "announced as an improvement"
-    :announced(:fixed) => "announced as a fix"
+    :added => "announced as new"
+    :improved => "announced as an improvement"
+    :fixed => "announced as a fix"
+    :removed(cause) => "announced as no longer available: {reason(cause, entries)}"
+    :taken_back(cause) => "users had this, and lose it: {reason(cause, entries)}"
+    :out(cause) => "not in the app: {reason(cause, entries)}"
+    :reversal => "undoes {change.message.reverts.join(", ")}"
     :upkeep => "nothing for users to see"
     :release => "marks a release"
     :earlier => "dealt with in an earlier release"
     :other_platform => "not for this platform"
+  }
+}
+
+fn reason(cause: Cause, entries: [Entry]) -> Text {
+  match cause {
+    :undone(by) => "undone by {entries[by].change.message.id}"
   }
 }

@@ -1,7 +1,6 @@
-import ./helpers { report_for }
 import ./platforms { Platform }
 
-fn list_for(text: Str) -> Text { write(report_for(text, Platform.all)) }
+fn list_for(text: Str) -> Text { write(Report(text, Platform.all, none)) }
 
 test "messages are grouped by what became of them, with those for review first" {
   text = """
@@ -73,4 +72,18 @@ test "messages from before the last release get a line each, and no review" {
     - r, line 6: release: 1.0
 
     """
+}
+
+test "a change that's undone names its reversal, and the reversal names the change" {
+  text = "=== a\nfeat: Maps\n=== b\nrevert: Not ready\nReverts: a"
+  expect list_for(text).ends_with("""
+    Undone (1)
+    - a, line 1: feat: Maps
+      not in the app: undone by b
+
+    Reversals and switches (1)
+    - b, line 3: revert: Not ready
+      undoes a
+
+    """)
 }

@@ -1,0 +1,53 @@
+import ./history
+import ./messages
+import ./platforms { Platform }
+import ./releases
+
+// Each message is on one line, with "; " for a line break, and its id is its position.
+fn outcomes_on(platform: Platform, lines: [Str]) -> List<Outcome> {
+  var text = ""
+  for at, line in lines { text.add("=== {at}\n{line.replace("; ", "\n")}\n") }
+  changes = history.link(messages.parse(text))
+  judge(changes, releases.baseline(changes, platform, none))
+}
+
+const feat: Str = "feat: Maps"
+const release: Str = "release: 1.0"
+
+fn undo(at: Int) -> Text { "revert: Undo; Reverts: {at}" }
+
+test "a change that's made and undone within one release has no news" {
+  change = each(feat, "fix: Crash", "perf: Quicker")
+  expect outcomes_on(:ios, [change, undo(0)]) == [:out(:undone(1)), :reversal]
+}
+
+test "undoing the reversal brings the change back, and undoing that takes it out again" {
+  expect outcomes_on(:ios, [feat, undo(0), undo(1)]) == [:added, :out(:undone(2)), :reversal]
+  expect outcomes_on(:ios, [feat, undo(0), undo(1), undo(2)])[0] == :out(:undone(1))
+  expect outcomes_on(:ios, [feat, undo(0), undo(1), undo(0)])[0] == :out(:undone(3))
+}
+
+test "a change that's reversed twice stays out until both reversals are undone" {
+  expect outcomes_on(:ios, [feat, undo(0), undo(0), undo(1)])[0] == :out(:undone(2))
+  expect outcomes_on(:ios, [feat, undo(0), undo(0), undo(1), undo(2)])[0] == :added
+}
+
+test "undoing a released feature is news, and undoing a released fix isn't" {
+  expect outcomes_on(:ios, [feat, release, undo(0)])[0] == :removed(:undone(2))
+  expect outcomes_on(:ios, ["fix: Crash", release, undo(0)])[0] == :taken_back(:undone(2))
+}
+
+test "a released feature that's undone and restored isn't announced again" {
+  expect outcomes_on(:ios, [feat, release, undo(0), undo(2)])[0] == :earlier
+}
+
+test "a feature that was undone before the last release is new when it's restored" {
+  expect outcomes_on(:ios, [feat, undo(0), release])[0] == :earlier
+  expect outcomes_on(:ios, [feat, undo(0), release, undo(1)])[0] == :added
+}
+
+test "a reversal can be for one platform" {
+  lines = [feat, "revert: Undo; Reverts: 0; Platform: android"]
+  expect outcomes_on(:ios, lines) == [:added, :other_platform]
+  expect outcomes_on(:android, lines) == [:out(:undone(1)), :reversal]
+}
