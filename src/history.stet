@@ -1,5 +1,5 @@
 // Links each message to those that it names. A message whose links make no sense gets a problem.
-import ./messages { Message }
+import ./messages { Kind, Message }
 import ./platforms { Platform }
 import ./problems { Problem }
 
@@ -9,6 +9,7 @@ pub data Change {
   platforms: List<Platform>,
   // The positions of the changes that it names. They're all earlier, unless it has a problem.
   reverts: List<Size> = [],
+  fixes: List<Size> = [],
 }
 
 pub fn Change.is_clear(self) -> Bool { @message.problem is none }
@@ -39,7 +40,13 @@ pub fn link(messages: [Message]) -> List<Change> {
       change.message.object(:repeated_id(messages[use.at].line_number))
     }
 
-    change.reverts = change.follow(message.reverts, index, changes)
+    // A reversal takes effect whatever it's said to fix.
+    if message.kind is :revert {
+      change.reverts = change.follow(message.reverts, index, changes)
+    } else {
+      change.fixes = change.follow(message.fixes, index, changes)
+    }
+
     changes.push(change)
   }
 
@@ -56,7 +63,9 @@ fn Change.follow(edit self, ids: [Text], index: Index, earlier: [Change]) -> Lis
     }
 
     targets.push(use.at)
-    if reference_problem(id, use, earlier) is some(problem) { @message.object(problem) }
+    if reference_problem(@message.kind, id, use, earlier) is some(problem) {
+      @message.object(problem)
+    }
   }
 
   if @is_clear() and not targets.is_empty() {
@@ -67,10 +76,17 @@ fn Change.follow(edit self, ids: [Text], index: Index, earlier: [Change]) -> Lis
   targets
 }
 
-fn reference_problem(id: Str, use: Use, earlier: [Change]) -> Problem? {
+fn reference_problem(kind: Kind, id: Str, use: Use, earlier: [Change]) -> Problem? {
   if use.is_repeated { return :ambiguous_reference(id) }
   target = earlier.get(use.at) else return :later_reference(id)
   if not target.is_clear() { return :unclear_reference(id) }
-  if target.message.kind is :release { return :not_a_change(id) }
-  none
+  if can_name(kind, target.message.kind) { none } else { :not_a_change(id) }
+}
+
+// A fix to a reversal wouldn't say which change it repairs, or so whether users ever had that.
+table can_name(kind: Kind, target: Kind) -> Bool {
+  _       | :release => false
+  :revert | _        => true
+  _       | :revert  => false
+  _       | _        => true
 }

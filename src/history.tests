@@ -24,3 +24,11 @@ test "a link that can't be relied on is a problem" {
   expect last_problem("=== r\nrevert: Myself\nReverts: r") == :later_reference("r")
   expect link(messages.parse("{reversal}{maps}"))[0].message.problem == :later_reference("a")
 }
+
+test "a fix takes its platforms from what it fixes, which has to be a change" {
+  fix = last_change("{maps}=== f\nfix: Zoom\nFixes: a")
+  expect fix.is_clear() and fix.fixes == [0] and fix.platforms == [:ios]
+  expect last_problem("=== f\nfix: Zoom\nFixes: #12") == :unknown_reference("#12")
+  expect last_problem("{maps}=== r\nrevert: No\nReverts: a\n=== f\nfix: Zoom\nFixes: r")
+    == :not_a_change("r")
+}

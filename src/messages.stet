@@ -16,6 +16,7 @@ pub data Message {
   prose: List<Text> = [],
   platforms: List<Platform> = [],  // With no label, this is empty, which means all of them.
   reverts: List<Text> = [],
+  fixes: List<Text> = [],
   problem: Problem? = none,
 }
 
@@ -23,7 +24,7 @@ const type_letters = ascii_set_where(c => c is 'a'..='z' | 'A'..='Z')
 const label_letters = ascii_set_where(c => c is 'a'..='z' | 'A'..='Z' | '0'..='9' | '-' | '_')
 
 // The labels that affect the notes.
-type Label = platform | reverts
+type Label = platform | reverts | fixes
 
 // Labels that are only for people, as is any whose name ends in "-by". The rest need review, since
 // a misspelled label could otherwise put a change in notes where it doesn't belong.
@@ -154,6 +155,7 @@ fn Message.read_label(edit self, label: Label, value: Str) {
       @platforms.push_unique(platform)
     }
     :reverts => @reverts.push(value)
+    :fixes => @fixes.push(value)
   }
 }
 
@@ -161,6 +163,8 @@ fn Message.read_label(edit self, label: Label, value: Str) {
 fn Message.check_labels(edit self) {
   if @kind is :revert and @reverts.is_empty() { @object(:missing_label("Reverts")) }
   if @kind is not :revert and not @reverts.is_empty() { @object(:unsuitable_label("Reverts")) }
+  can_fix = @kind is :fix | :perf | :upkeep | :revert
+  if not can_fix and not @fixes.is_empty() { @object(:unsuitable_label("Fixes")) }
 }
 
 pub fn Message.is_for(self, platform: Platform) -> Bool {

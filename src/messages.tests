@@ -83,4 +83,6 @@ test "the labels have to suit the type" {
   expect problem_of("revert: No maps\nReverts: a, b") is none
   expect problem_of("revert: No maps") == :missing_label("Reverts")
   expect problem_of("fix: Crash\nReverts: a") == :unsuitable_label("Reverts")
+  expect problem_of("{each("fix", "perf", "test")}: Mend\nFixes: a") is none
+  expect problem_of("feat: Maps\nFixes: a") == :unsuitable_label("Fixes")
 }

@@ -11,6 +11,7 @@ pub type Outcome =
   | added
   | improved
   | fixed
+  | folded             // a fix or a speed-up for something that users never had
   | removed(Cause)     // a feature that users had
   | taken_back(Cause)  // a fix or a speed-up that users had
   | out(Cause)
@@ -30,7 +31,7 @@ pub fn Outcome.news(self) -> News? {
     :fixed => :fixed
     :removed(_) => :removed
     :unclear(_) | :taken_back(_) | :out(_) | :reversal | :upkeep | :release => none
-    :earlier | :other_platform => none
+    :folded | :earlier | :other_platform => none
   }
 }
 
@@ -38,11 +39,20 @@ pub fn Outcome.news(self) -> News? {
 pub fn judge(changes: [Change], baseline: Baseline) -> List<Outcome> {
   before = snapshot.presences(changes[..baseline.released], baseline.platform)
   now = snapshot.presences(changes, baseline.platform)
-  List.filled_by(changes.size, at => compare(changes[at], before.get(at), now[at]))
+  List.filled_by(changes.size, at => {
+    compare(changes[at], before.get(at), now[at], is_about_the_familiar(changes[at], before, now))
+  })
+}
+
+// Whether a fix or a speed-up concerns something that users had, and still have. One that names
+// nothing is taken to concern the app as they know it.
+fn is_about_the_familiar(change: Change, before: [Presence], now: [Presence]) -> Bool {
+  change.fixes.is_empty()
+    or change.fixes.any(target => before.get(target) is some(:live) and now[target] is :live)
 }
 
 // `before` is none for a change that came after the last release.
-fn compare(change: Change, before: Presence?, now: Presence) -> Outcome {
+fn compare(change: Change, before: Presence?, now: Presence, is_familiar: Bool) -> Outcome {
   kind = change.message.kind
   if change.message.problem is some(problem) {
     return if before is none { :unclear(problem) } else { :earlier }
@@ -51,17 +61,17 @@ fn compare(change: Change, before: Presence?, now: Presence) -> Outcome {
   match (before, now) {
     (none, :absent) => :other_platform
     (some(_), :absent) | (some(:live), :live) | (some(:out(_)), :out(_)) => :earlier
-    (_, :live) => arrival(kind)
+    (_, :live) => arrival(kind, is_familiar)
     (some(:live), :out(cause)) => departure(kind, cause)
     (_, :out(cause)) => :out(cause)
   }
 }
 
-fn arrival(kind: Kind) -> Outcome {
+fn arrival(kind: Kind, is_familiar: Bool) -> Outcome {
   match kind {
     :feat => :added
-    :perf => :improved
-    :fix => :fixed
+    :perf => if is_familiar { :improved } else { :folded }
+    :fix => if is_familiar { :fixed } else { :folded }
     :upkeep => :upkeep
     :revert => :reversal
     :release => :release

@@ -51,3 +51,36 @@ test "a reversal can be for one platform" {
   expect outcomes_on(:ios, lines) == [:added, :other_platform]
   expect outcomes_on(:android, lines) == [:out(:undone(1)), :reversal]
 }
+
+fn fix(at: Int) -> Text { "fix: Mend; Fixes: {at}" }
+
+test "a fix is announced only if users had what it fixes" {
+  expect outcomes_on(:ios, [feat, release, fix(0)])[2] == :fixed
+  expect outcomes_on(:ios, [release, feat, fix(1)]) == [:earlier, :added, :folded]
+  expect outcomes_on(:ios, ["refactor: Cache", release, fix(0)])[2] == :fixed
+  expect outcomes_on(:ios, ["refactor: Cache", fix(0)])[1] == :folded
+  expect outcomes_on(:ios, [feat, "perf: Quicker; Fixes: 0"])[1] == :folded
+}
+
+test "a fix to an unreleased fix isn't announced, but one to a released fix is" {
+  expect outcomes_on(:ios, [feat, release, fix(0), fix(2)])[2..] == [:fixed, :folded]
+  expect outcomes_on(:ios, [feat, fix(0), release, fix(1)])[3] == :fixed
+}
+
+test "fixes go out with their change, and come back with it unannounced" {
+  expect outcomes_on(:ios, [feat, release, fix(0), fix(2), undo(0)])[2..4]
+    == [:out(:moot(4)), :out(:moot(4))]
+  expect outcomes_on(:ios, [feat, fix(0), undo(0), release, undo(2)])[..2] == [:added, :folded]
+}
+
+test "a fix to several changes is announced if users had one of them, and keep it" {
+  both: Str = "fix: Mend; Fixes: 0, 2"
+  expect outcomes_on(:ios, [feat, release, feat, both])[3] == :fixed
+  expect outcomes_on(:ios, [feat, release, feat, both, undo(0)])[3] == :folded
+}
+
+test "a fix is announced on just the platform whose users had the change" {
+  platform = each(Platform.all)
+  outcomes = outcomes_on(platform, [feat, "release: 1.0; Platform: ios", fix(0)])
+  expect outcomes[2] == if platform is :ios { :fixed } else { :folded }
+}

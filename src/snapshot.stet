@@ -4,7 +4,9 @@ import ./history { Change }
 import ./platforms { Platform }
 
 // Why users don't have a change.
-pub type Cause = undone(by: Size)
+pub type Cause =
+  | undone(by: Size)
+  | moot(by: Size)  // What it fixes was undone.
 
 pub type Presence =
   | live
@@ -14,7 +16,7 @@ pub type Presence =
 pub fn presences(changes: [Change], platform: Platform) -> List<Presence> {
   undone_by = reversals(changes, platform)
   var found = List<Presence>()
-  for at, change in changes { found.push(presence(change, platform, undone_by[at])) }
+  for at, change in changes { found.push(presence(change, platform, undone_by[at], found)) }
   found
 }
 
@@ -34,8 +36,21 @@ fn reversals(changes: [Change], platform: Platform) -> List<Size?> {
   undone_by
 }
 
-fn presence(change: Change, platform: Platform, undone_by: Size?) -> Presence {
+fn presence(change: Change, platform: Platform, undone_by: Size?, earlier: [Presence]) -> Presence {
   if not applies(change, platform) { return :absent }
   if undone_by is some(by) { return :out(:undone(by)) }
-  :live
+  if change.fixes.is_empty() or change.fixes.any(target => earlier[target] is :live) {
+    return :live
+  }
+
+  // A fix comes and goes with what it fixes.
+  causes = change.fixes.filter_map(target => inherited_cause(earlier[target]))
+  :out(causes.first() else panic("a fix is only for platforms that have something it names"))
+}
+
+fn inherited_cause(fixed: Presence) -> Cause? {
+  match fixed {
+    :out(:undone(by)) | :out(:moot(by)) => :moot(by)
+    :live | :absent => none
+  }
 }

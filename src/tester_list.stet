@@ -22,7 +22,7 @@ fn section_for(outcome: Outcome) -> Section {
   match outcome {
     :unclear(_) => :review
     :added | :improved | :fixed | :removed(_) => :announced
-    :taken_back(_) => :unannounced
+    :folded | :taken_back(_) => :unannounced
     :out(_) => :undone
     :reversal => :controls
     :upkeep | :release => :upkeep
@@ -74,6 +74,10 @@ fn write_entry(edit out: Text, entry: Entry, entries: [Entry]) {
     }
   }
 
+  if not message.fixes.is_empty() {
+    write_line(edit out, "  follows up {message.fixes.join(", ")}")
+  }
+
   for line in message.prose { write_line(edit out, "  > {line}") }
 }
 
@@ -89,6 +93,7 @@ fn explanation(outcome: Outcome, change: Change, entries: [Entry]) -> Text {
     :added => "announced as new"
     :improved => "announced as an improvement"
     :fixed => "announced as a fix"
+    :folded => "not announced, as users never had what it improves"
     :removed(cause) => "announced as no longer available: {reason(cause, entries)}"
     :taken_back(cause) => "users had this, and lose it: {reason(cause, entries)}"
     :out(cause) => "not in the app: {reason(cause, entries)}"
@@ -103,5 +108,6 @@ fn explanation(outcome: Outcome, change: Change, entries: [Entry]) -> Text {
 fn reason(cause: Cause, entries: [Entry]) -> Text {
   match cause {
     :undone(by) => "undone by {entries[by].change.message.id}"
+    :moot(by) => "what it fixes was undone by {entries[by].change.message.id}"
   }
 }

@@ -87,3 +87,13 @@ test "a change that's undone names its reversal, and the reversal names the chan
 
     """)
 }
+
+test "testers see a fix that users don't" {
+  expect list_for("=== a\nfeat: Maps\n=== b\nfix: Zoom\nFixes: a").ends_with("""
+    In this release, but not announced (1)
+    - b, line 3: fix: Zoom
+      not announced, as users never had what it improves
+      follows up a
+
+    """)
+}
