@@ -17,11 +17,12 @@ pub fn Change.is_clear(self) -> Bool { @message.problem is none }
 // Where an id is first used, and whether it's used again.
 data Use { at: Size, is_repeated: Bool = false }
 
-type Index { uses: Map<Text, Use> = Map() }
+type Index { uses: Map<Text, Use> = Map(), features: Set<Text> = Set() }
 
 fn Index.new(messages: [Message]) -> Index {
   var index = Index {}
   for at, message in messages {
+    if message.kind.is_work() { index.features.extend(message.features) }
     if message.id.is_empty() { continue }
     edit use = index.uses.get_or_insert(message.id, Use { at })
     if use.at != at { use.is_repeated = true }
@@ -38,6 +39,11 @@ pub fn link(messages: [Message]) -> List<Change> {
     var change = Change { message, platforms }
     if index.uses.get(message.id) is some(use) and use.at != at {
       change.message.object(:repeated_id(messages[use.at].line_number))
+    }
+
+    if message.kind.is_switch()
+        and message.features.first_where(name => not index.features.has(name)) is some(name) {
+      change.message.object(:unknown_feature(name))
     }
 
     // A reversal takes effect whatever it's said to fix.
@@ -83,10 +89,8 @@ fn reference_problem(kind: Kind, id: Str, use: Use, earlier: [Change]) -> Proble
   if can_name(kind, target.message.kind) { none } else { :not_a_change(id) }
 }
 
-// A fix to a reversal wouldn't say which change it repairs, or so whether users ever had that.
-table can_name(kind: Kind, target: Kind) -> Bool {
-  _       | :release => false
-  :revert | _        => true
-  _       | :revert  => false
-  _       | _        => true
+// A fix to a reversal or a switch wouldn't say which change it repairs, and so whether users had
+// it.
+fn can_name(kind: Kind, target: Kind) -> Bool {
+  if kind is :revert { target is not :release } else { target.is_work() }
 }

@@ -32,3 +32,12 @@ test "a fix takes its platforms from what it fixes, which has to be a change" {
   expect last_problem("{maps}=== r\nrevert: No\nReverts: a\n=== f\nfix: Zoom\nFixes: r")
     == :not_a_change("r")
 }
+
+test "a switch has to name a feature that some change has" {
+  hidden = "{maps}Feature: Maps\n"
+  switch = "=== s\nenable: Launch\nFeature: MAPS\n"
+  expect last_problem("{hidden}{switch}") is none
+  expect link(messages.parse("{switch}{hidden}"))[0].is_clear()
+  expect last_problem("{maps}{switch}") == :unknown_feature("maps")
+  expect last_problem("{hidden}{switch}=== f\nfix: Zoom\nFixes: s") == :not_a_change("s")
+}

@@ -5,7 +5,12 @@ import ./platforms { Platform }
 import ./problems { Problem }
 
 // What a heading's type makes of a message. Upkeep is work that users don't see.
-pub type Kind = feat | fix | perf | upkeep | revert | release | unknown
+pub type Kind = feat | fix | perf | upkeep | revert | enable | disable | release | unknown
+
+// Whether it changes the app directly, and not by way of other messages.
+pub fn Kind.is_work(self) -> Bool { self is :feat | :fix | :perf | :upkeep }
+
+pub fn Kind.is_switch(self) -> Bool { self is :enable | :disable }
 
 pub data Message {
   id: Text = "",  // This is empty if the message has no usable id.
@@ -15,6 +20,7 @@ pub data Message {
   summary: Text = "",
   prose: List<Text> = [],
   platforms: List<Platform> = [],  // With no label, this is empty, which means all of them.
+  features: List<Text> = [],       // in lower case
   reverts: List<Text> = [],
   fixes: List<Text> = [],
   problem: Problem? = none,
@@ -24,7 +30,7 @@ const type_letters = ascii_set_where(c => c is 'a'..='z' | 'A'..='Z')
 const label_letters = ascii_set_where(c => c is 'a'..='z' | 'A'..='Z' | '0'..='9' | '-' | '_')
 
 // The labels that affect the notes.
-type Label = platform | reverts | fixes
+type Label = platform | feature | reverts | fixes
 
 // Labels that are only for people, as is any whose name ends in "-by". The rest need review, since
 // a misspelled label could otherwise put a change in notes where it doesn't belong.
@@ -36,6 +42,8 @@ table kind_of_type(word: Str) -> Kind {
   "feat"    => :feat
   "fix"     => :fix
   "perf"    => :perf
+  "enable"  => :enable
+  "disable" => :disable
   "release" => :release
   "revert"  => :revert
   "build" or "chore" or "ci" or "docs" or "refactor" or "style" or "test" => :upkeep
@@ -154,6 +162,7 @@ fn Message.read_label(edit self, label: Label, value: Str) {
         Platform.from_name(value.lower_ascii()) else return @object(:unknown_platform(value))
       @platforms.push_unique(platform)
     }
+    :feature => @features.push(unicode.lower(value))
     :reverts => @reverts.push(value)
     :fixes => @fixes.push(value)
   }
@@ -165,6 +174,8 @@ fn Message.check_labels(edit self) {
   if @kind is not :revert and not @reverts.is_empty() { @object(:unsuitable_label("Reverts")) }
   can_fix = @kind is :fix | :perf | :upkeep | :revert
   if not can_fix and not @fixes.is_empty() { @object(:unsuitable_label("Fixes")) }
+  if @kind.is_switch() and @features.is_empty() { @object(:missing_label("Feature")) }
+  if @kind is :release and not @features.is_empty() { @object(:unsuitable_label("Feature")) }
 }
 
 pub fn Message.is_for(self, platform: Platform) -> Bool {

@@ -85,4 +85,6 @@ test "the labels have to suit the type" {
   expect problem_of("fix: Crash\nReverts: a") == :unsuitable_label("Reverts")
   expect problem_of("{each("fix", "perf", "test")}: Mend\nFixes: a") is none
   expect problem_of("feat: Maps\nFixes: a") == :unsuitable_label("Fixes")
+  expect problem_of("{each("enable", "disable")}: Maps") == :missing_label("Feature")
+  expect problem_of("release: 1.0\nFeature: maps") == :unsuitable_label("Feature")
 }

@@ -16,6 +16,7 @@ pub type Outcome =
   | taken_back(Cause)  // a fix or a speed-up that users had
   | out(Cause)
   | reversal
+  | switch
   | upkeep
   | release
   | earlier
@@ -30,7 +31,7 @@ pub fn Outcome.news(self) -> News? {
     :improved => :improved
     :fixed => :fixed
     :removed(_) => :removed
-    :unclear(_) | :taken_back(_) | :out(_) | :reversal | :upkeep | :release => none
+    :unclear(_) | :taken_back(_) | :out(_) | :reversal | :switch | :upkeep | :release => none
     :folded | :earlier | :other_platform => none
   }
 }
@@ -39,16 +40,33 @@ pub fn Outcome.news(self) -> News? {
 pub fn judge(changes: [Change], baseline: Baseline) -> List<Outcome> {
   before = snapshot.presences(changes[..baseline.released], baseline.platform)
   now = snapshot.presences(changes, baseline.platform)
+  familiar = Familiar(changes, before, now)
   List.filled_by(changes.size, at => {
-    compare(changes[at], before.get(at), now[at], is_about_the_familiar(changes[at], before, now))
+    compare(changes[at], before.get(at), now[at], familiar.is_subject_of(changes[at]))
   })
 }
 
-// Whether a fix or a speed-up concerns something that users had, and still have. One that names
-// nothing is taken to concern the app as they know it.
-fn is_about_the_familiar(change: Change, before: [Presence], now: [Presence]) -> Bool {
-  change.fixes.is_empty()
-    or change.fixes.any(target => before.get(target) is some(:live) and now[target] is :live)
+// The changes that users had in the last release and still have, and those changes' features.
+type Familiar { is_kept: List<Bool>, features: Set<Text> }
+
+fn Familiar.new(changes: [Change], before: [Presence], now: [Presence]) -> Familiar {
+  is_kept = List.filled_by(changes.size, at => before.get(at) is some(:live) and now[at] is :live)
+  var features = Set<Text>()
+  for at, change in changes {
+    if is_kept[at] and change.message.kind.is_work() { features.extend(change.message.features) }
+  }
+
+  Familiar { is_kept, features }
+}
+
+// A fix or a speed-up is about the changes that it names, or else about its features. With neither
+// label, it's taken to be about the app as users know it.
+fn Familiar.is_subject_of(self, change: Change) -> Bool {
+  if change.fixes.is_empty() {
+    change.message.features.all(feature => @features.has(feature))
+  } else {
+    change.fixes.any(target => @is_kept[target])
+  }
 }
 
 // `before` is none for a change that came after the last release.
@@ -60,7 +78,8 @@ fn compare(change: Change, before: Presence?, now: Presence, is_familiar: Bool) 
 
   match (before, now) {
     (none, :absent) => :other_platform
-    (some(_), :absent) | (some(:live), :live) | (some(:out(_)), :out(_)) => :earlier
+    (some(_), :absent) | (some(:live), :live) => :earlier
+    (some(:out(:undone(_) | :moot(_))), :out(:undone(_) | :moot(_))) => :earlier
     (_, :live) => arrival(kind, is_familiar)
     (some(:live), :out(cause)) => departure(kind, cause)
     (_, :out(cause)) => :out(cause)
@@ -74,6 +93,7 @@ fn arrival(kind: Kind, is_familiar: Bool) -> Outcome {
     :fix => if is_familiar { :fixed } else { :folded }
     :upkeep => :upkeep
     :revert => :reversal
+    :enable | :disable => :switch
     :release => :release
     :unknown => panic("a message of unknown kind has a problem")
   }

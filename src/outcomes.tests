@@ -84,3 +84,55 @@ test "a fix is announced on just the platform whose users had the change" {
   outcomes = outcomes_on(platform, [feat, "release: 1.0; Platform: ios", fix(0)])
   expect outcomes[2] == if platform is :ios { :fixed } else { :folded }
 }
+
+const hidden: Str = "feat: Dark mode; Feature: dark"
+const hidden_fix: Str = "fix: Contrast; Feature: dark"
+const enable: Str = "enable: Launch; Feature: dark"
+const disable: Str = "disable: Pause; Feature: dark"
+const off: Outcome = :out(:switched_off("dark"))
+
+test "a hidden feature and its fixes wait, from one release to the next" {
+  expect outcomes_on(:ios, [hidden, release, hidden_fix, fix(0)]) == [off, :earlier, off, off]
+}
+
+test "a feature is announced in the release that switches it on, without its fixes" {
+  expect outcomes_on(:ios, [hidden, hidden_fix, release, fix(0), enable])
+    == [:added, :folded, :earlier, :folded, :switch]
+}
+
+test "once users have a feature, its additions and fixes are news" {
+  expect outcomes_on(:ios, [hidden, enable, release, hidden, hidden_fix])
+    == [:earlier, :earlier, :earlier, :added, :fixed]
+}
+
+test "a switch that was on with nothing behind it gave users nothing to fix" {
+  expect outcomes_on(:ios, [enable, release, hidden, hidden_fix])[2..] == [:added, :folded]
+}
+
+test "a hidden fix to something that users have is announced when it's switched on" {
+  gated: Str = "fix: Mend; Fixes: 0; Feature: dark"
+  expect outcomes_on(:ios, [feat, release, gated])[2] == off
+  expect outcomes_on(:ios, [feat, gated, release, enable])[1] == :fixed
+}
+
+test "the last switch that hasn't been undone decides" {
+  expect outcomes_on(:ios, [hidden, enable, disable])[0] == off
+  expect outcomes_on(:ios, [hidden, enable, undo(1)])[0] == off
+  expect outcomes_on(:ios, [hidden, enable, disable, undo(2)])[0] == :added
+  expect outcomes_on(:ios, [hidden, enable, release, disable])[0] == :removed(:switched_off("dark"))
+  expect outcomes_on(:ios, [hidden, enable, release, disable, enable])[0] == :earlier
+}
+
+test "a switch can be for one platform" {
+  lines = [hidden, "enable: Launch; Feature: dark; Platform: ios"]
+  expect outcomes_on(:ios, lines)[0] == :added and outcomes_on(:android, lines)[0] == off
+}
+
+test "a change with two features waits for both" {
+  expect outcomes_on(:ios, ["feat: Night maps; Feature: dark, maps", enable])[0]
+    == :out(:switched_off("maps"))
+}
+
+test "a hidden change that's undone doesn't launch with its feature" {
+  expect outcomes_on(:ios, [hidden, release, undo(0), enable])[0] == :out(:undone(2))
+}

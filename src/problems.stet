@@ -20,6 +20,7 @@ pub type Problem =
   | unclear_reference(Text)
   | not_a_change(Text)
   | no_shared_platform
+  | unknown_feature(Text)
 
 pub fn Problem.explanation(self) -> Text {
   match self {
@@ -43,5 +44,6 @@ pub fn Problem.explanation(self) -> Text {
     :unclear_reference(id) => "it names {id}, which can't be classified either"
     :not_a_change(id) => "it names {id}, where it should name the change itself"
     :no_shared_platform => "it has no platform in common with what it names"
+    :unknown_feature(name) => "it switches \"{name}\", but no change has that feature"
   }
 }

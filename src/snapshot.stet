@@ -7,6 +7,7 @@ import ./platforms { Platform }
 pub type Cause =
   | undone(by: Size)
   | moot(by: Size)  // What it fixes was undone.
+  | switched_off(feature: Text)
 
 pub type Presence =
   | live
@@ -15,8 +16,12 @@ pub type Presence =
 
 pub fn presences(changes: [Change], platform: Platform) -> List<Presence> {
   undone_by = reversals(changes, platform)
+  features_on = switched_on(changes, platform, undone_by)
   var found = List<Presence>()
-  for at, change in changes { found.push(presence(change, platform, undone_by[at], found)) }
+  for at, change in changes {
+    found.push(presence(change, platform, undone_by[at], features_on, found))
+  }
+
   found
 }
 
@@ -36,9 +41,34 @@ fn reversals(changes: [Change], platform: Platform) -> List<Size?> {
   undone_by
 }
 
-fn presence(change: Change, platform: Platform, undone_by: Size?, earlier: [Presence]) -> Presence {
+// A feature is off at first. After that, the last of its switches that hasn't been undone decides.
+fn switched_on(changes: [Change], platform: Platform, undone_by: [Size?]) -> Set<Text> {
+  var features = Set<Text>()
+  for at, change in changes {
+    if not applies(change, platform) or undone_by[at] is not none { continue }
+    for feature in change.message.features {
+      if change.message.kind is :enable { features.add(feature) }
+      if change.message.kind is :disable { _ = features.swap_remove(feature) }
+    }
+  }
+
+  features
+}
+
+fn presence(
+  change: Change,
+  platform: Platform,
+  undone_by: Size?,
+  features_on: Set<Text>,
+  earlier: [Presence],
+) -> Presence {
   if not applies(change, platform) { return :absent }
   if undone_by is some(by) { return :out(:undone(by)) }
+  if not change.message.kind.is_work() { return :live }
+  if change.message.features.first_where(feature => not features_on.has(feature)) is some(feature) {
+    return :out(:switched_off(feature))
+  }
+
   if change.fixes.is_empty() or change.fixes.any(target => earlier[target] is :live) {
     return :live
   }
@@ -51,6 +81,7 @@ fn presence(change: Change, platform: Platform, undone_by: Size?, earlier: [Pres
 fn inherited_cause(fixed: Presence) -> Cause? {
   match fixed {
     :out(:undone(by)) | :out(:moot(by)) => :moot(by)
+    :out(:switched_off(feature)) => :switched_off(feature)
     :live | :absent => none
   }
 }

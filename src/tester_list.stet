@@ -11,6 +11,7 @@ table Section    | title: Str {
   review         | "Needs review"
   announced      | "In the public notes"
   unannounced    | "In this release, but not announced"
+  hidden         | "Switched off"
   undone         | "Undone"
   controls       | "Reversals and switches"
   upkeep         | "Internal"
@@ -23,8 +24,9 @@ fn section_for(outcome: Outcome) -> Section {
     :unclear(_) => :review
     :added | :improved | :fixed | :removed(_) => :announced
     :folded | :taken_back(_) => :unannounced
+    :out(:switched_off(_)) => :hidden
     :out(_) => :undone
-    :reversal => :controls
+    :reversal | :switch => :controls
     :upkeep | :release => :upkeep
     :earlier => :earlier
     :other_platform => :other_platform
@@ -96,8 +98,12 @@ fn explanation(outcome: Outcome, change: Change, entries: [Entry]) -> Text {
     :folded => "not announced, as users never had what it improves"
     :removed(cause) => "announced as no longer available: {reason(cause, entries)}"
     :taken_back(cause) => "users had this, and lose it: {reason(cause, entries)}"
-    :out(cause) => "not in the app: {reason(cause, entries)}"
+    :out(cause) => "users don't get this: {reason(cause, entries)}"
     :reversal => "undoes {change.message.reverts.join(", ")}"
+    :switch => {
+      position = if change.message.kind is :enable { "on" } else { "off" }
+      "switches {position} {change.message.features.join(", ")}"
+    }
     :upkeep => "nothing for users to see"
     :release => "marks a release"
     :earlier => "dealt with in an earlier release"
@@ -108,6 +114,7 @@ fn explanation(outcome: Outcome, change: Change, entries: [Entry]) -> Text {
 fn reason(cause: Cause, entries: [Entry]) -> Text {
   match cause {
     :undone(by) => "undone by {entries[by].change.message.id}"
+    :switched_off(feature) => "{feature} is switched off"
     :moot(by) => "what it fixes was undone by {entries[by].change.message.id}"
   }
 }

@@ -79,7 +79,7 @@ test "a change that's undone names its reversal, and the reversal names the chan
   expect list_for(text).ends_with("""
     Undone (1)
     - a, line 1: feat: Maps
-      not in the app: undone by b
+      users don't get this: undone by b
 
     Reversals and switches (1)
     - b, line 3: revert: Not ready
@@ -94,6 +94,20 @@ test "testers see a fix that users don't" {
     - b, line 3: fix: Zoom
       not announced, as users never had what it improves
       follows up a
+
+    """)
+}
+
+test "testers see what's behind a switch" {
+  text = "=== a\nfeat: Dark mode\nFeature: dark\n=== b\ndisable: Not yet\nFeature: dark"
+  expect list_for(text).ends_with("""
+    Switched off (1)
+    - a, line 1: feat: Dark mode
+      users don't get this: dark is switched off
+
+    Reversals and switches (1)
+    - b, line 4: disable: Not yet
+      switches off dark
 
     """)
 }
