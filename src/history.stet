@@ -46,13 +46,10 @@ pub fn link(messages: [Message]) -> List<Change> {
       change.message.object(:unknown_feature(name))
     }
 
-    // A reversal takes effect whatever it's said to fix.
-    if message.kind is :revert {
-      change.reverts = change.follow(message.reverts, index, changes)
-    } else {
-      change.fixes = change.follow(message.fixes, index, changes)
-    }
+    change.reverts = change.follow(message.reverts, index, changes)
 
+    // A reversal takes effect whatever it's said to fix.
+    if message.kind is not :revert { change.fixes = change.follow(message.fixes, index, changes) }
     changes.push(change)
   }
 

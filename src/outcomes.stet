@@ -1,13 +1,15 @@
 // Decides what each message means for a platform's users, by comparing what they got in the last
 // release with what they're about to get.
+import ./doubts
 import ./history { Change }
 import ./messages { Kind }
 import ./problems { Problem }
 import ./releases { Baseline }
-import ./snapshot { Cause, Presence }
+import ./snapshot { Cause, Presence, Snapshot }
 
 pub type Outcome =
   | unclear(Problem)
+  | held(by: Size)  // It would be announced, but an unclear message may be meant to change that.
   | added
   | improved
   | fixed
@@ -32,18 +34,47 @@ pub fn Outcome.news(self) -> News? {
     :fixed => :fixed
     :removed(_) => :removed
     :unclear(_) | :taken_back(_) | :out(_) | :reversal | :switch | :upkeep | :release => none
-    :folded | :earlier | :other_platform => none
+    :held(_) | :folded | :earlier | :other_platform => none
   }
 }
 
 // Returns each change's outcome on the baseline's platform.
 pub fn judge(changes: [Change], baseline: Baseline) -> List<Outcome> {
-  before = snapshot.presences(changes[..baseline.released], baseline.platform)
-  now = snapshot.presences(changes, baseline.platform)
-  familiar = Familiar(changes, before, now)
-  List.filled_by(changes.size, at => {
-    compare(changes[at], before.get(at), now[at], familiar.is_subject_of(changes[at]))
-  })
+  before = Snapshot(changes[..baseline.released], baseline.platform)
+  now = Snapshot(changes, baseline.platform)
+  familiar = Familiar(changes, before.presences, now.presences)
+  doubted_by = doubts.find(changes, now.presences)
+  var outcomes = List<Outcome>()
+  for at, change in changes {
+    outcome: Outcome = if change.message.problem is some(problem) {
+      if at >= baseline.released or is_launching(change, before, now) {
+        :unclear(problem)
+      } else {
+        :earlier
+      }
+    } else {
+      compare(
+        change.message.kind,
+        before.presences.get(at),
+        now.presences[at],
+        familiar.is_subject_of(change),
+      )
+    }
+
+    outcomes.push(unless_doubted(outcome, doubted_by[at]))
+  }
+
+  outcomes
+}
+
+fn is_launching(change: Change, before: Snapshot, now: Snapshot) -> Bool {
+  change.message.features.any(
+    name => now.features_on.has(name) and not before.features_on.has(name)
+  )
+}
+
+fn unless_doubted(take outcome: Outcome, doubted_by: Size?) -> Outcome {
+  if doubted_by is some(by) and outcome.news() is not none { :held(by) } else { outcome }
 }
 
 // The changes that users had in the last release and still have, and those changes' features.
@@ -70,12 +101,7 @@ fn Familiar.is_subject_of(self, change: Change) -> Bool {
 }
 
 // `before` is none for a change that came after the last release.
-fn compare(change: Change, before: Presence?, now: Presence, is_familiar: Bool) -> Outcome {
-  kind = change.message.kind
-  if change.message.problem is some(problem) {
-    return if before is none { :unclear(problem) } else { :earlier }
-  }
-
+fn compare(kind: Kind, before: Presence?, now: Presence, is_familiar: Bool) -> Outcome {
   match (before, now) {
     (none, :absent) => :other_platform
     (some(_), :absent) | (some(:live), :live) => :earlier

@@ -136,3 +136,43 @@ test "a change with two features waits for both" {
 test "a hidden change that's undone doesn't launch with its feature" {
   expect outcomes_on(:ios, [hidden, release, undo(0), enable])[0] == :out(:undone(2))
 }
+
+test "a change isn't announced if an unclear message may have undone it" {
+  unclear: Str = each(
+    "revert: Undo; Reverts: 0, 99",
+    "revert: Undo; Reverts: 0; Platform: iphone",
+    "revert: Undo; Reverts: 0; More prose",
+    "fix: Back it out; Reverts: 0",
+    "Back it out; Reverts: 0",
+  )
+  expect outcomes_on(:ios, [feat, unclear])[0] == :held(1)
+  expect outcomes_on(:ios, [feat, release, unclear, fix(0)])[3] == :held(2)
+}
+
+test "doubt follows a chain of reversals, but only holds back news" {
+  expect outcomes_on(:ios, [feat, undo(0), undo(1), "Oops; Reverts: 2"])[..3]
+    == [:held(3), :out(:undone(2)), :reversal]
+}
+
+test "a file that's newest first doesn't announce what was undone" {
+  expect outcomes_on(:ios, [undo(1), feat]) == [:unclear(:later_reference("1")), :held(0)]
+}
+
+test "an unclear switch holds its feature back, until a later switch settles it" {
+  unclear: Str = each(
+    "disable: Pause; Feature: dark; Platform: iphone",
+    "disabel: Pause; Feature: dark",
+    "chore: Tidy; disable: Pause; Feature: dark",
+    "Oops; Reverts: 1",
+  )
+  expect outcomes_on(:ios, [hidden, enable, unclear])[0] == :held(2)
+  expect outcomes_on(:ios, [hidden, enable, unclear, enable])[0] == :added
+}
+
+test "an old unclear message comes up for review when its feature launches" {
+  unclear: Str = "feat: Dark icons; Feature: dark; Platform: iphone"
+  expect outcomes_on(:ios, [hidden, unclear, release])[1] == :earlier
+  expect outcomes_on(:ios, [hidden, unclear, release, enable])[..2]
+    == [:added, :unclear(:unknown_platform("iphone"))]
+  expect outcomes_on(:ios, [hidden, unclear, enable, release])[1] == :earlier
+}

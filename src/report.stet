@@ -31,4 +31,6 @@ pub fn Report.new(text: Str, platforms: [Platform], since: Str?) -> Report {
   Report { baselines, entries }
 }
 
-pub fn Entry.needs_review(self) -> Bool { @verdicts.any(verdict => verdict.outcome is :unclear(_)) }
+pub fn Entry.needs_review(self) -> Bool {
+  @verdicts.any(verdict => verdict.outcome is :unclear(_) | :held(_))
+}

@@ -14,7 +14,9 @@ pub type Presence =
   | out(Cause)
   | absent  // It's for another platform, or can't be classified.
 
-pub fn presences(changes: [Change], platform: Platform) -> List<Presence> {
+pub data Snapshot { presences: List<Presence>, features_on: Set<Text> }
+
+pub fn Snapshot.new(changes: [Change], platform: Platform) -> Snapshot {
   undone_by = reversals(changes, platform)
   features_on = switched_on(changes, platform, undone_by)
   var found = List<Presence>()
@@ -22,7 +24,7 @@ pub fn presences(changes: [Change], platform: Platform) -> List<Presence> {
     found.push(presence(change, platform, undone_by[at], features_on, found))
   }
 
-  found
+  Snapshot { presences: found, features_on }
 }
 
 fn applies(change: Change, platform: Platform) -> Bool {

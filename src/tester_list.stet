@@ -21,7 +21,7 @@ table Section    | title: Str {
 
 fn section_for(outcome: Outcome) -> Section {
   match outcome {
-    :unclear(_) => :review
+    :unclear(_) | :held(_) => :review
     :added | :improved | :fixed | :removed(_) => :announced
     :folded | :taken_back(_) => :unannounced
     :out(:switched_off(_)) => :hidden
@@ -92,6 +92,10 @@ fn write_line(edit out: Text, line: Str) {
 fn explanation(outcome: Outcome, change: Change, entries: [Entry]) -> Text {
   match outcome {
     :unclear(problem) => "can't be classified: {problem.explanation()}"
+    :held(by) => {
+      line_number = entries[by].change.message.line_number
+      "not announced until the message on line {line_number} is put right, as that may affect it"
+    }
     :added => "announced as new"
     :improved => "announced as an improvement"
     :fixed => "announced as a fix"

@@ -111,3 +111,15 @@ test "testers see what's behind a switch" {
 
     """)
 }
+
+test "a change that an unclear message may undo goes to review with it" {
+  text = "=== a\nfeat: Maps\n=== b\nrevert: No\nReverts: a, z"
+  expect list_for(text).ends_with("""
+    Needs review (2)
+    - a, line 1: feat: Maps
+      not announced until the message on line 3 is put right, as that may affect it
+    - b, line 3: revert: No
+      can't be classified: it names "z", which isn't an id in this file
+
+    """)
+}
