@@ -17,7 +17,18 @@ pub fn Change.is_clear(self) -> Bool { @message.problem is none }
 // Where an id is first used, and whether it's used again.
 data Use { at: Size, is_repeated: Bool = false }
 
-type Index { uses: Map<Text, Use> = Map(), features: Set<Text> = Set() }
+type Index {
+  uses: Map<Text, Use> = Map(),
+  hashes: List<Text> = [],  // the ids that are whole git hashes, sorted
+  features: Set<Text> = Set(),
+}
+
+const hex_digits = ascii_set("0123456789abcdef")
+const shortest_hash = 7  // as git abbreviates them
+
+fn is_whole_hash(id: Str) -> Bool {
+  id.size is 40 | 64 and id.bytes.all(digit => hex_digits.has(digit))
+}
 
 fn Index.new(messages: [Message]) -> Index {
   var index = Index {}
@@ -28,7 +39,16 @@ fn Index.new(messages: [Message]) -> Index {
     if use.at != at { use.is_repeated = true }
   }
 
+  index.hashes = index.uses.keys().filter(id => is_whole_hash(id)).sorted()
   index
+}
+
+// Returns the ids that a reference could mean. Only a git hash can be abbreviated.
+fn Index.look_up(self, id: Str) -> List<Use> {
+  if @uses.get(id) is some(use) { return [use] }
+  if id.size < shortest_hash { return [] }
+  rest = @hashes[@hashes.partition_point(hash => hash < id)..]
+  rest[..rest.partition_point(hash => hash.starts_with(id))].map(hash => @uses[hash])
 }
 
 pub fn link(messages: [Message]) -> List<Change> {
@@ -60,13 +80,9 @@ pub fn link(messages: [Message]) -> List<Change> {
 fn Change.follow(edit self, ids: [Text], index: Index, earlier: [Change]) -> List<Size> {
   var targets = List<Size>()
   for id in ids {
-    use = index.uses.get(id) else {
-      @message.object(:unknown_reference(id))
-      continue
-    }
-
-    targets.push(use.at)
-    if reference_problem(@message.kind, id, use, earlier) is some(problem) {
+    uses = index.look_up(id)
+    for use in uses { targets.push(use.at) }
+    if reference_problem(@message.kind, id, uses, earlier) is some(problem) {
       @message.object(problem)
     }
   }
@@ -79,8 +95,9 @@ fn Change.follow(edit self, ids: [Text], index: Index, earlier: [Change]) -> Lis
   targets
 }
 
-fn reference_problem(kind: Kind, id: Str, use: Use, earlier: [Change]) -> Problem? {
-  if use.is_repeated { return :ambiguous_reference(id) }
+fn reference_problem(kind: Kind, id: Str, uses: [Use], earlier: [Change]) -> Problem? {
+  use = uses.first() else return :unknown_reference(id)
+  if uses.size > 1 or use.is_repeated { return :ambiguous_reference(id) }
   target = earlier.get(use.at) else return :later_reference(id)
   if not target.is_clear() { return :unclear_reference(id) }
   if can_name(kind, target.message.kind) { none } else { :not_a_change(id) }

@@ -41,3 +41,15 @@ test "a switch has to name a feature that some change has" {
   expect last_problem("{maps}{switch}") == :unknown_feature("maps")
   expect last_problem("{hidden}{switch}=== f\nfix: Zoom\nFixes: s") == :not_a_change("s")
 }
+
+test "a git hash can be abbreviated, as long as only one fits" {
+  zeros = "0".repeat(each(32, 56))
+  text =
+    "=== abcdef12{zeros}\nfeat: Maps\n=== abcdef13{zeros}\nfeat: Search\n=== 12345678\nfeat: Tabs\n"
+      + "=== r\nrevert: Undo\nReverts: "
+  expect last_change("{text}abcdef13").reverts == [1] and last_problem("{text}abcdef13") is none
+  expect last_change("{text}abcdef1").reverts == [0, 1]
+  expect last_problem("{text}abcdef1") == :ambiguous_reference("abcdef1")
+  unknown = each("abcdef", "abcdef14", "1234567")
+  expect last_problem("{text}{unknown}") == :unknown_reference(unknown)
+}

@@ -110,6 +110,11 @@ fn split_heading(line: Str) -> (Str, Str)? {
 
 fn Message.read_heading(edit self, line: Str) {
   @heading = line
+  if line.starts_with("Revert \"") or line.starts_with("Reapply \"") {
+    @kind = :revert  // git wrote this heading.
+    return
+  }
+
   (word, summary) = split_heading(line) else return @object(:untyped_heading)
   @kind = kind_of_type(word.lower_ascii())
   @summary = summary.replace("\t", " ")
@@ -126,6 +131,18 @@ fn split_label(line: Str) -> (Str, Str)? {
   (line[..name_end], unicode.trim(value))
 }
 
+// A hash is often followed by its subject, as in `Fixes: 1a2b3c4 ("Add maps, at last")`. With more
+// than one subject the value is left whole, so that it goes to review and no hash is dropped.
+fn without_subject(value: Str) -> Str {
+  if value.count(" (\"") == 1 and value.ends_with("\")") { value.cut_text(" (\"").0 } else { value }
+}
+
+// git names what it reverted in a sentence, and not in a label.
+fn commit_reverted_by(line: Str) -> Str? {
+  rest = try line.strip_prefix("This reverts commit ")
+  rest.words().first().map(word => word.trim_end_chars(ascii_set(".,")))
+}
+
 // The closing labels are all that follows the last line that isn't a label.
 fn Message.read_body(edit self, lines: [Str]) {
   last_prose = lines.find_last_where(line => split_label(line) is none) else -1
@@ -136,6 +153,7 @@ fn Message.read_body(edit self, lines: [Str]) {
       @object(:second_heading(line))
     }
 
+    if commit_reverted_by(line) is some(id) { @reverts.push(id) }
     (name, value) = split_label(line) else {
       @prose.push(line)
       continue
@@ -145,7 +163,7 @@ fn Message.read_body(edit self, lines: [Str]) {
     is_closing = at > last_prose
     if Label.from_name(key) is some(label) {
       if not is_closing { @object(:misplaced_label(name)) }
-      for item in value.split(',') { @read_label(label, unicode.trim(item)) }
+      for item in without_subject(value).split(',') { @read_label(label, unicode.trim(item)) }
     } else {
       is_remark = remarks.has(key) or key.ends_with("-by")
       if is_closing and not is_remark { @object(:unknown_label(name)) }

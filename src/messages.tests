@@ -88,3 +88,16 @@ test "the labels have to suit the type" {
   expect problem_of("{each("enable", "disable")}: Maps") == :missing_label("Feature")
   expect problem_of("release: 1.0\nFeature: maps") == :unsuitable_label("Feature")
 }
+
+test "git's own reversals are understood" {
+  heading = each(`Revert "feat: Maps"`, `Reapply "feat: Maps"`, "revert: No maps")
+  ending = each(".", ", reversing", " (feat: Maps, 2027-01-04).")
+  message = parse("=== b\n{heading}\n\nThis reverts commit 1a2b3c4{ending}")[0]
+  expect message.problem is none and message.kind == :revert and message.reverts == ["1a2b3c4"]
+  expect problem_of(heading) == :missing_label("Reverts")
+}
+
+test "a hash can be followed by its subject" {
+  expect parse("=== b\nfix: Zoom\n" + `Fixes: 1a2b3c4 ("Maps, at last")`)[0].fixes == ["1a2b3c4"]
+  expect parse("=== b\nfix: Zoom\n" + `Fixes: a ("Maps"), b`)[0].fixes == [`a ("Maps")`, "b"]
+}
