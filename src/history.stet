@@ -2,6 +2,7 @@
 import ./messages { Kind, Message }
 import ./platforms { Platform }
 import ./problems { Problem }
+import ./rules { is_linked }
 
 pub data Change {
   message: Message,
@@ -52,6 +53,9 @@ fn Index.look_up(self, id: Str) -> List<Use> {
 }
 
 pub fn link(messages: [Message]) -> List<Change> {
+  claim result.size == messages.size
+  claim is_linked(result)
+
   index = Index(messages)
   var changes = List<Change>()
   for at, message in messages {
@@ -78,6 +82,12 @@ pub fn link(messages: [Message]) -> List<Change> {
 
 // Returns the positions of the messages with these ids, and checks that each can be relied on.
 fn Change.follow(edit self, ids: [Text], index: Index, earlier: [Change]) -> List<Size> {
+  claim if @is_clear() {
+    (old self).is_clear() and every target in result { target < earlier.size }
+  }
+
+  claim @reverts == old @reverts
+
   var targets = List<Size>()
   for id in ids {
     uses = index.look_up(id)

@@ -5,6 +5,7 @@ import ./history { Change }
 import ./messages { Kind }
 import ./problems { Problem }
 import ./releases { Baseline }
+import ./rules { is_linked }
 import ./snapshot { Cause, Presence, Snapshot }
 
 pub type Outcome =
@@ -40,6 +41,8 @@ pub fn Outcome.news(self) -> News? {
 
 // Returns each change's outcome on the baseline's platform.
 pub fn judge(changes: [Change], baseline: Baseline) -> List<Outcome> {
+  proved require is_linked(changes)
+
   before = Snapshot(changes[..baseline.released], baseline.platform)
   now = Snapshot(changes, baseline.platform)
   familiar = Familiar(changes, before.presences, now.presences)

@@ -2,6 +2,7 @@
 // them.
 import ./history { Change }
 import ./platforms { Platform }
+import ./rules { is_linked, is_on, stands, users_have }
 
 // Why users don't have a change.
 pub type Cause =
@@ -17,10 +18,21 @@ pub type Presence =
 pub data Snapshot { presences: List<Presence>, features_on: Set<Text> }
 
 pub fn Snapshot.new(changes: [Change], platform: Platform) -> Snapshot {
+  proved require is_linked(changes)
+  claim result.presences.size == changes.size
+  claim every at in 0..changes.size {
+    (result.presences[at] is :live) == users_have(changes, platform, at)
+  }
+
   undone_by = reversals(changes, platform)
   features_on = switched_on(changes, platform, undone_by)
   var found = List<Presence>()
   for at, change in changes {
+    invariant found.size == at
+    invariant every done in 0..at {
+      (found[done] is :live) == users_have(changes, platform, done)
+    }
+
     found.push(presence(change, platform, undone_by[at], features_on, found))
   }
 
@@ -34,8 +46,21 @@ fn applies(change: Change, platform: Platform) -> Bool {
 // Returns, for each change, the first reversal of it that hasn't been undone itself. Reversals only
 // name earlier changes, so going backward settles each one before it's applied.
 fn reversals(changes: [Change], platform: Platform) -> List<Size?> {
+  proved require is_linked(changes)
+  claim result.size == changes.size
+  claim every at in 0..changes.size {
+    stands(changes, platform, at) == (applies(changes[at], platform) and result[at] is none)
+  }
+
   var undone_by: List<Size?> = List.filled(changes.size, none)
   for at, change in reverse changes {
+    invariant undone_by.size == changes.size
+    invariant every target in 0..changes.size {
+      (undone_by[target] is none) == every later in at..changes.size {
+        if changes[later].reverts.has(target) { not stands(changes, platform, later) }
+      }
+    }
+
     if not applies(change, platform) or undone_by[at] is not none { continue }
     for target in change.reverts { undone_by[target] = at }
   }
@@ -45,8 +70,19 @@ fn reversals(changes: [Change], platform: Platform) -> List<Size?> {
 
 // A feature is off at first. After that, the last of its switches that hasn't been undone decides.
 fn switched_on(changes: [Change], platform: Platform, undone_by: [Size?]) -> Set<Text> {
+  proved require undone_by.size == changes.size
+  proved require every at in 0..changes.size {
+    stands(changes, platform, at) == (applies(changes[at], platform) and undone_by[at] is none)
+  }
+
+  claim every feature: Text {
+    result.has(feature) == is_on(changes, platform, feature, changes.size)
+  }
+
   var features = Set<Text>()
   for at, change in changes {
+    invariant every name: Text { features.has(name) == is_on(changes, platform, name, at) }
+
     if not applies(change, platform) or undone_by[at] is not none { continue }
     for feature in change.message.features {
       if change.message.kind is :enable { features.add(feature) }

@@ -1,0 +1,50 @@
+// The terms that the claims are stated in. They say what the rules mean, slowly and plainly, and
+// are never run. `changes` is the history so far, and `at` is a position in it.
+import ./history { Change }
+import ./platforms { Platform }
+
+// A change that can be classified only reverts earlier ones.
+pub spec fn is_linked(changes: [Change]) -> Bool {
+  every at in 0..changes.size {
+    if changes[at].message.problem is none {
+      every target in changes[at].reverts { target < at }
+    }
+  }
+}
+
+// A change stands if it can be classified, is for the platform, and no reversal of it stands.
+pub spec fn stands(changes: [Change], platform: Platform, at: Int) -> Bool {
+  decreases changes.size - at
+
+  0 <= at < changes.size
+    and changes[at].message.problem is none
+    and changes[at].platforms.has(platform)
+    and every later in at + 1..changes.size {
+      if changes[later].reverts.has(at) { not stands(changes, platform, later) }
+    }
+}
+
+// Among the first `count` changes, the last switch of the feature that stands is an `enable`.
+pub spec fn is_on(changes: [Change], platform: Platform, feature: Text, count: Int) -> Bool {
+  if not 0 < count <= changes.size { return false }
+  last = changes[count - 1].message
+  if last.kind is :enable | :disable
+      and last.features.has(feature)
+      and stands(changes, platform, count - 1) {
+    return last.kind is :enable
+  }
+
+  is_on(changes, platform, feature, count - 1)
+}
+
+// Users have a change if it stands, its features are on, and they have something that it fixes.
+pub spec fn users_have(changes: [Change], platform: Platform, at: Int) -> Bool {
+  decreases at
+
+  if not 0 <= at < changes.size or not stands(changes, platform, at) { return false }
+  change = changes[at]
+  if change.message.kind is not :feat | :fix | :perf | :upkeep { return true }
+  (every feature in change.message.features { is_on(changes, platform, feature, changes.size) })
+    and (change.fixes.size == 0
+      or any target in change.fixes { target < at and users_have(changes, platform, target) })
+}
