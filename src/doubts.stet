@@ -4,8 +4,20 @@
 import ./history { Change }
 import ./snapshot { Presence }
 
+pub spec fn is_unclear(changes: [Change], at: Int) -> Bool {
+  0 <= at < changes.size and changes[at].message.problem is not none
+}
+
+pub spec fn are_founded(doubts: [Size?], changes: [Change]) -> Bool {
+  every doubt in doubts {
+    if doubt is some(by) { is_unclear(changes, by) }
+  }
+}
+
 // Returns, for each change, the position of an unclear message that puts it in doubt.
 pub fn find(changes: [Change], now: [Presence]) -> List<Size?> {
+  claim result.size == changes.size and are_founded(result, changes)
+
   var doubts = through_reversals(changes)
   features = doubted_features(changes, now, doubts)
   for at, change in changes {
@@ -20,6 +32,8 @@ pub fn find(changes: [Change], now: [Presence]) -> List<Size?> {
 
 // An unclear message is in doubt itself, and so is all that a doubted message reverts.
 fn through_reversals(changes: [Change]) -> List<Size?> {
+  claim result.size == changes.size and are_founded(result, changes)
+
   var doubts: List<Size?> = List.filled(changes.size, none)
 
   // These go first, as they may name later messages, in a file that's out of order.
@@ -40,6 +54,9 @@ fn through_reversals(changes: [Change]) -> List<Size?> {
 
 // A doubted switch puts its features in doubt, until a later switch settles them.
 fn doubted_features(changes: [Change], now: [Presence], doubts: [Size?]) -> Map<Text, Size> {
+  proved require are_founded(doubts, changes)
+  claim every _, by in result { is_unclear(changes, by) }
+
   var features = Map<Text, Size>()
   for at, change in changes {
     message = change.message

@@ -5,7 +5,7 @@ import ./history { Change }
 import ./messages { Kind }
 import ./problems { Problem }
 import ./releases { Baseline }
-import ./rules { is_linked }
+import ./rules { is_linked, users_had, users_have }
 import ./snapshot { Cause, Presence, Snapshot }
 
 pub type Outcome =
@@ -39,16 +39,71 @@ pub fn Outcome.news(self) -> News? {
   }
 }
 
+// What the public notes may say of a change, and what they have to.
+pub spec fn is_right(outcome: Outcome, changes: [Change], baseline: Baseline, at: Int) -> Bool {
+  change = changes.get(at) else return false
+  kind = change.message.kind
+  had = users_had(changes, baseline.platform, baseline.released, at)
+  has = users_have(changes, baseline.platform, at)
+  if change.message.problem is not none {
+    return outcome is :unclear(_) or (outcome is :earlier and at < baseline.released)
+  }
+
+  match outcome {
+    :added => kind is :feat and has and not had
+    :removed(_) => kind is :feat and had and not has
+    :fixed => kind is :fix and has and not had and had_subject(changes, baseline, change)
+    :improved => kind is :perf and has and not had and had_subject(changes, baseline, change)
+    :held(by) => by < changes.size and changes[by].message.problem is not none
+    :unclear(_) => false
+    else => match kind {
+      :feat => had == has
+      :fix | :perf => had or not has or not had_subject(changes, baseline, change)
+      else => true
+    }
+  }
+}
+
+// Users had, and still have, a change that this one fixes. If it names none, they had and still
+// have a change from each of its features.
+pub spec fn had_subject(changes: [Change], baseline: Baseline, change: Change) -> Bool {
+  if change.fixes.size > 0 {
+    return any target in change.fixes { is_kept(changes, baseline, target) }
+  }
+
+  every feature in change.message.features {
+    any at in 0..changes.size {
+      is_kept(changes, baseline, at)
+        and changes[at].message.kind is :feat | :fix | :perf | :upkeep
+        and changes[at].message.features.has(feature)
+    }
+  }
+}
+
+pub spec fn is_kept(changes: [Change], baseline: Baseline, at: Int) -> Bool {
+  users_had(changes, baseline.platform, baseline.released, at)
+    and users_have(changes, baseline.platform, at)
+}
+
 // Returns each change's outcome on the baseline's platform.
 pub fn judge(changes: [Change], baseline: Baseline) -> List<Outcome> {
   proved require is_linked(changes)
+  claim result.size == changes.size
+  claim every at in 0..changes.size { is_right(result[at], changes, baseline, at) }
 
   before = Snapshot(changes[..baseline.released], baseline.platform)
   now = Snapshot(changes, baseline.platform)
   familiar = Familiar(changes, before.presences, now.presences)
+  prove every at in 0..changes.size { familiar.is_kept[at] == is_kept(changes, baseline, at) }
   doubted_by = doubts.find(changes, now.presences)
   var outcomes = List<Outcome>()
   for at, change in changes {
+    invariant outcomes.size == at
+    invariant every done in 0..at { is_right(outcomes[done], changes, baseline, done) }
+
+    prove (before.presences.get(at) is some(:live))
+      == users_had(changes, baseline.platform, baseline.released, at)
+    prove (now.presences[at] is :live) == users_have(changes, baseline.platform, at)
     outcome: Outcome = if change.message.problem is some(problem) {
       if at >= baseline.released or is_launching(change, before, now) {
         :unclear(problem)
@@ -56,13 +111,12 @@ pub fn judge(changes: [Change], baseline: Baseline) -> List<Outcome> {
         :earlier
       }
     } else {
-      compare(
-        change.message.kind,
-        before.presences.get(at),
-        now.presences[at],
-        familiar.is_subject_of(change),
-      )
+      is_familiar = familiar.is_subject_of(change)
+      prove is_familiar == had_subject(changes, baseline, change)
+      compare(change.message.kind, before.presences.get(at), now.presences[at], is_familiar)
     }
+
+    prove is_right(outcome, changes, baseline, at)
 
     outcomes.push(unless_doubted(outcome, doubted_by[at]))
   }
@@ -84,9 +138,30 @@ fn unless_doubted(take outcome: Outcome, doubted_by: Size?) -> Outcome {
 type Familiar { is_kept: List<Bool>, features: Set<Text> }
 
 fn Familiar.new(changes: [Change], before: [Presence], now: [Presence]) -> Familiar {
+  claim result.is_kept.size == changes.size
+  claim every at in 0..changes.size {
+    result.is_kept[at] == (at < before.size and before[at] is :live and now.get(at) is some(:live))
+  }
+
+  claim every feature: Text {
+    result.features.has(feature) == any at in 0..changes.size {
+      result.is_kept[at]
+        and changes[at].message.kind.is_work()
+        and changes[at].message.features.has(feature)
+    }
+  }
+
   is_kept = List.filled_by(changes.size, at => before.get(at) is some(:live) and now[at] is :live)
   var features = Set<Text>()
   for at, change in changes {
+    invariant every feature: Text {
+      features.has(feature) == any done in 0..at {
+        is_kept[done]
+          and changes[done].message.kind.is_work()
+          and changes[done].message.features.has(feature)
+      }
+    }
+
     if is_kept[at] and change.message.kind.is_work() { features.extend(change.message.features) }
   }
 

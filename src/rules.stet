@@ -48,3 +48,8 @@ pub spec fn users_have(changes: [Change], platform: Platform, at: Int) -> Bool {
     and (change.fixes.size == 0
       or any target in change.fixes { target < at and users_have(changes, platform, target) })
 }
+
+// Users had the change in the release that holds the first `released` changes.
+pub spec fn users_had(changes: [Change], platform: Platform, released: Int, at: Int) -> Bool {
+  0 <= released <= changes.size and users_have(changes[..released], platform, at)
+}

@@ -21,6 +21,10 @@ pub fn Snapshot.new(changes: [Change], platform: Platform) -> Snapshot {
   proved require is_linked(changes)
   claim result.presences.size == changes.size
   claim every at in 0..changes.size {
+    (result.presences[at] is :absent) != applies(changes[at], platform)
+  }
+
+  claim every at in 0..changes.size {
     (result.presences[at] is :live) == users_have(changes, platform, at)
   }
 
@@ -29,6 +33,7 @@ pub fn Snapshot.new(changes: [Change], platform: Platform) -> Snapshot {
   var found = List<Presence>()
   for at, change in changes {
     invariant found.size == at
+    invariant every done in 0..at { (found[done] is :absent) != applies(changes[done], platform) }
     invariant every done in 0..at {
       (found[done] is :live) == users_have(changes, platform, done)
     }
