@@ -1,7 +1,7 @@
 // Writes the notes that users read. They hold summaries, and nothing else from any message.
 import ./outcomes { News }
 import ./platforms { Platform }
-import ./report { Entry, Report }
+import ./report { Entry, Report, Verdict }
 
 table title(news: News) -> Str {
   :added    => "New"
@@ -10,12 +10,46 @@ table title(news: News) -> Str {
   :removed  => "No longer available"
 }
 
+spec fn has_news(verdicts: [Verdict], news: News, platform: Platform) -> Bool {
+  any verdict in verdicts {
+    verdict.platform == platform and verdict.outcome.news() == news
+  }
+}
+
+spec fn announces(entry: Entry, news: News, summary: Text, platform: Platform) -> Bool {
+  entry.change.message.summary == summary and has_news(entry.verdicts, news, platform)
+}
+
+spec fn lists(lines: Map<Text, Set<Platform>>, summary: Text, platform: Platform) -> Bool {
+  lines.get(summary) is some(own) and own.has(platform)
+}
+
 // Returns the platforms for each summary that's announced as this kind of news. Changes with the
 // same summary share a line, since a feature is often built once for each platform.
 fn announcements(entries: [Entry], news: News) -> Map<Text, Set<Platform>> {
+  claim every summary: Text, platform: Platform {
+    lists(result, summary, platform)
+      == any entry in entries { announces(entry, news, summary, platform) }
+  }
+
+  claim every _, own in result { own.size > 0 }
+
   var found = Map<Text, Set<Platform>>()
-  for entry in entries {
-    for verdict in entry.verdicts {
+  for at, entry in entries {
+    invariant every summary: Text, platform: Platform {
+      lists(found, summary, platform)
+        == any done in entries[..at] { announces(done, news, summary, platform) }
+    }
+
+    spec before = found
+    for n, verdict in entry.verdicts {
+      invariant every summary: Text, platform: Platform {
+        lists(found, summary, platform)
+          == (lists(before, summary, platform)
+            or (entry.change.message.summary == summary
+              and has_news(entry.verdicts[..n], news, platform)))
+      }
+
       if verdict.outcome.news() == news {
         found.get_or_insert(entry.change.message.summary, Set()).add(verdict.platform)
       }

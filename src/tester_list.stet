@@ -40,7 +40,12 @@ fn section_of(entry: Entry) -> Section {
 
 // Returns the entries' positions in the order that they're listed.
 fn listing_order(entries: [Entry]) -> List<Int> {
-  List.filled_by(entries.size, at => at).sorted_by(at => Int(section_of(entries[at])))
+  claim result.size == entries.size
+  claim every at in 0..entries.size { result.count_of(at) == 1 }
+
+  positions = List.filled_by(entries.size, at => at)
+  ranks = entries.map(entry => Int(section_of(entry)))
+  positions.sorted_by(at => ranks[at])
 }
 
 pub fn write(report: Report) -> Text {
