@@ -12,7 +12,7 @@ type Document = public | testers
 data Options {
   file: cli.FileOrDash?,  // the messages, oldest first (default: standard input)
   only: Document?,        // write just one of the two
-  platform: Platform?,    // write for one platform (default: both)
+  platform: Platform?,    // write for just one platform
   since: Text?,           // start from this release (default: the last)
 }
 

@@ -1,5 +1,5 @@
 // These tests run the real main on a simulated machine.
-import server/scenarios { CommandResult, run_command, start_command }
+import server/scenarios { CommandResult, run_command, start_command, write_file }
 
 const week = """
   === a1
@@ -40,6 +40,20 @@ test "it reads a file or standard input" with scenarios {
     expect run_command("--only public week") == CommandResult { stdout: week_notes }
     expect run_command("--only public", input: week) == CommandResult { stdout: week_notes }
     expect run_command("--only public -", input: week) == CommandResult { stdout: week_notes }
+  })
+}
+
+const example: [u8] = embed "../example/changes.txt"
+const example_notes: [u8] = embed "../example/notes.txt"
+
+test "the example gives the notes that are kept beside it" with scenarios {
+  with_tool(() => {
+    write_file("changes", example)
+    expect run_command("changes") == CommandResult {
+      exit_code: 1,
+      stdout: example_notes.utf8_lossy(),
+      stderr: "release-notes: 1 message needs review\n",
+    }
   })
 }
 

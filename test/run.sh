@@ -22,6 +22,16 @@ printf '=== a\nfeat: Offline maps\n' > in
 expect_exit 0 "$PROGRAM" in
 expect_text out '- Offline maps'
 
+printf '=== b\nfeat: Caf\351s\n' >> in
+expect_exit 1 "$PROGRAM" in
+expect_text out "bytes that aren't UTF-8"
+expect_text err '1 message needs review'
+
+if [ -w /dev/full ]; then
+  expect_exit 3 sh -c '"$PROGRAM" in > /dev/full'
+  expect_text err 'the output is incomplete'
+fi
+
 expect_exit 2 "$PROGRAM" missing
 expect_text err 'no such file or folder'
 

@@ -1,0 +1,32 @@
+#!/bin/sh
+# Runs the built program, $PROGRAM, on a real repository's log, exported as README.md says.
+set -eu
+
+if ! command -v git > /dev/null; then
+  echo "git isn't installed" > "$SKIP_FILE"
+  exit 0
+fi
+
+export GIT_CONFIG_GLOBAL=/dev/null GIT_CONFIG_NOSYSTEM=1
+git init -q .
+git config user.name Ann
+git config user.email ann@example.com
+
+change() {
+  echo "$2" > "$1"
+  git add "$1"
+  git commit -q -m "$2" -m "${3-}"
+}
+
+change version 'release: 1.0'
+change maps 'feat: Offline maps' '=== Not a marker'
+change zoom 'fix: Maps zoom' "Fixes: $(git rev-parse --short HEAD)"
+change search 'feat: Search'
+git revert --no-edit HEAD > /dev/null
+git revert --no-edit HEAD > /dev/null
+change quotes 'feat: Quotes'
+git revert --no-edit HEAD > /dev/null
+
+git log --reverse --topo-order --no-merges --format='=== %H%n%w(0,2,2)%B' > changes.txt
+"$PROGRAM" --only public changes.txt > out
+printf "What's new\n\nNew\n- Offline maps\n- Search\n" | diff - out

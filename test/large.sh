@@ -1,0 +1,35 @@
+#!/bin/sh
+# Runs the built program, $PROGRAM, on far more history than an app would have. Each kind of link
+# forms one long chain, so work that's quadratic or recursive would show.
+set -eu
+
+awk 'BEGIN {
+  print "=== r0\nfeat: Often reverted\n=== f0\nfeat: Often fixed\n=== v\nrelease: 1.0"
+  for (n = 1; n <= 50001; n++) {
+    printf "=== r%d\nrevert: Again\nReverts: r%d\n", n, n - 1
+    printf "=== f%d\nfix: Fix %d\nFixes: f%d\n", n, n, n - 1
+    printf "=== %07x%033d\nfeat: Hidden %d\n\nSome prose.\n\nFeature: flag%d\n", n, 0, n, n
+    printf "=== e%d\nenable: Launch\nFeature: flag%d\n", n, n
+    if (n > 1) printf "=== u%d\nRevert \"Hidden\"\n\nThis reverts commit %07x.\n", n, n
+  }
+}' > in
+
+cat > expected <<'END'
+What's new
+
+New
+- Hidden 1
+
+Fixed
+- Fix 1
+
+No longer available
+- Often reverted
+END
+
+"$PROGRAM" --only public in > out
+diff expected out
+
+"$PROGRAM" --only testers in > out
+sed -n 's/^=== //p' in | sort > expected
+sed -n 's/^- \([^,]*\), line .*/\1/p' out | sort | cmp - expected
