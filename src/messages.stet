@@ -131,6 +131,15 @@ fn split_label(line: Str) -> (Str, Str)? {
   (line[..name_end], unicode.trim(value))
 }
 
+// "Feature dark-mode" would otherwise pass for prose, and its change would be announced. The last
+// line of a wrapped sentence has no capital, and "Fixes #12" is about a ticket.
+fn lacks_colon(line: Str) -> Bool {
+  [name, value] = line.words_n(3) else return false
+  line[0] is 'A'..='Z'
+    and Label.from_name(name.lower_ascii()) is not none
+    and not value.starts_with("#")
+}
+
 // A hash is often followed by its subject, as in `Fixes: 1a2b3c4 ("Add maps, at last")`. With more
 // than one subject the value is left whole, so that it goes to review and no hash is dropped.
 fn without_subject(value: Str) -> Str {
@@ -155,6 +164,7 @@ fn Message.read_body(edit self, lines: [Str]) {
 
     if commit_reverted_by(line) is some(id) { @reverts.push(id) }
     (name, value) = split_label(line) else {
+      if lacks_colon(line) { @object(:missing_colon(line)) }
       @prose.push(line)
       continue
     }

@@ -101,3 +101,9 @@ test "a hash can be followed by its subject" {
   expect parse("=== b\nfix: Zoom\n" + `Fixes: 1a2b3c4 ("Maps, at last")`)[0].fixes == ["1a2b3c4"]
   expect parse("=== b\nfix: Zoom\n" + `Fixes: a ("Maps"), b`)[0].fixes == [`a ("Maps")`, "b"]
 }
+
+test "a label with no colon doesn't pass for prose" {
+  label = each("Feature dark-mode", "Fixes a1", "Platform ios")
+  expect problem_of("fix: Zoom\n{label}") == :missing_colon(label)
+  expect problem_of("fix: Zoom\n{each("Fixes the zoom.", "feature flags.", "Fixes #12")}") is none
+}

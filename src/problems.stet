@@ -8,6 +8,7 @@ pub type Problem =
   | damaged_summary
   | second_heading(Text)
   | misplaced_label(Text)
+  | missing_colon(Text)
   | unknown_label(Text)
   | empty_label(Text)
   | unknown_platform(Text)
@@ -32,6 +33,7 @@ pub fn Problem.explanation(self) -> Text {
     :damaged_summary => "its summary has control characters, or bytes that aren't UTF-8"
     :second_heading(line) => "\"{line}\" looks like another message, with no \"===\" line"
     :misplaced_label(name) => "prose follows its \"{name}\" label, and labels have to come last"
+    :missing_colon(line) => "\"{line}\" looks like a label, but has no colon"
     :unknown_label(name) => "\"{name}\" isn't a known label"
     :empty_label(name) => "its \"{name}\" label lacks a value"
     :unknown_platform(name) => "\"{name}\" isn't a known platform"
