@@ -94,16 +94,12 @@ pub fn judge(changes: [Change], baseline: Baseline) -> List<Outcome> {
   before = Snapshot(changes[..baseline.released], baseline.platform)
   now = Snapshot(changes, baseline.platform)
   familiar = Familiar(changes, before.presences, now.presences)
-  prove every at in 0..changes.size { familiar.is_kept[at] == is_kept(changes, baseline, at) }
   doubted_by = doubts.find(changes, now.presences)
   var outcomes = List<Outcome>()
   for at, change in changes {
     invariant outcomes.size == at
     invariant every done in 0..at { is_right(outcomes[done], changes, baseline, done) }
 
-    prove (before.presences.get(at) is some(:live))
-      == users_had(changes, baseline.platform, baseline.released, at)
-    prove (now.presences[at] is :live) == users_have(changes, baseline.platform, at)
     outcome: Outcome = if change.message.problem is some(problem) {
       if at >= baseline.released or is_launching(change, before, now) {
         :unclear(problem)
@@ -115,8 +111,6 @@ pub fn judge(changes: [Change], baseline: Baseline) -> List<Outcome> {
       prove is_familiar == had_subject(changes, baseline, change)
       compare(change.message.kind, before.presences.get(at), now.presences[at], is_familiar)
     }
-
-    prove is_right(outcome, changes, baseline, at)
 
     outcomes.push(unless_doubted(outcome, doubted_by[at]))
   }
@@ -154,14 +148,6 @@ fn Familiar.new(changes: [Change], before: [Presence], now: [Presence]) -> Famil
   is_kept = List.filled_by(changes.size, at => before.get(at) is some(:live) and now[at] is :live)
   var features = Set<Text>()
   for at, change in changes {
-    invariant every feature: Text {
-      features.has(feature) == any done in 0..at {
-        is_kept[done]
-          and changes[done].message.kind.is_work()
-          and changes[done].message.features.has(feature)
-      }
-    }
-
     if is_kept[at] and change.message.kind.is_work() { features.extend(change.message.features) }
   }
 

@@ -4,7 +4,6 @@ import ./history { Change }
 import ./outcomes { Outcome, is_right }
 import ./platforms { Platform }
 import ./releases { Baseline }
-import ./rules { is_on }
 
 // `reversal` is a sound reversal of `target` on this platform, and nothing reverts it in turn.
 pub spec fn has_last_word(
@@ -75,19 +74,6 @@ pub proof fn feature_that_was_never_on_is_not_announced(
   }
 
   claim outcome.news() is none
-
-  stays_off(changes, baseline.platform, feature, changes.size)
-  if baseline.released <= changes.size {
-    stays_off(changes[..baseline.released], baseline.platform, feature, baseline.released)
-  }
-}
-
-proof fn stays_off(changes: [Change], platform: Platform, feature: Text, count: Int) {
-  require every change in changes {
-    not (change.message.kind is :enable and change.message.features.has(feature))
-  }
-
-  claim not is_on(changes, platform, feature, count)
 }
 
 pub proof fn other_platform_is_not_announced(

@@ -38,7 +38,6 @@ fn entries_for(changes: [Change], baselines: [Baseline]) -> List<Entry> {
   judged = baselines.map(baseline => outcomes.judge(changes, baseline))
   var entries = List<Entry>()
   for at, change in changes {
-    invariant entries.size == at
     invariant every done in 0..at { is_entry_for(entries[done], changes, baselines, done) }
 
     verdicts = List.filled_by(baselines.size, n => Verdict {

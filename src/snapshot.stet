@@ -32,8 +32,6 @@ pub fn Snapshot.new(changes: [Change], platform: Platform) -> Snapshot {
   features_on = switched_on(changes, platform, undone_by)
   var found = List<Presence>()
   for at, change in changes {
-    invariant found.size == at
-    invariant every done in 0..at { (found[done] is :absent) != applies(changes[done], platform) }
     invariant every done in 0..at {
       (found[done] is :live) == users_have(changes, platform, done)
     }
@@ -86,8 +84,6 @@ fn switched_on(changes: [Change], platform: Platform, undone_by: [Size?]) -> Set
 
   var features = Set<Text>()
   for at, change in changes {
-    invariant every name: Text { features.has(name) == is_on(changes, platform, name, at) }
-
     if not applies(change, platform) or undone_by[at] is not none { continue }
     for feature in change.message.features {
       if change.message.kind is :enable { features.add(feature) }
