@@ -2,9 +2,10 @@
 
 ## Open questions about the spec
 - **The spec gives no file format.** We chose one, which README.md describes.
-- **Does "every message" include those from before the last release?** We take it that it does. They get one line each, at the end of the tester's list.
+- **Does "every message" include those from before the last release?** We take it that it does. They get one line each in the tester's list, unless something has happened to them since or they're still switched off.
 - **What if a change that users already have is undone or switched off?** A feature is announced as removed. A fix or a speed-up that's taken back is only shown to testers.
 - **What if a change is reversed twice, and only one reversal is undone?** It stays out until both are, since announcing something that isn't there is the worse mistake.
+- **What does a fix with no `Fixes` or `Feature` label fix?** We take it to be something that users have, and announce it, even if the file has no release. A scope such as `fix(search)` links nothing.
 
 ## Rules that must always hold
 1. A change that's made and undone within one release never reaches the public notes.
@@ -13,4 +14,19 @@
 4. Nothing is announced as new while its feature is switched off, or on a platform that doesn't get it.
 5. Users hear about each feature that's new to them, and never about one that they already have.
 6. Every message is in the tester's list exactly once.
-7. A message that can't be classified is never announced. It goes to review.
+7. A message that can't be classified is never announced. If it came after the last release, it goes to review.
+
+## Other rules
+- "Users had it" means in the platform's last release. A feature that comes back after a release without it is new again, and its fixes aren't announced.
+- A fix to an unreleased fix isn't announced. A fix that names several changes is announced if users had and keep any one of them.
+- A change with several features waits for all of them. A feature's last switch that hasn't been undone decides whether it's on.
+- A fix or a reversal is only for the platforms of what it names. If that leaves none, it needs review.
+- A reversal's `Feature` and `Fixes` labels have no effect. Nor does a heading's scope or `!`.
+- Types, label names, platforms and features ignore case. Ids and versions don't. Only an id that's a whole git hash can be abbreviated, to seven digits or more.
+- Announcements with the same summary, under the same heading, share a line. Lines keep the file's order.
+- A message that fares differently on each platform is listed once, in the earliest section that fits, with a line for each platform.
+- These need review too: a repeated id; a label that's followed by prose, lacks its colon or doesn't suit the type; a second heading in the prose; naming a later or an unclear message, or a release; fixing a reversal or a switch; and switching a feature that no change has.
+- A message that needs review has no effect, even if it's a release. What it may undo is held back until it's mended, and a feature that it may switch is held back until then or until a later switch.
+- An unclear message from before the last release only comes up for review again when its feature is switched on.
+- `--since` is refused if a platform that the notes are for never had that release.
+- Control characters, and bytes that aren't UTF-8, are shown as U+FFFD in the tester's list. In a summary or an id, they make the message need review.
