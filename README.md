@@ -47,7 +47,7 @@ git's own reversals and short hashes are understood, so the file can come from a
 ## What's proved
 These hold on each platform, for any history, once its messages have been read and linked and the last release has been found. The terms are in src/rules.stet, and src/promises.stet has the spec's own wording.
 
-- A change that's made since the last release, and undone by a reversal that still stands, isn't announced. Undoing that reversal brings it back.
+- A change that's made since the last release, and undone by a reversal that still stands, isn't announced. Undoing that reversal brings it back, unless another still stands.
 - A feature is announced as new just when users get it and didn't have it, and as gone just when they lose it. Users don't get a change that's switched off, or is for another platform.
 - A fix or a speed-up is announced just when it's new to users, and they had and still have what its `Fixes` label names, or else its features. One with neither label counts as being about the released app.
 - News can be held for review in place of being announced, but only if some message can't be classified. Such a message is never announced itself, and goes to review if it came after the last release.

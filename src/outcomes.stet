@@ -29,6 +29,10 @@ pub type News = added | improved | fixed | removed
 
 // Only an outcome that has news reaches the public notes.
 pub fn Outcome.news(self) -> News? {
+  // The claims on `judge` and on the public notes meet here, so a slip would get past both.
+  claim (result == :added) == (self is :added) and (result == :removed) == (self is :removed(_))
+  claim (result == :fixed) == (self is :fixed) and (result == :improved) == (self is :improved)
+
   match self {
     :added => :added
     :improved => :improved
