@@ -1,11 +1,7 @@
 # Notes
 
 ## Open questions about the spec
-- **The spec gives no file format.** We chose one, which README.md describes.
-- **Does "every message" include those from before the last release?** We take it that it does. They get one line each in the tester's list, unless something has happened to them since or they're still switched off.
-- **What if a change that users already have is undone or switched off?** A feature is announced as removed. A fix or a speed-up that's taken back is only shown to testers.
-- **What if a change is reversed twice, and only one reversal is undone?** It stays out until both are, since announcing something that isn't there is the worse mistake.
-- **What does a fix with no `Fixes` or `Feature` label fix?** We take it to be something that users have, and announce it, even if the file has no release. A scope such as `fix(search)` links nothing.
+None.
 
 ## Rules that must always hold
 1. A change that's made and undone within one release never reaches the public notes.
@@ -17,6 +13,11 @@
 7. A message that can't be classified is never announced. If it came after the last release, it goes to review.
 
 ## Other rules
+- The file's format is the one that README.md describes.
+- "Every message" includes those from before the last release. They get one line each in the tester's list, unless something has happened to them since or they're still switched off.
+- A feature that users have is announced as removed if it's undone or switched off. A fix or a speed-up that's taken back is only shown to testers.
+- A change that's reversed twice stays out until both reversals are undone.
+- A fix with no `Fixes` or `Feature` label is taken to fix something that users have, and is announced, even if the file has no release. A scope such as `fix(search)` links nothing.
 - "Users had it" means in the platform's last release. A feature that comes back after a release without it is new again, and its fixes aren't announced.
 - A fix to an unreleased fix isn't announced. A fix that names several changes is announced if users had and keep any one of them.
 - A change with several features waits for all of them. A feature's last switch that hasn't been undone decides whether it's on.
