@@ -121,3 +121,120 @@ test "a reader that goes away ends the tool with 141" with scenarios {
     expect process.wait_for_exit(1m) == 141
   })
 }
+
+test "a feature that's taken out and landed again isn't announced" with scenarios {
+  input = """
+    === 1
+    feat: Dark mode
+    === 2
+    release: 1.0
+    === 3
+    revert: Dark mode crashes
+    Reverts: 1
+    === 4
+    feat(theme): Dark mode
+    === 5
+    feat: Search
+    """
+  stdout = """
+    What's new
+
+    New
+    - Search
+
+    ------------------------------------------------------------
+
+    Tester's list: 5 messages
+    iOS: changes since release 1.0
+    Android: changes since release 1.0
+
+    In the public notes (1)
+    - 5, line 10: feat: Search
+      announced as new
+
+    In this release, but not announced (2)
+    - 1, line 1: feat: Dark mode
+      not announced, as 4 takes its place
+    - 4, line 8: feat(theme): Dark mode
+      not announced, as it takes the place of 1
+
+    Reversals and switches (1)
+    - 3, line 5: revert: Dark mode crashes
+      undoes 1
+
+    From earlier releases (1)
+    - 2, line 3: release: 1.0
+
+    """
+  with_tool(() => {
+    expect run_command("", input: input) == CommandResult { stdout }
+  })
+}
+
+test "a change only takes another's place on a platform that loses that one" with scenarios {
+  input = """
+    === 1
+    feat: Widgets
+    Platform: ios
+    === 2
+    feat: Offline maps
+    === 3
+    release: 1.0
+    === 4
+    revert: Both are being rebuilt
+    Reverts: 1, 2
+    === 5
+    feat: Widgets
+    === 6
+    feat: Offline maps
+    Platform: ios
+    """
+  stdout = """
+    What's new
+
+    New
+    - Widgets (Android)
+
+    No longer available
+    - Offline maps (Android)
+
+    """
+  with_tool(() => {
+    expect run_command("--only public", input: input) == CommandResult { stdout }
+  })
+}
+
+test "a change only takes the place of one of its own type" with scenarios {
+  input = """
+    === 1
+    feat: New stickers
+    === 2
+    fix: Login no longer hangs
+    === 3
+    perf: Photos load well
+    === 4
+    release: 1.0
+    === 5
+    revert: Redo these
+    Reverts: 2, 3
+    === 6
+    fix: Login no longer hangs
+    === 7
+    fix: Photos load well
+    === 8
+    feat: New stickers
+    """
+  stdout = """
+    What's new
+
+    New
+    - New stickers
+
+    Fixed
+    - Photos load well
+
+    """
+  with_tool(() => {
+    expect run_command("--only public", input: input) == CommandResult { stdout }
+  })
+}
