@@ -86,3 +86,17 @@ pub proof fn other_platform_is_not_announced(
   require not changes[at].platforms.has(baseline.platform)
   claim outcome.news() is none
 }
+
+pub proof fn nothing_is_both_new_and_gone(
+  changes: [Change],
+  baseline: Baseline,
+  at: Size,
+  outcome: Outcome,
+  other: Size,
+  other_outcome: Outcome,
+) {
+  require is_right(outcome, changes, baseline, at), at < changes.size
+  require is_right(other_outcome, changes, baseline, other), other < changes.size
+  require changes[at].message.summary == changes[other].message.summary
+  claim not (outcome.news() == :added and other_outcome.news() == :removed)
+}

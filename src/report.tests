@@ -8,14 +8,22 @@ type Type = feat | fix | perf | chore | revert | enable | disable | release
 type Flag = dark | maps
 
 // A message, whose id is its position. It reverts or fixes its targets.
-data Step { kind: Type, only: Platform?, flag: Flag?, targets: List<Int> }
+data Step {
+  kind: Type,
+  only: Platform?,
+  flag: Flag?,
+  targets: List<Int>,
+  named_after: Int? = none,  // the message whose summary it uses again
+}
+
+fn summary_of(steps: [Step], at: Int) -> Text { "Change {steps[at].named_after else at}" }
 
 fn is_work(step: Step) -> Bool { step.kind is :feat | :fix | :perf | :chore }
 
 fn text_of(steps: [Step]) -> Text {
   var text = ""
   for at, step in steps {
-    text.add("=== m{at}\n{step.kind.name}: Change {at}\n\nSecret prose.\n\n")
+    text.add("=== m{at}\n{step.kind.name}: {summary_of(steps, at)}\n\nSecret prose.\n\n")
     if step.only is some(platform) { text.add("Platform: {platform.name}\n") }
     if step.flag is some(flag) { text.add("Feature: {flag.name}\n") }
     label = if step.kind is :revert { "Reverts" } else { "Fixes" }
@@ -58,10 +66,13 @@ fn users_have(steps: [Step], at: Int, platform: Platform) -> Bool {
     and (step.targets.is_empty() or step.targets.any(target => users_have(steps, target, platform)))
 }
 
-fn heading_for(steps: [Step], at: Int, platform: Platform) -> Str? {
-  last =
-    steps.find_last_where(step => step.kind is :release and (step.only else platform) == platform)
-  released = steps[..last else 0]
+fn last_release(steps: [Step], platform: Platform) -> Int? {
+  steps.find_last_where(step => step.kind is :release and (step.only else platform) == platform)
+}
+
+// Where a change would be announced, if no other had its summary.
+fn own_heading(steps: [Step], at: Int, platform: Platform) -> Str? {
+  released = steps[..last_release(steps, platform) else 0]
   step = steps[at]
   had = users_have(released, at, platform)
   if had == users_have(steps, at, platform) { return none }
@@ -87,16 +98,51 @@ fn heading_for(steps: [Step], at: Int, platform: Platform) -> Str? {
   if not knows_subject { none } else if step.kind is :fix { "Fixed" } else { "Improved" }
 }
 
+fn takes_place_of(steps: [Step], new: Int, lost: Int, platform: Platform) -> Bool {
+  steps[new].kind == steps[lost].kind
+    and summary_of(steps, new) == summary_of(steps, lost)
+    and own_heading(steps, new, platform) is some("New" | "Fixed" | "Improved")
+    and users_have(steps[..last_release(steps, platform) else 0], lost, platform)
+    and not users_have(steps, lost, platform)
+}
+
+// What testers are told of a change that takes another's place, or gives up its own.
+fn replacement_line(steps: [Step], at: Int, platform: Platform) -> Text? {
+  for other in 0..steps.size {
+    if takes_place_of(steps, at, other, platform) {
+      return "  not announced, as it takes the place of m{other}"
+    }
+
+    if takes_place_of(steps, other, at, platform) {
+      return "  not announced, as m{other} takes its place"
+    }
+  }
+
+  none
+}
+
+fn heading_for(steps: [Step], at: Int, platform: Platform) -> Str? {
+  heading = try own_heading(steps, at, platform)
+  if replacement_line(steps, at, platform) is none { heading } else { none }
+}
+
 fn expected_notes(steps: [Step]) -> Text {
   var body = ""
   for heading in ["New", "Improved", "Fixed", "No longer available"] {
-    var lines = ""
+    var news = List<(Text, Platform)>(), summaries = List<Text>(), lines = ""
     for at in 0..steps.size {
-      match (heading_for(steps, at, :ios) == heading, heading_for(steps, at, :android) == heading) {
-        (true, true) => lines.add("- Change {at}\n")
-        (true, false) => lines.add("- Change {at} (iOS)\n")
-        (false, true) => lines.add("- Change {at} (Android)\n")
-        (false, false) => {}
+      for platform in Platform.all {
+        if heading_for(steps, at, platform) != heading { continue }
+        news.push((summary_of(steps, at), platform))
+        summaries.push_unique(summary_of(steps, at))
+      }
+    }
+
+    for summary in summaries {
+      match (news.has((summary, :ios)), news.has((summary, :android))) {
+        (true, true) => lines.add("- {summary}\n")
+        (true, false) => lines.add("- {summary} (iOS)\n")
+        (false, _) => lines.add("- {summary} (Android)\n")
       }
     }
 
@@ -149,6 +195,37 @@ fn well_formed_history(edit rng: random.Rng) -> List<Step> {
   steps
 }
 
+// Follows a history with a release, and then with a week in which a few changes are undone, are
+// switched off or have their summaries used again.
+fn history_with_repeats(edit rng: random.Rng) -> List<Step> {
+  var steps = well_formed_history(edit rng)
+  work = List.filled_by(steps.size, at => at).filter(at => is_work(steps[at]))
+  chosen = List.filled_by(2, _ => work[rng.below(work.size)])
+  release_at = rng.below(5)
+  for n in 0..release_at + 1 + rng.below(10) {
+    drawn = draw_step(edit rng, steps.size)
+    original = chosen[rng.below(2)]
+    step = match rng.below(6) {
+      _ if n == release_at => Step { kind: :release, only: drawn.only, flag: none, targets: [] }
+      0 | 1 => Step { kind: :revert, only: drawn.only, flag: none, targets: [original] }
+      2 => Step { ..steps[original], named_after: original }
+      3 => Step { ..steps[original], only: drawn.only, flag: none, named_after: original }
+      else => Step { ..drawn, named_after: original }
+    }
+
+    steps.push(step)
+    if not is_last_well_formed(steps) { _ = steps.pop() }
+  }
+
+  steps
+}
+
+// Returns the line that follows a message's own in the tester's list.
+fn line_about(list: Str, at: Int) -> Str {
+  (_, rest) = list.cut_text("\n- m{at}, ")
+  (rest else panic("each message is listed")).split('\n').get(1) else panic("a line ends")
+}
+
 fn expect_each_listed_once(report: Report, count: Int) {
   items =
     tester_list.write(report).lines().filter(line => line.starts_with("- ")).map(line => "{line}")
@@ -166,6 +243,25 @@ test "the public notes match the model" (seed: u64) {
     expect public_notes.write(report) == expected_notes(steps)
     expect not report.entries.any(entry => entry.needs_review())
     expect_each_listed_once(report, steps.size)
+  }
+}
+
+test "both documents match the model when summaries are used again" (seed: u64) {
+  var rng = random.new(seed)
+  for _ in 0..5 {
+    steps = history_with_repeats(edit rng)
+    report = Report(text_of(steps), Platform.all, none)
+    expect public_notes.write(report) == expected_notes(steps)
+    expect not report.entries.any(entry => entry.needs_review())
+    expect_each_listed_once(report, steps.size)
+    for platform in Platform.all {
+      list = tester_list.write(Report(text_of(steps), [platform], none))
+      for at in 0..steps.size {
+        line = line_about(list, at)
+        expect (if line.contains(" place") { line } else { none })
+          == replacement_line(steps, at, platform)
+      }
+    }
   }
 }
 
