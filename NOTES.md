@@ -11,6 +11,7 @@ None.
 5. Users hear about each feature that's new to them, and never about one that they already have.
 6. Every message is in the tester's list exactly once.
 7. A message that can't be classified is never announced. If it came after the last release, it goes to review.
+8. On one platform, the notes never call the same thing both new and no longer available.
 
 ## Other rules
 - The file's format is the one that README.md describes.
@@ -19,6 +20,8 @@ None.
 - A change that's reversed twice stays out until both reversals are undone.
 - A fix with no `Fixes` or `Feature` label is taken to fix something that users have, and is announced, even if the file has no release. A scope such as `fix(search)` links nothing.
 - "Users had it" means in the platform's last release. A feature that comes back after a release without it is new again, and its fixes aren't announced.
+- A change that takes another's place, and the one that it replaces, are listed under "In this release, but not announced". Each names its first match in the file, and neither is held for review. If several match on either side, none is announced.
+- `Fixes` and `Reverts` mean just the message that they name, and not one that takes its place.
 - A fix to an unreleased fix isn't announced. A fix that names several changes is announced if users had and keep any one of them.
 - A change with several features waits for all of them. A feature's last switch that hasn't been undone decides whether it's on.
 - A fix or a reversal is only for the platforms of what it names. If that leaves none, it needs review.

@@ -38,7 +38,9 @@ Messages go oldest first. Keep the older ones in the file, since later ones refe
 
 A label can be repeated, or list several values with commas. `Bug`, `Cc`, `Change-Id`, `Closes`, `Issue`, `Link`, `Note`, `Refs`, `Test`, `Ticket` and any `…-by` label are only passed on to testers.
 
-The public notes use the heading's summary, and never the prose. A message with an unknown type, label, platform or id goes to **Needs review**, with the reason. So does any news that it may have been meant to undo or switch off. Mend the message in the file, and run the command again.
+The public notes use the heading's summary, and never the prose. If a platform's users lose a change, for any reason, and another of the same type with exactly the same summary would be announced to them, it takes the first one's place and neither is announced. A summary that's only used again, with nothing lost, is still announced.
+
+A message with an unknown type, label, platform or id goes to **Needs review**, with the reason. So does any news that it may have been meant to undo or switch off. Mend the message in the file, and run the command again.
 
 git's own reversals and short hashes are understood, so the file can come from a repository:
 
@@ -50,6 +52,7 @@ These hold on each platform, for any history, once its messages have been read a
 - A change that's made since the last release, and undone by a reversal that still stands, isn't announced. Undoing that reversal brings it back, unless another still stands.
 - A feature is announced as new just when users get it and didn't have it, and as gone just when they lose it. Users don't get a change that's switched off, or is for another platform.
 - A fix or a speed-up is announced just when it's new to users, and they had and still have what its `Fixes` label names, or else its features. One with neither label counts as being about the released app.
+- The exception to those two is a change that would be announced while users lose one of the same type and summary. Neither is announced or held, and each is matched with the first such change in the file. So nothing is both new and no longer available.
 - News can be held for review in place of being announced, but only if some message can't be classified. Such a message is never announced itself, and goes to review if it came after the last release.
 - The lines that are chosen for the public notes are exactly those announcements, and the order that the tester's list is printed in has each message exactly once.
 

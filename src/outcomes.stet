@@ -1,10 +1,11 @@
 // Decides what each message means for a platform's users, by comparing what they got in the last
 // release with what they're about to get.
-import ./doubts
+import ./doubts { is_unclear }
 import ./history { Change }
 import ./messages { Kind }
 import ./problems { Problem }
 import ./releases { Baseline }
+import ./replacements { Side }
 import ./rules { is_linked, users_had, users_have }
 import ./snapshot { Cause, Presence, Snapshot }
 
@@ -14,9 +15,11 @@ pub type Outcome =
   | added
   | improved
   | fixed
-  | folded             // a fix or a speed-up for something that users never had
-  | removed(Cause)     // a feature that users had
-  | taken_back(Cause)  // a fix or a speed-up that users had
+  | folded                // a fix or a speed-up for something that users never had
+  | removed(Cause)        // a feature that users had
+  | taken_back(Cause)     // a fix or a speed-up that users had
+  | replaces(lost: Size)  // It would be announced, but users lose one that's just like it.
+  | replaced(by: Size)    // Users lose it, but get one that's just like it.
   | out(Cause)
   | reversal
   | switch
@@ -39,33 +42,72 @@ pub fn Outcome.news(self) -> News? {
     :fixed => :fixed
     :removed(_) => :removed
     :unclear(_) | :taken_back(_) | :out(_) | :reversal | :switch | :upkeep | :release => none
-    :held(_) | :folded | :earlier | :other_platform => none
+    :held(_) | :folded | :replaces(_) | :replaced(_) | :earlier | :other_platform => none
   }
 }
 
 // What the public notes may say of a change, and what they have to.
 pub spec fn is_right(outcome: Outcome, changes: [Change], baseline: Baseline, at: Int) -> Bool {
+  if not 0 <= at < changes.size { return false }
+  is_paired = any other in 0..changes.size {
+    takes_place_of(changes, baseline, at, other) or takes_place_of(changes, baseline, other, at)
+  }
+
+  match outcome {
+    :replaces(lost) => takes_place_of(changes, baseline, at, lost)
+      and every other in 0..lost { not takes_place_of(changes, baseline, at, other) }
+    :replaced(by) => takes_place_of(changes, baseline, by, at)
+      and every other in 0..by { not takes_place_of(changes, baseline, other, at) }
+    :held(by) => not is_paired
+      and is_unclear(changes, by)
+      and (arrives(changes, baseline, at)
+        or (is_lost(changes, baseline, at) and changes[at].message.kind is :feat))
+    else => not is_paired and is_right_alone(outcome, changes, baseline, at)
+  }
+}
+
+// What becomes of a change, if it isn't held and has no part in a replacement.
+spec fn is_right_alone(outcome: Outcome, changes: [Change], baseline: Baseline, at: Int) -> Bool {
   change = changes.get(at) else return false
   kind = change.message.kind
-  had = users_had(changes, baseline.platform, baseline.released, at)
-  has = users_have(changes, baseline.platform, at)
   if change.message.problem is not none {
     return outcome is :unclear(_) or (outcome is :earlier and at < baseline.released)
   }
 
   match outcome {
-    :added => kind is :feat and has and not had
-    :removed(_) => kind is :feat and had and not has
-    :fixed => kind is :fix and has and not had and had_subject(changes, baseline, change)
-    :improved => kind is :perf and has and not had and had_subject(changes, baseline, change)
-    :held(by) => by < changes.size and changes[by].message.problem is not none
-    :unclear(_) => false
-    else => match kind {
-      :feat => had == has
-      :fix | :perf => had or not has or not had_subject(changes, baseline, change)
-      else => true
-    }
+    :added => kind is :feat and arrives(changes, baseline, at)
+    :fixed => kind is :fix and arrives(changes, baseline, at)
+    :improved => kind is :perf and arrives(changes, baseline, at)
+    :removed(_) => kind is :feat and is_lost(changes, baseline, at)
+    :taken_back(_) => kind is :fix | :perf and is_lost(changes, baseline, at)
+    :unclear(_) | :held(_) | :replaces(_) | :replaced(_) => false
+    else => not arrives(changes, baseline, at)
+      and not (kind is :feat | :fix | :perf and is_lost(changes, baseline, at))
   }
+}
+
+// Users get a feature that they didn't have, or a fix or a speed-up for something that they did.
+pub spec fn arrives(changes: [Change], baseline: Baseline, at: Int) -> Bool {
+  change = changes.get(at) else return false
+  kind = change.message.kind
+  users_have(changes, baseline.platform, at)
+    and not users_had(changes, baseline.platform, baseline.released, at)
+    and (kind is :feat or (kind is :fix | :perf and had_subject(changes, baseline, change)))
+}
+
+pub spec fn is_lost(changes: [Change], baseline: Baseline, at: Int) -> Bool {
+  users_had(changes, baseline.platform, baseline.released, at)
+    and not users_have(changes, baseline.platform, at)
+}
+
+// One change arrives, and users lose another of the same type with the same summary.
+pub spec fn takes_place_of(changes: [Change], baseline: Baseline, new: Int, lost: Int) -> Bool {
+  0 <= new < changes.size
+    and 0 <= lost < changes.size
+    and changes[new].message.kind == changes[lost].message.kind
+    and changes[new].message.summary == changes[lost].message.summary
+    and arrives(changes, baseline, new)
+    and is_lost(changes, baseline, lost)
 }
 
 // Users had, and still have, a change that this one fixes. If it names none, they had and still
@@ -98,11 +140,10 @@ pub fn judge(changes: [Change], baseline: Baseline) -> List<Outcome> {
   before = Snapshot(changes[..baseline.released], baseline.platform)
   now = Snapshot(changes, baseline.platform)
   familiar = Familiar(changes, before.presences, now.presences)
-  doubted_by = doubts.find(changes, now.presences)
   var outcomes = List<Outcome>()
   for at, change in changes {
     invariant outcomes.size == at
-    invariant every done in 0..at { is_right(outcomes[done], changes, baseline, done) }
+    invariant every done in 0..at { is_right_alone(outcomes[done], changes, baseline, done) }
 
     outcome: Outcome = if change.message.problem is some(problem) {
       if at >= baseline.released or is_launching(change, before, now) {
@@ -116,16 +157,34 @@ pub fn judge(changes: [Change], baseline: Baseline) -> List<Outcome> {
       compare(change.message.kind, before.presences.get(at), now.presences[at], is_familiar)
     }
 
-    outcomes.push(unless_doubted(outcome, doubted_by[at]))
+    outcomes.push(outcome)
   }
 
-  outcomes
+  // A replacement isn't news, so it has to be settled before any news is held.
+  matches = replacements.find(changes, outcomes.map(outcome => side_of(outcome)))
+  doubted_by = doubts.find(changes, now.presences)
+  List.filled_by(changes.size, at => {
+    unless_doubted(unless_matched(outcomes[at], matches[at]), doubted_by[at])
+  })
 }
 
 fn is_launching(change: Change, before: Snapshot, now: Snapshot) -> Bool {
   change.message.features.any(
     name => now.features_on.has(name) and not before.features_on.has(name)
   )
+}
+
+fn side_of(outcome: Outcome) -> Side? {
+  match outcome {
+    :added | :improved | :fixed => :arriving
+    :removed(_) | :taken_back(_) => :leaving
+    else => none
+  }
+}
+
+fn unless_matched(take outcome: Outcome, first_match: Size?) -> Outcome {
+  other = first_match else return outcome
+  if side_of(outcome) == :arriving { :replaces(other) } else { :replaced(other) }
 }
 
 fn unless_doubted(take outcome: Outcome, doubted_by: Size?) -> Outcome {

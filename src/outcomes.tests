@@ -176,3 +176,52 @@ test "an old unclear message comes up for review when its feature launches" {
     == [:added, :unclear(:unknown_platform("iphone"))]
   expect outcomes_on(:ios, [hidden, unclear, enable, release])[1] == :earlier
 }
+
+test "a change that's landed again takes the place of the one that users lose" {
+  change = each(feat, "fix: Crash", "perf: Quicker")
+  expect outcomes_on(:ios, [change, release, undo(0), change])
+    == [:replaced(3), :earlier, :reversal, :replaces(0)]
+}
+
+test "it doesn't matter why users lose a change, or which of the two comes first" {
+  expect outcomes_on(:ios, [
+    "feat: Dark mode",
+    undo(0),
+    hidden,
+    enable,
+    release,
+    disable,
+    undo(1),
+  ])[..3] == [:replaces(2), :out(:undone(6)), :replaced(0)]
+  expect outcomes_on(:ios, [feat, fix(0), release, undo(0), "fix: Mend"])
+    == [:removed(:undone(3)), :replaced(4), :earlier, :reversal, :replaces(1)]
+}
+
+test "if several changes match, none is announced, and each names the first" {
+  expect outcomes_on(:ios, [feat, feat, feat, release, undo(2), undo(1), feat, feat]) == [
+    :earlier,
+    :replaced(6),
+    :replaced(6),
+    :earlier,
+    :reversal,
+    :reversal,
+    :replaces(1),
+    :replaces(1),
+  ]
+}
+
+test "a summary has to match exactly" {
+  outcomes = outcomes_on(:ios, [feat, release, undo(0), each("feat: maps", "feat: Maps.")])
+  expect outcomes == [:removed(:undone(2)), :earlier, :reversal, :added]
+}
+
+test "a label still means the message that it names, and not one that's like it" {
+  expect outcomes_on(:ios, [feat, release, undo(0), feat, fix(0), fix(3)])[4..]
+    == [:out(:moot(2)), :folded]
+  expect outcomes_on(:ios, [feat, release, undo(0), feat, undo(3)])[0] == :removed(:undone(2))
+}
+
+test "a replacement isn't held for review" {
+  expect outcomes_on(:ios, [feat, release, undo(0), feat, "Oops; Reverts: 0, 3"])[..4]
+    == [:replaced(3), :earlier, :reversal, :replaces(0)]
+}

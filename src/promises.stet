@@ -45,7 +45,10 @@ pub proof fn undoing_the_reversal_brings_it_back(
   require changes[at].message.features.is_empty(), changes[at].fixes.is_empty()
   require every other in 0..changes.size { changes[other].reverts.has(at) == (other == reversal) }
   require has_last_word(changes, baseline.platform, restoration, reversal)
-  claim outcome is :added
+  claim outcome is :added | :replaces(_)
+  claim if outcome is :replaces(lost) {
+    lost < baseline.released and changes[lost].message.summary == changes[at].message.summary
+  }
 }
 
 pub proof fn fix_to_unreleased_work_is_not_announced(

@@ -23,7 +23,7 @@ fn section_for(outcome: Outcome) -> Section {
   match outcome {
     :unclear(_) | :held(_) => :review
     :added | :improved | :fixed | :removed(_) => :announced
-    :folded | :taken_back(_) => :unannounced
+    :folded | :taken_back(_) | :replaces(_) | :replaced(_) => :unannounced
     :out(:switched_off(_)) => :hidden
     :out(_) => :undone
     :reversal | :switch => :controls
@@ -107,6 +107,8 @@ fn explanation(outcome: Outcome, change: Change, entries: [Entry]) -> Text {
     :folded => "not announced, as users never had what it improves"
     :removed(cause) => "announced as no longer available: {reason(cause, entries)}"
     :taken_back(cause) => "users had this, and lose it: {reason(cause, entries)}"
+    :replaces(lost) => "not announced, as it takes the place of {entries[lost].change.message.id}"
+    :replaced(by) => "not announced, as {entries[by].change.message.id} takes its place"
     :out(cause) => "users don't get this: {reason(cause, entries)}"
     :reversal => "undoes {change.message.reverts.join(", ")}"
     :switch => {
