@@ -238,3 +238,129 @@ test "a change only takes the place of one of its own type" with scenarios {
     expect run_command("--only public", input: input) == CommandResult { stdout }
   })
 }
+
+test "a reversal that names no id holds back all news" with scenarios {
+  input = """
+    === 1
+    release: 1.0
+    === 2
+    feat: Share a quote
+    === 3
+    Revert "feat: Share a quote"
+    === 4
+    fix: Login no longer hangs
+    === 5
+    chore: Update the linter
+    """
+  stdout = """
+    What's new
+
+    Nothing to announce.
+
+    ------------------------------------------------------------
+
+    Tester's list: 5 messages
+    iOS: changes since release 1.0
+    Android: changes since release 1.0
+
+    Needs review (3)
+    - 2, line 3: feat: Share a quote
+      not announced until the message on line 5 is put right, as that may affect it
+    - 3, line 5: Revert "feat: Share a quote"
+      can't be classified: its type needs a "Reverts" label
+    - 4, line 7: fix: Login no longer hangs
+      not announced until the message on line 5 is put right, as that may affect it
+
+    Internal (1)
+    - 5, line 9: chore: Update the linter
+      nothing for users to see
+
+    From earlier releases (1)
+    - 1, line 1: release: 1.0
+
+    """
+  with_tool(() => {
+    expect run_command("", input: input)
+      == CommandResult { exit_code: 1, stdout, stderr: "release-notes: 3 messages need review\n" }
+  })
+}
+
+test "a reversal of an unknown id holds back the news of each platform that hasn't released since"
+    with scenarios {
+  input = """
+    === 101
+    release: 1.0
+    === 102
+    feat: Share a quote
+    === 103
+    revert: Quotes aren't ready
+    Reverts: 120
+    === 104
+    release: 1.1
+    Platform: ios
+    === 105
+    feat: Search
+    """
+  stdout = "What's new\n\nNew\n- Search (iOS)\n"
+  with_tool(() => {
+    expect run_command("--only public", input: input)
+      == CommandResult { exit_code: 1, stdout, stderr: "release-notes: 3 messages need review\n" }
+  })
+}
+
+test "a disable of an unknown feature holds back all news" with scenarios {
+  input = """
+    === 1
+    feat: Dark mode
+    Feature: dark
+    === 2
+    enable: Launch it
+    Feature: dark
+    === 3
+    disable: Not yet
+    Feature: drak
+    """
+  stdout = "What's new\n\nNothing to announce.\n"
+  with_tool(() => {
+    expect run_command("--only public", input: input)
+      == CommandResult { exit_code: 1, stdout, stderr: "release-notes: 2 messages need review\n" }
+  })
+}
+
+test "an unclear release holds back all news" with scenarios {
+  input = """
+    === 1
+    feat: Search
+    === 2
+    release: 1.0
+
+    Build: 4411
+    === 3
+    feat: Dark mode
+    """
+  stdout = "What's new\n\nNothing to announce.\n"
+  with_tool(() => {
+    expect run_command("--only public", input: input)
+      == CommandResult { exit_code: 1, stdout, stderr: "release-notes: 3 messages need review\n" }
+  })
+}
+
+test "other unclear messages hold back only what they name" with scenarios {
+  input = """
+    === 1
+    feat: Search
+    === 2
+    feat: Share a quote
+    === 3
+    revert: Quotes aren't ready
+    Reverts: 2
+    Oops: a label
+    === 4
+    tweak spacing
+    """
+  stdout = "What's new\n\nNew\n- Search\n"
+  with_tool(() => {
+    expect run_command("--only public", input: input)
+      == CommandResult { exit_code: 1, stdout, stderr: "release-notes: 3 messages need review\n" }
+  })
+}
