@@ -289,3 +289,101 @@ test "a mistake in a reversal or a switch never lets a hidden change out" (seed:
     }
   }
 }
+
+// A message that's slipped into a history, just above the step at `above`. Its labels name what's
+// missing from the file, or else a spare change and feature that nothing depends on.
+data Stray { above: Int, heading: Text, ids: List<Text>, features: List<Text>, ending: Text }
+
+fn draw_names(edit rng: random.Rng, missing: Str) -> List<Text> {
+  names: List<Text> = ["spare", missing]
+  List.filled_by(rng.below(3), _ => names[rng.below(2)])
+}
+
+fn draw_stray(edit rng: random.Rng, above: Int, missing: Str) -> Stray {
+  headings: List<Text> = [
+    "revert: Undo",
+    `Revert "Change"`,
+    "disable: Pause",
+    "enable: Launch",
+    "release: 9",
+    "release:",
+    "chore: Tidy",
+    "relaese: 9",
+    "Undo it",
+  ]
+  endings: List<Text> = [
+    "",
+    "Oops: a label",
+    "Platform: iphone",
+    "Platform: ios\nOops: a label",
+    "Platform: android\nProse",
+    "Reverts:",
+    "Feature spare",
+  ]
+  heading = headings[rng.below(headings.size)]
+
+  // A release needs a fault, or it would change where the notes start.
+  ending = endings[rng.below(endings.size)]
+  Stray {
+    above,
+    heading,
+    ids: draw_names(edit rng, missing),
+    features: draw_names(edit rng, missing),
+    ending: if ending.is_empty() and heading == "release: 9" { "Build: 4411" } else { ending },
+  }
+}
+
+fn text_with_strays(steps: [Step], strays: [Stray]) -> Text {
+  var text =
+    "=== spare\nchore: Spare\nFeature: spare\n{text_of(steps)}=== m{steps.size}\nci: Last\n"
+  for n, stray in strays {
+    var message = "=== s{n}\n{stray.heading}\n"
+    for id in stray.ids { message.add("Reverts: {id}\n") }
+    for feature in stray.features { message.add("Feature: {feature}\n") }
+    marker = "=== m{stray.above}\n"
+    text = text.replace(marker, "{message}{stray.ending}\n{marker}")
+  }
+
+  text
+}
+
+fn may_affect_anything(stray: Stray) -> Bool {
+  match stray.heading[..] {
+    "revert: Undo" | `Revert "Change"` => stray.ids.is_empty() or stray.ids.any(id => id != "spare")
+    "disable: Pause" => stray.features.is_empty() or stray.features.any(name => name != "spare")
+    else => stray.heading.starts_with("release:")
+  }
+}
+
+test "news is held just when a message since the release may affect anything" (seed: u64) {
+  var rng = random.new(seed)
+  for _ in 0..5 {
+    steps = history_with_repeats(edit rng)
+    places = List.filled_by(1 + rng.below(3), _ => rng.below(steps.size + 1)).sorted()
+    strays = List.filled_by(places.size, n => draw_stray(edit rng, places[n], "missing{n}"))
+    text = text_with_strays(steps, strays)
+    for platform in Platform.all {
+      report = Report(text, [platform], none)
+      list = tester_list.write(report)
+      release = last_release(steps, platform) else -1
+      holder = strays.find_where(stray => stray.above > release and may_affect_anything(stray))
+      if holder is not none {
+        expect public_notes.write(report) == "What's new\n\nNothing to announce.\n"
+      }
+
+      expect list.count("\n- ") == report.entries.size
+      expect report.entries.size == steps.size + strays.size + 2
+      for at in 0..steps.size {
+        line = line_about(list, at)
+        if heading_for(steps, at, platform) is none {
+          expect not line.starts_with("  announced") and not line.contains("is put right")
+        } else if holder is some(n) {
+          number = 1 + text.cut_text("=== s{n}\n").0.count("\n")
+          expect line.starts_with("  not announced until the message on line {number} is put right")
+        } else {
+          expect line.starts_with("  announced")
+        }
+      }
+    }
+  }
+}
