@@ -12,6 +12,7 @@ None.
 6. Every message is in the tester's list exactly once.
 7. A message that can't be classified is never announced. If it came after the last release, it goes to review.
 8. On one platform, the notes never call the same thing both new and no longer available.
+9. While an unclear message since a platform's release may affect anything, that platform's notes announce nothing.
 
 ## Other rules
 - The file's format is the one that README.md describes.
@@ -30,7 +31,9 @@ None.
 - Announcements with the same summary, under the same heading, share a line. Lines keep the file's order.
 - A message that fares differently on each platform is listed once, in the earliest section that fits, with a line for each platform.
 - These need review too: a repeated id; a label that's followed by prose, lacks its colon or doesn't suit the type; a second heading in the prose; naming a later or an unclear message, or a release; fixing a reversal or a switch; and switching a feature that no change has.
-- A message that needs review has no effect, even if it's a release. What it may undo is held back until it's mended, and a feature that it may switch is held back until then or until a later switch.
+- A message that needs review doesn't undo, switch or release anything. What its labels may undo is held back until it's mended, and a feature that they may switch is held back until then or until a later switch.
+- A held change points to the unclear message whose labels lead to it. If there's none, it points to the first message since the release that may affect anything. With no release, that's the first in the file.
+- Only a reversal's `Reverts` label, or git's sentence, counts as naming an id. An id that's repeated, comes later or fits several hashes still counts as being in the file.
 - An unclear message from before the last release only comes up for review again when its feature is switched on.
 - `--since` is refused if a platform that the notes are for never had that release.
 - Control characters, and bytes that aren't UTF-8, are shown as U+FFFD in the tester's list. In a summary or an id, they make the message need review.

@@ -40,11 +40,21 @@ A label can be repeated, or list several values with commas. `Bug`, `Cc`, `Chang
 
 The public notes use the heading's summary, and never the prose. If a platform's users lose a change, for any reason, and another of the same type with exactly the same summary would be announced to them, it takes the first one's place and neither is announced. A summary that's only used again, with nothing lost, is still announced.
 
-A message with an unknown type, label, platform or id goes to **Needs review**, with the reason. So does any news that it may have been meant to undo or switch off. Mend the message in the file, and run the command again.
-
 git's own reversals and short hashes are understood, so the file can come from a repository:
 
     git log --reverse --topo-order --no-merges --format='=== %H%n%w(0,2,2)%B' > changes.txt
+
+## Review
+A message with an unknown type, label, platform or id goes to **Needs review**, with the reason. So does any news that its labels may have been meant to undo or switch off. Mend the message in the file, and run the command again.
+
+These unclear messages may affect anything:
+- a reversal that names no id, or any id that isn't in the file;
+- a `disable` that names no feature, or any feature that no change has;
+- a release, whatever is wrong with it.
+
+If one comes after the release that a platform's notes start from, all of that platform's news is held for review, above it or below, whatever its own labels say. One from before that release holds back only what its labels name, as does every other unclear message.
+
+So there's a limit: a message whose type can't be read holds back only what its labels name. `relaese: 4.1`, or `revrt: No quotes` with no label, goes to review and holds back nothing.
 
 ## What's proved
 These hold on each platform, for any history, once its messages have been read and linked and the last release has been found. The terms are in src/rules.stet, and src/promises.stet has the spec's own wording.
@@ -54,7 +64,8 @@ These hold on each platform, for any history, once its messages have been read a
 - A fix or a speed-up is announced just when it's new to users, and they had and still have what its `Fixes` label names, or else its features. One with neither label counts as being about the released app.
 - The exception to those two is a change that would be announced while users lose one of the same type and summary. Neither is announced or held, and each is matched with the first such change in the file. So nothing is both new and no longer available.
 - News can be held for review in place of being announced, but only if some message can't be classified. Such a message is never announced itself, and goes to review if it came after the last release.
+- Nothing is announced while a message since the last release is marked as one that may affect anything. Marking those messages is only tested.
 - The lines that are chosen for the public notes are exactly those announcements, and the order that the tester's list is printed in has each message exactly once.
 
 ## What's only tested
-Reading the text, matching ids, a fix's or a reversal's inherited platforms, finding the last release, choosing which news to hold for review, choosing a message's section, and printing both documents. Generated histories are run from text to output: the public notes are compared with a slow model's, and each message is counted in the tester's list. Scripts run the built program on a real git log, and on 250,000 messages, which take about a second and 320 MB.
+Reading the text, matching ids, a fix's or a reversal's inherited platforms, finding the last release, which unclear messages may affect anything, which news the others hold for review, which line a held change points to, choosing a message's section, and printing both documents. Generated histories are run from text to output: the public notes are compared with a slow model's, and each message is counted in the tester's list. Scripts run the built program on a real git log, and on 250,000 messages, which take about a second and 320 MB.

@@ -2,6 +2,7 @@
 // to switch one off. This finds those changes, so that they aren't announced until someone has
 // looked.
 import ./history { Change }
+import ./rules { is_linked }
 import ./snapshot { Presence }
 
 pub spec fn is_unclear(changes: [Change], at: Int) -> Bool {
@@ -14,9 +15,18 @@ pub spec fn are_founded(doubts: [Size?], changes: [Change]) -> Bool {
   }
 }
 
+// A message that may affect anything comes after the first `released`.
+pub spec fn is_all_in_doubt(changes: [Change], released: Int) -> Bool {
+  any at in 0..changes.size { at >= released and changes[at].may_affect_anything }
+}
+
 // Returns, for each change, the position of an unclear message that puts it in doubt.
-pub fn find(changes: [Change], now: [Presence]) -> List<Size?> {
+pub fn find(changes: [Change], released: Size, now: [Presence]) -> List<Size?> {
+  proved require is_linked(changes)
   claim result.size == changes.size and are_founded(result, changes)
+  claim if is_all_in_doubt(changes, released) {
+    every doubt in result { doubt is not none }
+  }
 
   var doubts = through_reversals(changes)
   features = doubted_features(changes, now, doubts)
@@ -27,7 +37,9 @@ pub fn find(changes: [Change], now: [Presence]) -> List<Size?> {
     doubts[at] = by_feature.first() else by_fix.first()
   }
 
-  doubts
+  // A message that leads to the change by name is the more useful one to point to.
+  offset = changes[released..].find_where(change => change.may_affect_anything) else return doubts
+  doubts.map(doubt => some(doubt else (released + offset)))
 }
 
 // An unclear message is in doubt itself, and so is all that a doubted message reverts.

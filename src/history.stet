@@ -11,6 +11,8 @@ pub data Change {
   // The positions of the changes that it names. They're all earlier, unless it has a problem.
   reverts: List<Size> = [],
   fixes: List<Size> = [],
+  // It can't be classified, and the file can't tell which changes it was meant for.
+  may_affect_anything: Bool = false,
 }
 
 pub fn Change.is_clear(self) -> Bool { @message.problem is none }
@@ -52,6 +54,17 @@ fn Index.look_up(self, id: Str) -> List<Use> {
   rest[..rest.partition_point(hash => hash.starts_with(id))].map(hash => @uses[hash])
 }
 
+// Whether a message, if it's unclear, leaves open what it affects. This goes by what it names and
+// not by its problem, which is only the first that was found.
+fn Index.is_open_ended(self, message: Message) -> Bool {
+  match message.kind {
+    :revert => message.reverts.is_empty() or message.reverts.any(id => @look_up(id).is_empty())
+    :disable => message.features.is_empty() or message.features.any(name => not @features.has(name))
+    :release => true
+    :feat | :fix | :perf | :upkeep | :enable | :unknown => false
+  }
+}
+
 pub fn link(messages: [Message]) -> List<Change> {
   claim result.size == messages.size
   claim is_linked(result)
@@ -74,6 +87,7 @@ pub fn link(messages: [Message]) -> List<Change> {
 
     // A reversal takes effect whatever it's said to fix.
     if message.kind is not :revert { change.fixes = change.follow(message.fixes, index, changes) }
+    change.may_affect_anything = not change.is_clear() and index.is_open_ended(message)
     changes.push(change)
   }
 

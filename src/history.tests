@@ -50,6 +50,8 @@ test "a git hash can be abbreviated, as long as only one fits" {
   expect last_change("{text}abcdef13").reverts == [1] and last_problem("{text}abcdef13") is none
   expect last_change("{text}abcdef1").reverts == [0, 1]
   expect last_problem("{text}abcdef1") == :ambiguous_reference("abcdef1")
+  expect not last_change("{text}abcdef1").may_affect_anything
   unknown = each("abcdef", "abcdef14", "1234567")
   expect last_problem("{text}{unknown}") == :unknown_reference(unknown)
+  expect last_change("{text}{unknown}").may_affect_anything
 }

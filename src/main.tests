@@ -106,6 +106,19 @@ test "--since starts from an earlier release" with scenarios {
   })
 }
 
+test "--since brings back the hold of an unclear message that a later release had ended"
+    with scenarios {
+  input = "=== r1\nrelease: 1.0\n=== x\nrevert: Undo\n=== r2\nrelease: 1.1\n{week}"
+  with_tool(() => {
+    expect run_command("--only public", input: input) == CommandResult { stdout: week_notes }
+    expect run_command("--only public --since 1.0", input: input) == CommandResult {
+      exit_code: 1,
+      stdout: "What's new\n\nNothing to announce.\n",
+      stderr: "release-notes: 4 messages need review\n",
+    }
+  })
+}
+
 test "a missing file or a wrong option exits with 2" with scenarios {
   with_tool(() => {
     expect run_command("x")

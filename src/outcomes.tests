@@ -225,3 +225,31 @@ test "a replacement isn't held for review" {
   expect outcomes_on(:ios, [feat, release, undo(0), feat, "Oops; Reverts: 0, 3"])[..4]
     == [:replaced(3), :earlier, :reversal, :replaces(0)]
 }
+
+const nameless: Str = "revert: Undo"
+
+test "a change that's held by name points to that message, and the rest to the first open one" {
+  outcomes = outcomes_on(:ios, [
+    nameless,
+    feat,
+    release,
+    nameless,
+    "Oops; Reverts: 6",
+    "release:",
+    feat,
+    fix(6),
+    "fix: Mend",
+  ])
+  expect outcomes[6..] == [:held(4), :folded, :held(3)]
+}
+
+test "a message that may affect anything holds a removal too, but no replacement" {
+  expect outcomes_on(:ios, [feat, release, undo(0), nameless])[0] == :held(3)
+  expect outcomes_on(:ios, [feat, release, undo(0), nameless, feat])
+    == [:replaced(4), :earlier, :reversal, :unclear(:missing_label("Reverts")), :replaces(0)]
+}
+
+test "a reversal of an id that's in the file holds only that, however unclear it is" {
+  outcomes = outcomes_on(:ios, [feat, each(undo(1), undo(2), undo(3)), "Oops", "chore: Tidy"])
+  expect outcomes[0] == :added and outcomes[1] is :unclear(_)
+}

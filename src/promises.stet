@@ -103,3 +103,15 @@ pub proof fn nothing_is_both_new_and_gone(
   require changes[at].message.summary == changes[other].message.summary
   claim not (outcome.news() == :added and other_outcome.news() == :removed)
 }
+
+pub proof fn nothing_is_announced_while_a_message_may_affect_anything(
+  changes: [Change],
+  baseline: Baseline,
+  at: Size,
+  outcome: Outcome,
+  unclear: Size,
+) {
+  require is_right(outcome, changes, baseline, at)
+  require baseline.released <= unclear < changes.size, changes[unclear].may_affect_anything
+  claim outcome.news() is none
+}
