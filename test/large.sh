@@ -33,3 +33,24 @@ diff expected out
 "$PROGRAM" --only testers in > out
 sed -n 's/^=== //p' in | sort > expected
 sed -n 's/^- \([^,]*\), line .*/\1/p' out | sort | cmp - expected
+
+# Every change is taken out and landed again, half of them under one summary. Then the same history
+# gets as many reversals that may affect anything.
+awk 'BEGIN {
+  for (n = 1; n <= 50000; n++) printf "=== a%d\nfeat: Again %d\n", n, n % 2 * n
+  print "=== v\nrelease: 1.0\n=== new\nfeat: Search"
+  for (n = 1; n <= 50000; n++) {
+    printf "=== r%d\nrevert: Redo\nReverts: a%d\n", n, n
+    printf "=== b%d\nfeat: Again %d\n", n, n % 2 * n
+  }
+}' > in
+
+"$PROGRAM" --only public in > out
+printf "What's new\n\nNew\n- Search\n" | diff - out
+
+awk 'BEGIN { for (n = 1; n <= 50000; n++) printf "=== x%d\nrevert: Lost\nReverts: y%d\n", n, n }' >> in
+code=0
+"$PROGRAM" --only public in > out 2> err || code=$?
+test "$code" = 1
+printf "What's new\n\nNothing to announce.\n" | diff - out
+echo 'release-notes: 50001 messages need review' | diff - err
