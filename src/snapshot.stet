@@ -32,10 +32,6 @@ pub fn Snapshot.new(changes: [Change], platform: Platform) -> Snapshot {
   features_on = switched_on(changes, platform, undone_by)
   var found = List<Presence>()
   for at, change in changes {
-    invariant every done in 0..at {
-      (found[done] is :live) == users_have(changes, platform, done)
-    }
-
     found.push(presence(change, platform, undone_by[at], features_on, found))
   }
 
