@@ -57,12 +57,12 @@ If one comes after the release that a platform's notes start from, all of that p
 So there's a limit: a message whose type can't be read holds back only what its labels name. `relaese: 4.1`, or `revrt: No quotes` with no label, goes to review and holds back nothing.
 
 ## What's proved
-These hold on each platform, for any history, once its messages have been read and linked and the last release has been found. The terms are in src/rules.stet, and src/promises.stet has the spec's own wording.
+These hold on each platform, for any history, once its messages have been read and linked and the last release has been found. The terms are in src/rules.stet and src/outcomes.stet, and src/promises.stet has the spec's own wording.
 
 - A change that's made since the last release, and undone by a reversal that still stands, isn't announced. Undoing that reversal brings it back, unless another still stands.
 - A feature is announced as new just when users get it and didn't have it, and as gone just when they lose it. Users don't get a change that's switched off, or is for another platform.
 - A fix or a speed-up is announced just when it's new to users, and they had and still have what its `Fixes` label names, or else its features. One with neither label counts as being about the released app.
-- The exception to those two is a change that would be announced while users lose one of the same type and summary. Neither is announced or held, and each is matched with the first such change in the file. So nothing is both new and no longer available.
+- The last two have one exception. If a change would be announced while users lose one of the same type and summary, neither is announced or held, and each names its first match in the file. So nothing is both new and no longer available.
 - News can be held for review in place of being announced, but only if some message can't be classified. Such a message is never announced itself, and goes to review if it came after the last release.
 - Nothing is announced while a message since the last release is marked as one that may affect anything. Marking those messages is only tested.
 - The lines that are chosen for the public notes are exactly those announcements, and the order that the tester's list is printed in has each message exactly once.
