@@ -1,224 +1,9 @@
-// Compares the documents with a slow model of the rules, on generated histories. The model calls
-// nothing of the program's.
+// Compares the documents with the model, on generated histories.
 import random
+import ./histories { draw_step, history_with_repeats, text_of, well_formed_history }
+import ./model { Step, expected_notes, heading_for, last_release, replacement_line, users_have }
 import ./public_notes
 import ./tester_list
-
-type Type = feat | fix | perf | chore | revert | enable | disable | release
-type Flag = dark | maps
-
-// A message, whose id is its position. It reverts or fixes its targets.
-data Step {
-  kind: Type,
-  only: Platform?,
-  flag: Flag?,
-  targets: List<Int>,
-  named_after: Int? = none,  // the message whose summary it uses again
-}
-
-fn summary_of(steps: [Step], at: Int) -> Text { "Change {steps[at].named_after else at}" }
-
-fn is_work(step: Step) -> Bool { step.kind is :feat | :fix | :perf | :chore }
-
-fn text_of(steps: [Step]) -> Text {
-  var text = ""
-  for at, step in steps {
-    text.add("=== m{at}\n{step.kind.name}: {summary_of(steps, at)}\n\nSecret prose.\n\n")
-    if step.only is some(platform) { text.add("Platform: {platform.name}\n") }
-    if step.flag is some(flag) { text.add("Feature: {flag.name}\n") }
-    label = if step.kind is :revert { "Reverts" } else { "Fixes" }
-    for target in step.targets { text.add("{label}: m{target}\n") }
-  }
-
-  text
-}
-
-fn is_for(steps: [Step], at: Int, platform: Platform) -> Bool {
-  step = steps[at]
-  (step.only is none or step.only == platform)
-    and (step.targets.is_empty() or step.targets.any(target => is_for(steps, target, platform)))
-}
-
-fn stands(steps: [Step], at: Int, platform: Platform) -> Bool {
-  for later in at + 1..steps.size {
-    is_reversal = steps[later].kind is :revert and steps[later].targets.has(at)
-    if is_reversal and stands(steps, later, platform) { return false }
-  }
-
-  is_for(steps, at, platform)
-}
-
-fn is_on(steps: [Step], flag: Flag, platform: Platform) -> Bool {
-  for at, step in reverse steps {
-    if step.kind is :enable | :disable and step.flag == flag and stands(steps, at, platform) {
-      return step.kind is :enable
-    }
-  }
-
-  false
-}
-
-fn users_have(steps: [Step], at: Int, platform: Platform) -> Bool {
-  step = steps.get(at) else return false
-  if step.flag is some(flag) and not is_on(steps, flag, platform) { return false }
-  is_work(step)
-    and stands(steps, at, platform)
-    and (step.targets.is_empty() or step.targets.any(target => users_have(steps, target, platform)))
-}
-
-fn last_release(steps: [Step], platform: Platform) -> Int? {
-  steps.find_last_where(step => step.kind is :release and (step.only else platform) == platform)
-}
-
-// Where a change would be announced, if no other had its summary.
-fn own_heading(steps: [Step], at: Int, platform: Platform) -> Str? {
-  released = steps[..last_release(steps, platform) else 0]
-  step = steps[at]
-  had = users_have(released, at, platform)
-  if had == users_have(steps, at, platform) { return none }
-  if step.kind is :feat {
-    return if had { "No longer available" } else { "New" }
-  }
-
-  if had or step.kind is :chore { return none }
-
-  var knows_subject = step.targets.is_empty() and step.flag is none
-  for other, candidate in released {
-    is_subject = if step.targets.is_empty() {
-      candidate.flag == step.flag
-    } else {
-      step.targets.has(other)
-    }
-
-    if is_subject and users_have(released, other, platform) and users_have(steps, other, platform) {
-      knows_subject = true
-    }
-  }
-
-  if not knows_subject { none } else if step.kind is :fix { "Fixed" } else { "Improved" }
-}
-
-fn takes_place_of(steps: [Step], new: Int, lost: Int, platform: Platform) -> Bool {
-  steps[new].kind == steps[lost].kind
-    and summary_of(steps, new) == summary_of(steps, lost)
-    and own_heading(steps, new, platform) is some("New" | "Fixed" | "Improved")
-    and users_have(steps[..last_release(steps, platform) else 0], lost, platform)
-    and not users_have(steps, lost, platform)
-}
-
-// What testers are told of a change that takes another's place, or gives up its own.
-fn replacement_line(steps: [Step], at: Int, platform: Platform) -> Text? {
-  for other in 0..steps.size {
-    if takes_place_of(steps, at, other, platform) {
-      return "  not announced, as it takes the place of m{other}"
-    }
-
-    if takes_place_of(steps, other, at, platform) {
-      return "  not announced, as m{other} takes its place"
-    }
-  }
-
-  none
-}
-
-fn heading_for(steps: [Step], at: Int, platform: Platform) -> Str? {
-  heading = try own_heading(steps, at, platform)
-  if replacement_line(steps, at, platform) is none { heading } else { none }
-}
-
-fn expected_notes(steps: [Step]) -> Text {
-  var body = ""
-  for heading in ["New", "Improved", "Fixed", "No longer available"] {
-    var news = List<(Text, Platform)>(), summaries = List<Text>(), lines = ""
-    for at in 0..steps.size {
-      for platform in Platform.all {
-        if heading_for(steps, at, platform) != heading { continue }
-        news.push((summary_of(steps, at), platform))
-        summaries.push_unique(summary_of(steps, at))
-      }
-    }
-
-    for summary in summaries {
-      match (news.has((summary, :ios)), news.has((summary, :android))) {
-        (true, true) => lines.add("- {summary}\n")
-        (true, false) => lines.add("- {summary} (iOS)\n")
-        (false, _) => lines.add("- {summary} (Android)\n")
-      }
-    }
-
-    if not lines.is_empty() { body.add("\n{heading}\n{lines}") }
-  }
-
-  "What's new\n" + if body.is_empty() { "\nNothing to announce.\n" } else { body[..] }
-}
-
-// This gives each type the labels that suit it, but its targets may make no sense.
-fn draw_step(edit rng: random.Rng, at: Int) -> Step {
-  kind = Type.all[rng.below(Type.all.size)]
-  only: Platform? = if rng.below(4) == 0 { Platform.all[rng.below(2)] } else { none }
-  has_flag = kind is :enable | :disable or (kind is not :release and rng.below(3) == 0)
-  flag: Flag? = if has_flag { Flag.all[rng.below(2)] } else { none }
-  count = match kind {
-    :revert => 1 + rng.below(2)
-    :fix | :perf | :chore => rng.below(3)
-    else => 0
-  }
-
-  Step { kind, only, flag, targets: List.filled_by(count, _ => rng.below(max(at, 1))) }
-}
-
-fn is_last_well_formed(steps: [Step]) -> Bool {
-  at = steps.size - 1
-  step = steps[at]
-  step.targets.all(target => {
-    target < at
-      and if step.kind is :revert {
-        steps[target].kind is not :release
-      } else {
-        is_work(steps[target])
-      }
-  }) and Platform.all.any(platform => is_for(steps, at, platform))
-}
-
-fn well_formed_history(edit rng: random.Rng) -> List<Step> {
-  var steps = List<Step>()
-  for _ in 0..rng.below(30) {
-    steps.push(draw_step(edit rng, steps.size))
-    if not is_last_well_formed(steps) { _ = steps.pop() }
-  }
-
-  // A switch needs review unless some change has its feature.
-  for flag in Flag.all {
-    steps.push(Step { kind: :feat, only: none, flag, targets: [] })
-  }
-
-  steps
-}
-
-// Follows a history with a release, and then with a week in which a few changes are undone, are
-// switched off or have their summaries used again.
-fn history_with_repeats(edit rng: random.Rng) -> List<Step> {
-  var steps = well_formed_history(edit rng)
-  work = List.filled_by(steps.size, at => at).filter(at => is_work(steps[at]))
-  chosen = List.filled_by(2, _ => work[rng.below(work.size)])
-  release_at = rng.below(5)
-  for n in 0..release_at + 1 + rng.below(10) {
-    drawn = draw_step(edit rng, steps.size)
-    original = chosen[rng.below(2)]
-    step = match rng.below(6) {
-      _ if n == release_at => Step { kind: :release, only: drawn.only, flag: none, targets: [] }
-      0 | 1 => Step { kind: :revert, only: drawn.only, flag: none, targets: [original] }
-      2 => Step { ..steps[original], named_after: original }
-      3 => Step { ..steps[original], only: drawn.only, flag: none, named_after: original }
-      else => Step { ..drawn, named_after: original }
-    }
-
-    steps.push(step)
-    if not is_last_well_formed(steps) { _ = steps.pop() }
-  }
-
-  steps
-}
 
 // Returns the line that follows a message's own in the tester's list.
 fn line_about(list: Str, at: Int) -> Str {

@@ -1,0 +1,85 @@
+// Draws histories for the model, and writes them out as change files.
+import random
+import ./model { Flag, Step, Type, is_for, is_work, summary_of }
+import ./platforms { Platform }
+
+pub fn text_of(steps: [Step]) -> Text {
+  var text = ""
+  for at, step in steps {
+    text.add("=== m{at}\n{step.kind.name}: {summary_of(steps, at)}\n\nSecret prose.\n\n")
+    if step.only is some(platform) { text.add("Platform: {platform.name}\n") }
+    if step.flag is some(flag) { text.add("Feature: {flag.name}\n") }
+    label = if step.kind is :revert { "Reverts" } else { "Fixes" }
+    for target in step.targets { text.add("{label}: m{target}\n") }
+  }
+
+  text
+}
+
+// This gives each type the labels that suit it, but its targets may make no sense.
+pub fn draw_step(edit rng: random.Rng, at: Int) -> Step {
+  kind = Type.all[rng.below(Type.all.size)]
+  only: Platform? = if rng.below(4) == 0 { Platform.all[rng.below(2)] } else { none }
+  has_flag = kind is :enable | :disable or (kind is not :release and rng.below(3) == 0)
+  flag: Flag? = if has_flag { Flag.all[rng.below(2)] } else { none }
+  count = match kind {
+    :revert => 1 + rng.below(2)
+    :fix | :perf | :chore => rng.below(3)
+    else => 0
+  }
+
+  Step { kind, only, flag, targets: List.filled_by(count, _ => rng.below(max(at, 1))) }
+}
+
+fn is_last_well_formed(steps: [Step]) -> Bool {
+  at = steps.size - 1
+  step = steps[at]
+  step.targets.all(target => {
+    target < at
+      and if step.kind is :revert {
+        steps[target].kind is not :release
+      } else {
+        is_work(steps[target])
+      }
+  }) and Platform.all.any(platform => is_for(steps, at, platform))
+}
+
+pub fn well_formed_history(edit rng: random.Rng) -> List<Step> {
+  var steps = List<Step>()
+  for _ in 0..rng.below(30) {
+    steps.push(draw_step(edit rng, steps.size))
+    if not is_last_well_formed(steps) { _ = steps.pop() }
+  }
+
+  // A switch needs review unless some change has its feature.
+  for flag in Flag.all {
+    steps.push(Step { kind: :feat, only: none, flag, targets: [] })
+  }
+
+  steps
+}
+
+// Follows a history with a release, and then with a week in which a few changes are undone, are
+// switched off or have their summaries used again.
+pub fn history_with_repeats(edit rng: random.Rng) -> List<Step> {
+  var steps = well_formed_history(edit rng)
+  work = List.filled_by(steps.size, at => at).filter(at => is_work(steps[at]))
+  chosen = List.filled_by(2, _ => work[rng.below(work.size)])
+  release_at = rng.below(5)
+  for n in 0..release_at + 1 + rng.below(10) {
+    drawn = draw_step(edit rng, steps.size)
+    original = chosen[rng.below(2)]
+    step = match rng.below(6) {
+      _ if n == release_at => Step { kind: :release, only: drawn.only, flag: none, targets: [] }
+      0 | 1 => Step { kind: :revert, only: drawn.only, flag: none, targets: [original] }
+      2 => Step { ..steps[original], named_after: original }
+      3 => Step { ..steps[original], only: drawn.only, flag: none, named_after: original }
+      else => Step { ..drawn, named_after: original }
+    }
+
+    steps.push(step)
+    if not is_last_well_formed(steps) { _ = steps.pop() }
+  }
+
+  steps
+}
