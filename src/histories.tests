@@ -3,14 +3,20 @@ import random
 import ./model { Flag, Step, Type, is_for, is_work, summary_of }
 import ./platforms { Platform }
 
+fn labels(name: Str, values: [Text], is_repeated: Bool) -> Text {
+  if values.is_empty() { return "" }
+  separator = if is_repeated { "\n{name}: " } else { ", " }
+  "{name}: {values.join(separator)}\n"
+}
+
 pub fn text_of(steps: [Step]) -> Text {
   var text = ""
   for at, step in steps {
     text.add("=== m{at}\n{step.kind.name}: {summary_of(steps, at)}\n\nSecret prose.\n\n")
     if step.only is some(platform) { text.add("Platform: {platform.name}\n") }
-    if step.flag is some(flag) { text.add("Feature: {flag.name}\n") }
     label = if step.kind is :revert { "Reverts" } else { "Fixes" }
-    for target in step.targets { text.add("{label}: m{target}\n") }
+    text.add(labels("Feature", step.flags.map(flag => "{flag.name}"), is_repeated: at % 2 == 0))
+    text.add(labels(label, step.targets.map(target => "m{target}"), is_repeated: at % 2 == 0))
   }
 
   text
@@ -21,14 +27,15 @@ pub fn draw_step(edit rng: random.Rng, at: Int) -> Step {
   kind = Type.all[rng.below(Type.all.size)]
   only: Platform? = if rng.below(4) == 0 { Platform.all[rng.below(2)] } else { none }
   has_flag = kind is :enable | :disable or (kind is not :release and rng.below(3) == 0)
-  flag: Flag? = if has_flag { Flag.all[rng.below(2)] } else { none }
+  flag_count = if not has_flag { 0 } else if rng.below(2) == 0 { 1 } else { 2 }
+  flags = List.filled_by(flag_count, _ => Flag.all[rng.below(2)])
   count = match kind {
     :revert => 1 + rng.below(2)
     :fix | :perf | :chore => rng.below(3)
     else => 0
   }
 
-  Step { kind, only, flag, targets: List.filled_by(count, _ => rng.below(max(at, 1))) }
+  Step { kind, only, flags, targets: List.filled_by(count, _ => rng.below(max(at, 1))) }
 }
 
 fn is_last_well_formed(steps: [Step]) -> Bool {
@@ -52,9 +59,7 @@ pub fn well_formed_history(edit rng: random.Rng) -> List<Step> {
   }
 
   // A switch needs review unless some change has its feature.
-  for flag in Flag.all {
-    steps.push(Step { kind: :feat, only: none, flag, targets: [] })
-  }
+  for flag in Flag.all { steps.push(Step { kind: :feat, flags: [flag] }) }
 
   steps
 }
@@ -70,10 +75,10 @@ pub fn history_with_repeats(edit rng: random.Rng) -> List<Step> {
     drawn = draw_step(edit rng, steps.size)
     original = chosen[rng.below(2)]
     step = match rng.below(6) {
-      _ if n == release_at => Step { kind: :release, only: drawn.only, flag: none, targets: [] }
-      0 | 1 => Step { kind: :revert, only: drawn.only, flag: none, targets: [original] }
+      _ if n == release_at => Step { kind: :release, only: drawn.only }
+      0 | 1 => Step { kind: :revert, only: drawn.only, targets: [original] }
       2 => Step { ..steps[original], named_after: original }
-      3 => Step { ..steps[original], only: drawn.only, flag: none, named_after: original }
+      3 => Step { ..steps[original], only: drawn.only, flags: [], named_after: original }
       else => Step { ..drawn, named_after: original }
     }
 

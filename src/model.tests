@@ -7,9 +7,9 @@ pub type Flag = dark | maps
 // A message, whose id is its position. It reverts or fixes its targets.
 pub data Step {
   kind: Type,
-  only: Platform?,
-  flag: Flag?,
-  targets: List<Int>,
+  only: Platform? = none,
+  flags: List<Flag> = [],
+  targets: List<Int> = [],
   named_after: Int? = none,  // the message whose summary it uses again
 }
 
@@ -34,7 +34,7 @@ fn stands(steps: [Step], at: Int, platform: Platform) -> Bool {
 
 fn is_on(steps: [Step], flag: Flag, platform: Platform) -> Bool {
   for at, step in reverse steps {
-    if step.kind is :enable | :disable and step.flag == flag and stands(steps, at, platform) {
+    if step.kind is :enable | :disable and step.flags.has(flag) and stands(steps, at, platform) {
       return step.kind is :enable
     }
   }
@@ -44,7 +44,7 @@ fn is_on(steps: [Step], flag: Flag, platform: Platform) -> Bool {
 
 pub fn users_have(steps: [Step], at: Int, platform: Platform) -> Bool {
   step = steps.get(at) else return false
-  if step.flag is some(flag) and not is_on(steps, flag, platform) { return false }
+  if not step.flags.all(flag => is_on(steps, flag, platform)) { return false }
   is_work(step)
     and stands(steps, at, platform)
     and (step.targets.is_empty() or step.targets.any(target => users_have(steps, target, platform)))
@@ -66,17 +66,13 @@ fn own_heading(steps: [Step], at: Int, platform: Platform) -> Str? {
 
   if had or step.kind is :chore { return none }
 
-  var knows_subject = step.targets.is_empty() and step.flag is none
-  for other, candidate in released {
-    is_subject = if step.targets.is_empty() {
-      candidate.flag == step.flag
-    } else {
-      step.targets.has(other)
-    }
-
-    if is_subject and users_have(released, other, platform) and users_have(steps, other, platform) {
-      knows_subject = true
-    }
+  kept = List
+    .filled_by(released.size, other => other)
+    .filter(other => users_have(released, other, platform) and users_have(steps, other, platform))
+  knows_subject = if step.targets.is_empty() {
+    step.flags.all(flag => kept.any(other => steps[other].flags.has(flag)))
+  } else {
+    step.targets.any(target => kept.has(target))
   }
 
   if not knows_subject { none } else if step.kind is :fix { "Fixed" } else { "Improved" }
