@@ -88,3 +88,11 @@ pub fn history_with_repeats(edit rng: random.Rng) -> List<Step> {
 
   steps
 }
+
+// Draws a value for `--since`, or none. It's nearly always a version that some platform had.
+pub fn draw_since(edit rng: random.Rng, steps: [Step]) -> Text? {
+  releases = List.filled_by(steps.size, at => at).filter(at => steps[at].kind is :release)
+  if rng.below(3) == 0 { return none }
+  if rng.below(10) == 0 { return summary_of(steps, rng.below(steps.size)) }
+  summary_of(steps, try rng.choice(releases))
+}

@@ -50,25 +50,41 @@ pub fn users_have(steps: [Step], at: Int, platform: Platform) -> Bool {
     and (step.targets.is_empty() or step.targets.any(target => users_have(steps, target, platform)))
 }
 
-pub fn last_release(steps: [Step], platform: Platform) -> Int? {
-  steps.find_last_where(step => step.kind is :release and (step.only else platform) == platform)
+// Where a platform's notes start. Its users have the first `released` steps.
+pub data Start { platform: Platform, released: Int }
+
+// Returns none if a version is named and the platform never had it.
+pub fn start_of(steps: [Step], platform: Platform, since: Str?) -> Start? {
+  for at, step in reverse steps {
+    is_wanted = since is none or since == summary_of(steps, at)
+    if step.kind is :release and is_for(steps, at, platform) and is_wanted {
+      return Start { platform, released: at + 1 }
+    }
+  }
+
+  if since is none { Start { platform, released: 0 } } else { none }
+}
+
+fn users_had(steps: [Step], at: Int, start: Start) -> Bool {
+  users_have(steps[..start.released], at, start.platform)
+}
+
+fn is_kept(steps: [Step], at: Int, start: Start) -> Bool {
+  users_had(steps, at, start) and users_have(steps, at, start.platform)
 }
 
 // Where a change would be announced, if no other had its summary.
-fn own_heading(steps: [Step], at: Int, platform: Platform) -> Str? {
-  released = steps[..last_release(steps, platform) else 0]
+fn own_heading(steps: [Step], at: Int, start: Start) -> Str? {
   step = steps[at]
-  had = users_have(released, at, platform)
-  if had == users_have(steps, at, platform) { return none }
+  had = users_had(steps, at, start)
+  if had == users_have(steps, at, start.platform) { return none }
   if step.kind is :feat {
     return if had { "No longer available" } else { "New" }
   }
 
   if had or step.kind is :chore { return none }
 
-  kept = List
-    .filled_by(released.size, other => other)
-    .filter(other => users_have(released, other, platform) and users_have(steps, other, platform))
+  kept = List.filled_by(steps.size, other => other).filter(other => is_kept(steps, other, start))
   knows_subject = if step.targets.is_empty() {
     step.flags.all(flag => kept.any(other => steps[other].flags.has(flag)))
   } else {
@@ -78,22 +94,22 @@ fn own_heading(steps: [Step], at: Int, platform: Platform) -> Str? {
   if not knows_subject { none } else if step.kind is :fix { "Fixed" } else { "Improved" }
 }
 
-fn takes_place_of(steps: [Step], new: Int, lost: Int, platform: Platform) -> Bool {
+fn takes_place_of(steps: [Step], new: Int, lost: Int, start: Start) -> Bool {
   steps[new].kind == steps[lost].kind
-    and summary_of(steps, new) == summary_of(steps, lost)
-    and own_heading(steps, new, platform) is some("New" | "Fixed" | "Improved")
-    and users_have(steps[..last_release(steps, platform) else 0], lost, platform)
-    and not users_have(steps, lost, platform)
+    and (steps[new].named_after else new) == (steps[lost].named_after else lost)
+    and own_heading(steps, new, start) is some("New" | "Fixed" | "Improved")
+    and users_had(steps, lost, start)
+    and not users_have(steps, lost, start.platform)
 }
 
 // What testers are told of a change that takes another's place, or gives up its own.
-pub fn replacement_line(steps: [Step], at: Int, platform: Platform) -> Text? {
+pub fn replacement_line(steps: [Step], at: Int, start: Start) -> Text? {
   for other in 0..steps.size {
-    if takes_place_of(steps, at, other, platform) {
+    if takes_place_of(steps, at, other, start) {
       return "  not announced, as it takes the place of m{other}"
     }
 
-    if takes_place_of(steps, other, at, platform) {
+    if takes_place_of(steps, other, at, start) {
       return "  not announced, as m{other} takes its place"
     }
   }
@@ -101,28 +117,30 @@ pub fn replacement_line(steps: [Step], at: Int, platform: Platform) -> Text? {
   none
 }
 
-pub fn heading_for(steps: [Step], at: Int, platform: Platform) -> Str? {
-  heading = try own_heading(steps, at, platform)
-  if replacement_line(steps, at, platform) is none { heading } else { none }
+pub fn heading_for(steps: [Step], at: Int, start: Start) -> Str? {
+  heading = try own_heading(steps, at, start)
+  if replacement_line(steps, at, start) is none { heading } else { none }
 }
 
-pub fn expected_notes(steps: [Step]) -> Text {
+pub fn expected_notes(steps: [Step], starts: [Start]) -> Text {
+  headings =
+    starts.map(start => List.filled_by(steps.size, at => "{heading_for(steps, at, start) else ""}"))
   var body = ""
   for heading in ["New", "Improved", "Fixed", "No longer available"] {
     var news = List<(Text, Platform)>(), summaries = List<Text>(), lines = ""
     for at in 0..steps.size {
-      for platform in Platform.all {
-        if heading_for(steps, at, platform) != heading { continue }
-        news.push((summary_of(steps, at), platform))
+      for n, start in starts {
+        if headings[n][at] != heading { continue }
+        news.push((summary_of(steps, at), start.platform))
         summaries.push_unique(summary_of(steps, at))
       }
     }
 
     for summary in summaries {
       match (news.has((summary, :ios)), news.has((summary, :android))) {
-        (true, true) => lines.add("- {summary}\n")
-        (true, false) => lines.add("- {summary} (iOS)\n")
-        (false, _) => lines.add("- {summary} (Android)\n")
+        (true, false) if starts.size == 2 => lines.add("- {summary} (iOS)\n")
+        (false, true) if starts.size == 2 => lines.add("- {summary} (Android)\n")
+        else => lines.add("- {summary}\n")
       }
     }
 

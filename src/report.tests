@@ -1,8 +1,9 @@
 // Compares the documents with the model, on generated histories.
 import random
-import ./histories { draw_step, history_with_repeats, text_of, well_formed_history }
-import ./model { Step, expected_notes, heading_for, last_release, replacement_line, users_have }
+import ./histories { draw_since, draw_step, history_with_repeats, text_of, well_formed_history }
+import ./model { Step, expected_notes, heading_for, replacement_line, start_of, users_have }
 import ./public_notes
+import ./releases { UnknownRelease }
 import ./tester_list
 
 // Returns the line that follows a message's own in the tester's list.
@@ -20,14 +21,36 @@ fn expect_each_listed_once(report: Report, count: Int) {
   }
 }
 
+const platform_choices: List<List<Platform>> = [[:ios, :android], [:ios], [:android]]
+
+fn expect_model_agrees(steps: [Step], platforms: [Platform], since: Str?) {
+  text = text_of(steps)
+  if platforms.first_where(platform => start_of(steps, platform, since) is none) is some(lacking) {
+    refusal = UnknownRelease { platform: lacking, version: since else panic("one was named") }
+    expect Report(text, platforms, since) fails refusal
+    return
+  }
+
+  starts = platforms.filter_map(platform => start_of(steps, platform, since))
+  report = Report(text, platforms, since)
+  expect public_notes.write(report) == expected_notes(steps, starts)
+  expect not report.entries.any(entry => entry.needs_review())
+  expect_each_listed_once(report, steps.size)
+
+  [start] = starts else return
+  list = tester_list.write(report)
+  for at in 0..steps.size {
+    line = line_about(list, at)
+    expect (if line.contains(" place") { line } else { none }) == replacement_line(steps, at, start)
+  }
+}
+
 test "the public notes match the model" (seed: u64) {
   var rng = random.new(seed)
-  for _ in 0..10 {
+  for n in 0..10 {
     steps = well_formed_history(edit rng)
-    report = Report(text_of(steps), Platform.all, none)
-    expect public_notes.write(report) == expected_notes(steps)
-    expect not report.entries.any(entry => entry.needs_review())
-    expect_each_listed_once(report, steps.size)
+    expect_model_agrees(steps, Platform.all, none)
+    expect_model_agrees(steps, platform_choices[n % 3], draw_since(edit rng, steps))
   }
 }
 
@@ -35,18 +58,9 @@ test "both documents match the model when summaries are used again" (seed: u64) 
   var rng = random.new(seed)
   for _ in 0..5 {
     steps = history_with_repeats(edit rng)
-    report = Report(text_of(steps), Platform.all, none)
-    expect public_notes.write(report) == expected_notes(steps)
-    expect not report.entries.any(entry => entry.needs_review())
-    expect_each_listed_once(report, steps.size)
-    for platform in Platform.all {
-      list = tester_list.write(Report(text_of(steps), [platform], none))
-      for at in 0..steps.size {
-        line = line_about(list, at)
-        expect (if line.contains(" place") { line } else { none })
-          == replacement_line(steps, at, platform)
-      }
-    }
+    since = draw_since(edit rng, steps)
+    if since is not none { expect_model_agrees(steps, Platform.all, none) }
+    for platforms in platform_choices { expect_model_agrees(steps, platforms, since) }
   }
 }
 
@@ -147,11 +161,14 @@ test "news is held just when a message since the release may affect anything" (s
     places = List.filled_by(1 + rng.below(3), _ => rng.below(steps.size + 1)).sorted()
     strays = List.filled_by(places.size, n => draw_stray(edit rng, places[n], "missing{n}"))
     text = text_with_strays(steps, strays)
+    since = draw_since(edit rng, steps)
     for platform in Platform.all {
-      report = Report(text, [platform], none)
+      version = if start_of(steps, platform, since) is none { none } else { since }
+      start = start_of(steps, platform, version) else panic("the platform had that release")
+      report = Report(text, [platform], version)
       list = tester_list.write(report)
-      release = last_release(steps, platform) else -1
-      holder = strays.find_where(stray => stray.above > release and may_affect_anything(stray))
+      holder =
+        strays.find_where(stray => stray.above >= start.released and may_affect_anything(stray))
       if holder is not none {
         expect public_notes.write(report) == "What's new\n\nNothing to announce.\n"
       }
@@ -160,7 +177,7 @@ test "news is held just when a message since the release may affect anything" (s
       expect report.entries.size == steps.size + strays.size + 2
       for at in 0..steps.size {
         line = line_about(list, at)
-        if heading_for(steps, at, platform) is none {
+        if heading_for(steps, at, start) is none {
           expect not line.starts_with("  announced") and not line.contains("is put right")
         } else if holder is some(n) {
           number = 1 + text.cut_text("=== s{n}\n").0.count("\n")
