@@ -96,3 +96,13 @@ pub fn draw_since(edit rng: random.Rng, steps: [Step]) -> Text? {
   if rng.below(10) == 0 { return summary_of(steps, rng.below(steps.size)) }
   summary_of(steps, try rng.choice(releases))
 }
+
+// Returns the number of each line that begins a message.
+pub fn marker_lines(text: Str) -> List<Int> {
+  var numbers = List<Int>()
+  for at, line in text.lines() {
+    if line.starts_with("=== ") { numbers.push(at + 1) }
+  }
+
+  numbers
+}

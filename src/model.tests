@@ -103,14 +103,14 @@ fn takes_place_of(steps: [Step], new: Int, lost: Int, start: Start) -> Bool {
 }
 
 // What testers are told of a change that takes another's place, or gives up its own.
-pub fn replacement_line(steps: [Step], at: Int, start: Start) -> Text? {
+fn replacement_line(steps: [Step], at: Int, start: Start) -> Text? {
   for other in 0..steps.size {
     if takes_place_of(steps, at, other, start) {
-      return "  not announced, as it takes the place of m{other}"
+      return "not announced, as it takes the place of m{other}"
     }
 
     if takes_place_of(steps, other, at, start) {
-      return "  not announced, as m{other} takes its place"
+      return "not announced, as m{other} takes its place"
     }
   }
 
@@ -148,4 +148,137 @@ pub fn expected_notes(steps: [Step], starts: [Start]) -> Text {
   }
 
   "What's new\n" + if body.is_empty() { "\nNothing to announce.\n" } else { body[..] }
+}
+
+// Why users don't have a change that's for their platform.
+data Obstacle { is_switch: Bool, reason: Text }
+
+fn obstacle_to(
+  steps: [Step],
+  at: Int,
+  platform: Platform,
+  is_inherited: Bool = false,
+) -> Obstacle? {
+  for later, step in steps {
+    if step.kind is :revert and step.targets.has(at) and stands(steps, later, platform) {
+      subject = if is_inherited { "what it fixes was " } else { "" }
+      return Obstacle { is_switch: false, reason: "{subject}undone by m{later}" }
+    }
+  }
+
+  if not is_work(steps[at]) or users_have(steps, at, platform) { return none }
+  if steps[at].flags.first_where(flag => not is_on(steps, flag, platform)) is some(flag) {
+    return Obstacle { is_switch: true, reason: "{flag.name} is switched off" }
+  }
+
+  fixed = steps[at].targets.first_where(target => is_for(steps, target, platform))
+  obstacle_to(steps, fixed else panic("nothing else keeps it out"), platform, is_inherited: true)
+}
+
+table Section    | title: Str {
+  announced      | "In the public notes"
+  unannounced    | "In this release, but not announced"
+  hidden         | "Switched off"
+  undone         | "Undone"
+  controls       | "Reversals and switches"
+  internal_work  | "Internal"
+  earlier        | "From earlier releases"
+  other_platform | "For another platform"
+}
+
+// What testers are told of a message, on one platform.
+data Fate { section: Section, line: Text }
+
+fn fate(section: Section, line: Str) -> Fate { Fate { section, line } }
+
+fn fate_of(steps: [Step], at: Int, start: Start) -> Fate {
+  earlier = fate(:earlier, "dealt with in an earlier release")
+  is_old = at < start.released
+  if not is_for(steps, at, start.platform) {
+    return if is_old { earlier } else { fate(:other_platform, "not for this platform") }
+  }
+
+  if replacement_line(steps, at, start) is some(line) { return fate(:unannounced, line) }
+  before = if is_old { obstacle_to(steps[..start.released], at, start.platform) } else { none }
+  had = is_old and before is none
+  now = obstacle_to(steps, at, start.platform) else {
+    return if had { earlier } else { fate_on_arrival(steps, at, start) }
+  }
+
+  if before is some(then) and not then.is_switch and not now.is_switch { return earlier }
+  match steps[at].kind {
+    :feat if had => fate(:announced, "announced as no longer available: {now.reason}")
+    :fix | :perf if had => fate(:unannounced, "users had this, and lose it: {now.reason}")
+    else =>
+      fate(if now.is_switch { :hidden } else { :undone }, "users don't get this: {now.reason}")
+  }
+}
+
+fn fate_on_arrival(steps: [Step], at: Int, start: Start) -> Fate {
+  step = steps[at]
+  flags = step.flags.map(flag => flag.name).join(", ")
+  match step.kind {
+    :feat => fate(:announced, "announced as new")
+    :fix | :perf if own_heading(steps, at, start) is none =>
+      fate(:unannounced, "not announced, as users never had what it improves")
+    :fix => fate(:announced, "announced as a fix")
+    :perf => fate(:announced, "announced as an improvement")
+    :chore => fate(:internal_work, "nothing for users to see")
+    :revert => fate(:controls, "undoes {target_ids(step)}")
+    :enable => fate(:controls, "switches on {flags}")
+    :disable => fate(:controls, "switches off {flags}")
+    :release => fate(:internal_work, "marks a release")
+  }
+}
+
+fn target_ids(step: Step) -> Text { step.targets.map(target => "m{target}").join(", ") }
+
+// `line_numbers` has the line that each message starts on.
+pub fn expected_list(steps: [Step], starts: [Start], line_numbers: [Int]) -> Text {
+  var list = "Tester's list: {steps.size} messages\n"
+  for start in starts {
+    since = if start.released == 0 {
+      "the start"
+    } else {
+      "release {summary_of(steps, start.released - 1)}"
+    }
+
+    list.add("{name_of(start.platform)}: changes since {since}\n")
+  }
+
+  var items = Map<Section, List<Text>>()
+  for at, step in steps {
+    fates = starts.map(start => fate_of(steps, at, start))
+    section = Section.all.first_where(each => fates.any(own => own.section == each))
+      else panic("there's a platform")
+    var item = "- m{at}, line {line_numbers[at]}: {step.kind.name}: {summary_of(steps, at)}\n"
+    if section is not :earlier { item.add(details(step, starts, fates)) }
+    items.get_or_insert(section, []).push(item)
+  }
+
+  for section in Section.all {
+    own = items.get(section) else continue
+    list.add("\n{section.title} ({own.size})\n{own.join("")}")
+  }
+
+  list
+}
+
+fn name_of(platform: Platform) -> Str {
+  if platform is :ios { "iOS" } else { "Android" }
+}
+
+fn details(step: Step, starts: [Start], fates: [Fate]) -> Text {
+  var lines = ""
+  if fates.all(own => own == fates[0]) {
+    lines.add("  {fates[0].line}\n")
+  } else {
+    for n, start in starts { lines.add("  {name_of(start.platform)}: {fates[n].line}\n") }
+  }
+
+  if is_work(step) and not step.targets.is_empty() {
+    lines.add("  follows up {target_ids(step)}\n")
+  }
+
+  lines + "  > Secret prose.\n"
 }

@@ -1,7 +1,9 @@
 // Compares the documents with the model, on generated histories.
 import random
-import ./histories { draw_since, draw_step, history_with_repeats, text_of, well_formed_history }
-import ./model { Step, expected_notes, heading_for, replacement_line, start_of, users_have }
+import ./histories {
+  draw_since, draw_step, history_with_repeats, marker_lines, text_of, well_formed_history,
+}
+import ./model { Step, expected_list, expected_notes, heading_for, start_of, users_have }
 import ./public_notes
 import ./releases { UnknownRelease }
 import ./tester_list
@@ -34,18 +36,12 @@ fn expect_model_agrees(steps: [Step], platforms: [Platform], since: Str?) {
   starts = platforms.filter_map(platform => start_of(steps, platform, since))
   report = Report(text, platforms, since)
   expect public_notes.write(report) == expected_notes(steps, starts)
+  expect tester_list.write(report) == expected_list(steps, starts, marker_lines(text))
   expect not report.entries.any(entry => entry.needs_review())
   expect_each_listed_once(report, steps.size)
-
-  [start] = starts else return
-  list = tester_list.write(report)
-  for at in 0..steps.size {
-    line = line_about(list, at)
-    expect (if line.contains(" place") { line } else { none }) == replacement_line(steps, at, start)
-  }
 }
 
-test "the public notes match the model" (seed: u64) {
+test "both documents match the model" (seed: u64) {
   var rng = random.new(seed)
   for n in 0..10 {
     steps = well_formed_history(edit rng)
