@@ -17,6 +17,7 @@ pub fn text_of(steps: [Step]) -> Text {
     label = if step.kind is :revert { "Reverts" } else { "Fixes" }
     text.add(labels("Feature", step.flags.map(flag => "{flag.name}"), is_repeated: at % 2 == 0))
     text.add(labels(label, step.targets.map(target => "m{target}"), is_repeated: at % 2 == 0))
+    if step.has_bad_label { text.add("Oops: a label\n") }
   }
 
   text
@@ -87,6 +88,15 @@ pub fn history_with_repeats(edit rng: random.Rng) -> List<Step> {
   }
 
   steps
+}
+
+// Gives a few messages a bad label, which also makes those that name them unclear. Reversals and
+// switches get most, since they're the ones that hold news back.
+pub fn spoil(edit rng: random.Rng, edit steps: List<Step>) {
+  for edit step in steps {
+    odds = if step.kind is :revert | :enable | :disable { 5 } else { 25 }
+    step.has_bad_label = rng.below(odds) == 0
+  }
 }
 
 // Draws a value for `--since`, or none. It's nearly always a version that some platform had.

@@ -11,15 +11,21 @@ pub data Step {
   flags: List<Flag> = [],
   targets: List<Int> = [],
   named_after: Int? = none,  // the message whose summary it uses again
+  has_bad_label: Bool = false,
 }
 
 pub fn summary_of(steps: [Step], at: Int) -> Text { "Change {steps[at].named_after else at}" }
 
 pub fn is_work(step: Step) -> Bool { step.kind is :feat | :fix | :perf | :chore }
 
+pub fn is_unclear(steps: [Step], at: Int) -> Bool {
+  steps[at].has_bad_label or steps[at].targets.any(target => is_unclear(steps, target))
+}
+
 pub fn is_for(steps: [Step], at: Int, platform: Platform) -> Bool {
   step = steps[at]
-  (step.only is none or step.only == platform)
+  not is_unclear(steps, at)
+    and (step.only is none or step.only == platform)
     and (step.targets.is_empty() or step.targets.any(target => is_for(steps, target, platform)))
 }
 
@@ -122,6 +128,56 @@ pub fn heading_for(steps: [Step], at: Int, start: Start) -> Str? {
   if replacement_line(steps, at, start) is none { heading } else { none }
 }
 
+// The unclear messages that are this one, or reach it through a chain of reversals.
+fn undoers(steps: [Step], at: Int) -> List<Int> {
+  var found: List<Int> = if is_unclear(steps, at) { [at] } else { [] }
+  for later, step in steps {
+    if step.kind is :revert and step.targets.has(at) { found.extend(undoers(steps, later)) }
+  }
+
+  found
+}
+
+// The unclear messages that leave it open whether a flag is on.
+fn switchers(steps: [Step], flag: Flag, platform: Platform) -> List<Int> {
+  var found = List<Int>()
+  for at, step in reverse steps {
+    if step.kind is not :enable | :disable or not step.flags.has(flag) { continue }
+    own = undoers(steps, at)
+    if own.is_empty() and stands(steps, at, platform) { break }
+    found.extend(own)
+  }
+
+  found
+}
+
+fn holders_by_name(steps: [Step], at: Int, platform: Platform) -> List<Int> {
+  undoers(steps, at)
+    + steps[at].flags.flat_map(flag => switchers(steps, flag, platform))
+    + steps[at].targets.flat_map(target => holders_by_name(steps, target, platform))
+}
+
+// The messages that a change may be held for, if it's news. Of a history's unclear messages, only a
+// release may affect anything, since the rest name what's there.
+pub fn holders(steps: [Step], at: Int, start: Start) -> List<Int> {
+  by_name = holders_by_name(steps, at, start.platform)
+  if not by_name.is_empty() { return by_name }
+  for other in start.released..steps.size {
+    if steps[other].kind is :release and is_unclear(steps, other) { return [other] }
+  }
+
+  []
+}
+
+// An old unclear message only comes up again when one of its flags is switched on.
+pub fn is_up_for_review(steps: [Step], at: Int, start: Start) -> Bool {
+  is_unclear(steps, at)
+    and (at >= start.released or steps[at].flags.any(flag => {
+      is_on(steps, flag, start.platform)
+        and not is_on(steps[..start.released], flag, start.platform)
+    }))
+}
+
 pub fn expected_notes(steps: [Step], starts: [Start]) -> Text {
   headings =
     starts.map(start => List.filled_by(steps.size, at => "{heading_for(steps, at, start) else ""}"))
@@ -130,7 +186,7 @@ pub fn expected_notes(steps: [Step], starts: [Start]) -> Text {
     var news = List<(Text, Platform)>(), summaries = List<Text>(), lines = ""
     for at in 0..steps.size {
       for n, start in starts {
-        if headings[n][at] != heading { continue }
+        if headings[n][at] != heading or not holders(steps, at, start).is_empty() { continue }
         news.push((summary_of(steps, at), start.platform))
         summaries.push_unique(summary_of(steps, at))
       }

@@ -1,9 +1,11 @@
 // Compares the documents with the model, on generated histories.
 import random
 import ./histories {
-  draw_since, draw_step, history_with_repeats, marker_lines, text_of, well_formed_history,
+  draw_since, draw_step, history_with_repeats, marker_lines, spoil, text_of, well_formed_history,
 }
-import ./model { Step, expected_list, expected_notes, heading_for, start_of, users_have }
+import ./model {
+  Step, expected_list, expected_notes, heading_for, holders, is_up_for_review, start_of, users_have,
+}
 import ./public_notes
 import ./releases { UnknownRelease }
 import ./tester_list
@@ -79,6 +81,47 @@ test "a mistake in a reversal or a switch never lets a hidden change out" (seed:
       for verdict in entry.verdicts {
         if verdict.outcome is :added | :improved | :fixed {
           expect users_have(steps, other, verdict.platform)
+        }
+      }
+    }
+  }
+}
+
+fn review_section(list: Str) -> Str {
+  (list.cut_text("\nNeeds review (").1 else "").cut_text("\n\n").0
+}
+
+fn held_line(line_number: Int) -> Text {
+  "  not announced until the message on line {line_number} is put right, as that may affect it"
+}
+
+test "an unclear message holds the news that its labels lead to, and no other" (seed: u64) {
+  var rng = random.new(seed)
+  for _ in 0..5 {
+    var steps = history_with_repeats(edit rng)
+    spoil(edit rng, edit steps)
+    text = text_of(steps)
+    line_numbers = marker_lines(text)
+    since = draw_since(edit rng, steps)
+    for platform in Platform.all {
+      version = if start_of(steps, platform, since) is none { none } else { since }
+      start = start_of(steps, platform, version) else panic("the platform had that release")
+      report = Report(text, [platform], version)
+      expect public_notes.write(report) == expected_notes(steps, [start])
+
+      list = tester_list.write(report)
+      for at in 0..steps.size {
+        held_for = if heading_for(steps, at, start) is none {
+          []
+        } else {
+          holders(steps, at, start)
+        }
+
+        is_in_review = not held_for.is_empty() or is_up_for_review(steps, at, start)
+        expect review_section(list).contains("\n- m{at}, ") == is_in_review
+        expect report.entries[at].needs_review() == is_in_review
+        if not held_for.is_empty() {
+          expect held_for.any(by => line_about(list, at) == held_line(line_numbers[by]))
         }
       }
     }
@@ -177,7 +220,7 @@ test "news is held just when a message since the release may affect anything" (s
           expect not line.starts_with("  announced") and not line.contains("is put right")
         } else if holder is some(n) {
           number = 1 + text.cut_text("=== s{n}\n").0.count("\n")
-          expect line.starts_with("  not announced until the message on line {number} is put right")
+          expect line == held_line(number)
         } else {
           expect line.starts_with("  announced")
         }
