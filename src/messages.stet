@@ -50,10 +50,65 @@ table kind_of_type(word: Str) -> Kind {
   else      => :unknown
 }
 
+pub spec fn is_marker(line: [u8]) -> Bool {
+  line.starts_with("===") and not line.starts_with("====")
+}
+
+// A message begins at each marker, and at the first line that isn't blank.
+pub spec fn begins_message(lines: [Str], at: Int) -> Bool {
+  0 <= at < lines.size
+    and (is_marker(lines[at])
+      or (not is_blank(lines[at]) and every above in 0..at { is_blank(lines[above]) }))
+}
+
+// There's one message for each line that begins one among the first `count`, in the same order.
+pub spec fn is_split(messages: [Message], lines: [Str], count: Int) -> Bool {
+  (every message in messages {
+    0 < message.line_number <= count and begins_message(lines, message.line_number - 1)
+  })
+    and (every n in 0..messages.size, m in 0..n {
+      messages[m].line_number < messages[n].line_number
+    })
+    and every at in 0..count {
+      if begins_message(lines, at) {
+        any message in messages { message.line_number == at + 1 }
+      }
+    }
+}
+
+// A message that can be classified has the id from its marker, a known type, and labels that suit
+// that type.
+pub spec fn is_well_read(message: Message, first_line: Str) -> Bool {
+  if message.problem is not none { return true }
+  is_marker(first_line)
+    and message.id == unicode.trim(first_line[3..])
+    and message.id.size > 0
+    and message.kind is not :unknown
+    and (message.kind is :revert) == (message.reverts.size > 0)
+    and (message.kind is :revert or message.summary.size > 0)
+    and (message.kind is :fix | :perf | :upkeep | :revert or message.fixes.size == 0)
+    and (message.kind is not :enable | :disable or message.features.size > 0)
+}
+
+pub fn lines_of(text: Str) -> List<Str> { text.trim_prefix("\u{feff}").lines() }
+
+fn is_blank(line: Str) -> Bool { unicode.trim(line).is_empty() }
+
 pub fn parse(text: Str) -> List<Message> {
-  lines = text.trim_prefix("\u{feff}").lines()
+  claim is_split(result, lines_of(text), lines_of(text).size)
+  claim every message in result {
+    is_well_read(message, lines_of(text)[message.line_number - 1])
+  }
+
+  lines = lines_of(text)
   var messages = List<Message>(), start = 0
-  for end in 1..=lines.size {
+  for end in 1..lines.size + 1 {
+    invariant start < end and is_split(messages, lines, start)
+    invariant every message in messages { is_well_read(message, lines[message.line_number - 1]) }
+    invariant end <= lines.size or start == lines.size
+    invariant start == 0 or start == lines.size or is_marker(lines[start])
+    invariant every at in start + 1..min(end, lines.size) { not is_marker(lines[at]) }
+
     if end < lines.size and marker_text(lines[end]) is none { continue }
     if parse_message(lines[start..end], start + 1) is some(message) { messages.push(message) }
     start = end
@@ -64,13 +119,22 @@ pub fn parse(text: Str) -> List<Message> {
 
 // Returns what follows the `===` that begins a message. A longer row of equals signs is prose.
 fn marker_text(line: Str) -> Str? {
+  claim (result is not none) == is_marker(line)
+  claim if result is some(rest) { rest == unicode.trim(line[3..]) }
+
   rest = try line.strip_prefix("===")
   if rest.starts_with("=") { none } else { unicode.trim(rest) }
 }
 
 // Only the file's first lines can lack a marker. Returns none if they're blank.
 fn parse_message(lines: [Str], first_line_number: Int) -> Message? {
-  start = try lines.find_where(line => not unicode.trim(line).is_empty())
+  claim (result is none) == every line in lines { is_blank(line) }
+  claim if result is some(message) {
+    lines.find_where(line => not is_blank(line)) == message.line_number - first_line_number
+      and is_well_read(message, lines[message.line_number - first_line_number])
+  }
+
+  start = try lines.find_where(line => not is_blank(line))
   var message = Message { line_number: first_line_number + start }
   marker = marker_text(lines[start])
   if marker is some(id) and is_id(id) { message.id = id } else { message.object(:no_id) }
@@ -109,6 +173,10 @@ fn split_heading(line: Str) -> (Str, Str)? {
 }
 
 fn Message.read_heading(edit self, line: Str) {
+  claim if @problem is none {
+    old @problem is none and @kind is not :unknown and (@kind is :revert or @summary.size > 0)
+  }
+
   @heading = line
   if line.starts_with("Revert \"") or line.starts_with("Reapply \"") {
     @kind = :revert  // git wrote this heading.
@@ -154,6 +222,8 @@ fn commit_reverted_by(line: Str) -> Str? {
 
 // The closing labels are all that follows the last line that isn't a label.
 fn Message.read_body(edit self, lines: [Str]) {
+  claim if @problem is none { old @problem is none }
+
   last_prose = lines.find_last_where(line => split_label(line) is none) else -1
   for at, line in lines {
     // A forgotten marker would hide a whole message in another's prose. A capital, as in
