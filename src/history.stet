@@ -1,4 +1,5 @@
 // Links each message to those that it names. A message whose links make no sense gets a problem.
+import ./index { Index, Use }
 import ./messages { Kind, Message }
 import ./platforms { Platform }
 import ./problems { Problem }
@@ -17,49 +18,13 @@ pub data Change {
 
 pub fn Change.is_clear(self) -> Bool { @message.problem is none }
 
-// Where an id is first used, and whether it's used again.
-data Use { at: Size, is_repeated: Bool = false }
-
-type Index {
-  uses: Map<Text, Use> = Map(),
-  hashes: List<Text> = [],  // the ids that are whole git hashes, sorted
-  features: Set<Text> = Set(),
-}
-
-const hex_digits = ascii_set("0123456789abcdef")
-const shortest_hash = 7  // as git abbreviates them
-
-fn is_whole_hash(id: Str) -> Bool {
-  id.size is 40 | 64 and id.bytes.all(digit => hex_digits.has(digit))
-}
-
-fn Index.new(messages: [Message]) -> Index {
-  var index = Index {}
-  for at, message in messages {
-    if message.kind.is_work() { index.features.extend(message.features) }
-    if message.id.is_empty() { continue }
-    edit use = index.uses.get_or_insert(message.id, Use { at })
-    if use.at != at { use.is_repeated = true }
-  }
-
-  index.hashes = index.uses.keys().filter(id => is_whole_hash(id)).sorted()
-  index
-}
-
-// Returns the ids that a reference could mean. Only a git hash can be abbreviated.
-fn Index.look_up(self, id: Str) -> List<Use> {
-  if @uses.get(id) is some(use) { return [use] }
-  if id.size < shortest_hash { return [] }
-  rest = @hashes[@hashes.partition_point(hash => hash < id)..]
-  rest[..rest.partition_point(hash => hash.starts_with(id))].map(hash => @uses[hash])
-}
-
 // Whether a message, if it's unclear, leaves open what it affects. This goes by what it names and
 // not by its problem, which is only the first that was found.
-fn Index.is_open_ended(self, message: Message) -> Bool {
+fn is_open_ended(message: Message, index: Index) -> Bool {
   match message.kind {
-    :revert => message.reverts.is_empty() or message.reverts.any(id => @look_up(id).is_empty())
-    :disable => message.features.is_empty() or message.features.any(name => not @features.has(name))
+    :revert => message.reverts.is_empty() or message.reverts.any(id => index.look_up(id).is_empty())
+    :disable =>
+      message.features.is_empty() or message.features.any(name => not index.has_feature(name))
     :release => true
     :feat | :fix | :perf | :upkeep | :enable | :unknown => false
   }
@@ -74,12 +39,12 @@ pub fn link(messages: [Message]) -> List<Change> {
   for at, message in messages {
     platforms = Platform.all.filter(platform => message.is_for(platform))
     var change = Change { message, platforms }
-    if index.uses.get(message.id) is some(use) and use.at != at {
-      change.message.object(:repeated_id(messages[use.at].line_number))
+    if index.first_use(message.id) is some(first) and first != at {
+      change.message.object(:repeated_id(messages[first].line_number))
     }
 
     if message.kind.is_switch()
-        and message.features.first_where(name => not index.features.has(name)) is some(name) {
+        and message.features.first_where(name => not index.has_feature(name)) is some(name) {
       change.message.object(:unknown_feature(name))
     }
 
@@ -87,7 +52,7 @@ pub fn link(messages: [Message]) -> List<Change> {
 
     // A reversal takes effect whatever it's said to fix.
     if message.kind is not :revert { change.fixes = change.follow(message.fixes, index, changes) }
-    change.may_affect_anything = not change.is_clear() and index.is_open_ended(message)
+    change.may_affect_anything = not change.is_clear() and is_open_ended(message, index)
     changes.push(change)
   }
 
