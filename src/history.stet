@@ -1,5 +1,6 @@
 // Links each message to those that it names. A message whose links make no sense gets a problem.
 import ./index { Index, Use }
+import ./links { are_links, are_targets, is_kept_in, is_link, is_sound, reach }
 import ./messages { Kind, Message }
 import ./platforms { Platform }
 import ./problems { Problem }
@@ -31,32 +32,47 @@ fn is_open_ended(message: Message, index: Index) -> Bool {
 }
 
 pub fn link(messages: [Message]) -> List<Change> {
-  claim result.size == messages.size
+  claim result.size == messages.size and are_links(result, messages)
   claim is_linked(result)
 
   index = Index(messages)
   var changes = List<Change>()
-  for at, message in messages {
-    platforms = Platform.all.filter(platform => message.is_for(platform))
-    var change = Change { message, platforms }
-    if index.first_use(message.id) is some(first) and first != at {
-      change.message.object(:repeated_id(messages[first].line_number))
-    }
+  for at in 0..messages.size {
+    invariant changes.size == at and are_links(changes, messages)
+    invariant is_linked(changes)
 
-    if message.kind.is_switch()
-        and message.features.first_where(name => not index.has_feature(name)) is some(name) {
-      change.message.object(:unknown_feature(name))
-    }
-
-    change.reverts = change.follow(message.reverts, index, changes)
-
-    // A reversal takes effect whatever it's said to fix.
-    if message.kind is not :revert { change.fixes = change.follow(message.fixes, index, changes) }
-    change.may_affect_anything = not change.is_clear() and is_open_ended(message, index)
-    changes.push(change)
+    changes.push(link_next(messages, index, changes))
   }
 
   changes
+}
+
+// Links the message that follows those that are linked already.
+fn link_next(messages: [Message], index: Index, earlier: [Change]) -> Change {
+  proved require index.messages == messages and earlier.size < messages.size
+  claim is_link(result, messages, earlier)
+  claim if result.is_clear() {
+    not result.may_affect_anything and every target in result.reverts { target < earlier.size }
+  }
+
+  message = messages[earlier.size]
+  platforms = Platform.all.filter(platform => message.is_for(platform))
+  var change = Change { message, platforms }
+  if index.first_use(message.id) is some(first) and first != earlier.size {
+    change.message.object(:repeated_id(messages[first].line_number))
+  }
+
+  if message.kind.is_switch()
+      and message.features.first_where(name => not index.has_feature(name)) is some(name) {
+    change.message.object(:unknown_feature(name))
+  }
+
+  change.reverts = change.follow(message.reverts, index, earlier)
+
+  // A reversal takes effect whatever it's said to fix.
+  if message.kind is not :revert { change.fixes = change.follow(message.fixes, index, earlier) }
+  change.may_affect_anything = not change.is_clear() and is_open_ended(message, index)
+  change
 }
 
 // Returns the positions of the messages with these ids, and checks that each can be relied on.
@@ -65,12 +81,32 @@ fn Change.follow(edit self, ids: [Text], index: Index, earlier: [Change]) -> Lis
     (old self).is_clear() and every target in result { target < earlier.size }
   }
 
-  claim @reverts == old @reverts
+  claim @reverts == old @reverts and @fixes == old @fixes and is_kept_in(@message, old @message)
+  claim are_targets(result, index.messages, ids)
+  claim @is_clear()
+    == ((old self).is_clear()
+      and (every id in ids { is_sound(index.messages, earlier, @message.kind, id) })
+      and (ids.size == 0
+        or any platform in old @platforms { reach(index.messages, earlier, ids, platform) }))
+  claim if @is_clear() {
+    every platform: Platform {
+      @platforms.has(platform)
+        == ((old @platforms).has(platform) and reach(index.messages, earlier, ids, platform))
+    }
+  }
 
   var targets = List<Size>()
-  for id in ids {
+  for n, id in ids {
+    invariant is_kept_in(@message, old @message)
+    invariant are_targets(targets, index.messages, ids[..n])
+    invariant @is_clear()
+      == ((old self).is_clear()
+        and every done in ids[..n] { is_sound(index.messages, earlier, @message.kind, done) })
+
     uses = index.look_up(id)
     for use in uses { targets.push(use.at) }
+    prove (reference_problem(@message.kind, id, uses, earlier) is none)
+      == is_sound(index.messages, earlier, @message.kind, id)
     if reference_problem(@message.kind, id, uses, earlier) is some(problem) {
       @message.object(problem)
     }
