@@ -1,6 +1,8 @@
 // Links each message to those that it names. A message whose links make no sense gets a problem.
 import ./index { Index, Use }
-import ./links { are_links, are_targets, is_kept_in, is_link, is_sound, reach }
+import ./links {
+  are_links, are_targets, is_kept_in, is_link, is_sound, leaves_open_what_it_affects, reach,
+}
 import ./messages { Kind, Message }
 import ./platforms { Platform }
 import ./problems { Problem }
@@ -22,6 +24,8 @@ pub fn Change.is_clear(self) -> Bool { @message.problem is none }
 // Whether a message, if it's unclear, leaves open what it affects. This goes by what it names and
 // not by its problem, which is only the first that was found.
 fn is_open_ended(message: Message, index: Index) -> Bool {
+  claim result == leaves_open_what_it_affects(message, index.messages)
+
   match message.kind {
     :revert => message.reverts.is_empty() or message.reverts.any(id => index.look_up(id).is_empty())
     :disable =>

@@ -72,12 +72,27 @@ pub spec fn can_be_classified(message: Message, messages: [Message], earlier: [C
       or is_meant_for(message, messages, earlier, :android))
 }
 
+// A release, or a reversal or a `disable` that names nothing, or anything that the file lacks.
+pub spec fn leaves_open_what_it_affects(message: Message, messages: [Message]) -> Bool {
+  match message.kind {
+    :release => true
+    :revert => message.reverts.size == 0 or any id in message.reverts {
+      every at in 0..messages.size { not may_mean(messages, id, at) }
+    }
+    :disable => message.features.size == 0
+      or any name in message.features { not is_known_feature(messages, name) }
+    :feat | :fix | :perf | :upkeep | :enable | :unknown => false
+  }
+}
+
 // The change is what becomes of the message that follows `earlier`.
 pub spec fn is_link(change: Change, messages: [Message], earlier: [Change]) -> Bool {
   message = messages.get(earlier.size) else return false
   is_clear = change.message.problem is none
   is_kept_in(change.message, message)
     and is_clear == can_be_classified(message, messages, earlier)
+    and change.may_affect_anything
+      == (not is_clear and leaves_open_what_it_affects(message, messages))
     and are_targets(change.reverts, messages, message.reverts)
     and are_targets(change.fixes, messages, fixed_ids(message))
     and (not is_clear or every platform: Platform {
