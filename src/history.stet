@@ -56,7 +56,9 @@ fn link_next(messages: [Message], index: Index, earlier: [Change]) -> Change {
   proved require index.messages == messages and earlier.size < messages.size
   claim is_link(result, messages, earlier)
   claim if result.is_clear() {
-    not result.may_affect_anything and every target in result.reverts { target < earlier.size }
+    not result.may_affect_anything
+      and (every target in result.reverts { target < earlier.size })
+      and every target in result.fixes { target < earlier.size }
   }
 
   message = messages[earlier.size]

@@ -1,6 +1,6 @@
 // Decides what each message means for a platform's users, by comparing what they got in the last
 // release with what they're about to get.
-import ./doubts { is_all_in_doubt, is_unclear }
+import ./doubts { is_beyond_doubt, is_doubted_by }
 import ./history { Change }
 import ./messages { Kind }
 import ./problems { Problem }
@@ -49,7 +49,7 @@ pub fn Outcome.news(self) -> News? {
 // What the public notes may say of a change, and what they have to.
 pub spec fn is_right(outcome: Outcome, changes: [Change], baseline: Baseline, at: Int) -> Bool {
   if not 0 <= at < changes.size { return false }
-  if outcome.news() is not none and is_all_in_doubt(changes, baseline.released) { return false }
+  if outcome.news() is not none and not is_beyond_doubt(changes, baseline, at) { return false }
   is_paired = any other in 0..changes.size {
     takes_place_of(changes, baseline, at, other) or takes_place_of(changes, baseline, other, at)
   }
@@ -60,7 +60,7 @@ pub spec fn is_right(outcome: Outcome, changes: [Change], baseline: Baseline, at
     :replaced(by) => takes_place_of(changes, baseline, by, at)
       and every other in 0..by { not takes_place_of(changes, baseline, other, at) }
     :held(by) => not is_paired
-      and is_unclear(changes, by)
+      and is_doubted_by(changes, baseline, by, at)
       and (arrives(changes, baseline, at)
         or (is_lost(changes, baseline, at) and changes[at].message.kind is :feat))
     else => not is_paired and is_right_alone(outcome, changes, baseline, at)
@@ -163,7 +163,7 @@ pub fn judge(changes: [Change], baseline: Baseline) -> List<Outcome> {
 
   // A replacement isn't news, so it has to be settled before any news is held.
   matches = replacements.find(changes, outcomes.map(outcome => side_of(outcome)))
-  doubted_by = doubts.find(changes, baseline.released, now.presences)
+  doubted_by = doubts.find(changes, baseline, now.presences)
   List.filled_by(changes.size, at => {
     unless_doubted(unless_matched(outcomes[at], matches[at]), doubted_by[at])
   })

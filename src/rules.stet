@@ -3,11 +3,13 @@
 import ./history { Change }
 import ./platforms { Platform }
 
-// A change that can be classified only reverts earlier ones, and says what it affects.
+// A change that can be classified only names earlier ones, and says what it affects.
 pub spec fn is_linked(changes: [Change]) -> Bool {
   every at in 0..changes.size {
     if changes[at].message.problem is none {
-      not changes[at].may_affect_anything and every target in changes[at].reverts { target < at }
+      not changes[at].may_affect_anything
+        and (every target in changes[at].reverts { target < at })
+        and every target in changes[at].fixes { target < at }
     }
   }
 }
