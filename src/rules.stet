@@ -55,3 +55,42 @@ pub spec fn users_have(changes: [Change], platform: Platform, at: Int) -> Bool {
 pub spec fn users_had(changes: [Change], platform: Platform, released: Int, at: Int) -> Bool {
   0 <= released <= changes.size and users_have(changes[..released], platform, at)
 }
+
+// The change can be classified and is for the platform, whether or not it stands.
+pub spec fn is_for(changes: [Change], platform: Platform, at: Int) -> Bool {
+  changes.get(at) is some(change)
+    and change.message.problem is none
+    and change.platforms.has(platform)
+}
+
+// `by` is the first reversal of the change that stands.
+pub spec fn undoes(changes: [Change], platform: Platform, by: Int, at: Int) -> Bool {
+  0 <= at < by
+    and stands(changes, platform, by)
+    and changes[by].reverts.has(at)
+    and every other in at + 1..by {
+      if changes[other].reverts.has(at) { not stands(changes, platform, other) }
+    }
+}
+
+// The first of a change's features that's off.
+pub spec fn awaited_feature(changes: [Change], platform: Platform, at: Int) -> Text? {
+  change = try changes.get(at)
+  change.message.features.first_where(
+    feature => not is_on(changes, platform, feature, changes.size)
+  )
+}
+
+// Where to look for the reason that users don't have a change. If nothing keeps it out directly,
+// that's wherever it is for the first change on this platform that it fixes.
+pub spec fn source_of(changes: [Change], platform: Platform, at: Int) -> Int {
+  decreases at
+  claim result <= at
+
+  if not stands(changes, platform, at) or awaited_feature(changes, platform, at) is not none {
+    return at
+  }
+
+  fixed = changes[at].fixes.first_where(target => is_for(changes, platform, target)) else return at
+  if fixed < at { source_of(changes, platform, fixed) } else { at }
+}

@@ -2,7 +2,7 @@
 // them.
 import ./history { Change }
 import ./platforms { Platform }
-import ./rules { is_linked, is_on, stands, users_have }
+import ./rules { awaited_feature, is_for, is_linked, is_on, source_of, stands, undoes, users_have }
 
 // Why users don't have a change.
 pub type Cause =
@@ -15,24 +15,45 @@ pub type Presence =
   | out(Cause)
   | absent  // It's for another platform, or can't be classified.
 
+// The cause is the true reason why users don't have the change.
+pub spec fn is_cause(cause: Cause, changes: [Change], platform: Platform, at: Int) -> Bool {
+  source = source_of(changes, platform, at)
+  match cause {
+    :undone(by) => source == at and undoes(changes, platform, by, at)
+    :moot(by) => source < at and undoes(changes, platform, by, source)
+    :switched_off(feature) =>
+      stands(changes, platform, source) and awaited_feature(changes, platform, source) == feature
+  }
+}
+
+pub spec fn is_presence(found: Presence, changes: [Change], platform: Platform, at: Int) -> Bool {
+  (found is :absent) != is_for(changes, platform, at)
+    and (found is :live) == users_have(changes, platform, at)
+    and if found is :out(cause) { is_cause(cause, changes, platform, at) } else { true }
+}
+
 pub data Snapshot { presences: List<Presence>, features_on: Set<Text> }
 
 pub fn Snapshot.new(changes: [Change], platform: Platform) -> Snapshot {
   proved require is_linked(changes)
   claim result.presences.size == changes.size
-  claim every at in 0..changes.size {
-    (result.presences[at] is :absent) != applies(changes[at], platform)
-  }
-
-  claim every at in 0..changes.size {
-    (result.presences[at] is :live) == users_have(changes, platform, at)
+  claim every at in 0..changes.size { is_presence(result.presences[at], changes, platform, at) }
+  claim every feature: Text {
+    result.features_on.has(feature) == is_on(changes, platform, feature, changes.size)
   }
 
   undone_by = reversals(changes, platform)
   features_on = switched_on(changes, platform, undone_by)
   var found = List<Presence>()
   for at, change in changes {
-    found.push(presence(change, platform, undone_by[at], features_on, found))
+    invariant found.size == at
+    invariant every done in 0..at { is_presence(found[done], changes, platform, done) }
+
+    own = presence(change, platform, undone_by[at], features_on, found)
+    prove change.message.features.first_where(feature => not features_on.has(feature))
+      == awaited_feature(changes, platform, at)
+    prove is_presence(own, changes, platform, at)
+    found.push(own)
   }
 
   Snapshot { presences: found, features_on }
@@ -40,6 +61,28 @@ pub fn Snapshot.new(changes: [Change], platform: Platform) -> Snapshot {
 
 fn applies(change: Change, platform: Platform) -> Bool {
   change.is_clear() and change.platforms.has(platform)
+}
+
+// `found` is the first reversal of the target that stands, among the changes from `start` on.
+spec fn is_first_from(
+  start: Int,
+  found: Size?,
+  changes: [Change],
+  platform: Platform,
+  target: Int,
+) -> Bool {
+  if start < 0 { return false }
+  if found is some(by)
+      and not (start <= by
+        and target < by
+        and stands(changes, platform, by)
+        and changes[by].reverts.has(target)) {
+    return false
+  }
+
+  every later in start..(found else changes.size) {
+    if changes[later].reverts.has(target) { not stands(changes, platform, later) }
+  }
 }
 
 // Returns, for each change, the first reversal of it that hasn't been undone itself. Reversals only
@@ -51,17 +94,36 @@ fn reversals(changes: [Change], platform: Platform) -> List<Size?> {
     stands(changes, platform, at) == (applies(changes[at], platform) and result[at] is none)
   }
 
+  claim every at in 0..changes.size {
+    if result[at] is some(by) { undoes(changes, platform, by, at) }
+  }
+
   var undone_by: List<Size?> = List.filled(changes.size, none)
   for at, change in reverse changes {
     invariant undone_by.size == changes.size
     invariant every target in 0..changes.size {
-      (undone_by[target] is none) == every later in at..changes.size {
-        if changes[later].reverts.has(target) { not stands(changes, platform, later) }
-      }
+      is_first_from(at, undone_by[target], changes, platform, target)
     }
 
-    if not applies(change, platform) or undone_by[at] is not none { continue }
-    for target in change.reverts { undone_by[target] = at }
+    if not applies(change, platform) or undone_by[at] is not none {
+      prove not stands(changes, platform, at)
+      continue
+    }
+
+    prove stands(changes, platform, at)
+    spec before = undone_by
+    for n, target in change.reverts {
+      invariant undone_by.size == changes.size
+      invariant every other in 0..changes.size {
+        if change.reverts[..n].has(other) {
+          undone_by[other] == at
+        } else {
+          undone_by[other] == before[other]
+        }
+      }
+
+      undone_by[target] = at
+    }
   }
 
   undone_by
