@@ -6,8 +6,9 @@ import ./messages { Kind }
 import ./problems { Problem }
 import ./releases { Baseline }
 import ./replacements { Side }
-import ./rules { is_linked, users_had, users_have }
-import ./snapshot { Cause, Presence, Snapshot }
+import ./rules { is_for, is_linked, is_on, source_of, stands, users_had, users_have }
+import ./snapshot { Cause, Presence, Snapshot, is_cause }
+import ./platforms { Platform }
 
 pub type Outcome =
   | unclear(Problem)
@@ -46,7 +47,7 @@ pub fn Outcome.news(self) -> News? {
   }
 }
 
-// What the public notes may say of a change, and what they have to.
+// What becomes of a change, and the reason that testers are given.
 pub spec fn is_right(outcome: Outcome, changes: [Change], baseline: Baseline, at: Int) -> Bool {
   if not 0 <= at < changes.size { return false }
   if outcome.news() is not none and not is_beyond_doubt(changes, baseline, at) { return false }
@@ -71,20 +72,63 @@ pub spec fn is_right(outcome: Outcome, changes: [Change], baseline: Baseline, at
 spec fn is_right_alone(outcome: Outcome, changes: [Change], baseline: Baseline, at: Int) -> Bool {
   change = changes.get(at) else return false
   kind = change.message.kind
-  if change.message.problem is not none {
-    return outcome is :unclear(_) or (outcome is :earlier and at < baseline.released)
+  if change.message.problem is some(problem) {
+    if not is_up_for_review(changes, baseline, at) { return outcome is :earlier }
+    return outcome is :unclear(given) and given == problem
   }
 
+  platform = baseline.platform
+  is_new =
+    users_have(changes, platform, at) and not users_had(changes, platform, baseline.released, at)
   match outcome {
     :added => kind is :feat and arrives(changes, baseline, at)
     :fixed => kind is :fix and arrives(changes, baseline, at)
     :improved => kind is :perf and arrives(changes, baseline, at)
-    :removed(_) => kind is :feat and is_lost(changes, baseline, at)
-    :taken_back(_) => kind is :fix | :perf and is_lost(changes, baseline, at)
-    :unclear(_) | :held(_) | :replaces(_) | :replaced(_) => false
-    else => not arrives(changes, baseline, at)
+    :folded => kind is :fix | :perf and is_new and not had_subject(changes, baseline, change)
+    :removed(cause) =>
+      kind is :feat and is_lost(changes, baseline, at) and is_cause(cause, changes, platform, at)
+    :taken_back(cause) => kind is :fix | :perf
+      and is_lost(changes, baseline, at)
+      and is_cause(cause, changes, platform, at)
+    :out(cause) => is_for(changes, platform, at)
+      and not users_have(changes, platform, at)
+      and is_cause(cause, changes, platform, at)
+      and not stays_undone(changes, baseline, at)
       and not (kind is :feat | :fix | :perf and is_lost(changes, baseline, at))
+    :reversal => kind is :revert and is_new
+    :switch => kind is :enable | :disable and is_new
+    :upkeep => kind is :upkeep and is_new
+    :release => kind is :release and is_new
+    :earlier => at < baseline.released
+      and (not is_for(changes, platform, at)
+        or is_kept(changes, baseline, at)
+        or stays_undone(changes, baseline, at))
+    :other_platform => at >= baseline.released and not is_for(changes, platform, at)
+    :unclear(_) | :held(_) | :replaces(_) | :replaced(_) => false
   }
+}
+
+// An unclear message from before the release only comes up again when its feature is switched on.
+pub spec fn is_up_for_review(changes: [Change], baseline: Baseline, at: Int) -> Bool {
+  change = changes.get(at) else return false
+  at >= baseline.released
+    or (baseline.released <= changes.size and any feature in change.message.features {
+      is_on(changes, baseline.platform, feature, changes.size)
+        and not is_on(changes[..baseline.released], baseline.platform, feature, baseline.released)
+    })
+}
+
+// Users lack the change because it, or what it fixes, is undone.
+pub spec fn is_undone(changes: [Change], platform: Platform, at: Int) -> Bool {
+  is_for(changes, platform, at)
+    and not users_have(changes, platform, at)
+    and not stands(changes, platform, source_of(changes, platform, at))
+}
+
+pub spec fn stays_undone(changes: [Change], baseline: Baseline, at: Int) -> Bool {
+  baseline.released <= changes.size
+    and is_undone(changes[..baseline.released], baseline.platform, at)
+    and is_undone(changes, baseline.platform, at)
 }
 
 // Users get a feature that they didn't have, or a fix or a speed-up for something that they did.

@@ -19,6 +19,18 @@ pub spec fn has_last_word(
     and every change in changes { not change.reverts.has(reversal) }
 }
 
+// The rules leave no choice, except in which of several unclear messages a held change points to.
+pub proof fn only_one_outcome_is_right(
+  changes: [Change],
+  baseline: Baseline,
+  at: Size,
+  one: Outcome,
+  other: Outcome,
+) {
+  require is_right(one, changes, baseline, at), is_right(other, changes, baseline, at)
+  claim one == other or (one is :held(_) and other is :held(_))
+}
+
 pub proof fn undone_change_is_not_announced(
   changes: [Change],
   baseline: Baseline,
