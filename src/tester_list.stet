@@ -20,6 +20,8 @@ table Section    | title: Str {
 }
 
 fn section_for(outcome: Outcome) -> Section {
+  claim every section: Section { fits(section, outcome) == (section == result) }
+
   match outcome {
     :unclear(_) | :held(_) => :review
     :added | :improved | :fixed | :removed(_) => :announced
@@ -33,19 +35,79 @@ fn section_for(outcome: Outcome) -> Section {
   }
 }
 
+// What each section's title tells a tester about the messages under it.
+spec fn fits(section: Section, outcome: Outcome) -> Bool {
+  match section {
+    :review => outcome is :unclear(_) | :held(_)
+    :announced => outcome.news() is not none
+    :unannounced => outcome is :folded | :taken_back(_) | :replaces(_) | :replaced(_)
+    :hidden => outcome is :out(:switched_off(_))
+    :undone => outcome is :out(:undone(_) | :moot(_))
+    :controls => outcome is :reversal | :switch
+    :upkeep => outcome is :upkeep | :release
+    :earlier => outcome is :earlier
+    :other_platform => outcome is :other_platform
+  }
+}
+
+// It's the first section that fits the message on any platform.
+spec fn belongs_in(entry: Entry, section: Section) -> Bool {
+  (any verdict in entry.verdicts { fits(section, verdict.outcome) })
+    and every verdict in entry.verdicts, other in Section.all {
+      if fits(other, verdict.outcome) { Int(section) <= Int(other) }
+    }
+}
+
 fn section_of(entry: Entry) -> Section {
+  claim belongs_in(entry, result)
+
+  // The exit code never disagrees with the list, and no news is filed where testers won't look.
+  claim (result is :review) == entry.needs_review()
+  claim every verdict in entry.verdicts {
+    if verdict.outcome.news() is not none { result is :review | :announced }
+  }
+
   sections = entry.verdicts.map(verdict => section_for(verdict.outcome))
   sections.min_by(section => Int(section)) else panic("notes are for at least one platform")
 }
 
-// Returns the entries' positions in the order that they're listed.
-fn listing_order(entries: [Entry]) -> List<Int> {
-  claim result.size == entries.size
-  claim every at in 0..entries.size { result.count_of(at) == 1 }
+// Returns, for each section, the positions of its entries in the file's order.
+fn listing(entries: [Entry]) -> List<List<Size>> {
+  claim result.size == Section.all.size
+  claim every at in 0..entries.size, section in Section.all {
+    result[Int(section)].has(at) == belongs_in(entries[at], section)
+  }
 
-  positions = List.filled_by(entries.size, at => at)
-  ranks = entries.map(entry => Int(section_of(entry)))
-  positions.sorted_by(at => ranks[at])
+  claim every group in result {
+    every n in 0..group.size {
+      group[n] < entries.size and every m in 0..n { group[m] < group[n] }
+    }
+  }
+
+  // Every message is listed exactly once.
+  claim every at in 0..entries.size { result.sum(group => group.count_of(at)) == 1 }
+
+  var groups = List.filled(Section.all.size, List<Size>())
+  for at, entry in entries {
+    invariant groups.size == Section.all.size
+    invariant every group in groups {
+      every n in 0..group.size {
+        group[n] < at and every m in 0..n { group[m] < group[n] }
+      }
+    }
+
+    invariant every done in 0..at, section in Section.all {
+      groups[Int(section)].has(done) == belongs_in(entries[done], section)
+    }
+
+    invariant every other in 0..entries.size {
+      groups.sum(group => group.count_of(other)) == if other < at { 1 } else { 0 }
+    }
+
+    groups[Int(section_of(entry))].push(at)
+  }
+
+  groups
 }
 
 pub fn write(report: Report) -> Text {
@@ -56,9 +118,8 @@ pub fn write(report: Report) -> Text {
     out.add("{baseline.platform.title}: changes since {start}\n")
   }
 
-  order = listing_order(entries)
-  for group in order.chunks_by(at => section_of(entries[at])) {
-    out.add("\n{section_of(entries[group[0]]).title} ({group.size})\n")
+  for n, group in listing(entries) {
+    if not group.is_empty() { out.add("\n{Section.all[n].title} ({group.size})\n") }
     for at in group { write_entry(edit out, entries[at], entries) }
   }
 
