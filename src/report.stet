@@ -1,9 +1,10 @@
 // Gathers each message's outcomes on all platforms. Both documents are written from a Report.
 import ./history { Change }
-import ./messages
+import ./links { are_links }
+import ./messages { Message, is_split, lines_of }
 import ./outcomes { Outcome, is_right }
 import ./platforms { Platform }
-import ./releases { Baseline }
+import ./releases { Baseline, can_start_from, is_baseline }
 import ./rules { is_linked }
 
 pub data Verdict { platform: Platform, outcome: Outcome }
@@ -14,11 +15,44 @@ pub data Entry { change: Change, verdicts: List<Verdict> }
 // There's an entry for each message, in the file's order.
 pub data Report { baselines: List<Baseline>, entries: List<Entry> }
 
+// This joins the claims of each stage, so that none can be skipped or given the wrong input.
+spec fn is_report_on(
+  report: Report,
+  parsed: [Message],
+  platforms: [Platform],
+  since: Str?,
+) -> Bool {
+  changes = report.entries.map(entry => entry.change)
+  changes.size == parsed.size
+    and are_links(changes, parsed)
+    and report.baselines.map(baseline => baseline.platform) == platforms
+    and (every baseline in report.baselines { is_baseline(baseline, changes, since) })
+    and every at in 0..changes.size {
+      is_entry_for(report.entries[at], changes, report.baselines, at)
+    }
+}
+
 // The report starts from the release named `since`, or else from the last one.
 pub fn Report.new(text: Str, platforms: [Platform], since: Str?) -> Report {
+  claim if succeeds { is_report_on(result, messages.parse(text), platforms, since) }
+
+  // Each message in the text has one entry.
+  claim if succeeds {
+    is_split(result.entries.map(entry => entry.change.message), lines_of(text), lines_of(text).size)
+  }
+
+  claim if messages.parse(text) returns parsed and history.link(parsed) returns linked {
+    fails
+      == (since is not none and any platform in platforms {
+        every change in linked { not can_start_from(change, platform, since) }
+      })
+  }
+
   changes = history.link(messages.parse(text))
   baselines = platforms.map(platform => releases.baseline(changes, platform, since))
-  Report { baselines, entries: entries_for(changes, baselines) }
+  entries = entries_for(changes, baselines)
+  prove entries.map(entry => entry.change) == changes
+  Report { baselines, entries }
 }
 
 spec fn is_entry_for(entry: Entry, changes: [Change], baselines: [Baseline], at: Int) -> Bool {
