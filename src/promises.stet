@@ -1,9 +1,13 @@
 // The spec's promises, in its own terms and without those of rules.stet. Each is proved of any
 // outcome that `judge` can give, so they'd catch a mistake that the code and the rules shared.
+import ./doubts { is_unclear, leads_to, may_switch, may_undo, settles, unsettles }
 import ./history { Change }
+import ./index { may_mean }
+import ./links { are_links, is_link, names }
+import ./messages { Message }
 import ./outcomes { Outcome, is_right }
 import ./platforms { Platform }
-import ./releases { Baseline }
+import ./releases { Baseline, is_baseline }
 
 // `reversal` is a sound reversal of `target` on this platform, and nothing reverts it in turn.
 pub spec fn has_last_word(
@@ -125,5 +129,230 @@ pub proof fn nothing_is_announced_while_a_message_may_affect_anything(
 ) {
   require is_right(outcome, changes, baseline, at)
   require baseline.released <= unclear < changes.size, changes[unclear].may_affect_anything
+  claim outcome.news() is none
+}
+
+// The rest start from the messages as they're written, and so cover linking and the last release.
+
+// The outcome is one that the report can give the message, with no `--since`.
+pub spec fn is_outcome(
+  outcome: Outcome,
+  messages: [Message],
+  changes: [Change],
+  baseline: Baseline,
+  at: Int,
+) -> Bool {
+  changes.size == messages.size
+    and are_links(changes, messages)
+    and is_baseline(baseline, changes, none)
+    and is_right(outcome, changes, baseline, at)
+}
+
+// This holds whether or not the reversal can be classified. It's the file's last message, so that
+// nothing undoes it.
+pub proof fn change_that_a_reversal_names_is_not_announced(
+  messages: [Message],
+  changes: [Change],
+  baseline: Baseline,
+  at: Size,
+  outcome: Outcome,
+  reversal: Message,
+) {
+  require is_outcome(outcome, messages, changes, baseline, at),
+    baseline.released <= at < messages.size
+  require messages.last() == reversal, reversal.kind is :revert, reversal.platforms.is_empty()
+  require messages[at].id.size > 0, reversal.reverts.has(messages[at].id)
+  claim outcome.news() is none
+}
+
+pub proof fn change_that_an_unclear_message_names_is_not_announced(
+  messages: [Message],
+  changes: [Change],
+  baseline: Baseline,
+  at: Size,
+  outcome: Outcome,
+  unclear: Size,
+) {
+  require is_outcome(outcome, messages, changes, baseline, at), at < messages.size
+  require unclear < messages.size, messages[unclear].problem is not none
+  require messages[at].id.size > 0, messages[unclear].reverts.has(messages[at].id)
+  claim outcome.news() is none
+
+  prove is_link(changes[at], messages, changes[..at])
+  prove is_link(changes[unclear], messages, changes[..unclear])
+
+  if is_unclear(changes, at) { return }
+  prove may_mean(messages, messages[at].id, at)
+  prove names(messages, messages[unclear].reverts, at)
+  prove may_undo(changes, unclear, at)
+  prove leads_to(changes, baseline.platform, unclear, at)
+}
+
+pub proof fn feature_that_an_unclear_disable_names_is_not_announced(
+  messages: [Message],
+  changes: [Change],
+  baseline: Baseline,
+  at: Size,
+  outcome: Outcome,
+  unclear: Size,
+  feature: Text,
+) {
+  require is_outcome(outcome, messages, changes, baseline, at), at < messages.size
+  require unclear < messages.size,
+    messages[unclear].problem is not none,
+    messages[unclear].kind is :disable
+  require messages[unclear].features.has(feature), messages[at].features.has(feature)
+  require every later in unclear + 1..messages.size {
+    messages[later].kind is :feat | :fix | :perf | :upkeep
+      or not messages[later].features.has(feature)
+  }
+
+  claim outcome.news() is none
+
+  prove is_link(changes[at], messages, changes[..at])
+  prove is_link(changes[unclear], messages, changes[..unclear])
+  prove every later in unclear + 1..changes.size {
+    not settles(changes, baseline.platform, feature, later)
+  } by {
+    prove is_link(changes[later], messages, changes[..later])
+  }
+
+  stays_unsettled(changes, baseline.platform, unclear, feature, changes.size)
+  prove leads_to(changes, baseline.platform, unclear, at)
+}
+
+proof fn stays_unsettled(
+  changes: [Change],
+  platform: Platform,
+  by: Int,
+  feature: Text,
+  count: Int,
+) {
+  require is_unclear(changes, by),
+    may_switch(changes[by].message, feature),
+    by < count <= changes.size
+  require every later in by + 1..count { not settles(changes, platform, feature, later) }
+  claim unsettles(changes, platform, by, feature, count)
+
+  if count > by + 1 { stays_unsettled(changes, platform, by, feature, count - 1) }
+}
+
+pub proof fn unclear_release_or_nameless_reversal_holds_all_news(
+  messages: [Message],
+  changes: [Change],
+  baseline: Baseline,
+  at: Size,
+  outcome: Outcome,
+  unclear: Size,
+) {
+  require is_outcome(outcome, messages, changes, baseline, at)
+  require baseline.released <= unclear < messages.size, messages[unclear].problem is not none
+  require messages[unclear].kind is :release
+    or (messages[unclear].kind is :revert and messages[unclear].reverts.is_empty())
+  claim outcome.news() is none
+}
+
+// A stray line such as "tweak spacing" can't keep the notes from going out.
+pub proof fn unclear_message_with_no_labels_holds_nothing(
+  messages: [Message],
+  changes: [Change],
+  baseline: Baseline,
+  at: Size,
+  outcome: Outcome,
+  unclear: Size,
+) {
+  require is_outcome(outcome, messages, changes, baseline, at), unclear < messages.size
+  require messages[unclear].kind is not :revert | :disable | :release
+  require messages[unclear].reverts.is_empty(), messages[unclear].features.is_empty()
+  claim outcome != :held(unclear)
+
+  prove is_link(changes[unclear], messages, changes[..unclear])
+  prove changes[unclear].reverts.size == 0 by {
+    if changes[unclear].reverts.first() is some(target) {
+      prove names(messages, messages[unclear].reverts, target)
+    }
+  }
+
+  prove every other in 0..changes.size {
+    is_unclear(changes, other)
+      or every target in changes[other].fixes { not is_unclear(changes, target) }
+  } by {
+    prove is_link(changes[other], messages, changes[..other])
+  }
+
+  leads_nowhere(changes, baseline.platform, unclear, at)
+}
+
+proof fn leads_nowhere(changes: [Change], platform: Platform, by: Int, at: Int) {
+  require 0 <= by < changes.size,
+    changes[by].reverts.size == 0,
+    changes[by].message.features.size == 0
+  require every other in 0..changes.size {
+    is_unclear(changes, other)
+      or every target in changes[other].fixes { not is_unclear(changes, target) }
+  }
+
+  claim is_unclear(changes, at) or not leads_to(changes, platform, by, at)
+  decreases at
+
+  if not 0 <= at < changes.size { return }
+  undoes_only_itself(changes, by, at)
+  prove every feature in changes[at].message.features {
+    not unsettles(changes, platform, by, feature, changes.size)
+  } by {
+    unsettles_nothing(changes, platform, by, feature, changes.size)
+  }
+
+  prove every target in changes[at].fixes {
+    if target < at {
+      is_unclear(changes, target) or not leads_to(changes, platform, by, target)
+    }
+  } by {
+    leads_nowhere(changes, platform, by, target)
+  }
+}
+
+proof fn undoes_only_itself(changes: [Change], by: Int, at: Int) {
+  require 0 <= by < changes.size, changes[by].reverts.size == 0
+  claim if may_undo(changes, by, at) { at == by }
+  decreases changes.size - at
+
+  if not 0 <= at < changes.size { return }
+  prove every later in at + 1..changes.size { later == by or not may_undo(changes, by, later) } by {
+    undoes_only_itself(changes, by, later)
+  }
+}
+
+proof fn unsettles_nothing(
+  changes: [Change],
+  platform: Platform,
+  by: Int,
+  feature: Text,
+  count: Int,
+) {
+  require 0 <= by < changes.size,
+    changes[by].reverts.size == 0,
+    changes[by].message.features.size == 0
+  claim not unsettles(changes, platform, by, feature, count)
+
+  if count <= 0 { return }
+  undoes_only_itself(changes, by, count - 1)
+  unsettles_nothing(changes, platform, by, feature, count - 1)
+}
+
+// The release is the file's last message, so users have all that they're going to get.
+pub proof fn nothing_is_announced_again_after_a_release(
+  messages: [Message],
+  changes: [Change],
+  baseline: Baseline,
+  at: Size,
+  outcome: Outcome,
+  release: Message,
+) {
+  require is_outcome(outcome, messages, changes, baseline, at)
+  require messages.last() == release, release.kind is :release, release.problem is none
+  require release.platforms.is_empty() or release.platforms.has(baseline.platform)
+  require release.reverts.is_empty(), release.fixes.is_empty()
+  require every message in messages[..messages.size - 1] { message.id != release.id }
   claim outcome.news() is none
 }
