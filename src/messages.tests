@@ -1,3 +1,5 @@
+import random
+
 fn problem_of(content: Str) -> Problem? { parse("=== a\n{content}")[0].problem }
 
 test "a message has an id, a heading and prose" {
@@ -106,4 +108,89 @@ test "a label with no colon doesn't pass for prose" {
   label = each("Feature dark-mode", "Fixes a1", "Platform ios")
   expect problem_of("fix: Zoom\n{label}") == :missing_colon(label)
   expect problem_of("fix: Zoom\n{each("Fixes the zoom.", "feature flags.", "Fixes #12")}") is none
+}
+
+fn pick(edit rng: random.Rng, choices: [Str]) -> Text { choices[rng.below(choices.size)] }
+
+fn in_any_case(edit rng: random.Rng, word: Str) -> Text {
+  pick(edit rng, [word, word.lower_ascii(), word.upper_ascii()])
+}
+
+// Writes the values as one label or as several, with any spacing.
+fn spell_label(edit rng: random.Rng, name: Str, values: [Text]) -> List<Text> {
+  var lines = List<Text>()
+  for value in values {
+    gap = pick(edit rng, ["", " ", "\t", "\u{a0}"])
+    if lines.is_empty() or rng.below(2) == 0 {
+      lines.push("{in_any_case(edit rng, name)}{pick(edit rng, ["", " "])}:{gap}{value}")
+    } else {
+      lines[lines.size - 1].add(",{gap}{value}")
+    }
+  }
+
+  lines
+}
+
+fn draw_values(edit rng: random.Rng, choices: [Str], at_least: Int) -> List<Text> {
+  List.filled_by(at_least + rng.below(3), _ => pick(edit rng, choices))
+}
+
+// Draws a message that can be classified, and one of the ways to write it below its marker.
+fn draw_message(edit rng: random.Rng) -> (Message, List<Text>) {
+  kind = Kind.all.filter(kind => kind is not :unknown)[rng.below(Kind.all.size - 1)]
+  word = if kind is :upkeep { pick(edit rng, ["chore", "ci", "test"]) } else { "{kind.name}" }
+  summary = pick(edit rng, ["Maps", "4.1", "Find: anything (at last)!", "Cafés, 地図", "=== b"])
+  scope = pick(edit rng, [": ", ":", "(a b): ", "(a:b)!:  ", "!: "])
+  ids = ["a", "B2", "#12", "1a2b3c4"]
+  can_fix = kind is :fix | :perf | :upkeep | :revert
+  var message = Message {
+    heading: "{in_any_case(edit rng, word)}{scope}{summary}",
+    kind,
+    summary,
+    prose: draw_values(edit rng, ["Fixes the zoom.", "====", "https://example.com", "Bug: 7"], 0),
+    platforms: Platform.all.filter(_ => rng.below(3) == 0),
+    features: if kind is :release {
+      []
+    } else {
+      draw_values(edit rng, ["dark", "new maps"], if kind.is_switch() { 1 } else { 0 })
+    },
+    reverts: if kind is :revert { draw_values(edit rng, ids, 1) } else { [] },
+    fixes: if can_fix { draw_values(edit rng, ids, 0) } else { [] },
+  }
+
+  var groups = [
+    spell_label(
+      edit rng,
+      "Platform",
+      message.platforms.map(own => in_any_case(edit rng, own.name)),
+    ),
+    spell_label(edit rng, "Feature", message.features.map(name => in_any_case(edit rng, name))),
+    spell_label(edit rng, "Reverts", message.reverts),
+    spell_label(edit rng, "Fixes", message.fixes),
+  ]
+  rng.shuffle(edit groups)
+  var lines = [message.heading] + message.prose + groups.flat_map(group => group)
+  if rng.below(2) == 0 {
+    message.prose.push("Reviewed-by: Ann")
+    lines.push("Reviewed-by: Ann")
+  }
+
+  (message, lines)
+}
+
+test "messages read the same, however they're spelled and spaced" (seed: u64) {
+  var rng = random.new(seed)
+  var expected = List<Message>(), text = ""
+  ending = pick(edit rng, ["\n", "\r\n"])
+  for n in 0..rng.below(5) {
+    (message, lines) = draw_message(edit rng)
+    expected.push(Message { ..message, id: "Id{n}", line_number: text.count("\n") + 1 })
+    text.add("==={pick(edit rng, ["", " ", "\t"])}Id{n}{ending}")
+    for line in lines {
+      text.add(pick(edit rng, ["", "  ", ending, " {ending}\t"]))
+      text.add("{line}{pick(edit rng, ["", " "])}{ending}")
+    }
+  }
+
+  expect parse(text) == expected
 }

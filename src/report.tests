@@ -70,6 +70,72 @@ test "each message is listed once, however tangled the links are" (seed: u64, on
   expect_each_listed_once(Report(text_of(steps), platforms, none), size)
 }
 
+const sound_headings: List<Text> = [
+  "feat: Maps", "fix: Maps", "perf(a)!: Maps", "revert: Undo", "release: 1", "enable: On",
+  "disable: Off",
+]
+
+const scraps: List<Text> = [
+  "=== a",
+  "=== b",
+  "=== c",
+  "=== d",
+  "===",
+  "====",
+  " === e",
+  "",
+  "\u{a0}",
+  "\u{feff}",
+  "feat: Maps",
+  "chore:",
+  "feat: \u{1b}[2J",
+  "feat: Maps\r- Forged",
+  "feat(",
+  "Revert \"Maps\"",
+  "Reverts: a",
+  "Reverts: b, c",
+  "Reverts a",
+  "This reverts commit .",
+  "Fixes: a",
+  "Fixes: b,",
+  "Feature: x",
+  "Feature: \u{1b}",
+  "Platform: ios",
+  "Platform: android",
+  "Secret",
+  "- Secret",
+]
+
+test "a jumble of lines loses no message, and puts only summaries in the public notes" (seed: u64) {
+  var rng = random.new(seed)
+  var lines: List<Text> = ["=== a"]
+  for _ in 0..rng.below(40) {
+    scrap = scraps[rng.below(scraps.size)]
+    lines.push(scrap)
+
+    // With no sound headings, hardly anything would be announced.
+    if scrap.starts_with("=== ") { lines.push(sound_headings[rng.below(sound_headings.size)]) }
+  }
+
+  report = Report(lines.join("\n"), Platform.all, none)
+  list = tester_list.write(report)
+  markers = List
+    .filled_by(lines.size, at => at)
+    .filter(at => lines[at] == "===" or lines[at].starts_with("=== "))
+  items = list.split('\n').filter(line => line.starts_with("- "))
+  expect items.size == markers.size
+  for at in markers {
+    expect items.count(line => line.contains(", line {at + 1}:")) == 1
+  }
+
+  expect list.bytes.all(byte => byte == '\n' or byte >= ' ')
+
+  for line in public_notes.write(report).lines() {
+    expect line is "What's new" | "" | "Nothing to announce." | "New" | "Improved" | "Fixed"
+      | "No longer available" | "- Maps" | "- Maps (iOS)" | "- Maps (Android)"
+  }
+}
+
 test "a mistake in a reversal or a switch never lets a hidden change out" (seed: u64) {
   var rng = random.new(seed)
   steps = well_formed_history(edit rng)
