@@ -1,5 +1,8 @@
 // These tests run the real main on a simulated machine.
+import random
 import server/scenarios { CommandResult, run_command, start_command, write_file }
+import ./histories { draw_since, history_with_repeats, marker_lines, spoil, text_of }
+import ./model { expected_list, expected_notes, heading_for, holders, is_up_for_review, start_of }
 
 const week = """
   === a1
@@ -375,5 +378,49 @@ test "other unclear messages hold back only what they name" with scenarios {
   with_tool(() => {
     expect run_command("--only public", input: input)
       == CommandResult { exit_code: 1, stdout, stderr: "release-notes: 3 messages need review\n" }
+  })
+}
+
+test "the options and the exit code agree with the model" (
+  seed: u64,
+  only: Platform?,
+  is_spoiled: Bool,
+) with scenarios {
+  var rng = random.new(seed)
+  var steps = history_with_repeats(edit rng)
+  if is_spoiled { spoil(edit rng, edit steps) }
+  since = draw_since(edit rng, steps)
+  platforms: List<Platform> = if only is some(platform) { [platform] } else { [:ios, :android] }
+  starts = platforms.filter_map(platform => start_of(steps, platform, since))
+  var options = "-"
+  if only is some(platform) { options.add(" --platform {platform.name}") }
+  if since is some(version) { options.add(" --since '{version}'") }
+
+  with_tool(() => {
+    input = text_of(steps)
+    notes = run_command("{options} --only public", input: input)
+    if starts.size < platforms.size {
+      expect notes.exit_code == 2 and notes.stdout == ""
+      return
+    }
+
+    expect notes.stdout == expected_notes(steps, starts)
+    count = List.filled_by(steps.size, at => at).count(at => starts.any(start => {
+      is_held =
+        heading_for(steps, at, start) is not none and not holders(steps, at, start).is_empty()
+      is_held or is_up_for_review(steps, at, start)
+    }))
+
+    expect notes.exit_code == min(count, 1)
+    expect notes.stderr == match count {
+      0 => ""
+      1 => "release-notes: 1 message needs review\n"
+      else => "release-notes: {count} messages need review\n"
+    }
+
+    if not is_spoiled {
+      expect run_command("{options} --only testers", input: input)
+        == CommandResult { stdout: expected_list(steps, starts, marker_lines(input)) }
+    }
   })
 }
