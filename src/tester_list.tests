@@ -123,3 +123,37 @@ test "a change that an unclear message may undo goes to review with it" {
 
     """)
 }
+
+// Returns the reason that's given for a message that follows a feature, a release and a mistake.
+fn reason_given(content: Str) -> Text {
+  list = list_for(
+    "=== a\nfeat: Maps\nPlatform: ios\n=== r\nrelease: 1\n=== x\nOops\n=== d\nci: A\n=== d\nci: B\n=== m\n{content}\n=== z\nci: Last"
+  )
+  rest = list.cut_text("\n- m, ").1 else panic("it's listed")
+  rest.lines()[1].strip_prefix("  can't be classified: ") else panic("it's unclear")
+}
+
+test reason_given {
+  ""                                       => "it has no heading"
+  "wip: Zoom"                              => `"wip" isn't a known type`
+  "fix:"                                   => "its heading has no summary"
+  "fix: \u{1b}"                            => "its summary has control characters, or bytes that aren't UTF-8"
+  "fix: Zoom\nfeat: Pan"                   => `"feat: Pan" looks like another message, with no "===" line`
+  "fix: Zoom\nFixes: a\nProse"             => `prose follows its "Fixes" label, and labels have to come last`
+  "fix: Zoom\nFixes a"                     => `"Fixes a" looks like a label, but has no colon`
+  "fix: Zoom\nFxies: a"                    => `"Fxies" isn't a known label`
+  "fix: Zoom\nFixes:"                      => `its "fixes" label lacks a value`
+  "fix: Zoom\nPlatform: web"               => `"web" isn't a known platform`
+  "feat: Zoom\nFixes: a"                   => `its type can't have a "Fixes" label`
+  "fix: Zoom\nFixes: d"                    => "it names d, which could be more than one message"
+  "fix: Zoom\nFixes: z"                    => "it names z, which doesn't come before it (the oldest goes first)"
+  "fix: Zoom\nFixes: x"                    => "it names x, which can't be classified either"
+  "fix: Zoom\nFixes: r"                    => "it names r, where it should name the change itself"
+  "fix: Zoom\nFixes: a\nPlatform: android" => "it has no platform in common with what it names"
+  "enable: Go\nFeature: zoom"              => `it switches "zoom", but no change has that feature`
+}
+
+test "a repeated id says where it was first used" {
+  expect list_for("\n=== a\nfeat: Maps\n=== a\nfeat: Zoom")
+    .contains("- a, line 4: feat: Zoom\n  can't be classified: its id was already used on line 2\n")
+}
