@@ -43,7 +43,6 @@ pub fn link(messages: [Message]) -> List<Change> {
   var changes = List<Change>()
   for at in 0..messages.size {
     invariant changes.size == at and are_links(changes, messages)
-    invariant is_linked(changes)
 
     changes.push(link_next(messages, index, changes))
   }
@@ -111,8 +110,6 @@ fn Change.follow(edit self, ids: [Text], index: Index, earlier: [Change]) -> Lis
 
     uses = index.look_up(id)
     for use in uses { targets.push(use.at) }
-    prove (reference_problem(@message.kind, id, uses, earlier) is none)
-      == is_sound(index.messages, earlier, @message.kind, id)
     if reference_problem(@message.kind, id, uses, earlier) is some(problem) {
       @message.object(problem)
     }

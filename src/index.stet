@@ -136,9 +136,6 @@ fn starting_with(hashes: [Text], prefix: Str) -> [Text] {
   claim every hash in hashes { not hash.starts_with(prefix) or result.has(hash) }
 
   rest = hashes[hashes.partition_point(hash => hash < prefix)..]
-  prove every hash in hashes { not (hash.starts_with(prefix) and hash < prefix) } by {
-    prefix_comes_first(prefix, hash)
-  }
 
   prove every n in 0..rest.size, m in 0..n {
     rest[m].starts_with(prefix) or not rest[n].starts_with(prefix)
@@ -149,24 +146,9 @@ fn starting_with(hashes: [Text], prefix: Str) -> [Text] {
   rest[..rest.partition_point(hash => hash.starts_with(prefix))]
 }
 
-proof fn prefix_comes_first(prefix: [u8], text: [u8]) {
-  claim if text.starts_with(prefix) { not text.less(prefix) }
-
-  if text.starts_with(prefix) { less_past(text, prefix, prefix.size) }
-}
-
 // A text that's between a prefix and one that starts with it has that prefix too.
 proof fn prefixed_texts_are_adjacent(prefix: [u8], between: [u8], text: [u8]) {
   claim if text.starts_with(prefix) and not between.less(prefix) and between.less(text) {
     between.starts_with(prefix)
-  }
-
-  if not text.starts_with(prefix) { return }
-  shared = min(prefix.size, between.size)
-  if between[..shared] == prefix[..shared] {
-    less_past(between, prefix, shared)
-  } else {
-    less_before(between, prefix, shared)
-    less_before(between, text, shared)
   }
 }

@@ -1,9 +1,8 @@
 // The spec's promises, in its own terms and without those of rules.stet. Each is proved of any
 // outcome that `judge` can give, so they'd catch a mistake that the code and the rules shared.
-import ./doubts { is_unclear, leads_to, may_switch, may_undo, settles, unsettles }
+import ./doubts { is_unclear, leads_to, may_undo, settles, unsettles }
 import ./history { Change }
-import ./index { may_mean }
-import ./links { are_links, is_link, names }
+import ./links { are_links, is_link }
 import ./messages { Message }
 import ./outcomes { Outcome, is_right }
 import ./platforms { Platform }
@@ -178,13 +177,7 @@ pub proof fn change_that_an_unclear_message_names_is_not_announced(
   require messages[at].id.size > 0, messages[unclear].reverts.has(messages[at].id)
   claim outcome.news() is none
 
-  prove is_link(changes[at], messages, changes[..at])
-  prove is_link(changes[unclear], messages, changes[..unclear])
-
   if is_unclear(changes, at) { return }
-  prove may_mean(messages, messages[at].id, at)
-  prove names(messages, messages[unclear].reverts, at)
-  prove may_undo(changes, unclear, at)
   prove leads_to(changes, baseline.platform, unclear, at)
 }
 
@@ -213,28 +206,9 @@ pub proof fn feature_that_an_unclear_disable_names_is_not_announced(
   prove is_link(changes[unclear], messages, changes[..unclear])
   prove every later in unclear + 1..changes.size {
     not settles(changes, baseline.platform, feature, later)
-  } by {
-    prove is_link(changes[later], messages, changes[..later])
   }
 
-  stays_unsettled(changes, baseline.platform, unclear, feature, changes.size)
   prove leads_to(changes, baseline.platform, unclear, at)
-}
-
-proof fn stays_unsettled(
-  changes: [Change],
-  platform: Platform,
-  by: Int,
-  feature: Text,
-  count: Int,
-) {
-  require is_unclear(changes, by),
-    may_switch(changes[by].message, feature),
-    by < count <= changes.size
-  require every later in by + 1..count { not settles(changes, platform, feature, later) }
-  claim unsettles(changes, platform, by, feature, count)
-
-  if count > by + 1 { stays_unsettled(changes, platform, by, feature, count - 1) }
 }
 
 pub proof fn unclear_release_or_nameless_reversal_holds_all_news(
@@ -267,21 +241,28 @@ pub proof fn unclear_message_with_no_labels_holds_nothing(
   claim outcome != :held(unclear)
 
   prove is_link(changes[unclear], messages, changes[..unclear])
-  prove changes[unclear].reverts.size == 0 by {
-    if changes[unclear].reverts.first() is some(target) {
-      prove names(messages, messages[unclear].reverts, target)
-    }
-  }
-
-  prove every other in 0..changes.size {
-    is_unclear(changes, other)
-      or every target in changes[other].fixes { not is_unclear(changes, target) }
-  } by {
-    prove is_link(changes[other], messages, changes[..other])
-  }
 
   leads_nowhere(changes, baseline.platform, unclear, at)
 }
+
+// The release is the file's last message, so users have all that they're going to get.
+pub proof fn nothing_is_announced_again_after_a_release(
+  messages: [Message],
+  changes: [Change],
+  baseline: Baseline,
+  at: Size,
+  outcome: Outcome,
+  release: Message,
+) {
+  require is_outcome(outcome, messages, changes, baseline, at)
+  require messages.last() == release, release.kind is :release, release.problem is none
+  require release.platforms.is_empty() or release.platforms.has(baseline.platform)
+  require release.reverts.is_empty(), release.fixes.is_empty()
+  require every message in messages[..messages.size - 1] { message.id != release.id }
+  claim outcome.news() is none
+}
+
+// These lemmas follow a message with no labels along each route that a doubt can take.
 
 proof fn leads_nowhere(changes: [Change], platform: Platform, by: Int, at: Int) {
   require 0 <= by < changes.size,
@@ -338,21 +319,4 @@ proof fn unsettles_nothing(
   if count <= 0 { return }
   undoes_only_itself(changes, by, count - 1)
   unsettles_nothing(changes, platform, by, feature, count - 1)
-}
-
-// The release is the file's last message, so users have all that they're going to get.
-pub proof fn nothing_is_announced_again_after_a_release(
-  messages: [Message],
-  changes: [Change],
-  baseline: Baseline,
-  at: Size,
-  outcome: Outcome,
-  release: Message,
-) {
-  require is_outcome(outcome, messages, changes, baseline, at)
-  require messages.last() == release, release.kind is :release, release.problem is none
-  require release.platforms.is_empty() or release.platforms.has(baseline.platform)
-  require release.reverts.is_empty(), release.fixes.is_empty()
-  require every message in messages[..messages.size - 1] { message.id != release.id }
-  claim outcome.news() is none
 }

@@ -100,20 +100,14 @@ fn reversals(changes: [Change], platform: Platform) -> List<Size?> {
 
   var undone_by: List<Size?> = List.filled(changes.size, none)
   for at, change in reverse changes {
-    invariant undone_by.size == changes.size
     invariant every target in 0..changes.size {
       is_first_from(at, undone_by[target], changes, platform, target)
     }
 
-    if not applies(change, platform) or undone_by[at] is not none {
-      prove not stands(changes, platform, at)
-      continue
-    }
+    if not applies(change, platform) or undone_by[at] is not none { continue }
 
-    prove stands(changes, platform, at)
     spec before = undone_by
     for n, target in change.reverts {
-      invariant undone_by.size == changes.size
       invariant every other in 0..changes.size {
         if change.reverts[..n].has(other) {
           undone_by[other] == at

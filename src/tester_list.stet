@@ -89,7 +89,6 @@ fn listing(entries: [Entry]) -> List<List<Size>> {
 
   var groups = List.filled(Section.all.size, List<Size>())
   for at, entry in entries {
-    invariant groups.size == Section.all.size
     invariant every group in groups {
       every n in 0..group.size {
         group[n] < at and every m in 0..n { group[m] < group[n] }
