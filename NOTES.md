@@ -1,7 +1,8 @@
 # Notes
 
 ## Open questions about the spec
-None.
+- Should a line that looks like a label, but can't be read as one, hold back what it names? Today it doesn't. With `Reverts: 1` and then `Reverts 2` or `Revert: 2`, the reversal goes to review and 1 is held, but 2 is announced. So is a change whose `Reverts` label stands where the heading should be. The exit code is 1.
+- Should git's sentence be able to name several ids? git never writes that, so today only the first counts. After a hand-written "This reverts commit 1, 2.", 2 is announced and the exit code is 0.
 
 ## Rules that must always hold
 1. A change that's made and undone within one release never reaches the public notes.

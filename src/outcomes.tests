@@ -253,3 +253,15 @@ test "a reversal of an id that's in the file holds only that, however unclear it
   outcomes = outcomes_on(:ios, [feat, each(undo(1), undo(2), undo(3)), "Oops", "chore: Tidy"])
   expect outcomes[0] == :added and outcomes[1] is :unclear(_)
 }
+
+// NOTES.md asks whether these two should stay as they are.
+test "a label that can't be read holds nothing" {
+  reversal = "revert: Undo; Reverts: 0; {each("Reverts 1", "Revert: 1")}"
+  expect outcomes_on(:ios, [feat, "feat: Search", reversal])[..2] == [:held(2), :added]
+  expect outcomes_on(:ios, [feat, "Reverts: 0"]) == [:added, :unclear(:unknown_type("Reverts"))]
+}
+
+test "git's sentence names only its first id" {
+  expect outcomes_on(:ios, [feat, "feat: Search", "revert: Undo; This reverts commit 0, 1."])
+    == [:out(:undone(2)), :added, :reversal]
+}
