@@ -57,15 +57,32 @@ If one comes after the release that a platform's notes start from, all of that p
 So there's a limit: a message whose type can't be read holds back only what its labels name. `relaese: 4.1`, or `revrt: No quotes` with no label, goes to review and holds back nothing.
 
 ## What's proved
-These hold on each platform, for any history, once its messages have been read and linked and the last release has been found. The terms are in src/rules.stet and src/outcomes.stet, and src/promises.stet has the spec's own wording.
+These hold for any text, on each platform, with or without `--since`. They take each message's type, summary and labels as they were read, and stop at what's chosen for printing. They say nothing of a run that panics or runs out of memory. The claims on `Report.new` join the stages, and src/promises.stet has the spec's own wording.
 
+**Reading and linking** (src/messages.stet, src/index.stet, src/links.stet, src/releases.stet)
+- There's one message for each `===` marker, in the file's order, and one more if there's text above the first. One that can be classified has its marker's id, a known type, and the labels that its type needs.
+- Linking keeps each message as it was read, except that it may find a problem. It finds one just when an id is repeated, a switch names a feature that no change has, a label doesn't name exactly one earlier message that's clear and of a suitable type, or no platform is left.
+- `Reverts` and `Fixes` lead to just the messages with those ids, or else to the git hashes that they abbreviate. A fix or a reversal is only for the platforms of what it names.
+- The messages that may affect anything are exactly those listed under Review.
+- The notes start from the platform's last release that can be classified, or its last with the version that `--since` names. They're refused just when a platform has no such version.
+
+**What's announced** (src/rules.stet, src/outcomes.stet, src/doubts.stet)
 - A change that's made since the last release, and undone by a reversal that still stands, isn't announced. Undoing that reversal brings it back, unless another still stands.
 - A feature is announced as new just when users get it and didn't have it, and as gone just when they lose it. Users don't get a change that's switched off, or is for another platform.
 - A fix or a speed-up is announced just when it's new to users, and they had and still have what its `Fixes` label names, or else its features. One with neither label counts as being about the released app.
-- The last two have one exception. If a change would be announced while users lose one of the same type and summary, neither is announced or held, and each names its first match in the file. So nothing is both new and no longer available.
-- News can be held for review in place of being announced, but only if some message can't be classified. Such a message is never announced itself, and goes to review if it came after the last release.
-- Nothing is announced while a message since the last release is marked as one that may affect anything. Marking those messages is only tested.
-- The lines that are chosen for the public notes are exactly those announcements, and the order that the tester's list is printed in has each message exactly once.
+- Those rules have two exceptions. First, if a change would be announced while users lose one of the same type and summary, neither is announced or held, and each names its first match in the file. So nothing is both new and no longer available.
+- Second, news is held for review just when an unclear message's labels lead to it, or one since the release may affect anything. Labels lead to what they revert, on through chains of reversals, to features that no later switch settles, and to fixes of any of those. A held change points to a message whose labels lead to it, or else to the first since the release that may affect anything.
+- An unclear message is never announced. It goes to review just when it came after the release, or one of its features has been switched on since.
+- The lines that are chosen for the public notes are exactly those announcements, each with its platforms.
+
+**The tester's list** (src/snapshot.stet, src/outcomes.stet, src/tester_list.stet)
+- Each message is given the true reason, such as undone, switched off, for another platform or dealt with earlier. The reason names the first reversal that stands, or the first feature that's off. The rules leave no choice of reason, except in which of several unclear messages a held change points to.
+- Each message is put in exactly one section, the first that fits it on any platform, and a section keeps the file's order.
 
 ## What's only tested
-Reading the text, matching ids, a fix's or a reversal's inherited platforms, finding the last release, which unclear messages may affect anything, which news the others hold for review, which line a held change points to, choosing a message's section, and printing both documents. Generated histories are run from text to output: the public notes are compared with a slow model's, and each message is counted in the tester's list. Scripts run the built program on a real git log, and on 250,000 messages, which take about a second and 320 MB.
+- Splitting the text into lines, which lines count as blank, and reading a message's heading, prose and labels, including which faults in them send it to review.
+- The wording and layout of both documents, and the order of the public notes' lines.
+- The options and the exit code.
+- That the program never panics. Indexes and arithmetic are checked as it runs.
+
+Generated histories are run from text to output, and compared with a slow model (src/model.tests). They have up to two features on a message, repeated summaries and `--since`, for both platforms and for each alone. Both documents have to match the model's exactly. With unclear messages, the public notes, the review section's members and the exit code do. Other tests read messages in generated spellings, and jumbles of lines. Scripts run the built program on a real git log, and on 250,000 messages, which take about a second and 320 MB.
