@@ -61,7 +61,7 @@ These hold for any text, on each platform, with or without `--since`. They take 
 
 **Reading and linking** (src/messages.stet, src/index.stet, src/links.stet, src/releases.stet)
 - There's one message for each `===` marker, in the file's order, and one more if there's text above the first. One that can be classified has its marker's id, a known type, and the labels that its type needs.
-- Linking keeps each message as it was read, except that it may find a problem. It finds one just when an id is repeated, a switch names a feature that no change has, a label doesn't name exactly one earlier message that's clear and of a suitable type, or no platform is left.
+- Linking keeps each message as it was read, except that it may find a problem. It finds one just when an id is repeated, a switch names a feature that no change has, a `Reverts` or `Fixes` id doesn't mean exactly one earlier message that's clear and of a suitable type, or no platform is left. A reversal's own `Fixes` label is ignored.
 - `Reverts` and `Fixes` lead to just the messages with those ids, or else to the git hashes that they abbreviate. A fix or a reversal is only for the platforms of what it names.
 - The messages that may affect anything are exactly those listed under Review.
 - The notes start from the platform's last release that can be classified, or its last with the version that `--since` names. They're refused just when a platform has no such version.
