@@ -109,6 +109,25 @@ test "a switch that was on with nothing behind it gave users nothing to fix" {
   expect outcomes_on(:ios, [enable, release, hidden, hidden_fix])[2..] == [:added, :folded]
 }
 
+test "other fixes and upkeep don't stand in for a feature that users never had" {
+  other = each(hidden_fix, "test: Colors; Feature: dark")
+  for_ios = ["{hidden}; Platform: ios"[..], other, enable, release, hidden_fix]
+  expect outcomes_on(:ios, for_ios)[4] == :fixed and outcomes_on(:android, for_ios)[4] == :folded
+  expect outcomes_on(:ios, [hidden, other, enable, undo(0), release, hidden_fix])[5] == :folded
+  expect outcomes_on(:ios, [other, enable, release, hidden, hidden_fix])[3..] == [:added, :folded]
+}
+
+test "nor does a fix for such a feature count as something that users had" {
+  lines = ["{hidden}; Platform: ios"[..], hidden_fix, enable, release, fix(1)]
+  expect outcomes_on(:ios, lines)[4] == :fixed and outcomes_on(:android, lines)[4] == :folded
+}
+
+test "users can have work behind a switch that's no feat" {
+  cache: Str = "refactor: Cache; Feature: dark"
+  expect outcomes_on(:ios, [each(cache, hidden_fix), enable, release, hidden_fix])[3] == :fixed
+  expect outcomes_on(:ios, [cache, enable, release, hidden, fix(0)])[4] == :fixed
+}
+
 test "a hidden fix to something that users have is announced when it's switched on" {
   gated: Str = "fix: Mend; Fixes: 0; Feature: dark"
   expect outcomes_on(:ios, [feat, release, gated])[2] == off
