@@ -78,6 +78,33 @@ pub proof fn fix_to_unreleased_work_is_not_announced(
   claim outcome.news() is none
 }
 
+// Some `feat` has the feature, and each that does is unreleased, is for another platform or is
+// undone. It doesn't matter what else has gone out with that label.
+pub proof fn fix_to_feature_that_users_lack_is_not_announced(
+  changes: [Change],
+  baseline: Baseline,
+  at: Size,
+  outcome: Outcome,
+  feature: Text,
+) {
+  require is_right(outcome, changes, baseline, at), at < changes.size
+  require changes[at].message.kind is :fix | :perf
+  require changes[at].fixes.is_empty(), changes[at].message.features.has(feature)
+  require any change in changes {
+    change.message.kind is :feat and change.message.features.has(feature)
+  }
+
+  require every other in 0..changes.size {
+    if changes[other].message.kind is :feat and changes[other].message.features.has(feature) {
+      other >= baseline.released
+        or not changes[other].platforms.has(baseline.platform)
+        or any by in 0..changes.size { has_last_word(changes, baseline.platform, by, other) }
+    }
+  }
+
+  claim outcome.news() is none
+}
+
 pub proof fn feature_that_was_never_on_is_not_announced(
   changes: [Change],
   baseline: Baseline,
