@@ -69,7 +69,7 @@ These hold for any text, on each platform, with or without `--since`. They take 
 **What's announced** (src/rules.stet, src/outcomes.stet, src/doubts.stet)
 - A change that's made since the last release, and undone by a reversal that still stands, isn't announced. Undoing that reversal brings it back, unless another still stands.
 - A feature is announced as new just when users get it and didn't have it, and as gone just when they lose it. Users don't get a change that's switched off, or is for another platform.
-- A fix or a speed-up is announced just when it's new to users, and they had and still have what its `Fixes` label names, or else its features. One with neither label counts as being about the released app.
+- A fix or a speed-up is announced just when it's new to users, and they had and still have what its `Fixes` label names, or else its features. One with neither label counts as being about the released app. A fix to a fix or to another follow-up also needs users to have what that one is about. Having a feature means having a `feat` with that label, or any change with it if the file has no such `feat`.
 - Those rules have two exceptions. First, if a change would be announced while users lose one of the same type and summary, neither is announced or held, and each names its first match in the file. So nothing is both new and no longer available.
 - Second, news is held for review just when an unclear message's labels lead to it, or one since the release may affect anything. Labels lead to what they revert, on through chains of reversals, to features that no later switch settles, and to fixes of any of those. A held change points to a message whose labels lead to it, or else to the first since the release that may affect anything.
 - An unclear message is never announced. It goes to review just when it came after the release, or one of its features has been switched on since.

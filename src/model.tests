@@ -90,14 +90,26 @@ fn own_heading(steps: [Step], at: Int, start: Start) -> Str? {
 
   if had or step.kind is :chore { return none }
 
-  kept = List.filled_by(steps.size, other => other).filter(other => is_kept(steps, other, start))
-  knows_subject = if step.targets.is_empty() {
-    step.flags.all(flag => kept.any(other => steps[other].flags.has(flag)))
-  } else {
-    step.targets.any(target => kept.has(target))
+  if not knows_subject(steps, at, start) { return none }
+  if step.kind is :fix { "Fixed" } else { "Improved" }
+}
+
+fn knows_flag(steps: [Step], flag: Flag, start: Start) -> Bool {
+  flagged = List.filled_by(steps.size, at => at).filter(at => steps[at].flags.has(flag))
+  feats = flagged.filter(at => steps[at].kind is :feat)
+  (if feats.is_empty() { flagged } else { feats }).any(at => is_kept(steps, at, start))
+}
+
+fn knows_subject(steps: [Step], at: Int, start: Start) -> Bool {
+  step = steps[at]
+  if step.targets.is_empty() {
+    return step.flags.all(flag => knows_flag(steps, flag, start))
   }
 
-  if not knows_subject { none } else if step.kind is :fix { "Fixed" } else { "Improved" }
+  step.targets.any(target => {
+    is_follow_up = steps[target].kind is :fix | :perf or not steps[target].targets.is_empty()
+    is_kept(steps, target, start) and (not is_follow_up or knows_subject(steps, target, start))
+  })
 }
 
 fn takes_place_of(steps: [Step], new: Int, lost: Int, start: Start) -> Bool {

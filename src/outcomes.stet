@@ -84,7 +84,7 @@ spec fn is_right_alone(outcome: Outcome, changes: [Change], baseline: Baseline, 
     :added => kind is :feat and arrives(changes, baseline, at)
     :fixed => kind is :fix and arrives(changes, baseline, at)
     :improved => kind is :perf and arrives(changes, baseline, at)
-    :folded => kind is :fix | :perf and is_new and not had_subject(changes, baseline, change)
+    :folded => kind is :fix | :perf and is_new and not had_subject(changes, baseline, at)
     :removed(cause) =>
       kind is :feat and is_lost(changes, baseline, at) and is_cause(cause, changes, platform, at)
     :taken_back(cause) => kind is :fix | :perf
@@ -137,7 +137,7 @@ pub spec fn arrives(changes: [Change], baseline: Baseline, at: Int) -> Bool {
   kind = change.message.kind
   users_have(changes, baseline.platform, at)
     and not users_had(changes, baseline.platform, baseline.released, at)
-    and (kind is :feat or (kind is :fix | :perf and had_subject(changes, baseline, change)))
+    and (kind is :feat or (kind is :fix | :perf and had_subject(changes, baseline, at)))
 }
 
 pub spec fn is_lost(changes: [Change], baseline: Baseline, at: Int) -> Bool {
@@ -155,19 +155,42 @@ pub spec fn takes_place_of(changes: [Change], baseline: Baseline, new: Int, lost
     and is_lost(changes, baseline, lost)
 }
 
-// Users had, and still have, a change that this one fixes. If it names none, they had and still
-// have a change from each of its features.
-pub spec fn had_subject(changes: [Change], baseline: Baseline, change: Change) -> Bool {
-  if change.fixes.size > 0 {
-    return any target in change.fixes { is_kept(changes, baseline, target) }
+// Users had, and still have, a change that this one fixes, and whatever that's about in turn. If it
+// names none, they had and still have each of its features.
+pub spec fn had_subject(changes: [Change], baseline: Baseline, at: Int) -> Bool {
+  decreases at
+
+  change = changes.get(at) else return false
+  if change.message.problem is not none { return false }
+  if change.fixes.size == 0 {
+    return every feature in change.message.features { had_feature(changes, baseline, feature) }
   }
 
-  every feature in change.message.features {
-    any at in 0..changes.size {
-      is_kept(changes, baseline, at)
-        and changes[at].message.kind is :feat | :fix | :perf | :upkeep
-        and changes[at].message.features.has(feature)
-    }
+  any target in change.fixes {
+    target < at
+      and is_kept(changes, baseline, target)
+      and ((changes[target].message.kind is :feat | :upkeep and changes[target].fixes.size == 0)
+        or had_subject(changes, baseline, target))
+  }
+}
+
+// Users had, and still have, a `feat` with the feature. If the file has none, other work will do.
+spec fn had_feature(changes: [Change], baseline: Baseline, feature: Text) -> Bool {
+  any at in 0..changes.size {
+    is_kept(changes, baseline, at) and embodies(changes, at, feature)
+  }
+}
+
+spec fn embodies(changes: [Change], at: Int, feature: Text) -> Bool {
+  message = changes.get(at)?.message else return false
+  message.features.has(feature)
+    and (message.kind is :feat
+      or (message.kind is :fix | :perf | :upkeep and not has_feat(changes, feature)))
+}
+
+spec fn has_feat(changes: [Change], feature: Text) -> Bool {
+  any change in changes {
+    change.message.kind is :feat and change.message.features.has(feature)
   }
 }
 
@@ -184,7 +207,11 @@ pub fn judge(changes: [Change], baseline: Baseline) -> List<Outcome> {
 
   before = Snapshot(changes[..baseline.released], baseline.platform)
   now = Snapshot(changes, baseline.platform)
-  familiar = Familiar(changes, before.presences, now.presences)
+  is_retained = List.filled_by(
+    changes.size,
+    at => before.presences.get(at) is some(:live) and now.presences[at] is :live,
+  )
+  is_familiar = familiarity(changes, baseline, is_retained)
   var outcomes = List<Outcome>()
   for at, change in changes {
     invariant outcomes.size == at
@@ -197,9 +224,7 @@ pub fn judge(changes: [Change], baseline: Baseline) -> List<Outcome> {
         :earlier
       }
     } else {
-      is_familiar = familiar.is_subject_of(change)
-      prove is_familiar == had_subject(changes, baseline, change)
-      compare(change.message.kind, before.presences.get(at), now.presences[at], is_familiar)
+      compare(change.message.kind, before.presences.get(at), now.presences[at], is_familiar[at])
     }
 
     outcomes.push(outcome)
@@ -236,40 +261,74 @@ fn unless_doubted(take outcome: Outcome, doubted_by: Size?) -> Outcome {
   if doubted_by is some(by) and outcome.news() is not none { :held(by) } else { outcome }
 }
 
-// The changes that users had in the last release and still have, and those changes' features.
-type Familiar { is_kept: List<Bool>, features: Set<Text> }
-
-fn Familiar.new(changes: [Change], before: [Presence], now: [Presence]) -> Familiar {
-  claim result.is_kept.size == changes.size
-  claim every at in 0..changes.size {
-    result.is_kept[at] == (at < before.size and before[at] is :live and now.get(at) is some(:live))
-  }
-
+// Returns the features that users had in the last release and still have. A feature is its `feat`
+// changes, since its fixes and upkeep can go out without them.
+fn familiar_features(changes: [Change], is_retained: [Bool]) -> Set<Text> {
+  proved require is_retained.size == changes.size
   claim every feature: Text {
-    result.features.has(feature) == any at in 0..changes.size {
-      result.is_kept[at]
-        and changes[at].message.kind.is_work()
-        and changes[at].message.features.has(feature)
-    }
+    result.has(feature)
+      == any at in 0..changes.size { is_retained[at] and embodies(changes, at, feature) }
   }
 
-  is_kept = List.filled_by(changes.size, at => before.get(at) is some(:live) and now[at] is :live)
-  var features = Set<Text>()
+  with_feat = features_with_feat(changes)
+  var found = Set<Text>()
   for at, change in changes {
-    if is_kept[at] and change.message.kind.is_work() { features.extend(change.message.features) }
+    invariant every feature: Text {
+      found.has(feature)
+        == any done in 0..at { is_retained[done] and embodies(changes, done, feature) }
+    }
+
+    message = change.message
+    if not is_retained[at] or not message.kind.is_work() { continue }
+    found.extend(message.features.filter(name => message.kind is :feat or not with_feat.has(name)))
   }
 
-  Familiar { is_kept, features }
+  found
 }
 
-// A fix or a speed-up is about the changes that it names, or else about its features. With neither
-// label, it's taken to be about the app as users know it.
-fn Familiar.is_subject_of(self, change: Change) -> Bool {
-  if change.fixes.is_empty() {
-    change.message.features.all(feature => @features.has(feature))
-  } else {
-    change.fixes.any(target => @is_kept[target])
+fn features_with_feat(changes: [Change]) -> Set<Text> {
+  claim every feature: Text { result.has(feature) == has_feat(changes, feature) }
+
+  var found = Set<Text>()
+  for change in changes {
+    if change.message.kind is :feat { found.extend(change.message.features) }
   }
+
+  found
+}
+
+// Returns whether users know what each change is about. That's the changes that it names, or else
+// its features. With neither label, it's taken to be about the app as users know it.
+fn familiarity(changes: [Change], baseline: Baseline, is_retained: [Bool]) -> List<Bool> {
+  proved require is_linked(changes) and is_retained.size == changes.size
+  proved require every at in 0..changes.size { is_retained[at] == is_kept(changes, baseline, at) }
+  claim result.size == changes.size
+  claim every at in 0..changes.size { result[at] == had_subject(changes, baseline, at) }
+
+  features = familiar_features(changes, is_retained)
+  var found = List<Bool>()
+  for at, change in changes {
+    invariant found.size == at
+    invariant every done in 0..at { found[done] == had_subject(changes, baseline, done) }
+
+    is_familiar = change.is_clear()
+      and if change.fixes.is_empty() {
+        change.message.features.all(feature => features.has(feature))
+      } else {
+        change.fixes.any(
+          target => is_retained[target] and (is_original(changes[target]) or found[target])
+        )
+      }
+
+    found.push(is_familiar)
+  }
+
+  found
+}
+
+// Whether a change is something in itself, and doesn't just mend or follow up something else.
+fn is_original(change: Change) -> Bool {
+  change.message.kind is :feat | :upkeep and change.fixes.is_empty()
 }
 
 // `before` is none for a change that came after the last release.
