@@ -273,14 +273,20 @@ test "a reversal of an id that's in the file holds only that, however unclear it
   expect outcomes[0] == :added and outcomes[1] is :unclear(_)
 }
 
-// NOTES.md asks whether these two should stay as they are.
+// NOTES.md asks whether this should stay as it is.
 test "a label that can't be read holds nothing" {
   reversal = "revert: Undo; Reverts: 0; {each("Reverts 1", "Revert: 1")}"
   expect outcomes_on(:ios, [feat, "feat: Search", reversal])[..2] == [:held(2), :added]
   expect outcomes_on(:ios, [feat, "Reverts: 0"]) == [:added, :unclear(:unknown_type("Reverts"))]
 }
 
-test "git's sentence names only its first id" {
-  expect outcomes_on(:ios, [feat, "feat: Search", "revert: Undo; This reverts commit 0, 1."])
-    == [:out(:undone(2)), :added, :reversal]
+test "git's sentence can name several ids" {
+  ids = each("0, 1.", "0 and 1.", "0 and; commit 1, which broke", "0. This reverts commit 1.")
+  expect outcomes_on(:ios, [feat, "feat: Search", "revert: Undo; This reverts commit {ids}"])
+    == [:out(:undone(2)), :out(:undone(2)), :reversal]
+}
+
+test "an id between two subjects isn't dropped" {
+  reversal: Str = `revert: Undo; Reverts: 0 ("Maps"), 1("Search")`
+  expect outcomes_on(:ios, [feat, "feat: Search", reversal])[..2] == [:held(2), :held(2)]
 }
