@@ -194,3 +194,56 @@ test "messages read the same, however they're spelled and spaced" (seed: u64) {
 
   expect parse(text) == expected
 }
+
+fn draw_hash(edit rng: random.Rng) -> Text { "{rng.below(10)}{rng.below(1 << 24).hex(6)}" }
+
+// Writes git's sentence as a person might extend it, and wraps it anywhere after the first id.
+fn draw_sentence(edit rng: random.Rng, ids: [Text]) -> Text {
+  var rest = ""
+  for id in ids[1..] {
+    rest.add(pick(edit rng, [", ", " and ", ", and ", " & ", " and commit ", ", commit "]))
+    rest.add(id)
+  }
+
+  rest.add(pick(edit rng, [
+    "",
+    ".",
+    ". 2 tests failed.",
+    ", which broke 2 tests.",
+    " because iOS 17 crashes.",
+    " and adds a test.",
+    ", reversing changes made to 9f8e7d6.",
+    " (fix: Smile :), 2027-01-04).",
+  ]))
+
+  var sentence = "{pick(edit rng, ["", "It broke. "])}This reverts commit {ids[0]}"
+  for c in rest.chars {
+    sentence.push_char(if c == ' ' and rng.below(3) == 0 { '\n' } else { c })
+  }
+
+  sentence
+}
+
+test "git's sentences name just the ids that they list, however they're worded" (seed: u64) {
+  var rng = random.new(seed)
+  var text = "=== a\nrevert: Undo\n", expected = List<Text>()
+  for _ in 0..1 + rng.below(3) {
+    ids = List.filled_by(1 + rng.below(3), _ => draw_hash(edit rng))
+    text.add("{draw_sentence(edit rng, ids)}\n")
+    if rng.below(3) == 0 { text.add("> It was slow. This reverts commit 7654321.\n") }
+    expected.extend(ids)
+  }
+
+  message = parse(text)[0]
+  expect message.problem is none and message.reverts == expected
+}
+
+test "a label's subjects never hide one of its ids" (seed: u64) {
+  var rng = random.new(seed)
+  ids = List.filled_by(1 + rng.below(3), _ => draw_hash(edit rng))
+  items = ids.map(id => id + pick(edit rng, ["", ` ("Maps")`, `("Maps")`, `  ("Maps, at last")`]))
+  message = parse("=== a\nrevert: Undo\nReverts: {items.join(pick(edit rng, [", ", " "]))}")[0]
+
+  // A value that's more than an id names nothing in the file, and so holds back all news.
+  for id in ids { expect message.reverts.any(value => value.contains(id)) }
+}
