@@ -1,6 +1,7 @@
 // Reads the text of a change file into messages. Each is read by itself, and reading never fails:
 // a message that makes no sense comes back with its problem.
 import unicode
+import ./git_sentence
 import ./platforms { Platform }
 import ./problems { Problem }
 
@@ -211,19 +212,14 @@ fn lacks_colon(line: Str) -> Bool {
 // A hash is often followed by its subject, as in `Fixes: 1a2b3c4 ("Add maps, at last")`. With more
 // than one subject the value is left whole, so that it goes to review and no hash is dropped.
 fn without_subject(value: Str) -> Str {
-  if value.count(" (\"") == 1 and value.ends_with("\")") { value.cut_text(" (\"").0 } else { value }
-}
-
-// git names what it reverted in a sentence, and not in a label.
-fn commit_reverted_by(line: Str) -> Str? {
-  rest = try line.strip_prefix("This reverts commit ")
-  rest.words().first().map(word => word.trim_end_chars(ascii_set(".,")))
+  if value.count("(\"") == 1 and value.ends_with("\")") { value.cut_text(" (\"").0 } else { value }
 }
 
 // The closing labels are all that follows the last line that isn't a label.
 fn Message.read_body(edit self, lines: [Str]) {
   claim if @problem is none { old @problem is none }
 
+  @reverts.extend(git_sentence.reverted_ids(lines.filter(line => split_label(line) is none)))
   last_prose = lines.find_last_where(line => split_label(line) is none) else -1
   for at, line in lines {
     // A forgotten marker would hide a whole message in another's prose. A capital, as in
@@ -232,7 +228,6 @@ fn Message.read_body(edit self, lines: [Str]) {
       @object(:second_heading(line))
     }
 
-    if commit_reverted_by(line) is some(id) { @reverts.push(id) }
     (name, value) = split_label(line) else {
       if lacks_colon(line) { @object(:missing_colon(line)) }
       @prose.push(line)

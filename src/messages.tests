@@ -99,6 +99,10 @@ test "git's own reversals are understood" {
   expect problem_of(heading) == :missing_label("Reverts")
 }
 
+test "a word that stands alone in git's list is taken for an id" {
+  expect parse("=== d\nrevert: Undo\nThis reverts commit a, b and c.")[0].reverts == ["a", "b", "c"]
+}
+
 test "a hash can be followed by its subject" {
   expect parse("=== b\nfix: Zoom\n" + `Fixes: 1a2b3c4 ("Maps, at last")`)[0].fixes == ["1a2b3c4"]
   expect parse("=== b\nfix: Zoom\n" + `Fixes: a ("Maps"), b`)[0].fixes == [`a ("Maps")`, "b"]
@@ -213,7 +217,7 @@ fn draw_sentence(edit rng: random.Rng, ids: [Text]) -> Text {
     " because iOS 17 crashes.",
     " and adds a test.",
     ", reversing changes made to 9f8e7d6.",
-    " (fix: Smile :), 2027-01-04).",
+    " (fix: Steps 1) and 2), 2027-01-04).",
   ]))
 
   var sentence = "{pick(edit rng, ["", "It broke. "])}This reverts commit {ids[0]}"
