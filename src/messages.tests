@@ -114,6 +114,11 @@ test "a label with no colon doesn't pass for prose" {
   expect problem_of("fix: Zoom\n{each("Fixes the zoom.", "feature flags.", "Fixes #12")}") is none
 }
 
+test "nor does one with a list, a subject, another separator or no capital" {
+  label = each("Feature dark, maps", `Fixes a1 ("Maps")`, "Platform = ios", "feature dark-mode")
+  expect problem_of("fix: Zoom\n{label}") == :missing_colon(label)
+}
+
 fn pick(edit rng: random.Rng, choices: [Str]) -> Text { choices[rng.below(choices.size)] }
 
 fn in_any_case(edit rng: random.Rng, word: Str) -> Text {
