@@ -204,6 +204,22 @@ test "messages read the same, however they're spelled and spaced" (seed: u64) {
   expect parse(text) == expected
 }
 
+// Writes a label in any way that it can be read, but with its colon missing or mistyped.
+fn draw_faulty_label(edit rng: random.Rng, name: Str, values: [Text]) -> Text {
+  gap = pick(edit rng, [" ", "\t", "\u{a0}", "  ", "=", " = ", " - ", "; ", "："])
+  list = values.join(pick(edit rng, [",", ", ", " , "]))
+  "{in_any_case(edit rng, name)}{gap}{list}{pick(edit rng, ["", ` ("Maps, at last")`])}"
+}
+
+test "any label that loses its colon sends its message to review" (seed: u64) {
+  var rng = random.new(seed)
+  name = pick(edit rng, ["Platform", "Feature", "Reverts", "Fixes"])
+  values = draw_values(edit rng, ["ios", "dark-mode", "7", "1a2b3c4", "v1.2"], 1)
+  label = draw_faulty_label(edit rng, name, values)
+  ending = pick(edit rng, ["", "\nBug: 7", "\nMore prose"])
+  expect problem_of("fix: Zoom\n{label}{ending}") == :missing_colon(label)
+}
+
 fn draw_hash(edit rng: random.Rng) -> Text { "{rng.below(10)}{rng.below(1 << 24).hex(6)}" }
 
 // Writes git's sentence as a person might extend it, and wraps it anywhere after the first id.
