@@ -29,6 +29,7 @@ pub data Message {
 
 const type_letters = ascii_set_where(c => c is 'a'..='z' | 'A'..='Z')
 const label_letters = ascii_set_where(c => c is 'a'..='z' | 'A'..='Z' | '0'..='9' | '-' | '_')
+const closing_marks = ascii_set(".,;:!?)\"")
 
 // The labels that affect the notes.
 type Label = platform | feature | reverts | fixes
@@ -200,13 +201,19 @@ fn split_label(line: Str) -> (Str, Str)? {
   (line[..name_end], unicode.trim(value))
 }
 
-// "Feature dark-mode" would otherwise pass for prose, and its change would be announced. The last
-// line of a wrapped sentence has no capital, and "Fixes #12" is about a ticket.
+// "Feature dark, maps" would otherwise pass for prose, and its change would be announced. Each
+// value has to be one word, and "Fixes #12" is about a ticket.
 fn lacks_colon(line: Str) -> Bool {
-  [name, value] = line.words_n(3) else return false
-  line[0] is 'A'..='Z'
-    and Label.from_name(name.lower_ascii()) is not none
-    and not value.starts_with("#")
+  name_end = line.bytes.skip(0, label_letters)
+  if Label.from_name(line[..name_end].lower_ascii()) is none { return false }
+  (gap, rest) =
+    unicode.split_prefix_where(line[name_end..], c => c.is_space() or c is '=' | '-' | ';' | '：')
+  list = without_subject(rest)
+  if gap.is_empty() or list.is_empty() or list.starts_with("#") { return false }
+
+  // The last line of a wrapped sentence has no capital, and ends with punctuation.
+  if line[0] is 'a'..='z' and list.trim_end_chars(closing_marks) != list { return false }
+  list.split(',').all(item => unicode.words(item).size <= 1)
 }
 
 // A hash is often followed by its subject, as in `Fixes: 1a2b3c4 ("Add maps, at last")`. With more
