@@ -273,11 +273,28 @@ test "a reversal of an id that's in the file holds only that, however unclear it
   expect outcomes[0] == :added and outcomes[1] is :unclear(_)
 }
 
+test "a label with no colon holds what it names" {
+  reversal = "revert: Undo; Reverts: 0; Reverts {each("1", "1.", "0, 1")}"
+  expect outcomes_on(:ios, [feat, "feat: Search", "feat: Pan", reversal])[..3]
+    == [:held(3), :held(3), :added]
+  expect outcomes_on(:ios, [hidden, enable, "disabel: Pause; Feature dark"])[0] == :held(2)
+}
+
+test "a reversal whose only label has no colon still holds everything" {
+  expect outcomes_on(:ios, [feat, "feat: Search", "revert: Undo; Reverts 0"])[..2]
+    == [:held(2), :held(2)]
+}
+
+test "a label in the heading's place holds what it names" {
+  headless = each("Reverts: 0", "Reverts 0", "This reverts commit 0.")
+  expect outcomes_on(:ios, [feat, "feat: Search", headless])[..2] == [:held(2), :added]
+  expect outcomes_on(:ios, [hidden, enable, "Feature: dark"])[0] == :held(2)
+}
+
 // NOTES.md asks whether this should stay as it is.
-test "a label that can't be read holds nothing" {
-  reversal = "revert: Undo; Reverts: 0; {each("Reverts 1", "Revert: 1")}"
+test "a misspelled label holds nothing" {
+  reversal: Str = "revert: Undo; Reverts: 0; Revert: 1"
   expect outcomes_on(:ios, [feat, "feat: Search", reversal])[..2] == [:held(2), :added]
-  expect outcomes_on(:ios, [feat, "Reverts: 0"]) == [:added, :unclear(:unknown_type("Reverts"))]
 }
 
 test "git's sentence can name several ids" {
