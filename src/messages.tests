@@ -272,3 +272,19 @@ test "a label's subjects never hide one of its ids" (seed: u64) {
   // A value that's more than an id names nothing in the file, and so holds back all news.
   for id in ids { expect message.reverts.any(value => value.contains(id)) }
 }
+
+test "a message names the same things if it loses its heading, or any colon but one" (seed: u64) {
+  var rng = random.new(seed)
+  is_reversal = rng.below(2) == 0
+  name: Str = if is_reversal { "Reverts" } else { "Feature" }
+  groups = List.filled_by(1 + rng.below(3), _ => draw_values(edit rng, ["a", "7", "dark-mode"], 1))
+  var lines = groups.map(values => draw_faulty_label(edit rng, name, values))
+  whole_at = rng.below(lines.size)
+  lines[whole_at] = "{name}: {groups[whole_at].join(", ")}"
+  heading: Str = if is_reversal { "revert: Undo" } else { "disable: Pause" }
+  start = pick(edit rng, ["=== x\n{heading}", "=== x {heading}", "=== x"])
+
+  message = parse("{start}\n{lines.join("\n")}")[0]
+  named = if is_reversal { message.reverts } else { message.features }
+  expect named.sorted() == groups.flat_map(values => values).sorted()
+}
