@@ -1,7 +1,7 @@
 # Notes
 
 ## Open questions about the spec
-- Should a line that looks like a label, but can't be read as one, hold back what it names? Today it doesn't. With `Reverts: 1` and then `Reverts 2` or `Revert: 2`, the reversal goes to review and 1 is held, but 2 is announced. So is a change whose `Reverts` label stands where the heading should be. The exit code is 1.
+- Should a misspelled label hold back what it names? Today it doesn't, as with any unknown label. With `Reverts: 1` and then `Revert: 2`, the reversal goes to review and 1 is held, but 2 is announced. The exit code is 1, or 0 if the misspelled line is above some prose and so passes for prose itself. The alternative is for a reversal or a `disable` with any unknown label to hold all news.
 
 ## Rules that must always hold
 1. A change that's made and undone within one release never reaches the public notes.
@@ -36,7 +36,8 @@
 - A message that needs review doesn't undo, switch or release anything. What its labels may undo is held back until it's mended, and a feature that they may switch is held back until then or until a later switch.
 - A held change points to the unclear message whose labels lead to it. If there's none, it points to the first message since the release that may affect anything. With no release, that's the first in the file.
 - git's "This reverts commit" has to begin a sentence, on a line that isn't quoted with `>`. It may list more ids, joined by commas, "and" or "&". After the first, a word counts as an id if it has a digit or stands alone in the list, and anything else ends the list.
-- Only a reversal's `Reverts` label, or git's sentence, counts as naming an id. An id that's repeated, comes later or fits several hashes still counts as being in the file.
+- A `Reverts` or `Feature` label names its values even if it lacks its colon or stands in the heading's place. But a reversal or a `disable` whose only such labels lack their colons counts as naming nothing.
+- Only a `Reverts` label, or git's sentence, counts as naming an id for a reversal. An id that's repeated, comes later or fits several hashes still counts as being in the file.
 - An unclear message from before the last release only comes up for review again when its feature is switched on.
 - `--since` is refused if a platform that the notes are for never had that release.
 - Control characters, and bytes that aren't UTF-8, are shown as U+FFFD in the tester's list. In a summary or an id, they make the message need review.

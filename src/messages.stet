@@ -148,8 +148,15 @@ fn parse_message(lines: [Str], first_line_number: Int) -> Message? {
   }
 
   message.read_heading(content[heading_at])
-  message.read_body(content[heading_at + 1..].filter(line => not line.is_empty()))
+
+  // If the heading is missing, or was typed on the marker's line, a label may stand in its place.
+  is_headless = message.kind is :unknown and names_target(content[heading_at])
+  body = content[if is_headless { heading_at } else { heading_at + 1 }..].filter(
+    line => not line.is_empty()
+  )
+  message.read_body(body)
   message.check_labels()
+  if message.problem is not none { message.read_faulty_labels(body) }
   message
 }
 
@@ -201,19 +208,31 @@ fn split_label(line: Str) -> (Str, Str)? {
   (line[..name_end], unicode.trim(value))
 }
 
-// "Feature dark, maps" would otherwise pass for prose, and its change would be announced. Each
-// value has to be one word, and "Fixes #12" is about a ticket.
-fn lacks_colon(line: Str) -> Bool {
+// Splits a label that lacks its colon. "Feature dark, maps" would otherwise pass for prose, and its
+// change would be announced. Each value has to be one word, and "Fixes #12" is about a ticket.
+fn split_faulty_label(line: Str) -> (Label, Str)? {
   name_end = line.bytes.skip(0, label_letters)
-  if Label.from_name(line[..name_end].lower_ascii()) is none { return false }
+  label = try Label.from_name(line[..name_end].lower_ascii())
   (gap, rest) =
     unicode.split_prefix_where(line[name_end..], c => c.is_space() or c is '=' | '-' | ';' | '：')
   list = without_subject(rest)
-  if gap.is_empty() or list.is_empty() or list.starts_with("#") { return false }
+  if gap.is_empty() or list.is_empty() or list.starts_with("#") { return none }
 
   // The last line of a wrapped sentence has no capital, and ends with punctuation.
-  if line[0] is 'a'..='z' and list.trim_end_chars(closing_marks) != list { return false }
-  list.split(',').all(item => unicode.words(item).size <= 1)
+  values = list.trim_end_chars(closing_marks)
+  if line[0] is 'a'..='z' and values != list { return none }
+  if list.split(',').all(item => unicode.words(item).size <= 1) { (label, values) } else { none }
+}
+
+// Whether the line says what a message undoes or switches.
+fn names_target(line: Str) -> Bool {
+  label = if split_label(line) is some((name, _)) {
+    Label.from_name(name.lower_ascii())
+  } else {
+    split_faulty_label(line)?.0
+  }
+
+  label is some(:reverts | :feature) or not git_sentence.reverted_ids([line]).is_empty()
 }
 
 // A hash is often followed by its subject, as in `Fixes: 1a2b3c4 ("Add maps, at last")`. With more
@@ -236,7 +255,7 @@ fn Message.read_body(edit self, lines: [Str]) {
     }
 
     (name, value) = split_label(line) else {
-      if lacks_colon(line) { @object(:missing_colon(line)) }
+      if split_faulty_label(line) is not none { @object(:missing_colon(line)) }
       @prose.push(line)
       continue
     }
@@ -265,6 +284,22 @@ fn Message.read_label(edit self, label: Label, value: Str) {
     :feature => @features.push(unicode.lower(value))
     :reverts => @reverts.push(value)
     :fixes => @fixes.push(value)
+  }
+}
+
+// What a label with no colon names has to be held back too. But a reversal or a `disable` that has
+// no sound label holds back everything, and a guess at its meaning mustn't narrow that.
+fn Message.read_faulty_labels(edit self, lines: [Str]) {
+  claim if old @problem is not none { @problem is not none }
+
+  if (@kind is :revert and @reverts.is_empty()) or (@kind is :disable and @features.is_empty()) {
+    return
+  }
+
+  for line in lines {
+    if split_faulty_label(line) is some((label, list)) and label is :reverts | :feature {
+      for item in list.split(',') { @read_label(label, unicode.trim(item)) }
+    }
   }
 }
 
