@@ -307,3 +307,20 @@ test "an id between two subjects isn't dropped" {
   reversal: Str = `revert: Undo; Reverts: 0 ("Maps"), 1("Search")`
   expect outcomes_on(:ios, [feat, "feat: Search", reversal])[..2] == [:held(2), :held(2)]
 }
+
+test "a switch with a broken marker holds its feature, whatever else is wrong above it" {
+  above = each("chore: Tidy; Platform: ios", "chore:", "chore: Tidy; Platform ios")
+  expect outcomes_on(:ios, [hidden, enable, "{above}; == 3; {disable}"])[0] == :held(2)
+}
+
+test "a message with a broken marker doesn't pass for prose, however its heading is written" {
+  heading = each("Feat: Search", "Disable: Pause", `Revert "feat: Maps"`)
+  marker = each("== 1", "==== 1", " === 1", "\u{feff}=== 1")
+  expect outcomes_on(:ios, ["chore: Tidy; {marker}; {heading}; Prose."])
+    == [:unclear(:second_heading(heading))]
+}
+
+test "a release, or a reversal or a disable that names nothing, holds all news if it lacks a marker" {
+  lost = each(release, nameless, "disable: Pause")
+  expect outcomes_on(:ios, [feat, "chore: Tidy; {lost}"])[0] == :held(1)
+}
