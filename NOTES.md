@@ -32,6 +32,7 @@
 - Announcements with the same summary, under the same heading, share a line. Lines keep the file's order.
 - A message that fares differently on each platform is listed once, in the earliest section that fits, with a line for each platform.
 - These need review too: a repeated id; a label that's followed by prose, lacks its colon or doesn't suit the type; a second heading in the prose; naming a later or an unclear message, or a release; fixing a reversal or a switch; and switching a feature that no change has.
+- A line of prose counts as a second heading if it has a known type in small letters. Just below a mistyped marker, such as `== 7`, so does one with capitals, and so does git's heading for a reversal.
 - A line counts as a label with no colon if it has the label's name, then a space, `=`, `-` or `;`, and then single words with commas between them. It's prose if the value starts with `#`, or if the line has no capital and ends with punctuation.
 - A message that needs review doesn't undo, switch or release anything. What its labels may undo is held back until it's mended, and a feature that they may switch is held back until then or until a later switch.
 - A held change points to the unclear message whose labels lead to it. If there's none, it points to the first message since the release that may affect anything. With no release, that's the first in the file.

@@ -52,6 +52,8 @@ These unclear messages may affect anything:
 - a `disable` that names no feature, or any feature that no change has;
 - a release, whatever is wrong with it.
 
+That includes one whose `===` line is missing or mistyped, so that it runs into the message above. The two go to review as one, and their labels count together.
+
 If one comes after the release that a platform's notes start from, all of that platform's news is held for review, above it or below, whatever its own labels say. One from before that release holds back only what its labels name, as does every other unclear message.
 
 So there's a limit: a message whose type can't be read holds back only what its labels name. `relaese: 4.1`, or `revrt: No quotes` with no label, goes to review and holds back nothing.

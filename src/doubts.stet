@@ -34,7 +34,7 @@ pub spec fn is_beyond_undoing(changes: [Change], at: Int) -> Bool {
 pub spec fn may_switch(message: Message, feature: Text) -> Bool {
   message.features.has(feature)
     and (message.kind is :enable | :disable | :unknown
-      or message.problem is some(:second_heading(_)))
+      or (message.problem is not none and message.hidden_kinds.size > 0))
 }
 
 // A switch settles its feature if it stands, and no unclear message may undo it.
@@ -248,7 +248,7 @@ fn doubted_features(
     message = change.message
     is_possible_switch = message.kind.is_switch()
       or message.kind is :unknown
-      or message.problem is some(:second_heading(_))
+      or (not change.is_clear() and not message.hidden_kinds.is_empty())
     if not is_possible_switch { continue }
     for n, feature in message.features {
       invariant every name: Text {

@@ -26,13 +26,11 @@ pub fn Change.is_clear(self) -> Bool { @message.problem is none }
 fn is_open_ended(message: Message, index: Index) -> Bool {
   claim result == leaves_open_what_it_affects(message, index.messages)
 
-  match message.kind {
-    :revert => message.reverts.is_empty() or message.reverts.any(id => index.look_up(id).is_empty())
-    :disable =>
-      message.features.is_empty() or message.features.any(name => not index.has_feature(name))
-    :release => true
-    :feat | :fix | :perf | :upkeep | :enable | :unknown => false
-  }
+  is_open_reversal = message.may_be(:revert)
+    and (message.reverts.is_empty() or message.reverts.any(id => index.look_up(id).is_empty()))
+  is_open_switch = message.may_be(:disable)
+    and (message.features.is_empty() or message.features.any(name => not index.has_feature(name)))
+  message.may_be(:release) or is_open_reversal or is_open_switch
 }
 
 pub fn link(messages: [Message]) -> List<Change> {

@@ -72,9 +72,15 @@ pub spec fn can_be_classified(message: Message, messages: [Message], earlier: [C
       or is_meant_for(message, messages, earlier, :android))
 }
 
-// A release, or a reversal or a `disable` that names nothing, or anything that the file lacks.
+// A release, or a reversal or a `disable` that names nothing, or anything that the file lacks. It
+// may be the message itself, or one that's hidden in it.
 pub spec fn leaves_open_what_it_affects(message: Message, messages: [Message]) -> Bool {
-  match message.kind {
+  is_open_as(message.kind, message, messages)
+    or any kind in message.hidden_kinds { is_open_as(kind, message, messages) }
+}
+
+spec fn is_open_as(kind: Kind, message: Message, messages: [Message]) -> Bool {
+  match kind {
     :release => true
     :revert => message.reverts.size == 0 or any id in message.reverts {
       every at in 0..messages.size { not may_mean(messages, id, at) }

@@ -24,8 +24,12 @@ pub data Message {
   features: List<Text> = [],       // in lower case
   reverts: List<Text> = [],
   fixes: List<Text> = [],
+  hidden_kinds: List<Kind> = [],  // those of any messages that ran into it for lack of a marker
   problem: Problem? = none,
 }
+
+// Whether the message is of this kind, or hides one that is.
+pub fn Message.may_be(self, kind: Kind) -> Bool { @kind == kind or @hidden_kinds.has(kind) }
 
 const type_letters = ascii_set_where(c => c is 'a'..='z' | 'A'..='Z')
 const label_letters = ascii_set_where(c => c is 'a'..='z' | 'A'..='Z' | '0'..='9' | '-' | '_')
@@ -181,14 +185,33 @@ fn split_heading(line: Str) -> (Str, Str)? {
   if type_end == 0 { none } else { (line[..type_end], unicode.trim(summary)) }
 }
 
+fn is_git_reversal(heading: Str) -> Bool {
+  heading.starts_with("Revert \"") or heading.starts_with("Reapply \"")
+}
+
+// An id after the wrong number of equals signs, or after a marker that doesn't begin its line.
+fn is_broken_marker(line: Str) -> Bool {
+  rest = line.trim_prefix("\u{feff}")
+  rest.starts_with("=") and is_id(unicode.trim(rest.trim_start_chars("=")))
+}
+
+// A missing or broken marker hides a whole message in another's prose. Returns its kind, if this
+// line is its heading. With no marker at all, a capital marks a sentence, as in "Fix: wait for it".
+fn hidden_kind(line: Str, is_marked: Bool) -> Kind? {
+  if is_marked and is_git_reversal(line) { return :revert }
+  (word, _) = try split_heading(line)
+  kind = if is_marked { kind_of_type(word.lower_ascii()) } else { kind_of_type(word) }
+  if kind is :unknown { none } else { kind }
+}
+
 fn Message.read_heading(edit self, line: Str) {
   claim if @problem is none {
     old @problem is none and @kind is not :unknown and (@kind is :revert or @summary.size > 0)
   }
 
   @heading = line
-  if line.starts_with("Revert \"") or line.starts_with("Reapply \"") {
-    @kind = :revert  // git wrote this heading.
+  if is_git_reversal(line) {
+    @kind = :revert
     return
   }
 
@@ -248,9 +271,8 @@ fn Message.read_body(edit self, lines: [Str]) {
   @reverts.extend(git_sentence.reverted_ids(lines.filter(line => split_label(line) is none)))
   last_prose = lines.find_last_where(line => split_label(line) is none) else -1
   for at, line in lines {
-    // A forgotten marker would hide a whole message in another's prose. A capital, as in
-    // "Fix: wait for the lock", marks a sentence.
-    if split_heading(line) is some((word, _)) and kind_of_type(word) is not :unknown {
+    if hidden_kind(line, at > 0 and is_broken_marker(lines[at - 1])) is some(kind) {
+      @hidden_kinds.push_unique(kind)
       @object(:second_heading(line))
     }
 
@@ -292,7 +314,7 @@ fn Message.read_label(edit self, label: Label, value: Str) {
 fn Message.read_faulty_labels(edit self, lines: [Str]) {
   claim if old @problem is not none { @problem is not none }
 
-  if (@kind is :revert and @reverts.is_empty()) or (@kind is :disable and @features.is_empty()) {
+  if (@may_be(:revert) and @reverts.is_empty()) or (@may_be(:disable) and @features.is_empty()) {
     return
   }
 

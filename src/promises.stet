@@ -220,7 +220,7 @@ pub proof fn feature_that_an_unclear_disable_names_is_not_announced(
   require is_outcome(outcome, messages, changes, baseline, at), at < messages.size
   require unclear < messages.size,
     messages[unclear].problem is not none,
-    messages[unclear].kind is :disable
+    messages[unclear].kind is :disable or messages[unclear].hidden_kinds.has(:disable)
   require messages[unclear].features.has(feature), messages[at].features.has(feature)
   require every later in unclear + 1..messages.size {
     messages[later].kind is :feat | :fix | :perf | :upkeep
@@ -249,6 +249,7 @@ pub proof fn unclear_release_or_nameless_reversal_holds_all_news(
   require is_outcome(outcome, messages, changes, baseline, at)
   require baseline.released <= unclear < messages.size, messages[unclear].problem is not none
   require messages[unclear].kind is :release
+    or messages[unclear].hidden_kinds.has(:release)
     or (messages[unclear].kind is :revert and messages[unclear].reverts.is_empty())
   claim outcome.news() is none
 }
@@ -264,6 +265,7 @@ pub proof fn unclear_message_with_no_labels_holds_nothing(
 ) {
   require is_outcome(outcome, messages, changes, baseline, at), unclear < messages.size
   require messages[unclear].kind is not :revert | :disable | :release
+  require every kind in messages[unclear].hidden_kinds { kind is not :revert | :disable | :release }
   require messages[unclear].reverts.is_empty(), messages[unclear].features.is_empty()
   claim outcome != :held(unclear)
 
