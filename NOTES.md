@@ -2,6 +2,10 @@
 
 ## Open questions about the spec
 - Should a misspelled label hold back what it names? Today it doesn't, as with any unknown label. With `Reverts: 1` and then `Revert: 2`, the reversal goes to review and 1 is held, but 2 is announced. The exit code is 1, or 0 if the misspelled line is above some prose and so passes for prose itself. The alternative is for a reversal or a `disable` with any unknown label to hold all news.
+- Should a label that reads like prose need review? Today `Feature dark mode`, `Feature flag: dark` and `- Feature: dark` are prose, so their change is announced and the exit code is 0. So is "This also reverts commit 2." beside a good label. A message with no marker at all and a capital in its type, such as `Feat: Maps`, is prose too if more prose follows it. Stricter reading would send more ordinary sentences to review.
+- Should an unclear reversal or `disable` that was never mended keep holding a feature's fixes after a release? A release may have gone out without the feature, but today its users count as having it. So a fix with just a `Feature` label is announced, with exit code 0, if the feature's `feat` was named by an unclear reversal, or if a later `enable` follows an unclear `disable`. The alternative is to hold those fixes until the old message is mended.
+- Should a fix or a speed-up that has a switch all to itself be announced when that's switched on? Today it isn't, unless it has a `Fixes` label, since its `Feature` label is taken to say what it's about.
+- If users have two features with the same summary and lose one, should it be "No longer available"? Today it is.
 
 ## Rules that must always hold
 1. A change that's made and undone within one release never reaches the public notes.

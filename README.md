@@ -7,7 +7,7 @@ Reads a mobile app's change messages, and works out what's really new for users 
     tmp/release-notes example/changes.txt --only public --platform ios   # for one store
     tmp/release-notes example/changes.txt --only testers --since 4.1     # from a named release
 
-The first prints [example/notes.txt](example/notes.txt). With no file, it reads standard input. The exit code is 0 if all is well, 1 if the documents were written but some messages need review (as one in the example does), 2 for a bad option, file or release, and 3 if output was lost.
+The first prints [example/notes.txt](example/notes.txt). With no file, it reads standard input. The exit code is 0 if all is well, 1 if the documents were written but some messages need review (as one in the example does), 2 for a bad option, file or release, and 3 if output was lost. A closed pipe ends it quietly with 141.
 
 ## The file
 Messages go oldest first. Keep the older ones in the file, since later ones refer to them. Each has `===` and an id, a heading, any prose, and then any labels:
@@ -52,17 +52,17 @@ These unclear messages may affect anything:
 - a `disable` that names no feature, or any feature that no change has;
 - a release, whatever is wrong with it.
 
-That includes one whose `===` line is missing or mistyped, so that it runs into the message above. The two go to review as one, and their labels count together.
-
 If one comes after the release that a platform's notes start from, all of that platform's news is held for review, above it or below, whatever its own labels say. One from before that release holds back only what its labels name, as does every other unclear message.
 
-So there's a limit: a message whose type can't be read holds back only what its labels name. `relaese: 4.1`, or `revrt: No quotes` with no label, goes to review and holds back nothing.
+A message whose `===` line is missing or mistyped runs into the one above. If its heading is recognized, the two go to review as one, which has both their types and all their labels.
+
+There's a limit: a message whose type can't be read holds back only what its labels name. `relaese: 4.1`, or `revrt: No quotes` with no label, goes to review and holds back nothing.
 
 ## What's proved
-These hold for any text, on each platform, with or without `--since`. They take each message's type, summary and labels as they were read, and stop at what's chosen for printing. They say nothing of a run that panics or runs out of memory. The claims on `Report.new` join the stages, and src/promises.stet has the spec's own wording.
+These hold for any text, on each platform, with or without `--since`. They take each message's type, summary, labels and any second heading as they were read, and stop at what's chosen for printing. They say nothing of a run that panics or runs out of memory. The claims on `Report.new` join the stages, and src/promises.stet has the spec's own wording.
 
 **Reading and linking** (src/messages.stet, src/index.stet, src/links.stet, src/releases.stet)
-- There's one message for each `===` marker, in the file's order, and one more if there's text above the first. One that can be classified has its marker's id, a known type, and the labels that its type needs.
+- There's one message for each `===` marker that's typed correctly, in the file's order, and one more if there's text above the first. One that can be classified has its marker's id, a known type, and the labels that its type needs.
 - Linking keeps each message as it was read, except that it may find a problem. It finds one just when an id is repeated, a switch names a feature that no change has, a `Reverts` or `Fixes` id doesn't mean exactly one earlier message that's clear and of a suitable type, or no platform is left. A reversal's own `Fixes` label is ignored.
 - `Reverts` and `Fixes` lead to just the messages with those ids, or else to the git hashes that they abbreviate. A fix or a reversal is only for the platforms of what it names.
 - The messages that may affect anything are exactly those listed under Review.
@@ -82,9 +82,9 @@ These hold for any text, on each platform, with or without `--since`. They take 
 - Each message is put in exactly one section, the first that fits it on any platform, and a section keeps the file's order.
 
 ## What's only tested
-- Splitting the text into lines, which lines count as blank, and reading a message's heading, prose and labels, including which faults in them send it to review.
+- Splitting the text into lines, which lines count as blank, and reading a message's heading, prose and labels, including which faults in them send it to review. That covers git's sentence, labels with no colon and mistyped markers.
 - The wording and layout of both documents, and the order of the public notes' lines.
 - The options and the exit code.
 - That the program never panics. Indexes and arithmetic are checked as it runs.
 
-Generated histories are run from text to output, and compared with a slow model (src/model.tests). They have up to two features on a message, repeated summaries and `--since`, for both platforms and for each alone. Both documents have to match the model's exactly. With unclear messages, the public notes, the review section's members and the exit code do. Other tests read messages in generated spellings, and jumbles of lines. Scripts run the built program on a real git log, and on 250,000 messages, which take about a second and 320 MB.
+Generated histories are run from text to output, and compared with a slow model (src/model.tests). They have up to two features on a message, repeated summaries and `--since`, for both platforms and for each alone. Both documents have to match the model's exactly. With unclear messages, the public notes, the review section's members and the exit code do. Other tests read messages in generated spellings, damaged labels and jumbles of lines, and break markers to see that no more is announced. Scripts run the built program on a real git log, and on 250,000 messages, which take about a second and 320 MB.
