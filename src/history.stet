@@ -100,7 +100,6 @@ fn Change.follow(edit self, ids: [Text], index: Index, earlier: [Change]) -> Lis
 
   var targets = List<Size>()
   for n, id in ids {
-    invariant is_kept_in(@message, old @message)
     invariant are_targets(targets, index.messages, ids[..n])
     invariant @is_clear()
       == ((old self).is_clear()

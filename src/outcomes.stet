@@ -308,7 +308,6 @@ fn familiarity(changes: [Change], baseline: Baseline, is_retained: [Bool]) -> Li
   features = familiar_features(changes, is_retained)
   var found = List<Bool>()
   for at, change in changes {
-    invariant found.size == at
     invariant every done in 0..at { found[done] == had_subject(changes, baseline, done) }
 
     is_familiar = change.is_clear()
