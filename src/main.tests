@@ -381,6 +381,73 @@ test "other unclear messages hold back only what they name" with scenarios {
   })
 }
 
+test "a label with a word too many needs review, and prose that's like one doesn't" with scenarios {
+  input = """
+    === 1
+    feat: Dark mode
+
+    Feature flag: dark
+
+    === 2
+    feat: Widgets
+
+    Target platform: ios
+    They need the new system.
+
+    === 3
+    feat: Offline maps
+
+    - Feature: maps, tiles
+
+    === 4
+    feat: Search
+
+    Feature request: many users asked for it
+    Also fixes: #12
+    > Feature: search
+    We were told to keep
+    this feature: simple.
+    """
+  stdout = """
+    What's new
+
+    New
+    - Search
+
+    ------------------------------------------------------------
+
+    Tester's list: 4 messages
+    iOS: changes since the start
+    Android: changes since the start
+
+    Needs review (3)
+    - 1, line 1: feat: Dark mode
+      can't be classified: "Feature flag: dark" looks like a label, but isn't one
+      > Feature flag: dark
+    - 2, line 6: feat: Widgets
+      can't be classified: "Target platform: ios" looks like a label, but isn't one
+      > Target platform: ios
+      > They need the new system.
+    - 3, line 12: feat: Offline maps
+      can't be classified: "- Feature: maps, tiles" looks like a label, but isn't one
+      > - Feature: maps, tiles
+
+    In the public notes (1)
+    - 4, line 17: feat: Search
+      announced as new
+      > Feature request: many users asked for it
+      > Also fixes: #12
+      > > Feature: search
+      > We were told to keep
+      > this feature: simple.
+
+    """
+  with_tool(() => {
+    expect run_command("", input: input)
+      == CommandResult { exit_code: 1, stdout, stderr: "release-notes: 3 messages need review\n" }
+  })
+}
+
 test "the options and the exit code agree with the model" (
   seed: u64,
   only: Platform?,
