@@ -220,6 +220,50 @@ test "any label that loses its colon sends its message to review" (seed: u64) {
   expect problem_of("fix: Zoom\n{label}{ending}") == :missing_colon(label)
 }
 
+// Writes a label's name with another word or a bullet on either side, and then a colon.
+fn draw_two_word_name(edit rng: random.Rng) -> Text {
+  var words = [
+    in_any_case(edit rng, pick(edit rng, ["Platform", "Feature", "Reverts", "Fixes"])),
+    pick(edit rng, ["flag", "Also", "feature", "(new)", "-", "*", "•", "1."]),
+  ]
+  rng.shuffle(edit words)
+  words.join(pick(edit rng, [" ", "  ", "\t", "\u{a0}"])) + pick(edit rng, [": ", ":", " : "])
+}
+
+fn draw_list(edit rng: random.Rng) -> Text {
+  values = draw_values(edit rng, ["iOS", "dark-mode", "7", "1a2b3c4", "v1.2", "ui:maps"], 1)
+  values.join(pick(edit rng, [",", ", ", " , "]))
+}
+
+test "any label that gains a word sends its message to review, and stays in the prose" (seed: u64) {
+  var rng = random.new(seed)
+  var line = draw_two_word_name(edit rng) + draw_list(edit rng)
+  if line != line.lower_ascii() { line.add(pick(edit rng, ["", ".", ","])) }
+  ending = pick(edit rng, ["", "\nBug: 7", "\nPlatform: ios", "\nMore prose"])
+  message = parse("=== a\nfix: Zoom\n{line}{ending}")[0]
+  expect message.problem?.explanation() == "\"{line}\" looks like a label, but isn't one"
+  expect message.prose[0] == line
+}
+
+test "such a line is prose if it's quoted, has more words, names a ticket or ends a sentence" (
+  seed: u64,
+) {
+  var rng = random.new(seed)
+  name = draw_two_word_name(edit rng)
+  list = draw_list(edit rng)
+  lines: List<Text> = [
+    ">{name} {list}",
+    "> Feature: {list}",
+    "Features flagged: {list}",
+    "The {name} {list}",
+    "{name} {list} and more",
+    "{name} #{list}",
+    "{name} {list}.".lower_ascii(),
+    "Bug fixes:",
+  ]
+  for line in lines { expect problem_of("fix: Zoom\n{line}") is none }
+}
+
 fn draw_hash(edit rng: random.Rng) -> Text { "{rng.below(10)}{rng.below(1 << 24).hex(6)}" }
 
 // Writes git's sentence as a person might extend it, and wraps it anywhere after the first id.
