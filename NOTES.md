@@ -2,7 +2,6 @@
 
 ## Open questions about the spec
 - Should a misspelled label hold back what it names? Today it doesn't, as with any unknown label. With `Reverts: 1` and then `Revert: 2`, the reversal goes to review and 1 is held, but 2 is announced. The exit code is 1, or 0 if the misspelled line is above some prose and so passes for prose itself. The alternative is for a reversal or a `disable` with any unknown label to hold all news.
-- Should a label that reads like prose need review? Today `Feature dark mode`, `Feature flag: dark` and `- Feature: dark` are prose, so their change is announced and the exit code is 0. So is "This also reverts commit 2." beside a good label. A message with no marker at all and a capital in its type, such as `Feat: Maps`, is prose too if more prose follows it. Stricter reading would send more ordinary sentences to review.
 - Should an unclear reversal or `disable` that was never mended keep holding a feature's fixes after a release? A release may have gone out without the feature, but today its users count as having it. So a fix with just a `Feature` label is announced, with exit code 0, if the feature's `feat` was named by an unclear reversal, or if a later `enable` follows an unclear `disable`. The alternative is to hold those fixes until the old message is mended.
 - Should a fix or a speed-up that has a switch all to itself be announced when that's switched on? Today it isn't, unless it has a `Fixes` label, since its `Feature` label is taken to say what it's about.
 - If users have two features with the same summary and lose one, should it be "No longer available"? Today it is.
@@ -37,7 +36,9 @@
 - A message that fares differently on each platform is listed once, in the earliest section that fits, with a line for each platform.
 - These need review too: a repeated id; a label that's followed by prose, lacks its colon or doesn't suit the type; a second heading in the prose; naming a later or an unclear message, or a release; fixing a reversal or a switch; and switching a feature that no change has.
 - A line of prose counts as a second heading if it has a known type in small letters. Just below a mistyped marker, such as `== 7`, so does one with capitals, and so does git's heading for a reversal.
-- A line counts as a label with no colon if it has the label's name, then a space, `=`, `-` or `;`, and then single words with commas between them. It's prose if the value starts with `#`, or if the line has no capital and ends with punctuation.
+- A line counts as a label with no colon if it has the label's name, then a space, `=`, `-` or `;`, and then single words with commas between them. It's prose if the value starts with `#`, or if the line starts with a small letter and ends with punctuation.
+- A line that looks like a label is judged at its first colon. It's prose if it's quoted with `>`, if the value starts with `#`, or if it has no capital anywhere and ends with punctuation.
+- A message with several faults is given the reason for the first.
 - A message that needs review doesn't undo, switch or release anything. What its labels may undo is held back until it's mended, and a feature that they may switch is held back until then or until a later switch.
 - A held change points to the unclear message whose labels lead to it. If there's none, it points to the first message since the release that may affect anything. With no release, that's the first in the file.
 - git's "This reverts commit" has to begin a sentence, on a line that isn't quoted with `>`. It may list more ids, joined by commas, "and" or "&". After the first, a word counts as an id if it has a digit or stands alone in the list, and anything else ends the list.

@@ -47,6 +47,8 @@ git's own reversals and short hashes are understood, so the file can come from a
 ## Review
 A message with an unknown type, label, platform or id goes to **Needs review**, with the reason. So does any news that its labels may have been meant to undo or switch off. Mend the message in the file, and run the command again.
 
+A line that only looks like a label needs review too, such as `Feature flag: dark` or `- Feature: maps, tiles`. That's two words before a colon, one of which is `Feature`, `Platform`, `Fixes` or `Reverts`, and then single words with commas between them.
+
 These unclear messages may affect anything:
 - a reversal that names no id, or any id that isn't in the file;
 - a `disable` that names no feature, or any feature that no change has;
@@ -56,7 +58,9 @@ If one comes after the release that a platform's notes start from, all of that p
 
 A message whose `===` line is missing or mistyped runs into the one above. If its heading is recognized, the two go to review as one, which has both their types and all their labels.
 
-There's a limit: a message whose type can't be read holds back only what its labels name. `relaese: 4.1`, or `revrt: No quotes` with no label, goes to review and holds back nothing.
+## Limits
+- A message whose type can't be read holds back only what its labels name. `relaese: 4.1`, or `revrt: No quotes` with no label, goes to review and holds back nothing.
+- Other lines that read like prose are prose, and neither need review nor have any effect: `Feature dark mode`, "This also reverts commit 2.", and a misspelled label or an unmarked `Feat: Maps` with prose below it.
 
 ## What's proved
 These hold for any text, on each platform, with or without `--since`. They take each message's type, summary, labels and any second heading as they were read, and stop at what's chosen for printing. They say nothing of a run that panics or runs out of memory. The claims on `Report.new` join the stages, and src/promises.stet has the spec's own wording.
@@ -82,7 +86,7 @@ These hold for any text, on each platform, with or without `--since`. They take 
 - Each message is put in exactly one section, the first that fits it on any platform, and a section keeps the file's order.
 
 ## What's only tested
-- Splitting the text into lines, which lines count as blank, and reading a message's heading, prose and labels, including which faults in them send it to review. That covers git's sentence, labels with no colon and mistyped markers.
+- Splitting the text into lines, which lines count as blank, and reading a message's heading, prose and labels, including which faults in them send it to review. That covers git's sentence, labels with no colon or a word too many, and mistyped markers.
 - The wording and layout of both documents, and the order of the public notes' lines.
 - The options and the exit code.
 - That the program never panics. Indexes and arithmetic are checked as it runs.

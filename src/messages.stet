@@ -244,8 +244,22 @@ fn split_faulty_label(line: Str) -> (Label, Str)? {
   // The last line of a wrapped sentence has no capital, and ends with punctuation.
   values = list.trim_end_chars(closing_marks)
   if line[0] is 'a'..='z' and values != list { return none }
-  if list.split(',').all(item => unicode.words(item).size <= 1) { (label, values) } else { none }
+  if is_word_list(list) { (label, values) } else { none }
 }
+
+// Whether the line is a label but for a second word before its colon, as in "Feature flag: dark".
+fn is_lookalike_label(line: Str) -> Bool {
+  (name, some(rest)) = line.cut(':') else return false
+  words = unicode.words(name)
+  list = unicode.trim(rest)
+  if words.size != 2 or list.is_empty() { return false }
+
+  ends_sentence = line == unicode.lower(line) and line.trim_end_chars(closing_marks) != line
+  if line.starts_with(">") or list.starts_with("#") or ends_sentence { return false }
+  words.any(word => Label.from_name(word.lower_ascii()) is not none) and is_word_list(list)
+}
+
+fn is_word_list(list: Str) -> Bool { list.split(',').all(item => unicode.words(item).size <= 1) }
 
 // Whether the line says what a message undoes or switches.
 fn names_target(line: Str) -> Bool {
@@ -277,6 +291,7 @@ fn Message.read_body(edit self, lines: [Str]) {
     }
 
     (name, value) = split_label(line) else {
+      if is_lookalike_label(line) { @object(:lookalike_label(line)) }
       if split_faulty_label(line) is not none { @object(:missing_colon(line)) }
       @prose.push(line)
       continue

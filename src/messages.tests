@@ -332,3 +332,14 @@ test "a message names the same things if it loses its heading, or any colon but 
   named = if is_reversal { message.reverts } else { message.features }
   expect named.sorted() == groups.flat_map(values => values).sorted()
 }
+
+test "other lines that read like prose are prose" {
+  lines = each(
+    "Feature dark mode",
+    "This also reverts commit 2.",
+    "Revert: 2\nMore prose",
+    "Feat: Maps\nMore prose",
+  )
+  message = parse("=== a\nrevert: Undo\n{lines}\nReverts: 1")[0]
+  expect message.problem is none and message.reverts == ["1"] and message.features.is_empty()
+}

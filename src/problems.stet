@@ -9,6 +9,7 @@ pub type Problem =
   | second_heading(Text)
   | misplaced_label(Text)
   | missing_colon(Text)
+  | lookalike_label(Text)
   | unknown_label(Text)
   | empty_label(Text)
   | unknown_platform(Text)
@@ -34,6 +35,7 @@ pub fn Problem.explanation(self) -> Text {
     :second_heading(line) => "\"{line}\" looks like another message, with no \"===\" line"
     :misplaced_label(name) => "prose follows its \"{name}\" label, and labels have to come last"
     :missing_colon(line) => "\"{line}\" looks like a label, but has no colon"
+    :lookalike_label(line) => "\"{line}\" looks like a label, but isn't one"
     :unknown_label(name) => "\"{name}\" isn't a known label"
     :empty_label(name) => "its \"{name}\" label lacks a value"
     :unknown_platform(name) => "\"{name}\" isn't a known platform"
