@@ -361,7 +361,7 @@ test "an unclear release holds back all news" with scenarios {
   })
 }
 
-test "other unclear messages hold back only what they name" with scenarios {
+test "a reversal with any unknown label holds back all news" with scenarios {
   input = """
     === 1
     feat: Search
@@ -374,10 +374,10 @@ test "other unclear messages hold back only what they name" with scenarios {
     === 4
     tweak spacing
     """
-  stdout = "What's new\n\nNew\n- Search\n"
+  stdout = "What's new\n\nNothing to announce.\n"
   with_tool(() => {
     expect run_command("--only public", input: input)
-      == CommandResult { exit_code: 1, stdout, stderr: "release-notes: 3 messages need review\n" }
+      == CommandResult { exit_code: 1, stdout, stderr: "release-notes: 4 messages need review\n" }
   })
 }
 
@@ -444,6 +444,131 @@ test "a label with a word too many needs review, and prose that's like one doesn
     """
   with_tool(() => {
     expect run_command("", input: input)
+      == CommandResult { exit_code: 1, stdout, stderr: "release-notes: 3 messages need review\n" }
+  })
+}
+
+test "a reversal with a misspelled label holds back all news" with scenarios {
+  input = """
+    === 1
+    feat: Share a quote
+
+    === 2
+    feat: Offline maps
+
+    === 3
+    fix: Login no longer hangs
+
+    === 4
+    revert: Neither is ready
+
+    Reverts: 1
+    Revert: 2
+    """
+  stdout = """
+    What's new
+
+    Nothing to announce.
+
+    ------------------------------------------------------------
+
+    Tester's list: 4 messages
+    iOS: changes since the start
+    Android: changes since the start
+
+    Needs review (4)
+    - 1, line 1: feat: Share a quote
+      not announced until the message on line 10 is put right, as that may affect it
+    - 2, line 4: feat: Offline maps
+      not announced until the message on line 10 is put right, as that may affect it
+    - 3, line 7: fix: Login no longer hangs
+      not announced until the message on line 10 is put right, as that may affect it
+    - 4, line 10: revert: Neither is ready
+      can't be classified: "Revert" isn't a known label
+      > Revert: 2
+
+    """
+  with_tool(() => {
+    expect run_command("", input: input)
+      == CommandResult { exit_code: 1, stdout, stderr: "release-notes: 4 messages need review\n" }
+  })
+}
+
+test "a disable with a line that looks like a label holds back all news" with scenarios {
+  input = """
+    === 1
+    feat: Dark mode
+
+    Feature: dark
+
+    === 2
+    feat: Offline maps
+
+    Feature: maps
+
+    === 3
+    enable: Launch both
+
+    Feature: dark, maps
+
+    === 4
+    feat: Search
+
+    === 5
+    disable: Not yet
+
+    Feature flag: maps
+    Feature: dark
+    """
+  stdout = "What's new\n\nNothing to announce.\n"
+  with_tool(() => {
+    expect run_command("--only public", input: input)
+      == CommandResult { exit_code: 1, stdout, stderr: "release-notes: 4 messages need review\n" }
+  })
+}
+
+test "a released reversal, one with another fault and an enable hold only what they name"
+    with scenarios {
+  input = """
+    === 1
+    feat: Widgets
+
+    === 2
+    revert: Take the widgets out
+
+    Reverts: 1
+    Build: 4411
+
+    === 3
+    release: 1.0
+
+    === 4
+    feat: Search
+
+    === 5
+    feat: Share a quote
+
+    === 6
+    revert: Quotes aren't ready
+
+    Reverts: 5
+    Platform: windows
+    Signed-off-by: Release crew
+
+    === 7
+    feat: Dark mode
+
+    Feature: dark
+
+    === 8
+    enable: Launch it
+
+    Feature: dark
+    Build: 4412
+    """
+  stdout = "What's new\n\nNew\n- Search\n"
+  with_tool(() => {
+    expect run_command("--only public", input: input)
       == CommandResult { exit_code: 1, stdout, stderr: "release-notes: 3 messages need review\n" }
   })
 }

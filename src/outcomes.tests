@@ -291,9 +291,20 @@ test "a label in the heading's place holds what it names" {
   expect outcomes_on(:ios, [hidden, enable, "Feature: dark"])[0] == :held(2)
 }
 
-// NOTES.md asks whether this should stay as it is.
-test "a misspelled label holds nothing" {
-  reversal: Str = "revert: Undo; Reverts: 0; Revert: 1"
+test "a reversal with a misspelled label holds everything, whatever else is wrong with it" {
+  heading = each("revert: Undo", "revert:", "chore: Tidy; == 3; revert: Undo")
+  label = each("Revert: 1", "revert: 1", "Also reverts: 1")
+  ending = each("", "; Platform: iphone", "; == 4; feat: Tabs; Prose.")
+  reversal = "{heading}; Reverts: 0; {label}{ending}"
+  expect outcomes_on(:ios, [feat, "feat: Search", reversal])[..2] == [:held(2), :held(2)]
+}
+
+test "neither a hidden message's heading nor a line above prose is an unknown closing label" {
+  reversal: Str = each(
+    "chore: Tidy; revert: Undo; Reverts: 0",
+    "revert: Undo; Reverts: 0; == 3; chore: Tidy",
+    "revert:; Why: slow; Prose.; Reverts: 0",
+  )
   expect outcomes_on(:ios, [feat, "feat: Search", reversal])[..2] == [:held(2), :added]
 }
 
