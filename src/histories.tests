@@ -1,6 +1,6 @@
 // Draws histories for the model, and writes them out as change files.
 import random
-import ./model { Flag, Step, Type, is_for, is_work, summary_of }
+import ./model { Fault, Flag, Step, Type, is_for, is_work, summary_of }
 import ./platforms { Platform }
 
 fn labels(name: Str, values: [Text], is_repeated: Bool) -> Text {
@@ -17,7 +17,7 @@ pub fn text_of(steps: [Step]) -> Text {
     label = if step.kind is :revert { "Reverts" } else { "Fixes" }
     text.add(labels("Feature", step.flags.map(flag => "{flag.name}"), is_repeated: at % 2 == 0))
     text.add(labels(label, step.targets.map(target => "m{target}"), is_repeated: at % 2 == 0))
-    if step.has_bad_label { text.add("Oops: a label\n") }
+    if step.fault is some(fault) { text.add("{fault.line}\n") }
   }
 
   text
@@ -95,7 +95,14 @@ pub fn history_with_repeats(edit rng: random.Rng) -> List<Step> {
 pub fn spoil(edit rng: random.Rng, edit steps: List<Step>) {
   for edit step in steps {
     odds = if step.kind is :revert | :enable | :disable { 5 } else { 25 }
-    step.has_bad_label = rng.below(odds) == 0
+    if rng.below(odds) != 0 { continue }
+
+    // The other faults can hold all news, which would hide what's held by name.
+    step.fault = if rng.below(2) == 0 {
+      :unknown_platform
+    } else {
+      Fault.all[rng.below(Fault.all.size)]
+    }
   }
 }
 

@@ -4,6 +4,13 @@ import ./platforms { Platform }
 pub type Type = feat | fix | perf | chore | revert | enable | disable | release
 pub type Flag = dark | maps
 
+// A last line that makes a message unclear.
+pub table Fault    | line: Str {
+  unknown_platform | "Platform: iphone"
+  unknown_label    | "Oops: a label"
+  lookalike_label  | "Feature flag: dark"
+}
+
 // A message, whose id is its position. It reverts or fixes its targets.
 pub data Step {
   kind: Type,
@@ -11,7 +18,7 @@ pub data Step {
   flags: List<Flag> = [],
   targets: List<Int> = [],
   named_after: Int? = none,  // the message whose summary it uses again
-  has_bad_label: Bool = false,
+  fault: Fault? = none,
 }
 
 pub fn summary_of(steps: [Step], at: Int) -> Text { "Change {steps[at].named_after else at}" }
@@ -19,7 +26,7 @@ pub fn summary_of(steps: [Step], at: Int) -> Text { "Change {steps[at].named_aft
 pub fn is_work(step: Step) -> Bool { step.kind is :feat | :fix | :perf | :chore }
 
 pub fn is_unclear(steps: [Step], at: Int) -> Bool {
-  steps[at].has_bad_label or steps[at].targets.any(target => is_unclear(steps, target))
+  steps[at].fault is not none or steps[at].targets.any(target => is_unclear(steps, target))
 }
 
 pub fn is_for(steps: [Step], at: Int, platform: Platform) -> Bool {
@@ -169,13 +176,21 @@ fn holders_by_name(steps: [Step], at: Int, platform: Platform) -> List<Int> {
     + steps[at].targets.flat_map(target => holders_by_name(steps, target, platform))
 }
 
-// The messages that a change may be held for, if it's news. Of a history's unclear messages, only a
-// release may affect anything, since the rest name what's there.
+// A history's reversals and switches always name something, and only what's there.
+fn may_affect_anything(step: Step) -> Bool {
+  match step.kind {
+    :release => step.fault is not none
+    :revert | :disable => step.fault is some(:unknown_label | :lookalike_label)
+    else => false
+  }
+}
+
+// The messages that a change may be held for, if it's news.
 pub fn holders(steps: [Step], at: Int, start: Start) -> List<Int> {
   by_name = holders_by_name(steps, at, start.platform)
   if not by_name.is_empty() { return by_name }
   for other in start.released..steps.size {
-    if steps[other].kind is :release and is_unclear(steps, other) { return [other] }
+    if may_affect_anything(steps[other]) { return [other] }
   }
 
   []

@@ -4,7 +4,8 @@ import ./histories {
   draw_since, draw_step, history_with_repeats, marker_lines, spoil, text_of, well_formed_history,
 }
 import ./model {
-  Step, expected_list, expected_notes, heading_for, holders, is_up_for_review, start_of, users_have,
+  Fault, Step, expected_list, expected_notes, heading_for, holders, is_up_for_review, start_of,
+  users_have,
 }
 import ./public_notes
 import ./releases { UnknownRelease }
@@ -136,13 +137,16 @@ test "a jumble of lines loses no message, and puts only summaries in the public 
   }
 }
 
-test "a mistake in a reversal or a switch never lets a hidden change out" (seed: u64) {
+test "a mistake in a reversal or a switch never lets a hidden change out" (
+  seed: u64,
+  fault: Fault,
+) {
   var rng = random.new(seed)
   steps = well_formed_history(edit rng)
   for at, step in steps {
     if step.kind is not :revert | :enable | :disable { continue }
     heading = ": Change {at}\n\nSecret prose.\n\n"
-    text = text_of(steps).replace(heading, "{heading}Oops: a label\n")
+    text = text_of(steps).replace(heading, "{heading}{fault.line}\n")
     for other, entry in Report(text, Platform.all, none).entries {
       for verdict in entry.verdicts {
         if verdict.outcome is :added | :improved | :fixed {
@@ -283,6 +287,10 @@ fn draw_stray(edit rng: random.Rng, above: Int, missing: Str) -> Stray {
     "Platform: android\nProse",
     "Reverts:",
     "Feature spare",
+    "Platform: iphone\nRevert: spare",
+    "Platform: iphone\nSigned-off-by: Ann",
+    "Feature flag: spare\nProse",
+    "Platform: iphone\nOops: a label\nProse",
   ]
   heading = headings[rng.below(headings.size)]
 
@@ -312,7 +320,10 @@ fn text_with_strays(steps: [Step], strays: [Stray]) -> Text {
 }
 
 fn may_affect_anything(stray: Stray) -> Bool {
+  has_odd_label = ["Oops: a label", "Revert: spare"].any(label => stray.ending.ends_with(label))
+    or stray.ending.contains("Feature flag:")
   match stray.heading[..] {
+    "revert: Undo" | `Revert "Change"` | "disable: Pause" if has_odd_label => true
     "revert: Undo" | `Revert "Change"` => stray.ids.is_empty() or stray.ids.any(id => id != "spare")
     "disable: Pause" => stray.features.is_empty() or stray.features.any(name => name != "spare")
     else => stray.heading.starts_with("release:")
