@@ -1,8 +1,6 @@
 # Notes
 
 ## Open questions about the spec
-- Should a misspelled label hold back what it names? Today it doesn't, as with any unknown label. With `Reverts: 1` and then `Revert: 2`, the reversal goes to review and 1 is held, but 2 is announced. The exit code is 1, or 0 if the misspelled line is above some prose and so passes for prose itself. The alternative is for a reversal or a `disable` with any unknown label to hold all news.
-- Should an unclear reversal or `disable` that was never mended keep holding a feature's fixes after a release? A release may have gone out without the feature, but today its users count as having it. So a fix with just a `Feature` label is announced, with exit code 0, if the feature's `feat` was named by an unclear reversal, or if a later `enable` follows an unclear `disable`. The alternative is to hold those fixes until the old message is mended.
 - Should a fix or a speed-up that has a switch all to itself be announced when that's switched on? Today it isn't, unless it has a `Fixes` label, since its `Feature` label is taken to say what it's about.
 - If users have two features with the same summary and lose one, should it be "No longer available"? Today it is.
 
@@ -15,7 +13,7 @@
 6. Every message is in the tester's list exactly once.
 7. A message that can't be classified is never announced. If it came after the last release, it goes to review.
 8. On one platform, the notes never call the same thing both new and no longer available.
-9. While an unclear message since a platform's release may affect anything, that platform's notes announce nothing.
+9. While an unclear message since a platform's release may affect anything, that platform's notes announce nothing. A reversal or a `disable` with an unknown closing label is always such a message.
 
 ## Other rules
 - The file's format is the one that README.md describes.
@@ -36,6 +34,7 @@
 - A message that fares differently on each platform is listed once, in the earliest section that fits, with a line for each platform.
 - These need review too: a repeated id; a label that's followed by prose, lacks its colon or doesn't suit the type; a second heading in the prose; naming a later or an unclear message, or a release; fixing a reversal or a switch; and switching a feature that no change has.
 - A line of prose counts as a second heading if it has a known type in small letters. Just below a mistyped marker, such as `== 7`, so does one with capitals, and so does git's heading for a reversal.
+- An unknown label just above a second heading, or above its mistyped marker, counts as a closing one. The heading itself only counts as a label if it has no marker at all and is in a reversal or a `disable`, where `revert: 2` could be either.
 - A line counts as a label with no colon if it has the label's name, then a space, `=`, `-` or `;`, and then single words with commas between them. It's prose if the value starts with `#`, or if the line starts with a small letter and ends with punctuation.
 - A line that looks like a label is judged at its first colon. It's prose if it's quoted with `>`, if the value starts with `#`, or if it has no capital anywhere and ends with punctuation.
 - A message with several faults is given the reason for the first.

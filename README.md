@@ -52,6 +52,7 @@ A line that only looks like a label needs review too, such as `Feature flag: dar
 These unclear messages may affect anything:
 - a reversal that names no id, or any id that isn't in the file;
 - a `disable` that names no feature, or any feature that no change has;
+- a reversal or a `disable` with an unknown closing label, or a line that only looks like a label, whatever else is wrong with it;
 - a release, whatever is wrong with it.
 
 If one comes after the release that a platform's notes start from, all of that platform's news is held for review, above it or below, whatever its own labels say. One from before that release holds back only what its labels name, as does every other unclear message.
@@ -61,6 +62,7 @@ A message whose `===` line is missing or mistyped runs into the one above. If it
 ## Limits
 - A message whose type can't be read holds back only what its labels name. `relaese: 4.1`, or `revrt: No quotes` with no label, goes to review and holds back nothing.
 - Other lines that read like prose are prose, and neither need review nor have any effect: `Feature dark mode`, "This also reverts commit 2.", and a misspelled label or an unmarked `Feat: Maps` with prose below it.
+- An unclear message that a release went out with holds back only what its labels name, and users count as having what it may have taken away. So until it's mended, a later fix with just a `Feature` label can be announced for a feature that they lack.
 
 ## What's proved
 These hold for any text, on each platform, with or without `--since`. They take each message's type, summary, labels and any second heading as they were read, and stop at what's chosen for printing. They say nothing of a run that panics or runs out of memory. The claims on `Report.new` join the stages, and src/promises.stet has the spec's own wording.

@@ -21,15 +21,19 @@ pub data Change {
 
 pub fn Change.is_clear(self) -> Bool { @message.problem is none }
 
-// Whether a message, if it's unclear, leaves open what it affects. This goes by what it names and
+// Whether a message, if it's unclear, leaves open what it affects. This goes by its labels and
 // not by its problem, which is only the first that was found.
 fn is_open_ended(message: Message, index: Index) -> Bool {
   claim result == leaves_open_what_it_affects(message, index.messages)
 
   is_open_reversal = message.may_be(:revert)
-    and (message.reverts.is_empty() or message.reverts.any(id => index.look_up(id).is_empty()))
+    and (message.has_unknown_label
+      or message.reverts.is_empty()
+      or message.reverts.any(id => index.look_up(id).is_empty()))
   is_open_switch = message.may_be(:disable)
-    and (message.features.is_empty() or message.features.any(name => not index.has_feature(name)))
+    and (message.has_unknown_label
+      or message.features.is_empty()
+      or message.features.any(name => not index.has_feature(name)))
   message.may_be(:release) or is_open_reversal or is_open_switch
 }
 

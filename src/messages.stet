@@ -24,7 +24,8 @@ pub data Message {
   features: List<Text> = [],       // in lower case
   reverts: List<Text> = [],
   fixes: List<Text> = [],
-  hidden_kinds: List<Kind> = [],  // those of any messages that ran into it for lack of a marker
+  hidden_kinds: List<Kind> = [],    // those of any messages that ran into it for lack of a marker
+  has_unknown_label: Bool = false,  // a closing one, or any line that only looks like a label
   problem: Problem? = none,
 }
 
@@ -90,6 +91,7 @@ pub spec fn is_well_read(message: Message, first_line: Str) -> Bool {
     and message.id == unicode.trim(first_line[3..])
     and message.id.size > 0
     and message.kind is not :unknown
+    and not message.has_unknown_label
     and (message.kind is :revert) == (message.reverts.size > 0)
     and (message.kind is :revert or message.summary.size > 0)
     and (message.kind is :fix | :perf | :upkeep | :revert or message.fixes.size == 0)
@@ -280,19 +282,35 @@ fn without_subject(value: Str) -> Str {
 
 // The closing labels are all that follows the last line that isn't a label.
 fn Message.read_body(edit self, lines: [Str]) {
-  claim if @problem is none { old @problem is none }
+  claim if @problem is none {
+    old @problem is none and @has_unknown_label == old @has_unknown_label
+  }
 
   @reverts.extend(git_sentence.reverted_ids(lines.filter(line => split_label(line) is none)))
   last_prose = lines.find_last_where(line => split_label(line) is none) else -1
+  var follows_unknown_label = false  // with no prose since
   for at, line in lines {
-    if hidden_kind(line, at > 0 and is_broken_marker(lines[at - 1])) is some(kind) {
+    is_marked = at > 0 and is_broken_marker(lines[at - 1])
+    hidden = hidden_kind(line, is_marked)
+
+    // A heading has a label's form too. In a reversal, an unmarked "revert: 2" could be either.
+    may_be_label = hidden is none or (not is_marked and (@may_be(:revert) or @may_be(:disable)))
+    if hidden is some(kind) {
       @hidden_kinds.push_unique(kind)
       @object(:second_heading(line))
+
+      // The labels just above a second heading close the first message.
+      if follows_unknown_label { @has_unknown_label = true }
     }
 
     (name, value) = split_label(line) else {
-      if is_lookalike_label(line) { @object(:lookalike_label(line)) }
+      if is_lookalike_label(line) {
+        @object(:lookalike_label(line))
+        @has_unknown_label = true
+      }
+
       if split_faulty_label(line) is not none { @object(:missing_colon(line)) }
+      if follows_unknown_label { follows_unknown_label = is_broken_marker(line) }
       @prose.push(line)
       continue
     }
@@ -303,9 +321,14 @@ fn Message.read_body(edit self, lines: [Str]) {
       if not is_closing { @object(:misplaced_label(name)) }
       for item in without_subject(value).split(',') { @read_label(label, unicode.trim(item)) }
     } else {
-      is_remark = remarks.has(key) or key.ends_with("-by")
-      if is_closing and not is_remark { @object(:unknown_label(name)) }
       @prose.push(line)
+      is_remark = remarks.has(key) or key.ends_with("-by")
+      if is_remark or not may_be_label { continue }
+      follows_unknown_label = true
+      if is_closing {
+        @object(:unknown_label(name))
+        @has_unknown_label = true
+      }
     }
   }
 }

@@ -3,7 +3,7 @@
 import ./doubts { is_unclear, leads_to, may_undo, settles, unsettles }
 import ./history { Change }
 import ./links { are_links, is_link }
-import ./messages { Message }
+import ./messages { Message, is_well_read }
 import ./outcomes { Outcome, is_right }
 import ./platforms { Platform }
 import ./releases { Baseline, is_baseline }
@@ -251,6 +251,24 @@ pub proof fn unclear_release_or_nameless_reversal_holds_all_news(
   require messages[unclear].kind is :release
     or messages[unclear].hidden_kinds.has(:release)
     or (messages[unclear].kind is :revert and messages[unclear].reverts.is_empty())
+  claim outcome.news() is none
+}
+
+// It doesn't matter what the message names, which platform it's for, or what its first problem is.
+pub proof fn reversal_or_disable_with_unknown_label_holds_all_news(
+  messages: [Message],
+  changes: [Change],
+  baseline: Baseline,
+  at: Size,
+  outcome: Outcome,
+  unclear: Size,
+  first_line: Str,
+) {
+  require is_outcome(outcome, messages, changes, baseline, at)
+  require baseline.released <= unclear < messages.size, is_well_read(messages[unclear], first_line)
+  require messages[unclear].kind is :revert | :disable
+    or any kind in messages[unclear].hidden_kinds { kind is :revert | :disable }
+  require messages[unclear].has_unknown_label
   claim outcome.news() is none
 }
 
