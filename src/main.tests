@@ -573,6 +573,130 @@ test "a released reversal, one with another fault and an enable hold only what t
   })
 }
 
+test "a speed-up behind its own switch is announced when that's switched on" with scenarios {
+  input = """
+    === 1
+    perf: Syncing is faster
+
+    Feature: new-sync
+
+    === 2
+    fix: Syncing keeps your drafts
+
+    Fixes: 1
+
+    === 3
+    release: 1.0
+
+    === 4
+    enable: Roll out the new syncing
+
+    Feature: new-sync
+    Platform: android
+    """
+  stdout = """
+    What's new
+
+    Improved
+    - Syncing is faster (Android)
+
+    ------------------------------------------------------------
+
+    Tester's list: 4 messages
+    iOS: changes since release 1.0
+    Android: changes since release 1.0
+
+    In the public notes (1)
+    - 1, line 1: perf: Syncing is faster
+      iOS: users don't get this: new-sync is switched off
+      Android: announced as an improvement
+
+    In this release, but not announced (1)
+    - 2, line 6: fix: Syncing keeps your drafts
+      iOS: users don't get this: new-sync is switched off
+      Android: not announced, as users never had what it improves
+      follows up 1
+
+    Reversals and switches (1)
+    - 4, line 14: enable: Roll out the new syncing
+      iOS: not for this platform
+      Android: switches on new-sync
+
+    From earlier releases (1)
+    - 3, line 11: release: 1.0
+
+    """
+  with_tool(() => {
+    expect run_command("", input: input) == CommandResult { stdout }
+  })
+}
+
+test "a fix behind such a switch is judged by its other features" with scenarios {
+  input = """
+    === 1
+    feat: Dark mode
+
+    Feature: dark
+
+    === 2
+    enable: Launch dark mode
+
+    Feature: dark
+
+    === 3
+    release: 1.0
+
+    === 4
+    feat: Offline maps
+
+    Feature: maps
+
+    === 5
+    refactor: A new player
+
+    Feature: player
+
+    === 6
+    fix: Dark mode no longer flickers
+
+    Feature: dark, redraw
+
+    === 7
+    fix: Maps no longer flicker
+
+    Feature: maps, redraw
+
+    === 8
+    fix: The player no longer skips
+
+    Feature: player
+
+    === 9
+    fix: Lists no longer flicker
+
+    Feature: redraw
+
+    === 10
+    enable: Switch them all on
+
+    Feature: maps, player, redraw
+    """
+  stdout = """
+    What's new
+
+    New
+    - Offline maps
+
+    Fixed
+    - Dark mode no longer flickers
+    - Lists no longer flicker
+
+    """
+  with_tool(() => {
+    expect run_command("--only public", input: input) == CommandResult { stdout }
+  })
+}
+
 test "the options and the exit code agree with the model" (
   seed: u64,
   only: Platform?,

@@ -134,6 +134,35 @@ test "a hidden fix to something that users have is announced when it's switched 
   expect outcomes_on(:ios, [feat, gated, release, enable])[1] == :fixed
 }
 
+test "a fix with a switch to itself is announced, whatever reversals or misspelled labels name it" {
+  other: Str = each(
+    "perf: Quicker; Feature: dark; Platform: iphone",
+    "revert: Undo; Reverts: 0; Feature: dark",
+    "feat: Dark mode; Featrue: dark",
+    "feat: Dark mode; Feature flag: dark",
+  )
+  expect outcomes_on(:ios, [feat, other, hidden_fix, release, enable])[2] == :fixed
+}
+
+test "any other message with that feature makes it what the fix is about" {
+  other: Str = each(
+    hidden,
+    "chore: Colors; Feature: dark",
+    "feat: Dark mode; Feature: dark; Platform: android",
+    "feat: Dark mode; Feature dark",
+    "faet: Dark mode; Feature: dark",
+    "release: 0.9; Feature: dark",
+    "fix: Crash; == 9; feat: Dark mode; Feature: dark",
+    "enable: Launch; chore: Colors; Feature: dark",
+  )
+  expect outcomes_on(:ios, [other, undo(0), hidden_fix, release, enable])[2] == :folded
+}
+
+test "a follow-up with a switch to itself is announced unless it names what it fixes" {
+  expect outcomes_on(:ios, [feat, hidden_fix, "{hidden_fix}; Fixes: 0", enable])
+    == [:added, :fixed, :folded, :switch]
+}
+
 test "the last switch that hasn't been undone decides" {
   expect outcomes_on(:ios, [hidden, enable, disable])[0] == off
   expect outcomes_on(:ios, [hidden, enable, undo(1)])[0] == off
