@@ -60,7 +60,10 @@ pub fn well_formed_history(edit rng: random.Rng) -> List<Step> {
   }
 
   // A switch needs review unless some change has its feature.
-  for flag in Flag.all { steps.push(Step { kind: :feat, flags: [flag] }) }
+  kinds: List<Type> = [:feat, :feat, :fix, :perf]
+  for flag in Flag.all {
+    steps.push(Step { kind: kinds[rng.below(kinds.size)], flags: [flag] })
+  }
 
   steps
 }

@@ -103,6 +103,8 @@ fn own_heading(steps: [Step], at: Int, start: Start) -> Str? {
 
 fn knows_flag(steps: [Step], flag: Flag, start: Start) -> Bool {
   flagged = List.filled_by(steps.size, at => at).filter(at => steps[at].flags.has(flag))
+  counted = flagged.filter(at => steps[at].kind is not :enable | :disable | :revert)
+  if counted.all(at => steps[at].kind is :fix | :perf) { return true }
   feats = flagged.filter(at => steps[at].kind is :feat)
   (if feats.is_empty() { flagged } else { feats }).any(at => is_kept(steps, at, start))
 }

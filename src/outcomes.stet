@@ -156,14 +156,16 @@ pub spec fn takes_place_of(changes: [Change], baseline: Baseline, new: Int, lost
 }
 
 // Users had, and still have, a change that this one fixes, and whatever that's about in turn. If it
-// names none, they had and still have each of its features.
+// names none, they had and still have each of its features that's more than a switch.
 pub spec fn had_subject(changes: [Change], baseline: Baseline, at: Int) -> Bool {
   decreases at
 
   change = changes.get(at) else return false
   if change.message.problem is not none { return false }
   if change.fixes.size == 0 {
-    return every feature in change.message.features { had_feature(changes, baseline, feature) }
+    return every feature in change.message.features {
+      is_only_a_switch(changes, feature) or had_feature(changes, baseline, feature)
+    }
   }
 
   any target in change.fixes {
@@ -171,6 +173,19 @@ pub spec fn had_subject(changes: [Change], baseline: Baseline, at: Int) -> Bool 
       and is_kept(changes, baseline, target)
       and ((changes[target].message.kind is :feat | :upkeep and changes[target].fixes.size == 0)
         or had_subject(changes, baseline, target))
+  }
+}
+
+// Apart from switches and reversals, only fixes and speed-ups have the feature. So it says when
+// users get them, and not what they're about.
+spec fn is_only_a_switch(changes: [Change], feature: Text) -> Bool {
+  every change in changes {
+    if change.message.features.has(feature) {
+      change.message.kind is :fix | :perf | :enable | :disable | :revert
+        and every kind in change.message.hidden_kinds {
+          kind is :fix | :perf | :enable | :disable | :revert
+        }
+    }
   }
 }
 

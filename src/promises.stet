@@ -3,7 +3,7 @@
 import ./doubts { is_unclear, leads_to, may_undo, settles, unsettles }
 import ./history { Change }
 import ./links { are_links, is_link }
-import ./messages { Message, is_well_read }
+import ./messages { Kind, Message, is_well_read }
 import ./outcomes { Outcome, is_right }
 import ./platforms { Platform }
 import ./releases { Baseline, is_baseline }
@@ -103,6 +103,50 @@ pub proof fn fix_to_feature_that_users_lack_is_not_announced(
   }
 
   claim outcome.news() is none
+}
+
+// Nothing with the feature has been released, and a message that has it is or may be more than a
+// fix. That one may need review, or be hidden in another.
+pub proof fn fix_to_unreleased_feature_is_not_announced(
+  changes: [Change],
+  baseline: Baseline,
+  at: Size,
+  outcome: Outcome,
+  feature: Text,
+  kind: Kind,
+) {
+  require is_right(outcome, changes, baseline, at), at < changes.size
+  require changes[at].message.kind is :fix | :perf
+  require changes[at].fixes.is_empty(), changes[at].message.features.has(feature)
+  require kind is :feat | :upkeep | :unknown
+  require any change in changes {
+    change.message.may_be(kind) and change.message.features.has(feature)
+  }
+
+  require every other in 0..changes.size {
+    if changes[other].message.features.has(feature) { other >= baseline.released }
+  }
+
+  claim outcome.news() is none
+}
+
+// If the file has nothing that a fix could be about, it's never left out as being about something
+// that users lack.
+pub proof fn fix_behind_its_own_switch_is_not_missed(
+  changes: [Change],
+  baseline: Baseline,
+  at: Size,
+  outcome: Outcome,
+) {
+  require is_right(outcome, changes, baseline, at), at < changes.size, changes[at].fixes.is_empty()
+  require every change in changes, feature in changes[at].message.features {
+    if change.message.features.has(feature) {
+      change.message.kind is :fix | :perf | :enable | :disable | :revert
+        and change.message.hidden_kinds.is_empty()
+    }
+  }
+
+  claim outcome is not :folded
 }
 
 pub proof fn feature_that_was_never_on_is_not_announced(

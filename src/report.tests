@@ -176,6 +176,7 @@ test "no fix is announced for a feature that users never saw, however it's linke
   for _ in 0..10 {
     // These histories end with a `feat` for each feature, which users haven't had yet.
     var steps = well_formed_history(edit rng)
+    for at in steps.size - 2..steps.size { steps[at].kind = :feat }
     steps.insert(steps.size - 2, Step { kind: :enable, flags: [:dark, :maps] })
     steps.insert(steps.size - 2, Step { kind: :release })
     released = copy steps[..steps.size - 2]
