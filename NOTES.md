@@ -1,7 +1,7 @@
 # Notes
 
 ## Open questions about the spec
-- Should a fix or a speed-up that has a switch all to itself be announced when that's switched on? Today it isn't, unless it has a `Fixes` label, since its `Feature` label is taken to say what it's about.
+- Should a fix with just a `Feature` label be held while an unclear message since the release may take away that feature's released `feat`? Today it's announced, with exit code 1, though it wouldn't be once the message is mended. That needs a reversal of the `feat`, or a `disable` of another of its features, with a fault such as `Platform: iphone`. A fix with a `Fixes` label is held.
 - If users have two features with the same summary and lose one, should it be "No longer available"? Today it is.
 
 ## Rules that must always hold
@@ -25,6 +25,7 @@
 - A change that takes another's place, and the one that it replaces, are listed under "In this release, but not announced". Each names its first match in the file, and neither is held for review. If several match on either side, none is announced.
 - `Fixes` and `Reverts` mean just the message that they name, and not one that takes its place.
 - A `feat` counts as its feature's even if it needs review, or is for the other platform. So a fix with just a `Feature` label isn't announced to users who only had that feature's upkeep or fixes.
+- In deciding whether only fixes and speed-ups have a feature, a message counts as each type that's hidden in it too, and a `Feature` label counts even if it lacks its colon.
 - A fix to an unreleased fix isn't announced. A fix that names several changes is announced if users had and keep any one of them.
 - A change with several features waits for all of them. A feature's last switch that hasn't been undone decides whether it's on.
 - A fix or a reversal is only for the platforms of what it names. If that leaves none, it needs review.

@@ -38,6 +38,8 @@ Messages go oldest first. Keep the older ones in the file, since later ones refe
 
 A label can be repeated, or list several values with commas. `Bug`, `Cc`, `Change-Id`, `Closes`, `Issue`, `Link`, `Note`, `Refs`, `Test`, `Ticket` and any `…-by` label are only passed on to testers.
 
+A fix or a speed-up is about what its `Fixes` label names, or else its features, or else the released app. But if every message with a certain feature is a fix or a speed-up, leaving aside switches and reversals, that feature only says when users get them. Every message in the file counts, on any platform, even one that's undone or needs review.
+
 The public notes use the heading's summary, and never the prose. If a platform's users lose a change, for any reason, and another of the same type with exactly the same summary would be announced to them, it takes the first one's place and neither is announced. A summary that's only used again, with nothing lost, is still announced.
 
 git's own reversals and short hashes are understood, so the file can come from a repository:
@@ -63,6 +65,8 @@ A message whose `===` line is missing or mistyped runs into the one above. If it
 - A message whose type can't be read holds back only what its labels name. `relaese: 4.1`, or `revrt: No quotes` with no label, goes to review and holds back nothing.
 - Other lines that read like prose are prose, and neither need review nor have any effect: `Feature dark mode`, "This also reverts commit 2.", and a misspelled label or an unmarked `Feat: Maps` with prose below it.
 - An unclear message that a release went out with holds back only what its labels name, and users count as having what it may have taken away. So until it's mended, a later fix with just a `Feature` label can be announced for a feature that they lack.
+- A follow-up behind a switch that only fixes and speed-ups have is announced unless it has a `Fixes` label, or another feature that says what it's about.
+- A misspelled `Feature` label doesn't count. If a `feat` has `Featrue: dark` or `Feature flag: dark`, its fixes may seem to have that switch to themselves, and be announced when it's switched on.
 
 ## What's proved
 These hold for any text, on each platform, with or without `--since`. They take each message's type, summary, labels and any second heading as they were read, and stop at what's chosen for printing. They say nothing of a run that panics or runs out of memory. The claims on `Report.new` join the stages, and src/promises.stet has the spec's own wording.
@@ -77,7 +81,7 @@ These hold for any text, on each platform, with or without `--since`. They take 
 **What's announced** (src/rules.stet, src/outcomes.stet, src/doubts.stet)
 - A change that's made since the last release, and undone by a reversal that still stands, isn't announced. Undoing that reversal brings it back, unless another still stands.
 - A feature is announced as new just when users get it and didn't have it, and as gone just when they lose it. Users don't get a change that's switched off, or is for another platform.
-- A fix or a speed-up is announced just when it's new to users, and they had and still have what its `Fixes` label names, or else its features. One with neither label counts as being about the released app. A fix to a fix or to another follow-up also needs users to have what that one is about. Having a feature means having a `feat` with that label, or any change with it if the file has no such `feat`.
+- A fix or a speed-up is announced just when it's new to users, and they had and still have what its `Fixes` label names, or else its features, apart from any that only fixes, speed-ups, switches and reversals have. One with neither counts as being about the released app. A fix to a fix or to another follow-up also needs users to have what that one is about. Having a feature means having a `feat` with that label, or any change with it if the file has no such `feat`.
 - Those rules have two exceptions. First, if a change would be announced while users lose one of the same type and summary, neither is announced or held, and each names its first match in the file. So nothing is both new and no longer available.
 - Second, news is held for review just when an unclear message's labels lead to it, or one since the release may affect anything. Labels lead to what they revert, on through chains of reversals, to features that no later switch settles, and to fixes of any of those. A held change points to a message whose labels lead to it, or else to the first since the release that may affect anything.
 - An unclear message is never announced. It goes to review just when it came after the release, or one of its features has been switched on since.

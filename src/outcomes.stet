@@ -312,14 +312,32 @@ fn features_with_feat(changes: [Change]) -> Set<Text> {
   found
 }
 
+// Returns the features that a fix can be about. Every message counts, whether or not it stands.
+fn subject_features(changes: [Change]) -> Set<Text> {
+  claim every feature: Text { result.has(feature) != is_only_a_switch(changes, feature) }
+
+  var found = Set<Text>()
+  for change in changes {
+    message = change.message
+    if can_be_subject(message.kind) or message.hidden_kinds.any(kind => can_be_subject(kind)) {
+      found.extend(message.features)
+    }
+  }
+
+  found
+}
+
+fn can_be_subject(kind: Kind) -> Bool { kind is :feat | :upkeep | :release | :unknown }
+
 // Returns whether users know what each change is about. That's the changes that it names, or else
-// its features. With neither label, it's taken to be about the app as users know it.
+// those of its features that a fix can be about. With neither, it's the app as users know it.
 fn familiarity(changes: [Change], baseline: Baseline, is_retained: [Bool]) -> List<Bool> {
   proved require is_linked(changes) and is_retained.size == changes.size
   proved require every at in 0..changes.size { is_retained[at] == is_kept(changes, baseline, at) }
   claim result.size == changes.size
   claim every at in 0..changes.size { result[at] == had_subject(changes, baseline, at) }
 
+  subjects = subject_features(changes)
   features = familiar_features(changes, is_retained)
   var found = List<Bool>()
   for at, change in changes {
@@ -327,7 +345,7 @@ fn familiarity(changes: [Change], baseline: Baseline, is_retained: [Bool]) -> Li
 
     is_familiar = change.is_clear()
       and if change.fixes.is_empty() {
-        change.message.features.all(feature => features.has(feature))
+        change.message.features.all(feature => not subjects.has(feature) or features.has(feature))
       } else {
         change.fixes.any(
           target => is_retained[target] and (is_original(changes[target]) or found[target])

@@ -217,6 +217,28 @@ test "an unclear switch holds its feature back, until a later switch settles it"
   expect outcomes_on(:ios, [hidden, enable, unclear, enable])[0] == :added
 }
 
+// NOTES.md asks whether this should stay as it is.
+test "a fix isn't held just because an unclear message may take away its feature's feat" {
+  both: Str = "Feature: dark, maps"
+  unclear: Str = each(
+    "chore: Tidy; == 9; DISABLE: Pause; Feature: maps",
+    "revert: Undo; Reverts: 0; Platform: iphone",
+  )
+  expect outcomes_on(:ios, [
+    "feat: Night maps; {both}",
+    "enable: Launch; {both}",
+    release,
+    unclear,
+    hidden_fix,
+  ])[4] == :fixed
+}
+
+test "an unclear message that a release went out with holds only what it names" {
+  unclear: Str = "revert: Undo; Reverts: 0; Oops: a label"
+  expect outcomes_on(:ios, [hidden, enable, unclear, release, fix(0), hidden_fix])[4..]
+    == [:held(2), :fixed]
+}
+
 test "an old unclear message comes up for review when its feature launches" {
   unclear: Str = "feat: Dark icons; Feature: dark; Platform: iphone"
   expect outcomes_on(:ios, [hidden, unclear, release])[1] == :earlier
