@@ -122,6 +122,18 @@ test "nor does a fix for such a feature count as something that users had" {
   expect outcomes_on(:ios, lines)[4] == :fixed and outcomes_on(:android, lines)[4] == :folded
 }
 
+test "nor does upkeep stand in for a feat that's hidden by a broken marker" {
+  lines: List<Str> = [
+    "test: Colors; Feature: dark",
+    enable,
+    release,
+    "ci: Tidy; == 9; feat: Dark mode; Feature: dark",
+    enable,
+    hidden_fix,
+  ]
+  expect outcomes_on(:ios, lines)[5] == :folded
+}
+
 test "users can have work behind a switch that's no feat" {
   cache: Str = "refactor: Cache; Feature: dark"
   expect outcomes_on(:ios, [each(cache, hidden_fix), enable, release, hidden_fix])[3] == :fixed
