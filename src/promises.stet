@@ -78,8 +78,8 @@ pub proof fn fix_to_unreleased_work_is_not_announced(
   claim outcome.news() is none
 }
 
-// Some `feat` has the feature, and each that does is unreleased, is for another platform or is
-// undone. It doesn't matter what else has gone out with that label.
+// Some `feat` has the feature, and each that does is hidden in another message, is unreleased, is
+// for another platform or is undone. It doesn't matter what else has gone out with that label.
 pub proof fn fix_to_feature_that_users_lack_is_not_announced(
   changes: [Change],
   baseline: Baseline,
@@ -91,7 +91,7 @@ pub proof fn fix_to_feature_that_users_lack_is_not_announced(
   require changes[at].message.kind is :fix | :perf
   require changes[at].fixes.is_empty(), changes[at].message.features.has(feature)
   require any change in changes {
-    change.message.kind is :feat and change.message.features.has(feature)
+    change.message.may_be(:feat) and change.message.features.has(feature)
   }
 
   require every other in 0..changes.size {
