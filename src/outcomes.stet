@@ -205,7 +205,7 @@ spec fn embodies(changes: [Change], at: Int, feature: Text) -> Bool {
 
 spec fn has_feat(changes: [Change], feature: Text) -> Bool {
   any change in changes {
-    change.message.kind is :feat and change.message.features.has(feature)
+    change.message.may_be(:feat) and change.message.features.has(feature)
   }
 }
 
@@ -306,7 +306,7 @@ fn features_with_feat(changes: [Change]) -> Set<Text> {
 
   var found = Set<Text>()
   for change in changes {
-    if change.message.kind is :feat { found.extend(change.message.features) }
+    if change.message.may_be(:feat) { found.extend(change.message.features) }
   }
 
   found
