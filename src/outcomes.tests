@@ -245,6 +245,18 @@ test "a fix isn't held just because an unclear message may take away its feature
   ])[4] == :fixed
 }
 
+// NOTES.md asks about this too.
+test "a released switch has no effect while the only change with one of its features is hidden" {
+  lines: List<Str> = [
+    hidden,
+    "enable: Both; Feature: dark, maps",
+    release,
+    "enable: Maps; == 9; feat: Maps; Feature: maps",
+    enable,
+  ]
+  expect outcomes_on(:ios, lines)[0] == :added
+}
+
 test "an unclear message that a release went out with holds only what it names" {
   unclear: Str = "revert: Undo; Reverts: 0; Oops: a label"
   expect outcomes_on(:ios, [hidden, enable, unclear, release, fix(0), hidden_fix])[4..]
