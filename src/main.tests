@@ -697,6 +697,115 @@ test "a fix behind such a switch is judged by its other features" with scenarios
   })
 }
 
+test "a feature isn't called gone on a platform that keeps another with its summary"
+    with scenarios {
+  input = """
+    === 1
+    feat: Offline maps
+
+    Feature: old-maps
+
+    === 2
+    feat: Offline maps
+
+    Feature: new-maps
+    Platform: ios
+
+    === 3
+    enable: Both kinds of map
+
+    Feature: old-maps, new-maps
+
+    === 4
+    release: 1.0
+
+    === 5
+    disable: Retire the old maps
+
+    Feature: old-maps
+    """
+  stdout = """
+    What's new
+
+    No longer available
+    - Offline maps (Android)
+
+    ------------------------------------------------------------
+
+    Tester's list: 5 messages
+    iOS: changes since release 1.0
+    Android: changes since release 1.0
+
+    In the public notes (1)
+    - 1, line 1: feat: Offline maps
+      iOS: not announced, as 2 takes its place
+      Android: announced as no longer available: old-maps is switched off
+
+    Reversals and switches (1)
+    - 5, line 20: disable: Retire the old maps
+      switches off old-maps
+
+    From earlier releases (3)
+    - 2, line 6: feat: Offline maps
+    - 3, line 12: enable: Both kinds of map
+    - 4, line 17: release: 1.0
+
+    """
+  with_tool(() => {
+    expect run_command("", input: input) == CommandResult { stdout }
+  })
+}
+
+test "only a feat that users still have keeps another from being called gone" with scenarios {
+  input = """
+    === 1
+    feat: Widgets
+
+    === 2
+    feat: Widgets
+
+    === 3
+    feat: Search
+
+    === 4
+    feat: Search
+
+    === 5
+    feat: Night reading
+
+    === 6
+    fix: Night reading
+
+    === 7
+    feat: Stickers
+
+    === 8
+    feat: Stickers
+
+    Feature: stickers
+
+    === 9
+    release: 1.0
+
+    === 10
+    revert: Clear these out
+
+    Reverts: 1, 2, 4, 5, 7
+    """
+  stdout = """
+    What's new
+
+    No longer available
+    - Widgets
+    - Night reading
+    - Stickers
+
+    """
+  with_tool(() => {
+    expect run_command("--only public", input: input) == CommandResult { stdout }
+  })
+}
+
 test "the options and the exit code agree with the model" (
   seed: u64,
   only: Platform?,

@@ -320,6 +320,23 @@ test "a replacement isn't held for review" {
     == [:replaced(3), :earlier, :reversal, :replaces(0)]
 }
 
+test "a lost feature names the first like it that arrives, or else the first that users keep" {
+  expect outcomes_on(:ios, [feat, feat, feat, release, undo(0)])[..3]
+    == [:replaced(1), :earlier, :earlier]
+  expect outcomes_on(:ios, [feat, feat, release, undo(1), feat])
+    == [:earlier, :replaced(4), :earlier, :reversal, :replaces(1)]
+}
+
+test "a lost feature isn't held for review while users keep one like it" {
+  unclear: Str = each("Oops; Reverts: 0, 1", nameless)
+  expect outcomes_on(:ios, [feat, feat, release, undo(0), unclear])[..2] == [:replaced(1), :earlier]
+}
+
+test "a fix or a speed-up is taken back even if users keep one like it" {
+  change = each("fix: Crash", "perf: Quicker")
+  expect outcomes_on(:ios, [change, change, release, undo(0)])[0] == :taken_back(:undone(3))
+}
+
 const nameless: Str = "revert: Undo"
 
 test "a change that's held by name points to that message, and the rest to the first open one" {
