@@ -141,6 +141,14 @@ fn replacement_line(steps: [Step], at: Int, start: Start) -> Text? {
     }
   }
 
+  if own_heading(steps, at, start) != "No longer available" { return none }
+  for other, step in steps {
+    is_alike = step.kind is :feat and summary_of(steps, other) == summary_of(steps, at)
+    if is_alike and users_have(steps, other, start.platform) {
+      return "not announced, as m{other} takes its place"
+    }
+  }
+
   none
 }
 

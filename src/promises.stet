@@ -1,4 +1,4 @@
-// The spec's promises, in its own terms and without those of rules.stet. Each is proved of any
+// The spec's promises, in its own terms and with hardly any of rules.stet's. Each is proved of any
 // outcome that `judge` can give, so they'd catch a mistake that the code and the rules shared.
 import ./doubts { is_unclear, leads_to, may_undo, settles, unsettles }
 import ./history { Change }
@@ -7,6 +7,7 @@ import ./messages { Kind, Message, is_well_read }
 import ./outcomes { Outcome, is_right }
 import ./platforms { Platform }
 import ./releases { Baseline, is_baseline }
+import ./rules { users_have }
 
 // `reversal` is a sound reversal of `target` on this platform, and nothing reverts it in turn.
 pub spec fn has_last_word(
@@ -188,6 +189,19 @@ pub proof fn nothing_is_both_new_and_gone(
   require is_right(other_outcome, changes, baseline, other), other < changes.size
   require changes[at].message.summary == changes[other].message.summary
   claim not (outcome.news() == :added and other_outcome.news() == :removed)
+}
+
+pub proof fn feature_that_users_have_is_not_called_gone(
+  changes: [Change],
+  baseline: Baseline,
+  at: Size,
+  outcome: Outcome,
+  other: Size,
+) {
+  require is_right(outcome, changes, baseline, at), at < changes.size, other < changes.size
+  require changes[other].message.kind is :feat, users_have(changes, baseline.platform, other)
+  require changes[at].message.summary == changes[other].message.summary
+  claim outcome.news() != :removed
 }
 
 pub proof fn nothing_is_announced_while_a_message_may_affect_anything(
