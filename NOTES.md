@@ -3,7 +3,6 @@
 ## Open questions about the spec
 - Should a fix with just a `Feature` label be held while an unclear message since the release may take away that feature's released `feat`? Today it's announced, with exit code 1, though it wouldn't be once the message is mended. That needs a reversal of the `feat`, or a `disable` of another of its features, with a fault such as `Platform: iphone`. A fix with a `Fixes` label is held.
 - Should a change that a broken marker hides in a switch or a reversal count as having its feature, when other switches are checked? Today it doesn't. If it's the only change with that feature, a released switch that names it has no effect, so another feature of that switch can be announced again, with exit code 1. But if it counted, a misspelled feature in a `disable` just above it would pass for a known one.
-- If users have two features with the same summary and lose one, should it be "No longer available"? Today it is.
 
 ## Rules that must always hold
 1. A change that's made and undone within one release never reaches the public notes.
@@ -13,17 +12,18 @@
 5. Users hear about each feature that's new to them, and never about one that they already have.
 6. Every message is in the tester's list exactly once.
 7. A message that can't be classified is never announced. If it came after the last release, it goes to review.
-8. On one platform, the notes never call the same thing both new and no longer available.
+8. On one platform, the notes never call the same thing both new and no longer available. Nor do they call a feature no longer available while that platform's users have one with the same summary.
 9. While an unclear message since a platform's release may affect anything, that platform's notes announce nothing. A reversal or a `disable` with an unknown closing label is always such a message.
 
 ## Other rules
 - The file's format is the one that README.md describes.
 - "Every message" includes those from before the last release. They get one line each in the tester's list, unless something has happened to them since or they're still switched off.
-- A feature that users have is announced as removed if it's undone or switched off. A fix or a speed-up that's taken back is only shown to testers.
+- A feature that users have is announced as removed if it's undone or switched off, unless another takes its place. A fix or a speed-up that's taken back is only shown to testers.
 - A change that's reversed twice stays out until both reversals are undone.
 - A fix with no `Fixes` or `Feature` label is taken to fix something that users have, and is announced, even if the file has no release. A scope such as `fix(search)` links nothing.
 - "Users had it" means in the platform's last release. A feature that comes back after a release without it is new again, and its fixes aren't announced.
 - A change that takes another's place, and the one that it replaces, are listed under "In this release, but not announced". Each names its first match in the file, and neither is held for review. If several match on either side, none is announced.
+- If users lose a feature, keep another with its summary and get no new one, the lost one is listed in the same way. It names the first in the file that they keep, whose own listing doesn't change.
 - `Fixes` and `Reverts` mean just the message that they name, and not one that takes its place.
 - A `feat` counts as its feature's even if it needs review, is hidden in another message, or is for the other platform. So a fix with just a `Feature` label isn't announced to users who only had that feature's upkeep or fixes.
 - In deciding whether only fixes and speed-ups have a feature, a message counts as each type that's hidden in it too, and a `Feature` label counts even if it lacks its colon.

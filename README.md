@@ -40,7 +40,7 @@ A label can be repeated, or list several values with commas. `Bug`, `Cc`, `Chang
 
 A fix or a speed-up is about what its `Fixes` label names, or else its features, or else the released app. But if every message with a certain feature is a fix or a speed-up, leaving aside switches and reversals, that feature only says when users get them. Every message in the file counts, on any platform, even one that's undone or needs review.
 
-The public notes use the heading's summary, and never the prose. If a platform's users lose a change, for any reason, and another of the same type with exactly the same summary would be announced to them, it takes the first one's place and neither is announced. A summary that's only used again, with nothing lost, is still announced.
+The public notes use the heading's summary, and never the prose. If a platform's users lose a change, for any reason, and another of the same type with exactly the same summary would be announced to them, it takes the first one's place and neither is announced. A summary that's only used again, with nothing lost, is still announced. A feature isn't announced as gone while that platform's users still have another with exactly the same summary.
 
 git's own reversals and short hashes are understood, so the file can come from a repository:
 
@@ -82,7 +82,7 @@ These hold for any text, on each platform, with or without `--since`. They take 
 - A change that's made since the last release, and undone by a reversal that still stands, isn't announced. Undoing that reversal brings it back, unless another still stands.
 - A feature is announced as new just when users get it and didn't have it, and as gone just when they lose it. Users don't get a change that's switched off, or is for another platform.
 - A fix or a speed-up is announced just when it's new to users, and they had and still have what its `Fixes` label names, or else its features, apart from any that only fixes, speed-ups, switches and reversals have. One with neither counts as being about the released app. A fix to a fix or to another follow-up also needs users to have what that one is about. Having a feature means having a `feat` with that label, or any change with it if the file has no such `feat`.
-- Those rules have two exceptions. First, if a change would be announced while users lose one of the same type and summary, neither is announced or held, and each names its first match in the file. So nothing is both new and no longer available.
+- Those rules have two exceptions. First, if a change would be announced while users lose one of the same type and summary, neither is announced or held, and each names its first match in the file. Otherwise a lost feature isn't announced or held if users keep another with its summary, and it names the first of those. So no feature is called no longer available while users have one with the same summary, new or old.
 - Second, news is held for review just when an unclear message's labels lead to it, or one since the release may affect anything. Labels lead to what they revert, on through chains of reversals, to features that no later switch settles, and to fixes of any of those. A held change points to a message whose labels lead to it, or else to the first since the release that may affect anything.
 - An unclear message is never announced. It goes to review just when it came after the release, or one of its features has been switched on since.
 - The lines that are chosen for the public notes are exactly those announcements, each with its platforms.

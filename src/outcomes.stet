@@ -20,7 +20,7 @@ pub type Outcome =
   | removed(Cause)        // a feature that users had
   | taken_back(Cause)     // a fix or a speed-up that users had
   | replaces(lost: Size)  // It would be announced, but users lose one that's just like it.
-  | replaced(by: Size)    // Users lose it, but get one that's just like it.
+  | replaced(by: Size)    // Users lose it, but get or keep one that's just like it.
   | out(Cause)
   | reversal
   | switch
@@ -52,12 +52,17 @@ pub spec fn is_right(outcome: Outcome, changes: [Change], baseline: Baseline, at
   if not 0 <= at < changes.size { return false }
   if outcome.news() is not none and not is_beyond_doubt(changes, baseline, at) { return false }
   is_paired = any other in 0..changes.size {
-    takes_place_of(changes, baseline, at, other) or takes_place_of(changes, baseline, other, at)
+    takes_place_of(changes, baseline, at, other)
+      or takes_place_of(changes, baseline, other, at)
+      or outlasts(changes, baseline, other, at)
   }
 
   match outcome {
     :replaces(lost) => takes_place_of(changes, baseline, at, lost)
       and every other in 0..lost { not takes_place_of(changes, baseline, at, other) }
+    :replaced(by) if outlasts(changes, baseline, by, at) => (every other in 0..changes.size {
+      not takes_place_of(changes, baseline, other, at)
+    }) and every other in 0..by { not outlasts(changes, baseline, other, at) }
     :replaced(by) => takes_place_of(changes, baseline, by, at)
       and every other in 0..by { not takes_place_of(changes, baseline, other, at) }
     :held(by) => not is_paired
@@ -155,6 +160,17 @@ pub spec fn takes_place_of(changes: [Change], baseline: Baseline, new: Int, lost
     and is_lost(changes, baseline, lost)
 }
 
+// Users keep one feature, and lose another with the same summary.
+pub spec fn outlasts(changes: [Change], baseline: Baseline, kept: Int, lost: Int) -> Bool {
+  0 <= kept < changes.size
+    and 0 <= lost < changes.size
+    and changes[kept].message.kind is :feat
+    and changes[lost].message.kind is :feat
+    and changes[kept].message.summary == changes[lost].message.summary
+    and is_kept(changes, baseline, kept)
+    and is_lost(changes, baseline, lost)
+}
+
 // Users had, and still have, a change that this one fixes, and whatever that's about in turn. If it
 // names none, they had and still have each of its features that's more than a switch.
 pub spec fn had_subject(changes: [Change], baseline: Baseline, at: Int) -> Bool {
@@ -246,7 +262,15 @@ pub fn judge(changes: [Change], baseline: Baseline) -> List<Outcome> {
   }
 
   // A replacement isn't news, so it has to be settled before any news is held.
-  matches = replacements.find(changes, outcomes.map(outcome => side_of(outcome)))
+  sides = List.filled_by(changes.size, at => {
+    if is_retained[at] and changes[at].message.kind is :feat {
+      some(Side.staying)
+    } else {
+      side_of(outcomes[at])
+    }
+  })
+
+  matches = replacements.find(changes, sides)
   doubted_by = doubts.find(changes, baseline, now.presences)
   List.filled_by(changes.size, at => {
     unless_doubted(unless_matched(outcomes[at], matches[at]), doubted_by[at])
