@@ -54,3 +54,20 @@ code=0
 test "$code" = 1
 printf "What's new\n\nNothing to announce.\n" | diff - out
 echo 'release-notes: 50001 messages need review' | diff - err
+
+# Each summary has two features, and users lose the first. As many fixes have a switch each.
+awk 'BEGIN {
+  for (n = 1; n <= 50000; n++) printf "=== a%d\nfeat: Twice %d\n", n, n
+  for (n = 1; n <= 50000; n++) {
+    printf "=== b%d\nfeat: Twice %d\n", n, n
+    printf "=== f%d\nfix: Gated\nFeature: flag%d\n", n, n
+  }
+  print "=== v\nrelease: 1.0"
+  for (n = 1; n <= 50000; n++) {
+    printf "=== r%d\nrevert: One will do\nReverts: a%d\n", n, n
+    printf "=== e%d\nenable: Launch\nFeature: flag%d\n", n, n
+  }
+}' > in
+
+"$PROGRAM" --only public in > out
+printf "What's new\n\nFixed\n- Gated\n" | diff - out
