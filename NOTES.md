@@ -3,6 +3,7 @@
 ## Open questions about the spec
 - Should a fix with just a `Feature` label be held while an unclear message since the release may take away that feature's released `feat`? Today it's announced, with exit code 1, though it wouldn't be once the message is mended. That needs a reversal of the `feat`, or a `disable` of another of its features, with a fault such as `Platform: iphone`. A fix with a `Fixes` label is held.
 - Should a change that a broken marker hides in a switch or a reversal count as having its feature, when other switches are checked? Today it doesn't. If it's the only change with that feature, a released switch that names it has no effect, so another feature of that switch can be announced again, with exit code 1. But if it counted, a misspelled feature in a `disable` just above it would pass for a known one.
+- Should `platform iOS.` need review, as `target platform: iOS.` does? The exception for the end of a sentence is meant for a line with no capital, but for a label with no colon it only goes by the first letter.
 
 ## Rules that must always hold
 1. A change that's made and undone within one release never reaches the public notes.

@@ -92,9 +92,9 @@ These hold for any text, on each platform, with or without `--since`. They take 
 - Each message is put in exactly one section, the first that fits it on any platform, and a section keeps the file's order.
 
 ## What's only tested
-- Splitting the text into lines, which lines count as blank, and reading a message's heading, prose and labels, including which faults in them send it to review. That covers git's sentence, labels with no colon or a word too many, and mistyped markers.
+- Splitting the text into lines, which lines count as blank, and reading a message's heading, prose and labels, including which faults in them send it to review. That covers git's sentence, labels with no colon or a word too many, and mistyped markers. A reversal or a `disable` is proved to hold all news once an unknown closing label is found in it, but finding that label is only tested.
 - The wording and layout of both documents, and the order of the public notes' lines.
 - The options and the exit code.
 - That the program never panics. Indexes and arithmetic are checked as it runs.
 
-Generated histories are run from text to output, and compared with a slow model (src/model.tests). They have up to two features on a message, repeated summaries and `--since`, for both platforms and for each alone. Both documents have to match the model's exactly. With unclear messages, the public notes, the review section's members and the exit code do. Other tests read messages in generated spellings, damaged labels and jumbles of lines, and break markers to see that no more is announced. Scripts run the built program on a real git log, and on 250,000 messages, which take about a second and 320 MB.
+Generated histories are run from text to output, and compared with a slow model (src/model.tests). They have up to two features on a message, repeated summaries and `--since`, for both platforms and for each alone. Both documents have to match the model's exactly. With unclear messages, the public notes, the review section's members and the exit code do. Other tests read messages in generated spellings, damaged labels and jumbles of lines, and break markers to see that no more is announced, apart from two cases that NOTES.md asks about. Scripts run the built program on a real git log, and on 250,000 messages, which take about a second and 320 MB.
