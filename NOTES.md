@@ -1,20 +1,21 @@
 # Notes
 
 ## Open questions about the spec
-- Should a fix with just a `Feature` label be held while an unclear message since the release may take away that feature's released `feat`? Today it's announced, with exit code 1, though it wouldn't be once the message is mended. That needs a reversal of the `feat`, or a `disable` of another of its features, with a fault such as `Platform: iphone`. A fix with a `Fixes` label is held.
-- Should a change that a broken marker hides in a switch or a reversal count as having its feature, when other switches are checked? Today it doesn't. If it's the only change with that feature, a released switch that names it has no effect, so another feature of that switch can be announced again, with exit code 1. But if it counted, a misspelled feature in a `disable` just above it would pass for a known one.
-- Should `platform iOS.` need review, as `target platform: iOS.` does? The exception for the end of a sentence is meant for a line with no capital, but for a label with no colon it only goes by the first letter.
+- Should a rewrite be refused if its message hides another behind a mistyped marker? Today it replaces both, as an edit by hand would, so a hidden reversal is dropped and the hold on the news ends. The hidden message has no id of its own that a correction could name.
 
 ## Rules that must always hold
 1. A change that's made and undone within one release never reaches the public notes.
 2. Undoing the reversal brings the change back.
 3. A fix to something that users never had isn't announced.
 4. Nothing is announced as new while its feature is switched off, or on a platform that doesn't get it.
-5. Users hear about each feature that's new to them, and never about one that they already have.
+5. Users hear about each feature that's new to them, unless the crew omits it, and never about one that they already have.
 6. Every message is in the tester's list exactly once.
 7. A message that can't be classified is never announced. If it came after the last release, it goes to review.
-8. On one platform, the notes never call the same thing both new and no longer available. Nor do they call a feature no longer available while that platform's users have one with the same summary.
-9. While an unclear message since a platform's release may affect anything, that platform's notes announce nothing. A reversal or a `disable` with an unknown closing label is always such a message.
+8. On one platform, the notes never call the same thing both new and no longer available. Nor do they call a feature no longer available while that platform's users have one with the same summary, or the same public words.
+9. While an unclear message since a platform's release may affect anything, that platform's notes announce nothing. A reversal or a `disable` with an unknown closing label is always such a message, and so is one with a second heading just below a mistyped marker.
+10. With only rewrites, none refused, the public notes are exactly those of the file edited by hand.
+11. Rewording or omitting never gets a change announced that wouldn't be with the rewrites alone.
+12. An omitted change never reaches the public notes, and is still in the tester's list exactly once.
 
 ## Other rules
 - The file's format is the one that README.md describes.
@@ -24,7 +25,7 @@
 - A fix with no `Fixes` or `Feature` label is taken to fix something that users have, and is announced, even if the file has no release. A scope such as `fix(search)` links nothing.
 - "Users had it" means in the platform's last release. A feature that comes back after a release without it is new again, and its fixes aren't announced.
 - A change that takes another's place, and the one that it replaces, are listed under "In this release, but not announced". Each names its first match in the file, and neither is held for review. If several match on either side, none is announced.
-- If users lose a feature, keep another with its summary and get no new one, the lost one is listed in the same way. It names the first in the file that they keep, whose own listing doesn't change.
+- If users lose a feature, keep another that matches it and get no new one, the lost one is listed in the same way. It names the first in the file that they keep, whose own listing doesn't change.
 - `Fixes` and `Reverts` mean just the message that they name, and not one that takes its place.
 - A `feat` counts as its feature's even if it needs review, is hidden in another message, or is for the other platform. So a fix with just a `Feature` label isn't announced to users who only had that feature's upkeep or fixes.
 - In deciding whether only fixes and speed-ups have a feature, a message counts as each type that's hidden in it too, and a `Feature` label counts even if it lacks its colon.
@@ -33,10 +34,11 @@
 - A fix or a reversal is only for the platforms of what it names. If that leaves none, it needs review.
 - A reversal's `Feature` and `Fixes` labels have no effect. Nor does a heading's scope or `!`.
 - Types, label names, platforms and features ignore case. Ids and versions don't. Only an id that's a whole git hash can be abbreviated, to seven digits or more.
-- Announcements with the same summary, under the same heading, share a line. Lines keep the file's order.
+- Announcements with the same public words, under the same heading, share a line. Lines keep the file's order.
 - A message that fares differently on each platform is listed once, in the earliest section that fits, with a line for each platform.
 - These need review too: a repeated id; a label that's followed by prose, lacks its colon or doesn't suit the type; a second heading in the prose; naming a later or an unclear message, or a release; fixing a reversal or a switch; and switching a feature that no change has.
 - A line of prose counts as a second heading if it has a known type in small letters. Just below a mistyped marker, such as `== 7`, so does one with capitals, and so does git's heading for a reversal.
+- Blank lines don't count between a mistyped marker and its heading. The marker may stand in the place of a message's own heading, or begin the file.
 - An unknown label just above a second heading, or above its mistyped marker, counts as a closing one. The heading itself only counts as a label if it has no marker at all and is in a reversal or a `disable`, where `revert: 2` could be either.
 - A line counts as a label with no colon if it has the label's name, then a space, `=`, `-` or `;`, and then single words with commas between them. It's prose if the value starts with `#`, or if the line starts with a small letter and ends with punctuation.
 - A line that looks like a label is judged at its first colon. It's prose if it's quoted with `>`, if the value starts with `#`, or if it has no capital anywhere and ends with punctuation.
@@ -49,3 +51,16 @@
 - An unclear message from before the last release only comes up for review again when its feature is switched on.
 - `--since` is refused if a platform that the notes are for never had that release.
 - Control characters, and bytes that aren't UTF-8, are shown as U+FFFD in the tester's list. In a summary or an id, they make the message need review.
+
+## Corrections
+- Entries come in any order, and name a message as a `Reverts` label would. Each is a rewrite, a `reword` or an `omit`.
+- A rewrite replaces a message's heading, prose and labels, even if it's been released. The message keeps its id, place and line number.
+- A change's public words are its `reword`, or else its summary. Two changes match if their summaries are equal, or their public words are.
+- An omitted change stays out of the public notes, and so does any change whose `Fixes` label names an omitted one. Its verdict only changes where it would be announced or held.
+- The corrections are refused for text above the first entry, an id that doesn't mean exactly one message, a rewritten message that can't be classified, a message's second rewrite or second other entry, and a `reword` or an `omit` that's empty, damaged, longer than a line or not for a `feat`, `fix` or `perf`.
+- An entry's `===` line holds one id and nothing else, so no list and no subject in brackets. It may name a release or an unclear message.
+- `reword` and `omit` are read as a heading's type is, so a scope or a `!` has no effect, and a tab becomes a space.
+- An omitted change still has public words to be matched by. A change that's reworded is no longer matched by another's rewording to its old summary.
+- A follow-up of an omitted change is omitted on every platform, even one that the omitted change isn't for.
+- A refusal gives the id as the entry has it, and the line of its `===`. Of two entries that clash, it gives the later. Of several rewritten messages that can't be classified, it gives the first in the main file, since the others may only be unclear for naming it.
+- If a rewritten message had no heading, `rewritten from:` has nothing after it.
