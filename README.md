@@ -55,7 +55,8 @@ These unclear messages may affect anything:
 - a reversal that names no id, or any id that isn't in the file;
 - a `disable` that names no feature, or any feature that no change has;
 - a reversal or a `disable` with an unknown closing label, or a line that only looks like a label, whatever else is wrong with it;
-- a release, whatever is wrong with it.
+- a release, whatever is wrong with it;
+- a message with a second heading just below a mistyped marker, such as `== 7`.
 
 If one comes after the release that a platform's notes start from, all of that platform's news is held for review, above it or below, whatever its own labels say. One from before that release holds back only what its labels name, as does every other unclear message.
 
@@ -64,6 +65,9 @@ A message whose `===` line is missing or mistyped runs into the one above. If it
 ## Limits
 - A message whose type can't be read holds back only what its labels name. `relaese: 4.1`, or `revrt: No quotes` with no label, goes to review and holds back nothing.
 - Other lines that read like prose are prose, and neither need review nor have any effect: `Feature dark mode`, "This also reverts commit 2.", and a misspelled label or an unmarked `Feat: Maps` with prose below it.
+- A line that starts with a small letter, has no colon and ends with punctuation is taken for the end of a sentence, so `platform iOS.` is prose.
+- A fix with just a `Feature` label isn't held by an unclear message that may only take away that feature's released `feat`, such as its reversal with `Platform: iphone`. The fix is announced, with exit code 1. One with a `Fixes` label is held.
+- A change that's hidden in a switch or a reversal doesn't count as having its feature. If no other change has it, a released switch that names it has no effect, and that switch's other features can be announced again. A mistyped marker since the release holds that news, but a missing or an older one doesn't.
 - An unclear message that a release went out with holds back only what its labels name, and users count as having what it may have taken away. So until it's mended, a later fix with just a `Feature` label can be announced for a feature that they lack.
 - A follow-up behind a switch that only fixes and speed-ups have is announced unless it has a `Fixes` label, or another feature that says what it's about.
 - A misspelled `Feature` label doesn't count. If a `feat` has `Featrue: dark` or `Feature flag: dark`, its fixes may seem to have that switch to themselves, and be announced when it's switched on.
@@ -97,4 +101,4 @@ These hold for any text, on each platform, with or without `--since`. They take 
 - The options and the exit code.
 - That the program never panics. Indexes and arithmetic are checked as it runs.
 
-Generated histories are run from text to output, and compared with a slow model (src/model.tests). They have up to two features on a message, repeated summaries and `--since`, for both platforms and for each alone. Both documents have to match the model's exactly. With unclear messages, the public notes, the review section's members and the exit code do. Other tests read messages in generated spellings, damaged labels and jumbles of lines, and break markers to see that no more is announced, apart from two cases that NOTES.md asks about. Scripts run the built program on a real git log, and on 250,000 messages, which take about a second and 320 MB.
+Generated histories are run from text to output, and compared with a slow model (src/model.tests). They have up to two features on a message, repeated summaries and `--since`, for both platforms and for each alone. Both documents have to match the model's exactly. With unclear messages, the public notes, the review section's members and the exit code do. Other tests read messages in generated spellings, damaged labels and jumbles of lines, and break markers to see that no more is announced. Scripts run the built program on a real git log, and on 250,000 messages, which take about a second and 320 MB.

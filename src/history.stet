@@ -34,7 +34,7 @@ fn is_open_ended(message: Message, index: Index) -> Bool {
     and (message.has_unknown_label
       or message.features.is_empty()
       or message.features.any(name => not index.has_feature(name)))
-  message.may_be(:release) or is_open_reversal or is_open_switch
+  message.has_broken_marker or message.may_be(:release) or is_open_reversal or is_open_switch
 }
 
 pub fn link(messages: [Message]) -> List<Change> {

@@ -73,9 +73,11 @@ pub spec fn can_be_classified(message: Message, messages: [Message], earlier: [C
 }
 
 // A release, or a reversal or a `disable` that has an unknown label, names nothing, or names
-// anything that the file lacks. It may be the message itself, or one that's hidden in it.
+// anything that the file lacks. It may be the message itself, or one that's hidden in it. Any
+// message with a second heading just below a mistyped marker counts too.
 pub spec fn leaves_open_what_it_affects(message: Message, messages: [Message]) -> Bool {
-  is_open_as(message.kind, message, messages)
+  message.has_broken_marker
+    or is_open_as(message.kind, message, messages)
     or any kind in message.hidden_kinds { is_open_as(kind, message, messages) }
 }
 

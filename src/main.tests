@@ -806,6 +806,39 @@ test "only a feat that users still have keeps another from being called gone" wi
   })
 }
 
+test "a heading just below a mistyped marker holds back all news" with scenarios {
+  input = """
+    === 1
+    feat: Dark mode
+    Feature: dark
+    === 2
+    enable: Launch it
+    Feature: dark
+    === 3
+    release: 1.0
+    === 4
+    chore: Update the linter
+    == 5
+    revert: Dark mode crashes
+    Reverts: 1
+    === 6
+    fix: Dark mode no longer flickers
+    Feature: dark
+    === 7
+    feat: Search
+    """
+  stdout = """
+    What's new
+
+    Nothing to announce.
+
+    """
+  with_tool(() => {
+    expect run_command("--only public", input: input)
+      == CommandResult { exit_code: 1, stdout, stderr: "release-notes: 3 messages need review\n" }
+  })
+}
+
 test "the options and the exit code agree with the model" (
   seed: u64,
   only: Platform?,

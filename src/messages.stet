@@ -26,6 +26,7 @@ pub data Message {
   fixes: List<Text> = [],
   hidden_kinds: List<Kind> = [],    // those of any messages that ran into it for lack of a marker
   has_unknown_label: Bool = false,  // a closing one, or any line that only looks like a label
+  has_broken_marker: Bool = false,  // with a second heading just below it
   problem: Problem? = none,
 }
 
@@ -92,6 +93,7 @@ pub spec fn is_well_read(message: Message, first_line: Str) -> Bool {
     and message.id.size > 0
     and message.kind is not :unknown
     and not message.has_unknown_label
+    and not message.has_broken_marker
     and (message.kind is :revert) == (message.reverts.size > 0)
     and (message.kind is :revert or message.summary.size > 0)
     and (message.kind is :fix | :perf | :upkeep | :revert or message.fixes.size == 0)
@@ -283,14 +285,16 @@ fn without_subject(value: Str) -> Str {
 // The closing labels are all that follows the last line that isn't a label.
 fn Message.read_body(edit self, lines: [Str]) {
   claim if @problem is none {
-    old @problem is none and @has_unknown_label == old @has_unknown_label
+    old @problem is none
+      and @has_unknown_label == old @has_unknown_label
+      and @has_broken_marker == old @has_broken_marker
   }
 
   @reverts.extend(git_sentence.reverted_ids(lines.filter(line => split_label(line) is none)))
   last_prose = lines.find_last_where(line => split_label(line) is none) else -1
   var follows_unknown_label = false  // with no prose since
   for at, line in lines {
-    is_marked = at > 0 and is_broken_marker(lines[at - 1])
+    is_marked = is_broken_marker(if at > 0 { lines[at - 1] } else { @heading[..] })
     hidden = hidden_kind(line, is_marked)
 
     // A heading has a label's form too. In a reversal, an unmarked "revert: 2" could be either.
@@ -298,6 +302,7 @@ fn Message.read_body(edit self, lines: [Str]) {
     if hidden is some(kind) {
       @hidden_kinds.push_unique(kind)
       @object(:second_heading(line))
+      if is_marked { @has_broken_marker = true }
 
       // The labels just above a second heading close the first message.
       if follows_unknown_label { @has_unknown_label = true }

@@ -335,6 +335,7 @@ test "a message names the same things if it loses its heading, or any colon but 
 
 test "other lines that read like prose are prose" {
   lines = each(
+    "platform iOS.",
     "Feature dark mode",
     "This also reverts commit 2.",
     "Revert: 2\nMore prose",

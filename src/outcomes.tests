@@ -229,13 +229,11 @@ test "an unclear switch holds its feature back, until a later switch settles it"
   expect outcomes_on(:ios, [hidden, enable, unclear, enable])[0] == :added
 }
 
-// NOTES.md asks whether this should stay as it is.
+// README.md gives this as a limit.
 test "a fix isn't held just because an unclear message may take away its feature's feat" {
   both: Str = "Feature: dark, maps"
-  unclear: Str = each(
-    "chore: Tidy; == 9; DISABLE: Pause; Feature: maps",
-    "revert: Undo; Reverts: 0; Platform: iphone",
-  )
+  unclear: Str =
+    each("chore: Tidy; disable: Pause; Feature: maps", "revert: Undo; Reverts: 0; Platform: iphone")
   expect outcomes_on(:ios, [
     "feat: Night maps; {both}",
     "enable: Launch; {both}",
@@ -245,13 +243,13 @@ test "a fix isn't held just because an unclear message may take away its feature
   ])[4] == :fixed
 }
 
-// NOTES.md asks about this too.
+// This is a limit too.
 test "a released switch has no effect while the only change with one of its features is hidden" {
   lines: List<Str> = [
     hidden,
     "enable: Both; Feature: dark, maps",
     release,
-    "enable: Maps; == 9; feat: Maps; Feature: maps",
+    "enable: Maps; feat: Maps; Feature: maps",
     enable,
   ]
   expect outcomes_on(:ios, lines)[0] == :added
@@ -392,12 +390,16 @@ test "a reversal with a misspelled label holds everything, whatever else is wron
 }
 
 test "neither a hidden message's heading nor a line above prose is an unknown closing label" {
-  reversal: Str = each(
-    "chore: Tidy; revert: Undo; Reverts: 0",
-    "revert: Undo; Reverts: 0; == 3; chore: Tidy",
-    "revert:; Why: slow; Prose.; Reverts: 0",
-  )
+  reversal: Str =
+    each("chore: Tidy; revert: Undo; Reverts: 0", "revert:; Why: slow; Prose.; Reverts: 0")
   expect outcomes_on(:ios, [feat, "feat: Search", reversal])[..2] == [:held(2), :added]
+}
+
+test "nor is a heading below a mistyped marker, which holds only its labels once it's released" {
+  reversal: Str = "revert: Undo; Reverts: 0; == 3; chore: Tidy"
+  expect not messages.parse("=== a\n{reversal.replace("; ", "\n")}")[0].has_unknown_label
+  expect outcomes_on(:ios, [feat, reversal, release, fix(0), "feat: Search"])[3..]
+    == [:held(1), :added]
 }
 
 test "git's sentence can name several ids" {
@@ -426,4 +428,20 @@ test "a message with a broken marker doesn't pass for prose, however its heading
 test "a release, or a reversal or a disable that names nothing, holds all news if it lacks a marker" {
   lost = each(release, nameless, "disable: Pause")
   expect outcomes_on(:ios, [feat, "chore: Tidy; {lost}"])[0] == :held(1)
+}
+
+test "any heading just below a mistyped marker holds all news" {
+  joined: Str = each(
+    "chore: Tidy; == 9; DISABLE: Pause; Feature: maps",
+    "enable: Maps; == 9; feat: Maps; Feature: maps",
+    "revert: Undo; Reverts: 0; == 9; chore: Tidy",
+    "ci: Tidy; Platform: android; ==== 9; ; Docs: Guide",
+    "== 9; chore: Tidy",
+  )
+  expect outcomes_on(:ios, [feat, joined, "feat: Search"])[2] == :held(1)
+}
+
+test "a mistyped marker with no heading just below it holds nothing" {
+  stray: Str = each("chore: Tidy; == 9; Prose.", "chore: Tidy; == 9; Prose.; docs: Guide")
+  expect outcomes_on(:ios, [feat, stray])[0] == :added
 }

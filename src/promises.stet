@@ -330,6 +330,22 @@ pub proof fn reversal_or_disable_with_unknown_label_holds_all_news(
   claim outcome.news() is none
 }
 
+// It doesn't matter what either of the joined messages is, or what their labels name.
+pub proof fn broken_marker_holds_all_news(
+  messages: [Message],
+  changes: [Change],
+  baseline: Baseline,
+  at: Size,
+  outcome: Outcome,
+  unclear: Size,
+  first_line: Str,
+) {
+  require is_outcome(outcome, messages, changes, baseline, at)
+  require baseline.released <= unclear < messages.size, is_well_read(messages[unclear], first_line)
+  require messages[unclear].has_broken_marker
+  claim outcome.news() is none
+}
+
 // A stray line such as "tweak spacing" can't keep the notes from going out.
 pub proof fn unclear_message_with_no_labels_holds_nothing(
   messages: [Message],
@@ -343,6 +359,7 @@ pub proof fn unclear_message_with_no_labels_holds_nothing(
   require messages[unclear].kind is not :revert | :disable | :release
   require every kind in messages[unclear].hidden_kinds { kind is not :revert | :disable | :release }
   require messages[unclear].reverts.is_empty(), messages[unclear].features.is_empty()
+  require not messages[unclear].has_broken_marker
   claim outcome != :held(unclear)
 
   prove is_link(changes[unclear], messages, changes[..unclear])

@@ -4,8 +4,8 @@ import ./histories {
   draw_since, draw_step, history_with_repeats, marker_lines, spoil, text_of, well_formed_history,
 }
 import ./model {
-  Fault, Flag, Start, Step, expected_list, expected_notes, heading_for, holders, is_up_for_review,
-  is_work, start_of, users_have,
+  Fault, Step, expected_list, expected_notes, heading_for, holders, is_up_for_review, start_of,
+  users_have,
 }
 import ./public_notes
 import ./releases { UnknownRelease }
@@ -195,29 +195,6 @@ test "no fix is announced for a feature that users never saw, however it's linke
   }
 }
 
-// The rules let two kinds of news past a broken marker, and NOTES.md asks about both. One is a fix
-// to a released feature that the joined messages take away. The other follows from a released
-// switch that becomes unclear, as the only change with its feature is now hidden.
-fn is_allowed_past(steps: [Step], broken: Int, at: Int, start: Start) -> Bool {
-  var spoiled = copy steps, known = List<Flag>(), loses_switch = false
-  for n, step in steps {
-    if n == broken - 1 or n == broken { spoiled[n].fault = :unknown_platform }
-    if is_work(steps[if n == broken { n - 1 } else { n }]) { known.extend(step.flags) }
-  }
-
-  for n, step in steps {
-    if step.kind is :enable | :disable and not step.flags.all(flag => known.has(flag)) {
-      spoiled[n].fault = :unknown_platform
-      if n < start.released { loses_switch = true }
-    }
-  }
-
-  heading = heading_for(spoiled, at, start) else return false
-  (loses_switch or steps[at].kind is :fix | :perf)
-    and users_have(steps, at, start.platform) == (heading != "No longer available")
-    and holders(spoiled, at, start).is_empty()
-}
-
 test "a broken marker is noticed, and never lets out what the whole file wouldn't" (seed: u64) {
   var rng = random.new(seed)
   steps = well_formed_history(edit rng)
@@ -234,10 +211,7 @@ test "a broken marker is noticed, and never lets out what the whole file wouldn'
     for n, entry in report.entries {
       own = if n < at { n } else { n + 1 }
       for side, verdict in entry.verdicts {
-        if verdict.outcome.news() is not none {
-          expect heading_for(steps, own, starts[side]) is not none
-            or is_allowed_past(steps, at, own, starts[side])
-        }
+        expect verdict.outcome.news() is none or heading_for(steps, own, starts[side]) is not none
       }
     }
   }
