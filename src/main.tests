@@ -839,6 +839,152 @@ test "a heading just below a mistyped marker holds back all news" with scenarios
   })
 }
 
+fn run_corrected(options: Str, input: Str, entries: Str) -> CommandResult {
+  write_file("corrections.txt", entries)
+  run_command("--corrections corrections.txt {options}", input: input)
+}
+
+test "a rewrite replaces a message, even a released one" with scenarios {
+  input = """
+    === 1
+    Add offline reading
+    === 2
+    release: 1.0
+    === 3
+    fix: Offline articles keep their pictures
+    Fixes: 1
+    === 4
+    feat: Listen to articles
+    Still rough.
+    Featrue: audio
+    === 5
+    feat: Search
+    Platform: ios
+    === 6
+    fix(search): An empty search no longer crashes
+    === 7
+    Bump the linter
+    """
+  entries = """
+    === 7
+    chore: Bump the linter
+
+    === 1
+    feat: Read offline
+
+    === 4
+    feat: Listen to articles
+
+    Try it with headphones.
+
+    Feature: audio
+
+    === 5
+    feat: Search
+
+    === 6
+    fix(search): An empty search no longer crashes
+
+    Fixes: 5
+    """
+  stdout = """
+    What's new
+
+    New
+    - Search
+
+    Fixed
+    - Offline articles keep their pictures
+
+    ------------------------------------------------------------
+
+    Tester's list: 7 messages
+    iOS: changes since release 1.0
+    Android: changes since release 1.0
+
+    In the public notes (2)
+    - 3, line 5: fix: Offline articles keep their pictures
+      announced as a fix
+      follows up 1
+    - 5, line 12: feat: Search
+      announced as new
+      rewritten from: feat: Search
+
+    In this release, but not announced (1)
+    - 6, line 15: fix(search): An empty search no longer crashes
+      not announced, as users never had what it improves
+      rewritten from: fix(search): An empty search no longer crashes
+      follows up 5
+
+    Switched off (1)
+    - 4, line 8: feat: Listen to articles
+      users don't get this: audio is switched off
+      rewritten from: feat: Listen to articles
+      > Try it with headphones.
+
+    Internal (1)
+    - 7, line 17: chore: Bump the linter
+      nothing for users to see
+      rewritten from: Bump the linter
+
+    From earlier releases (2)
+    - 1, line 1: feat: Read offline
+    - 2, line 3: release: 1.0
+
+    """
+  with_tool(() => {
+    expect run_corrected("", input, entries) == CommandResult { stdout }
+  })
+}
+
+test "a rewrite that can't be classified is refused, even for a released message" with scenarios {
+  input = """
+    === widgets
+    Add widgets
+    === 2
+    release: 1.0
+    === 3
+    feat: Search
+    """
+  entries = """
+    === widgets
+    feat: Widgets
+
+    Platform: iphone
+    """
+  with_tool(() => {
+    expect run_corrected("", input, entries) == CommandResult {
+      exit_code: 2,
+      stderr: "release-notes: corrections, line 1, id widgets: "
+        + "the rewritten message can't be classified: \"iphone\" isn't a known platform\n",
+    }
+  })
+}
+
+test "corrections that can't be read, or have text above the first entry, are refused"
+    with scenarios {
+  with_tool(() => {
+    expect run_command("--corrections missing week") == CommandResult {
+      exit_code: 2,
+      stderr: "release-notes: \"missing\": no such file or folder\n",
+    }
+
+    expect run_corrected("", week, "Ours\n=== a2\nci: Tidy") == CommandResult {
+      exit_code: 2,
+      stderr: "release-notes: corrections, line 1: there's text above the first entry, "
+        + "which begins with a line such as \"=== a1\"\n",
+    }
+  })
+}
+
+test "empty corrections change nothing" with scenarios {
+  entries: Str = each("", "\u{feff} \r\n\n")
+  with_tool(() => {
+    input = example.utf8_lossy()
+    expect run_corrected("", input, entries) == run_command("", input: input)
+  })
+}
+
 test "the options and the exit code agree with the model" (
   seed: u64,
   only: Platform?,

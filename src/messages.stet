@@ -28,6 +28,7 @@ pub data Message {
   has_unknown_label: Bool = false,  // a closing one, or any line that only looks like a label
   has_broken_marker: Bool = false,  // with a second heading just below it
   problem: Problem? = none,
+  rewritten_from: Text? = none,  // its own heading, if a correction has replaced it
 }
 
 // Whether the message is of this kind, or hides one that is.
@@ -128,7 +129,7 @@ pub fn parse(text: Str) -> List<Message> {
 }
 
 // Returns what follows the `===` that begins a message. A longer row of equals signs is prose.
-fn marker_text(line: Str) -> Str? {
+pub fn marker_text(line: Str) -> Str? {
   claim (result is not none) == is_marker(line)
   claim if result is some(rest) { rest == unicode.trim(line[3..]) }
 

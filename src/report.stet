@@ -1,4 +1,5 @@
 // Gathers each message's outcomes on all platforms. Both documents are written from a Report.
+import ./corrections { Correction }
 import ./history { Change }
 import ./links { are_links }
 import ./messages { Message, is_split, lines_of }
@@ -33,22 +34,41 @@ spec fn is_report_on(
 }
 
 // The report starts from the release named `since`, or else from the last one.
-pub fn Report.new(text: Str, platforms: [Platform], since: Str?) -> Report {
-  claim if succeeds { is_report_on(result, messages.parse(text), platforms, since) }
+pub fn Report.new(
+  text: Str,
+  platforms: [Platform],
+  since: Str?,
+  given: [Correction] = [],
+) -> Report {
+  claim if succeeds {
+    corrections.locate(messages.parse(text), given) returns positions
+      and is_report_on(
+        result,
+        corrections.rewrite(messages.parse(text), given, positions),
+        platforms,
+        since,
+      )
+  }
 
   // Each message in the text has one entry.
   claim if succeeds {
     is_split(result.entries.map(entry => entry.change.message), lines_of(text), lines_of(text).size)
   }
 
-  claim if messages.parse(text) returns parsed and history.link(parsed) returns linked {
+  claim if messages.parse(text) returns parsed
+      and corrections.locate(parsed, given) returns positions
+      and history.link(corrections.rewrite(parsed, given, positions)) returns linked
+      and corrections.check_rewrites(linked, given, positions) returns _ {
     fails
       == (since is not none and any platform in platforms {
         every change in linked { not can_start_from(change, platform, since) }
       })
   }
 
-  changes = history.link(messages.parse(text))
+  parsed = messages.parse(text)
+  positions = corrections.locate(parsed, given)
+  changes = history.link(corrections.rewrite(parsed, given, positions))
+  corrections.check_rewrites(changes, given, positions)
   baselines = platforms.map(platform => releases.baseline(changes, platform, since))
   entries = entries_for(changes, baselines)
   prove entries.map(entry => entry.change) == changes

@@ -32,7 +32,7 @@ fn expect_model_agrees(steps: [Step], platforms: [Platform], since: Str?) {
   text = text_of(steps)
   if platforms.first_where(platform => start_of(steps, platform, since) is none) is some(lacking) {
     refusal = UnknownRelease { platform: lacking, version: since else panic("one was named") }
-    expect Report(text, platforms, since) fails refusal
+    expect Report(text, platforms, since) fails UnknownRelease(found) and found == refusal
     return
   }
 

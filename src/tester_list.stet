@@ -141,6 +141,7 @@ fn write_entry(edit out: Text, entry: Entry, entries: [Entry]) {
     }
   }
 
+  if message.rewritten_from is some(heading) { write_line(edit out, "  rewritten from: {heading}") }
   if not message.fixes.is_empty() {
     write_line(edit out, "  follows up {message.fixes.join(", ")}")
   }

@@ -1,0 +1,81 @@
+import ./platforms { Platform }
+import ./public_notes
+import ./report { Report }
+import ./tester_list
+
+fn corrected(text: Str, entries: Str) -> Report { Report(text, Platform.all, none, parse(entries)) }
+
+const week = """
+  === a
+  feat: Maps
+  === abcdef1200000000000000000000000000000000
+  Add search
+  === abcdef1300000000000000000000000000000000
+  fix: Crash
+  === twice
+  ci: One
+  === twice
+  ci: Two
+  === v
+  release: 1.0
+  """
+
+fn refusal_of(entries: Str) -> Text? {
+  _ = corrected(week, entries) catch Refusal(e) {
+    return "{e.line_number}, {e.id else "no id"}: {e.reason.explanation()}"
+  }
+
+  none
+}
+
+test refusal_of {
+  "\n=== a\nfeat: Zoom"  => none
+  "=== abcdef12\nci: A"  => none
+  "=== v\nrelease: 1.1"  => none
+  "\nOurs\n=== a\nci: A" => `2, no id: there's text above the first entry, which begins with a line such as "=== a1"`
+  "\n=== A\nci: A"       => "2, A: no message has that id"
+  "=== abcdef\nci: A"    => "1, abcdef: no message has that id"
+  "=== a, v\nci: A"      => "1, a, v: no message has that id"
+  "===\nci: A"           => "1, : no message has that id"
+  "=== abcdef1\nci: A"   => "1, abcdef1: that id could be more than one message"
+  "=== twice\nci: A"     => "1, twice: that id could be more than one message"
+  "=== a"                => "1, a: the rewritten message can't be classified: it has no heading"
+}
+
+test "a message can't have two rewrites, however its id is written" {
+  expect refusal_of("=== abcdef12\nci: A\n=== abcdef120\nci: A")
+    == "3, abcdef120: its message already has such an entry, on line 1"
+}
+
+test "a rewrite is judged once all are made, and the one at fault is blamed" {
+  fix: Str = "=== abcdef13\nfix: Crash\nFixes: abcdef12\n"
+  unclear: Str = "the rewritten message can't be classified"
+  expect refusal_of("{fix}=== abcdef12\nfeat: Search") is none
+  expect refusal_of(fix)
+    == "1, abcdef13: {unclear}: it names abcdef12, which can't be classified either"
+  expect refusal_of("{fix}=== abcdef12\nfaet: Search")
+    == "4, abcdef12: {unclear}: \"faet\" isn't a known type"
+}
+
+test "a rewrite may leave another message unclear, which goes to review" {
+  report = corrected("=== a\nfeat: Maps\n=== b\nfix: Zoom\nFixes: a", "=== a\nrelease: 1.0")
+  expect report.entries.map(entry => entry.needs_review()) == [false, true]
+}
+
+test "a rewrite replaces all that's hidden in its message too" {
+  text = "=== a\nfeat: Maps\n=== b\nci: Tidy\n== c\nrevert: No maps\nReverts: a"
+  expect public_notes.write(corrected(text, "=== b\nci: Tidy")) == "What's new\n\nNew\n- Maps\n"
+}
+
+test "an old heading is shown safely, even if there was none" {
+  list = tester_list.write(corrected("=== a\n=== b\nOops\u{1b}", "=== a\nci: A\n=== b\nci: B"))
+  expect list.ends_with("""
+    - a, line 1: ci: A
+      nothing for users to see
+      rewritten from:
+    - b, line 2: ci: B
+      nothing for users to see
+      rewritten from: Oops\u{fffd}
+
+    """)
+}
