@@ -1,3 +1,5 @@
+import random
+import ./histories { history_with_repeats, spoil, text_of }
 import ./platforms { Platform }
 import ./public_notes
 import ./report { Report }
@@ -78,4 +80,59 @@ test "an old heading is shown safely, even if there was none" {
       rewritten from: Oops\u{fffd}
 
     """)
+}
+
+// Returns each message's lines below its marker.
+fn bodies_of(text: Str) -> List<Text> {
+  text.split_text("=== m")[1..].map(message => "{message.cut('\n').1 else ""}")
+}
+
+const odd_bodies: List<Text> = [
+  "",
+  "Tweak spacing\n",
+  "feat: Change 1\r\n\r\n  Platform: ios\r\n",
+  "Revert \"Change\"\nThis reverts commit m1.\n",
+  "ci: Tidy\n== 9\nrevert: Undo\nReverts: m0\n",
+  "release: Change 2\n",
+  "reword: Other words\nfeat: Hidden\nFeature: dark\n",
+]
+
+fn draw_body(edit rng: random.Rng, bodies: [Text]) -> Text {
+  if rng.below(2) == 0 {
+    bodies[rng.below(bodies.size)]
+  } else {
+    odd_bodies[rng.below(odd_bodies.size)]
+  }
+}
+
+test "rewrites give the notes of the file edited by hand, unless one is unclear there" (seed: u64) {
+  var rng = random.new(seed)
+  for _ in 0..5 {
+    var steps = history_with_repeats(edit rng)
+    if rng.below(3) == 0 { spoil(edit rng, edit steps) }
+    bodies = bodies_of(text_of(steps))
+    var exported = "", edited = "", entries = List<Text>(), rewritten = List<Int>()
+    for at, body in bodies {
+      is_rewritten = rng.below(5) == 0
+      before = if is_rewritten { draw_body(edit rng, bodies) } else { body }
+      after = if is_rewritten and rng.below(8) == 0 { draw_body(edit rng, bodies) } else { body }
+      exported.add("=== m{at}\n{before}")
+      edited.add("=== m{at}\n{after}")
+      if not is_rewritten { continue }
+      entries.push("=== m{at}\n{after}")
+      rewritten.push(at)
+    }
+
+    rng.shuffle(edit entries)
+    by_hand = Report(edited, Platform.all, none)
+    if rewritten.any(at => not by_hand.entries[at].change.is_clear()) {
+      expect corrected(exported, entries.join("")) fails Refusal(_)
+      continue
+    }
+
+    report = corrected(exported, entries.join(""))
+    expect public_notes.write(report) == public_notes.write(by_hand)
+    expect report.entries.map(entry => entry.needs_review())
+      == by_hand.entries.map(entry => entry.needs_review())
+  }
 }
