@@ -1,29 +1,43 @@
 // The crew can't edit a file that's exported from git, so they keep corrections in a second one.
 // This reads them and applies them. One faulty entry refuses them all.
+import ./directives { Directive, Directives }
 import ./history { Change }
 import ./index { Index, is_used_again, may_mean }
-import ./messages { Message, lines_of, marker_text }
+import ./messages { Message, is_blank, is_damaged, lines_of, marker_text, split_heading }
 import ./problems { Problem }
 
-pub type Form = rewrite(Message)
+pub type Form = rewrite(Message) | directive(Directive)
 
 // An entry, with the id as it's written on its `===` line.
 pub data Correction { line_number: Int, id: Text, form: Form }
+
+fn Correction.is_rewrite(self) -> Bool { @form is :rewrite(_) }
 
 pub type Reason =
   | no_entry
   | unknown_id
   | ambiguous_id
-  | repeated(first_line: Int)
+  | second_rewrite(first_line: Int)
+  | second_directive(first_line: Int)
   | unclear(Problem)
+  | empty_text
+  | damaged_text
+  | further_line
+  | unsuitable_type
 
 pub fn Reason.explanation(self) -> Text {
   match self {
     :no_entry => "there's text above the first entry, which begins with a line such as \"=== a1\""
     :unknown_id => "no message has that id"
     :ambiguous_id => "that id could be more than one message"
-    :repeated(first_line) => "its message already has such an entry, on line {first_line}"
+    :second_rewrite(first_line) => "its message already has a rewrite, on line {first_line}"
+    :second_directive(first_line) =>
+      "its message already has a reword or an omit, on line {first_line}"
     :unclear(problem) => "the rewritten message can't be classified: {problem.explanation()}"
+    :empty_text => "it has no text after its colon"
+    :damaged_text => "its text has control characters, or bytes that aren't UTF-8"
+    :further_line => "a reword or an omit has to be one line, with nothing below it"
+    :unsuitable_type => "only a feat, a fix or a perf can be reworded or omitted"
   }
 }
 
@@ -37,12 +51,31 @@ fn Correction.refusal(self, take reason: Reason) -> Refusal {
 // Entries are read just as messages are, so that a rewrite means what it would in the main file.
 pub fn parse(text: Str) -> List<Correction> {
   lines = lines_of(text)
-  messages.parse(text).map(entry => {
-    line_number = entry.line_number
-    id = marker_text(lines[line_number - 1])
-      else fail Refusal { line_number, id: none, reason: :no_entry }
-    Correction { line_number, id, form: :rewrite(entry) }
+  entries = messages.parse(text)
+  List.filled_by(entries.size, n => {
+    end = if entries.get(n + 1) is some(next) { next.line_number - 1 } else { lines.size }
+    read_entry(entries[n], lines[entries[n].line_number - 1..end])
   })
+}
+
+// `lines` are the entry's own, from its marker on.
+fn read_entry(entry: Message, lines: [Str]) -> Correction {
+  line_number = entry.line_number
+  id = marker_text(lines[0]) else fail Refusal { line_number, id: none, reason: :no_entry }
+  directive = directive_in(entry) else return Correction { line_number, id, form: :rewrite(entry) }
+  correction = Correction { line_number, id, form: :directive(directive) }
+  if entry.summary.is_empty() { fail correction.refusal(:empty_text) }
+  if is_damaged(entry.summary) { fail correction.refusal(:damaged_text) }
+  if lines[1..].count(line => not is_blank(line)) > 1 { fail correction.refusal(:further_line) }
+  correction
+}
+
+fn directive_in(entry: Message) -> Directive? {
+  (word, _) = try split_heading(entry.heading)
+  match word.lower_ascii()[..] {
+    "reword" => :reword(entry.summary)
+    else => none
+  }
 }
 
 // The id means the message at this position and no other, as a `Reverts` label has to.
@@ -52,11 +85,14 @@ pub spec fn means_only(parsed: [Message], id: Text, at: Int) -> Bool {
     and every other in 0..parsed.size { other == at or not may_mean(parsed, id, other) }
 }
 
-// Each correction names the message at its position, and no message is rewritten twice.
+// Each correction names the message at its position, which has at most one rewrite and one
+// directive.
 pub spec fn are_positions(positions: [Size], parsed: [Message], corrections: [Correction]) -> Bool {
   positions.size == corrections.size
     and (every n in 0..positions.size { means_only(parsed, corrections[n].id, positions[n]) })
-    and every n in 0..positions.size, m in 0..n { positions[m] != positions[n] }
+    and every n in 0..positions.size, m in 0..n {
+      positions[m] != positions[n] or corrections[m].is_rewrite() != corrections[n].is_rewrite()
+    }
 }
 
 // Returns the position of each correction's message.
@@ -65,14 +101,17 @@ pub fn locate(parsed: [Message], corrections: [Correction]) -> List<Size> {
 
   if corrections.is_empty() { return [] }
   index = Index(parsed)
-  var positions = List<Size>(), firsts = Map<Size, Size>()
+  var positions = List<Size>(), firsts = Map<(Size, Bool), Size>()
   for n, correction in corrections {
     uses = index.look_up(correction.id)
     use = uses.first() else fail correction.refusal(:unknown_id)
     if uses.size > 1 or use.is_repeated { fail correction.refusal(:ambiguous_id) }
-    first = firsts.get_or_insert(use.at, n)
+    first = firsts.get_or_insert((use.at, correction.is_rewrite()), n)
     if first != n {
-      fail correction.refusal(:repeated(corrections[first].line_number))
+      line = corrections[first].line_number
+      fail correction.refusal(
+        if correction.is_rewrite() { :second_rewrite(line) } else { :second_directive(line) }
+      )
     }
 
     positions.push(use.at)
@@ -88,7 +127,7 @@ pub fn rewrite(
   positions: [Size],
 ) -> List<Message> {
   for n, correction in corrections {
-    :rewrite(typed) = correction.form
+    :rewrite(typed) = correction.form else continue
     edit message = parsed[positions[n]]
     message = Message {
       ..typed,
@@ -105,8 +144,27 @@ pub fn rewrite(
 // others may only be unclear for naming that one.
 pub fn check_rewrites(changes: [Change], corrections: [Correction], positions: [Size]) {
   for n in List.filled_by(corrections.size, n => n).sorted_by(n => positions[n]) {
-    if changes[positions[n]].message.problem is some(problem) {
+    if corrections[n].is_rewrite() and changes[positions[n]].message.problem is some(problem) {
       fail corrections[n].refusal(:unclear(problem))
     }
   }
+}
+
+// Gathers the directives, and fails if one is for a type of message that's never announced.
+pub fn directives_for(
+  changes: [Change],
+  corrections: [Correction],
+  positions: [Size],
+) -> Directives {
+  var found = Map<Int, Directive>()
+  for n, correction in corrections {
+    :directive(directive) = correction.form else continue
+    if changes[positions[n]].message.kind is not :feat | :fix | :perf {
+      fail correction.refusal(:unsuitable_type)
+    }
+
+    found[positions[n]] = directive
+  }
+
+  found
 }

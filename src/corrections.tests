@@ -46,7 +46,7 @@ test refusal_of {
 
 test "a message can't have two rewrites, however its id is written" {
   expect refusal_of("=== abcdef12\nci: A\n=== abcdef120\nci: A")
-    == "3, abcdef120: its message already has such an entry, on line 1"
+    == "3, abcdef120: its message already has a rewrite, on line 1"
 }
 
 test "a rewrite is judged once all are made, and the one at fault is blamed" {
@@ -80,6 +80,41 @@ test "an old heading is shown safely, even if there was none" {
       rewritten from: Oops\u{fffd}
 
     """)
+}
+
+test "a directive has one line of legible text" {
+  start = "=== a\n{each("reword", "REWORD")}:"
+  expect refusal_of("{start} Offline\tmaps\n \n\n=== v\nrelease: 2") is none
+  expect refusal_of("{start} \u{a0}") == "1, a: it has no text after its colon"
+  expect refusal_of("{start} Caf{each("\u{fffd}", "\u{1b}", "\r")}s")
+    == "1, a: its text has control characters, or bytes that aren't UTF-8"
+  expect refusal_of("{start} Maps\n\n{each("Prose", "Platform:", "== v", "omit: No")}")
+    == "1, a: a reword or an omit has to be one line, with nothing below it"
+}
+
+test "a directive is for a feat, a fix or a perf, going by any rewrite" {
+  directive: Str = "reword: Words"
+  unsuitable: Str = "only a feat, a fix or a perf can be reworded or omitted"
+  expect refusal_of("=== v\n{directive}") == "1, v: {unsuitable}"
+  expect refusal_of("=== abcdef12\n{directive}") == "1, abcdef12: {unsuitable}"
+  expect refusal_of("=== a\n{directive}\n=== a\nchore: Maps") == "1, a: {unsuitable}"
+  expect refusal_of("=== v\n{directive}\n=== v\n{each("feat", "fix", "perf")}: Search") is none
+}
+
+test "a message can't have two directives" {
+  expect refusal_of("=== a\nreword: One\n=== a\nfeat: Maps\n=== a\nreword: Two")
+    == "5, a: its message already has a reword or an omit, on line 1"
+}
+
+test "a directive is an unknown type in the main file" {
+  word: Str = "reword"
+  expect messages.parse("=== a\n{word}: Maps")[0].problem == :unknown_type(word)
+}
+
+test "a change that's reworded isn't matched by its old summary in another's words" {
+  text = "=== a\nfeat: Maps\n=== v\nrelease: 1\n=== r\nrevert: No\nReverts: a\n=== b\nfeat: Tiles"
+  expect public_notes.write(corrected(text, "=== a\nreword: Atlas\n=== b\nreword: Maps"))
+    == "What's new\n\nNew\n- Maps\n\nNo longer available\n- Atlas\n"
 }
 
 // Returns each message's lines below its marker.

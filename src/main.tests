@@ -985,6 +985,145 @@ test "empty corrections change nothing" with scenarios {
   })
 }
 
+test "a reword changes the public line, and mends no unclear message" with scenarios {
+  input = """
+    === a1b2c3d4a1b2c3d4a1b2c3d4a1b2c3d4a1b2c3d4
+      feat(ios): add WidgetKit extension
+      Platform: ios
+    === b2c3d4e5b2c3d4e5b2c3d4e5b2c3d4e5b2c3d4e5
+      feat(android): add Glance provider
+      Platform: android
+    === c3d4e5f6c3d4e5f6c3d4e5f6c3d4e5f6c3d4e5f6
+      fix NPE in LoginViewModel
+    === d4e5f6a7d4e5f6a7d4e5f6a7d4e5f6a7d4e5f6a7
+      feat: TTS player
+      Feature: audio
+    === e5f6a7b8e5f6a7b8e5f6a7b8e5f6a7b8e5f6a7b8
+      feat: map tiles
+      Platform: iphone
+    """
+  entries = """
+    === c3d4e5f
+    reword: Signing in no longer crashes
+
+    === a1b2c3d
+    reword: Home screen widgets
+
+    === b2c3d4e5b2c3d4e5b2c3d4e5b2c3d4e5b2c3d4e5
+    Reword: Home screen widgets
+
+    === c3d4e5f6c3
+    fix: NPE in LoginViewModel
+
+    === d4e5f6a
+    reword: Listen to articles
+
+    === e5f6a7b
+    reword: Offline maps
+    """
+  stdout = """
+    What's new
+
+    New
+    - Home screen widgets
+
+    Fixed
+    - Signing in no longer crashes
+
+    ------------------------------------------------------------
+
+    Tester's list: 5 messages
+    iOS: changes since the start
+    Android: changes since the start
+
+    Needs review (1)
+    - e5f6a7b8e5f6a7b8e5f6a7b8e5f6a7b8e5f6a7b8, line 12: feat: map tiles
+      can't be classified: "iphone" isn't a known platform
+      reworded as: Offline maps
+
+    In the public notes (3)
+    - a1b2c3d4a1b2c3d4a1b2c3d4a1b2c3d4a1b2c3d4, line 1: feat(ios): add WidgetKit extension
+      iOS: announced as new
+      Android: not for this platform
+      reworded as: Home screen widgets
+    - b2c3d4e5b2c3d4e5b2c3d4e5b2c3d4e5b2c3d4e5, line 4: feat(android): add Glance provider
+      iOS: not for this platform
+      Android: announced as new
+      reworded as: Home screen widgets
+    - c3d4e5f6c3d4e5f6c3d4e5f6c3d4e5f6c3d4e5f6, line 7: fix: NPE in LoginViewModel
+      announced as a fix
+      rewritten from: fix NPE in LoginViewModel
+      reworded as: Signing in no longer crashes
+
+    Switched off (1)
+    - d4e5f6a7d4e5f6a7d4e5f6a7d4e5f6a7d4e5f6a7, line 9: feat: TTS player
+      users don't get this: audio is switched off
+      reworded as: Listen to articles
+
+    """
+  with_tool(() => {
+    expect run_corrected("", input, entries)
+      == CommandResult { exit_code: 1, stdout, stderr: "release-notes: 1 message needs review\n" }
+  })
+}
+
+test "a change takes another's place by its summary or by its public words" with scenarios {
+  input = """
+    === 1
+    feat: add night palette
+    === 2
+    feat: tile cache v1
+    === 3
+    feat: old sticker picker
+    === 4
+    feat: Stickers
+    === 5
+    feat: add quote cards
+    === 6
+    fix: retry on 401
+    === 7
+    release: 1.0
+    === 8
+    revert: Clear these out
+    Reverts: 1, 2, 3, 5, 6
+    === 9
+    feat: add night palette
+    === 10
+    feat: tile cache v2
+    === 11
+    feat: token refresh
+    """
+  entries = """
+    === 1
+    reword: Dark mode
+    === 2
+    reword: Offline maps
+    === 10
+    reword: Offline maps
+    === 3
+    reword: Stickers
+    === 5
+    reword: Share a quote
+    === 6
+    reword: Stay signed in
+    === 11
+    reword: Stay signed in
+    """
+  stdout = """
+    What's new
+
+    New
+    - Stay signed in
+
+    No longer available
+    - Share a quote
+
+    """
+  with_tool(() => {
+    expect run_corrected("--only public", input, entries) == CommandResult { stdout }
+  })
+}
+
 test "the options and the exit code agree with the model" (
   seed: u64,
   only: Platform?,

@@ -103,7 +103,7 @@ pub spec fn is_well_read(message: Message, first_line: Str) -> Bool {
 
 pub fn lines_of(text: Str) -> List<Str> { text.trim_prefix("\u{feff}").lines() }
 
-fn is_blank(line: Str) -> Bool { unicode.trim(line).is_empty() }
+pub fn is_blank(line: Str) -> Bool { unicode.trim(line).is_empty() }
 
 pub fn parse(text: Str) -> List<Message> {
   claim is_split(result, lines_of(text), lines_of(text).size)
@@ -173,6 +173,8 @@ fn is_id(text: Str) -> Bool {
   not text.is_empty() and text.char_list().all(c => not c.is_space() and c != ',' and is_legible(c))
 }
 
+pub fn is_damaged(text: Str) -> Bool { not text.char_list().all(c => is_legible(c)) }
+
 // U+FFFD stands for bytes that weren't UTF-8.
 fn is_legible(c: Char) -> Bool { c != '\u{fffd}' and not c.is_unsafe_to_print() }
 
@@ -182,7 +184,7 @@ pub fn Message.object(edit self, take problem: Problem) {
 }
 
 // Splits `type(scope)!: summary` into its type and its summary. The scope and the `!` are optional.
-fn split_heading(line: Str) -> (Str, Str)? {
+pub fn split_heading(line: Str) -> (Str, Str)? {
   type_end = line.bytes.skip(0, type_letters)
   var rest = line[type_end..]
   if rest.starts_with("(") { rest = try rest.cut(')').1 }
@@ -225,7 +227,7 @@ fn Message.read_heading(edit self, line: Str) {
   @summary = summary.replace("\t", " ")
   if @kind is :unknown { @object(:unknown_type(word)) }
   if @summary.is_empty() { @object(:no_summary) }
-  if not @summary.char_list().all(c => is_legible(c)) { @object(:damaged_summary) }
+  if is_damaged(@summary) { @object(:damaged_summary) }
 }
 
 // Splits `Name: value` into its name and its value. A URL isn't a label.

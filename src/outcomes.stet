@@ -1,11 +1,12 @@
 // Decides what each message means for a platform's users, by comparing what they got in the last
 // release with what they're about to get.
+import ./directives { Directives }
 import ./doubts { is_beyond_doubt, is_doubted_by }
 import ./history { Change }
 import ./messages { Kind }
 import ./problems { Problem }
 import ./releases { Baseline }
-import ./replacements { Side }
+import ./replacements { Side, are_alike }
 import ./rules { is_for, is_linked, is_on, source_of, stands, users_had, users_have }
 import ./snapshot { Cause, Presence, Snapshot, is_cause }
 import ./platforms { Platform }
@@ -48,23 +49,30 @@ pub fn Outcome.news(self) -> News? {
 }
 
 // What becomes of a change, and the reason that testers are given.
-pub spec fn is_right(outcome: Outcome, changes: [Change], baseline: Baseline, at: Int) -> Bool {
+pub spec fn is_right(
+  outcome: Outcome,
+  changes: [Change],
+  directives: Directives,
+  baseline: Baseline,
+  at: Int,
+) -> Bool {
   if not 0 <= at < changes.size { return false }
   if outcome.news() is not none and not is_beyond_doubt(changes, baseline, at) { return false }
   is_paired = any other in 0..changes.size {
-    takes_place_of(changes, baseline, at, other)
-      or takes_place_of(changes, baseline, other, at)
-      or outlasts(changes, baseline, other, at)
+    takes_place_of(changes, directives, baseline, at, other)
+      or takes_place_of(changes, directives, baseline, other, at)
+      or outlasts(changes, directives, baseline, other, at)
   }
 
   match outcome {
-    :replaces(lost) => takes_place_of(changes, baseline, at, lost)
-      and every other in 0..lost { not takes_place_of(changes, baseline, at, other) }
-    :replaced(by) if outlasts(changes, baseline, by, at) => (every other in 0..changes.size {
-      not takes_place_of(changes, baseline, other, at)
-    }) and every other in 0..by { not outlasts(changes, baseline, other, at) }
-    :replaced(by) => takes_place_of(changes, baseline, by, at)
-      and every other in 0..by { not takes_place_of(changes, baseline, other, at) }
+    :replaces(lost) => takes_place_of(changes, directives, baseline, at, lost)
+      and every other in 0..lost { not takes_place_of(changes, directives, baseline, at, other) }
+    :replaced(by)
+      if outlasts(changes, directives, baseline, by, at) => (every other in 0..changes.size {
+        not takes_place_of(changes, directives, baseline, other, at)
+      }) and every other in 0..by { not outlasts(changes, directives, baseline, other, at) }
+    :replaced(by) => takes_place_of(changes, directives, baseline, by, at)
+      and every other in 0..by { not takes_place_of(changes, directives, baseline, other, at) }
     :held(by) => not is_paired
       and is_doubted_by(changes, baseline, by, at)
       and (arrives(changes, baseline, at)
@@ -150,23 +158,29 @@ pub spec fn is_lost(changes: [Change], baseline: Baseline, at: Int) -> Bool {
     and not users_have(changes, baseline.platform, at)
 }
 
-// One change arrives, and users lose another of the same type with the same summary.
-pub spec fn takes_place_of(changes: [Change], baseline: Baseline, new: Int, lost: Int) -> Bool {
-  0 <= new < changes.size
-    and 0 <= lost < changes.size
-    and changes[new].message.kind == changes[lost].message.kind
-    and changes[new].message.summary == changes[lost].message.summary
+// One change arrives, and users lose another that's like it.
+pub spec fn takes_place_of(
+  changes: [Change],
+  directives: Directives,
+  baseline: Baseline,
+  new: Int,
+  lost: Int,
+) -> Bool {
+  are_alike(changes, directives, new, lost)
     and arrives(changes, baseline, new)
     and is_lost(changes, baseline, lost)
 }
 
-// Users keep one feature, and lose another with the same summary.
-pub spec fn outlasts(changes: [Change], baseline: Baseline, kept: Int, lost: Int) -> Bool {
-  0 <= kept < changes.size
-    and 0 <= lost < changes.size
+// Users keep one feature, and lose another that's like it.
+pub spec fn outlasts(
+  changes: [Change],
+  directives: Directives,
+  baseline: Baseline,
+  kept: Int,
+  lost: Int,
+) -> Bool {
+  are_alike(changes, directives, kept, lost)
     and changes[kept].message.kind is :feat
-    and changes[lost].message.kind is :feat
-    and changes[kept].message.summary == changes[lost].message.summary
     and is_kept(changes, baseline, kept)
     and is_lost(changes, baseline, lost)
 }
@@ -231,10 +245,10 @@ pub spec fn is_kept(changes: [Change], baseline: Baseline, at: Int) -> Bool {
 }
 
 // Returns each change's outcome on the baseline's platform.
-pub fn judge(changes: [Change], baseline: Baseline) -> List<Outcome> {
+pub fn judge(changes: [Change], directives: Directives, baseline: Baseline) -> List<Outcome> {
   proved require is_linked(changes)
   claim result.size == changes.size
-  claim every at in 0..changes.size { is_right(result[at], changes, baseline, at) }
+  claim every at in 0..changes.size { is_right(result[at], changes, directives, baseline, at) }
 
   before = Snapshot(changes[..baseline.released], baseline.platform)
   now = Snapshot(changes, baseline.platform)
@@ -270,7 +284,7 @@ pub fn judge(changes: [Change], baseline: Baseline) -> List<Outcome> {
     }
   })
 
-  matches = replacements.find(changes, sides)
+  matches = replacements.find(changes, directives, sides)
   doubted_by = doubts.find(changes, baseline, now.presences)
   List.filled_by(changes.size, at => {
     unless_doubted(unless_matched(outcomes[at], matches[at]), doubted_by[at])

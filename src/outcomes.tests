@@ -8,7 +8,7 @@ fn outcomes_on(platform: Platform, lines: [Str]) -> List<Outcome> {
   var text = ""
   for at, line in lines { text.add("=== {at}\n{line.replace("; ", "\n")}\n") }
   changes = history.link(messages.parse(text))
-  judge(changes, releases.baseline(changes, platform, none))
+  judge(changes, Map(), releases.baseline(changes, platform, none))
 }
 
 const feat: Str = "feat: Maps"

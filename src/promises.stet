@@ -1,5 +1,6 @@
 // The spec's promises, in its own terms and with hardly any of rules.stet's. Each is proved of any
 // outcome that `judge` can give, so they'd catch a mistake that the code and the rules shared.
+import ./directives { Directives, words_for }
 import ./doubts { is_unclear, leads_to, may_undo, settles, unsettles }
 import ./history { Change }
 import ./links { are_links, is_link }
@@ -23,39 +24,52 @@ pub spec fn has_last_word(
     and every change in changes { not change.reverts.has(reversal) }
 }
 
+// The two changes have the same summary, or would have the same line in the public notes.
+pub spec fn read_alike(changes: [Change], directives: Directives, at: Int, other: Int) -> Bool {
+  one = changes.get(at)?.message else return false
+  two = changes.get(other)?.message else return false
+  one.summary == two.summary
+    or words_for(one, directives.get(at)) == words_for(two, directives.get(other))
+}
+
 // The rules leave no choice, except in which of several unclear messages a held change points to.
 pub proof fn only_one_outcome_is_right(
   changes: [Change],
+  directives: Directives,
   baseline: Baseline,
   at: Size,
   one: Outcome,
   other: Outcome,
 ) {
-  require is_right(one, changes, baseline, at), is_right(other, changes, baseline, at)
+  require is_right(one, changes, directives, baseline, at),
+    is_right(other, changes, directives, baseline, at)
   claim one == other or (one is :held(_) and other is :held(_))
 }
 
 pub proof fn undone_change_is_not_announced(
   changes: [Change],
+  directives: Directives,
   baseline: Baseline,
   at: Size,
   outcome: Outcome,
   reversal: Size,
 ) {
-  require is_right(outcome, changes, baseline, at), at >= baseline.released
+  require is_right(outcome, changes, directives, baseline, at), at >= baseline.released
   require has_last_word(changes, baseline.platform, reversal, at)
   claim outcome.news() is none
 }
 
 pub proof fn undoing_the_reversal_brings_it_back(
   changes: [Change],
+  directives: Directives,
   baseline: Baseline,
   at: Size,
   outcome: Outcome,
   reversal: Size,
   restoration: Size,
 ) {
-  require is_right(outcome, changes, baseline, at), baseline.released <= at < changes.size
+  require is_right(outcome, changes, directives, baseline, at),
+    baseline.released <= at < changes.size
   require every change in changes { change.message.problem is none }
   require changes[at].message.kind is :feat, changes[at].platforms.has(baseline.platform)
   require changes[at].message.features.is_empty(), changes[at].fixes.is_empty()
@@ -63,17 +77,18 @@ pub proof fn undoing_the_reversal_brings_it_back(
   require has_last_word(changes, baseline.platform, restoration, reversal)
   claim outcome is :added | :replaces(_)
   claim if outcome is :replaces(lost) {
-    lost < baseline.released and changes[lost].message.summary == changes[at].message.summary
+    lost < baseline.released and read_alike(changes, directives, lost, at)
   }
 }
 
 pub proof fn fix_to_unreleased_work_is_not_announced(
   changes: [Change],
+  directives: Directives,
   baseline: Baseline,
   at: Size,
   outcome: Outcome,
 ) {
-  require is_right(outcome, changes, baseline, at), at < changes.size
+  require is_right(outcome, changes, directives, baseline, at), at < changes.size
   require changes[at].message.kind is :fix, not changes[at].fixes.is_empty()
   require every target in changes[at].fixes { target >= baseline.released }
   claim outcome.news() is none
@@ -83,12 +98,13 @@ pub proof fn fix_to_unreleased_work_is_not_announced(
 // for another platform or is undone. It doesn't matter what else has gone out with that label.
 pub proof fn fix_to_feature_that_users_lack_is_not_announced(
   changes: [Change],
+  directives: Directives,
   baseline: Baseline,
   at: Size,
   outcome: Outcome,
   feature: Text,
 ) {
-  require is_right(outcome, changes, baseline, at), at < changes.size
+  require is_right(outcome, changes, directives, baseline, at), at < changes.size
   require changes[at].message.kind is :fix | :perf
   require changes[at].fixes.is_empty(), changes[at].message.features.has(feature)
   require any change in changes {
@@ -110,13 +126,14 @@ pub proof fn fix_to_feature_that_users_lack_is_not_announced(
 // fix. That one may need review, or be hidden in another.
 pub proof fn fix_to_unreleased_feature_is_not_announced(
   changes: [Change],
+  directives: Directives,
   baseline: Baseline,
   at: Size,
   outcome: Outcome,
   feature: Text,
   kind: Kind,
 ) {
-  require is_right(outcome, changes, baseline, at), at < changes.size
+  require is_right(outcome, changes, directives, baseline, at), at < changes.size
   require changes[at].message.kind is :fix | :perf
   require changes[at].fixes.is_empty(), changes[at].message.features.has(feature)
   require kind is :feat | :upkeep | :unknown
@@ -135,11 +152,14 @@ pub proof fn fix_to_unreleased_feature_is_not_announced(
 // that users lack.
 pub proof fn fix_behind_its_own_switch_is_not_missed(
   changes: [Change],
+  directives: Directives,
   baseline: Baseline,
   at: Size,
   outcome: Outcome,
 ) {
-  require is_right(outcome, changes, baseline, at), at < changes.size, changes[at].fixes.is_empty()
+  require is_right(outcome, changes, directives, baseline, at),
+    at < changes.size,
+    changes[at].fixes.is_empty()
   require every change in changes, feature in changes[at].message.features {
     if change.message.features.has(feature) {
       change.message.kind is :fix | :perf | :enable | :disable | :revert
@@ -152,12 +172,13 @@ pub proof fn fix_behind_its_own_switch_is_not_missed(
 
 pub proof fn feature_that_was_never_on_is_not_announced(
   changes: [Change],
+  directives: Directives,
   baseline: Baseline,
   at: Size,
   outcome: Outcome,
   feature: Text,
 ) {
-  require is_right(outcome, changes, baseline, at), at < changes.size
+  require is_right(outcome, changes, directives, baseline, at), at < changes.size
   require changes[at].message.features.has(feature)
   require every change in changes {
     not (change.message.kind is :enable and change.message.features.has(feature))
@@ -168,50 +189,56 @@ pub proof fn feature_that_was_never_on_is_not_announced(
 
 pub proof fn other_platform_is_not_announced(
   changes: [Change],
+  directives: Directives,
   baseline: Baseline,
   at: Size,
   outcome: Outcome,
 ) {
-  require is_right(outcome, changes, baseline, at), at < changes.size
+  require is_right(outcome, changes, directives, baseline, at), at < changes.size
   require not changes[at].platforms.has(baseline.platform)
   claim outcome.news() is none
 }
 
 pub proof fn nothing_is_both_new_and_gone(
   changes: [Change],
+  directives: Directives,
   baseline: Baseline,
   at: Size,
   outcome: Outcome,
   other: Size,
   other_outcome: Outcome,
 ) {
-  require is_right(outcome, changes, baseline, at), at < changes.size
-  require is_right(other_outcome, changes, baseline, other), other < changes.size
-  require changes[at].message.summary == changes[other].message.summary
+  require is_right(outcome, changes, directives, baseline, at), at < changes.size
+  require is_right(other_outcome, changes, directives, baseline, other), other < changes.size
+  require read_alike(changes, directives, at, other)
   claim not (outcome.news() == :added and other_outcome.news() == :removed)
 }
 
 pub proof fn feature_that_users_have_is_not_called_gone(
   changes: [Change],
+  directives: Directives,
   baseline: Baseline,
   at: Size,
   outcome: Outcome,
   other: Size,
 ) {
-  require is_right(outcome, changes, baseline, at), at < changes.size, other < changes.size
+  require is_right(outcome, changes, directives, baseline, at),
+    at < changes.size,
+    other < changes.size
   require changes[other].message.kind is :feat, users_have(changes, baseline.platform, other)
-  require changes[at].message.summary == changes[other].message.summary
+  require read_alike(changes, directives, at, other)
   claim outcome.news() != :removed
 }
 
 pub proof fn nothing_is_announced_while_a_message_may_affect_anything(
   changes: [Change],
+  directives: Directives,
   baseline: Baseline,
   at: Size,
   outcome: Outcome,
   unclear: Size,
 ) {
-  require is_right(outcome, changes, baseline, at)
+  require is_right(outcome, changes, directives, baseline, at)
   require baseline.released <= unclear < changes.size, changes[unclear].may_affect_anything
   claim outcome.news() is none
 }
@@ -223,13 +250,14 @@ pub spec fn is_outcome(
   outcome: Outcome,
   messages: [Message],
   changes: [Change],
+  directives: Directives,
   baseline: Baseline,
   at: Int,
 ) -> Bool {
   changes.size == messages.size
     and are_links(changes, messages)
     and is_baseline(baseline, changes, none)
-    and is_right(outcome, changes, baseline, at)
+    and is_right(outcome, changes, directives, baseline, at)
 }
 
 // This holds whether or not the reversal can be classified. It's the file's last message, so that
@@ -237,12 +265,13 @@ pub spec fn is_outcome(
 pub proof fn change_that_a_reversal_names_is_not_announced(
   messages: [Message],
   changes: [Change],
+  directives: Directives,
   baseline: Baseline,
   at: Size,
   outcome: Outcome,
   reversal: Message,
 ) {
-  require is_outcome(outcome, messages, changes, baseline, at),
+  require is_outcome(outcome, messages, changes, directives, baseline, at),
     baseline.released <= at < messages.size
   require messages.last() == reversal, reversal.kind is :revert, reversal.platforms.is_empty()
   require messages[at].id.size > 0, reversal.reverts.has(messages[at].id)
@@ -252,12 +281,13 @@ pub proof fn change_that_a_reversal_names_is_not_announced(
 pub proof fn change_that_an_unclear_message_names_is_not_announced(
   messages: [Message],
   changes: [Change],
+  directives: Directives,
   baseline: Baseline,
   at: Size,
   outcome: Outcome,
   unclear: Size,
 ) {
-  require is_outcome(outcome, messages, changes, baseline, at), at < messages.size
+  require is_outcome(outcome, messages, changes, directives, baseline, at), at < messages.size
   require unclear < messages.size, messages[unclear].problem is not none
   require messages[at].id.size > 0, messages[unclear].reverts.has(messages[at].id)
   claim outcome.news() is none
@@ -269,13 +299,14 @@ pub proof fn change_that_an_unclear_message_names_is_not_announced(
 pub proof fn feature_that_an_unclear_disable_names_is_not_announced(
   messages: [Message],
   changes: [Change],
+  directives: Directives,
   baseline: Baseline,
   at: Size,
   outcome: Outcome,
   unclear: Size,
   feature: Text,
 ) {
-  require is_outcome(outcome, messages, changes, baseline, at), at < messages.size
+  require is_outcome(outcome, messages, changes, directives, baseline, at), at < messages.size
   require unclear < messages.size,
     messages[unclear].problem is not none,
     messages[unclear].kind is :disable or messages[unclear].hidden_kinds.has(:disable)
@@ -299,12 +330,13 @@ pub proof fn feature_that_an_unclear_disable_names_is_not_announced(
 pub proof fn unclear_release_or_nameless_reversal_holds_all_news(
   messages: [Message],
   changes: [Change],
+  directives: Directives,
   baseline: Baseline,
   at: Size,
   outcome: Outcome,
   unclear: Size,
 ) {
-  require is_outcome(outcome, messages, changes, baseline, at)
+  require is_outcome(outcome, messages, changes, directives, baseline, at)
   require baseline.released <= unclear < messages.size, messages[unclear].problem is not none
   require messages[unclear].kind is :release
     or messages[unclear].hidden_kinds.has(:release)
@@ -316,13 +348,14 @@ pub proof fn unclear_release_or_nameless_reversal_holds_all_news(
 pub proof fn reversal_or_disable_with_unknown_label_holds_all_news(
   messages: [Message],
   changes: [Change],
+  directives: Directives,
   baseline: Baseline,
   at: Size,
   outcome: Outcome,
   unclear: Size,
   first_line: Str,
 ) {
-  require is_outcome(outcome, messages, changes, baseline, at)
+  require is_outcome(outcome, messages, changes, directives, baseline, at)
   require baseline.released <= unclear < messages.size, is_well_read(messages[unclear], first_line)
   require messages[unclear].kind is :revert | :disable
     or any kind in messages[unclear].hidden_kinds { kind is :revert | :disable }
@@ -334,13 +367,14 @@ pub proof fn reversal_or_disable_with_unknown_label_holds_all_news(
 pub proof fn broken_marker_holds_all_news(
   messages: [Message],
   changes: [Change],
+  directives: Directives,
   baseline: Baseline,
   at: Size,
   outcome: Outcome,
   unclear: Size,
   first_line: Str,
 ) {
-  require is_outcome(outcome, messages, changes, baseline, at)
+  require is_outcome(outcome, messages, changes, directives, baseline, at)
   require baseline.released <= unclear < messages.size, is_well_read(messages[unclear], first_line)
   require messages[unclear].has_broken_marker
   claim outcome.news() is none
@@ -350,12 +384,13 @@ pub proof fn broken_marker_holds_all_news(
 pub proof fn unclear_message_with_no_labels_holds_nothing(
   messages: [Message],
   changes: [Change],
+  directives: Directives,
   baseline: Baseline,
   at: Size,
   outcome: Outcome,
   unclear: Size,
 ) {
-  require is_outcome(outcome, messages, changes, baseline, at), unclear < messages.size
+  require is_outcome(outcome, messages, changes, directives, baseline, at), unclear < messages.size
   require messages[unclear].kind is not :revert | :disable | :release
   require every kind in messages[unclear].hidden_kinds { kind is not :revert | :disable | :release }
   require messages[unclear].reverts.is_empty(), messages[unclear].features.is_empty()
@@ -371,12 +406,13 @@ pub proof fn unclear_message_with_no_labels_holds_nothing(
 pub proof fn nothing_is_announced_again_after_a_release(
   messages: [Message],
   changes: [Change],
+  directives: Directives,
   baseline: Baseline,
   at: Size,
   outcome: Outcome,
   release: Message,
 ) {
-  require is_outcome(outcome, messages, changes, baseline, at)
+  require is_outcome(outcome, messages, changes, directives, baseline, at)
   require messages.last() == release, release.kind is :release, release.problem is none
   require release.platforms.is_empty() or release.platforms.has(baseline.platform)
   require release.reverts.is_empty(), release.fixes.is_empty()

@@ -1,4 +1,6 @@
-// Writes the notes that users read. They hold summaries, and nothing else from any message.
+// Writes the notes that users read. They hold summaries or the crew's words for them, and nothing
+// else from any message.
+import ./directives { public_words, words_for }
 import ./outcomes { News }
 import ./platforms { Platform }
 import ./report { Entry, Report, Verdict }
@@ -16,42 +18,44 @@ spec fn has_news(verdicts: [Verdict], news: News, platform: Platform) -> Bool {
   }
 }
 
-spec fn announces(entry: Entry, news: News, summary: Text, platform: Platform) -> Bool {
-  entry.change.message.summary == summary and has_news(entry.verdicts, news, platform)
+spec fn announces(entry: Entry, news: News, words: Text, platform: Platform) -> Bool {
+  words_for(entry.change.message, entry.directive) == words
+    and has_news(entry.verdicts, news, platform)
 }
 
-spec fn lists(lines: Map<Text, Set<Platform>>, summary: Text, platform: Platform) -> Bool {
-  lines.get(summary) is some(own) and own.has(platform)
+spec fn lists(lines: Map<Text, Set<Platform>>, words: Text, platform: Platform) -> Bool {
+  lines.get(words) is some(own) and own.has(platform)
 }
 
-// Returns the platforms for each summary that's announced as this kind of news. Changes with the
-// same summary share a line, since a feature is often built once for each platform.
+// Returns the platforms for each line that's announced as this kind of news. Changes with the
+// same words share a line, since a feature is often built once for each platform.
 fn announcements(entries: [Entry], news: News) -> Map<Text, Set<Platform>> {
-  claim every summary: Text, platform: Platform {
-    lists(result, summary, platform)
-      == any entry in entries { announces(entry, news, summary, platform) }
+  claim every words: Text, platform: Platform {
+    lists(result, words, platform)
+      == any entry in entries { announces(entry, news, words, platform) }
   }
 
   claim every _, own in result { own.size > 0 }
 
   var found = Map<Text, Set<Platform>>()
   for at, entry in entries {
-    invariant every summary: Text, platform: Platform {
-      lists(found, summary, platform)
-        == any done in entries[..at] { announces(done, news, summary, platform) }
+    invariant every words: Text, platform: Platform {
+      lists(found, words, platform)
+        == any done in entries[..at] { announces(done, news, words, platform) }
     }
 
     spec before = found
     for n, verdict in entry.verdicts {
-      invariant every summary: Text, platform: Platform {
-        lists(found, summary, platform)
-          == (lists(before, summary, platform)
-            or (entry.change.message.summary == summary
+      invariant every words: Text, platform: Platform {
+        lists(found, words, platform)
+          == (lists(before, words, platform)
+            or (words_for(entry.change.message, entry.directive) == words
               and has_news(entry.verdicts[..n], news, platform)))
       }
 
       if verdict.outcome.news() == news {
-        found.get_or_insert(entry.change.message.summary, Set()).add(verdict.platform)
+        found.get_or_insert(public_words(entry.change.message, entry.directive), Set())
+          .add(verdict.platform)
       }
     }
   }
@@ -65,10 +69,10 @@ pub fn write(report: Report) -> Text {
   for news in News.all {
     lines = announcements(report.entries, news)
     if not lines.is_empty() { body.add("\n{title(news)}\n") }
-    for summary, own in lines {
+    for words, own in lines {
       names = own.map(platform => platform.title).join(", ")
       is_for_all = own.size == report.baselines.size
-      body.add(if is_for_all { "- {summary}\n" } else { "- {summary} ({names})\n" })
+      body.add(if is_for_all { "- {words}\n" } else { "- {words} ({names})\n" })
     }
   }
 

@@ -1,5 +1,6 @@
 // Gathers each message's outcomes on all platforms. Both documents are written from a Report.
 import ./corrections { Correction }
+import ./directives { Directive, Directives }
 import ./history { Change }
 import ./links { are_links }
 import ./messages { Message, is_split, lines_of }
@@ -11,7 +12,7 @@ import ./rules { is_linked }
 pub data Verdict { platform: Platform, outcome: Outcome }
 
 // A change, with a verdict for each platform that the notes are for.
-pub data Entry { change: Change, verdicts: List<Verdict> }
+pub data Entry { change: Change, directive: Directive?, verdicts: List<Verdict> }
 
 // There's an entry for each message, in the file's order.
 pub data Report { baselines: List<Baseline>, entries: List<Entry> }
@@ -20,6 +21,7 @@ pub data Report { baselines: List<Baseline>, entries: List<Entry> }
 spec fn is_report_on(
   report: Report,
   parsed: [Message],
+  directives: Directives,
   platforms: [Platform],
   since: Str?,
 ) -> Bool {
@@ -29,7 +31,7 @@ spec fn is_report_on(
     and report.baselines.map(baseline => baseline.platform) == platforms
     and (every baseline in report.baselines { is_baseline(baseline, changes, since) })
     and every at in 0..changes.size {
-      is_entry_for(report.entries[at], changes, report.baselines, at)
+      is_entry_for(report.entries[at], changes, directives, report.baselines, at)
     }
 }
 
@@ -42,9 +44,15 @@ pub fn Report.new(
 ) -> Report {
   claim if succeeds {
     corrections.locate(messages.parse(text), given) returns positions
+      and corrections.directives_for(
+        result.entries.map(entry => entry.change),
+        given,
+        positions,
+      ) returns directives
       and is_report_on(
         result,
         corrections.rewrite(messages.parse(text), given, positions),
+        directives,
         platforms,
         since,
       )
@@ -58,7 +66,8 @@ pub fn Report.new(
   claim if messages.parse(text) returns parsed
       and corrections.locate(parsed, given) returns positions
       and history.link(corrections.rewrite(parsed, given, positions)) returns linked
-      and corrections.check_rewrites(linked, given, positions) returns _ {
+      and corrections.check_rewrites(linked, given, positions) returns _
+      and corrections.directives_for(linked, given, positions) returns _ {
     fails
       == (since is not none and any platform in platforms {
         every change in linked { not can_start_from(change, platform, since) }
@@ -69,37 +78,47 @@ pub fn Report.new(
   positions = corrections.locate(parsed, given)
   changes = history.link(corrections.rewrite(parsed, given, positions))
   corrections.check_rewrites(changes, given, positions)
+  directives = corrections.directives_for(changes, given, positions)
   baselines = platforms.map(platform => releases.baseline(changes, platform, since))
-  entries = entries_for(changes, baselines)
+  entries = entries_for(changes, directives, baselines)
   prove entries.map(entry => entry.change) == changes
   Report { baselines, entries }
 }
 
-spec fn is_entry_for(entry: Entry, changes: [Change], baselines: [Baseline], at: Int) -> Bool {
+spec fn is_entry_for(
+  entry: Entry,
+  changes: [Change],
+  directives: Directives,
+  baselines: [Baseline],
+  at: Int,
+) -> Bool {
   changes.get(at) == entry.change
+    and directives.get(at) == entry.directive
     and entry.verdicts.size == baselines.size
     and every n in 0..baselines.size {
       entry.verdicts[n].platform == baselines[n].platform
-        and is_right(entry.verdicts[n].outcome, changes, baselines[n], at)
+        and is_right(entry.verdicts[n].outcome, changes, directives, baselines[n], at)
     }
 }
 
-fn entries_for(changes: [Change], baselines: [Baseline]) -> List<Entry> {
+fn entries_for(changes: [Change], directives: Directives, baselines: [Baseline]) -> List<Entry> {
   proved require is_linked(changes)
   claim result.size == changes.size
-  claim every at in 0..changes.size { is_entry_for(result[at], changes, baselines, at) }
+  claim every at in 0..changes.size { is_entry_for(result[at], changes, directives, baselines, at) }
 
-  judged = baselines.map(baseline => outcomes.judge(changes, baseline))
+  judged = baselines.map(baseline => outcomes.judge(changes, directives, baseline))
   var entries = List<Entry>()
   for at, change in changes {
-    invariant every done in 0..at { is_entry_for(entries[done], changes, baselines, done) }
+    invariant every done in 0..at {
+      is_entry_for(entries[done], changes, directives, baselines, done)
+    }
 
     verdicts = List.filled_by(baselines.size, n => Verdict {
       platform: baselines[n].platform,
       outcome: judged[n][at],
     })
 
-    entries.push(Entry { change, verdicts })
+    entries.push(Entry { change, directive: directives.get(at), verdicts })
   }
 
   entries

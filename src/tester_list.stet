@@ -142,6 +142,7 @@ fn write_entry(edit out: Text, entry: Entry, entries: [Entry]) {
   }
 
   if message.rewritten_from is some(heading) { write_line(edit out, "  rewritten from: {heading}") }
+  if entry.directive is some(:reword(words)) { write_line(edit out, "  reworded as: {words}") }
   if not message.fixes.is_empty() {
     write_line(edit out, "  follows up {message.fixes.join(", ")}")
   }
