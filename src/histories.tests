@@ -109,6 +109,28 @@ pub fn spoil(edit rng: random.Rng, edit steps: List<Step>) {
   }
 }
 
+// Rewords some changes. The words are often another's summary or rewording, so that they match.
+pub fn add_directives(edit rng: random.Rng, edit steps: List<Step>) {
+  choices = [
+    "Better words",
+    summary_of(steps, steps.size - 1),
+    summary_of(steps, rng.below(steps.size)),
+  ]
+  for edit step in steps {
+    if step.kind is not :feat | :fix | :perf { continue }
+    if rng.below(2) == 0 { step.reworded_as = choices[rng.below(choices.size)] }
+  }
+}
+
+pub fn corrections_of(steps: [Step]) -> Text {
+  var text = ""
+  for at, step in reverse steps {
+    if step.reworded_as is some(words) { text.add("=== m{at}\nreword: {words}\n") }
+  }
+
+  text
+}
+
 // Draws a value for `--since`, or none. It's nearly always a version that some platform had.
 pub fn draw_since(edit rng: random.Rng, steps: [Step]) -> Text? {
   releases = List.filled_by(steps.size, at => at).filter(at => steps[at].kind is :release)

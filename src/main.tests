@@ -1,7 +1,9 @@
 // These tests run the real main on a simulated machine.
 import random
 import server/scenarios { CommandResult, run_command, start_command, write_file }
-import ./histories { draw_since, history_with_repeats, marker_lines, spoil, text_of }
+import ./histories {
+  add_directives, corrections_of, draw_since, history_with_repeats, marker_lines, spoil, text_of,
+}
 import ./model { expected_list, expected_notes, heading_for, holders, is_up_for_review, start_of }
 
 const week = """
@@ -1128,18 +1130,22 @@ test "the options and the exit code agree with the model" (
   seed: u64,
   only: Platform?,
   is_spoiled: Bool,
+  is_corrected: Bool,
 ) with scenarios {
   var rng = random.new(seed)
   var steps = history_with_repeats(edit rng)
   if is_spoiled { spoil(edit rng, edit steps) }
+  if is_corrected { add_directives(edit rng, edit steps) }
   since = draw_since(edit rng, steps)
   platforms: List<Platform> = if only is some(platform) { [platform] } else { [:ios, :android] }
   starts = platforms.filter_map(platform => start_of(steps, platform, since))
   var options = "-"
   if only is some(platform) { options.add(" --platform {platform.name}") }
   if since is some(version) { options.add(" --since '{version}'") }
+  if is_corrected { options.add(" --corrections ours") }
 
   with_tool(() => {
+    write_file("ours", corrections_of(steps))
     input = text_of(steps)
     notes = run_command("{options} --only public", input: input)
     if starts.size < platforms.size {

@@ -19,9 +19,18 @@ pub data Step {
   targets: List<Int> = [],
   named_after: Int? = none,  // the message whose summary it uses again
   fault: Fault? = none,
+  reworded_as: Text? = none,
 }
 
 pub fn summary_of(steps: [Step], at: Int) -> Text { "Change {steps[at].named_after else at}" }
+
+fn words_of(steps: [Step], at: Int) -> Text { steps[at].reworded_as else summary_of(steps, at) }
+
+fn are_alike(steps: [Step], at: Int, other: Int) -> Bool {
+  steps[at].kind == steps[other].kind
+    and (summary_of(steps, at) == summary_of(steps, other)
+      or words_of(steps, at) == words_of(steps, other))
+}
 
 pub fn is_work(step: Step) -> Bool { step.kind is :feat | :fix | :perf | :chore }
 
@@ -122,8 +131,7 @@ fn knows_subject(steps: [Step], at: Int, start: Start) -> Bool {
 }
 
 fn takes_place_of(steps: [Step], new: Int, lost: Int, start: Start) -> Bool {
-  steps[new].kind == steps[lost].kind
-    and (steps[new].named_after else new) == (steps[lost].named_after else lost)
+  are_alike(steps, new, lost)
     and own_heading(steps, new, start) is some("New" | "Fixed" | "Improved")
     and users_had(steps, lost, start)
     and not users_have(steps, lost, start.platform)
@@ -142,9 +150,8 @@ fn replacement_line(steps: [Step], at: Int, start: Start) -> Text? {
   }
 
   if own_heading(steps, at, start) != "No longer available" { return none }
-  for other, step in steps {
-    is_alike = step.kind is :feat and summary_of(steps, other) == summary_of(steps, at)
-    if is_alike and users_have(steps, other, start.platform) {
+  for other in 0..steps.size {
+    if are_alike(steps, other, at) and users_have(steps, other, start.platform) {
       return "not announced, as m{other} takes its place"
     }
   }
@@ -224,8 +231,8 @@ pub fn expected_notes(steps: [Step], starts: [Start]) -> Text {
     for at in 0..steps.size {
       for n, start in starts {
         if headings[n][at] != heading or not holders(steps, at, start).is_empty() { continue }
-        news.push((summary_of(steps, at), start.platform))
-        summaries.push_unique(summary_of(steps, at))
+        news.push((words_of(steps, at), start.platform))
+        summaries.push_unique(words_of(steps, at))
       }
     }
 
@@ -369,6 +376,7 @@ fn details(step: Step, starts: [Start], fates: [Fate]) -> Text {
     for n, start in starts { lines.add("  {name_of(start.platform)}: {fates[n].line}\n") }
   }
 
+  if step.reworded_as is some(words) { lines.add("  reworded as: {words}\n") }
   if is_work(step) and not step.targets.is_empty() {
     lines.add("  follows up {target_ids(step)}\n")
   }

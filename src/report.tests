@@ -1,7 +1,8 @@
 // Compares the documents with the model, on generated histories.
 import random
 import ./histories {
-  draw_since, draw_step, history_with_repeats, marker_lines, spoil, text_of, well_formed_history,
+  add_directives, corrections_of, draw_since, draw_step, history_with_repeats, marker_lines, spoil,
+  text_of, well_formed_history,
 }
 import ./model {
   Fault, Step, expected_list, expected_notes, heading_for, holders, is_up_for_review, start_of,
@@ -37,7 +38,7 @@ fn expect_model_agrees(steps: [Step], platforms: [Platform], since: Str?) {
   }
 
   starts = platforms.filter_map(platform => start_of(steps, platform, since))
-  report = Report(text, platforms, since)
+  report = Report(text, platforms, since, corrections.parse(corrections_of(steps)))
   expect public_notes.write(report) == expected_notes(steps, starts)
   expect tester_list.write(report) == expected_list(steps, starts, marker_lines(text))
   expect not report.entries.any(entry => entry.needs_review())
@@ -60,6 +61,34 @@ test "both documents match the model when summaries are used again" (seed: u64) 
     since = draw_since(edit rng, steps)
     if since is not none { expect_model_agrees(steps, Platform.all, none) }
     for platforms in platform_choices { expect_model_agrees(steps, platforms, since) }
+  }
+}
+
+test "both documents match the model when there are directives" (seed: u64) {
+  var rng = random.new(seed)
+  for n in 0..10 {
+    var steps = history_with_repeats(edit rng)
+    add_directives(edit rng, edit steps)
+    expect_model_agrees(steps, platform_choices[n % 3], draw_since(edit rng, steps))
+  }
+}
+
+test "directives never get a change announced, even among unclear messages" (seed: u64) {
+  var rng = random.new(seed)
+  for _ in 0..10 {
+    var steps = history_with_repeats(edit rng)
+    spoil(edit rng, edit steps)
+    add_directives(edit rng, edit steps)
+    plain = Report(text_of(steps), Platform.all, none)
+    report = Report(text_of(steps), Platform.all, none, corrections.parse(corrections_of(steps)))
+    for at, entry in report.entries {
+      for n, verdict in entry.verdicts {
+        expect verdict.outcome.news() is none
+          or verdict.outcome == plain.entries[at].verdicts[n].outcome
+      }
+    }
+
+    expect_each_listed_once(report, steps.size)
   }
 }
 
