@@ -74,6 +74,7 @@ fn directive_in(entry: Message) -> Directive? {
   (word, _) = try split_heading(entry.heading)
   match word.lower_ascii()[..] {
     "reword" => :reword(entry.summary)
+    "omit" => :omit(entry.summary)
     else => none
   }
 }

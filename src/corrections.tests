@@ -83,7 +83,7 @@ test "an old heading is shown safely, even if there was none" {
 }
 
 test "a directive has one line of legible text" {
-  start = "=== a\n{each("reword", "REWORD")}:"
+  start = "=== a\n{each("reword", "REWORD", "omit", "Omit")}:"
   expect refusal_of("{start} Offline\tmaps\n \n\n=== v\nrelease: 2") is none
   expect refusal_of("{start} \u{a0}") == "1, a: it has no text after its colon"
   expect refusal_of("{start} Caf{each("\u{fffd}", "\u{1b}", "\r")}s")
@@ -93,7 +93,7 @@ test "a directive has one line of legible text" {
 }
 
 test "a directive is for a feat, a fix or a perf, going by any rewrite" {
-  directive: Str = "reword: Words"
+  directive: Str = each("reword: Words", "omit: Security")
   unsuitable: Str = "only a feat, a fix or a perf can be reworded or omitted"
   expect refusal_of("=== v\n{directive}") == "1, v: {unsuitable}"
   expect refusal_of("=== abcdef12\n{directive}") == "1, abcdef12: {unsuitable}"
@@ -102,12 +102,13 @@ test "a directive is for a feat, a fix or a perf, going by any rewrite" {
 }
 
 test "a message can't have two directives" {
-  expect refusal_of("=== a\nreword: One\n=== a\nfeat: Maps\n=== a\nreword: Two")
-    == "5, a: its message already has a reword or an omit, on line 1"
+  expect refusal_of(
+    "=== a\n{each("reword", "omit")}: One\n=== a\nfeat: Maps\n=== a\n{each("reword", "omit")}: Two"
+  ) == "5, a: its message already has a reword or an omit, on line 1"
 }
 
 test "a directive is an unknown type in the main file" {
-  word: Str = "reword"
+  word: Str = each("reword", "omit")
   expect messages.parse("=== a\n{word}: Maps")[0].problem == :unknown_type(word)
 }
 
@@ -115,6 +116,26 @@ test "a change that's reworded isn't matched by its old summary in another's wor
   text = "=== a\nfeat: Maps\n=== v\nrelease: 1\n=== r\nrevert: No\nReverts: a\n=== b\nfeat: Tiles"
   expect public_notes.write(corrected(text, "=== a\nreword: Atlas\n=== b\nreword: Maps"))
     == "What's new\n\nNew\n- Maps\n\nNo longer available\n- Atlas\n"
+}
+
+test "an omitted change isn't held, but an unclear one still needs review" {
+  text = "=== a\nfeat: Maps\n=== b\nfeat: Tiles\nPlatform: iphone\n=== r\nrevert: Undo"
+  report = corrected(text, "=== a\nomit: Staff\n=== b\nomit: Staff")
+  expect report.entries.map(entry => entry.needs_review()) == [false, true, true]
+  expect tester_list.write(report).ends_with("- a, line 1: feat: Maps\n  omitted: Staff\n")
+}
+
+test "a follow-up gives the whole id, and is omitted on every platform whatever its words" {
+  hash = "abcdef1{"0".repeat(33)}"
+  text = "=== {hash}\nfix: Tokens\nPlatform: ios\n=== a\nfeat: Maps\n=== v\nrelease: 1\n"
+    + "=== f\nfix: More\nFixes: a, abcdef1"
+  list = tester_list.write(corrected(text, "=== abcdef1\nomit: Security\n=== f\nreword: Safer"))
+  expect list.contains("""
+    - f, line 8: fix: More
+      omitted, as it follows up {hash}
+      reworded as: Safer
+      follows up a, abcdef1
+    """)
 }
 
 // Returns each message's lines below its marker.

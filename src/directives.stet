@@ -2,7 +2,7 @@
 // are kept apart from the messages, so they can't affect what users get or what's in doubt.
 import ./messages { Message }
 
-pub type Directive = reword(words: Text)
+pub type Directive = reword(words: Text) | omit(reason: Text)
 
 // Each is filed under its message's position.
 pub type Directives = Map<Int, Directive>

@@ -1126,6 +1126,168 @@ test "a change takes another's place by its summary or by its public words" with
   })
 }
 
+test "an omitted change stays out of the notes, and so do its follow-ups" with scenarios {
+  input = """
+    === 1
+    feat: Staff tools
+    Feature: staff
+    === 2
+    enable: Launch them
+    Feature: staff
+    === 3
+    feat: Log scroll depth
+    === 4
+    fix: Tokens stay out of logs
+    === 5
+    feat: Search
+    === 6
+    release: 1.0
+    === 7
+    revert: Stop logging
+    Reverts: 3
+    === 8
+    fix: Tokens stay out of crash reports
+    Fixes: 5, 4
+    === 9
+    fix: Staff tools open again
+    Feature: staff
+    === 10
+    feat: Hidden game
+    Platform: ios
+    === 11
+    fix: The game keeps its score
+    Fixes: 10
+    """
+  entries = """
+    === 1
+    omit: Only for staff
+    === 3
+    omit: Users never saw it
+    === 4
+    omit: Security
+    === 10
+    omit: A surprise
+    """
+  stdout = """
+    What's new
+
+    Fixed
+    - Staff tools open again
+
+    ------------------------------------------------------------
+
+    Tester's list: 11 messages
+    iOS: changes since release 1.0
+    Android: changes since release 1.0
+
+    In the public notes (1)
+    - 9, line 21: fix: Staff tools open again
+      announced as a fix
+
+    In this release, but not announced (4)
+    - 3, line 7: feat: Log scroll depth
+      omitted: Users never saw it
+    - 8, line 18: fix: Tokens stay out of crash reports
+      omitted, as it follows up 4
+      follows up 5, 4
+    - 10, line 24: feat: Hidden game
+      iOS: omitted: A surprise
+      Android: not for this platform
+    - 11, line 27: fix: The game keeps its score
+      iOS: not announced, as users never had what it improves
+      Android: not for this platform
+      follows up 10
+
+    Reversals and switches (1)
+    - 7, line 15: revert: Stop logging
+      undoes 3
+
+    From earlier releases (5)
+    - 1, line 1: feat: Staff tools
+    - 2, line 4: enable: Launch them
+    - 4, line 9: fix: Tokens stay out of logs
+    - 5, line 11: feat: Search
+    - 6, line 13: release: 1.0
+
+    """
+  with_tool(() => {
+    expect run_corrected("", input, entries) == CommandResult { stdout }
+  })
+}
+
+test "an omitted change can take another's place, and --since finds a rewritten release"
+    with scenarios {
+  input = """
+    === 1
+    feat: Dark mode
+    === 2
+    fix: Tokens stay out of logs
+    === 3
+    chore: Tidy the logger
+    Fixes: 2
+    === 4
+    chore(release): 1.0
+    === 5
+    feat: Share a quote
+    === 6
+    revert: Quotes and dark mode aren't ready
+    === 7
+    feat: Dark mode
+    === 8
+    perf: The logger hides tokens faster
+    Fixes: 3
+    === 9
+    feat: Search
+    """
+  entries = """
+    === 4
+    release: 1.0
+
+    === 6
+    revert: Quotes and dark mode aren't ready
+
+    Reverts: 1, 5
+
+    === 7
+    omit: Nothing new
+
+    === 2
+    omit: Security
+    """
+  stdout = """
+    What's new
+
+    New
+    - Search
+
+    """
+  with_tool(() => {
+    expect run_corrected("--only public --since 1.0", input, entries) == CommandResult { stdout }
+  })
+}
+
+test "one entry that names no message refuses all the corrections" with scenarios {
+  input = """
+    === 1
+    feat: Search
+    === 2
+    fix: Tokens stay out of logs
+    """
+  entries = """
+    === 1
+    reword: Search your articles
+
+    === nowhere
+    omit: Security
+    """
+  with_tool(() => {
+    expect run_corrected("", input, entries) == CommandResult {
+      exit_code: 2,
+      stderr: "release-notes: corrections, line 4, id nowhere: no message has that id\n",
+    }
+  })
+}
+
 test "the options and the exit code agree with the model" (
   seed: u64,
   only: Platform?,

@@ -4,6 +4,7 @@ import ./directives { Directives }
 import ./doubts { is_beyond_doubt, is_doubted_by }
 import ./history { Change }
 import ./messages { Kind }
+import ./omissions { Omission, is_omission, is_omitted }
 import ./problems { Problem }
 import ./releases { Baseline }
 import ./replacements { Side, are_alike }
@@ -13,7 +14,8 @@ import ./platforms { Platform }
 
 pub type Outcome =
   | unclear(Problem)
-  | held(by: Size)  // It would be announced, but an unclear message may be meant to change that.
+  | held(by: Size)     // It would be announced, but an unclear message may be meant to change that.
+  | omitted(Omission)  // It would be announced or held, but the crew leaves it out.
   | added
   | improved
   | fixed
@@ -45,6 +47,7 @@ pub fn Outcome.news(self) -> News? {
     :removed(_) => :removed
     :unclear(_) | :taken_back(_) | :out(_) | :reversal | :switch | :upkeep | :release => none
     :held(_) | :folded | :replaces(_) | :replaced(_) | :earlier | :other_platform => none
+    :omitted(_) => none
   }
 }
 
@@ -58,6 +61,8 @@ pub spec fn is_right(
 ) -> Bool {
   if not 0 <= at < changes.size { return false }
   if outcome.news() is not none and not is_beyond_doubt(changes, baseline, at) { return false }
+  may_go_out = outcome.news() is not none or outcome is :held(_)
+  if may_go_out and is_omitted(changes, directives, at) { return false }
   is_paired = any other in 0..changes.size {
     takes_place_of(changes, directives, baseline, at, other)
       or takes_place_of(changes, directives, baseline, other, at)
@@ -73,15 +78,23 @@ pub spec fn is_right(
       }) and every other in 0..by { not outlasts(changes, directives, baseline, other, at) }
     :replaced(by) => takes_place_of(changes, directives, baseline, by, at)
       and every other in 0..by { not takes_place_of(changes, directives, baseline, other, at) }
-    :held(by) => not is_paired
-      and is_doubted_by(changes, baseline, by, at)
-      and (arrives(changes, baseline, at)
-        or (is_lost(changes, baseline, at) and changes[at].message.kind is :feat))
+    :held(by) =>
+      not is_paired and is_doubted_by(changes, baseline, by, at) and is_news(changes, baseline, at)
+    :omitted(omission) => not is_paired
+      and is_omission(omission, changes, directives, at)
+      and is_news(changes, baseline, at)
     else => not is_paired and is_right_alone(outcome, changes, baseline, at)
   }
 }
 
-// What becomes of a change, if it isn't held and has no part in a replacement.
+// The change is announced unless it's held, is omitted or has a part in a replacement.
+spec fn is_news(changes: [Change], baseline: Baseline, at: Int) -> Bool {
+  change = changes.get(at) else return false
+  arrives(changes, baseline, at)
+    or (is_lost(changes, baseline, at) and change.message.kind is :feat)
+}
+
+// What becomes of a change, if it isn't held or omitted and has no part in a replacement.
 spec fn is_right_alone(outcome: Outcome, changes: [Change], baseline: Baseline, at: Int) -> Bool {
   change = changes.get(at) else return false
   kind = change.message.kind
@@ -117,7 +130,7 @@ spec fn is_right_alone(outcome: Outcome, changes: [Change], baseline: Baseline, 
         or is_kept(changes, baseline, at)
         or stays_undone(changes, baseline, at))
     :other_platform => at >= baseline.released and not is_for(changes, platform, at)
-    :unclear(_) | :held(_) | :replaces(_) | :replaced(_) => false
+    :unclear(_) | :held(_) | :omitted(_) | :replaces(_) | :replaced(_) => false
   }
 }
 
@@ -275,7 +288,7 @@ pub fn judge(changes: [Change], directives: Directives, baseline: Baseline) -> L
     outcomes.push(outcome)
   }
 
-  // A replacement isn't news, so it has to be settled before any news is held.
+  // A replacement isn't news, so it has to be settled before any news is omitted or held.
   sides = List.filled_by(changes.size, at => {
     if is_retained[at] and changes[at].message.kind is :feat {
       some(Side.staying)
@@ -285,9 +298,11 @@ pub fn judge(changes: [Change], directives: Directives, baseline: Baseline) -> L
   })
 
   matches = replacements.find(changes, directives, sides)
+  omitted = omissions.find(changes, directives)
   doubted_by = doubts.find(changes, baseline, now.presences)
   List.filled_by(changes.size, at => {
-    unless_doubted(unless_matched(outcomes[at], matches[at]), doubted_by[at])
+    outcome = unless_matched(outcomes[at], matches[at])
+    unless_doubted(unless_omitted(outcome, omitted[at]), doubted_by[at])
   })
 }
 
@@ -308,6 +323,10 @@ fn side_of(outcome: Outcome) -> Side? {
 fn unless_matched(take outcome: Outcome, first_match: Size?) -> Outcome {
   other = first_match else return outcome
   if side_of(outcome) == :arriving { :replaces(other) } else { :replaced(other) }
+}
+
+fn unless_omitted(take outcome: Outcome, omission: Omission?) -> Outcome {
+  if omission is some(why) and outcome.news() is not none { :omitted(why) } else { outcome }
 }
 
 fn unless_doubted(take outcome: Outcome, doubted_by: Size?) -> Outcome {

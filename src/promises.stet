@@ -76,6 +76,7 @@ pub proof fn undoing_the_reversal_brings_it_back(
   require every other in 0..changes.size { changes[other].reverts.has(at) == (other == reversal) }
   require has_last_word(changes, baseline.platform, restoration, reversal)
   claim outcome is :added | :replaces(_)
+    or (outcome is :omitted(_) and directives.get(at) is some(:omit(_)))
   claim if outcome is :replaces(lost) {
     lost < baseline.released and read_alike(changes, directives, lost, at)
   }

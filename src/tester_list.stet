@@ -25,7 +25,7 @@ fn section_for(outcome: Outcome) -> Section {
   match outcome {
     :unclear(_) | :held(_) => :review
     :added | :improved | :fixed | :removed(_) => :announced
-    :folded | :taken_back(_) | :replaces(_) | :replaced(_) => :unannounced
+    :folded | :taken_back(_) | :replaces(_) | :replaced(_) | :omitted(_) => :unannounced
     :out(:switched_off(_)) => :hidden
     :out(_) => :undone
     :reversal | :switch => :controls
@@ -40,7 +40,7 @@ spec fn fits(section: Section, outcome: Outcome) -> Bool {
   match section {
     :review => outcome is :unclear(_) | :held(_)
     :announced => outcome.news() is not none
-    :unannounced => outcome is :folded | :taken_back(_) | :replaces(_) | :replaced(_)
+    :unannounced => outcome is :folded | :taken_back(_) | :replaces(_) | :replaced(_) | :omitted(_)
     :hidden => outcome is :out(:switched_off(_))
     :undone => outcome is :out(:undone(_) | :moot(_))
     :controls => outcome is :reversal | :switch
@@ -163,6 +163,8 @@ fn explanation(outcome: Outcome, change: Change, entries: [Entry]) -> Text {
       line_number = entries[by].change.message.line_number
       "not announced until the message on line {line_number} is put right, as that may affect it"
     }
+    :omitted(:asked(why)) => "omitted: {why}"
+    :omitted(:follows_up(at)) => "omitted, as it follows up {entries[at].change.message.id}"
     :added => "announced as new"
     :improved => "announced as an improvement"
     :fixed => "announced as a fix"
