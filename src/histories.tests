@@ -109,7 +109,22 @@ pub fn spoil(edit rng: random.Rng, edit steps: List<Step>) {
   }
 }
 
-// Rewords some changes. The words are often another's summary or rewording, so that they match.
+// Follows a history with a release and with fixes, which often name several released changes.
+pub fn history_with_follow_ups(edit rng: random.Rng) -> List<Step> {
+  var steps = well_formed_history(edit rng)
+  steps.push(Step { kind: :enable, flags: [:dark, :maps] })
+  steps.push(Step { kind: :release })
+  for _ in 0..6 {
+    work = List.filled_by(steps.size, at => at).filter(at => is_work(steps[at]))
+    targets = List.filled_by(1 + rng.below(3), _ => work[rng.below(work.size)])
+    steps.push(Step { kind: :fix, targets })
+  }
+
+  steps
+}
+
+// Rewords or omits some changes. The words are often another's summary or rewording, so that they
+// match.
 pub fn add_directives(edit rng: random.Rng, edit steps: List<Step>) {
   choices = [
     "Better words",
@@ -118,7 +133,11 @@ pub fn add_directives(edit rng: random.Rng, edit steps: List<Step>) {
   ]
   for edit step in steps {
     if step.kind is not :feat | :fix | :perf { continue }
-    if rng.below(2) == 0 { step.reworded_as = choices[rng.below(choices.size)] }
+    match rng.below(5) {
+      0 | 1 => step.reworded_as = choices[rng.below(choices.size)]
+      2 => step.has_omit = true
+      else => {}
+    }
   }
 }
 
@@ -126,6 +145,7 @@ pub fn corrections_of(steps: [Step]) -> Text {
   var text = ""
   for at, step in reverse steps {
     if step.reworded_as is some(words) { text.add("=== m{at}\nreword: {words}\n") }
+    if step.has_omit { text.add("=== m{at}\nomit: Reason {at}\n") }
   }
 
   text

@@ -20,6 +20,7 @@ pub data Step {
   named_after: Int? = none,  // the message whose summary it uses again
   fault: Fault? = none,
   reworded_as: Text? = none,
+  has_omit: Bool = false,
 }
 
 pub fn summary_of(steps: [Step], at: Int) -> Text { "Change {steps[at].named_after else at}" }
@@ -159,9 +160,25 @@ fn replacement_line(steps: [Step], at: Int, start: Start) -> Text? {
   none
 }
 
+pub fn is_omitted(steps: [Step], at: Int) -> Bool {
+  step = steps[at]
+  step.has_omit or (is_work(step) and step.targets.any(target => is_omitted(steps, target)))
+}
+
+// What testers are told of an omitted change that would otherwise be announced.
+fn omission_line(steps: [Step], at: Int, start: Start) -> Text? {
+  if not is_omitted(steps, at) or own_heading(steps, at, start) is none { return none }
+  if steps[at].has_omit { return "omitted: Reason {at}" }
+  "omitted, as it follows up m{steps[at].targets.filter(target => is_omitted(steps, target))[0]}"
+}
+
 pub fn heading_for(steps: [Step], at: Int, start: Start) -> Str? {
   heading = try own_heading(steps, at, start)
-  if replacement_line(steps, at, start) is none { heading } else { none }
+  if replacement_line(steps, at, start) is none and not is_omitted(steps, at) {
+    heading
+  } else {
+    none
+  }
 }
 
 // The unclear messages that are this one, or reach it through a chain of reversals.
@@ -299,6 +316,7 @@ fn fate_of(steps: [Step], at: Int, start: Start) -> Fate {
   }
 
   if replacement_line(steps, at, start) is some(line) { return fate(:unannounced, line) }
+  if omission_line(steps, at, start) is some(line) { return fate(:unannounced, line) }
   before = if is_old { obstacle_to(steps[..start.released], at, start.platform) } else { none }
   had = is_old and before is none
   now = obstacle_to(steps, at, start.platform) else {

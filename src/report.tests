@@ -1,12 +1,12 @@
 // Compares the documents with the model, on generated histories.
 import random
 import ./histories {
-  add_directives, corrections_of, draw_since, draw_step, history_with_repeats, marker_lines, spoil,
-  text_of, well_formed_history,
+  add_directives, corrections_of, draw_since, draw_step, history_with_follow_ups,
+  history_with_repeats, marker_lines, spoil, text_of, well_formed_history,
 }
 import ./model {
-  Fault, Step, expected_list, expected_notes, heading_for, holders, is_up_for_review, start_of,
-  users_have,
+  Fault, Step, expected_list, expected_notes, heading_for, holders, is_omitted, is_up_for_review,
+  start_of, users_have,
 }
 import ./public_notes
 import ./releases { UnknownRelease }
@@ -67,7 +67,12 @@ test "both documents match the model when summaries are used again" (seed: u64) 
 test "both documents match the model when there are directives" (seed: u64) {
   var rng = random.new(seed)
   for n in 0..10 {
-    var steps = history_with_repeats(edit rng)
+    var steps = if n < 7 {
+      history_with_repeats(edit rng)
+    } else {
+      history_with_follow_ups(edit rng)
+    }
+
     add_directives(edit rng, edit steps)
     expect_model_agrees(steps, platform_choices[n % 3], draw_since(edit rng, steps))
   }
@@ -88,6 +93,27 @@ test "directives never get a change announced, even among unclear messages" (see
       }
     }
 
+    expect_each_listed_once(report, steps.size)
+  }
+}
+
+test "an omitted change never reaches the public notes, and is listed once" (seed: u64) {
+  var rng = random.new(seed)
+  for _ in 0..10 {
+    // Each change in these has its own summary, so its line can't be another's.
+    var steps = history_with_follow_ups(edit rng)
+    if rng.below(2) == 0 { spoil(edit rng, edit steps) }
+    for edit step in steps {
+      step.has_omit = step.kind is :feat | :fix | :perf and rng.below(4) == 0
+    }
+
+    report = Report(text_of(steps), Platform.all, none, corrections.parse(corrections_of(steps)))
+    notes = public_notes.write(report).replace(" (", "\n")
+    for at in 0..steps.size {
+      if is_omitted(steps, at) { expect not notes.contains("- Change {at}\n") }
+    }
+
+    expect not notes.contains("Reason")
     expect_each_listed_once(report, steps.size)
   }
 }
