@@ -65,8 +65,14 @@ pub fn find(changes: [Change], directives: Directives, sides: [Side?]) -> List<S
     }
   }
 
-  by_summary = first_of_each(changes, Map(), sides)
+  // With no directives, the public words are the summaries, so one search covers both.
   by_words = first_of_each(changes, directives, sides)
+  by_summary: Map<Likeness, Size> = if directives.is_empty() {
+    Map()
+  } else {
+    first_of_each(changes, Map(), sides)
+  }
+
   List.filled_by(changes.size, at => match sides[at] {
     some(:arriving) => first_on(:leaving, changes, directives, by_summary, by_words, at)
     some(:leaving) => first_on(:arriving, changes, directives, by_summary, by_words, at)
@@ -94,8 +100,7 @@ fn first_on(
   min(same_summary, same_words else same_summary)
 }
 
-// Returns the position of the first change with each side, type and public words. With no
-// directives, those are the summaries.
+// Returns the position of the first change with each side, type and public words.
 fn first_of_each(changes: [Change], directives: Directives, sides: [Side?]) -> Map<Likeness, Size> {
   proved require sides.size == changes.size
   claim every key, first in result {

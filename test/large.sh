@@ -71,3 +71,29 @@ awk 'BEGIN {
 
 "$PROGRAM" --only public in > out
 printf "What's new\n\nFixed\n- Gated\n" | diff - out
+
+# Every feature is rewritten by a short hash, and is landed again under the same public words. One
+# omit at the head of a chain of follow-ups keeps them all out.
+awk 'BEGIN {
+  for (n = 1; n <= 60000; n++) printf "=== %07x%033d\nAdd thing %d\n", n, 0, n
+  print "=== f0\nfix: Secret"
+  for (n = 1; n <= 60000; n++) printf "=== f%d\nfix: Secret %d\nFixes: f%d\n", n, n, n - 1
+  print "=== v\nrelease: 1.0\n=== new\nfeat: fts5\n=== last\nfix: Secret\nFixes: f60000"
+  for (n = 1; n <= 60000; n++) {
+    printf "=== r%d\nrevert: Redo\nReverts: %07x\n", n, n
+    printf "=== b%d\nfeat: Second try %d\n", n, n
+  }
+}' > in
+
+awk 'BEGIN {
+  print "=== new\nreword: Search\n=== f0\nomit: Security"
+  for (n = 60000; n >= 1; n--) {
+    printf "=== %07x\nreword: Thing %d\n=== %07x\nfeat: First try %d\n", n, n, n, n
+    printf "=== b%d\nreword: Thing %d\n", n, n
+  }
+}' > corrections
+
+"$PROGRAM" --only public --corrections corrections in > out
+printf "What's new\n\nNew\n- Search\n" | diff - out
+"$PROGRAM" --only testers --corrections corrections in > out
+grep -qx '  omitted, as it follows up f60000' out

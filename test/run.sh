@@ -35,5 +35,17 @@ fi
 expect_exit 2 "$PROGRAM" missing
 expect_text err 'no such file or folder'
 
+printf '=== b\nfeat: Cafes\n=== a\nomit: Not yet\n' > ours
+expect_exit 0 "$PROGRAM" --corrections ours < in
+expect_text out '- Cafes'
+expect_text out 'omitted: Not yet'
+
+printf '=== a\nreword: Caf\351s\n' > ours
+expect_exit 2 "$PROGRAM" --corrections ours in
+expect_text err "line 1, id a: its text has control characters, or bytes that aren't UTF-8"
+
+expect_exit 2 "$PROGRAM" --corrections missing in
+expect_text err 'no such file or folder'
+
 expect_exit 0 "$PROGRAM" --help
 expect_text out usage
