@@ -86,24 +86,50 @@ pub spec fn means_only(parsed: [Message], id: Text, at: Int) -> Bool {
     and every other in 0..parsed.size { other == at or not may_mean(parsed, id, other) }
 }
 
-// Each correction names the message at its position, which has at most one rewrite and one
-// directive.
+// No message has two rewrites, or two directives.
+pub spec fn are_distinct(positions: [Size], corrections: [Correction]) -> Bool {
+  positions.size == corrections.size and every n in 0..positions.size, m in 0..n {
+    positions[m] != positions[n] or corrections[m].is_rewrite() != corrections[n].is_rewrite()
+  }
+}
+
+// Each correction names the message at its position.
 pub spec fn are_positions(positions: [Size], parsed: [Message], corrections: [Correction]) -> Bool {
-  positions.size == corrections.size
-    and (every n in 0..positions.size { means_only(parsed, corrections[n].id, positions[n]) })
-    and every n in 0..positions.size, m in 0..n {
-      positions[m] != positions[n] or corrections[m].is_rewrite() != corrections[n].is_rewrite()
+  are_distinct(positions, corrections)
+    and every n in 0..positions.size { means_only(parsed, corrections[n].id, positions[n]) }
+}
+
+// The correction doesn't name exactly one message, or one of its own form above it names the same.
+pub spec fn is_misplaced(parsed: [Message], corrections: [Correction], n: Int) -> Bool {
+  correction = corrections.get(n) else return false
+  every at in 0..parsed.size {
+    if means_only(parsed, correction.id, at) {
+      any m in 0..n {
+        means_only(parsed, corrections[m].id, at)
+          and corrections[m].is_rewrite() == correction.is_rewrite()
+      }
     }
+  }
 }
 
 // Returns the position of each correction's message.
 pub fn locate(parsed: [Message], corrections: [Correction]) -> List<Size> {
   claim if succeeds { are_positions(result, parsed, corrections) }
+  claim if fails {
+    any n in 0..corrections.size { is_misplaced(parsed, corrections, n) }
+  }
 
   if corrections.is_empty() { return [] }
   index = Index(parsed)
   var positions = List<Size>(), firsts = Map<(Size, Bool), Size>()
   for n, correction in corrections {
+    invariant are_positions(positions, parsed, corrections[..n])
+    invariant every key, m in firsts {
+      m < n and key == (positions[m], corrections[m].is_rewrite())
+    }
+
+    invariant every m in 0..n { firsts.has((positions[m], corrections[m].is_rewrite())) }
+
     uses = index.look_up(correction.id)
     use = uses.first() else fail correction.refusal(:unknown_id)
     if uses.size > 1 or use.is_repeated { fail correction.refusal(:ambiguous_id) }
@@ -121,13 +147,54 @@ pub fn locate(parsed: [Message], corrections: [Correction]) -> List<Size> {
   positions
 }
 
+// The message is just what the entry says, apart from its id and its line number.
+pub spec fn is_typed_over(message: Message, original: Message, typed: Message) -> Bool {
+  message.id == original.id
+    and message.line_number == original.line_number
+    and message.rewritten_from == original.heading
+    and typed == Message {
+      ..message,
+      id: typed.id,
+      line_number: typed.line_number,
+      rewritten_from: typed.rewritten_from,
+    }
+}
+
+// Each of the first `count` corrections that's a rewrite is made, and nothing else is changed.
+pub spec fn are_rewritten(
+  found: [Message],
+  parsed: [Message],
+  corrections: [Correction],
+  positions: [Size],
+  count: Int,
+) -> Bool {
+  found.size == parsed.size
+    and 0 <= count <= min(corrections.size, positions.size)
+    and (every n in 0..count {
+      if corrections[n].form is :rewrite(typed) {
+        positions[n] < parsed.size
+          and is_typed_over(found[positions[n]], parsed[positions[n]], typed)
+      }
+    })
+    and every at in 0..parsed.size {
+      found[at] == parsed[at]
+        or any n in 0..count { positions[n] == at and corrections[n].is_rewrite() }
+    }
+}
+
 // Replaces each message that has a rewrite.
 pub fn rewrite(
   take parsed: List<Message>,
   corrections: [Correction],
   positions: [Size],
 ) -> List<Message> {
+  proved require are_positions(positions, parsed, corrections)
+  claim are_rewritten(result, old parsed, corrections, positions, corrections.size)
+  claim every at in 0..result.size { result[at].line_number == (old parsed)[at].line_number }
+
   for n, correction in corrections {
+    invariant are_rewritten(parsed, old parsed, corrections, positions, n)
+
     :rewrite(typed) = correction.form else continue
     edit message = parsed[positions[n]]
     message = Message {
@@ -144,11 +211,32 @@ pub fn rewrite(
 // Fails if a rewritten message can't be classified. It blames the first in the main file, since the
 // others may only be unclear for naming that one.
 pub fn check_rewrites(changes: [Change], corrections: [Correction], positions: [Size]) {
+  proved require positions.size == corrections.size and every at in positions { at < changes.size }
+  claim fails == any n in 0..corrections.size {
+    corrections[n].is_rewrite() and changes[positions[n]].message.problem is not none
+  }
+
   for n in List.filled_by(corrections.size, n => n).sorted_by(n => positions[n]) {
     if corrections[n].is_rewrite() and changes[positions[n]].message.problem is some(problem) {
       fail corrections[n].refusal(:unclear(problem))
     }
   }
+}
+
+// They're just the directives among the first `count` corrections, each under its own message.
+pub spec fn are_directives(
+  found: Directives,
+  corrections: [Correction],
+  positions: [Size],
+  count: Int,
+) -> Bool {
+  0 <= count <= min(corrections.size, positions.size)
+    and (every n in 0..count {
+      if corrections[n].form is :directive(directive) { found.get(positions[n]) == directive }
+    })
+    and every at, _ in found {
+      any n in 0..count { positions[n] == at and not corrections[n].is_rewrite() }
+    }
 }
 
 // Gathers the directives, and fails if one is for a type of message that's never announced.
@@ -157,8 +245,21 @@ pub fn directives_for(
   corrections: [Correction],
   positions: [Size],
 ) -> Directives {
+  proved require positions.size == corrections.size and every at in positions { at < changes.size }
+  proved require are_distinct(positions, corrections)
+  claim if succeeds {
+    are_directives(result, corrections, positions, corrections.size)
+  }
+
+  claim fails == any n in 0..corrections.size {
+    not corrections[n].is_rewrite()
+      and changes[positions[n]].message.kind is not :feat | :fix | :perf
+  }
+
   var found = Map<Int, Directive>()
   for n, correction in corrections {
+    invariant are_directives(found, corrections, positions, n)
+
     :directive(directive) = correction.form else continue
     if changes[positions[n]].message.kind is not :feat | :fix | :perf {
       fail correction.refusal(:unsuitable_type)

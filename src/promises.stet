@@ -5,9 +5,11 @@ import ./doubts { is_unclear, leads_to, may_undo, settles, unsettles }
 import ./history { Change }
 import ./links { are_links, is_link }
 import ./messages { Kind, Message, is_well_read }
+import ./omissions { is_omitted }
 import ./outcomes { Outcome, is_right }
 import ./platforms { Platform }
 import ./releases { Baseline, is_baseline }
+import ./replacements { are_alike }
 import ./rules { users_have }
 
 // `reversal` is a sound reversal of `target` on this platform, and nothing reverts it in turn.
@@ -242,6 +244,100 @@ pub proof fn nothing_is_announced_while_a_message_may_affect_anything(
   require is_right(outcome, changes, directives, baseline, at)
   require baseline.released <= unclear < changes.size, changes[unclear].may_affect_anything
   claim outcome.news() is none
+}
+
+// `plain` is what becomes of the change when nothing is reworded or omitted.
+pub proof fn directives_never_get_a_change_announced(
+  changes: [Change],
+  directives: Directives,
+  no_directives: Directives,
+  baseline: Baseline,
+  at: Size,
+  outcome: Outcome,
+  plain: Outcome,
+) {
+  require is_right(outcome, changes, directives, baseline, at)
+  require is_right(plain, changes, no_directives, baseline, at), no_directives.is_empty()
+  claim outcome.news() is none or outcome == plain
+
+  nothing_is_omitted(changes, no_directives, at)
+}
+
+// The change has an `omit`, or is reached from one through the `Fixes` labels of those in `chain`.
+pub spec fn descends_from_omit(
+  changes: [Change],
+  directives: Directives,
+  chain: [Size],
+  at: Int,
+) -> Bool {
+  if not 0 <= at < changes.size { return false }
+  fixed = chain.last() else return directives.get(at) is some(:omit(_))
+  fixed < at
+    and changes[at].fixes.has(fixed)
+    and descends_from_omit(changes, directives, chain[..chain.size - 1], fixed)
+}
+
+pub proof fn omitted_change_and_its_follow_ups_are_not_announced(
+  changes: [Change],
+  directives: Directives,
+  baseline: Baseline,
+  at: Size,
+  outcome: Outcome,
+  chain: [Size],
+) {
+  require is_right(outcome, changes, directives, baseline, at)
+  require descends_from_omit(changes, directives, chain, at)
+  claim outcome.news() is none and outcome is not :held(_)
+
+  descendant_is_omitted(changes, directives, chain, at)
+}
+
+proof fn descendant_is_omitted(changes: [Change], directives: Directives, chain: [Size], at: Int) {
+  require descends_from_omit(changes, directives, chain, at)
+  claim is_omitted(changes, directives, at)
+
+  fixed = chain.last() else return
+  descendant_is_omitted(changes, directives, chain[..chain.size - 1], fixed)
+}
+
+// Users still get an omitted change, so no other verdict depends on an `omit`.
+pub proof fn omitting_only_changes_what_would_be_announced_or_held(
+  changes: [Change],
+  directives: Directives,
+  rewordings: Directives,
+  baseline: Baseline,
+  at: Size,
+  outcome: Outcome,
+  plain: Outcome,
+) {
+  require every other: Int {
+    rewordings.get(other)
+      == if directives.get(other) is some(:omit(_)) { none } else { directives.get(other) }
+  }
+
+  require is_right(outcome, changes, directives, baseline, at)
+  require is_right(plain, changes, rewordings, baseline, at)
+  claim outcome == plain
+    or (outcome is :held(_) and plain is :held(_))
+    or (outcome is :omitted(_) and (plain.news() is not none or plain is :held(_)))
+
+  nothing_is_omitted(changes, rewordings, at)
+  prove every one in 0..changes.size, two in 0..changes.size {
+    are_alike(changes, directives, one, two) == are_alike(changes, rewordings, one, two)
+  }
+}
+
+proof fn nothing_is_omitted(changes: [Change], directives: Directives, at: Int) {
+  require every other: Int { directives.get(other) is not some(:omit(_)) }
+  claim not is_omitted(changes, directives, at)
+  decreases at
+
+  if not 0 <= at < changes.size { return }
+  prove every target in changes[at].fixes {
+    if target < at { not is_omitted(changes, directives, target) }
+  } by {
+    nothing_is_omitted(changes, directives, target)
+  }
 }
 
 // The rest start from the messages as they're written, and so cover linking and the last release.

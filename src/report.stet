@@ -2,6 +2,7 @@
 import ./corrections { Correction }
 import ./directives { Directive, Directives }
 import ./history { Change }
+import ./index { may_mean }
 import ./links { are_links }
 import ./messages { Message, is_split, lines_of }
 import ./outcomes { Outcome, is_right }
@@ -35,6 +36,15 @@ spec fn is_report_on(
     }
 }
 
+spec fn is_heeded(correction: Correction, entry: Entry) -> Bool {
+  match correction.form {
+    :rewrite(_) => entry.change.message.problem is none
+    :directive(directive) => entry.directive == directive
+      and (directive is :reword(_)
+        or every verdict in entry.verdicts { verdict.outcome.news() is none })
+  }
+}
+
 // The report starts from the release named `since`, or else from the last one.
 pub fn Report.new(
   text: Str,
@@ -56,6 +66,15 @@ pub fn Report.new(
         platforms,
         since,
       )
+  }
+
+  // Whatever message an entry's id means, a rewrite leaves it clear, and an `omit` unannounced.
+  claim if succeeds {
+    every correction in given, at in 0..result.entries.size {
+      if may_mean(messages.parse(text), correction.id, at) {
+        is_heeded(correction, result.entries[at])
+      }
+    }
   }
 
   // Each message in the text has one entry.
