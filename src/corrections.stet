@@ -160,17 +160,16 @@ pub spec fn is_typed_over(message: Message, original: Message, typed: Message) -
     }
 }
 
-// Each of the first `count` corrections that's a rewrite is made, and nothing else is changed.
+// Each rewrite is made, and nothing else is changed.
 pub spec fn are_rewritten(
   found: [Message],
   parsed: [Message],
   corrections: [Correction],
   positions: [Size],
-  count: Int,
 ) -> Bool {
   found.size == parsed.size
-    and 0 <= count <= min(corrections.size, positions.size)
-    and (every n in 0..count {
+    and positions.size == corrections.size
+    and (every n in 0..corrections.size {
       if corrections[n].form is :rewrite(typed) {
         positions[n] < parsed.size
           and is_typed_over(found[positions[n]], parsed[positions[n]], typed)
@@ -178,7 +177,7 @@ pub spec fn are_rewritten(
     })
     and every at in 0..parsed.size {
       found[at] == parsed[at]
-        or any n in 0..count { positions[n] == at and corrections[n].is_rewrite() }
+        or any n in 0..corrections.size { positions[n] == at and corrections[n].is_rewrite() }
     }
 }
 
@@ -189,12 +188,10 @@ pub fn rewrite(
   positions: [Size],
 ) -> List<Message> {
   proved require are_positions(positions, parsed, corrections)
-  claim are_rewritten(result, old parsed, corrections, positions, corrections.size)
+  claim are_rewritten(result, old parsed, corrections, positions)
   claim every at in 0..result.size { result[at].line_number == (old parsed)[at].line_number }
 
   for n, correction in corrections {
-    invariant are_rewritten(parsed, old parsed, corrections, positions, n)
-
     :rewrite(typed) = correction.form else continue
     edit message = parsed[positions[n]]
     message = Message {
@@ -223,19 +220,18 @@ pub fn check_rewrites(changes: [Change], corrections: [Correction], positions: [
   }
 }
 
-// They're just the directives among the first `count` corrections, each under its own message.
+// They're just the directives among the corrections, each under its own message.
 pub spec fn are_directives(
   found: Directives,
   corrections: [Correction],
   positions: [Size],
-  count: Int,
 ) -> Bool {
-  0 <= count <= min(corrections.size, positions.size)
-    and (every n in 0..count {
+  positions.size == corrections.size
+    and (every n in 0..corrections.size {
       if corrections[n].form is :directive(directive) { found.get(positions[n]) == directive }
     })
     and every at, _ in found {
-      any n in 0..count { positions[n] == at and not corrections[n].is_rewrite() }
+      any n in 0..corrections.size { positions[n] == at and not corrections[n].is_rewrite() }
     }
 }
 
@@ -247,9 +243,7 @@ pub fn directives_for(
 ) -> Directives {
   proved require positions.size == corrections.size and every at in positions { at < changes.size }
   proved require are_distinct(positions, corrections)
-  claim if succeeds {
-    are_directives(result, corrections, positions, corrections.size)
-  }
+  claim if succeeds { are_directives(result, corrections, positions) }
 
   claim fails == any n in 0..corrections.size {
     not corrections[n].is_rewrite()
@@ -258,8 +252,6 @@ pub fn directives_for(
 
   var found = Map<Int, Directive>()
   for n, correction in corrections {
-    invariant are_directives(found, corrections, positions, n)
-
     :directive(directive) = correction.form else continue
     if changes[positions[n]].message.kind is not :feat | :fix | :perf {
       fail correction.refusal(:unsuitable_type)
