@@ -53,14 +53,9 @@
 - Control characters, and bytes that aren't UTF-8, are shown as U+FFFD in the tester's list. In a summary or an id, they make the message need review.
 
 ## Corrections
-- Entries come in any order, and name a message as a `Reverts` label would. Each is a rewrite, a `reword` or an `omit`.
-- A rewrite replaces a message's heading, prose and labels, even if it's been released. The message keeps its id, place and line number.
-- A change's public words are its `reword`, or else its summary. Two changes match if their summaries are equal, or their public words are.
-- An omitted change stays out of the public notes, and so does any change whose `Fixes` label names an omitted one. Its verdict only changes where it would be announced or held.
-- The corrections are refused for text above the first entry, an id that doesn't mean exactly one message, a rewritten message that can't be classified, a message's second rewrite or second other entry, and a `reword` or an `omit` that's empty, damaged, longer than a line or not for a `feat`, `fix` or `perf`.
 - An entry's `===` line holds one id and nothing else, so no list and no subject in brackets. It may name a release or an unclear message.
 - `reword` and `omit` are read as a heading's type is, so a scope or a `!` has no effect, and a tab becomes a space.
-- An omitted change still has public words to be matched by. A change that's reworded is no longer matched by another's rewording to its old summary.
+- A change's public words are its `reword`, or else its summary, even if it's omitted. Summaries are only compared with summaries, and public words with public words.
 - A follow-up of an omitted change is omitted on every platform, even one that the omitted change isn't for.
 - A refusal gives the id as the entry has it, and the line of its `===`. Of two entries that clash, it gives the later. Of several rewritten messages that can't be classified, it gives the first in the main file, since the others may only be unclear for naming it.
 - If a rewritten message had no heading, `rewritten from:` has nothing after it.

@@ -6,8 +6,9 @@ Reads a mobile app's change messages, and works out what's really new for users 
     tmp/release-notes example/changes.txt                                # both documents
     tmp/release-notes example/changes.txt --only public --platform ios   # for one store
     tmp/release-notes example/changes.txt --only testers --since 4.1     # from a named release
+    tmp/release-notes changes.txt --corrections corrections.txt          # with the crew's own edits
 
-The first prints [example/notes.txt](example/notes.txt). With no file, it reads standard input. The exit code is 0 if all is well, 1 if the documents were written but some messages need review (as one in the example does), 2 for a bad option, file or release, and 3 if output was lost. A closed pipe ends it quietly with 141.
+The first prints [example/notes.txt](example/notes.txt). With no file, it reads standard input. The exit code is 0 if all is well, 1 if the documents were written but some messages need review (as one in the example does), 2 for a bad option, file, correction or release, and 3 if output was lost. A closed pipe ends it quietly with 141.
 
 ## The file
 Messages go oldest first. Keep the older ones in the file, since later ones refer to them. Each has `===` and an id, a heading, any prose, and then any labels:
@@ -40,14 +41,14 @@ A label can be repeated, or list several values with commas. `Bug`, `Cc`, `Chang
 
 A fix or a speed-up is about what its `Fixes` label names, or else its features, or else the released app. But if every message with a certain feature is a fix or a speed-up, leaving aside switches and reversals, that feature only says when users get them. Every message in the file counts, on any platform, even one that's undone or needs review.
 
-The public notes use the heading's summary, and never the prose. If a platform's users lose a change, for any reason, and another of the same type with exactly the same summary would be announced to them, it takes the first one's place and neither is announced. A summary that's only used again, with nothing lost, is still announced. A feature isn't announced as gone while that platform's users still have another with exactly the same summary.
+The public notes use the heading's summary, unless it's reworded, and never the prose. If a platform's users lose a change, for any reason, and another of the same type with exactly the same summary would be announced to them, it takes the first one's place and neither is announced. A summary that's only used again, with nothing lost, is still announced. A feature isn't announced as gone while that platform's users still have another with exactly the same summary.
 
 git's own reversals and short hashes are understood, so the file can come from a repository:
 
     git log --reverse --topo-order --no-merges --format='=== %H%n%w(0,2,2)%B' > changes.txt
 
 ## Review
-A message with an unknown type, label, platform or id goes to **Needs review**, with the reason. So does any news that its labels may have been meant to undo or switch off. Mend the message in the file, and run the command again.
+A message with an unknown type, label, platform or id goes to **Needs review**, with the reason. So does any news that its labels may have been meant to undo or switch off. Mend the message in the file, or rewrite it in the corrections, and run the command again.
 
 A line that only looks like a label needs review too, such as `Feature flag: dark` or `- Feature: maps, tiles`. That's two words before a colon, one of which is `Feature`, `Platform`, `Fixes` or `Reverts`, and then single words with commas between them.
 
@@ -62,7 +63,36 @@ If one comes after the release that a platform's notes start from, all of that p
 
 A message whose `===` line is missing or mistyped runs into the one above. If its heading is recognized, the two go to review as one, which has both their types and all their labels.
 
+## Corrections
+`--corrections FILE` reads a second file, which the crew keeps. Its entries come in any order, and aren't listed or counted as messages. Each begins with `===` and a message's id, which can be a short git hash:
+
+    === 115
+    fix: Tweak the spacing
+
+    Platform: ios
+
+    === 115
+    reword: Headlines no longer overlap
+
+    === 111
+    omit: Only staff saw this
+
+| Entry | Meaning |
+|-|-|
+| A heading, any prose and any labels | A rewrite. It replaces all of the message's own, as if typed there, even if it's been released. The message keeps its id, place and line number. |
+| `reword: WORDS` | The public notes show these words in place of the summary. Wherever one change can take another's place, two match if their summaries are equal, or the words that the public would see are. |
+| `omit: REASON` | The change stays out of the public notes, under every heading. So does any change whose `Fixes` label names an omitted one, but a `Feature` label passes nothing on. Users still get it, so it can take another's place. |
+
+The tester's list shows a rewritten message's new heading, and adds `rewritten from:` and `reworded as:` below the verdicts. Where an omitted change would be announced or held, it's under "In this release, but not announced", with its reason or the omitted change that it follows up. `reword` and `omit` ignore case, mend no unclear message, and are unknown types in the main file.
+
+No documents are written, and the exit code is 2, if the corrections can't be read or have text above the first entry. The same goes for these faults, which are reported with one entry's line number and id:
+- an id doesn't mean exactly one message;
+- a rewritten message can't be classified, once all rewrites are made;
+- a message has two rewrites, or two entries that aren't rewrites;
+- a `reword` or an `omit` has empty or damaged text, or a further line that isn't blank, or its message isn't a `feat`, a `fix` or a `perf` after any rewrite.
+
 ## Limits
+- A message with no id, or a repeated one, can't be corrected. Nor can one that's hidden in another, and a rewrite of that other drops it.
 - A message whose type can't be read holds back only what its labels name. `relaese: 4.1`, or `revrt: No quotes` with no label, goes to review and holds back nothing.
 - Other lines that read like prose are prose, and neither need review nor have any effect: `Feature dark mode`, "This also reverts commit 2.", and a misspelled label or an unmarked `Feat: Maps` with prose below it.
 - A line that starts with a small letter, has no colon and ends with punctuation is taken for the end of a sentence, so `platform iOS.` is prose.
@@ -73,32 +103,41 @@ A message whose `===` line is missing or mistyped runs into the one above. If it
 - A misspelled `Feature` label doesn't count. If a `feat` has `Featrue: dark` or `Feature flag: dark`, its fixes may seem to have that switch to themselves, and be announced when it's switched on.
 
 ## What's proved
-These hold for any text, on each platform, with or without `--since`. They take each message's type, summary, labels and any second heading as they were read, and stop at what's chosen for printing. They say nothing of a run that panics or runs out of memory. The claims on `Report.new` join the stages, and src/promises.stet has the spec's own wording.
+These hold for any text, on each platform, with or without `--since`. They take each message's type, summary, labels and any second heading or mistyped marker as they were read, and each correction too, and stop at what's chosen for printing. They say nothing of a run that panics or runs out of memory. The claims on `Report.new` join the stages, and src/promises.stet has the spec's own wording.
 
 **Reading and linking** (src/messages.stet, src/index.stet, src/links.stet, src/releases.stet)
 - There's one message for each `===` marker that's typed correctly, in the file's order, and one more if there's text above the first. One that can be classified has its marker's id, a known type, and the labels that its type needs.
-- Linking keeps each message as it was read, except that it may find a problem. It finds one just when an id is repeated, a switch names a feature that no change has, a `Reverts` or `Fixes` id doesn't mean exactly one earlier message that's clear and of a suitable type, or no platform is left. A reversal's own `Fixes` label is ignored.
+- Linking keeps each message as it was read or rewritten, except that it may find a problem. It finds one just when an id is repeated, a switch names a feature that no change has, a `Reverts` or `Fixes` id doesn't mean exactly one earlier message that's clear and of a suitable type, or no platform is left. A reversal's own `Fixes` label is ignored.
 - `Reverts` and `Fixes` lead to just the messages with those ids, or else to the git hashes that they abbreviate. A fix or a reversal is only for the platforms of what it names.
 - The messages that may affect anything are exactly those listed under Review.
 - The notes start from the platform's last release that can be classified, or its last with the version that `--since` names. They're refused just when a platform has no such version.
+
+**Corrections** (src/corrections.stet, src/omissions.stet)
+- Once they're read, they're refused just for a bad id, a second entry of the same sort, a rewritten message that can't be classified, or a `reword` or an `omit` for the wrong type.
+- A rewritten message is just what its entry says, with its own id, place and line number, and no other message changes. All the rules here then apply to it as to any other.
+- Rewording and omitting never get a change announced that wouldn't be with the rewrites alone.
+- A change with an `omit` is never announced or held, and nor is any that follows it up through `Fixes` labels. Omitting changes no other verdict.
 
 **What's announced** (src/rules.stet, src/outcomes.stet, src/doubts.stet)
 - A change that's made since the last release, and undone by a reversal that still stands, isn't announced. Undoing that reversal brings it back, unless another still stands.
 - A feature is announced as new just when users get it and didn't have it, and as gone just when they lose it. Users don't get a change that's switched off, or is for another platform.
 - A fix or a speed-up is announced just when it's new to users, and they had and still have what its `Fixes` label names, or else its features, apart from any that only fixes, speed-ups, switches and reversals have. One with neither counts as being about the released app. A fix to a fix or to another follow-up also needs users to have what that one is about. Having a feature means having a `feat` with that label, or any change with it if the file has no such `feat`.
-- Those rules have two exceptions. First, if a change would be announced while users lose one of the same type and summary, neither is announced or held, and each names its first match in the file. Otherwise a lost feature isn't announced or held if users keep another with its summary, and it names the first of those. So no feature is called no longer available while users have one with the same summary, new or old.
-- Second, news is held for review just when an unclear message's labels lead to it, or one since the release may affect anything. Labels lead to what they revert, on through chains of reversals, to features that no later switch settles, and to fixes of any of those. A held change points to a message whose labels lead to it, or else to the first since the release that may affect anything.
+- Those rules have three exceptions. First, if a change would be announced while users lose one of the same type that matches it, by summary or by public words, neither is announced or held, and each names its first match in the file. Otherwise a lost feature isn't announced or held if users keep another that matches it, and it names the first of those. So no feature is called no longer available while users have one with the same summary or public words, new or old.
+- Second, what's left is omitted just when it has an `omit` or follows up an omitted change. It gives its own reason, or else the first omitted change that it's linked to.
+- Third, other news is held for review just when an unclear message's labels lead to it, or one since the release may affect anything. Labels lead to what they revert, on through chains of reversals, to features that no later switch settles, and to fixes of any of those. A held change points to a message whose labels lead to it, or else to the first since the release that may affect anything.
 - An unclear message is never announced. It goes to review just when it came after the release, or one of its features has been switched on since.
-- The lines that are chosen for the public notes are exactly those announcements, each with its platforms.
+- The lines that are chosen for the public notes are exactly those announcements, each with its public words and its platforms.
 
 **The tester's list** (src/snapshot.stet, src/outcomes.stet, src/tester_list.stet)
 - Each message is given the true reason, such as undone, switched off, for another platform or dealt with earlier. The reason names the first reversal that stands, or the first feature that's off. The rules leave no choice of reason, except in which of several unclear messages a held change points to.
-- Each message is put in exactly one section, the first that fits it on any platform, and a section keeps the file's order.
+- Each message, even an omitted one, is put in exactly one section, the first that fits it on any platform, and a section keeps the file's order.
 
 ## What's only tested
-- Splitting the text into lines, which lines count as blank, and reading a message's heading, prose and labels, including which faults in them send it to review. That covers git's sentence, labels with no colon or a word too many, and mistyped markers. A reversal or a `disable` is proved to hold all news once an unknown closing label is found in it, but finding that label is only tested.
+- Splitting the text into lines, which lines count as blank, and reading a message's heading, prose and labels, including which faults in them send it to review. That covers git's sentence, labels with no colon or a word too many, and mistyped markers. A reversal or a `disable` is proved to hold all news once an unknown closing label is found in it, but finding that label is only tested. So is finding a heading below a mistyped marker.
+- Reading the corrections: telling the three forms apart, and refusing text above the first entry or a faulty `reword` or `omit` line. So it's only tested that rewrites give the same notes as editing the file's text by hand. So is which entry a refusal blames.
+- That a `Fixes` label's links keep the label's order.
 - The wording and layout of both documents, and the order of the public notes' lines.
 - The options and the exit code.
 - That the program never panics. Indexes and arithmetic are checked as it runs.
 
-Generated histories are run from text to output, and compared with a slow model (src/model.tests). They have up to two features on a message, repeated summaries and `--since`, for both platforms and for each alone. Both documents have to match the model's exactly. With unclear messages, the public notes, the review section's members and the exit code do. Other tests read messages in generated spellings, damaged labels and jumbles of lines, and break markers to see that no more is announced. Scripts run the built program on a real git log, and on 250,000 messages, which take about a second and 320 MB.
+Generated histories are run from text to output, and compared with a slow model (src/model.tests). They have up to two features on a message, repeated summaries, rewordings, omissions and `--since`, for both platforms and for each alone. Both documents have to match the model's exactly. With unclear messages, the public notes, the review section's members and the exit code do. Other tests read messages in generated spellings, damaged labels and jumbles of lines, break markers to see that no more is announced, and compare rewrites with files edited by hand. Scripts run the built program on a real git log, and on 250,000 messages, which take about a second and 350 MB, or 410 MB with 180,000 corrections.
