@@ -1,7 +1,7 @@
 # Notes
 
 ## Open questions about the spec
-- Should a rewrite be refused if its message hides another behind a mistyped marker? Today it replaces both, as an edit by hand would, so a hidden reversal is dropped and the hold on the news ends. The hidden message has no id of its own that a correction could name.
+- Should two summaries that differ only in their request numbers match, so that one change takes the other's place? Today they do, even if one is reworded. If they didn't, a feature that's landed again would be both new and no longer available (rule 8), or a `reword` could get it announced (rule 11). So a released `Fewer crashes (#1)` that's undone also keeps a new `Fewer crashes (#2)` out of the notes.
 
 ## Rules that must always hold
 1. A change that's made and undone within one release never reaches the public notes.
@@ -11,11 +11,13 @@
 5. Users hear about each feature that's new to them, unless the crew omits it, and never about one that they already have.
 6. Every message is in the tester's list exactly once.
 7. A message that can't be classified is never announced. If it came after the last release, it goes to review.
-8. On one platform, the notes never call the same thing both new and no longer available. Nor do they call a feature no longer available while that platform's users have one with the same summary, or the same public words.
+8. On one platform, the notes never call the same thing both new and no longer available. Nor do they call a feature no longer available while that platform's users have one with the same summary, request numbers aside, or the same public words.
 9. While an unclear message since a platform's release may affect anything, that platform's notes announce nothing. A reversal or a `disable` with an unknown closing label is always such a message, and so is one with a second heading just below a mistyped marker.
 10. With only rewrites, none refused, the public notes are exactly those of the file edited by hand.
 11. Rewording or omitting never gets a change announced that wouldn't be with the rewrites alone.
 12. An omitted change never reaches the public notes, and is still in the tester's list exactly once.
+13. The public notes never show a summary's request number, and never lose any other part of it.
+14. The tester's list shows every heading in full.
 
 ## Other rules
 - The file's format is the one that README.md describes.
@@ -34,6 +36,7 @@
 - A fix or a reversal is only for the platforms of what it names. If that leaves none, it needs review.
 - A reversal's `Feature` and `Fixes` labels have no effect. Nor does a heading's scope or `!`.
 - Types, label names, platforms and features ignore case. Ids and versions don't. Only an id that's a whole git hash can be abbreviated, to seven digits or more.
+- A tab in a summary counts as a space, so it can begin a request number. No other blank can, such as a no-break space.
 - Announcements with the same public words, under the same heading, share a line. Lines keep the file's order.
 - A message that fares differently on each platform is listed once, in the earliest section that fits, with a line for each platform.
 - These need review too: a repeated id; a label that's followed by prose, lacks its colon or doesn't suit the type; a second heading in the prose; naming a later or an unclear message, or a release; fixing a reversal or a switch; and switching a feature that no change has.
@@ -55,7 +58,7 @@
 ## Corrections
 - An entry's `===` line holds one id and nothing else, so no list and no subject in brackets. It may name a release or an unclear message.
 - `reword` and `omit` are read as a heading's type is, so a scope or a `!` has no effect, and a tab becomes a space.
-- A change's public words are its `reword`, or else its summary, even if it's omitted. Summaries are only compared with summaries, and public words with public words.
+- A change's public words are its `reword`, or else its summary without its request numbers, even if it's omitted. Summaries are only compared with summaries, and public words with public words. So `reword: Maps (#1)` doesn't match another change's summary `Maps (#1)`, which users read as `Maps`.
 - A follow-up of an omitted change is omitted on every platform, even one that the omitted change isn't for.
 - A refusal gives the id as the entry has it, and the line of its `===`. Of two entries that clash, it gives the later. Of several rewritten messages that can't be classified, it gives the first in the main file, since the others may only be unclear for naming it.
 - If a rewritten message had no heading, `rewritten from:` has nothing after it.
