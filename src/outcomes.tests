@@ -307,6 +307,18 @@ test "a summary has to match exactly" {
   expect outcomes == [:removed(:undone(2)), :earlier, :reversal, :added]
 }
 
+test "a change that's landed again matches, whatever request numbers the two have" {
+  change = each(feat, "fix: Crash", "perf: Quicker")
+  first = "{change}{each("", " (#1)")}"
+  second = "{change}{each("", " (#2)", " (#1) (#2)")}"
+  expect outcomes_on(:ios, [first, release, undo(0), second])
+    == [:replaced(3), :earlier, :reversal, :replaces(0)]
+}
+
+test "a lost feature isn't called gone while users keep it under another request number" {
+  expect outcomes_on(:ios, ["{feat} (#1)", "{feat} (#2)", release, undo(0)])[0] == :replaced(1)
+}
+
 test "a label still means the message that it names, and not one that's like it" {
   expect outcomes_on(:ios, [feat, release, undo(0), feat, fix(0), fix(3)])[4..]
     == [:out(:moot(2)), :folded]

@@ -10,6 +10,7 @@ import ./outcomes { Outcome, is_right }
 import ./platforms { Platform }
 import ./releases { Baseline, is_baseline }
 import ./replacements { are_alike }
+import ./request_numbers { without_numbers }
 import ./rules { users_have }
 
 // `reversal` is a sound reversal of `target` on this platform, and nothing reverts it in turn.
@@ -26,11 +27,12 @@ pub spec fn has_last_word(
     and every change in changes { not change.reverts.has(reversal) }
 }
 
-// The two changes have the same summary, or would have the same line in the public notes.
+// The two changes have the same summary, request numbers aside, or would have the same line in the
+// public notes.
 pub spec fn read_alike(changes: [Change], directives: Directives, at: Int, other: Int) -> Bool {
   one = changes.get(at)?.message else return false
   two = changes.get(other)?.message else return false
-  one.summary == two.summary
+  without_numbers(one.summary) == without_numbers(two.summary)
     or words_for(one, directives.get(at)) == words_for(two, directives.get(other))
 }
 

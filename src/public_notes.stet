@@ -1,5 +1,5 @@
-// Writes the notes that users read. They hold summaries or the crew's words for them, and nothing
-// else from any message.
+// Writes the notes that users read. They hold summaries without their request numbers, or the
+// crew's words for them, and nothing else from any message.
 import ./directives { public_words, words_for }
 import ./outcomes { News }
 import ./platforms { Platform }

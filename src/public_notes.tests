@@ -42,3 +42,8 @@ test "a feature that users lose is announced in its own words" {
   text = "=== a\nfeat: Maps\n=== r\nrelease: 1.0\n=== b\nrevert: It crashes\nReverts: a"
   expect notes_for(text, Platform.all) == "What's new\n\nNo longer available\n- Maps\n"
 }
+
+test "a tab can begin a request number, but a no-break space can't" {
+  text = "=== a\nfeat: Maps\t(#1) \r\n=== b\nfeat: Tiles\u{a0}(#2)\n=== c\nfeat:   (#3)"
+  expect notes_for(text, [:ios]) == "What's new\n\nNew\n- Maps\n- Tiles\u{a0}(#2)\n- (#3)\n"
+}

@@ -1,9 +1,11 @@
 // A change can be taken out and landed again under a new id, or users can lose one of two features
 // that are alike, and they then see no difference. This finds such changes, by their type and
-// either their summary or their public words.
+// either their summary or their public words. A change that's landed again gets a new request
+// number, so summaries are compared without them.
 import ./directives { Directive, Directives, public_words, words_for }
 import ./history { Change }
 import ./messages { Kind }
+import ./request_numbers { without_numbers }
 
 // Whether a change would be announced as users get it, is one that they lose, or is a feature that
 // they keep.
@@ -15,7 +17,7 @@ pub spec fn are_alike(changes: [Change], directives: Directives, at: Int, other:
   ours = changes[at].message
   theirs = changes[other].message
   ours.kind == theirs.kind
-    and (ours.summary == theirs.summary
+    and (without_numbers(ours.summary) == without_numbers(theirs.summary)
       or words_for(ours, directives.get(at)) == words_for(theirs, directives.get(other)))
 }
 
@@ -65,7 +67,8 @@ pub fn find(changes: [Change], directives: Directives, sides: [Side?]) -> List<S
     }
   }
 
-  // With no directives, the public words are the summaries, so one search covers both.
+  // With no directives, the public words are the summaries as they're compared, so one search
+  // covers both.
   by_words = first_of_each(changes, directives, sides)
   by_summary: Map<Likeness, Size> = if directives.is_empty() {
     Map()
