@@ -1,6 +1,6 @@
 // Draws histories for the model, and writes them out as change files.
 import random
-import ./model { Fault, Flag, Step, Type, is_for, is_work, summary_of }
+import ./model { Fault, Flag, Step, Type, is_for, is_work, summary_of, title_of }
 import ./platforms { Platform }
 
 fn labels(name: Str, values: [Text], is_repeated: Bool) -> Text {
@@ -123,12 +123,20 @@ pub fn history_with_follow_ups(edit rng: random.Rng) -> List<Step> {
   steps
 }
 
+// There are few numbers to draw from, so that summaries often differ only in them, and sometimes
+// don't differ at all.
+pub fn add_request_numbers(edit rng: random.Rng, edit steps: List<Step>) {
+  for edit step in steps {
+    step.requests = List.filled_by(rng.below(3), _ => 9 + rng.below(2))
+  }
+}
+
 // Rewords or omits some changes. The words are often another's summary or rewording, so that they
 // match.
 pub fn add_directives(edit rng: random.Rng, edit steps: List<Step>) {
   choices = [
     "Better words",
-    summary_of(steps, steps.size - 1),
+    title_of(steps, steps.size - 1),
     summary_of(steps, rng.below(steps.size)),
   ]
   for edit step in steps {

@@ -2,7 +2,8 @@
 import random
 import server/scenarios { CommandResult, run_command, start_command, write_file }
 import ./histories {
-  add_directives, corrections_of, draw_since, history_with_repeats, marker_lines, spoil, text_of,
+  add_directives, add_request_numbers, corrections_of, draw_since, history_with_repeats,
+  marker_lines, spoil, text_of,
 }
 import ./model { expected_list, expected_notes, heading_for, holders, is_up_for_review, start_of }
 
@@ -1588,10 +1589,12 @@ test "the options and the exit code agree with the model" (
   only: Platform?,
   is_spoiled: Bool,
   is_corrected: Bool,
+  is_numbered: Bool,
 ) with scenarios {
   var rng = random.new(seed)
   var steps = history_with_repeats(edit rng)
   if is_spoiled { spoil(edit rng, edit steps) }
+  if is_numbered { add_request_numbers(edit rng, edit steps) }
   if is_corrected { add_directives(edit rng, edit steps) }
   since = draw_since(edit rng, steps)
   platforms: List<Platform> = if only is some(platform) { [platform] } else { [:ios, :android] }

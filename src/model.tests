@@ -18,18 +18,24 @@ pub data Step {
   flags: List<Flag> = [],
   targets: List<Int> = [],
   named_after: Int? = none,  // the message whose summary it uses again
+  requests: List<Int> = [],  // the request numbers that its summary ends in
   fault: Fault? = none,
   reworded_as: Text? = none,
   has_omit: Bool = false,
 }
 
-pub fn summary_of(steps: [Step], at: Int) -> Text { "Change {steps[at].named_after else at}" }
+// A summary, up to its request numbers.
+pub fn title_of(steps: [Step], at: Int) -> Text { "Change {steps[at].named_after else at}" }
 
-fn words_of(steps: [Step], at: Int) -> Text { steps[at].reworded_as else summary_of(steps, at) }
+pub fn summary_of(steps: [Step], at: Int) -> Text {
+  title_of(steps, at) + steps[at].requests.map(number => " (#{number})").join("")
+}
+
+fn words_of(steps: [Step], at: Int) -> Text { steps[at].reworded_as else title_of(steps, at) }
 
 fn are_alike(steps: [Step], at: Int, other: Int) -> Bool {
   steps[at].kind == steps[other].kind
-    and (summary_of(steps, at) == summary_of(steps, other)
+    and (title_of(steps, at) == title_of(steps, other)
       or words_of(steps, at) == words_of(steps, other))
 }
 

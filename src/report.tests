@@ -1,8 +1,8 @@
 // Compares the documents with the model, on generated histories.
 import random
 import ./histories {
-  add_directives, corrections_of, draw_since, draw_step, history_with_follow_ups,
-  history_with_repeats, marker_lines, spoil, text_of, well_formed_history,
+  add_directives, add_request_numbers, corrections_of, draw_since, draw_step,
+  history_with_follow_ups, history_with_repeats, marker_lines, spoil, text_of, well_formed_history,
 }
 import ./model {
   Fault, Step, expected_list, expected_notes, heading_for, holders, is_omitted, is_up_for_review,
@@ -78,11 +78,22 @@ test "both documents match the model when there are directives" (seed: u64) {
   }
 }
 
+test "both documents match the model when there are request numbers" (seed: u64) {
+  var rng = random.new(seed)
+  for n in 0..10 {
+    var steps = history_with_repeats(edit rng)
+    add_request_numbers(edit rng, edit steps)
+    if n % 2 == 0 { add_directives(edit rng, edit steps) }
+    expect_model_agrees(steps, platform_choices[n % 3], draw_since(edit rng, steps))
+  }
+}
+
 test "directives never get a change announced, even among unclear messages" (seed: u64) {
   var rng = random.new(seed)
   for _ in 0..10 {
     var steps = history_with_repeats(edit rng)
     spoil(edit rng, edit steps)
+    if rng.below(2) == 0 { add_request_numbers(edit rng, edit steps) }
     add_directives(edit rng, edit steps)
     plain = Report(text_of(steps), Platform.all, none)
     report = Report(text_of(steps), Platform.all, none, corrections.parse(corrections_of(steps)))
@@ -189,6 +200,56 @@ test "a jumble of lines loses no message, and puts only summaries in the public 
   for line in public_notes.write(report).lines() {
     expect line is "What's new" | "" | "Nothing to announce." | "New" | "Improved" | "Fixed"
       | "No longer available" | "- Maps" | "- Maps (iOS)" | "- Maps (Android)"
+  }
+}
+
+const summary_scraps: List<Text> = [
+  " (#1)",
+  "  (#23)",
+  "(#4)",
+  " (#)",
+  " (#",
+  " (",
+  " ",
+  "(",
+  "#",
+  "5",
+  ")",
+  ".",
+  "地",
+  "２",
+  "\u{a0}",
+]
+
+// Whether the text is just request numbers, or is empty. Unlike the program, this reads forward.
+fn is_only_numbers(text: Str) -> Bool {
+  if text.is_empty() { return true }
+  (number, some(rest)) = text.cut(')') else return false
+  (gap, some(digits)) = number.cut_text("(#") else return false
+  gap.size > 0
+    and gap.bytes.all(byte => byte == ' ')
+    and digits.size > 0
+    and digits.bytes.all(byte => byte is '0'..='9')
+    and is_only_numbers(rest)
+}
+
+fn expected_words(summary: Str) -> Str {
+  for at in 0..summary.size {
+    if summary.is_boundary(at) and is_only_numbers(summary[at..]) { return summary[..at] }
+  }
+
+  summary
+}
+
+test "users lose just a summary's request numbers, and testers nothing of its heading" (seed: u64) {
+  var rng = random.new(seed)
+  for _ in 0..20 {
+    ending = List.filled_by(rng.below(7), _ => summary_scraps[rng.below(summary_scraps.size)])
+    summary = "{["Maps", "(#6)", "é"][rng.below(3)]}{ending.join("")}{[")", " (#7)"][rng.below(2)]}"
+    report = Report("=== a\nfeat(maps)!: {summary}", Platform.all, none)
+    expect public_notes.write(report) == "What's new\n\nNew\n- {expected_words(summary)}\n"
+    expect tester_list.write(report)
+      .ends_with("\n- a, line 1: feat(maps)!: {summary}\n  announced as new\n")
   }
 }
 
