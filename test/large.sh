@@ -97,3 +97,25 @@ awk 'BEGIN {
 printf "What's new\n\nNew\n- Search\n" | diff - out
 "$PROGRAM" --only testers --corrections corrections in > out
 grep -qx '  omitted, as it follows up f60000' out
+
+# Every feature is landed again under a new request number, and each fix has one of its own. One
+# summary ends in a million numbers, and another only nearly does.
+awk 'BEGIN {
+  for (n = 1; n <= 60000; n++) printf "=== a%d\nfeat: Again %d (#%d)\n", n, n, n
+  print "=== v\nrelease: 1.0"
+  for (n = 1; n <= 60000; n++) {
+    printf "=== r%d\nrevert: Redo\nReverts: a%d\n", n, n
+    printf "=== b%d\nfeat: Again %d (#%d)\n", n, n, 60000 + n
+    printf "=== f%d\nfix: Fewer crashes (#%d)\n", n, 120000 + n
+  }
+}' > in
+
+numbers=$(awk 'BEGIN { for (n = 1; n <= 1000000; n++) printf " (#%d)", n }')
+printf '=== x\nfeat: Search%s\n=== y\nfeat: Maps%s.\n' "$numbers" "$numbers" >> in
+
+"$PROGRAM" --only public in > out
+printf "What's new\n\nNew\n- Search\n- Maps%s.\n\nFixed\n- Fewer crashes\n" "$numbers" | cmp - out
+
+"$PROGRAM" --only testers in > out
+grep -v -e '^=== ' -e '^Reverts: ' in | sort > expected
+sed -n 's/^- [^,]*, line [0-9]*: //p' out | sort | cmp - expected
