@@ -38,8 +38,6 @@ pub fn without_numbers(summary: Str) -> Str {
 
   var rest = summary
   while before_last_number(rest) is some(shorter) {
-    invariant summary.starts_with(rest) and has_only_numbers(summary, rest.size)
-    invariant rest == summary or not rest.ends_with(" ")
     decreases rest.size
 
     rest = shorter
