@@ -43,6 +43,8 @@ A fix or a speed-up is about what its `Fixes` label names, or else its features,
 
 The public notes use the heading's summary, unless it's reworded, and never the prose. If a platform's users lose a change, for any reason, and another of the same type with exactly the same summary would be announced to them, it takes the first one's place and neither is announced. A summary that's only used again, with nothing lost, is still announced. A feature isn't announced as gone while that platform's users still have another with exactly the same summary.
 
+The public notes drop a summary's request numbers, so `Faster sync (#117) (#119)` becomes `Faster sync`. A request number is one or more spaces, then `(#`, one or more of the digits 0 to 9 and `)`, at the very end of a summary. Anything else stays, such as `Maps(#12)` or `Maps (#12).`. Lines that then read the same share a line. Wherever two changes' summaries are compared, their request numbers are left out, so a change that's landed again under a new number isn't announced again. The tester's list shows each heading whole, and a release's version keeps its number, as in `--since '4.1 (#20)'`.
+
 git's own reversals and short hashes are understood, so the file can come from a repository:
 
     git log --reverse --topo-order --no-merges --format='=== %H%n%w(0,2,2)%B' > changes.txt
@@ -80,7 +82,7 @@ A message whose `===` line is missing or mistyped runs into the one above. If it
 | Entry | Meaning |
 |-|-|
 | A heading, any prose and any labels | A rewrite. It replaces all of the message's own, as if typed there, even if it's been released. The message keeps its id, place and line number. |
-| `reword: WORDS` | The public notes show these words in place of the summary. Wherever one change can take another's place, two match if their summaries are equal, or the words that the public would see are. |
+| `reword: WORDS` | The public notes show these words in place of the summary, even if they end in a request number. Wherever one change can take another's place, two match if their summaries are equal, or the words that the public would see are. |
 | `omit: REASON` | The change stays out of the public notes, under every heading. So does any change whose `Fixes` label names an omitted one, but a `Feature` label passes nothing on. Users still get it, so it can take another's place. |
 
 The tester's list shows a rewritten message's new heading, and adds `rewritten from:` and `reworded as:` below the verdicts. Where an omitted change would be announced or held, it's under "In this release, but not announced", with its reason or the omitted change that it follows up. `reword` and `omit` ignore case, mend no unclear message, and are unknown types in the main file.
@@ -92,7 +94,8 @@ No documents are written, and the exit code is 2, if the corrections can't be re
 - a `reword` or an `omit` has empty or damaged text, or a further line that isn't blank, or its message isn't a `feat`, a `fix` or a `perf` after any rewrite.
 
 ## Limits
-- A message with no id, or a repeated one, can't be corrected. Nor can one that's hidden in another, and a rewrite of that other drops it.
+- A message with no id, or a repeated one, can't be corrected. Nor can one that's hidden in another.
+- A rewrite replaces everything under its message's marker, even a message that's hidden there, and isn't refused for that. So a hidden reversal is dropped, and any hold that it put on the news ends.
 - A message whose type can't be read holds back only what its labels name. `relaese: 4.1`, or `revrt: No quotes` with no label, goes to review and holds back nothing.
 - Other lines that read like prose are prose, and neither need review nor have any effect: `Feature dark mode`, "This also reverts commit 2.", and a misspelled label or an unmarked `Feat: Maps` with prose below it.
 - A line that starts with a small letter, has no colon and ends with punctuation is taken for the end of a sentence, so `platform iOS.` is prose.
@@ -127,6 +130,7 @@ These hold for any text, on each platform, with or without `--since`. They take 
 - Third, other news is held for review just when an unclear message's labels lead to it, or one since the release may affect anything. Labels lead to what they revert, on through chains of reversals, to features that no later switch settles, and to fixes of any of those. A held change points to a message whose labels lead to it, or else to the first since the release that may affect anything.
 - An unclear message is never announced. It goes to review just when it came after the release, or one of its features has been switched on since.
 - The lines that are chosen for the public notes are exactly those announcements, each with its public words and its platforms.
+- Unless a change is reworded, its public words are its summary with all the request numbers at its end dropped, and nothing else (src/request_numbers.stet, src/directives.stet).
 
 **The tester's list** (src/snapshot.stet, src/outcomes.stet, src/tester_list.stet)
 - Each message is given the true reason, such as undone, switched off, for another platform or dealt with earlier. The reason names the first reversal that stands, or the first feature that's off. The rules leave no choice of reason, except in which of several unclear messages a held change points to.
@@ -136,8 +140,8 @@ These hold for any text, on each platform, with or without `--since`. They take 
 - Splitting the text into lines, which lines count as blank, and reading a message's heading, prose and labels, including which faults in them send it to review. That covers git's sentence, labels with no colon or a word too many, and mistyped markers. A reversal or a `disable` is proved to hold all news once an unknown closing label is found in it, but finding that label is only tested. So is finding a heading below a mistyped marker.
 - Reading the corrections: telling the three forms apart, and refusing text above the first entry or a faulty `reword` or `omit` line. So it's only tested that rewrites give the same notes as editing the file's text by hand. So is which entry a refusal blames.
 - That a `Fixes` label's links keep the label's order.
-- The wording and layout of both documents, and the order of the public notes' lines.
+- The wording and layout of both documents, and the order of the public notes' lines. So it's only tested that the tester's list shows every heading in full.
 - The options and the exit code.
 - That the program never panics. Indexes and arithmetic are checked as it runs.
 
-Generated histories are run from text to output, and compared with a slow model (src/model.tests). They have up to two features on a message, repeated summaries, rewordings, omissions and `--since`, for both platforms and for each alone. Both documents have to match the model's exactly. With unclear messages, the public notes, the review section's members and the exit code do. Other tests read messages in generated spellings, damaged labels and jumbles of lines, break markers to see that no more is announced, and compare rewrites with files edited by hand. Scripts run the built program on a real git log, and on 250,000 messages, which take about a second and 350 MB, or 410 MB with 180,000 corrections.
+Generated histories are run from text to output, and compared with a slow model (src/model.tests). They have up to two features on a message, repeated summaries, request numbers, rewordings, omissions and `--since`, for both platforms and for each alone. Both documents have to match the model's exactly. With unclear messages, the public notes, the review section's members and the exit code do. Other tests read messages in generated spellings, damaged labels and jumbles of lines, try odd endings on summaries, break markers to see that no more is announced, and compare rewrites with files edited by hand. Scripts run the built program on a real git log, and on 250,000 messages, which take about a second and 350 MB, or 410 MB with 180,000 corrections.
