@@ -106,11 +106,13 @@ No documents are written, and the exit code is 2, if the corrections can't be re
 - A misspelled `Feature` label doesn't count. If a `feat` has `Featrue: dark` or `Feature flag: dark`, its fixes may seem to have that switch to themselves, and be announced when it's switched on.
 
 ## What's proved
-These hold for any text, on each platform, with or without `--since`. They take each message's type, summary, labels and any second heading or mistyped marker as they were read, and each correction too, and stop at what's chosen for printing. They say nothing of a run that panics or runs out of memory. The claims on `Report.new` join the stages, and src/promises.stet has the spec's own wording.
+These rules hold on each platform, with or without `--since`. They're proved from the messages and corrections as they were read, up to what's chosen for printing. The reading and the printing are only tested. So if a label or git's "This reverts commit" is mistaken for prose, a hidden or undone change can still be announced with no warning. [REVIEWS.md](REVIEWS.md) has such cases.
+
+The proofs say nothing of a run that panics or runs out of memory. The claims on `Report.new` join the stages, and src/promises.stet has the spec's own wording.
 
 **Reading and linking** (src/messages.stet, src/index.stet, src/links.stet, src/releases.stet)
-- There's one message for each `===` marker that's typed correctly, in the file's order, and one more if there's text above the first. One that can be classified has its marker's id, a known type, and the labels that its type needs.
-- Linking keeps each message as it was read or rewritten, except that it may find a problem. It finds one just when an id is repeated, a switch names a feature that no change has, a `Reverts` or `Fixes` id doesn't mean exactly one earlier message that's clear and of a suitable type, or no platform is left. A reversal's own `Fixes` label is ignored.
+- Each line that starts with exactly three `=` begins a message, even if it was meant as prose. Any text above the first is one more, and they keep the file's order. One that can be classified has its marker's id, a known type, and the labels that its type needs.
+- Linking keeps each message as it was read or rewritten, except that it may find a problem. It finds one just when an earlier message has the same id, a switch names a feature that no change has, a `Reverts` or `Fixes` id doesn't mean exactly one earlier message that's clear and of a suitable type, or no platform is left. A reversal's own `Fixes` label is ignored.
 - `Reverts` and `Fixes` lead to just the messages with those ids, or else to the git hashes that they abbreviate. A fix or a reversal is only for the platforms of what it names.
 - The messages that may affect anything are exactly those listed under Review.
 - The notes start from the platform's last release that can be classified, or its last with the version that `--since` names. They're refused just when a platform has no such version.
@@ -124,16 +126,22 @@ These hold for any text, on each platform, with or without `--since`. They take 
 **What's announced** (src/rules.stet, src/outcomes.stet, src/doubts.stet)
 - A change that's made since the last release, and undone by a reversal that still stands, isn't announced. Undoing that reversal brings it back, unless another still stands.
 - A feature is announced as new just when users get it and didn't have it, and as gone just when they lose it. Users don't get a change that's switched off, or is for another platform.
-- A fix or a speed-up is announced just when it's new to users, and they had and still have what its `Fixes` label names, or else its features, apart from any that only fixes, speed-ups, switches and reversals have. One with neither counts as being about the released app. A fix to a fix or to another follow-up also needs users to have what that one is about. Having a feature means having a `feat` with that label, or any change with it if the file has no such `feat`.
-- Those rules have three exceptions. First, if a change would be announced while users lose one of the same type that matches it, by summary or by public words, neither is announced or held, and each names its first match in the file. Otherwise a lost feature isn't announced or held if users keep another that matches it, and it names the first of those. So no feature is called no longer available while users have one with the same summary or public words, new or old.
-- Second, what's left is omitted just when it has an `omit` or follows up an omitted change. It gives its own reason, or else the first omitted change that it's linked to.
-- Third, other news is held for review just when an unclear message's labels lead to it, or one since the release may affect anything. Labels lead to what they revert, on through chains of reversals, to features that no later switch settles, and to fixes of any of those. A held change points to a message whose labels lead to it, or else to the first since the release that may affect anything.
+- A fix or a speed-up is announced just when it's new to users, and they had and still have what it's about:
+  - With a `Fixes` label, that's any one of the changes that it names. If that one is itself a fix, a speed-up or a follow-up, users also need what it's about.
+  - Otherwise it's each of its features, leaving out any that only fixes, speed-ups, switches and reversals have. Users need to keep a released `feat` with that label, or any released change with it if the file has no such `feat`.
+  - With neither, it counts as being about the released app, even if the file has no release.
+- Those rules have three exceptions, which apply in this order:
+  - **Replaced.** Two changes match if they have the same type, and the same summary or public words. If one would be announced while users lose its match, neither is announced or held. Nor is a lost feature, if users keep its match. Testers are told the first match in the file, and a new one before one that's kept. So no feature is called no longer available while users have one that matches it.
+  - **Omitted.** What's left is omitted just when it has an `omit` or follows up an omitted change. Testers are told its own reason, or else the first omitted change that it's linked to.
+  - **Held.** Other news is held for review just when an unclear message leads to it, or one since the release may affect anything. Testers are told a message that leads to it, or else the first that may affect anything.
+- An unclear message leads to what it reverts, on through chains of reversals. It leads to a feature's changes if it may switch that feature, or may undo its switch, and no later switch settles it. It also leads to fixes of any of those. Only a switch, a message of unknown type or one that hides another may switch a feature, so an unclear `feat` doesn't hold the rest of its feature.
 - An unclear message is never announced. It goes to review just when it came after the release, or one of its features has been switched on since.
 - The lines that are chosen for the public notes are exactly those announcements, each with its public words and its platforms.
 - Unless a change is reworded, its public words are its summary with all the request numbers at its end dropped, and nothing else (src/request_numbers.stet, src/directives.stet).
 
 **The tester's list** (src/snapshot.stet, src/outcomes.stet, src/tester_list.stet)
 - Each message is given the true reason, such as undone, switched off, for another platform or dealt with earlier. The reason names the first reversal that stands, or the first feature that's off. The rules leave no choice of reason, except in which of several unclear messages a held change points to.
+- One reason says more than is proved. Testers also read that "users never had what it improves" when users had that change and now lose it, even if another takes its place.
 - Each message, even an omitted one, is put in exactly one section, the first that fits it on any platform, and a section keeps the file's order.
 
 ## What's only tested
