@@ -75,3 +75,72 @@ Each of these could mislead users, but may be as intended. I saw each one. The e
 - A change that's hidden in a switch can get a released feature announced again (exit code 1).
 - A rewrite drops a reversal that's hidden in its message, so the undone change is announced.
 - Of two messages with one id, the first is announced (exit code 1), and can't be omitted.
+
+## 2027-01-07, at 2218737
+I looked where the review above didn't, and don't repeat its findings. I tried real repositories with branches, merges, picks and repeated reversals, exported by README.md's command. I also tried unclear messages that a release went out with, invisible characters, an old encoding, repeated and odd options, and a full or closed output. On 6,000 damaged copies of the example, a third with damaged corrections, nothing panicked, and each tester's list had every message exactly once. Ten extreme shapes, such as one message that names 200,000 others, each took under a second.
+
+### Bugs, worst first
+**1. With README.md's git command, a branch that's merged after a release counts as released, if it was first brought up to date from main.** That's what "Update branch" on a pull request does.
+
+    git init -q -b main
+    c() { git commit -q --allow-empty -m "$1" -m "$2"; }
+    c 'chore: Start'
+    git checkout -q -b maps; c 'feat: Maps'; maps=$(git rev-parse HEAD)
+    git checkout -q main; c 'release: 1.0'
+    git checkout -q maps; git merge -q --no-edit main
+    git checkout -q main; git merge -q --no-ff --no-edit maps
+    c 'fix: Maps zoom' "Fixes: $maps"
+    git log --reverse --topo-order --no-merges --format='=== %H%n%w(0,2,2)%B' > changes.txt
+
+- Right answer: Maps is new, and the fix isn't announced, since 1.0 didn't have Maps (NOTES.md, rules 3 and 5). The program says just that if the branch isn't brought up to date.
+- What it did: it announced only "Fixed: Maps zoom", with exit code 0. Maps is under "From earlier releases", though no release's notes had it. The exported file has Maps above the release, and README.md gives no warning about merges.
+- With a `git revert` of Maps in place of the fix, users are told that Maps is no longer available, though they never had it (rule 1).
+- A release that's made on its own branch and merged back does the same. What reached main in the meantime is never announced.
+
+**2. A `Reverts` label loses its later ids, with no warning, if its subjects are quoted in two ways.**
+
+    === 1
+    feat: Maps
+    === 2
+    feat: Search
+    === 3
+    revert: Not ready
+
+    Reverts: 1 ("Maps"), 2 (feat: "Search")
+
+- Right answer: Search isn't announced (rule 1). Either both are undone, or the message needs review.
+- What it did: it announced Search as new, with exit code 0. `2 (“Search")`, with one curly quote, does the same.
+
+**3. In a file that isn't UTF-8, switching on one feature can announce another.** It takes names that differ only outside ASCII, and summaries in ASCII, so it should be rare.
+
+    printf '=== 1\nfeat: Themes\nFeature: тема\n=== 2\nfeat: Chats\nFeature: чаты\n=== 3\nenable: Launch\nFeature: тема\n' | iconv -f UTF-8 -t CP1251 | tmp/main
+
+- Right answer: Chats isn't announced, since its feature is off (rule 4). Either only Themes is, or the messages need review.
+- What it did: it announced both as new, with exit code 0.
+
+The first review's bug 2 also has more forms. A label is ignored in the same way if an invisible U+200B or U+200E begins its line, or U+200B comes before its colon.
+
+### For the owner to decide
+Each of these could mislead users, but may be as intended. I saw each one. The exit code is 0 unless it's given.
+
+**Not in README.md or NOTES.md**
+- README.md's git command drops merges' own messages. So a `release: 1.1` there is lost, and its features are announced again. A `Feature` label there is lost too, and the hidden change is announced.
+- Undoing a merge with `git revert -m 1` holds all news (exit code 1), since the merge isn't in the file. Once a release has gone out with that reversal, a fix to the undone feature is announced.
+- A git subject that's wrapped is cut at its first line. `feat: Photos are no longer⏎limited to ten (#12)` is published as "Photos are no longer".
+- A file that's newest first isn't noticed, unless one message names another. Its oldest changes are announced, and this week's aren't.
+- `--platform ios --platform android` writes Android's notes alone, with nothing to mark its own lines.
+- A second label on a line isn't read as one. With `Refs: #12, Feature: dark`, the hidden change is announced. With `Feature: dark, Platform: ios`, it waits for a feature called "platform: ios".
+- A change whose feature has no switch stays off, and never goes to review. So `Feature: N/A`, or a stray full stop in `Feature: dark.`, keeps it out of the notes for good.
+- Testers read "iOS: dealt with in an earlier release" about an Android-only change, once iOS has had a release below it.
+
+**Gaps that they name, or that follow from their rules**
+- Undoing a reversal doesn't always bring the change back. If a feature is reverted, reapplied and reverted again, and `git revert` is then run on the first reversal, the app has the feature but it isn't announced. Nor is it if the reapplying message quotes "This reverts commit 1." by indenting it.
+- "This reverts commit 1 on Android only." tells iOS users too that the feature is gone.
+- A scope has no effect. So `feat(ios): Widget` is announced to Android, and `chore(release): 4.1`, which release tools write, gets that release's news announced again. But `release: Update the signing key` is a release, and drops all news above it.
+- An unclear message that a release went out with can hide later news. If it's an `enable`, the feature counts as off, so its fixes and its removal aren't announced. If it's a `feat`, its removal by a `disable` isn't. If it's a `feat` with `Feature flag: dark`, it's neither announced nor reviewed at launch.
+- A fix that names such a message goes to review (exit code 1), but the list doesn't say what's wrong with the older one.
+- If a released feature is undone, and landed again in an unclear message, users are told that it's no longer available (exit code 1).
+- If a launched feature gets a second `feat` that's undone in the same week, a fix to that part is still announced when it has just the `Feature` label. A fix that names one released change and one hidden one is announced too, and can give the hidden one away.
+- A rewrite that only mends a typo in the heading drops the message's labels, so a hidden iOS feature is announced to everyone. The tester's list doesn't show that labels were dropped.
+- Omitting a feature, even as too small to mention, omits its fixes in later releases too.
+- A right-to-left mark, which is common in Hebrew and Arabic, sends a summary to review as damaged (exit code 1).
