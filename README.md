@@ -45,9 +45,9 @@ The public notes use the heading's summary, unless it's reworded, and never the 
 
 The public notes drop a summary's request numbers, so `Faster sync (#117) (#119)` becomes `Faster sync`. A request number is one or more spaces, then `(#`, one or more of the digits 0 to 9 and `)`, at the very end of a summary. Anything else stays, such as `Maps(#12)` or `Maps (#12).`. Lines that then read the same share a line. Wherever two changes' summaries are compared, their request numbers are left out, so a change that's landed again under a new number isn't announced again. The tester's list shows each heading whole, and a release's version keeps its number, as in `--since '4.1 (#20)'`.
 
-git's own reversals and short hashes are understood, so the file can come from a repository:
+git's own reversals and short hashes are understood, so the file can come from a repository. Run [export.sh](export.sh) there:
 
-    git log --reverse --topo-order --no-merges --format='=== %H%n%w(0,2,2)%B' > changes.txt
+    sh path/to/export.sh > changes.txt
 
 ## Review
 A message with an unknown type, label, platform or id goes to **Needs review**, with the reason. So does any news that its labels may have been meant to undo or switch off. Mend the message in the file, or rewrite it in the corrections, and run the command again.

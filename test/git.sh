@@ -7,6 +7,7 @@ if ! command -v git > /dev/null; then
   exit 0
 fi
 
+exporter=$(dirname "$0")/../export.sh
 export GIT_CONFIG_GLOBAL=/dev/null GIT_CONFIG_NOSYSTEM=1
 git init -q .
 git config user.name Ann
@@ -27,6 +28,6 @@ git revert --no-edit HEAD > /dev/null
 change quotes 'feat: Quotes'
 git revert --no-edit HEAD > /dev/null
 
-git log --reverse --topo-order --no-merges --format='=== %H%n%w(0,2,2)%B' > changes.txt
+sh "$exporter" > changes.txt
 "$PROGRAM" --only public changes.txt > out
 printf "What's new\n\nNew\n- Offline maps\n- Search\n" | diff - out
