@@ -9,7 +9,7 @@ fi
 
 exporter=$(dirname "$0")/../export.sh
 export GIT_CONFIG_GLOBAL=/dev/null GIT_CONFIG_NOSYSTEM=1
-git init -q .
+git init -q -b main .
 git config user.name Ann
 git config user.email ann@example.com
 
@@ -31,3 +31,19 @@ git revert --no-edit HEAD > /dev/null
 sh "$exporter" > changes.txt
 "$PROGRAM" --only public changes.txt > out
 printf "What's new\n\nNew\n- Offline maps\n- Search\n" | diff - out
+
+# A branch that's merged after a release isn't in it, even if it was brought up to date first.
+git checkout -q -b widgets
+change widgets 'feat: Widgets'
+widgets=$(git rev-parse HEAD)
+git checkout -q main
+change version 'release: 1.1'
+git checkout -q widgets
+git merge -q --no-edit main
+git checkout -q main
+git merge -q --no-edit --no-ff widgets
+change refresh 'fix: Widgets refresh' "Fixes: $widgets"
+
+sh "$exporter" > changes.txt
+"$PROGRAM" --only public changes.txt > out
+printf "What's new\n\nNew\n- Widgets\n" | diff - out
