@@ -18,6 +18,7 @@
 12. An omitted change never reaches the public notes, and is still in the tester's list exactly once.
 13. The public notes never show a summary's request number, and never lose any other part of it.
 14. The tester's list shows every heading in full.
+15. In a file that's exported as README.md says, a change counts as released just when the release contains it. README.md's limits give the two exceptions.
 
 ## Other rules
 - The file's format is the one that README.md describes.

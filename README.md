@@ -49,6 +49,8 @@ git's own reversals and short hashes are understood, so the file can come from a
 
     sh path/to/export.sh > changes.txt
 
+It puts a change above a release just when that release's commit contains it, however branches were merged or fast-forwarded. A plain `git log` doesn't, in any of its orders.
+
 ## Review
 A message with an unknown type, label, platform or id goes to **Needs review**, with the reason. So does any news that its labels may have been meant to undo or switch off. Mend the message in the file, or rewrite it in the corrections, and run the command again.
 
@@ -94,6 +96,8 @@ No documents are written, and the exit code is 2, if the corrections can't be re
 - a `reword` or an `omit` has empty or damaged text, or a further line that isn't blank, or its message isn't a `feat`, a `fix` or a `perf` after any rewrite.
 
 ## Limits
+- If neither of two releases contains the other, even on different platforms, the export still has to put one first. All that it contains then counts as being in the other too.
+- The export leaves out merges' own messages, so a release or a label that's only there is lost.
 - A message with no id, or a repeated one, can't be corrected. Nor can one that's hidden in another.
 - A rewrite replaces everything under its message's marker, even a message that's hidden there, and isn't refused for that. So a hidden reversal is dropped, and any hold that it put on the news ends.
 - A message whose type can't be read holds back only what its labels name. `relaese: 4.1`, or `revrt: No quotes` with no label, goes to review and holds back nothing.
@@ -149,7 +153,7 @@ The proofs say nothing of a run that panics or runs out of memory. The claims on
 - Reading the corrections: telling the three forms apart, and refusing text above the first entry or a faulty `reword` or `omit` line. So it's only tested that rewrites give the same notes as editing the file's text by hand. So is which entry a refusal blames.
 - That a `Fixes` label's links keep the label's order.
 - The wording and layout of both documents, and the order of the public notes' lines. So it's only tested that the tester's list shows every heading in full.
-- The options and the exit code.
+- The options, the exit code and the export from git.
 - That the program never panics. Indexes and arithmetic are checked as it runs.
 
-Generated histories are run from text to output, and compared with a slow model (src/model.tests). They have up to two features on a message, repeated summaries, request numbers, rewordings, omissions and `--since`, for both platforms and for each alone. Both documents have to match the model's exactly. With unclear messages, the public notes, the review section's members and the exit code do. Other tests read messages in generated spellings, damaged labels and jumbles of lines, try odd endings on summaries, break markers to see that no more is announced, and compare rewrites with files edited by hand. Scripts run the built program on a real git log, and on 250,000 messages, which take about a second and 350 MB, or 410 MB with 180,000 corrections.
+Generated histories are run from text to output, and compared with a slow model (src/model.tests). They have up to two features on a message, repeated summaries, request numbers, rewordings, omissions and `--since`, for both platforms and for each alone. Both documents have to match the model's exactly. With unclear messages, the public notes, the review section's members and the exit code do. Other tests read messages in generated spellings, damaged labels and jumbles of lines, try odd endings on summaries, break markers to see that no more is announced, and compare rewrites with files edited by hand. Scripts compare the export with what git says each release contains, on generated repositories, and run the built program on a real git log and on 250,000 messages, which take about a second and 350 MB, or 410 MB with 180,000 corrections.
