@@ -48,8 +48,9 @@ The public notes drop a summary's request numbers, so `Faster sync (#117) (#119)
 git's own reversals and short hashes are understood, so the file can come from a repository. Run [export.sh](export.sh) there:
 
     sh path/to/export.sh > changes.txt
+    sh path/to/export.sh corrections.txt > changes.txt   # if you keep corrections
 
-It puts a change above a release just when that release's commit contains it, however branches were merged or fast-forwarded. A plain `git log` doesn't, in any of its orders.
+It puts a change above a release just when that release's commit contains it, however branches were merged or fast-forwarded. A plain `git log` doesn't, in any of its orders. A rewrite can change which commits are releases, so export again after you add one that does.
 
 ## Review
 A message with an unknown type, label, platform or id goes to **Needs review**, with the reason. So does any news that its labels may have been meant to undo or switch off. Mend the message in the file, or rewrite it in the corrections, and run the command again.
