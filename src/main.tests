@@ -1584,6 +1584,76 @@ test "a release's version keeps its request number" with scenarios {
   })
 }
 
+test "git's sentence counts however it's wrapped or spaced, unless it's quoted" with scenarios {
+  input = """
+    === 1
+    feat: Maps
+    === 2
+    feat: Search
+    === 3
+    feat: Quotes
+    === 4
+    feat: Widgets
+    === 5
+    feat: Themes
+    === 6
+    feat: Chats
+    === 7
+    feat: Audio
+    === 8
+    revert: Not ready
+
+    This reverts commit 1. This
+    reverts commit 2.
+    === 9
+    revert: Too slow
+
+    This reverts commit 3.  This reverts  commit 4.
+    === 10
+    revert: Too big
+
+    This reverts commit 5.
+    This reverts commit
+    6.
+
+    > It broke!  This reverts commit 7.
+    """
+  with_tool(() => {
+    expect run_command("--only public", input: input)
+      == CommandResult { stdout: "What's new\n\nNew\n- Audio\n" }
+  })
+}
+
+test "git's sentence can follow any other, even on a line like a label" with scenarios {
+  input = """
+    === 1
+    feat: Maps
+    === 2
+    feat: Search
+    === 3
+    feat: Quotes
+    === 4
+    feat: Widgets
+    === 5
+    feat: Themes
+    === 6
+    release: 1.0
+    === 7
+    revert: Crashes
+
+    Reason: both crash. This reverts commit 2.
+    This reverts commit 1.
+    Quotes crashed too! This reverts commit 3.
+    Who uses widgets? This reverts
+    commit 4.
+    """
+  with_tool(() => {
+    expect run_command("--only public", input: input) == CommandResult {
+      stdout: "What's new\n\nNo longer available\n- Maps\n- Search\n- Quotes\n- Widgets\n",
+    }
+  })
+}
+
 test "the options and the exit code agree with the model" (
   seed: u64,
   only: Platform?,
