@@ -307,6 +307,57 @@ test "git's sentences name just the ids that they list, however they're worded" 
   expect message.problem is none and message.reverts == expected
 }
 
+// Puts any run of blanks and line breaks between the text's words.
+fn respace(edit rng: random.Rng, text: Str) -> Text {
+  gaps = [" ", " ", "\n", "\n", "\r\n", "\t", "\u{a0}", "\u{202f}", "\u{3000}"]
+  var spaced = ""
+  for word in text.words() {
+    spaced.add(word)
+    for _ in 0..1 + rng.below(2) { spaced.add(pick(edit rng, gaps)) }
+  }
+
+  spaced
+}
+
+test "wrapping or spacing git's sentences never changes what's undone" (seed: u64) {
+  var rng = random.new(seed)
+  for _ in 0..10 {
+    var prose = "", expected = List<Text>()
+    for _ in 0..1 + rng.below(3) {
+      ids = List.filled_by(1 + rng.below(2), _ => draw_hash(edit rng))
+      lead = pick(edit rng, ["", "Who uses it?", "Too slow!", "Reason: both crash.", "Note: slow."])
+      prose.add("{lead} {draw_sentence(edit rng, ids).trim_suffix(".")}. ")
+      expected.extend(ids)
+    }
+
+    body = "{respace(edit rng, prose)}\n> Sorry!  This reverts commit 7654321."
+    message = parse("=== a\nrevert: Undo\n{body}")[0]
+    expect message.reverts == expected and message.problem is none
+
+    // An unclear message has to name the same ids, so that they're held.
+    for heading in ["revert:", ""] {
+      expect parse("=== a\n{heading}\n{body}")[0].reverts == expected
+    }
+  }
+}
+
+fn reverted_by(body: Str) -> Text {
+  message = parse("=== z\nrevert: Undo\n{body}")[0]
+  message.problem?.explanation() else message.reverts.join(" ")
+}
+
+test reverted_by {
+  "This\nreverts commit\na."                           => "a"
+  "Note: slow. This reverts commit a."                 => "a"
+  "Reason: slow. This reverts commit a."               => `"Reason" isn't a known label`
+  "This reverts commit a and b\nPlatform: ios"         => "a b"
+  "This reverts commit a and b\nThis reverts commit c" => "a b c"
+  "This reverts commit\nReverts: a"                    => "a"
+  "It says This reverts commit b.\nReverts: a"         => "a"
+  `Reverts: a ("Oops. This reverts commit b for now")` => "a"
+  "This also\nreverts commit\nb.\nReverts: a"          => `"reverts commit" looks like a label, but has no colon`
+}
+
 test "a label's subjects never hide one of its ids" (seed: u64) {
   var rng = random.new(seed)
   ids = List.filled_by(1 + rng.below(3), _ => draw_hash(edit rng))
