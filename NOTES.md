@@ -2,6 +2,7 @@
 
 ## Open questions about the spec
 - Should two summaries that differ only in their request numbers match, so that one change takes the other's place? Today they do, even if one is reworded. If they didn't, a feature that's landed again would be both new and no longer available (rule 8), or a `reword` could get it announced (rule 11). So a released `Fewer crashes (#1)` that's undone also keeps a new `Fewer crashes (#2)` out of the notes.
+- Should `Reason: both crash. This reverts commit 2.` need review when no prose follows it? Today it does, and holds all news, since `Reason` is then an unknown closing label (rule 9). Wrapped on to a second line, it's prose, and undoes 2.
 
 ## Rules that must always hold
 1. A change that's made and undone within one release never reaches the public notes.
@@ -19,6 +20,7 @@
 13. The public notes never show a summary's request number, and never lose any other part of it.
 14. The tester's list shows every heading in full.
 15. In a file that's exported as README.md says, a change counts as released just when the release contains it. README.md's limits give the two exceptions.
+16. Wrapping or spacing git's sentence differently never changes what's undone, except that the rules for labels can send the message to review, as rule 9 does.
 
 ## Other rules
 - The file's format is the one that README.md describes.
@@ -49,7 +51,8 @@
 - A message with several faults is given the reason for the first.
 - A message that needs review doesn't undo, switch or release anything. What its labels may undo is held back until it's mended, and a feature that they may switch is held back until then or until a later switch.
 - A held change points to the unclear message whose labels lead to it. If there's none, it points to the first message since the release that may affect anything. With no release, that's the first in the file.
-- git's "This reverts commit" has to begin a sentence, on a line that isn't quoted with `>`. It may list more ids, joined by commas, "and" or "&". After the first, a word counts as an id if it has a digit or stands alone in the list, and anything else ends the list.
+- git's "This reverts commit" has to begin a line, or follow `.`, `!` or `?` and a space. Any run of Unicode blanks and line breaks counts as one space. It counts on a label's line too, but not in a heading of a known type, in a label's quoted subject or on a line that's quoted with `>`. It never runs on into a closing label.
+- That sentence may list more ids, joined by commas, "and" or "&". After the first, a word counts as an id if it has a digit or stands alone in the list, and anything else ends the list.
 - A `Reverts` or `Feature` label names its values even if it lacks its colon or stands in the heading's place. But a reversal or a `disable` whose only such labels lack their colons counts as naming nothing.
 - Only a `Reverts` label, or git's sentence, counts as naming an id for a reversal. An id that's repeated, comes later or fits several hashes still counts as being in the file.
 - An unclear message from before the last release only comes up for review again when its feature is switched on.

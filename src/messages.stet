@@ -159,7 +159,7 @@ fn parse_message(lines: [Str], first_line_number: Int) -> Message? {
   message.read_heading(content[heading_at])
 
   // If the heading is missing, or was typed on the marker's line, a label may stand in its place.
-  is_headless = message.kind is :unknown and names_target(content[heading_at])
+  is_headless = message.kind is :unknown and names_target(content[heading_at..])
   body = content[if is_headless { heading_at } else { heading_at + 1 }..].filter(
     line => not line.is_empty()
   )
@@ -254,6 +254,12 @@ fn split_faulty_label(line: Str) -> (Label, Str)? {
   if is_word_list(list) { (label, values) } else { none }
 }
 
+// Wrapping git's sentence can leave "reverts commit" on a line by itself, and that's no label.
+fn faulty_label_at(lines: [Str], at: Size) -> (Label, Str)? {
+  found = try split_faulty_label(lines[at])
+  if at > 0 and git_sentence.runs_on(lines[at - 1], lines[at]) { none } else { found }
+}
+
 // Whether the line is a label but for a second word before its colon, as in "Feature flag: dark".
 fn is_lookalike_label(line: Str) -> Bool {
   (name, some(rest)) = line.cut(':') else return false
@@ -268,21 +274,29 @@ fn is_lookalike_label(line: Str) -> Bool {
 
 fn is_word_list(list: Str) -> Bool { list.split(',').all(item => unicode.words(item).size <= 1) }
 
-// Whether the line says what a message undoes or switches.
-fn names_target(line: Str) -> Bool {
-  label = if split_label(line) is some((name, _)) {
+// Whether the first line says what a message undoes or switches, or begins a sentence that does.
+fn names_target(lines: [Str]) -> Bool {
+  label = if split_label(lines[0]) is some((name, _)) {
     Label.from_name(name.lower_ascii())
   } else {
-    split_faulty_label(line)?.0
+    split_faulty_label(lines[0])?.0
   }
 
-  label is some(:reverts | :feature) or not git_sentence.reverted_ids([line]).is_empty()
+  label is some(:reverts | :feature)
+    or git_sentence.reverted_ids(lines) != git_sentence.reverted_ids(lines[1..])
 }
 
 // A hash is often followed by its subject, as in `Fixes: 1a2b3c4 ("Add maps, at last")`. With more
 // than one subject the value is left whole, so that it goes to review and no hash is dropped.
 fn without_subject(value: Str) -> Str {
   if value.count("(\"") == 1 and value.ends_with("\")") { value.cut_text(" (\"").0 } else { value }
+}
+
+// git's sentence can't run on into a closing label, but it can stand in one. In a quoted subject,
+// it's about some other message.
+fn ids_in_sentences(prose: [Str], labels: [Str]) -> List<Text> {
+  git_sentence.reverted_ids(prose)
+    + labels.flat_map(label => git_sentence.reverted_ids([without_subject(label)]))
 }
 
 // The closing labels are all that follows the last line that isn't a label.
@@ -293,8 +307,8 @@ fn Message.read_body(edit self, lines: [Str]) {
       and @has_broken_marker == old @has_broken_marker
   }
 
-  @reverts.extend(git_sentence.reverted_ids(lines.filter(line => split_label(line) is none)))
   last_prose = lines.find_last_where(line => split_label(line) is none) else -1
+  @reverts.extend(ids_in_sentences(lines[..last_prose + 1], lines[last_prose + 1..]))
   var follows_unknown_label = false  // with no prose since
   for at, line in lines {
     is_marked = is_broken_marker(if at > 0 { lines[at - 1] } else { @heading[..] })
@@ -317,7 +331,7 @@ fn Message.read_body(edit self, lines: [Str]) {
         @has_unknown_label = true
       }
 
-      if split_faulty_label(line) is not none { @object(:missing_colon(line)) }
+      if faulty_label_at(lines, at) is not none { @object(:missing_colon(line)) }
       if follows_unknown_label { follows_unknown_label = is_broken_marker(line) }
       @prose.push(line)
       continue
@@ -364,8 +378,8 @@ fn Message.read_faulty_labels(edit self, lines: [Str]) {
     return
   }
 
-  for line in lines {
-    if split_faulty_label(line) is some((label, list)) and label is :reverts | :feature {
+  for at in 0..lines.size {
+    if faulty_label_at(lines, at) is some((label, list)) and label is :reverts | :feature {
       for item in list.split(',') { @read_label(label, unicode.trim(item)) }
     }
   }
