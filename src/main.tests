@@ -1654,6 +1654,35 @@ test "git's sentence can follow any other, even on a line like a label" with sce
   })
 }
 
+test "a label counts with unseen characters around its name" with scenarios {
+  input = """
+    === 1
+    feat: Dark mode
+
+    Feature\u{a0}: dark
+    === 2
+    feat: Widgets
+
+    Platform\u{202f}: ios
+    === 3
+    fix: Widgets refresh
+
+    \u{200b}Fixes: 2
+    === 4
+    feat: Audio
+
+    \u{200e}Feature\u{200b}: audio
+    === 5
+    feat: Back gesture
+
+    \u{feff}Platform\u{2060} : android
+    """
+  with_tool(() => {
+    expect run_command("--only public", input: input)
+      == CommandResult { stdout: "What's new\n\nNew\n- Widgets (iOS)\n- Back gesture (Android)\n" }
+  })
+}
+
 test "the options and the exit code agree with the model" (
   seed: u64,
   only: Platform?,
