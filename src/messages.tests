@@ -264,6 +264,43 @@ test "such a line is prose if it's quoted, has more words, names a ticket or end
   for line in lines { expect problem_of("fix: Zoom\n{line}") is none }
 }
 
+// Unicode's blanks, apart from the line feed, and then the characters that have no width.
+const unseen: Str = "\t\u{b}\u{c}\r \u{85}\u{a0}\u{1680}\u{2000}\u{2001}\u{2002}\u{2003}\u{2004}"
+  + "\u{2005}\u{2006}\u{2007}\u{2008}\u{2009}\u{200a}\u{2028}\u{2029}\u{202f}\u{205f}\u{3000}"
+  + "\u{200b}\u{200c}\u{200d}\u{200e}\u{200f}\u{2060}\u{feff}"
+
+// What's made of a message, apart from how the line is quoted for testers.
+fn reading_of(heading: Str, line: Str, ending: Str) -> (Message, Text?) {
+  message = parse("=== a\n{heading}\n{line}\n{ending}")[0]
+  why = message.problem.map(problem => problem.explanation().replace(unicode.trim(line), "…"))
+  (Message { ..message, heading: "", summary: "", prose: [], problem: none }, why)
+}
+
+test "any unseen characters around any label's name read as a plain space does" (seed: u64) {
+  var rng = random.new(seed)
+  all = unseen.char_list()
+  for c in all {
+    gap = "{c}{pick(edit rng, ["", "{all[rng.below(all.size)]}"])}"
+    name = pick(edit rng, ["Platform", "Feature", "Reverts", "Fixes", "Bug", "Acked-by", "Oops"])
+
+    // A gap goes at each underscore. The label may lack its colon, or have a word too many.
+    form = pick(edit rng, ["_N:", "N_:", "_N_:", "_N", "N_", "N_=", "_N flag_:", "N_flag:", "-_N:"])
+    line = "{form.replace("N", in_any_case(edit rng, name))} ios"
+    heading = pick(edit rng, ["fix: Zoom", "revert: Undo\nReverts: b", "disable: Pause", ""])
+    ending = pick(edit rng, ["", "Feature: dark", "More prose"])
+    (message, why) = reading_of(heading, line.replace("_", gap), ending)
+    (plain, plain_why) = reading_of(heading, line.replace("_", " "), ending)
+    expect message == plain
+
+    // With no heading, the line is blamed for not being one, in words that go by how it's typed.
+    if heading.is_empty() { expect why is not none } else { expect why == plain_why }
+  }
+}
+
+test "a line of nothing but unseen characters is no label" {
+  expect problem_of("fix: Zoom\n\u{200b}{each("", ":", " \u{feff}: ios")}") is none
+}
+
 fn draw_hash(edit rng: random.Rng) -> Text { "{rng.below(10)}{rng.below(1 << 24).hex(6)}" }
 
 // Writes git's sentence as a person might extend it, and wraps it anywhere after the first id.
