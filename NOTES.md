@@ -48,6 +48,7 @@
 - An unknown label just above a second heading, or above its mistyped marker, counts as a closing one. The heading itself only counts as a label if it has no marker at all and is in a reversal or a `disable`, where `revert: 2` could be either.
 - A line counts as a label with no colon if it has the label's name, then a space, `=`, `-` or `;`, and then single words with commas between them. It's prose if the value starts with `#`, or if the line starts with a small letter and ends with punctuation.
 - A line that looks like a label is judged at its first colon. It's prose if it's quoted with `>`, if the value starts with `#`, or if it has no capital anywhere and ends with punctuation.
+- The unseen characters that count as a space around a label's name do so too in a label with no colon, and in a line that only looks like a label.
 - A message with several faults is given the reason for the first.
 - A message that needs review doesn't undo, switch or release anything. What its labels may undo is held back until it's mended, and a feature that they may switch is held back until then or until a later switch.
 - A held change points to the unclear message whose labels lead to it. If there's none, it points to the first message since the release that may affect anything. With no release, that's the first in the file.

@@ -37,7 +37,7 @@ Messages go oldest first. Keep the older ones in the file, since later ones refe
 | `Fixes: ID` | The earlier change that this one follows up. It comes and goes with that change. |
 | `Reverts: ID` | What a reversal undoes. |
 
-A label can be repeated, or list several values with commas. `Bug`, `Cc`, `Change-Id`, `Closes`, `Issue`, `Link`, `Note`, `Refs`, `Test`, `Ticket` and any `…-by` label are only passed on to testers.
+A label can be repeated, or list several values with commas. `Bug`, `Cc`, `Change-Id`, `Closes`, `Issue`, `Link`, `Note`, `Refs`, `Test`, `Ticket` and any `…-by` label are only passed on to testers. Before a label's name, and between the name and its colon, these count as a plain space: any Unicode blank, U+200B to U+200F, U+2060 and U+FEFF.
 
 A fix or a speed-up is about what its `Fixes` label names, or else its features, or else the released app. But if every message with a certain feature is a fix or a speed-up, leaving aside switches and reversals, that feature only says when users get them. Every message in the file counts, on any platform, even one that's undone or needs review.
 

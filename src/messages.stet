@@ -230,27 +230,41 @@ fn Message.read_heading(edit self, line: Str) {
   if is_damaged(@summary) { @object(:damaged_summary) }
 }
 
+// Around a label's name, a character that can't be seen counts as a space.
+fn is_unseen(c: Char) -> Bool {
+  c.is_space() or c is '\u{200b}'..='\u{200f}' | '\u{2060}' | '\u{feff}'
+}
+
+fn skip_unseen(text: Str) -> Str { unicode.split_prefix_where(text, c => is_unseen(c)).1 }
+
+// Splits a line into what would be a label's name, and the rest.
+fn split_name(line: Str) -> (Str, Str) {
+  text = skip_unseen(line)
+  name_end = text.bytes.skip(0, label_letters)
+  (text[..name_end], text[name_end..])
+}
+
 // Splits `Name: value` into its name and its value. A URL isn't a label.
 fn split_label(line: Str) -> (Str, Str)? {
-  name_end = line.bytes.skip(0, label_letters)
-  value = try line[name_end..].trim_start().strip_prefix(":")
-  if not line[0].is_letter() or value.starts_with("//") { return none }
-  (line[..name_end], unicode.trim(value))
+  (name, rest) = split_name(line)
+  value = try skip_unseen(rest).strip_prefix(":")
+  if name.is_empty() or not name[0].is_letter() or value.starts_with("//") { return none }
+  (name, unicode.trim(value))
 }
 
 // Splits a label that lacks its colon. "Feature dark, maps" would otherwise pass for prose, and its
 // change would be announced. Each value has to be one word, and "Fixes #12" is about a ticket.
 fn split_faulty_label(line: Str) -> (Label, Str)? {
-  name_end = line.bytes.skip(0, label_letters)
-  label = try Label.from_name(line[..name_end].lower_ascii())
+  (name, after_name) = split_name(line)
+  label = try Label.from_name(name.lower_ascii())
   (gap, rest) =
-    unicode.split_prefix_where(line[name_end..], c => c.is_space() or c is '=' | '-' | ';' | '：')
+    unicode.split_prefix_where(after_name, c => is_unseen(c) or c is '=' | '-' | ';' | '：')
   list = without_subject(rest)
   if gap.is_empty() or list.is_empty() or list.starts_with("#") { return none }
 
   // The last line of a wrapped sentence has no capital, and ends with punctuation.
   values = list.trim_end_chars(closing_marks)
-  if line[0] is 'a'..='z' and values != list { return none }
+  if name[0] is 'a'..='z' and values != list { return none }
   if is_word_list(list) { (label, values) } else { none }
 }
 
@@ -263,12 +277,12 @@ fn faulty_label_at(lines: [Str], at: Size) -> (Label, Str)? {
 // Whether the line is a label but for a second word before its colon, as in "Feature flag: dark".
 fn is_lookalike_label(line: Str) -> Bool {
   (name, some(rest)) = line.cut(':') else return false
-  words = unicode.words(name)
+  words = unicode.split_where(name, c => is_unseen(c)).filter(word => not word.is_empty())
   list = unicode.trim(rest)
   if words.size != 2 or list.is_empty() { return false }
 
   ends_sentence = line == unicode.lower(line) and line.trim_end_chars(closing_marks) != line
-  if line.starts_with(">") or list.starts_with("#") or ends_sentence { return false }
+  if words[0].starts_with(">") or list.starts_with("#") or ends_sentence { return false }
   words.any(word => Label.from_name(word.lower_ascii()) is not none) and is_word_list(list)
 }
 

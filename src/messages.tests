@@ -285,7 +285,7 @@ test "any unseen characters around any label's name read as a plain space does" 
 
     // A gap goes at each underscore. The label may lack its colon, or have a word too many.
     form = pick(edit rng, ["_N:", "N_:", "_N_:", "_N", "N_", "N_=", "_N flag_:", "N_flag:", "-_N:"])
-    line = "{form.replace("N", in_any_case(edit rng, name))} ios"
+    line = "{form.replace("N", in_any_case(edit rng, name))} ios{pick(edit rng, ["", "", "."])}"
     heading = pick(edit rng, ["fix: Zoom", "revert: Undo\nReverts: b", "disable: Pause", ""])
     ending = pick(edit rng, ["", "Feature: dark", "More prose"])
     (message, why) = reading_of(heading, line.replace("_", gap), ending)
