@@ -1683,6 +1683,21 @@ test "a label counts with unseen characters around its name" with scenarios {
   })
 }
 
+test "a rewrite is refused if an omit or a reword has run into it" with scenarios {
+  input = "=== maps7\nAdd maps\n=== 2\nfix: Tokens stay out of logs\n"
+  entries: Str = each(
+    "=== maps7\nfeat: Maps\n\n== 2\nomit: Keep this quiet\nuntil everyone has updated\n",
+    "=== maps7\nfeat: Tile cache\n\nReword: Maps now work\nwithout a connection\n",
+  )
+  with_tool(() => {
+    expect run_corrected("", input, entries) == CommandResult {
+      exit_code: 2,
+      stderr: "release-notes: corrections, line 1, id maps7: "
+        + "it has a reword or an omit below its heading, which needs a \"===\" line of its own\n",
+    }
+  })
+}
+
 test "the options and the exit code agree with the model" (
   seed: u64,
   only: Platform?,
