@@ -107,6 +107,36 @@ test "a message can't have two directives" {
   ) == "5, a: its message already has a reword or an omit, on line 1"
 }
 
+fn pick(edit rng: random.Rng, choices: [Str]) -> Text { choices[rng.below(choices.size)] }
+
+fn draw_lines(edit rng: random.Rng) -> Text {
+  lines = ["", "Some prose", "== v", " === v", "Bug: 7", "https://example.com"]
+  List.filled_by(rng.below(3), _ => "{pick(edit rng, lines)}\n").join("")
+}
+
+// Whether an entry that starts with this line is a directive, even if it's a faulty one.
+fn starts_directive(line: Str) -> Bool {
+  entries = parse("=== a\n{line}") catch e { return e.reason is :empty_text | :damaged_text }
+  not entries[0].is_rewrite()
+}
+
+test "no line that would start a directive is read as part of a rewrite" (seed: u64) {
+  var rng = random.new(seed)
+  for _ in 0..20 {
+    line = pick(edit rng, ["", "", " \t", "\u{a0}", "> ", "We "])
+      + pick(edit rng, ["omit", "OMIT", "reword", "Reword", "omitted"])
+      + pick(edit rng, [":", ":", "!:", "(a b):", "(a)!:", " :", ""])
+      + pick(edit rng, [" Keep quiet", "quiet", "", "//quiet", " \u{1b}", " Quiet\r"])
+    entries =
+      "=== v\nrelease: 2\n=== a\nfeat: Maps\n{draw_lines(edit rng)}{line}\n{draw_lines(edit rng)}"
+    if starts_directive(line) {
+      expect parse(entries) fails Refusal(e) and e.line_number == 3 and e.id == "a"
+    } else {
+      expect parse(entries).map(entry => entry.is_rewrite()) == [true, true]
+    }
+  }
+}
+
 test "a directive is an unknown type in the main file" {
   word: Str = each("reword", "omit")
   expect messages.parse("=== a\n{word}: Maps")[0].problem == :unknown_type(word)
