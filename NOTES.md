@@ -21,6 +21,7 @@
 14. The tester's list shows every heading in full.
 15. In a file that's exported as README.md says, a change counts as released just when the release contains it. README.md's limits give the two exceptions.
 16. Wrapping or spacing git's sentence differently never changes what's undone, except that the rules for labels can send the message to review, as rule 9 does.
+17. No `omit` or `reword` line in the corrections is read as prose.
 
 ## Other rules
 - The file's format is the one that README.md describes.

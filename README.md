@@ -93,6 +93,7 @@ The tester's list shows a rewritten message's new heading, and adds `rewritten f
 No documents are written, and the exit code is 2, if the corrections can't be read or have text above the first entry. The same goes for these faults, which are reported with one entry's line number and id:
 - an id doesn't mean exactly one message;
 - a rewritten message can't be classified, once all rewrites are made;
+- a line below a rewrite's heading would read as a `reword` or an `omit` at the start of an entry, whatever follows it;
 - a message has two rewrites, or two entries that aren't rewrites;
 - a `reword` or an `omit` has empty or damaged text, or a further line that isn't blank, or its message isn't a `feat`, a `fix` or a `perf` after any rewrite.
 
@@ -151,7 +152,7 @@ The proofs say nothing of a run that panics or runs out of memory. The claims on
 
 ## What's only tested
 - Splitting the text into lines, which lines count as blank, and reading a message's heading, prose and labels, including which faults in them send it to review. That covers git's sentence, labels with no colon or a word too many, and mistyped markers. A reversal or a `disable` is proved to hold all news once an unknown closing label is found in it, but finding that label is only tested. So is finding a heading below a mistyped marker.
-- Reading the corrections: telling the three forms apart, and refusing text above the first entry or a faulty `reword` or `omit` line. So it's only tested that rewrites give the same notes as editing the file's text by hand. So is which entry a refusal blames.
+- Reading the corrections: telling the three forms apart, and refusing text above the first entry, or a `reword` or an `omit` line that's faulty or is inside a rewrite. So it's only tested that rewrites give the same notes as editing the file's text by hand. So is which entry a refusal blames.
 - That a `Fixes` label's links keep the label's order.
 - The wording and layout of both documents, and the order of the public notes' lines. So it's only tested that the tester's list shows every heading in full.
 - The options, the exit code and the export from git.

@@ -1,5 +1,6 @@
 // The crew can't edit a file that's exported from git, so they keep corrections in a second one.
 // This reads them and applies them. One faulty entry refuses them all.
+import unicode
 import ./directives { Directive, Directives }
 import ./history { Change }
 import ./index { Index, is_used_again, may_mean }
@@ -23,6 +24,7 @@ pub type Reason =
   | empty_text
   | damaged_text
   | further_line
+  | hidden_directive
   | unsuitable_type
 
 pub fn Reason.explanation(self) -> Text {
@@ -37,6 +39,8 @@ pub fn Reason.explanation(self) -> Text {
     :empty_text => "it has no text after its colon"
     :damaged_text => "its text has control characters, or bytes that aren't UTF-8"
     :further_line => "a reword or an omit has to be one line, with nothing below it"
+    :hidden_directive =>
+      "it has a reword or an omit below its heading, which needs a \"===\" line of its own"
     :unsuitable_type => "only a feat, a fix or a perf can be reworded or omitted"
   }
 }
@@ -62,7 +66,14 @@ pub fn parse(text: Str) -> List<Correction> {
 fn read_entry(entry: Message, lines: [Str]) -> Correction {
   line_number = entry.line_number
   id = marker_text(lines[0]) else fail Refusal { line_number, id: none, reason: :no_entry }
-  directive = directive_in(entry) else return Correction { line_number, id, form: :rewrite(entry) }
+  directive = directive_in(entry.heading) else {
+    if lines.any(line => directive_in(line) is not none) {
+      fail Refusal { line_number, id, reason: :hidden_directive }
+    }
+
+    return Correction { line_number, id, form: :rewrite(entry) }
+  }
+
   correction = Correction { line_number, id, form: :directive(directive) }
   if entry.summary.is_empty() { fail correction.refusal(:empty_text) }
   if is_damaged(entry.summary) { fail correction.refusal(:damaged_text) }
@@ -70,11 +81,12 @@ fn read_entry(entry: Message, lines: [Str]) -> Correction {
   correction
 }
 
-fn directive_in(entry: Message) -> Directive? {
-  (word, _) = try split_heading(entry.heading)
+fn directive_in(line: Str) -> Directive? {
+  (word, typed) = try split_heading(unicode.trim(line))
+  text = typed.replace("\t", " ")
   match word.lower_ascii()[..] {
-    "reword" => :reword(entry.summary)
-    "omit" => :omit(entry.summary)
+    "reword" => :reword(text)
+    "omit" => :omit(text)
     else => none
   }
 }
