@@ -1698,6 +1698,54 @@ test "a rewrite is refused if an omit or a reword has run into it" with scenario
   })
 }
 
+test "a reversal holds all news if an id follows its label's subject" with scenarios {
+  input = """
+    === 1
+    feat: Maps
+    === 2
+    feat: Search
+    === 3
+    feat: Quotes
+    === 4
+    revert: Not ready
+
+    Reverts: 1 ("Maps"), 2 (feat: "Search")
+    """
+  with_tool(() => {
+    expect run_command("--only public", input: input) == CommandResult {
+      exit_code: 1,
+      stdout: "What's new\n\nNothing to announce.\n",
+      stderr: "release-notes: 4 messages need review\n",
+    }
+  })
+}
+
+test "a fix needs review if an id follows its label's subject" with scenarios {
+  input = """
+    === 1
+    feat: Maps
+    === 2
+    feat: Search
+    === 3
+    release: 1.0
+    === 4
+    fix: Places are found again
+
+    Fixes: 1 ("Maps"), 2 (“Search")
+    === 5
+    fix: Maps zoom smoothly
+
+    Fixes: 1 ("feat(maps): Maps, at last (#12)")
+    """
+  with_tool(() => {
+    expect run_command("--only public", input: input) == CommandResult {
+      exit_code: 1,
+      stdout: "What's new\n\nFixed\n- Maps zoom smoothly\n",
+      stderr: "release-notes: 1 message needs review\n",
+    }
+  })
+}
+
 test "the options and the exit code agree with the model" (
   seed: u64,
   only: Platform?,
