@@ -38,7 +38,7 @@
 - A fix to an unreleased fix isn't announced. A fix that names several changes is announced if users had and keep any one of them.
 - A change with several features waits for all of them. A feature's last switch that hasn't been undone decides whether it's on.
 - A fix or a reversal is only for the platforms of what it names. If that leaves none, it needs review.
-- A reversal's `Feature` and `Fixes` labels have no effect. Nor does a heading's scope or `!`.
+- A reversal's `Feature` and `Fixes` labels have no effect, though a faulty subject there needs review. A heading's scope or `!` has none either.
 - Types, label names, platforms and features ignore case. Ids and versions don't. Only an id that's a whole git hash can be abbreviated, to seven digits or more.
 - A tab in a summary counts as a space, so it can begin a request number. No other blank can, such as a no-break space.
 - Announcements with the same public words, under the same heading, share a line. Lines keep the file's order.
@@ -50,6 +50,7 @@
 - A line counts as a label with no colon if it has the label's name, then a space, `=`, `-` or `;`, and then single words with commas between them. It's prose if the value starts with `#`, or if the line starts with a small letter and ends with punctuation.
 - A line that looks like a label is judged at its first colon. It's prose if it's quoted with `>`, if the value starts with `#`, or if it has no capital anywhere and ends with punctuation.
 - The unseen characters that count as a space around a label's name do so too in a label with no colon, and in a line that only looks like a label.
+- Only round brackets count in a quoted subject. A `Feature` or `Platform` label can end in one too. Its brackets needn't pair up there, but the message needs review if dropping it would drop a further value.
 - A message with several faults is given the reason for the first.
 - A message that needs review doesn't undo, switch or release anything. What its labels may undo is held back until it's mended, and a feature that they may switch is held back until then or until a later switch.
 - A held change points to the unclear message whose labels lead to it. If there's none, it points to the first message since the release that may affect anything. With no release, that's the first in the file.

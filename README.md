@@ -57,10 +57,12 @@ A message with an unknown type, label, platform or id goes to **Needs review**, 
 
 A line that only looks like a label needs review too, such as `Feature flag: dark` or `- Feature: maps, tiles`. That's two words before a colon, one of which is `Feature`, `Platform`, `Fixes` or `Reverts`, and then single words with commas between them.
 
+The ids in a `Reverts` or `Fixes` label can be followed by one quoted subject, as in `Fixes: 104 ("feat(search): Search")`. It ends where its opening bracket closes, counting the brackets inside it. If it never closes, anything follows it or it has a second `("`, the message needs review.
+
 These unclear messages may affect anything:
 - a reversal that names no id, or any id that isn't in the file;
 - a `disable` that names no feature, or any feature that no change has;
-- a reversal or a `disable` with an unknown closing label, or a line that only looks like a label, whatever else is wrong with it;
+- a reversal or a `disable` with an unknown closing label, a line that only looks like a label, or a label whose subject needs review, whatever else is wrong with it;
 - a release, whatever is wrong with it;
 - a message with a second heading just below a mistyped marker, such as `== 7`.
 

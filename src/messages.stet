@@ -25,7 +25,7 @@ pub data Message {
   reverts: List<Text> = [],
   fixes: List<Text> = [],
   hidden_kinds: List<Kind> = [],    // those of any messages that ran into it for lack of a marker
-  has_unknown_label: Bool = false,  // a closing one, or any line that only looks like a label
+  has_unknown_label: Bool = false,  // a closing one, a lookalike, or one with a faulty subject
   has_broken_marker: Bool = false,  // with a second heading just below it
   problem: Problem? = none,
   rewritten_from: Text? = none,  // its own heading, if a correction has replaced it
@@ -306,6 +306,25 @@ fn without_subject(value: Str) -> Str {
   if value.count("(\"") == 1 and value.ends_with("\")") { value.cut_text(" (\"").0 } else { value }
 }
 
+// Returns what follows the bracket that closes the one that the text begins with.
+fn after_brackets(text: Str) -> Str? {
+  var depth = 0
+  for at, byte in text.bytes {
+    if byte == '(' { depth += 1 }
+    if byte == ')' { depth -= 1 }
+    if depth == 0 { return text[at + 1..] }
+  }
+
+  none
+}
+
+// An id's subject has to close, and to end the label. Any other only mustn't hide a further value.
+fn has_faulty_subject(label: Label, value: Str) -> Bool {
+  space = value.find_bytes(" (\"") else return false
+  rest = after_brackets(value[space + 1..])
+  if label is :reverts | :fixes { rest != "" } else { rest is some(more) and more.has(',') }
+}
+
 // git's sentence can't run on into a closing label, but it can stand in one. In a quoted subject,
 // it's about some other message.
 fn ids_in_sentences(prose: [Str], labels: [Str]) -> List<Text> {
@@ -345,7 +364,11 @@ fn Message.read_body(edit self, lines: [Str]) {
         @has_unknown_label = true
       }
 
-      if faulty_label_at(lines, at) is not none { @object(:missing_colon(line)) }
+      if faulty_label_at(lines, at) is some((label, _)) {
+        @object(:missing_colon(line))
+        if has_faulty_subject(label, line) { @has_unknown_label = true }
+      }
+
       if follows_unknown_label { follows_unknown_label = is_broken_marker(line) }
       @prose.push(line)
       continue
@@ -355,7 +378,7 @@ fn Message.read_body(edit self, lines: [Str]) {
     is_closing = at > last_prose
     if Label.from_name(key) is some(label) {
       if not is_closing { @object(:misplaced_label(name)) }
-      for item in without_subject(value).split(',') { @read_label(label, unicode.trim(item)) }
+      @read_list(label, name, value)
     } else {
       @prose.push(line)
       is_remark = remarks.has(key) or key.ends_with("-by")
@@ -366,6 +389,18 @@ fn Message.read_body(edit self, lines: [Str]) {
         @has_unknown_label = true
       }
     }
+  }
+}
+
+fn Message.read_list(edit self, label: Label, name: Str, value: Str) {
+  list = without_subject(value)
+  for item in list.split(',') { @read_label(label, unicode.trim(item)) }
+
+  // An id that's left whole is judged when it's linked, but a reversal's `Fixes` never is.
+  goes_unread = list != value or (label is :fixes and @kind is :revert)
+  if goes_unread and has_faulty_subject(label, value) {
+    @object(:faulty_subject(name))
+    @has_unknown_label = true
   }
 }
 

@@ -12,6 +12,7 @@ pub type Problem =
   | lookalike_label(Text)
   | unknown_label(Text)
   | empty_label(Text)
+  | faulty_subject(Text)
   | unknown_platform(Text)
   | missing_label(Text)
   | unsuitable_label(Text)
@@ -38,6 +39,8 @@ pub fn Problem.explanation(self) -> Text {
     :lookalike_label(line) => "\"{line}\" looks like a label, but isn't one"
     :unknown_label(name) => "\"{name}\" isn't a known label"
     :empty_label(name) => "its \"{name}\" label lacks a value"
+    :faulty_subject(name) =>
+      "the subject in its \"{name}\" label never closes, or has more after it"
     :unknown_platform(name) => "\"{name}\" isn't a known platform"
     :missing_label(name) => "its type needs a \"{name}\" label"
     :unsuitable_label(name) => "its type can't have a \"{name}\" label"

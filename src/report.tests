@@ -292,7 +292,8 @@ test "nothing that's listed after a label's subject is lost without a warning" (
     entry = report_with_label(start, "{whole}, {second}{other}").entries[3]
 
     // A feature's name can have several words, so its change may just wait for both.
-    expect entry.needs_review() or entry.change.message.features.size == 2
+    expect entry.needs_review()
+      or entry.change.message.features.any(name => name.starts_with(second))
   }
 }
 
