@@ -1746,6 +1746,84 @@ test "a fix needs review if an id follows its label's subject" with scenarios {
   })
 }
 
+test "testers are told if what a fix improves has been taken back or replaced" with scenarios {
+  input = """
+    === 1
+    feat: Maps
+    Feature: maps
+    === 2
+    enable: Launch maps
+    Feature: maps
+    === 3
+    feat: Search
+    === 4
+    release: 1.0
+    === 5
+    revert: Both crash
+    Reverts: 1, 3
+    === 6
+    fix: Maps zoom smoothly
+    Feature: maps
+    === 7
+    feat: Search
+    === 8
+    perf: Faster search
+    Fixes: 7
+    === 9
+    feat: Quotes
+    === 10
+    fix: Long quotes fit
+    Fixes: 9
+    """
+  expected = """
+    What's new
+
+    New
+    - Quotes
+
+    No longer available
+    - Maps
+
+    ------------------------------------------------------------
+
+    Tester's list: 10 messages
+    iOS: changes since release 1.0
+    Android: changes since release 1.0
+
+    In the public notes (2)
+    - 1, line 1: feat: Maps
+      announced as no longer available: undone by 5
+    - 9, line 22: feat: Quotes
+      announced as new
+
+    In this release, but not announced (5)
+    - 3, line 7: feat: Search
+      not announced, as 7 takes its place
+    - 6, line 14: fix: Maps zoom smoothly
+      not announced, as what it improves has been taken back or replaced
+    - 7, line 17: feat: Search
+      not announced, as it takes the place of 3
+    - 8, line 19: perf: Faster search
+      not announced, as what it improves has been taken back or replaced
+      follows up 7
+    - 10, line 24: fix: Long quotes fit
+      not announced, as users never had what it improves
+      follows up 9
+
+    Reversals and switches (1)
+    - 5, line 11: revert: Both crash
+      undoes 1, 3
+
+    From earlier releases (2)
+    - 2, line 4: enable: Launch maps
+    - 4, line 9: release: 1.0
+
+    """
+  with_tool(() => {
+    expect run_command("", input: input) == CommandResult { stdout: expected }
+  })
+}
+
 test "the options and the exit code agree with the model" (
   seed: u64,
   only: Platform?,
