@@ -123,6 +123,17 @@ pub fn history_with_follow_ups(edit rng: random.Rng) -> List<Step> {
   steps
 }
 
+// Adds fixes for the latest changes and for each other, or else for a feature.
+pub fn add_late_fixes(edit rng: random.Rng, edit steps: List<Step>) {
+  for _ in 0..6 {
+    work = List.filled_by(steps.size, at => at).filter(at => is_work(steps[at]))
+    latest = work.last_items(8)
+    targets = List.filled_by(rng.below(3), _ => latest[rng.below(latest.size)])
+    flags = Flag.all.filter(_ => targets.is_empty() and rng.below(3) > 0)
+    steps.push(Step { kind: if rng.below(2) == 0 { :fix } else { :perf }, flags, targets })
+  }
+}
+
 // There are few numbers to draw from, so that summaries often differ only in them, and sometimes
 // don't differ at all.
 pub fn add_request_numbers(edit rng: random.Rng, edit steps: List<Step>) {

@@ -113,27 +113,39 @@ fn own_heading(steps: [Step], at: Int, start: Start) -> Str? {
 
   if had or step.kind is :chore { return none }
 
-  if not knows_subject(steps, at, start) { return none }
+  if not knows_subject(steps, at, start, :kept) { return none }
   if step.kind is :fix { "Fixed" } else { "Improved" }
 }
 
-fn knows_flag(steps: [Step], flag: Flag, start: Start) -> Bool {
+// Which changes count as ones that users know.
+type Known = kept | once_had
+
+fn is_known(steps: [Step], at: Int, start: Start, known: Known) -> Bool {
+  match known {
+    :kept => is_kept(steps, at, start)
+    :once_had => users_had(steps, at, start)
+      or List.filled_by(steps.size, n => n).any(lost => takes_place_of(steps, at, lost, start))
+  }
+}
+
+fn knows_flag(steps: [Step], flag: Flag, start: Start, known: Known) -> Bool {
   flagged = List.filled_by(steps.size, at => at).filter(at => steps[at].flags.has(flag))
   counted = flagged.filter(at => steps[at].kind is not :enable | :disable | :revert)
   if counted.all(at => steps[at].kind is :fix | :perf) { return true }
   feats = flagged.filter(at => steps[at].kind is :feat)
-  (if feats.is_empty() { flagged } else { feats }).any(at => is_kept(steps, at, start))
+  (if feats.is_empty() { flagged } else { feats }).any(at => is_known(steps, at, start, known))
 }
 
-fn knows_subject(steps: [Step], at: Int, start: Start) -> Bool {
+fn knows_subject(steps: [Step], at: Int, start: Start, known: Known) -> Bool {
   step = steps[at]
   if step.targets.is_empty() {
-    return step.flags.all(flag => knows_flag(steps, flag, start))
+    return step.flags.all(flag => knows_flag(steps, flag, start, known))
   }
 
   step.targets.any(target => {
     is_follow_up = steps[target].kind is :fix | :perf or not steps[target].targets.is_empty()
-    is_kept(steps, target, start) and (not is_follow_up or knows_subject(steps, target, start))
+    is_known(steps, target, start, known)
+      and (not is_follow_up or knows_subject(steps, target, start, known))
   })
 }
 
@@ -343,8 +355,10 @@ fn fate_on_arrival(steps: [Step], at: Int, start: Start) -> Fate {
   flags = step.flags.map(flag => flag.name).join(", ")
   match step.kind {
     :feat => fate(:announced, "announced as new")
-    :fix | :perf if own_heading(steps, at, start) is none =>
+    :fix | :perf if not knows_subject(steps, at, start, :once_had) =>
       fate(:unannounced, "not announced, as users never had what it improves")
+    :fix | :perf if own_heading(steps, at, start) is none =>
+      fate(:unannounced, "not announced, as what it improves has been taken back or replaced")
     :fix => fate(:announced, "announced as a fix")
     :perf => fate(:announced, "announced as an improvement")
     :chore => fate(:internal_work, "nothing for users to see")

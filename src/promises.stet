@@ -11,7 +11,7 @@ import ./platforms { Platform }
 import ./releases { Baseline, is_baseline }
 import ./replacements { are_alike }
 import ./request_numbers { without_numbers }
-import ./rules { users_have }
+import ./rules { users_had, users_have }
 
 // `reversal` is a sound reversal of `target` on this platform, and nothing reverts it in turn.
 pub spec fn has_last_word(
@@ -171,6 +171,27 @@ pub proof fn fix_behind_its_own_switch_is_not_missed(
         and change.message.hidden_kinds.is_empty()
     }
   }
+
+  claim outcome is not :folded
+}
+
+// Users had a `feat` that the fix names, or that has all its features if it names nothing. It
+// doesn't matter what has become of that `feat` since.
+pub proof fn testers_are_not_told_that_users_never_had_what_they_did(
+  changes: [Change],
+  directives: Directives,
+  baseline: Baseline,
+  at: Size,
+  outcome: Outcome,
+  feat: Size,
+) {
+  require is_right(outcome, changes, directives, baseline, at), feat < at < changes.size
+  require changes[feat].message.kind is :feat, changes[feat].fixes.is_empty()
+  require users_had(changes, baseline.platform, baseline.released, feat)
+  require changes[at].fixes.has(feat)
+    or (changes[at].fixes.is_empty() and every feature in changes[at].message.features {
+      changes[feat].message.features.has(feature)
+    })
 
   claim outcome is not :folded
 }

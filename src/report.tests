@@ -1,7 +1,7 @@
 // Compares the documents with the model, on generated histories.
 import random
 import ./histories {
-  add_directives, add_request_numbers, corrections_of, draw_since, draw_step,
+  add_directives, add_late_fixes, add_request_numbers, corrections_of, draw_since, draw_step,
   history_with_follow_ups, history_with_repeats, marker_lines, spoil, text_of, well_formed_history,
 }
 import ./model {
@@ -85,6 +85,16 @@ test "both documents match the model when there are request numbers" (seed: u64)
     add_request_numbers(edit rng, edit steps)
     if n % 2 == 0 { add_directives(edit rng, edit steps) }
     expect_model_agrees(steps, platform_choices[n % 3], draw_since(edit rng, steps))
+  }
+}
+
+test "both documents match the model when fixes follow what's undone or landed again" (seed: u64) {
+  var rng = random.new(seed)
+  for n in 0..6 {
+    var steps = history_with_repeats(edit rng)
+    add_late_fixes(edit rng, edit steps)
+    if n % 2 == 0 { add_directives(edit rng, edit steps) }
+    expect_model_agrees(steps, platform_choices[n % 3], none)
   }
 }
 
