@@ -32,7 +32,7 @@
 - "Users had it" means in the platform's last release. A feature that comes back after a release without it is new again, and its fixes aren't announced.
 - A change that takes another's place, and the one that it replaces, are listed under "In this release, but not announced". Each names its first match in the file, and neither is held for review. If several match on either side, none is announced.
 - If users lose a feature, keep another that matches it and get no new one, the lost one is listed in the same way. It names the first in the file that they keep, whose own listing doesn't change.
-- `Fixes` and `Reverts` mean just the message that they name, and not one that takes its place.
+- `Fixes` and `Reverts` mean just the message that they name, and not one that takes its place. So a fix that names a change that's landed again isn't announced, and testers read that what it improves has been taken back or replaced.
 - A `feat` counts as its feature's even if it needs review, is hidden in another message, or is for the other platform. So a fix with just a `Feature` label isn't announced to users who only had that feature's upkeep or fixes.
 - In deciding whether only fixes and speed-ups have a feature, a message counts as each type that's hidden in it too, and a `Feature` label counts even if it lacks its colon.
 - A fix to an unreleased fix isn't announced. A fix that names several changes is announced if users had and keep any one of them.

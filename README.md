@@ -149,7 +149,7 @@ The proofs say nothing of a run that panics or runs out of memory. The claims on
 
 **The tester's list** (src/snapshot.stet, src/outcomes.stet, src/tester_list.stet)
 - Each message is given the true reason, such as undone, switched off, for another platform or dealt with earlier. The reason names the first reversal that stands, or the first feature that's off. The rules leave no choice of reason, except in which of several unclear messages a held change points to.
-- One reason says more than is proved. Testers also read that "users never had what it improves" when users had that change and now lose it, even if another takes its place.
+- A fix or a speed-up that's left out for what it's about gets one of two reasons. It's "taken back or replaced" just when users had that in the release, whether or not they keep it, and otherwise "users never had" it. For this alone, a change that takes another's place counts as one that they had.
 - Each message, even an omitted one, is put in exactly one section, the first that fits it on any platform, and a section keeps the file's order.
 
 ## What's only tested

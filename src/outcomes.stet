@@ -20,6 +20,7 @@ pub type Outcome =
   | improved
   | fixed
   | folded                // a fix or a speed-up for something that users never had
+  | orphaned              // one for something that they had, but that's been taken back or replaced
   | removed(Cause)        // a feature that users had
   | taken_back(Cause)     // a fix or a speed-up that users had
   | replaces(lost: Size)  // It would be announced, but users lose one that's just like it.
@@ -47,7 +48,7 @@ pub fn Outcome.news(self) -> News? {
     :removed(_) => :removed
     :unclear(_) | :taken_back(_) | :out(_) | :reversal | :switch | :upkeep | :release => none
     :held(_) | :folded | :replaces(_) | :replaced(_) | :earlier | :other_platform => none
-    :omitted(_) => none
+    :orphaned | :omitted(_) => none
   }
 }
 
@@ -83,6 +84,8 @@ pub spec fn is_right(
     :omitted(omission) => not is_paired
       and is_omission(omission, changes, directives, at)
       and is_news(changes, baseline, at)
+    :folded | :orphaned => is_right_alone(:folded, changes, baseline, at)
+      and (outcome is :orphaned) == once_had_subject(changes, directives, baseline, at)
     else => not is_paired and is_right_alone(outcome, changes, baseline, at)
   }
 }
@@ -130,7 +133,7 @@ spec fn is_right_alone(outcome: Outcome, changes: [Change], baseline: Baseline, 
         or is_kept(changes, baseline, at)
         or stays_undone(changes, baseline, at))
     :other_platform => at >= baseline.released and not is_for(changes, platform, at)
-    :unclear(_) | :held(_) | :omitted(_) | :replaces(_) | :replaced(_) => false
+    :unclear(_) | :held(_) | :omitted(_) | :orphaned | :replaces(_) | :replaced(_) => false
   }
 }
 
@@ -198,24 +201,50 @@ pub spec fn outlasts(
     and is_lost(changes, baseline, lost)
 }
 
-// Users had, and still have, a change that this one fixes, and whatever that's about in turn. If it
-// names none, they had and still have each of its features that's more than a switch.
+// Users had, and still have, what the change is about.
 pub spec fn had_subject(changes: [Change], baseline: Baseline, at: Int) -> Bool {
+  knows_subject(changes, List.filled_by(changes.size, n => is_kept(changes, baseline, n)), at)
+}
+
+// Users had what the change is about, whether or not they keep it.
+spec fn once_had_subject(
+  changes: [Change],
+  directives: Directives,
+  baseline: Baseline,
+  at: Int,
+) -> Bool {
+  had = List.filled_by(changes.size, n => counts_as_had(changes, directives, baseline, n))
+  knows_subject(changes, had, at)
+}
+
+spec fn counts_as_had(
+  changes: [Change],
+  directives: Directives,
+  baseline: Baseline,
+  at: Int,
+) -> Bool {
+  users_had(changes, baseline.platform, baseline.released, at)
+    or any lost in 0..changes.size { takes_place_of(changes, directives, baseline, at, lost) }
+}
+
+// Users know a change that this one fixes, and whatever that's about in turn. If it names none,
+// they know each of its features that's more than a switch.
+spec fn knows_subject(changes: [Change], is_known: [Bool], at: Int) -> Bool {
   decreases at
 
   change = changes.get(at) else return false
   if change.message.problem is not none { return false }
   if change.fixes.size == 0 {
     return every feature in change.message.features {
-      is_only_a_switch(changes, feature) or had_feature(changes, baseline, feature)
+      is_only_a_switch(changes, feature) or knows_feature(changes, is_known, feature)
     }
   }
 
   any target in change.fixes {
     target < at
-      and is_kept(changes, baseline, target)
+      and is_known.get(target) == true
       and ((changes[target].message.kind is :feat | :upkeep and changes[target].fixes.size == 0)
-        or had_subject(changes, baseline, target))
+        or knows_subject(changes, is_known, target))
   }
 }
 
@@ -232,11 +261,9 @@ spec fn is_only_a_switch(changes: [Change], feature: Text) -> Bool {
   }
 }
 
-// Users had, and still have, a `feat` with the feature. If the file has none, other work will do.
-spec fn had_feature(changes: [Change], baseline: Baseline, feature: Text) -> Bool {
-  any at in 0..changes.size {
-    is_kept(changes, baseline, at) and embodies(changes, at, feature)
-  }
+// Users know a `feat` with the feature. If the file has none, other work will do.
+spec fn knows_feature(changes: [Change], is_known: [Bool], feature: Text) -> Bool {
+  any at in 0..changes.size { is_known.get(at) == true and embodies(changes, at, feature) }
 }
 
 spec fn embodies(changes: [Change], at: Int, feature: Text) -> Bool {
@@ -269,7 +296,7 @@ pub fn judge(changes: [Change], directives: Directives, baseline: Baseline) -> L
     changes.size,
     at => before.presences.get(at) is some(:live) and now.presences[at] is :live,
   )
-  is_familiar = familiarity(changes, baseline, is_retained)
+  is_familiar = familiarity(changes, is_retained)
   var outcomes = List<Outcome>()
   for at, change in changes {
     invariant outcomes.size == at
@@ -298,9 +325,21 @@ pub fn judge(changes: [Change], directives: Directives, baseline: Baseline) -> L
   })
 
   matches = replacements.find(changes, directives, sides)
+  was_had = List.filled_by(changes.size, at => {
+    before.presences.get(at) is some(:live) or (sides[at] == :arriving and matches[at] is not none)
+  })
+
+  prove every at in 0..changes.size {
+    was_had[at] == counts_as_had(changes, directives, baseline, at)
+  }
+
+  prove was_had
+    == List.filled_by(changes.size, n => counts_as_had(changes, directives, baseline, n))
+  was_familiar = familiarity(changes, was_had)
   omitted = omissions.find(changes, directives)
   doubted_by = doubts.find(changes, baseline, now.presences)
   List.filled_by(changes.size, at => {
+    if outcomes[at] is :folded and was_familiar[at] { return :orphaned }
     outcome = unless_matched(outcomes[at], matches[at])
     unless_doubted(unless_omitted(outcome, omitted[at]), doubted_by[at])
   })
@@ -333,13 +372,13 @@ fn unless_doubted(take outcome: Outcome, doubted_by: Size?) -> Outcome {
   if doubted_by is some(by) and outcome.news() is not none { :held(by) } else { outcome }
 }
 
-// Returns the features that users had in the last release and still have. A feature is its `feat`
-// changes, since its fixes and upkeep can go out without them.
-fn familiar_features(changes: [Change], is_retained: [Bool]) -> Set<Text> {
-  proved require is_retained.size == changes.size
+// Returns the features that users know. A feature is its `feat` changes, since its fixes and upkeep
+// can go out without them.
+fn familiar_features(changes: [Change], is_known: [Bool]) -> Set<Text> {
+  proved require is_known.size == changes.size
   claim every feature: Text {
     result.has(feature)
-      == any at in 0..changes.size { is_retained[at] and embodies(changes, at, feature) }
+      == any at in 0..changes.size { is_known[at] and embodies(changes, at, feature) }
   }
 
   with_feat = features_with_feat(changes)
@@ -347,11 +386,11 @@ fn familiar_features(changes: [Change], is_retained: [Bool]) -> Set<Text> {
   for at, change in changes {
     invariant every feature: Text {
       found.has(feature)
-        == any done in 0..at { is_retained[done] and embodies(changes, done, feature) }
+        == any done in 0..at { is_known[done] and embodies(changes, done, feature) }
     }
 
     message = change.message
-    if not is_retained[at] or not message.kind.is_work() { continue }
+    if not is_known[at] or not message.kind.is_work() { continue }
     found.extend(message.features.filter(name => message.kind is :feat or not with_feat.has(name)))
   }
 
@@ -388,24 +427,23 @@ fn can_be_subject(kind: Kind) -> Bool { kind is :feat | :upkeep | :release | :un
 
 // Returns whether users know what each change is about. That's the changes that it names, or else
 // those of its features that a fix can be about. With neither, it's the app as users know it.
-fn familiarity(changes: [Change], baseline: Baseline, is_retained: [Bool]) -> List<Bool> {
-  proved require is_linked(changes) and is_retained.size == changes.size
-  proved require every at in 0..changes.size { is_retained[at] == is_kept(changes, baseline, at) }
+fn familiarity(changes: [Change], is_known: [Bool]) -> List<Bool> {
+  proved require is_linked(changes) and is_known.size == changes.size
   claim result.size == changes.size
-  claim every at in 0..changes.size { result[at] == had_subject(changes, baseline, at) }
+  claim every at in 0..changes.size { result[at] == knows_subject(changes, is_known, at) }
 
   subjects = subject_features(changes)
-  features = familiar_features(changes, is_retained)
+  features = familiar_features(changes, is_known)
   var found = List<Bool>()
   for at, change in changes {
-    invariant every done in 0..at { found[done] == had_subject(changes, baseline, done) }
+    invariant every done in 0..at { found[done] == knows_subject(changes, is_known, done) }
 
     is_familiar = change.is_clear()
       and if change.fixes.is_empty() {
         change.message.features.all(feature => not subjects.has(feature) or features.has(feature))
       } else {
         change.fixes.any(
-          target => is_retained[target] and (is_original(changes[target]) or found[target])
+          target => is_known[target] and (is_original(changes[target]) or found[target])
         )
       }
 

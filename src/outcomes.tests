@@ -76,7 +76,7 @@ test "fixes go out with their change, and come back with it unannounced" {
 test "a fix to several changes is announced if users had one of them, and keep it" {
   both: Str = "fix: Mend; Fixes: 0, 2"
   expect outcomes_on(:ios, [feat, release, feat, both])[3] == :fixed
-  expect outcomes_on(:ios, [feat, release, feat, both, undo(0)])[3] == :folded
+  expect outcomes_on(:ios, [feat, release, feat, both, undo(0)])[3] == :orphaned
 }
 
 test "a fix is announced on just the platform whose users had the change" {
@@ -321,7 +321,7 @@ test "a lost feature isn't called gone while users keep it under another request
 
 test "a label still means the message that it names, and not one that's like it" {
   expect outcomes_on(:ios, [feat, release, undo(0), feat, fix(0), fix(3)])[4..]
-    == [:out(:moot(2)), :folded]
+    == [:out(:moot(2)), :orphaned]
   expect outcomes_on(:ios, [feat, release, undo(0), feat, undo(3)])[0] == :removed(:undone(2))
 }
 

@@ -172,7 +172,7 @@ pub proof fn fix_behind_its_own_switch_is_not_missed(
     }
   }
 
-  claim outcome is not :folded
+  claim outcome is not :folded | :orphaned
 }
 
 // Users had a `feat` that the fix names, or that has all its features if it names nothing. It

@@ -25,7 +25,7 @@ fn section_for(outcome: Outcome) -> Section {
   match outcome {
     :unclear(_) | :held(_) => :review
     :added | :improved | :fixed | :removed(_) => :announced
-    :folded | :taken_back(_) | :replaces(_) | :replaced(_) | :omitted(_) => :unannounced
+    :folded | :orphaned | :taken_back(_) | :replaces(_) | :replaced(_) | :omitted(_) => :unannounced
     :out(:switched_off(_)) => :hidden
     :out(_) => :undone
     :reversal | :switch => :controls
@@ -40,7 +40,8 @@ spec fn fits(section: Section, outcome: Outcome) -> Bool {
   match section {
     :review => outcome is :unclear(_) | :held(_)
     :announced => outcome.news() is not none
-    :unannounced => outcome is :folded | :taken_back(_) | :replaces(_) | :replaced(_) | :omitted(_)
+    :unannounced =>
+      outcome is :folded | :orphaned | :taken_back(_) | :replaces(_) | :replaced(_) | :omitted(_)
     :hidden => outcome is :out(:switched_off(_))
     :undone => outcome is :out(:undone(_) | :moot(_))
     :controls => outcome is :reversal | :switch
@@ -169,6 +170,7 @@ fn explanation(outcome: Outcome, change: Change, entries: [Entry]) -> Text {
     :improved => "announced as an improvement"
     :fixed => "announced as a fix"
     :folded => "not announced, as users never had what it improves"
+    :orphaned => "not announced, as what it improves has been taken back or replaced"
     :removed(cause) => "announced as no longer available: {reason(cause, entries)}"
     :taken_back(cause) => "users had this, and lose it: {reason(cause, entries)}"
     :replaces(lost) => "not announced, as it takes the place of {entries[lost].change.message.id}"
