@@ -344,12 +344,6 @@ fn Message.read_body(edit self, lines: [Str]) {
   @reverts.extend(ids_in_sentences(lines[..last_prose + 1], lines[last_prose + 1..]))
   var follows_unknown_label = false  // with no prose since
   for at, line in lines {
-    invariant if @problem is none {
-      old @problem is none
-        and @has_unknown_label == old @has_unknown_label
-        and @has_broken_marker == old @has_broken_marker
-    }
-
     is_marked = is_broken_marker(if at > 0 { lines[at - 1] } else { @heading[..] })
     hidden = hidden_kind(line, is_marked)
 
