@@ -119,3 +119,23 @@ printf "What's new\n\nNew\n- Search\n- Maps%s.\n\nFixed\n- Fewer crashes\n" "$nu
 "$PROGRAM" --only testers in > out
 grep -v -e '^=== ' -e '^Reverts: ' in | sort > expected
 sed -n 's/^- [^,]*, line [0-9]*: //p' out | sort | cmp - expected
+
+# One reversal has a sentence for every feature, with each word on its own line. One label has a
+# million unseen characters before its colon, and a subject that's a million brackets deep.
+awk 'BEGIN {
+  print "=== a\nfeat: Maps\n=== v\nrelease: 1.0"
+  for (n = 1; n <= 100000; n++) printf "=== a%d\nfeat: Undone %d\n", n, n
+  print "=== r\nrevert: All of them"
+  for (n = 1; n <= 100000; n++) printf "This\nreverts\ncommit\na%d. ", n
+  printf "\n=== f\nfix: Zoom\nFixes"
+  for (n = 1; n <= 1000000; n++) printf "\342\200\213"
+  printf ": a (\""
+  for (n = 1; n <= 1000000; n++) printf "("
+  for (n = 1; n <= 1000000; n++) printf ")"
+  print "\")\nPlatform: ios"
+}' > in
+
+"$PROGRAM" --only public in > out
+printf "What's new\n\nFixed\n- Zoom (iOS)\n" | diff - out
+"$PROGRAM" --only testers in > out
+grep -qx '  follows up a' out
