@@ -328,8 +328,14 @@ fn has_faulty_subject(label: Label, value: Str) -> Bool {
 // git's sentence can't run on into a closing label, but it can stand in one. In a quoted subject,
 // it's about some other message.
 fn ids_in_sentences(prose: [Str], labels: [Str]) -> List<Text> {
-  git_sentence.reverted_ids(prose)
-    + labels.flat_map(label => git_sentence.reverted_ids([without_subject(label)]))
+  var ids = git_sentence.reverted_ids(prose)
+  for line in labels {
+    may_have_subject = Label.from_name(split_name(line).0.lower_ascii()) is not none
+    own = if may_have_subject { without_subject(line) } else { line }
+    ids.extend(git_sentence.reverted_ids([own]))
+  }
+
+  ids
 }
 
 // The closing labels are all that follows the last line that isn't a label.

@@ -378,6 +378,10 @@ test "wrapping or spacing git's sentences never changes what's undone" (seed: u6
   }
 }
 
+test "quotes in a remark don't hide git's sentence" {
+  expect reverted_by(`Note: Maps ("beta") crash. This reverts commit a (feat: "Maps")`) == "a"
+}
+
 fn reverted_by(body: Str) -> Text {
   message = parse("=== z\nrevert: Undo\n{body}")[0]
   message.problem?.explanation() else message.reverts.join(" ")
