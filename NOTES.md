@@ -1,7 +1,6 @@
 # Notes
 
 ## Open questions about the spec
-- Should two summaries that differ only in their request numbers match, so that one change takes the other's place? Today they do, even if one is reworded. If they didn't, a feature that's landed again would be both new and no longer available (rule 8), or a `reword` could get it announced (rule 11). So a released `Fewer crashes (#1)` that's undone also keeps a new `Fewer crashes (#2)` out of the notes.
 - Should `Reason: both crash. This reverts commit 2.` need review when no prose follows it? Today it does, and holds all news, since `Reason` is then an unknown closing label (rule 9). Wrapped on to a second line, it's prose, and undoes 2.
 
 ## Rules that must always hold

@@ -102,6 +102,10 @@ No documents are written, and the exit code is 2, if the corrections can't be re
 ## Limits
 - If neither of two releases contains the other, even on different platforms, the export still has to put one first. All that it contains then counts as being in the other too.
 - The export leaves out merges' own messages, so a release or a label that's only there is lost.
+- Summaries that differ only in their request numbers match. So undoing a released `Fewer crashes (#1)` also keeps a new `Fewer crashes (#2)` out of the notes.
+- Feature names that aren't UTF-8 can be confused, so switching one on can announce another.
+- Only the last of a repeated option counts. With `--corrections A --corrections B`, a change that A omits is published.
+- In a rewrite, a mistyped directive such as `omit : Secret` is prose if more prose follows it.
 - A message with no id, or a repeated one, can't be corrected. Nor can one that's hidden in another.
 - A rewrite replaces everything under its message's marker, even a message that's hidden there, and isn't refused for that. So a hidden reversal is dropped, and any hold that it put on the news ends.
 - A message whose type can't be read holds back only what its labels name. `relaese: 4.1`, or `revrt: No quotes` with no label, goes to review and holds back nothing.
@@ -153,11 +157,11 @@ The proofs say nothing of a run that panics or runs out of memory. The claims on
 - Each message, even an omitted one, is put in exactly one section, the first that fits it on any platform, and a section keeps the file's order.
 
 ## What's only tested
-- Splitting the text into lines, which lines count as blank, and reading a message's heading, prose and labels, including which faults in them send it to review. That covers git's sentence, labels with no colon or a word too many, and mistyped markers. A reversal or a `disable` is proved to hold all news once an unknown closing label is found in it, but finding that label is only tested. So is finding a heading below a mistyped marker.
+- Splitting the text into lines, which lines count as blank, and reading a message's heading, prose and labels, including which faults in them send it to review. That covers git's sentence, quoted subjects, unseen characters, labels with no colon or a word too many, and mistyped markers. A reversal or a `disable` is proved to hold all news once an unknown closing label is found in it, but finding that label is only tested. So is finding a heading below a mistyped marker.
 - Reading the corrections: telling the three forms apart, and refusing text above the first entry, or a `reword` or an `omit` line that's faulty or is inside a rewrite. So it's only tested that rewrites give the same notes as editing the file's text by hand. So is which entry a refusal blames.
 - That a `Fixes` label's links keep the label's order.
 - The wording and layout of both documents, and the order of the public notes' lines. So it's only tested that the tester's list shows every heading in full.
 - The options, the exit code and the export from git.
 - That the program never panics. Indexes and arithmetic are checked as it runs.
 
-Generated histories are run from text to output, and compared with a slow model (src/model.tests). They have up to two features on a message, repeated summaries, request numbers, rewordings, omissions and `--since`, for both platforms and for each alone. Both documents have to match the model's exactly. With unclear messages, the public notes, the review section's members and the exit code do. Other tests read messages in generated spellings, damaged labels and jumbles of lines, try odd endings on summaries, break markers to see that no more is announced, and compare rewrites with files edited by hand. Scripts compare the export with what git says each release contains, on generated repositories, and run the built program on a real git log and on 250,000 messages, which take about a second and 350 MB, or 410 MB with 180,000 corrections.
+Generated histories are run from text to output, and compared with a slow model (src/model.tests). They have up to two features on a message, repeated summaries, request numbers, rewordings, omissions and `--since`, for both platforms and for each alone. Both documents have to match the model's exactly. With unclear messages, the public notes, the review section's members and the exit code do. Other tests read messages in generated spellings, damaged labels and jumbles of lines, wrap and space git's sentence at random, try odd endings on summaries, break markers to see that no more is announced, and compare rewrites with files edited by hand. Scripts compare the export with what git says each release contains, on generated repositories, and run the built program on a real git log and on 250,000 messages, which take about a second and 350 MB, or 410 MB with 180,000 corrections.

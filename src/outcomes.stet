@@ -97,7 +97,8 @@ spec fn is_news(changes: [Change], baseline: Baseline, at: Int) -> Bool {
     or (is_lost(changes, baseline, at) and change.message.kind is :feat)
 }
 
-// What becomes of a change, if it isn't held or omitted and has no part in a replacement.
+// What becomes of a change, if it isn't held or omitted and has no part in a replacement. An
+// orphaned one counts as folded here, since telling them apart takes the replacements.
 spec fn is_right_alone(outcome: Outcome, changes: [Change], baseline: Baseline, at: Int) -> Bool {
   change = changes.get(at) else return false
   kind = change.message.kind
