@@ -1,6 +1,6 @@
 # Reviews
 
-The six bugs in the two reviews of 2027-01-07 have been fixed, and so has the `omit:` line inside a rewrite. The owner has decided that their other gaps stay as they are.
+Five of the bugs in the two reviews of 2027-01-07 have been fixed, and so has the `omit:` line inside a rewrite. The owner has decided that feature names that aren't UTF-8, and the other gaps, stay as they are.
 
 ## 2027-01-07, at 38c347b
 I ran the built program on about 140 small files: git's sentence and labels in many spellings, prose that resembles markers and labels, request numbers, emoji and other scripts, changes that are landed again, platforms that ship apart, `--since`, corrections, and the limits that README.md names. I also tried CR LF, CR and UTF-16 files, a file joined to itself, the program's own output, a real git log and test/large.sh. Nothing panicked or was slow, and I found no fault in dropping request numbers.
