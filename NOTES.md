@@ -1,8 +1,5 @@
 # Notes
 
-## Open questions about the spec
-- Should `Reason: both crash. This reverts commit 2.` need review when no prose follows it? Today it does, and holds all news, since `Reason` is then an unknown closing label (rule 9). Wrapped on to a second line, it's prose, and undoes 2.
-
 ## Rules that must always hold
 1. A change that's made and undone within one release never reaches the public notes.
 2. Undoing the reversal brings the change back.
@@ -19,7 +16,7 @@
 13. The public notes never show a summary's request number, and never lose any other part of it.
 14. The tester's list shows every heading in full.
 15. In a file that's exported as README.md says, a change counts as released just when the release contains it. README.md's limits give the two exceptions.
-16. Wrapping or spacing git's sentence differently never changes what's undone, except that the rules for labels can send the message to review, as rule 9 does.
+16. Wrapping or spacing git's sentence differently never changes what's undone, except that the rules for labels can send the message to review. As a closing label, `Reason: both crash. This reverts commit 2.` needs review and holds all news (rule 9).
 17. No `omit` or `reword` line in the corrections is read as prose.
 
 ## Other rules
