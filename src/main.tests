@@ -1824,6 +1824,369 @@ test "testers are told if what a fix improves has been taken back or replaced" w
   })
 }
 
+test "one reversal can undo a released feature, a released speed-up and a new feature"
+    with scenarios {
+  input = """
+    === 1
+    feat: Maps
+    === 2
+    perf: Faster sync
+    === 3
+    release: 1.0
+    === 4
+    fix: Maps zoom smoothly
+    Fixes: 1
+    === 5
+    feat: Quotes
+    === 6
+    revert: None of these is ready
+    Reverts: 1, 2, 5
+    """
+  stdout = """
+    What's new
+
+    No longer available
+    - Maps
+
+    ------------------------------------------------------------
+
+    Tester's list: 6 messages
+    iOS: changes since release 1.0
+    Android: changes since release 1.0
+
+    In the public notes (1)
+    - 1, line 1: feat: Maps
+      announced as no longer available: undone by 6
+
+    In this release, but not announced (1)
+    - 2, line 3: perf: Faster sync
+      users had this, and lose it: undone by 6
+
+    Undone (2)
+    - 4, line 7: fix: Maps zoom smoothly
+      users don't get this: what it fixes was undone by 6
+      follows up 1
+    - 5, line 10: feat: Quotes
+      users don't get this: undone by 6
+
+    Reversals and switches (1)
+    - 6, line 12: revert: None of these is ready
+      undoes 1, 2, 5
+
+    From earlier releases (1)
+    - 3, line 5: release: 1.0
+
+    """
+  with_tool(() => {
+    expect run_command("", input: input) == CommandResult { stdout }
+  })
+}
+
+test "--platform leaves out the other platform's release, and the fixes to its changes"
+    with scenarios {
+  input = """
+    === 1
+    feat: Maps
+    === 2
+    release: 1.0
+    Platform: ios
+    === 3
+    fix: Maps zoom smoothly
+    Fixes: 1
+    === 4
+    feat: Widgets
+    Platform: ios
+    === 5
+    fix: Widgets refresh
+    Fixes: 4
+    """
+  stdout = """
+    What's new
+
+    New
+    - Maps
+
+    ------------------------------------------------------------
+
+    Tester's list: 5 messages
+    Android: changes since the start
+
+    In the public notes (1)
+    - 1, line 1: feat: Maps
+      announced as new
+
+    In this release, but not announced (1)
+    - 3, line 6: fix: Maps zoom smoothly
+      not announced, as users never had what it improves
+      follows up 1
+
+    For another platform (3)
+    - 2, line 3: release: 1.0
+      not for this platform
+    - 4, line 9: feat: Widgets
+      not for this platform
+    - 5, line 12: fix: Widgets refresh
+      not for this platform
+      follows up 4
+
+    """
+  with_tool(() => {
+    expect run_command("--platform android", input: input) == CommandResult { stdout }
+  })
+}
+
+test "a message with several faults is given the reason for the first" with scenarios {
+  input = """
+    === 1
+    wip: Maps
+    Platform: web
+    === 2
+    feat: Widgets
+    Platform: ios
+    Feature dark
+    === 3
+    feat: Themes
+    Feature dark
+    Oops: a label
+    === 4
+    feat: Quotes
+    Platform:
+    Oops: a label
+    === 5
+    chore: Tidy
+    Oops: a label
+    feat: Chats
+    They are quick.
+    === 6
+    feat: Audio
+    Feature flag: audio
+    Platform ios
+    === 7
+    feat: Search
+    """
+  stdout = """
+    Tester's list: 7 messages
+    iOS: changes since the start
+    Android: changes since the start
+
+    Needs review (6)
+    - 1, line 1: wip: Maps
+      can't be classified: "wip" isn't a known type
+    - 2, line 4: feat: Widgets
+      can't be classified: prose follows its "Platform" label, and labels have to come last
+      > Feature dark
+    - 3, line 8: feat: Themes
+      can't be classified: "Feature dark" looks like a label, but has no colon
+      > Feature dark
+      > Oops: a label
+    - 4, line 12: feat: Quotes
+      can't be classified: its "platform" label lacks a value
+      > Oops: a label
+    - 5, line 16: chore: Tidy
+      can't be classified: "feat: Chats" looks like another message, with no "===" line
+      > Oops: a label
+      > feat: Chats
+      > They are quick.
+    - 6, line 21: feat: Audio
+      can't be classified: "Feature flag: audio" looks like a label, but isn't one
+      > Feature flag: audio
+      > Platform ios
+
+    In the public notes (1)
+    - 7, line 25: feat: Search
+      announced as new
+
+    """
+  with_tool(() => {
+    expect run_command("--only testers", input: input)
+      == CommandResult { exit_code: 1, stdout, stderr: "release-notes: 6 messages need review\n" }
+  })
+}
+
+test "testers are told what's wrong with each link that can't be relied on" with scenarios {
+  input = """
+    === 1
+    feat: Widgets
+    Platform: ios
+    === 2
+    fix: Widgets refresh
+    Fixes: 1
+    Platform: android
+    === 3
+    fix: Widgets refresh sooner
+    Fixes: 2
+    === 4
+    fix: Search finds more
+    Fixes: 5
+    === 5
+    feat: Search
+    === 6
+    enable: Launch it
+    Feature: dark
+    === 6
+    chore: Tidy
+    """
+  stdout = """
+    Tester's list: 7 messages
+    iOS: changes since the start
+    Android: changes since the start
+
+    Needs review (5)
+    - 2, line 4: fix: Widgets refresh
+      can't be classified: it has no platform in common with what it names
+      follows up 1
+    - 3, line 8: fix: Widgets refresh sooner
+      can't be classified: it names 2, which can't be classified either
+      follows up 2
+    - 4, line 11: fix: Search finds more
+      can't be classified: it names 5, which doesn't come before it (the oldest goes first)
+      follows up 5
+    - 6, line 16: enable: Launch it
+      can't be classified: it switches "dark", but no change has that feature
+    - 6, line 19: chore: Tidy
+      can't be classified: its id was already used on line 16
+
+    In the public notes (2)
+    - 1, line 1: feat: Widgets
+      iOS: announced as new
+      Android: not for this platform
+    - 5, line 14: feat: Search
+      announced as new
+
+    """
+  with_tool(() => {
+    expect run_command("--only testers", input: input)
+      == CommandResult { exit_code: 1, stdout, stderr: "release-notes: 5 messages need review\n" }
+  })
+}
+
+test "testers are told whether a faulty subject was dropped, or was taken for part of an id"
+    with scenarios {
+  input = """
+    === 1
+    feat: Maps
+    === 2
+    release: 1.0
+    === 3
+    fix: Zoom
+    Fixes: 1 ("Maps :( again")
+    === 4
+    fix: Pan
+    Fixes: 1 ("Maps").
+    === 5
+    fix: Tilt
+    Fixes: 1 ("feat(maps): Maps, at last")
+    Platform: ios ("Phones :( only")
+    === 6
+    feat: Widgets
+    Platform: ios ("Phones"), android (and "Tablets")
+    """
+  stdout = """
+    Tester's list: 6 messages
+    iOS: changes since release 1.0
+
+    Needs review (3)
+    - 3, line 5: fix: Zoom
+      can't be classified: the subject in its "Fixes" label never closes, or has more after it
+      follows up 1
+    - 4, line 8: fix: Pan
+      can't be classified: it names "1 ("Maps").", which isn't an id in this file
+      follows up 1 ("Maps").
+    - 6, line 15: feat: Widgets
+      can't be classified: the subject in its "Platform" label never closes, or has more after it
+
+    In the public notes (1)
+    - 5, line 11: fix: Tilt
+      announced as a fix
+      follows up 1
+
+    From earlier releases (2)
+    - 1, line 1: feat: Maps
+    - 2, line 3: release: 1.0
+
+    """
+  with_tool(() => {
+    expect run_command("--only testers --platform ios", input: input)
+      == CommandResult { exit_code: 1, stdout, stderr: "release-notes: 3 messages need review\n" }
+  })
+}
+
+test "git's sentence in an unknown closing label needs review, and holds all news" with scenarios {
+  input = """
+    === 1
+    feat: Maps
+    === 2
+    feat: Search
+    === 3
+    revert: Not ready
+
+    Reason: both crash. This reverts commit 2.
+    """
+  stdout = """
+    What's new
+
+    Nothing to announce.
+
+    ------------------------------------------------------------
+
+    Tester's list: 3 messages
+    iOS: changes since the start
+    Android: changes since the start
+
+    Needs review (3)
+    - 1, line 1: feat: Maps
+      not announced until the message on line 5 is put right, as that may affect it
+    - 2, line 3: feat: Search
+      not announced until the message on line 5 is put right, as that may affect it
+    - 3, line 5: revert: Not ready
+      can't be classified: "Reason" isn't a known label
+      > Reason: both crash. This reverts commit 2.
+
+    """
+  with_tool(() => {
+    expect run_command("", input: input)
+      == CommandResult { exit_code: 1, stdout, stderr: "release-notes: 3 messages need review\n" }
+  })
+}
+
+test "both files can come from Windows, and a directive's case, scope and ! have no effect"
+    with scenarios {
+  input = """
+    === 1
+    feat: tile cache
+    === 2
+    Revert "feat: tile cache"
+
+    This reverts commit 1.
+    === 3
+    Reapply "feat: tile cache"
+
+    This reverts commit 2.
+    === 4
+    fix: Tokens stay out of logs
+
+    """
+  entries = "\u{feff}=== 1\r\nREWORD!: Offline\tmaps\r\n\r\n=== 4\r\nomit(ios): Security\r\n"
+  with_tool(() => {
+    write_file("changes.txt", "\u{feff}{input.replace("\n", "\r\n")}")
+    write_file("corrections.txt", entries)
+    expect run_command("changes.txt --corrections corrections.txt --only public")
+      == CommandResult { stdout: "What's new\n\nNew\n- Offline maps\n" }
+  })
+}
+
+test "of two unclear rewrites, the refusal blames the first in the main file" with scenarios {
+  input = "=== maps7\nAdd maps\n=== zoom8\nMend the zoom\n"
+  entries = "=== zoom8\nfix: Maps zoom smoothly\nFixes: maps7\n\n=== maps7\nfaet: Maps\n"
+  with_tool(() => {
+    expect run_corrected("", input, entries) == CommandResult {
+      exit_code: 2,
+      stderr: "release-notes: corrections, line 5, id maps7: "
+        + "the rewritten message can't be classified: \"faet\" isn't a known type\n",
+    }
+  })
+}
+
 test "the options and the exit code agree with the model" (
   seed: u64,
   only: Platform?,
