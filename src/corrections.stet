@@ -2,9 +2,10 @@
 // This reads them and applies them. One faulty entry refuses them all.
 import unicode
 import ./directives { Directive, Directives }
+import ./headings
 import ./history { Change }
 import ./index { Index, is_used_again, may_mean }
-import ./messages { Message, is_blank, is_damaged, lines_of, marker_text, split_heading }
+import ./messages { Message, is_blank, is_damaged, lines_of, marker_text }
 import ./problems { Problem }
 
 pub type Form = rewrite(Message) | directive(Directive)
@@ -82,7 +83,7 @@ fn read_entry(entry: Message, lines: [Str]) -> Correction {
 }
 
 fn directive_in(line: Str) -> Directive? {
-  (word, typed) = try split_heading(unicode.trim(line))
+  (word, typed) = try headings.split(unicode.trim(line))
   text = typed.replace("\t", " ")
   match word.lower_ascii()[..] {
     "reword" => :reword(text)

@@ -2,6 +2,7 @@
 // a message that makes no sense comes back with its problem.
 import unicode
 import ./git_sentence
+import ./headings
 import ./platforms { Platform }
 import ./problems { Problem }
 
@@ -34,7 +35,6 @@ pub data Message {
 // Whether the message is of this kind, or hides one that is.
 pub fn Message.may_be(self, kind: Kind) -> Bool { @kind == kind or @hidden_kinds.has(kind) }
 
-const type_letters = ascii_set_where(c => c is 'a'..='z' | 'A'..='Z')
 const label_letters = ascii_set_where(c => c is 'a'..='z' | 'A'..='Z' | '0'..='9' | '-' | '_')
 const closing_marks = ascii_set(".,;:!?)\"")
 
@@ -46,18 +46,6 @@ type Label = platform | feature | reverts | fixes
 const remarks: List<Text> = [
   "bug", "cc", "change-id", "closes", "issue", "link", "note", "refs", "test", "ticket",
 ]
-
-table kind_of_type(word: Str) -> Kind {
-  "feat"    => :feat
-  "fix"     => :fix
-  "perf"    => :perf
-  "enable"  => :enable
-  "disable" => :disable
-  "release" => :release
-  "revert"  => :revert
-  "build" or "chore" or "ci" or "docs" or "refactor" or "style" or "test" => :upkeep
-  else      => :unknown
-}
 
 pub spec fn is_marker(line: [u8]) -> Bool {
   line.starts_with("===") and not line.starts_with("====")
@@ -156,7 +144,7 @@ fn parse_message(lines: [Str], first_line_number: Int) -> Message? {
     return message
   }
 
-  message.read_heading(content[heading_at])
+  headings.read_into(edit message, content[heading_at])
 
   // If the heading is missing, or was typed on the marker's line, a label may stand in its place.
   is_headless = message.kind is :unknown and names_target(content[heading_at..])
@@ -183,51 +171,10 @@ pub fn Message.object(edit self, take problem: Problem) {
   if @problem is none { @problem = problem }
 }
 
-// Splits `type(scope)!: summary` into its type and its summary. The scope and the `!` are optional.
-pub fn split_heading(line: Str) -> (Str, Str)? {
-  type_end = line.bytes.skip(0, type_letters)
-  var rest = line[type_end..]
-  if rest.starts_with("(") { rest = try rest.cut(')').1 }
-  summary = try rest.trim_prefix("!").strip_prefix(":")
-  if type_end == 0 { none } else { (line[..type_end], unicode.trim(summary)) }
-}
-
-fn is_git_reversal(heading: Str) -> Bool {
-  heading.starts_with("Revert \"") or heading.starts_with("Reapply \"")
-}
-
 // An id after the wrong number of equals signs, or after a marker that doesn't begin its line.
 fn is_broken_marker(line: Str) -> Bool {
   rest = line.trim_prefix("\u{feff}")
   rest.starts_with("=") and is_id(unicode.trim(rest.trim_start_chars("=")))
-}
-
-// A missing or broken marker hides a whole message in another's prose. Returns its kind, if this
-// line is its heading. With no marker at all, a capital marks a sentence, as in "Fix: wait for it".
-fn hidden_kind(line: Str, is_marked: Bool) -> Kind? {
-  if is_marked and is_git_reversal(line) { return :revert }
-  (word, _) = try split_heading(line)
-  kind = if is_marked { kind_of_type(word.lower_ascii()) } else { kind_of_type(word) }
-  if kind is :unknown { none } else { kind }
-}
-
-fn Message.read_heading(edit self, line: Str) {
-  claim if @problem is none {
-    old @problem is none and @kind is not :unknown and (@kind is :revert or @summary.size > 0)
-  }
-
-  @heading = line
-  if is_git_reversal(line) {
-    @kind = :revert
-    return
-  }
-
-  (word, summary) = split_heading(line) else return @object(:untyped_heading)
-  @kind = kind_of_type(word.lower_ascii())
-  @summary = summary.replace("\t", " ")
-  if @kind is :unknown { @object(:unknown_type(word)) }
-  if @summary.is_empty() { @object(:no_summary) }
-  if is_damaged(@summary) { @object(:damaged_summary) }
 }
 
 // Around a label's name, a character that can't be seen counts as a space.
@@ -351,7 +298,7 @@ fn Message.read_body(edit self, lines: [Str]) {
   var follows_unknown_label = false  // with no prose since
   for at, line in lines {
     is_marked = is_broken_marker(if at > 0 { lines[at - 1] } else { @heading[..] })
-    hidden = hidden_kind(line, is_marked)
+    hidden = headings.hidden_kind(line, is_marked)
 
     // A heading has a label's form too. In a reversal, an unmarked "revert: 2" could be either.
     may_be_label = hidden is none or (not is_marked and (@may_be(:revert) or @may_be(:disable)))
