@@ -5,6 +5,7 @@ import ./git_sentence
 import ./headings
 import ./platforms { Platform }
 import ./problems { Problem }
+import ./subjects
 
 // What a heading's type makes of a message. Upkeep is work that users don't see.
 pub type Kind = feat | fix | perf | upkeep | revert | enable | disable | release | unknown
@@ -39,7 +40,7 @@ const label_letters = ascii_set_where(c => c is 'a'..='z' | 'A'..='Z' | '0'..='9
 const closing_marks = ascii_set(".,;:!?)\"")
 
 // The labels that affect the notes.
-type Label = platform | feature | reverts | fixes
+pub type Label = platform | feature | reverts | fixes
 
 // Labels that are only for people, as is any whose name ends in "-by". The rest need review, since
 // a misspelled label could otherwise put a change in notes where it doesn't belong.
@@ -206,7 +207,7 @@ fn split_faulty_label(line: Str) -> (Label, Str)? {
   label = try Label.from_name(name.lower_ascii())
   (gap, rest) =
     unicode.split_prefix_where(after_name, c => is_unseen(c) or c is '=' | '-' | ';' | '：')
-  list = without_subject(rest)
+  (list, _) = subjects.split(rest)
   if gap.is_empty() or list.is_empty() or list.starts_with("#") { return none }
 
   // The last line of a wrapped sentence has no capital, and ends with punctuation.
@@ -247,38 +248,13 @@ fn names_target(lines: [Str]) -> Bool {
     or git_sentence.reverted_ids(lines) != git_sentence.reverted_ids(lines[1..])
 }
 
-// A hash is often followed by its subject, as in `Fixes: 1a2b3c4 ("Add maps, at last")`. With more
-// than one subject the value is left whole, so that it goes to review and no hash is dropped.
-fn without_subject(value: Str) -> Str {
-  if value.count("(\"") == 1 and value.ends_with("\")") { value.cut_text(" (\"").0 } else { value }
-}
-
-// Returns what follows the bracket that closes the one that the text begins with.
-fn after_brackets(text: Str) -> Str? {
-  var depth = 0
-  for at, byte in text.bytes {
-    if byte == '(' { depth += 1 }
-    if byte == ')' { depth -= 1 }
-    if depth == 0 { return text[at + 1..] }
-  }
-
-  none
-}
-
-// An id's subject has to close, and to end the label. Any other only mustn't hide a further value.
-fn has_faulty_subject(label: Label, value: Str) -> Bool {
-  space = value.find_bytes(" (\"") else return false
-  rest = after_brackets(value[space + 1..])
-  if label is :reverts | :fixes { rest != "" } else { rest is some(more) and more.has(',') }
-}
-
 // git's sentence can't run on into a closing label, but it can stand in one. In a quoted subject,
 // it's about some other message.
 fn ids_in_sentences(prose: [Str], labels: [Str]) -> List<Text> {
   var ids = git_sentence.reverted_ids(prose)
   for line in labels {
     may_have_subject = Label.from_name(split_name(line).0.lower_ascii()) is not none
-    own = if may_have_subject { without_subject(line) } else { line }
+    own = if may_have_subject { subjects.split(line).0 } else { line }
     ids.extend(git_sentence.reverted_ids([own]))
   }
 
@@ -319,7 +295,9 @@ fn Message.read_body(edit self, lines: [Str]) {
 
       if faulty_label_at(lines, at) is some((label, _)) {
         @object(:missing_colon(line))
-        if has_faulty_subject(label, line) { @has_unknown_label = true }
+        if subjects.split(line).1 is some(subject) and subject.is_faulty_if_dropped(label, @kind) {
+          @has_unknown_label = true
+        }
       }
 
       if follows_unknown_label { follows_unknown_label = is_broken_marker(line) }
@@ -350,12 +328,9 @@ fn Message.read_list(edit self, label: Label, name: Str, value: Str) {
     old @problem is none and @has_unknown_label == old @has_unknown_label
   }
 
-  list = without_subject(value)
+  (list, subject) = subjects.split(value)
   for item in list.split(',') { @read_label(label, unicode.trim(item)) }
-
-  // An id that's left whole is judged when it's linked, but a reversal's `Fixes` never is.
-  goes_unread = list != value or (label is :fixes and @kind is :revert)
-  if goes_unread and has_faulty_subject(label, value) {
+  if subject is some(quoted) and quoted.is_faulty(label, @kind) {
     @object(:faulty_subject(name))
     @has_unknown_label = true
   }
