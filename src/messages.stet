@@ -3,6 +3,7 @@
 import unicode
 import ./git_sentence
 import ./headings
+import ./labels { Form }
 import ./platforms { Platform }
 import ./problems { Problem }
 import ./subjects
@@ -35,18 +36,6 @@ pub data Message {
 
 // Whether the message is of this kind, or hides one that is.
 pub fn Message.may_be(self, kind: Kind) -> Bool { @kind == kind or @hidden_kinds.has(kind) }
-
-const label_letters = ascii_set_where(c => c is 'a'..='z' | 'A'..='Z' | '0'..='9' | '-' | '_')
-const closing_marks = ascii_set(".,;:!?)\"")
-
-// The labels that affect the notes.
-pub type Label = platform | feature | reverts | fixes
-
-// Labels that are only for people, as is any whose name ends in "-by". The rest need review, since
-// a misspelled label could otherwise put a change in notes where it doesn't belong.
-const remarks: List<Text> = [
-  "bug", "cc", "change-id", "closes", "issue", "link", "note", "refs", "test", "ticket",
-]
 
 pub spec fn is_marker(line: [u8]) -> Bool {
   line.starts_with("===") and not line.starts_with("====")
@@ -153,7 +142,7 @@ fn parse_message(lines: [Str], first_line_number: Int) -> Message? {
     line => not line.is_empty()
   )
   message.read_body(body)
-  message.check_labels()
+  labels.check(edit message)
   if message.problem is not none { message.read_faulty_labels(body) }
   message
 }
@@ -178,82 +167,18 @@ fn is_broken_marker(line: Str) -> Bool {
   rest.starts_with("=") and is_id(unicode.trim(rest.trim_start_chars("=")))
 }
 
-// Around a label's name, a character that can't be seen counts as a space.
-fn is_unseen(c: Char) -> Bool {
-  c.is_space() or c is '\u{200b}'..='\u{200f}' | '\u{2060}' | '\u{feff}'
-}
-
-fn skip_unseen(text: Str) -> Str { unicode.split_prefix_where(text, c => is_unseen(c)).1 }
-
-// Splits a line into what would be a label's name, and the rest.
-fn split_name(line: Str) -> (Str, Str) {
-  text = skip_unseen(line)
-  name_end = text.bytes.skip(0, label_letters)
-  (text[..name_end], text[name_end..])
-}
-
-// Splits `Name: value` into its name and its value. A URL isn't a label.
-fn split_label(line: Str) -> (Str, Str)? {
-  (name, rest) = split_name(line)
-  value = try skip_unseen(rest).strip_prefix(":")
-  if name.is_empty() or not name[0].is_letter() or value.starts_with("//") { return none }
-  (name, unicode.trim(value))
-}
-
-// Splits a label that lacks its colon. "Feature dark, maps" would otherwise pass for prose, and its
-// change would be announced. Each value has to be one word, and "Fixes #12" is about a ticket.
-fn split_faulty_label(line: Str) -> (Label, Str)? {
-  (name, after_name) = split_name(line)
-  label = try Label.from_name(name.lower_ascii())
-  (gap, rest) =
-    unicode.split_prefix_where(after_name, c => is_unseen(c) or c is '=' | '-' | ';' | '：')
-  (list, _) = subjects.split(rest)
-  if gap.is_empty() or list.is_empty() or list.starts_with("#") { return none }
-
-  // The last line of a wrapped sentence has no capital, and ends with punctuation.
-  values = list.trim_end_chars(closing_marks)
-  if name[0] is 'a'..='z' and values != list { return none }
-  if is_word_list(list) { (label, values) } else { none }
-}
-
-// Wrapping git's sentence can leave "reverts commit" on a line by itself, and that's no label.
-fn faulty_label_at(lines: [Str], at: Size) -> (Label, Str)? {
-  found = try split_faulty_label(lines[at])
-  if at > 0 and git_sentence.runs_on(lines[at - 1], lines[at]) { none } else { found }
-}
-
-// Whether the line is a label but for a second word before its colon, as in "Feature flag: dark".
-fn is_lookalike_label(line: Str) -> Bool {
-  (name, some(rest)) = line.cut(':') else return false
-  words = unicode.split_where(name, c => is_unseen(c)).filter(word => not word.is_empty())
-  list = unicode.trim(rest)
-  if words.size != 2 or list.is_empty() { return false }
-
-  ends_sentence = line == unicode.lower(line) and line.trim_end_chars(closing_marks) != line
-  if words[0].starts_with(">") or list.starts_with("#") or ends_sentence { return false }
-  words.any(word => Label.from_name(word.lower_ascii()) is not none) and is_word_list(list)
-}
-
-fn is_word_list(list: Str) -> Bool { list.split(',').all(item => unicode.words(item).size <= 1) }
-
 // Whether the first line says what a message undoes or switches, or begins a sentence that does.
 fn names_target(lines: [Str]) -> Bool {
-  label = if split_label(lines[0]) is some((name, _)) {
-    Label.from_name(name.lower_ascii())
-  } else {
-    split_faulty_label(lines[0])?.0
-  }
-
-  label is some(:reverts | :feature)
+  labels.label_of(lines[0]) is some(:reverts | :feature)
     or git_sentence.reverted_ids(lines) != git_sentence.reverted_ids(lines[1..])
 }
 
 // git's sentence can't run on into a closing label, but it can stand in one. In a quoted subject,
 // it's about some other message.
-fn ids_in_sentences(prose: [Str], labels: [Str]) -> List<Text> {
+fn ids_in_sentences(prose: [Str], closing: [Str]) -> List<Text> {
   var ids = git_sentence.reverted_ids(prose)
-  for line in labels {
-    may_have_subject = Label.from_name(split_name(line).0.lower_ascii()) is not none
+  for at, line in closing {
+    may_have_subject = labels.form_at(closing, at) is :known(_)
     own = if may_have_subject { subjects.split(line).0 } else { line }
     ids.extend(git_sentence.reverted_ids([own]))
   }
@@ -269,7 +194,8 @@ fn Message.read_body(edit self, lines: [Str]) {
       and @has_broken_marker == old @has_broken_marker
   }
 
-  last_prose = lines.find_last_where(line => split_label(line) is none) else -1
+  forms = List.filled_by(lines.size, at => labels.form_at(lines, at))
+  last_prose = forms.find_last_where(form => not form.is_label()) else -1
   @reverts.extend(ids_in_sentences(lines[..last_prose + 1], lines[last_prose + 1..]))
   var follows_unknown_label = false  // with no prose since
   for at, line in lines {
@@ -287,66 +213,41 @@ fn Message.read_body(edit self, lines: [Str]) {
       if follows_unknown_label { @has_unknown_label = true }
     }
 
-    (name, value) = split_label(line) else {
-      if is_lookalike_label(line) {
-        @object(:lookalike_label(line))
-        @has_unknown_label = true
-      }
+    form = forms[at]
+    is_closing = at > last_prose
+    if form is not :known(_) { @prose.push(line) }
+    if follows_unknown_label and not form.is_label() {
+      follows_unknown_label = is_broken_marker(line)
+    }
 
-      if faulty_label_at(lines, at) is some((label, _)) {
-        @object(:missing_colon(line))
-        if subjects.split(line).1 is some(subject) and subject.is_faulty_if_dropped(label, @kind) {
+    match form {
+      :known(known) => {
+        if not is_closing { @object(:misplaced_label(known.name)) }
+        labels.read_into(edit self, known.label, known.list)
+        if known.subject is some(subject) and subject.is_faulty(known.label, @kind) {
+          @object(:faulty_subject(known.name))
           @has_unknown_label = true
         }
       }
-
-      if follows_unknown_label { follows_unknown_label = is_broken_marker(line) }
-      @prose.push(line)
-      continue
-    }
-
-    key = name.lower_ascii()
-    is_closing = at > last_prose
-    if Label.from_name(key) is some(label) {
-      if not is_closing { @object(:misplaced_label(name)) }
-      @read_list(label, name, value)
-    } else {
-      @prose.push(line)
-      is_remark = remarks.has(key) or key.ends_with("-by")
-      if is_remark or not may_be_label { continue }
-      follows_unknown_label = true
-      if is_closing {
-        @object(:unknown_label(name))
+      :unknown(name) if may_be_label => {
+        follows_unknown_label = true
+        if is_closing {
+          @object(:unknown_label(name))
+          @has_unknown_label = true
+        }
+      }
+      :lookalike => {
+        @object(:lookalike_label(line))
         @has_unknown_label = true
       }
+      :colonless(label, subject) => {
+        @object(:missing_colon(line))
+        if subject is some(quoted) and quoted.is_faulty_if_dropped(label, @kind) {
+          @has_unknown_label = true
+        }
+      }
+      :unknown(_) | :remark | :prose => {}
     }
-  }
-}
-
-fn Message.read_list(edit self, label: Label, name: Str, value: Str) {
-  claim if @problem is none {
-    old @problem is none and @has_unknown_label == old @has_unknown_label
-  }
-
-  (list, subject) = subjects.split(value)
-  for item in list.split(',') { @read_label(label, unicode.trim(item)) }
-  if subject is some(quoted) and quoted.is_faulty(label, @kind) {
-    @object(:faulty_subject(name))
-    @has_unknown_label = true
-  }
-}
-
-fn Message.read_label(edit self, label: Label, value: Str) {
-  if value.is_empty() { return @object(:empty_label(label.name)) }
-  match label {
-    :platform => {
-      platform =
-        Platform.from_name(value.lower_ascii()) else return @object(:unknown_platform(value))
-      @platforms.push_unique(platform)
-    }
-    :feature => @features.push(unicode.lower(value))
-    :reverts => @reverts.push(value)
-    :fixes => @fixes.push(value)
   }
 }
 
@@ -360,20 +261,10 @@ fn Message.read_faulty_labels(edit self, lines: [Str]) {
   }
 
   for at in 0..lines.size {
-    if faulty_label_at(lines, at) is some((label, list)) and label is :reverts | :feature {
-      for item in list.split(',') { @read_label(label, unicode.trim(item)) }
+    if labels.colonless_at(lines, at) is some((label, list)) and label is :reverts | :feature {
+      labels.read_into(edit self, label, list)
     }
   }
-}
-
-// Checks that the labels suit the heading's type.
-fn Message.check_labels(edit self) {
-  if @kind is :revert and @reverts.is_empty() { @object(:missing_label("Reverts")) }
-  if @kind is not :revert and not @reverts.is_empty() { @object(:unsuitable_label("Reverts")) }
-  can_fix = @kind is :fix | :perf | :upkeep | :revert
-  if not can_fix and not @fixes.is_empty() { @object(:unsuitable_label("Fixes")) }
-  if @kind.is_switch() and @features.is_empty() { @object(:missing_label("Feature")) }
-  if @kind is :release and not @features.is_empty() { @object(:unsuitable_label("Feature")) }
 }
 
 pub fn Message.is_for(self, platform: Platform) -> Bool {

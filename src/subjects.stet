@@ -1,6 +1,7 @@
 // A label's list can be followed by a quoted subject, as in `Fixes: 1a2b3c4 ("Add maps, at last")`.
 // The subject is dropped, so its message needs review if a value could be lost with it.
-import ./messages { Kind, Label }
+import ./labels { Label }
+import ./messages { Kind }
 
 // What follows the bracket that closes a subject's opening one.
 type Ending = nothing | text | further_value | unclosed
