@@ -1,12 +1,13 @@
-// Reads the text of a change file into messages. Each is read by itself, and reading never fails:
-// a message that makes no sense comes back with its problem.
+// Splits the text of a change file into messages, whose parts headings.stet and bodies.stet read.
+// Each is read by itself, and reading never fails: a message that makes no sense comes back with
+// its problem.
 import unicode
+import ./bodies
 import ./git_sentence
 import ./headings
-import ./labels { Form }
+import ./labels
 import ./platforms { Platform }
 import ./problems { Problem }
-import ./subjects
 
 // What a heading's type makes of a message. Upkeep is work that users don't see.
 pub type Kind = feat | fix | perf | upkeep | revert | enable | disable | release | unknown
@@ -141,13 +142,13 @@ fn parse_message(lines: [Str], first_line_number: Int) -> Message? {
   body = content[if is_headless { heading_at } else { heading_at + 1 }..].filter(
     line => not line.is_empty()
   )
-  message.read_body(body)
+  bodies.read_into(edit message, body)
   labels.check(edit message)
-  if message.problem is not none { message.read_faulty_labels(body) }
+  if message.problem is not none { bodies.read_colonless_labels(edit message, body) }
   message
 }
 
-fn is_id(text: Str) -> Bool {
+pub fn is_id(text: Str) -> Bool {
   not text.is_empty() and text.char_list().all(c => not c.is_space() and c != ',' and is_legible(c))
 }
 
@@ -161,110 +162,10 @@ pub fn Message.object(edit self, take problem: Problem) {
   if @problem is none { @problem = problem }
 }
 
-// An id after the wrong number of equals signs, or after a marker that doesn't begin its line.
-fn is_broken_marker(line: Str) -> Bool {
-  rest = line.trim_prefix("\u{feff}")
-  rest.starts_with("=") and is_id(unicode.trim(rest.trim_start_chars("=")))
-}
-
 // Whether the first line says what a message undoes or switches, or begins a sentence that does.
 fn names_target(lines: [Str]) -> Bool {
   labels.label_of(lines[0]) is some(:reverts | :feature)
     or git_sentence.reverted_ids(lines) != git_sentence.reverted_ids(lines[1..])
-}
-
-// git's sentence can't run on into a closing label, but it can stand in one. In a quoted subject,
-// it's about some other message.
-fn ids_in_sentences(prose: [Str], closing: [Str]) -> List<Text> {
-  var ids = git_sentence.reverted_ids(prose)
-  for at, line in closing {
-    may_have_subject = labels.form_at(closing, at) is :known(_)
-    own = if may_have_subject { subjects.split(line).0 } else { line }
-    ids.extend(git_sentence.reverted_ids([own]))
-  }
-
-  ids
-}
-
-// The closing labels are all that follows the last line that isn't a label.
-fn Message.read_body(edit self, lines: [Str]) {
-  claim if @problem is none {
-    old @problem is none
-      and @has_unknown_label == old @has_unknown_label
-      and @has_broken_marker == old @has_broken_marker
-  }
-
-  forms = List.filled_by(lines.size, at => labels.form_at(lines, at))
-  last_prose = forms.find_last_where(form => not form.is_label()) else -1
-  @reverts.extend(ids_in_sentences(lines[..last_prose + 1], lines[last_prose + 1..]))
-  var follows_unknown_label = false  // with no prose since
-  for at, line in lines {
-    is_marked = is_broken_marker(if at > 0 { lines[at - 1] } else { @heading[..] })
-    hidden = headings.hidden_kind(line, is_marked)
-
-    // A heading has a label's form too. In a reversal, an unmarked "revert: 2" could be either.
-    may_be_label = hidden is none or (not is_marked and (@may_be(:revert) or @may_be(:disable)))
-    if hidden is some(kind) {
-      @hidden_kinds.push_unique(kind)
-      @object(:second_heading(line))
-      if is_marked { @has_broken_marker = true }
-
-      // The labels just above a second heading close the first message.
-      if follows_unknown_label { @has_unknown_label = true }
-    }
-
-    form = forms[at]
-    is_closing = at > last_prose
-    if form is not :known(_) { @prose.push(line) }
-    if follows_unknown_label and not form.is_label() {
-      follows_unknown_label = is_broken_marker(line)
-    }
-
-    match form {
-      :known(known) => {
-        if not is_closing { @object(:misplaced_label(known.name)) }
-        labels.read_into(edit self, known.label, known.list)
-        if known.subject is some(subject) and subject.is_faulty(known.label, @kind) {
-          @object(:faulty_subject(known.name))
-          @has_unknown_label = true
-        }
-      }
-      :unknown(name) if may_be_label => {
-        follows_unknown_label = true
-        if is_closing {
-          @object(:unknown_label(name))
-          @has_unknown_label = true
-        }
-      }
-      :lookalike => {
-        @object(:lookalike_label(line))
-        @has_unknown_label = true
-      }
-      :colonless(label, subject) => {
-        @object(:missing_colon(line))
-        if subject is some(quoted) and quoted.is_faulty_if_dropped(label, @kind) {
-          @has_unknown_label = true
-        }
-      }
-      :unknown(_) | :remark | :prose => {}
-    }
-  }
-}
-
-// What a label with no colon names has to be held back too. But a reversal or a `disable` that has
-// no sound label holds back everything, and a guess at its meaning mustn't narrow that.
-fn Message.read_faulty_labels(edit self, lines: [Str]) {
-  claim if old @problem is not none { @problem is not none }
-
-  if (@may_be(:revert) and @reverts.is_empty()) or (@may_be(:disable) and @features.is_empty()) {
-    return
-  }
-
-  for at in 0..lines.size {
-    if labels.colonless_at(lines, at) is some((label, list)) and label is :reverts | :feature {
-      labels.read_into(edit self, label, list)
-    }
-  }
 }
 
 pub fn Message.is_for(self, platform: Platform) -> Bool {
