@@ -17,7 +17,9 @@ data Line {
 // `texts` are the lines that aren't blank, trimmed.
 pub fn read_into(edit message: Message, texts: [Str]) {
   claim if message.problem is none {
-    old message.problem is none and not message.has_unknown_label and not message.has_broken_marker
+    old message.problem is none
+      and not message.has_unreadable_label
+      and not message.has_broken_marker
   }
 
   lines = classify(texts, message.heading, message.kind)
@@ -35,7 +37,7 @@ pub fn read_into(edit message: Message, texts: [Str]) {
   }
 
   message.has_broken_marker = lines.any(line => line.is_marked and line.hidden_kind is not none)
-  message.has_unknown_label = lines.any(line => may_lose_value(line.form, message.kind))
+  message.has_unreadable_label = lines.any(line => may_lose_value(line.form, message.kind))
     or lines[closing_at..].any(line => line.form is :unknown(_))
     or has_unknown_label_above_heading(lines)
 }

@@ -27,11 +27,11 @@ fn is_open_ended(message: Message, index: Index) -> Bool {
   claim result == leaves_open_what_it_affects(message, index.messages)
 
   is_open_reversal = message.may_be(:revert)
-    and (message.has_unknown_label
+    and (message.has_unreadable_label
       or message.reverts.is_empty()
       or message.reverts.any(id => index.look_up(id).is_empty()))
   is_open_switch = message.may_be(:disable)
-    and (message.has_unknown_label
+    and (message.has_unreadable_label
       or message.features.is_empty()
       or message.features.any(name => not index.has_feature(name)))
   message.has_broken_marker or message.may_be(:release) or is_open_reversal or is_open_switch

@@ -72,7 +72,7 @@ pub spec fn can_be_classified(message: Message, messages: [Message], earlier: [C
       or is_meant_for(message, messages, earlier, :android))
 }
 
-// A release, or a reversal or a `disable` that has an unknown label, names nothing, or names
+// A release, or a reversal or a `disable` that has an unreadable label, names nothing, or names
 // anything that the file lacks. It may be the message itself, or one that's hidden in it. Any
 // message with a second heading just below a mistyped marker counts too.
 pub spec fn leaves_open_what_it_affects(message: Message, messages: [Message]) -> Bool {
@@ -84,10 +84,12 @@ pub spec fn leaves_open_what_it_affects(message: Message, messages: [Message]) -
 spec fn is_open_as(kind: Kind, message: Message, messages: [Message]) -> Bool {
   match kind {
     :release => true
-    :revert => message.has_unknown_label or message.reverts.size == 0 or any id in message.reverts {
-      every at in 0..messages.size { not may_mean(messages, id, at) }
-    }
-    :disable => message.has_unknown_label
+    :revert => message.has_unreadable_label
+      or message.reverts.size == 0
+      or any id in message.reverts {
+        every at in 0..messages.size { not may_mean(messages, id, at) }
+      }
+    :disable => message.has_unreadable_label
       or message.features.size == 0
       or any name in message.features { not is_known_feature(messages, name) }
     :feat | :fix | :perf | :upkeep | :enable | :unknown => false

@@ -28,8 +28,10 @@ pub data Message {
   features: List<Text> = [],       // in lower case
   reverts: List<Text> = [],
   fixes: List<Text> = [],
-  hidden_kinds: List<Kind> = [],    // those of any messages that ran into it for lack of a marker
-  has_unknown_label: Bool = false,  // a closing one, a lookalike, or one with a faulty subject
+  hidden_kinds: List<Kind> = [],  // those of any messages that ran into it for lack of a marker
+  // A label may name something that wasn't read. It's an unknown closing label, a lookalike, or one
+  // with a faulty subject.
+  has_unreadable_label: Bool = false,
   has_broken_marker: Bool = false,  // with a second heading just below it
   problem: Problem? = none,
   rewritten_from: Text? = none,  // its own heading, if a correction has replaced it
@@ -72,7 +74,7 @@ pub spec fn is_well_read(message: Message, first_line: Str) -> Bool {
     and message.id == unicode.trim(first_line[3..])
     and message.id.size > 0
     and message.kind is not :unknown
-    and not message.has_unknown_label
+    and not message.has_unreadable_label
     and not message.has_broken_marker
     and (message.kind is :revert) == (message.reverts.size > 0)
     and (message.kind is :revert or message.summary.size > 0)

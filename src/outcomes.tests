@@ -409,7 +409,7 @@ test "neither a hidden message's heading nor a line above prose is an unknown cl
 
 test "nor is a heading below a mistyped marker, which holds only its labels once it's released" {
   reversal: Str = "revert: Undo; Reverts: 0; == 3; chore: Tidy"
-  expect not messages.parse("=== a\n{reversal.replace("; ", "\n")}")[0].has_unknown_label
+  expect not messages.parse("=== a\n{reversal.replace("; ", "\n")}")[0].has_unreadable_label
   expect outcomes_on(:ios, [feat, reversal, release, fix(0), "feat: Search"])[3..]
     == [:held(1), :added]
 }

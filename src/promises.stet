@@ -465,7 +465,7 @@ pub proof fn unclear_release_or_nameless_reversal_holds_all_news(
 }
 
 // It doesn't matter what the message names, which platform it's for, or what its first problem is.
-pub proof fn reversal_or_disable_with_unknown_label_holds_all_news(
+pub proof fn reversal_or_disable_with_unreadable_label_holds_all_news(
   messages: [Message],
   changes: [Change],
   directives: Directives,
@@ -479,7 +479,7 @@ pub proof fn reversal_or_disable_with_unknown_label_holds_all_news(
   require baseline.released <= unclear < messages.size, is_well_read(messages[unclear], first_line)
   require messages[unclear].kind is :revert | :disable
     or any kind in messages[unclear].hidden_kinds { kind is :revert | :disable }
-  require messages[unclear].has_unknown_label
+  require messages[unclear].has_unreadable_label
   claim outcome.news() is none
 }
 
