@@ -5,12 +5,13 @@ import ./doubts { is_beyond_doubt, is_doubted_by }
 import ./history { Change }
 import ./messages { Kind }
 import ./omissions { Omission, is_omission, is_omitted }
+import ./platforms { Platform }
 import ./problems { Problem }
 import ./releases { Baseline }
 import ./replacements { Side, are_alike }
-import ./rules { is_for, is_linked, is_on, source_of, stands, users_had, users_have }
+import ./rules { is_for, is_kept, is_linked, is_on, source_of, stands, users_had, users_have }
 import ./snapshot { Cause, Presence, Snapshot, is_cause }
-import ./platforms { Platform }
+import ./topics { counts_as_had, had_topic, keeps_topic }
 
 pub type Outcome =
   | unclear(Problem)
@@ -85,7 +86,7 @@ pub spec fn is_right(
       and is_omission(omission, changes, directives, at)
       and is_news(changes, baseline, at)
     :folded | :orphaned => is_right_alone(:folded, changes, baseline, at)
-      and (outcome is :orphaned) == once_had_subject(changes, directives, baseline, at)
+      and (outcome is :orphaned) == had_topic(changes, directives, baseline, at)
     else => not is_paired and is_right_alone(outcome, changes, baseline, at)
   }
 }
@@ -114,7 +115,7 @@ spec fn is_right_alone(outcome: Outcome, changes: [Change], baseline: Baseline, 
     :added => kind is :feat and arrives(changes, baseline, at)
     :fixed => kind is :fix and arrives(changes, baseline, at)
     :improved => kind is :perf and arrives(changes, baseline, at)
-    :folded => kind is :fix | :perf and is_new and not had_subject(changes, baseline, at)
+    :folded => kind is :fix | :perf and is_new and not keeps_topic(changes, baseline, at)
     :removed(cause) =>
       kind is :feat and is_lost(changes, baseline, at) and is_cause(cause, changes, platform, at)
     :taken_back(cause) => kind is :fix | :perf
@@ -167,7 +168,7 @@ pub spec fn arrives(changes: [Change], baseline: Baseline, at: Int) -> Bool {
   kind = change.message.kind
   users_have(changes, baseline.platform, at)
     and not users_had(changes, baseline.platform, baseline.released, at)
-    and (kind is :feat or (kind is :fix | :perf and had_subject(changes, baseline, at)))
+    and (kind is :feat or (kind is :fix | :perf and keeps_topic(changes, baseline, at)))
 }
 
 pub spec fn is_lost(changes: [Change], baseline: Baseline, at: Int) -> Bool {
@@ -202,89 +203,6 @@ pub spec fn outlasts(
     and is_lost(changes, baseline, lost)
 }
 
-// Users had, and still have, what the change is about.
-pub spec fn had_subject(changes: [Change], baseline: Baseline, at: Int) -> Bool {
-  knows_subject(changes, List.filled_by(changes.size, n => is_kept(changes, baseline, n)), at)
-}
-
-// Users had what the change is about, whether or not they keep it.
-spec fn once_had_subject(
-  changes: [Change],
-  directives: Directives,
-  baseline: Baseline,
-  at: Int,
-) -> Bool {
-  had = List.filled_by(changes.size, n => counts_as_had(changes, directives, baseline, n))
-  knows_subject(changes, had, at)
-}
-
-spec fn counts_as_had(
-  changes: [Change],
-  directives: Directives,
-  baseline: Baseline,
-  at: Int,
-) -> Bool {
-  users_had(changes, baseline.platform, baseline.released, at)
-    or any lost in 0..changes.size { takes_place_of(changes, directives, baseline, at, lost) }
-}
-
-// Users know a change that this one fixes, and whatever that's about in turn. If it names none,
-// they know each of its features that's more than a switch.
-spec fn knows_subject(changes: [Change], is_known: [Bool], at: Int) -> Bool {
-  decreases at
-
-  change = changes.get(at) else return false
-  if change.message.problem is not none { return false }
-  if change.fixes.size == 0 {
-    return every feature in change.message.features {
-      is_only_a_switch(changes, feature) or knows_feature(changes, is_known, feature)
-    }
-  }
-
-  any target in change.fixes {
-    target < at
-      and is_known.get(target) == true
-      and ((changes[target].message.kind is :feat | :upkeep and changes[target].fixes.size == 0)
-        or knows_subject(changes, is_known, target))
-  }
-}
-
-// Apart from switches and reversals, only fixes and speed-ups have the feature. So it says when
-// users get them, and not what they're about.
-spec fn is_only_a_switch(changes: [Change], feature: Text) -> Bool {
-  every change in changes {
-    if change.message.features.has(feature) {
-      change.message.kind is :fix | :perf | :enable | :disable | :revert
-        and every kind in change.message.hidden_kinds {
-          kind is :fix | :perf | :enable | :disable | :revert
-        }
-    }
-  }
-}
-
-// Users know a `feat` with the feature. If the file has none, other work will do.
-spec fn knows_feature(changes: [Change], is_known: [Bool], feature: Text) -> Bool {
-  any at in 0..changes.size { is_known.get(at) == true and embodies(changes, at, feature) }
-}
-
-spec fn embodies(changes: [Change], at: Int, feature: Text) -> Bool {
-  message = changes.get(at)?.message else return false
-  message.features.has(feature)
-    and (message.kind is :feat
-      or (message.kind is :fix | :perf | :upkeep and not has_feat(changes, feature)))
-}
-
-spec fn has_feat(changes: [Change], feature: Text) -> Bool {
-  any change in changes {
-    change.message.may_be(:feat) and change.message.features.has(feature)
-  }
-}
-
-pub spec fn is_kept(changes: [Change], baseline: Baseline, at: Int) -> Bool {
-  users_had(changes, baseline.platform, baseline.released, at)
-    and users_have(changes, baseline.platform, at)
-}
-
 // Returns each change's outcome on the baseline's platform.
 pub fn judge(changes: [Change], directives: Directives, baseline: Baseline) -> List<Outcome> {
   proved require is_linked(changes)
@@ -293,11 +211,11 @@ pub fn judge(changes: [Change], directives: Directives, baseline: Baseline) -> L
 
   before = Snapshot(changes[..baseline.released], baseline.platform)
   now = Snapshot(changes, baseline.platform)
-  is_retained = List.filled_by(
+  kept = List.filled_by(
     changes.size,
     at => before.presences.get(at) is some(:live) and now.presences[at] is :live,
   )
-  is_familiar = familiarity(changes, is_retained)
+  is_topic_kept = topics.find_known(changes, kept)
   var outcomes = List<Outcome>()
   for at, change in changes {
     invariant outcomes.size == at
@@ -310,7 +228,7 @@ pub fn judge(changes: [Change], directives: Directives, baseline: Baseline) -> L
         :earlier
       }
     } else {
-      compare(change.message.kind, before.presences.get(at), now.presences[at], is_familiar[at])
+      compare(change.message.kind, before.presences.get(at), now.presences[at], is_topic_kept[at])
     }
 
     outcomes.push(outcome)
@@ -318,7 +236,7 @@ pub fn judge(changes: [Change], directives: Directives, baseline: Baseline) -> L
 
   // A replacement isn't news, so it has to be settled before any news is omitted or held.
   sides = List.filled_by(changes.size, at => {
-    if is_retained[at] and changes[at].message.kind is :feat {
+    if kept[at] and changes[at].message.kind is :feat {
       some(Side.staying)
     } else {
       side_of(outcomes[at])
@@ -336,11 +254,11 @@ pub fn judge(changes: [Change], directives: Directives, baseline: Baseline) -> L
 
   prove was_had
     == List.filled_by(changes.size, n => counts_as_had(changes, directives, baseline, n))
-  was_familiar = familiarity(changes, was_had)
+  was_topic_had = topics.find_known(changes, was_had)
   omitted = omissions.find(changes, directives)
   doubted_by = doubts.find(changes, baseline, now.presences)
   List.filled_by(changes.size, at => {
-    if outcomes[at] is :folded and was_familiar[at] { return :orphaned }
+    if outcomes[at] is :folded and was_topic_had[at] { return :orphaned }
     outcome = unless_matched(outcomes[at], matches[at])
     unless_doubted(unless_omitted(outcome, omitted[at]), doubted_by[at])
   })
@@ -373,109 +291,23 @@ fn unless_doubted(take outcome: Outcome, doubted_by: Size?) -> Outcome {
   if doubted_by is some(by) and outcome.news() is not none { :held(by) } else { outcome }
 }
 
-// Returns the features that users know. A feature is its `feat` changes, since its fixes and upkeep
-// can go out without them.
-fn familiar_features(changes: [Change], is_known: [Bool]) -> Set<Text> {
-  proved require is_known.size == changes.size
-  claim every feature: Text {
-    result.has(feature)
-      == any at in 0..changes.size { is_known[at] and embodies(changes, at, feature) }
-  }
-
-  with_feat = features_with_feat(changes)
-  var found = Set<Text>()
-  for at, change in changes {
-    invariant every feature: Text {
-      found.has(feature)
-        == any done in 0..at { is_known[done] and embodies(changes, done, feature) }
-    }
-
-    message = change.message
-    if not is_known[at] or not message.kind.is_work() { continue }
-    found.extend(message.features.filter(name => message.kind is :feat or not with_feat.has(name)))
-  }
-
-  found
-}
-
-fn features_with_feat(changes: [Change]) -> Set<Text> {
-  claim every feature: Text { result.has(feature) == has_feat(changes, feature) }
-
-  var found = Set<Text>()
-  for change in changes {
-    if change.message.may_be(:feat) { found.extend(change.message.features) }
-  }
-
-  found
-}
-
-// Returns the features that a fix can be about. Every message counts, whether or not it stands.
-fn subject_features(changes: [Change]) -> Set<Text> {
-  claim every feature: Text { result.has(feature) != is_only_a_switch(changes, feature) }
-
-  var found = Set<Text>()
-  for change in changes {
-    message = change.message
-    if can_be_subject(message.kind) or message.hidden_kinds.any(kind => can_be_subject(kind)) {
-      found.extend(message.features)
-    }
-  }
-
-  found
-}
-
-fn can_be_subject(kind: Kind) -> Bool { kind is :feat | :upkeep | :release | :unknown }
-
-// Returns whether users know what each change is about. That's the changes that it names, or else
-// those of its features that a fix can be about. With neither, it's the app as users know it.
-fn familiarity(changes: [Change], is_known: [Bool]) -> List<Bool> {
-  proved require is_linked(changes) and is_known.size == changes.size
-  claim result.size == changes.size
-  claim every at in 0..changes.size { result[at] == knows_subject(changes, is_known, at) }
-
-  subjects = subject_features(changes)
-  features = familiar_features(changes, is_known)
-  var found = List<Bool>()
-  for at, change in changes {
-    invariant every done in 0..at { found[done] == knows_subject(changes, is_known, done) }
-
-    is_familiar = change.is_clear()
-      and if change.fixes.is_empty() {
-        change.message.features.all(feature => not subjects.has(feature) or features.has(feature))
-      } else {
-        change.fixes.any(
-          target => is_known[target] and (is_original(changes[target]) or found[target])
-        )
-      }
-
-    found.push(is_familiar)
-  }
-
-  found
-}
-
-// Whether a change is something in itself, and doesn't just mend or follow up something else.
-fn is_original(change: Change) -> Bool {
-  change.message.kind is :feat | :upkeep and change.fixes.is_empty()
-}
-
 // `before` is none for a change that came after the last release.
-fn compare(kind: Kind, before: Presence?, now: Presence, is_familiar: Bool) -> Outcome {
+fn compare(kind: Kind, before: Presence?, now: Presence, is_topic_kept: Bool) -> Outcome {
   match (before, now) {
     (none, :absent) => :other_platform
     (some(_), :absent) | (some(:live), :live) => :earlier
     (some(:out(:undone(_) | :moot(_))), :out(:undone(_) | :moot(_))) => :earlier
-    (_, :live) => arrival(kind, is_familiar)
+    (_, :live) => arrival(kind, is_topic_kept)
     (some(:live), :out(cause)) => departure(kind, cause)
     (_, :out(cause)) => :out(cause)
   }
 }
 
-fn arrival(kind: Kind, is_familiar: Bool) -> Outcome {
+fn arrival(kind: Kind, is_topic_kept: Bool) -> Outcome {
   match kind {
     :feat => :added
-    :perf => if is_familiar { :improved } else { :folded }
-    :fix => if is_familiar { :fixed } else { :folded }
+    :perf => if is_topic_kept { :improved } else { :folded }
+    :fix => if is_topic_kept { :fixed } else { :folded }
     :upkeep => :upkeep
     :revert => :reversal
     :enable | :disable => :switch

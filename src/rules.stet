@@ -2,6 +2,7 @@
 // are never run. `changes` is the history so far, and `at` is a position in it.
 import ./history { Change }
 import ./platforms { Platform }
+import ./releases { Baseline }
 
 // A change that can be classified only names earlier ones, and says what it affects.
 pub spec fn is_linked(changes: [Change]) -> Bool {
@@ -54,6 +55,11 @@ pub spec fn users_have(changes: [Change], platform: Platform, at: Int) -> Bool {
 // Users had the change in the release that holds the first `released` changes.
 pub spec fn users_had(changes: [Change], platform: Platform, released: Int, at: Int) -> Bool {
   0 <= released <= changes.size and users_have(changes[..released], platform, at)
+}
+
+pub spec fn is_kept(changes: [Change], baseline: Baseline, at: Int) -> Bool {
+  users_had(changes, baseline.platform, baseline.released, at)
+    and users_have(changes, baseline.platform, at)
 }
 
 // The change can be classified and is for the platform, whether or not it stands.
