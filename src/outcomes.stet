@@ -85,9 +85,7 @@ pub spec fn is_right(
     :omitted(omission) => not is_paired
       and is_omission(omission, changes, directives, at)
       and is_news(changes, baseline, at)
-    :folded | :orphaned => is_right_alone(:folded, changes, baseline, at)
-      and (outcome is :orphaned) == had_topic(changes, directives, baseline, at)
-    else => not is_paired and is_right_alone(outcome, changes, baseline, at)
+    else => not is_paired and is_right_alone(outcome, changes, directives, baseline, at)
   }
 }
 
@@ -98,9 +96,14 @@ spec fn is_news(changes: [Change], baseline: Baseline, at: Int) -> Bool {
     or (is_lost(changes, baseline, at) and change.message.kind is :feat)
 }
 
-// What becomes of a change, if it isn't held or omitted and has no part in a replacement. An
-// orphaned one counts as folded here, since telling them apart takes the replacements.
-spec fn is_right_alone(outcome: Outcome, changes: [Change], baseline: Baseline, at: Int) -> Bool {
+// What becomes of a change, if it isn't held or omitted and has no part in a replacement.
+spec fn is_right_alone(
+  outcome: Outcome,
+  changes: [Change],
+  directives: Directives,
+  baseline: Baseline,
+  at: Int,
+) -> Bool {
   change = changes.get(at) else return false
   kind = change.message.kind
   if change.message.problem is some(problem) {
@@ -111,11 +114,13 @@ spec fn is_right_alone(outcome: Outcome, changes: [Change], baseline: Baseline, 
   platform = baseline.platform
   is_new =
     users_have(changes, platform, at) and not users_had(changes, platform, baseline.released, at)
+  lacks_topic = kind is :fix | :perf and is_new and not keeps_topic(changes, baseline, at)
   match outcome {
     :added => kind is :feat and arrives(changes, baseline, at)
     :fixed => kind is :fix and arrives(changes, baseline, at)
     :improved => kind is :perf and arrives(changes, baseline, at)
-    :folded => kind is :fix | :perf and is_new and not keeps_topic(changes, baseline, at)
+    :folded => lacks_topic and not had_topic(changes, directives, baseline, at)
+    :orphaned => lacks_topic and had_topic(changes, directives, baseline, at)
     :removed(cause) =>
       kind is :feat and is_lost(changes, baseline, at) and is_cause(cause, changes, platform, at)
     :taken_back(cause) => kind is :fix | :perf
@@ -135,7 +140,7 @@ spec fn is_right_alone(outcome: Outcome, changes: [Change], baseline: Baseline, 
         or is_kept(changes, baseline, at)
         or stays_undone(changes, baseline, at))
     :other_platform => at >= baseline.released and not is_for(changes, platform, at)
-    :unclear(_) | :held(_) | :omitted(_) | :orphaned | :replaces(_) | :replaced(_) => false
+    :unclear(_) | :held(_) | :omitted(_) | :replaces(_) | :replaced(_) => false
   }
 }
 
@@ -211,15 +216,36 @@ pub fn judge(changes: [Change], directives: Directives, baseline: Baseline) -> L
 
   before = Snapshot(changes[..baseline.released], baseline.platform)
   now = Snapshot(changes, baseline.platform)
-  kept = List.filled_by(
-    changes.size,
-    at => before.presences.get(at) is some(:live) and now.presences[at] is :live,
-  )
+  kept = List.filled_by(changes.size, at => before.is_live(at) and now.is_live(at))
   is_topic_kept = topics.find_known(changes, kept)
+
+  // Replacements are settled first. They aren't news to omit or hold, and users count as having had
+  // a change that takes another's place.
+  sides = List.filled_by(changes.size, at => {
+    side_of(changes[at].message.kind, before.is_live(at), now.is_live(at), is_topic_kept[at])
+  })
+
+  prove every at in 0..changes.size { is_topic_kept[at] == keeps_topic(changes, baseline, at) }
+  prove every at in 0..changes.size {
+    (sides[at] == :arriving) == arrives(changes, baseline, at)
+      and (sides[at] == :leaving)
+        == (is_lost(changes, baseline, at) and changes[at].message.kind is :feat | :fix | :perf)
+  }
+
+  matches = replacements.find(changes, directives, sides)
+  had = List.filled_by(changes.size, at => {
+    before.is_live(at) or (sides[at] == :arriving and matches[at] is not none)
+  })
+
+  prove every at in 0..changes.size { had[at] == counts_as_had(changes, directives, baseline, at) }
+  prove had == List.filled_by(changes.size, n => counts_as_had(changes, directives, baseline, n))
+  was_topic_had = topics.find_known(changes, had)
   var outcomes = List<Outcome>()
   for at, change in changes {
     invariant outcomes.size == at
-    invariant every done in 0..at { is_right_alone(outcomes[done], changes, baseline, done) }
+    invariant every done in 0..at {
+      is_right_alone(outcomes[done], changes, directives, baseline, done)
+    }
 
     outcome: Outcome = if change.message.problem is some(problem) {
       if at >= baseline.released or is_launching(change, before, now) {
@@ -228,38 +254,17 @@ pub fn judge(changes: [Change], directives: Directives, baseline: Baseline) -> L
         :earlier
       }
     } else {
-      compare(change.message.kind, before.presences.get(at), now.presences[at], is_topic_kept[at])
+      topic = topics.fate(is_topic_kept[at], was_topic_had[at])
+      compare(change.message.kind, before.presences.get(at), now.presences[at], topic)
     }
 
     outcomes.push(outcome)
   }
 
-  // A replacement isn't news, so it has to be settled before any news is omitted or held.
-  sides = List.filled_by(changes.size, at => {
-    if kept[at] and changes[at].message.kind is :feat {
-      some(Side.staying)
-    } else {
-      side_of(outcomes[at])
-    }
-  })
-
-  matches = replacements.find(changes, directives, sides)
-  was_had = List.filled_by(changes.size, at => {
-    before.presences.get(at) is some(:live) or (sides[at] == :arriving and matches[at] is not none)
-  })
-
-  prove every at in 0..changes.size {
-    was_had[at] == counts_as_had(changes, directives, baseline, at)
-  }
-
-  prove was_had
-    == List.filled_by(changes.size, n => counts_as_had(changes, directives, baseline, n))
-  was_topic_had = topics.find_known(changes, was_had)
   omitted = omissions.find(changes, directives)
   doubted_by = doubts.find(changes, baseline, now.presences)
   List.filled_by(changes.size, at => {
-    if outcomes[at] is :folded and was_topic_had[at] { return :orphaned }
-    outcome = unless_matched(outcomes[at], matches[at])
+    outcome = unless_matched(outcomes[at], sides[at], matches[at])
     unless_doubted(unless_omitted(outcome, omitted[at]), doubted_by[at])
   })
 }
@@ -270,17 +275,17 @@ fn is_launching(change: Change, before: Snapshot, now: Snapshot) -> Bool {
   )
 }
 
-fn side_of(outcome: Outcome) -> Side? {
-  match outcome {
-    :added | :improved | :fixed => :arriving
-    :removed(_) | :taken_back(_) => :leaving
-    else => none
-  }
+table side_of(kind: Kind, was_live: Bool, is_live: Bool, is_topic_kept: Bool) -> Side? {
+  :feat                  | false | true  | _    => :arriving
+  :fix or :perf          | false | true  | true => :arriving
+  :feat or :fix or :perf | true  | false | _    => :leaving
+  :feat                  | true  | true  | _    => :staying
+  _                      | _     | _     | _    => none
 }
 
-fn unless_matched(take outcome: Outcome, first_match: Size?) -> Outcome {
+fn unless_matched(take outcome: Outcome, side: Side?, first_match: Size?) -> Outcome {
   other = first_match else return outcome
-  if side_of(outcome) == :arriving { :replaces(other) } else { :replaced(other) }
+  if side == :arriving { :replaces(other) } else { :replaced(other) }
 }
 
 fn unless_omitted(take outcome: Outcome, omission: Omission?) -> Outcome {
@@ -292,22 +297,24 @@ fn unless_doubted(take outcome: Outcome, doubted_by: Size?) -> Outcome {
 }
 
 // `before` is none for a change that came after the last release.
-fn compare(kind: Kind, before: Presence?, now: Presence, is_topic_kept: Bool) -> Outcome {
+fn compare(kind: Kind, before: Presence?, now: Presence, topic: topics.Fate) -> Outcome {
   match (before, now) {
     (none, :absent) => :other_platform
     (some(_), :absent) | (some(:live), :live) => :earlier
     (some(:out(:undone(_) | :moot(_))), :out(:undone(_) | :moot(_))) => :earlier
-    (_, :live) => arrival(kind, is_topic_kept)
+    (_, :live) => arrival(kind, topic)
     (some(:live), :out(cause)) => departure(kind, cause)
     (_, :out(cause)) => :out(cause)
   }
 }
 
-fn arrival(kind: Kind, is_topic_kept: Bool) -> Outcome {
+fn arrival(kind: Kind, topic: topics.Fate) -> Outcome {
   match kind {
     :feat => :added
-    :perf => if is_topic_kept { :improved } else { :folded }
-    :fix => if is_topic_kept { :fixed } else { :folded }
+    :fix | :perf if topic is :never_had => :folded
+    :fix | :perf if topic is :lost => :orphaned
+    :perf => :improved
+    :fix => :fixed
     :upkeep => :upkeep
     :revert => :reversal
     :enable | :disable => :switch

@@ -59,6 +59,9 @@ pub fn Snapshot.new(changes: [Change], platform: Platform) -> Snapshot {
   Snapshot { presences: found, features_on }
 }
 
+// A change that came after the snapshot isn't live in it.
+pub fn Snapshot.is_live(self, at: Size) -> Bool { @presences.get(at) is some(:live) }
+
 fn applies(change: Change, platform: Platform) -> Bool {
   change.is_clear() and change.platforms.has(platform)
 }

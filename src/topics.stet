@@ -7,6 +7,13 @@ import ./outcomes { takes_place_of }
 import ./releases { Baseline }
 import ./rules { is_kept, is_linked, users_had }
 
+// What has become of a topic. A lost one has been taken back or replaced since the release.
+pub type Fate = kept | lost | never_had
+
+pub fn fate(is_still_had: Bool, was_had: Bool) -> Fate {
+  if is_still_had { :kept } else if was_had { :lost } else { :never_had }
+}
+
 // Users had, and still have, what the change is about.
 pub spec fn keeps_topic(changes: [Change], baseline: Baseline, at: Int) -> Bool {
   knows_topic(changes, List.filled_by(changes.size, n => is_kept(changes, baseline, n)), at)
