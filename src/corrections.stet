@@ -76,8 +76,8 @@ fn read_entry(entry: Message, lines: [Str]) -> Correction {
   }
 
   correction = Correction { line_number, id, form: :directive(directive) }
-  if entry.summary.is_empty() { fail correction.refusal(:empty_text) }
-  if is_damaged(entry.summary) { fail correction.refusal(:damaged_text) }
+  if directive.text().is_empty() { fail correction.refusal(:empty_text) }
+  if is_damaged(directive.text()) { fail correction.refusal(:damaged_text) }
   if lines[1..].count(line => not is_blank(line)) > 1 { fail correction.refusal(:further_line) }
   correction
 }

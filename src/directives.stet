@@ -5,6 +5,14 @@ import ./request_numbers { without_numbers }
 
 pub type Directive = reword(words: Text) | omit(reason: Text)
 
+// What follows its colon.
+pub fn Directive.text(self) -> Str {
+  match self {
+    :reword(words) => words
+    :omit(reason) => reason
+  }
+}
+
 // Each is filed under its message's position.
 pub type Directives = Map<Int, Directive>
 
