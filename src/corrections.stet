@@ -99,17 +99,22 @@ pub spec fn means_only(parsed: [Message], id: Text, at: Int) -> Bool {
     and every other in 0..parsed.size { other == at or not may_mean(parsed, id, other) }
 }
 
+// A correction, and the position of its message.
+pub data Located { correction: read Correction, at: Size }
+
 // No message has two rewrites, or two directives.
-pub spec fn are_distinct(positions: [Size], corrections: [Correction]) -> Bool {
-  positions.size == corrections.size and every n in 0..positions.size, m in 0..n {
-    positions[m] != positions[n] or corrections[m].is_rewrite() != corrections[n].is_rewrite()
+pub spec fn are_distinct(located: [Located]) -> Bool {
+  every n in 0..located.size, m in 0..n {
+    located[m].at != located[n].at
+      or located[m].correction.is_rewrite() != located[n].correction.is_rewrite()
   }
 }
 
-// Each correction names the message at its position.
-pub spec fn are_positions(positions: [Size], parsed: [Message], corrections: [Correction]) -> Bool {
-  are_distinct(positions, corrections)
-    and every n in 0..positions.size { means_only(parsed, corrections[n].id, positions[n]) }
+// They're just these corrections, each with the message that it names.
+pub spec fn are_located(located: [Located], parsed: [Message], corrections: [Correction]) -> Bool {
+  located.size == corrections.size and are_distinct(located) and every n in 0..located.size {
+    located[n].correction == corrections[n] and means_only(parsed, corrections[n].id, located[n].at)
+  }
 }
 
 // The correction doesn't name exactly one message, or one of its own form above it names the same.
@@ -125,23 +130,24 @@ pub spec fn is_misplaced(parsed: [Message], corrections: [Correction], n: Int) -
   }
 }
 
-// Returns the position of each correction's message.
-pub fn locate(parsed: [Message], corrections: [Correction]) -> List<Size> {
-  claim if succeeds { are_positions(result, parsed, corrections) }
+// Finds each correction's message.
+pub fn locate(parsed: [Message], corrections: [Correction]) -> List<Located> {
+  from corrections
+  claim if succeeds { are_located(result, parsed, corrections) }
   claim if fails {
     any n in 0..corrections.size { is_misplaced(parsed, corrections, n) }
   }
 
   if corrections.is_empty() { return [] }
   index = Index(parsed)
-  var positions = List<Size>(), firsts = Map<(Size, Bool), Size>()
+  var located = List<Located>(), firsts = Map<(Size, Bool), Size>()
   for n, correction in corrections {
-    invariant are_positions(positions, parsed, corrections[..n])
+    invariant are_located(located, parsed, corrections[..n])
     invariant every key, m in firsts {
-      m < n and key == (positions[m], corrections[m].is_rewrite())
+      m < n and key == (located[m].at, corrections[m].is_rewrite())
     }
 
-    invariant every m in 0..n { firsts.has((positions[m], corrections[m].is_rewrite())) }
+    invariant every m in 0..n { firsts.has((located[m].at, corrections[m].is_rewrite())) }
 
     uses = index.look_up(correction.id)
     use = uses.first() else fail correction.refusal(:unknown_id)
@@ -154,10 +160,10 @@ pub fn locate(parsed: [Message], corrections: [Correction]) -> List<Size> {
       )
     }
 
-    positions.push(use.at)
+    located.push(Located { correction, at: use.at })
   }
 
-  positions
+  located
 }
 
 // The message is just what the entry says, apart from its id and its line number.
@@ -174,39 +180,28 @@ pub spec fn is_typed_over(message: Message, original: Message, typed: Message) -
 }
 
 // Each rewrite is made, and nothing else is changed.
-pub spec fn are_rewritten(
-  found: [Message],
-  parsed: [Message],
-  corrections: [Correction],
-  positions: [Size],
-) -> Bool {
+pub spec fn are_rewritten(found: [Message], parsed: [Message], located: [Located]) -> Bool {
   found.size == parsed.size
-    and positions.size == corrections.size
-    and (every n in 0..corrections.size {
-      if corrections[n].form is :rewrite(typed) {
-        positions[n] < parsed.size
-          and is_typed_over(found[positions[n]], parsed[positions[n]], typed)
+    and (every entry in located {
+      if entry.correction.form is :rewrite(typed) {
+        entry.at < parsed.size and is_typed_over(found[entry.at], parsed[entry.at], typed)
       }
     })
     and every at in 0..parsed.size {
       found[at] == parsed[at]
-        or any n in 0..corrections.size { positions[n] == at and corrections[n].is_rewrite() }
+        or any entry in located { entry.at == at and entry.correction.is_rewrite() }
     }
 }
 
 // Replaces each message that has a rewrite.
-pub fn rewrite(
-  take parsed: List<Message>,
-  corrections: [Correction],
-  positions: [Size],
-) -> List<Message> {
-  proved require are_positions(positions, parsed, corrections)
-  claim are_rewritten(result, old parsed, corrections, positions)
+pub fn rewrite(take parsed: List<Message>, located: [Located]) -> List<Message> {
+  proved require are_distinct(located) and every entry in located { entry.at < parsed.size }
+  claim are_rewritten(result, old parsed, located)
   claim every at in 0..result.size { result[at].line_number == (old parsed)[at].line_number }
 
-  for n, correction in corrections {
+  for Located { correction, at } in located {
     :rewrite(typed) = correction.form else continue
-    edit message = parsed[positions[n]]
+    edit message = parsed[at]
     message = Message {
       ..typed,
       id: message.id,
@@ -220,57 +215,46 @@ pub fn rewrite(
 
 // Fails if a rewritten message can't be classified. It blames the first in the main file, since the
 // others may only be unclear for naming that one.
-pub fn check_rewrites(changes: [Change], corrections: [Correction], positions: [Size]) {
-  proved require positions.size == corrections.size and every at in positions { at < changes.size }
-  claim fails == any n in 0..corrections.size {
-    corrections[n].is_rewrite() and changes[positions[n]].message.problem is not none
+pub fn check_rewrites(changes: [Change], located: [Located]) {
+  proved require every entry in located { entry.at < changes.size }
+  claim fails == any entry in located {
+    entry.correction.is_rewrite() and changes[entry.at].message.problem is not none
   }
 
-  for n in List.filled_by(corrections.size, n => n).sorted_by(n => positions[n]) {
-    if corrections[n].is_rewrite() and changes[positions[n]].message.problem is some(problem) {
-      fail corrections[n].refusal(:unclear(problem))
+  for Located { correction, at } in located.sorted_by(entry => entry.at) {
+    if correction.is_rewrite() and changes[at].message.problem is some(problem) {
+      fail correction.refusal(:unclear(problem))
     }
   }
 }
 
 // They're just the directives among the corrections, each under its own message.
-pub spec fn are_directives(
-  found: Directives,
-  corrections: [Correction],
-  positions: [Size],
-) -> Bool {
-  positions.size == corrections.size
-    and (every n in 0..corrections.size {
-      if corrections[n].form is :directive(directive) { found.get(positions[n]) == directive }
-    })
+pub spec fn are_directives(found: Directives, located: [Located]) -> Bool {
+  (every entry in located {
+    if entry.correction.form is :directive(directive) { found.get(entry.at) == directive }
+  })
     and every at, _ in found {
-      any n in 0..corrections.size { positions[n] == at and not corrections[n].is_rewrite() }
+      any entry in located { entry.at == at and not entry.correction.is_rewrite() }
     }
 }
 
 // Gathers the directives, and fails if one is for a type of message that's never announced.
-pub fn directives_for(
-  changes: [Change],
-  corrections: [Correction],
-  positions: [Size],
-) -> Directives {
-  proved require positions.size == corrections.size and every at in positions { at < changes.size }
-  proved require are_distinct(positions, corrections)
-  claim if succeeds { are_directives(result, corrections, positions) }
+pub fn directives_for(changes: [Change], located: [Located]) -> Directives {
+  proved require are_distinct(located) and every entry in located { entry.at < changes.size }
+  claim if succeeds { are_directives(result, located) }
 
-  claim fails == any n in 0..corrections.size {
-    not corrections[n].is_rewrite()
-      and changes[positions[n]].message.kind is not :feat | :fix | :perf
+  claim fails == any entry in located {
+    not entry.correction.is_rewrite() and changes[entry.at].message.kind is not :feat | :fix | :perf
   }
 
   var found = Map<Int, Directive>()
-  for n, correction in corrections {
+  for Located { correction, at } in located {
     :directive(directive) = correction.form else continue
-    if changes[positions[n]].message.kind is not :feat | :fix | :perf {
+    if changes[at].message.kind is not :feat | :fix | :perf {
       fail correction.refusal(:unsuitable_type)
     }
 
-    found[positions[n]] = directive
+    found[at] = directive
   }
 
   found

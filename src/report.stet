@@ -53,15 +53,14 @@ pub fn Report.new(
   given: [Correction] = [],
 ) -> Report {
   claim if succeeds {
-    corrections.locate(messages.parse(text), given) returns positions
+    corrections.locate(messages.parse(text), given) returns located
       and corrections.directives_for(
         result.entries.map(entry => entry.change),
-        given,
-        positions,
+        located,
       ) returns directives
       and is_report_on(
         result,
-        corrections.rewrite(messages.parse(text), given, positions),
+        corrections.rewrite(messages.parse(text), located),
         directives,
         platforms,
         since,
@@ -83,10 +82,10 @@ pub fn Report.new(
   }
 
   claim if messages.parse(text) returns parsed
-      and corrections.locate(parsed, given) returns positions
-      and history.link(corrections.rewrite(parsed, given, positions)) returns linked
-      and corrections.check_rewrites(linked, given, positions) returns _
-      and corrections.directives_for(linked, given, positions) returns _ {
+      and corrections.locate(parsed, given) returns located
+      and history.link(corrections.rewrite(parsed, located)) returns linked
+      and corrections.check_rewrites(linked, located) returns _
+      and corrections.directives_for(linked, located) returns _ {
     fails
       == (since is not none and any platform in platforms {
         every change in linked { not can_start_from(change, platform, since) }
@@ -94,10 +93,10 @@ pub fn Report.new(
   }
 
   parsed = messages.parse(text)
-  positions = corrections.locate(parsed, given)
-  changes = history.link(corrections.rewrite(parsed, given, positions))
-  corrections.check_rewrites(changes, given, positions)
-  directives = corrections.directives_for(changes, given, positions)
+  located = corrections.locate(parsed, given)
+  changes = history.link(corrections.rewrite(parsed, located))
+  corrections.check_rewrites(changes, located)
+  directives = corrections.directives_for(changes, located)
   baselines = platforms.map(platform => releases.baseline(changes, platform, since))
   entries = entries_for(changes, directives, baselines)
   prove entries.map(entry => entry.change) == changes
