@@ -82,6 +82,7 @@ fn read_entry(entry: Message, lines: [Str]) -> Correction {
   correction
 }
 
+// export.sh repeats these two words to tell which entries are rewrites, so change both.
 fn directive_in(line: Str) -> Directive? {
   (word, typed) = try headings.split(unicode.trim(line))
   text = typed.replace("\t", " ")

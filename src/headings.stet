@@ -4,6 +4,7 @@ import ./messages { Kind, Message, is_damaged }
 
 const type_letters = ascii_set_where(c => c is 'a'..='z' | 'A'..='Z')
 
+// export.sh also knows the word for a release.
 table kind_of_type(word: Str) -> Kind {
   "feat"    => :feat
   "fix"     => :fix
@@ -17,6 +18,7 @@ table kind_of_type(word: Str) -> Kind {
 }
 
 // Splits `type(scope)!: summary` into its type and its summary. The scope and the `!` are optional.
+// export.sh repeats this rule to find releases, and ignores a type's case too, so change both.
 pub fn split(line: Str) -> (Str, Str)? {
   type_end = line.bytes.skip(0, type_letters)
   var rest = line[type_end..]

@@ -64,7 +64,7 @@ pub type Index {
   claim every name: Text { @features.has(name) == is_known_feature(@messages, name) }
 
 const hex_digits = ascii_set("0123456789abcdef")
-const shortest_hash = 7  // as git abbreviates them
+const shortest_hash = 7  // as git abbreviates them, and as in export.sh
 
 fn is_whole_hash(id: Str) -> Bool {
   claim result == is_git_hash(id)
@@ -113,7 +113,8 @@ pub fn Index.first_use(self, id: Str) -> Size? {
   @uses.get(id)?.at
 }
 
-// Returns the ids that a reference could mean. Only a git hash can be abbreviated.
+// Returns the ids that a reference could mean. Only a git hash can be abbreviated. export.sh
+// repeats this rule and `shortest_hash` to find what a rewrite is for, so change both.
 pub fn Index.look_up(self, id: Str) -> List<Use> {
   claim every use in result { may_mean(@messages, id, use.at) and is_use(use, @messages) }
   claim every at in 0..@messages.size {

@@ -110,6 +110,7 @@ pub fn parse(text: Str) -> List<Message> {
 }
 
 // Returns what follows the `===` that begins a message. A longer row of equals signs is prose.
+// export.sh repeats this rule to read the corrections, and trims the same blanks, so change both.
 pub fn marker_text(line: Str) -> Str? {
   claim (result is not none) == is_marker(line)
   claim if result is some(rest) { rest == unicode.trim(line[3..]) }
