@@ -46,6 +46,7 @@ fn classify(texts: [Str], heading: Str, kind: Kind) -> List<Line> {
   from texts
 
   var lines = List<Line>(), may_take_away = kind is :revert | :disable
+  lines.reserve(texts.size)
   for at, text in texts {
     is_marked = is_broken_marker(if at > 0 { texts[at - 1] } else { heading })
     hidden_kind = headings.hidden_kind(text, is_marked)
@@ -75,6 +76,7 @@ fn is_broken_marker(line: Str) -> Bool {
 fn ids_in_sentences(prose: [Str], closing: [Line]) -> List<Text> {
   var ids = git_sentence.reverted_ids(prose)
   for line in closing {
+    if not git_sentence.may_be_in(line.text) { continue }
     own = if line.form is :known(_) { subjects.split(line.text).0 } else { line.text }
     ids.extend(git_sentence.reverted_ids([own]))
   }

@@ -8,7 +8,7 @@ const punctuation = ascii_set(".,")
 // Returns the ids that these lines of prose say are reverted. It goes by their words, so the blanks
 // and line breaks within a sentence make no difference.
 pub fn reverted_ids(prose: [Str]) -> List<Text> {
-  if not prose.any(line => line.contains("reverts")) { return [] }  // Most prose needn't be split.
+  if not prose.any(line => may_be_in(line)) { return [] }
 
   var words = List<Str>(), sentence_starts = List<Size>()
   for line in prose {
@@ -29,6 +29,9 @@ pub fn reverted_ids(prose: [Str]) -> List<Text> {
 
   ids
 }
+
+// A quick test, which spares most lines from being split.
+pub fn may_be_in(line: Str) -> Bool { line.contains("reverts") }
 
 // Whether the line goes on with git's words, from a "This" that ends the one above.
 pub fn runs_on(above: Str, line: Str) -> Bool {

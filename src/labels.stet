@@ -11,11 +11,20 @@ const closing_marks = ascii_set(".,;:!?)\"")
 // The labels that affect the notes.
 pub type Label = platform | feature | reverts | fixes
 
+fn label_named(name: Str) -> Label? {
+  Label.all.first_where(label => name.equals_no_case_ascii(label.name))
+}
+
 // Labels that are only for people, as is any whose name ends in "-by". The rest need review, since
 // a misspelled label could otherwise put a change in notes where it doesn't belong.
 const remarks: List<Text> = [
   "bug", "cc", "change-id", "closes", "issue", "link", "note", "refs", "test", "ticket",
 ]
+
+fn is_remark(name: Str) -> Bool {
+  remarks.any(remark => name.equals_no_case_ascii(remark))
+    or name.last_bytes(3).equals_no_case_ascii("-by")
+}
 
 // The name is as it was typed.
 pub data KnownLabel { label: Label, name: Str, list: Str, subject: Subject? }
@@ -40,19 +49,18 @@ pub fn form_at(lines: [Str], at: Size) -> Form {
 }
 
 fn form_of_label(name: Str, value: Str) -> Form {
-  key = name.lower_ascii()
-  if Label.from_name(key) is some(label) {
+  if label_named(name) is some(label) {
     (list, subject) = subjects.split(value)
     return :known(KnownLabel { label, name, list, subject })
   }
 
-  if remarks.has(key) or key.ends_with("-by") { :remark } else { :unknown(name) }
+  if is_remark(name) { :remark } else { :unknown(name) }
 }
 
 // Returns the label that the line has, with or without its colon.
 pub fn label_of(line: Str) -> Label? {
   (name, _) = split_label(line) else return split_colonless(line)?.0
-  Label.from_name(name.lower_ascii())
+  label_named(name)
 }
 
 // Around a label's name, a character that can't be seen counts as a space.
@@ -81,7 +89,7 @@ fn split_label(line: Str) -> (Str, Str)? {
 // change would be announced. Each value has to be one word, and "Fixes #12" is about a ticket.
 fn split_colonless(line: Str) -> (Label, Str)? {
   (name, after_name) = split_name(line)
-  label = try Label.from_name(name.lower_ascii())
+  label = try label_named(name)
   (gap, rest) =
     unicode.split_prefix_where(after_name, c => is_unseen(c) or c is '=' | '-' | ';' | '：')
   (list, _) = subjects.split(rest)
@@ -108,7 +116,7 @@ fn is_lookalike(line: Str) -> Bool {
 
   ends_sentence = line == unicode.lower(line) and line.trim_end_chars(closing_marks) != line
   if words[0].starts_with(">") or list.starts_with("#") or ends_sentence { return false }
-  words.any(word => Label.from_name(word.lower_ascii()) is not none) and is_word_list(list)
+  words.any(word => label_named(word) is not none) and is_word_list(list)
 }
 
 fn is_word_list(list: Str) -> Bool { list.split(',').all(item => unicode.words(item).size <= 1) }

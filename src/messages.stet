@@ -132,19 +132,19 @@ fn parse_message(lines: [Str], first_line_number: Int) -> Message? {
   marker = marker_text(lines[start])
   if marker is some(id) and is_id(id) { message.id = id } else { message.object(:no_id) }
 
-  content = lines[if marker is none { start } else { start + 1 }..].map(line => unicode.trim(line))
-  heading_at = content.find_where(line => not line.is_empty()) else {
+  var content =
+    lines[if marker is none { start } else { start + 1 }..].map(line => unicode.trim(line))
+  content.retain(line => not line.is_empty())
+  heading = content.first() else {
     message.object(:no_heading)
     return message
   }
 
-  headings.read_into(edit message, content[heading_at])
+  headings.read_into(edit message, heading)
 
   // If the heading is missing, or was typed on the marker's line, a label may stand in its place.
-  is_headless = message.kind is :unknown and names_target(content[heading_at..])
-  body = content[if is_headless { heading_at } else { heading_at + 1 }..].filter(
-    line => not line.is_empty()
-  )
+  is_headless = message.kind is :unknown and names_target(content)
+  body = content[if is_headless { 0 } else { 1 }..]
   bodies.read_into(edit message, body)
   labels.check(edit message)
   if message.problem is not none { bodies.read_colonless_labels(edit message, body) }
