@@ -1,4 +1,5 @@
-// These tests run the real main on a simulated machine.
+// These tests run the real main on a simulated machine, for its options, its input and its exit
+// code. Each rule's tests are beside its own module, and use `run` from here to try the command.
 import random
 import server/scenarios { CommandResult, run_command, start_command, write_file }
 import ./histories {
@@ -41,11 +42,44 @@ fn with_tool(scene: fn()) {
   scenarios.run(main, autostart: false, files: [("week", week)], scene)
 }
 
+pub fn run(options: Str, input: Str) -> CommandResult {
+  var answer = CommandResult {}
+  with_tool(() => { answer = run_command(options, input: input) })
+  answer
+}
+
+pub fn run_corrected(options: Str, input: Str, entries: Str) -> CommandResult {
+  var answer = CommandResult {}
+  with_tool(() => {
+    write_file("corrections.txt", entries)
+    answer = run_command("--corrections corrections.txt {options}", input: input)
+  })
+
+  answer
+}
+
+// The result of a run that writes its documents, with this many messages for review.
+pub fn prints(stdout: Str, for_review: Size = 0) -> CommandResult {
+  stderr: Text = match for_review {
+    0 => ""
+    1 => "release-notes: 1 message needs review\n"
+    else => "release-notes: {for_review} messages need review\n"
+  }
+
+  CommandResult { exit_code: min(for_review, 1), stdout, stderr }
+}
+
+pub fn refuses(why: Str) -> CommandResult {
+  CommandResult { exit_code: 2, stderr: "release-notes: {why}\n" }
+}
+
+pub const no_news: Str = "What's new\n\nNothing to announce.\n"
+
 test "it reads a file or standard input" with scenarios {
   with_tool(() => {
-    expect run_command("--only public week") == CommandResult { stdout: week_notes }
-    expect run_command("--only public", input: week) == CommandResult { stdout: week_notes }
-    expect run_command("--only public -", input: week) == CommandResult { stdout: week_notes }
+    expect run_command("--only public week") == prints(week_notes)
+    expect run_command("--only public", input: week) == prints(week_notes)
+    expect run_command("--only public -", input: week) == prints(week_notes)
   })
 }
 
@@ -55,48 +89,34 @@ const example_notes: [u8] = embed "../example/notes.txt"
 test "the example gives the notes that are kept beside it" with scenarios {
   with_tool(() => {
     write_file("changes", example)
-    expect run_command("changes") == CommandResult {
-      exit_code: 1,
-      stdout: example_notes.utf8_lossy(),
-      stderr: "release-notes: 1 message needs review\n",
-    }
+    expect run_command("changes") == prints(example_notes.utf8_lossy(), for_review: 1)
   })
 }
 
 test "an empty file has nothing to announce" with scenarios {
-  with_tool(() => {
-    expect run_command("--only public").stdout == "What's new\n\nNothing to announce.\n"
-    expect run_command("--only testers").stdout
-      == "Tester's list: 0 messages\n"
-        + "iOS: changes since the start\nAndroid: changes since the start\n"
-  })
+  expect run("--only public", "").stdout == no_news
+  expect run("--only testers", "").stdout
+    == "Tester's list: 0 messages\n"
+      + "iOS: changes since the start\nAndroid: changes since the start\n"
 }
 
 test "by default it writes both documents" with scenarios {
   with_tool(() => {
     list = run_command("--only testers week").stdout
     expect list.starts_with("Tester's list: 4 messages\n")
-    expect run_command("week")
-      == CommandResult { stdout: "{week_notes}\n{"-".repeat(60)}\n\n{list}" }
+    expect run_command("week") == prints("{week_notes}\n{"-".repeat(60)}\n\n{list}")
   })
 }
 
 test "messages that need review stay out of the notes, and the exit code is 1" with scenarios {
-  with_tool(() => {
-    expect run_command("--only public", input: "{week}\n=== b1\nfaet: Maps") == CommandResult {
-      exit_code: 1,
-      stdout: week_notes,
-      stderr: "release-notes: 1 message needs review\n",
-    }
-
-    expect run_command("", input: "===\n===").stderr == "release-notes: 2 messages need review\n"
-  })
+  expect run("--only public", "{week}\n=== b1\nfaet: Maps") == prints(week_notes, for_review: 1)
+  expect run("", "===\n===").stderr == "release-notes: 2 messages need review\n"
 }
 
 test "--platform keeps the other platform's changes in the tester's list" with scenarios {
   with_tool(() => {
     output = run_command("--platform ios", input: "=== a\nfeat: Widgets\nPlatform: android").stdout
-    expect output.starts_with("What's new\n\nNothing to announce.\n")
+    expect output.starts_with(no_news)
     expect output.contains("For another platform (1)\n- a, line 1: feat: Widgets\n")
     expect run_command("--platform web week").exit_code == 2
   })
@@ -104,31 +124,21 @@ test "--platform keeps the other platform's changes in the tester's list" with s
 
 test "--since starts from an earlier release" with scenarios {
   input = "=== r1\nrelease: 1.0\n{week}\n=== r2\nrelease: 1.1"
-  with_tool(() => {
-    expect run_command("--only public", input: input).stdout.contains("Nothing to announce.")
-    expect run_command("--only public --since 1.0", input: input).stdout == week_notes
-    expect run_command("--since 0.9", input: input)
-      == CommandResult { exit_code: 2, stderr: "release-notes: there's no release 0.9 for iOS\n" }
-  })
+  expect run("--only public", input).stdout.contains("Nothing to announce.")
+  expect run("--only public --since 1.0", input).stdout == week_notes
+  expect run("--since 0.9", input) == refuses("there's no release 0.9 for iOS")
 }
 
 test "--since brings back the hold of an unclear message that a later release had ended"
     with scenarios {
   input = "=== r1\nrelease: 1.0\n=== x\nrevert: Undo\n=== r2\nrelease: 1.1\n{week}"
-  with_tool(() => {
-    expect run_command("--only public", input: input) == CommandResult { stdout: week_notes }
-    expect run_command("--only public --since 1.0", input: input) == CommandResult {
-      exit_code: 1,
-      stdout: "What's new\n\nNothing to announce.\n",
-      stderr: "release-notes: 4 messages need review\n",
-    }
-  })
+  expect run("--only public", input) == prints(week_notes)
+  expect run("--only public --since 1.0", input) == prints(no_news, for_review: 4)
 }
 
 test "a missing file or a wrong option exits with 2" with scenarios {
   with_tool(() => {
-    expect run_command("x")
-      == CommandResult { exit_code: 2, stderr: "release-notes: \"x\": no such file or folder\n" }
+    expect run_command("x") == refuses("\"x\": no such file or folder")
     expect run_command("--loud week").exit_code == 2
   })
 }
@@ -155,7 +165,7 @@ test "a feature that's taken out and landed again isn't announced" with scenario
     === 5
     feat: Search
     """
-  stdout = """
+  expected = """
     What's new
 
     New
@@ -185,9 +195,7 @@ test "a feature that's taken out and landed again isn't announced" with scenario
     - 2, line 3: release: 1.0
 
     """
-  with_tool(() => {
-    expect run_command("", input: input) == CommandResult { stdout }
-  })
+  expect run("", input) == prints(expected)
 }
 
 test "a change only takes another's place on a platform that loses that one" with scenarios {
@@ -208,7 +216,7 @@ test "a change only takes another's place on a platform that loses that one" wit
     feat: Offline maps
     Platform: ios
     """
-  stdout = """
+  expected = """
     What's new
 
     New
@@ -218,9 +226,7 @@ test "a change only takes another's place on a platform that loses that one" wit
     - Offline maps (Android)
 
     """
-  with_tool(() => {
-    expect run_command("--only public", input: input) == CommandResult { stdout }
-  })
+  expect run("--only public", input) == prints(expected)
 }
 
 test "a change only takes the place of one of its own type" with scenarios {
@@ -243,7 +249,7 @@ test "a change only takes the place of one of its own type" with scenarios {
     === 8
     feat: New stickers
     """
-  stdout = """
+  expected = """
     What's new
 
     New
@@ -253,9 +259,7 @@ test "a change only takes the place of one of its own type" with scenarios {
     - Photos load well
 
     """
-  with_tool(() => {
-    expect run_command("--only public", input: input) == CommandResult { stdout }
-  })
+  expect run("--only public", input) == prints(expected)
 }
 
 test "a reversal that names no id holds back all news" with scenarios {
@@ -271,7 +275,7 @@ test "a reversal that names no id holds back all news" with scenarios {
     === 5
     chore: Update the linter
     """
-  stdout = """
+  expected = """
     What's new
 
     Nothing to announce.
@@ -298,10 +302,7 @@ test "a reversal that names no id holds back all news" with scenarios {
     - 1, line 1: release: 1.0
 
     """
-  with_tool(() => {
-    expect run_command("", input: input)
-      == CommandResult { exit_code: 1, stdout, stderr: "release-notes: 3 messages need review\n" }
-  })
+  expect run("", input) == prints(expected, for_review: 3)
 }
 
 test "a reversal of an unknown id holds back the news of each platform that hasn't released since"
@@ -320,11 +321,8 @@ test "a reversal of an unknown id holds back the news of each platform that hasn
     === 105
     feat: Search
     """
-  stdout = "What's new\n\nNew\n- Search (iOS)\n"
-  with_tool(() => {
-    expect run_command("--only public", input: input)
-      == CommandResult { exit_code: 1, stdout, stderr: "release-notes: 3 messages need review\n" }
-  })
+  expected = "What's new\n\nNew\n- Search (iOS)\n"
+  expect run("--only public", input) == prints(expected, for_review: 3)
 }
 
 test "a disable of an unknown feature holds back all news" with scenarios {
@@ -339,11 +337,7 @@ test "a disable of an unknown feature holds back all news" with scenarios {
     disable: Not yet
     Feature: drak
     """
-  stdout = "What's new\n\nNothing to announce.\n"
-  with_tool(() => {
-    expect run_command("--only public", input: input)
-      == CommandResult { exit_code: 1, stdout, stderr: "release-notes: 2 messages need review\n" }
-  })
+  expect run("--only public", input) == prints(no_news, for_review: 2)
 }
 
 test "an unclear release holds back all news" with scenarios {
@@ -357,11 +351,7 @@ test "an unclear release holds back all news" with scenarios {
     === 3
     feat: Dark mode
     """
-  stdout = "What's new\n\nNothing to announce.\n"
-  with_tool(() => {
-    expect run_command("--only public", input: input)
-      == CommandResult { exit_code: 1, stdout, stderr: "release-notes: 3 messages need review\n" }
-  })
+  expect run("--only public", input) == prints(no_news, for_review: 3)
 }
 
 test "a reversal with any unknown label holds back all news" with scenarios {
@@ -377,11 +367,7 @@ test "a reversal with any unknown label holds back all news" with scenarios {
     === 4
     tweak spacing
     """
-  stdout = "What's new\n\nNothing to announce.\n"
-  with_tool(() => {
-    expect run_command("--only public", input: input)
-      == CommandResult { exit_code: 1, stdout, stderr: "release-notes: 4 messages need review\n" }
-  })
+  expect run("--only public", input) == prints(no_news, for_review: 4)
 }
 
 test "a label with a word too many needs review, and prose that's like one doesn't" with scenarios {
@@ -411,7 +397,7 @@ test "a label with a word too many needs review, and prose that's like one doesn
     We were told to keep
     this feature: simple.
     """
-  stdout = """
+  expected = """
     What's new
 
     New
@@ -445,10 +431,7 @@ test "a label with a word too many needs review, and prose that's like one doesn
       > this feature: simple.
 
     """
-  with_tool(() => {
-    expect run_command("", input: input)
-      == CommandResult { exit_code: 1, stdout, stderr: "release-notes: 3 messages need review\n" }
-  })
+  expect run("", input) == prints(expected, for_review: 3)
 }
 
 test "a reversal with a misspelled label holds back all news" with scenarios {
@@ -468,7 +451,7 @@ test "a reversal with a misspelled label holds back all news" with scenarios {
     Reverts: 1
     Revert: 2
     """
-  stdout = """
+  expected = """
     What's new
 
     Nothing to announce.
@@ -491,10 +474,7 @@ test "a reversal with a misspelled label holds back all news" with scenarios {
       > Revert: 2
 
     """
-  with_tool(() => {
-    expect run_command("", input: input)
-      == CommandResult { exit_code: 1, stdout, stderr: "release-notes: 4 messages need review\n" }
-  })
+  expect run("", input) == prints(expected, for_review: 4)
 }
 
 test "a disable with a line that looks like a label holds back all news" with scenarios {
@@ -523,11 +503,7 @@ test "a disable with a line that looks like a label holds back all news" with sc
     Feature flag: maps
     Feature: dark
     """
-  stdout = "What's new\n\nNothing to announce.\n"
-  with_tool(() => {
-    expect run_command("--only public", input: input)
-      == CommandResult { exit_code: 1, stdout, stderr: "release-notes: 4 messages need review\n" }
-  })
+  expect run("--only public", input) == prints(no_news, for_review: 4)
 }
 
 test "a released reversal, one with another fault and an enable hold only what they name"
@@ -569,11 +545,8 @@ test "a released reversal, one with another fault and an enable hold only what t
     Feature: dark
     Build: 4412
     """
-  stdout = "What's new\n\nNew\n- Search\n"
-  with_tool(() => {
-    expect run_command("--only public", input: input)
-      == CommandResult { exit_code: 1, stdout, stderr: "release-notes: 3 messages need review\n" }
-  })
+  expected = "What's new\n\nNew\n- Search\n"
+  expect run("--only public", input) == prints(expected, for_review: 3)
 }
 
 test "a speed-up behind its own switch is announced when that's switched on" with scenarios {
@@ -597,7 +570,7 @@ test "a speed-up behind its own switch is announced when that's switched on" wit
     Feature: new-sync
     Platform: android
     """
-  stdout = """
+  expected = """
     What's new
 
     Improved
@@ -629,9 +602,7 @@ test "a speed-up behind its own switch is announced when that's switched on" wit
     - 3, line 11: release: 1.0
 
     """
-  with_tool(() => {
-    expect run_command("", input: input) == CommandResult { stdout }
-  })
+  expect run("", input) == prints(expected)
 }
 
 test "a fix behind such a switch is judged by its other features" with scenarios {
@@ -684,7 +655,7 @@ test "a fix behind such a switch is judged by its other features" with scenarios
 
     Feature: maps, player, redraw
     """
-  stdout = """
+  expected = """
     What's new
 
     New
@@ -695,9 +666,7 @@ test "a fix behind such a switch is judged by its other features" with scenarios
     - Lists no longer flicker
 
     """
-  with_tool(() => {
-    expect run_command("--only public", input: input) == CommandResult { stdout }
-  })
+  expect run("--only public", input) == prints(expected)
 }
 
 test "a feature isn't called gone on a platform that keeps another with its summary"
@@ -727,7 +696,7 @@ test "a feature isn't called gone on a platform that keeps another with its summ
 
     Feature: old-maps
     """
-  stdout = """
+  expected = """
     What's new
 
     No longer available
@@ -754,9 +723,7 @@ test "a feature isn't called gone on a platform that keeps another with its summ
     - 4, line 17: release: 1.0
 
     """
-  with_tool(() => {
-    expect run_command("", input: input) == CommandResult { stdout }
-  })
+  expect run("", input) == prints(expected)
 }
 
 test "only a feat that users still have keeps another from being called gone" with scenarios {
@@ -795,7 +762,7 @@ test "only a feat that users still have keeps another from being called gone" wi
 
     Reverts: 1, 2, 4, 5, 7
     """
-  stdout = """
+  expected = """
     What's new
 
     No longer available
@@ -804,9 +771,7 @@ test "only a feat that users still have keeps another from being called gone" wi
     - Stickers
 
     """
-  with_tool(() => {
-    expect run_command("--only public", input: input) == CommandResult { stdout }
-  })
+  expect run("--only public", input) == prints(expected)
 }
 
 test "a heading just below a mistyped marker holds back all news" with scenarios {
@@ -830,21 +795,7 @@ test "a heading just below a mistyped marker holds back all news" with scenarios
     === 7
     feat: Search
     """
-  stdout = """
-    What's new
-
-    Nothing to announce.
-
-    """
-  with_tool(() => {
-    expect run_command("--only public", input: input)
-      == CommandResult { exit_code: 1, stdout, stderr: "release-notes: 3 messages need review\n" }
-  })
-}
-
-fn run_corrected(options: Str, input: Str, entries: Str) -> CommandResult {
-  write_file("corrections.txt", entries)
-  run_command("--corrections corrections.txt {options}", input: input)
+  expect run("--only public", input) == prints(no_news, for_review: 3)
 }
 
 test "a rewrite replaces a message, even a released one" with scenarios {
@@ -890,7 +841,7 @@ test "a rewrite replaces a message, even a released one" with scenarios {
 
     Fixes: 5
     """
-  stdout = """
+  expected = """
     What's new
 
     New
@@ -935,9 +886,7 @@ test "a rewrite replaces a message, even a released one" with scenarios {
     - 2, line 3: release: 1.0
 
     """
-  with_tool(() => {
-    expect run_corrected("", input, entries) == CommandResult { stdout }
-  })
+  expect run_corrected("", input, entries) == prints(expected)
 }
 
 test "a rewrite that can't be classified is refused, even for a released message" with scenarios {
@@ -955,37 +904,29 @@ test "a rewrite that can't be classified is refused, even for a released message
 
     Platform: iphone
     """
-  with_tool(() => {
-    expect run_corrected("", input, entries) == CommandResult {
-      exit_code: 2,
-      stderr: "release-notes: corrections, line 1, id widgets: "
-        + "the rewritten message can't be classified: \"iphone\" isn't a known platform\n",
-    }
-  })
+  expect run_corrected("", input, entries) == refuses(
+    "corrections, line 1, id widgets: "
+      + "the rewritten message can't be classified: \"iphone\" isn't a known platform"
+  )
 }
 
 test "corrections that can't be read, or have text above the first entry, are refused"
     with scenarios {
   with_tool(() => {
-    expect run_command("--corrections missing week") == CommandResult {
-      exit_code: 2,
-      stderr: "release-notes: \"missing\": no such file or folder\n",
-    }
-
-    expect run_corrected("", week, "Ours\n=== a2\nci: Tidy") == CommandResult {
-      exit_code: 2,
-      stderr: "release-notes: corrections, line 1: there's text above the first entry, "
-        + "which begins with a line such as \"=== a1\"\n",
-    }
+    expect run_command("--corrections missing week")
+      == refuses("\"missing\": no such file or folder")
   })
+
+  expect run_corrected("", week, "Ours\n=== a2\nci: Tidy") == refuses(
+    "corrections, line 1: there's text above the first entry, "
+      + "which begins with a line such as \"=== a1\""
+  )
 }
 
 test "empty corrections change nothing" with scenarios {
   entries: Str = each("", "\u{feff} \r\n\n")
-  with_tool(() => {
-    input = example.utf8_lossy()
-    expect run_corrected("", input, entries) == run_command("", input: input)
-  })
+  input = example.utf8_lossy()
+  expect run_corrected("", input, entries) == run("", input)
 }
 
 test "a reword changes the public line, and mends no unclear message" with scenarios {
@@ -1024,7 +965,7 @@ test "a reword changes the public line, and mends no unclear message" with scena
     === e5f6a7b
     reword: Offline maps
     """
-  stdout = """
+  expected = """
     What's new
 
     New
@@ -1064,10 +1005,7 @@ test "a reword changes the public line, and mends no unclear message" with scena
       reworded as: Listen to articles
 
     """
-  with_tool(() => {
-    expect run_corrected("", input, entries)
-      == CommandResult { exit_code: 1, stdout, stderr: "release-notes: 1 message needs review\n" }
-  })
+  expect run_corrected("", input, entries) == prints(expected, for_review: 1)
 }
 
 test "a change takes another's place by its summary or by its public words" with scenarios {
@@ -1112,7 +1050,7 @@ test "a change takes another's place by its summary or by its public words" with
     === 11
     reword: Stay signed in
     """
-  stdout = """
+  expected = """
     What's new
 
     New
@@ -1122,9 +1060,7 @@ test "a change takes another's place by its summary or by its public words" with
     - Share a quote
 
     """
-  with_tool(() => {
-    expect run_corrected("--only public", input, entries) == CommandResult { stdout }
-  })
+  expect run_corrected("--only public", input, entries) == prints(expected)
 }
 
 test "an omitted change stays out of the notes, and so do its follow-ups" with scenarios {
@@ -1169,7 +1105,7 @@ test "an omitted change stays out of the notes, and so do its follow-ups" with s
     === 10
     omit: A surprise
     """
-  stdout = """
+  expected = """
     What's new
 
     Fixed
@@ -1211,9 +1147,7 @@ test "an omitted change stays out of the notes, and so do its follow-ups" with s
     - 6, line 13: release: 1.0
 
     """
-  with_tool(() => {
-    expect run_corrected("", input, entries) == CommandResult { stdout }
-  })
+  expect run_corrected("", input, entries) == prints(expected)
 }
 
 test "an omitted change can take another's place, and --since finds a rewritten release"
@@ -1255,16 +1189,14 @@ test "an omitted change can take another's place, and --since finds a rewritten 
     === 2
     omit: Security
     """
-  stdout = """
+  expected = """
     What's new
 
     New
     - Search
 
     """
-  with_tool(() => {
-    expect run_corrected("--only public --since 1.0", input, entries) == CommandResult { stdout }
-  })
+  expect run_corrected("--only public --since 1.0", input, entries) == prints(expected)
 }
 
 test "one entry that names no message refuses all the corrections" with scenarios {
@@ -1281,12 +1213,8 @@ test "one entry that names no message refuses all the corrections" with scenario
     === nowhere
     omit: Security
     """
-  with_tool(() => {
-    expect run_corrected("", input, entries) == CommandResult {
-      exit_code: 2,
-      stderr: "release-notes: corrections, line 4, id nowhere: no message has that id\n",
-    }
-  })
+  expect run_corrected("", input, entries)
+    == refuses("corrections, line 4, id nowhere: no message has that id")
 }
 
 test "request numbers are dropped under all four headings, and testers still see them"
@@ -1350,9 +1278,7 @@ test "request numbers are dropped under all four headings, and testers still see
     - 2, line 3: release: 4.1
 
     """
-  with_tool(() => {
-    expect run_command("", input: input) == CommandResult { stdout: expected }
-  })
+  expect run("", input) == prints(expected)
 }
 
 test "what only looks like a request number stays" with scenarios {
@@ -1397,9 +1323,7 @@ test "what only looks like a request number stays" with scenarios {
     - Maps (#１２)
 
     """
-  with_tool(() => {
-    expect run_command("--only public", input: input) == CommandResult { stdout: expected }
-  })
+  expect run("--only public", input) == prints(expected)
 }
 
 test "all the request numbers at a summary's end are dropped, with their spaces" with scenarios {
@@ -1432,9 +1356,7 @@ test "all the request numbers at a summary's end are dropped, with their spaces"
     - Café 地図
 
     """
-  with_tool(() => {
-    expect run_command("--only public", input: input) == CommandResult { stdout: expected }
-  })
+  expect run("--only public", input) == prints(expected)
 }
 
 test "lines that read the same without their request numbers share a line" with scenarios {
@@ -1476,9 +1398,7 @@ test "lines that read the same without their request numbers share a line" with 
     - Fewer crashes (iOS)
 
     """
-  with_tool(() => {
-    expect run_command("--only public", input: input) == CommandResult { stdout: expected }
-  })
+  expect run("--only public", input) == prints(expected)
 }
 
 test "a rewritten summary loses its request number, and a reword keeps its own" with scenarios {
@@ -1541,9 +1461,7 @@ test "a rewritten summary loses its request number, and a reword keeps its own" 
       omitted: Staff only (#33)
 
     """
-  with_tool(() => {
-    expect run_corrected("", input, entries) == CommandResult { stdout: expected }
-  })
+  expect run_corrected("", input, entries) == prints(expected)
 }
 
 test "a release's version keeps its request number" with scenarios {
@@ -1578,10 +1496,7 @@ test "a release's version keeps its request number" with scenarios {
     - 1, line 1: release: 4.1 (#20)
 
     """
-  with_tool(() => {
-    expect run_command("--since '4.1 (#20)' --platform ios", input: input)
-      == CommandResult { stdout: expected }
-  })
+  expect run("--since '4.1 (#20)' --platform ios", input) == prints(expected)
 }
 
 test "git's sentence counts however it's wrapped or spaced, unless it's quoted" with scenarios {
@@ -1618,10 +1533,7 @@ test "git's sentence counts however it's wrapped or spaced, unless it's quoted" 
 
     > It broke!  This reverts commit 7.
     """
-  with_tool(() => {
-    expect run_command("--only public", input: input)
-      == CommandResult { stdout: "What's new\n\nNew\n- Audio\n" }
-  })
+  expect run("--only public", input) == prints("What's new\n\nNew\n- Audio\n")
 }
 
 test "git's sentence can follow any other, even on a line like a label" with scenarios {
@@ -1647,11 +1559,8 @@ test "git's sentence can follow any other, even on a line like a label" with sce
     Who uses widgets? This reverts
     commit 4.
     """
-  with_tool(() => {
-    expect run_command("--only public", input: input) == CommandResult {
-      stdout: "What's new\n\nNo longer available\n- Maps\n- Search\n- Quotes\n- Widgets\n",
-    }
-  })
+  expect run("--only public", input)
+    == prints("What's new\n\nNo longer available\n- Maps\n- Search\n- Quotes\n- Widgets\n")
 }
 
 test "a label counts with unseen characters around its name" with scenarios {
@@ -1677,10 +1586,8 @@ test "a label counts with unseen characters around its name" with scenarios {
 
     \u{feff}Platform\u{2060} : android
     """
-  with_tool(() => {
-    expect run_command("--only public", input: input)
-      == CommandResult { stdout: "What's new\n\nNew\n- Widgets (iOS)\n- Back gesture (Android)\n" }
-  })
+  expect run("--only public", input)
+    == prints("What's new\n\nNew\n- Widgets (iOS)\n- Back gesture (Android)\n")
 }
 
 test "a rewrite is refused if an omit or a reword has run into it" with scenarios {
@@ -1689,13 +1596,10 @@ test "a rewrite is refused if an omit or a reword has run into it" with scenario
     "=== maps7\nfeat: Maps\n\n== 2\nomit: Keep this quiet\nuntil everyone has updated\n",
     "=== maps7\nfeat: Tile cache\n\nReword: Maps now work\nwithout a connection\n",
   )
-  with_tool(() => {
-    expect run_corrected("", input, entries) == CommandResult {
-      exit_code: 2,
-      stderr: "release-notes: corrections, line 1, id maps7: "
-        + "it has a reword or an omit below its heading, which needs a \"===\" line of its own\n",
-    }
-  })
+  expect run_corrected("", input, entries) == refuses(
+    "corrections, line 1, id maps7: "
+      + "it has a reword or an omit below its heading, which needs a \"===\" line of its own"
+  )
 }
 
 test "a reversal holds all news if an id follows its label's subject" with scenarios {
@@ -1711,13 +1615,7 @@ test "a reversal holds all news if an id follows its label's subject" with scena
 
     Reverts: 1 ("Maps"), 2 (feat: "Search")
     """
-  with_tool(() => {
-    expect run_command("--only public", input: input) == CommandResult {
-      exit_code: 1,
-      stdout: "What's new\n\nNothing to announce.\n",
-      stderr: "release-notes: 4 messages need review\n",
-    }
-  })
+  expect run("--only public", input) == prints(no_news, for_review: 4)
 }
 
 test "a fix needs review if an id follows its label's subject" with scenarios {
@@ -1737,13 +1635,8 @@ test "a fix needs review if an id follows its label's subject" with scenarios {
 
     Fixes: 1 ("feat(maps): Maps, at last (#12)")
     """
-  with_tool(() => {
-    expect run_command("--only public", input: input) == CommandResult {
-      exit_code: 1,
-      stdout: "What's new\n\nFixed\n- Maps zoom smoothly\n",
-      stderr: "release-notes: 1 message needs review\n",
-    }
-  })
+  expect run("--only public", input)
+    == prints("What's new\n\nFixed\n- Maps zoom smoothly\n", for_review: 1)
 }
 
 test "testers are told if what a fix improves has been taken back or replaced" with scenarios {
@@ -1819,9 +1712,7 @@ test "testers are told if what a fix improves has been taken back or replaced" w
     - 4, line 9: release: 1.0
 
     """
-  with_tool(() => {
-    expect run_command("", input: input) == CommandResult { stdout: expected }
-  })
+  expect run("", input) == prints(expected)
 }
 
 test "one reversal can undo a released feature, a released speed-up and a new feature"
@@ -1842,7 +1733,7 @@ test "one reversal can undo a released feature, a released speed-up and a new fe
     revert: None of these is ready
     Reverts: 1, 2, 5
     """
-  stdout = """
+  expected = """
     What's new
 
     No longer available
@@ -1877,9 +1768,7 @@ test "one reversal can undo a released feature, a released speed-up and a new fe
     - 3, line 5: release: 1.0
 
     """
-  with_tool(() => {
-    expect run_command("", input: input) == CommandResult { stdout }
-  })
+  expect run("", input) == prints(expected)
 }
 
 test "--platform leaves out the other platform's release, and the fixes to its changes"
@@ -1900,7 +1789,7 @@ test "--platform leaves out the other platform's release, and the fixes to its c
     fix: Widgets refresh
     Fixes: 4
     """
-  stdout = """
+  expected = """
     What's new
 
     New
@@ -1930,9 +1819,7 @@ test "--platform leaves out the other platform's release, and the fixes to its c
       follows up 4
 
     """
-  with_tool(() => {
-    expect run_command("--platform android", input: input) == CommandResult { stdout }
-  })
+  expect run("--platform android", input) == prints(expected)
 }
 
 test "a message with several faults is given the reason for the first" with scenarios {
@@ -1964,7 +1851,7 @@ test "a message with several faults is given the reason for the first" with scen
     === 7
     feat: Search
     """
-  stdout = """
+  expected = """
     Tester's list: 7 messages
     iOS: changes since the start
     Android: changes since the start
@@ -1997,10 +1884,7 @@ test "a message with several faults is given the reason for the first" with scen
       announced as new
 
     """
-  with_tool(() => {
-    expect run_command("--only testers", input: input)
-      == CommandResult { exit_code: 1, stdout, stderr: "release-notes: 6 messages need review\n" }
-  })
+  expect run("--only testers", input) == prints(expected, for_review: 6)
 }
 
 test "testers are told what's wrong with each link that can't be relied on" with scenarios {
@@ -2026,7 +1910,7 @@ test "testers are told what's wrong with each link that can't be relied on" with
     === 6
     chore: Tidy
     """
-  stdout = """
+  expected = """
     Tester's list: 7 messages
     iOS: changes since the start
     Android: changes since the start
@@ -2054,10 +1938,7 @@ test "testers are told what's wrong with each link that can't be relied on" with
       announced as new
 
     """
-  with_tool(() => {
-    expect run_command("--only testers", input: input)
-      == CommandResult { exit_code: 1, stdout, stderr: "release-notes: 5 messages need review\n" }
-  })
+  expect run("--only testers", input) == prints(expected, for_review: 5)
 }
 
 test "testers are told whether a faulty subject was dropped, or was taken for part of an id"
@@ -2081,7 +1962,7 @@ test "testers are told whether a faulty subject was dropped, or was taken for pa
     feat: Widgets
     Platform: ios ("Phones"), android (and "Tablets")
     """
-  stdout = """
+  expected = """
     Tester's list: 6 messages
     iOS: changes since release 1.0
 
@@ -2105,10 +1986,7 @@ test "testers are told whether a faulty subject was dropped, or was taken for pa
     - 2, line 3: release: 1.0
 
     """
-  with_tool(() => {
-    expect run_command("--only testers --platform ios", input: input)
-      == CommandResult { exit_code: 1, stdout, stderr: "release-notes: 3 messages need review\n" }
-  })
+  expect run("--only testers --platform ios", input) == prints(expected, for_review: 3)
 }
 
 test "git's sentence in an unknown closing label needs review, and holds all news" with scenarios {
@@ -2122,7 +2000,7 @@ test "git's sentence in an unknown closing label needs review, and holds all new
 
     Reason: both crash. This reverts commit 2.
     """
-  stdout = """
+  expected = """
     What's new
 
     Nothing to announce.
@@ -2143,10 +2021,7 @@ test "git's sentence in an unknown closing label needs review, and holds all new
       > Reason: both crash. This reverts commit 2.
 
     """
-  with_tool(() => {
-    expect run_command("", input: input)
-      == CommandResult { exit_code: 1, stdout, stderr: "release-notes: 3 messages need review\n" }
-  })
+  expect run("", input) == prints(expected, for_review: 3)
 }
 
 test "both files can come from Windows, and a directive's case, scope and ! have no effect"
@@ -2171,20 +2046,17 @@ test "both files can come from Windows, and a directive's case, scope and ! have
     write_file("changes.txt", "\u{feff}{input.replace("\n", "\r\n")}")
     write_file("corrections.txt", entries)
     expect run_command("changes.txt --corrections corrections.txt --only public")
-      == CommandResult { stdout: "What's new\n\nNew\n- Offline maps\n" }
+      == prints("What's new\n\nNew\n- Offline maps\n")
   })
 }
 
 test "of two unclear rewrites, the refusal blames the first in the main file" with scenarios {
   input = "=== maps7\nAdd maps\n=== zoom8\nMend the zoom\n"
   entries = "=== zoom8\nfix: Maps zoom smoothly\nFixes: maps7\n\n=== maps7\nfaet: Maps\n"
-  with_tool(() => {
-    expect run_corrected("", input, entries) == CommandResult {
-      exit_code: 2,
-      stderr: "release-notes: corrections, line 5, id maps7: "
-        + "the rewritten message can't be classified: \"faet\" isn't a known type\n",
-    }
-  })
+  expect run_corrected("", input, entries) == refuses(
+    "corrections, line 5, id maps7: "
+      + "the rewritten message can't be classified: \"faet\" isn't a known type"
+  )
 }
 
 test "the options and the exit code agree with the model" (
@@ -2216,23 +2088,17 @@ test "the options and the exit code agree with the model" (
       return
     }
 
-    expect notes.stdout == expected_notes(steps, starts)
     count = List.filled_by(steps.size, at => at).count(at => starts.any(start => {
       is_held =
         heading_for(steps, at, start) is not none and not holders(steps, at, start).is_empty()
       is_held or is_up_for_review(steps, at, start)
     }))
 
-    expect notes.exit_code == min(count, 1)
-    expect notes.stderr == match count {
-      0 => ""
-      1 => "release-notes: 1 message needs review\n"
-      else => "release-notes: {count} messages need review\n"
-    }
+    expect notes == prints(expected_notes(steps, starts), for_review: count)
 
     if not is_spoiled {
       expect run_command("{options} --only testers", input: input)
-        == CommandResult { stdout: expected_list(steps, starts, marker_lines(input)) }
+        == prints(expected_list(steps, starts, marker_lines(input)))
     }
   })
 }
