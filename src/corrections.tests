@@ -1,4 +1,5 @@
 import random
+import ./draws { pick }
 import ./histories { history_with_repeats, spoil, text_of }
 import ./platforms { Platform }
 import ./public_notes
@@ -107,8 +108,6 @@ test "a message can't have two directives" {
   ) == "5, a: its message already has a reword or an omit, on line 1"
 }
 
-fn pick(edit rng: random.Rng, choices: [Str]) -> Text { choices[rng.below(choices.size)] }
-
 fn draw_lines(edit rng: random.Rng) -> Text {
   lines = ["", "Some prose", "== v", " === v", "Bug: 7", "https://example.com"]
   List.filled_by(rng.below(3), _ => "{pick(edit rng, lines)}\n").join("")
@@ -210,11 +209,7 @@ const odd_bodies: List<Text> = [
 ]
 
 fn draw_body(edit rng: random.Rng, bodies: [Text]) -> Text {
-  if rng.below(2) == 0 {
-    bodies[rng.below(bodies.size)]
-  } else {
-    odd_bodies[rng.below(odd_bodies.size)]
-  }
+  if rng.below(2) == 0 { pick(edit rng, bodies) } else { pick(edit rng, odd_bodies) }
 }
 
 test "rewrites give the notes of the file edited by hand, unless one is unclear there" (seed: u64) {

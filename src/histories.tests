@@ -1,5 +1,6 @@
 // Draws histories for the model, and writes them out as change files.
 import random
+import ./draws { pick }
 import ./model { Fault, Flag, Step, Type, is_for, is_work, summary_of, title_of }
 import ./platforms { Platform }
 
@@ -25,11 +26,11 @@ pub fn text_of(steps: [Step]) -> Text {
 
 // This gives each type the labels that suit it, but its targets may make no sense.
 pub fn draw_step(edit rng: random.Rng, at: Int) -> Step {
-  kind = Type.all[rng.below(Type.all.size)]
-  only: Platform? = if rng.below(4) == 0 { Platform.all[rng.below(2)] } else { none }
+  kind = pick(edit rng, Type.all)
+  only: Platform? = if rng.below(4) == 0 { pick(edit rng, Platform.all) } else { none }
   has_flag = kind is :enable | :disable or (kind is not :release and rng.below(3) == 0)
   flag_count = if not has_flag { 0 } else if rng.below(2) == 0 { 1 } else { 2 }
-  flags = List.filled_by(flag_count, _ => Flag.all[rng.below(2)])
+  flags = List.filled_by(flag_count, _ => pick(edit rng, Flag.all))
   count = match kind {
     :revert => 1 + rng.below(2)
     :fix | :perf | :chore => rng.below(3)
@@ -62,7 +63,7 @@ pub fn well_formed_history(edit rng: random.Rng) -> List<Step> {
   // A switch needs review unless some change has its feature.
   kinds: List<Type> = [:feat, :feat, :fix, :perf]
   for flag in Flag.all {
-    steps.push(Step { kind: kinds[rng.below(kinds.size)], flags: [flag] })
+    steps.push(Step { kind: pick(edit rng, kinds), flags: [flag] })
   }
 
   steps
@@ -73,11 +74,11 @@ pub fn well_formed_history(edit rng: random.Rng) -> List<Step> {
 pub fn history_with_repeats(edit rng: random.Rng) -> List<Step> {
   var steps = well_formed_history(edit rng)
   work = List.filled_by(steps.size, at => at).filter(at => is_work(steps[at]))
-  chosen = List.filled_by(2, _ => work[rng.below(work.size)])
+  chosen = List.filled_by(2, _ => pick(edit rng, work))
   release_at = rng.below(5)
   for n in 0..release_at + 1 + rng.below(10) {
     drawn = draw_step(edit rng, steps.size)
-    original = chosen[rng.below(2)]
+    original = pick(edit rng, chosen)
     step = match rng.below(6) {
       _ if n == release_at => Step { kind: :release, only: drawn.only }
       0 | 1 => Step { kind: :revert, only: drawn.only, targets: [original] }
@@ -101,11 +102,7 @@ pub fn spoil(edit rng: random.Rng, edit steps: List<Step>) {
     if rng.below(odds) != 0 { continue }
 
     // The other faults can hold all news, which would hide what's held by name.
-    step.fault = if rng.below(2) == 0 {
-      :unknown_platform
-    } else {
-      Fault.all[rng.below(Fault.all.size)]
-    }
+    step.fault = if rng.below(2) == 0 { :unknown_platform } else { pick(edit rng, Fault.all) }
   }
 }
 
@@ -116,7 +113,7 @@ pub fn history_with_follow_ups(edit rng: random.Rng) -> List<Step> {
   steps.push(Step { kind: :release })
   for _ in 0..6 {
     work = List.filled_by(steps.size, at => at).filter(at => is_work(steps[at]))
-    targets = List.filled_by(1 + rng.below(3), _ => work[rng.below(work.size)])
+    targets = List.filled_by(1 + rng.below(3), _ => pick(edit rng, work))
     steps.push(Step { kind: :fix, targets })
   }
 
@@ -128,7 +125,7 @@ pub fn add_late_fixes(edit rng: random.Rng, edit steps: List<Step>) {
   for _ in 0..6 {
     work = List.filled_by(steps.size, at => at).filter(at => is_work(steps[at]))
     latest = work.last_items(8)
-    targets = List.filled_by(rng.below(3), _ => latest[rng.below(latest.size)])
+    targets = List.filled_by(rng.below(3), _ => pick(edit rng, latest))
     flags = Flag.all.filter(_ => targets.is_empty() and rng.below(3) > 0)
     steps.push(Step { kind: if rng.below(2) == 0 { :fix } else { :perf }, flags, targets })
   }
@@ -153,7 +150,7 @@ pub fn add_directives(edit rng: random.Rng, edit steps: List<Step>) {
   for edit step in steps {
     if step.kind is not :feat | :fix | :perf { continue }
     match rng.below(5) {
-      0 | 1 => step.reworded_as = choices[rng.below(choices.size)]
+      0 | 1 => step.reworded_as = pick(edit rng, choices)
       2 => step.has_omit = true
       else => {}
     }

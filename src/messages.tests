@@ -1,4 +1,5 @@
 import random
+import ./draws { draw_hash, draw_values, in_any_case, pick }
 
 fn problem_of(content: Str) -> Problem? { parse("=== a\n{content}")[0].problem }
 
@@ -119,12 +120,6 @@ test "nor does one with a list, a subject, another separator or no capital" {
   expect problem_of("fix: Zoom\n{label}") == :missing_colon(label)
 }
 
-fn pick(edit rng: random.Rng, choices: [Str]) -> Text { choices[rng.below(choices.size)] }
-
-fn in_any_case(edit rng: random.Rng, word: Str) -> Text {
-  pick(edit rng, [word, word.lower_ascii(), word.upper_ascii()])
-}
-
 // Writes the values as one label or as several, with any spacing.
 fn spell_label(edit rng: random.Rng, name: Str, values: [Text]) -> List<Text> {
   var lines = List<Text>()
@@ -140,13 +135,9 @@ fn spell_label(edit rng: random.Rng, name: Str, values: [Text]) -> List<Text> {
   lines
 }
 
-fn draw_values(edit rng: random.Rng, choices: [Str], at_least: Int) -> List<Text> {
-  List.filled_by(at_least + rng.below(3), _ => pick(edit rng, choices))
-}
-
 // Draws a message that can be classified, and one of the ways to write it below its marker.
 fn draw_message(edit rng: random.Rng) -> (Message, List<Text>) {
-  kind = Kind.all.filter(kind => kind is not :unknown)[rng.below(Kind.all.size - 1)]
+  kind = pick(edit rng, Kind.all.filter(kind => kind is not :unknown))
   word = if kind is :upkeep { pick(edit rng, ["chore", "ci", "test"]) } else { "{kind.name}" }
   summary = pick(edit rng, ["Maps", "4.1", "Find: anything (at last)!", "Cafés, 地図", "=== b"])
   scope = pick(edit rng, [": ", ":", "(a b): ", "(a:b)!:  ", "!: "])
@@ -280,7 +271,7 @@ test "any unseen characters around any label's name read as a plain space does" 
   var rng = random.new(seed)
   all = unseen.char_list()
   for c in all {
-    gap = "{c}{pick(edit rng, ["", "{all[rng.below(all.size)]}"])}"
+    gap = "{c}{pick(edit rng, ["", "{pick(edit rng, all)}"])}"
     name = pick(edit rng, ["Platform", "Feature", "Reverts", "Fixes", "Bug", "Acked-by", "Oops"])
 
     // A gap goes at each underscore. The label may lack its colon, or have a word too many.
@@ -300,8 +291,6 @@ test "any unseen characters around any label's name read as a plain space does" 
 test "a line of nothing but unseen characters is no label" {
   expect problem_of("fix: Zoom\n\u{200b}{each("", ":", " \u{feff}: ios")}") is none
 }
-
-fn draw_hash(edit rng: random.Rng) -> Text { "{rng.below(10)}{rng.below(1 << 24).hex(6)}" }
 
 // Writes git's sentence as a person might extend it, and wraps it anywhere after the first id.
 fn draw_sentence(edit rng: random.Rng, ids: [Text]) -> Text {

@@ -1,5 +1,6 @@
 // Compares the documents with the model, on generated histories.
 import random
+import ./draws { pick }
 import ./histories {
   add_directives, add_late_fixes, add_request_numbers, corrections_of, draw_since, draw_step,
   history_with_follow_ups, history_with_repeats, marker_lines, spoil, text_of, well_formed_history,
@@ -187,11 +188,11 @@ test "a jumble of lines loses no message, and puts only summaries in the public 
   var rng = random.new(seed)
   var lines: List<Text> = ["=== a"]
   for _ in 0..rng.below(40) {
-    scrap = scraps[rng.below(scraps.size)]
+    scrap = pick(edit rng, scraps)
     lines.push(scrap)
 
     // With no sound headings, hardly anything would be announced.
-    if scrap.starts_with("=== ") { lines.push(sound_headings[rng.below(sound_headings.size)]) }
+    if scrap.starts_with("=== ") { lines.push(pick(edit rng, sound_headings)) }
   }
 
   report = Report(lines.join("\n"), Platform.all, none)
@@ -254,16 +255,15 @@ fn expected_words(summary: Str) -> Str {
 test "users lose just a summary's request numbers, and testers nothing of its heading" (seed: u64) {
   var rng = random.new(seed)
   for _ in 0..20 {
-    ending = List.filled_by(rng.below(7), _ => summary_scraps[rng.below(summary_scraps.size)])
-    summary = "{["Maps", "(#6)", "é"][rng.below(3)]}{ending.join("")}{[")", " (#7)"][rng.below(2)]}"
+    ending = List.filled_by(rng.below(7), _ => pick(edit rng, summary_scraps))
+    summary =
+      pick(edit rng, ["Maps", "(#6)", "é"]) + ending.join("") + pick(edit rng, [")", " (#7)"])
     report = Report("=== a\nfeat(maps)!: {summary}", Platform.all, none)
     expect public_notes.write(report) == "What's new\n\nNew\n- {expected_words(summary)}\n"
     expect tester_list.write(report)
       .ends_with("\n- a, line 1: feat(maps)!: {summary}\n  announced as new\n")
   }
 }
-
-fn pick(edit rng: random.Rng, choices: [Str]) -> Text { choices[rng.below(choices.size)] }
 
 // Draws what goes between a subject's quotes. Its brackets pair up.
 fn draw_subject(edit rng: random.Rng) -> Text {
@@ -400,7 +400,7 @@ test "a broken marker is noticed, and never lets out what the whole file wouldn'
   for at in max(1, max(starts[0].released, starts[1].released) - 1)..steps.size {
     word = steps[at].kind.name
     heading = if rng.below(2) == 0 { "{word}" } else { word.upper_ascii() }
-    broken = "{markers[rng.below(markers.size)]}m{at}\n{heading}"
+    broken = "{pick(edit rng, markers)}m{at}\n{heading}"
     report = Report(text_of(steps).replace("=== m{at}\n{word}", broken), Platform.all, none)
     expect report.entries[at - 1].needs_review()
     for n, entry in report.entries {
@@ -459,7 +459,7 @@ data Stray { above: Int, heading: Text, ids: List<Text>, features: List<Text>, e
 
 fn draw_names(edit rng: random.Rng, missing: Str) -> List<Text> {
   names: List<Text> = ["spare", missing]
-  List.filled_by(rng.below(3), _ => names[rng.below(2)])
+  List.filled_by(rng.below(3), _ => pick(edit rng, names))
 }
 
 fn draw_stray(edit rng: random.Rng, above: Int, missing: Str) -> Stray {
@@ -487,10 +487,10 @@ fn draw_stray(edit rng: random.Rng, above: Int, missing: Str) -> Stray {
     "Feature flag: spare\nProse",
     "Platform: iphone\nOops: a label\nProse",
   ]
-  heading = headings[rng.below(headings.size)]
+  heading = pick(edit rng, headings)
 
   // A release needs a fault, or it would change where the notes start.
-  ending = endings[rng.below(endings.size)]
+  ending = pick(edit rng, endings)
   Stray {
     above,
     heading,
