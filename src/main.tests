@@ -605,7 +605,7 @@ test "a speed-up behind its own switch is announced when that's switched on" wit
   expect run("", input) == prints(expected)
 }
 
-test "a fix behind such a switch is judged by its other features" with scenarios {
+test "a fix behind a switch that only fixes have is judged by its other features" with scenarios {
   input = """
     === 1
     feat: Dark mode

@@ -115,7 +115,7 @@ test "a label with no colon doesn't pass for prose" {
   expect problem_of("fix: Zoom\n{each("Fixes the zoom.", "feature flags.", "Fixes #12")}") is none
 }
 
-test "nor does one with a list, a subject, another separator or no capital" {
+test "a label with no colon is noticed with a list, a subject, another separator or no capital" {
   label = each("Feature dark, maps", `Fixes a1 ("Maps")`, "Platform = ios", "feature dark-mode")
   expect problem_of("fix: Zoom\n{label}") == :missing_colon(label)
 }
@@ -236,7 +236,7 @@ test "any label that gains a word sends its message to review, and stays in the 
   expect message.prose[0] == line
 }
 
-test "such a line is prose if it's quoted, has more words, names a ticket or ends a sentence" (
+test "a lookalike is prose if it's quoted, has more words, names a ticket or ends a sentence" (
   seed: u64,
 ) {
   var rng = random.new(seed)
@@ -414,7 +414,7 @@ test "a message names the same things if it loses its heading, or any colon but 
   expect named.sorted() == groups.flat_map(values => values).sorted()
 }
 
-test "other lines that read like prose are prose" {
+test "a line that reads like prose is prose, though it's nearly a label or a heading" {
   lines = each(
     "platform iOS.",
     "Feature dark mode",

@@ -117,12 +117,12 @@ test "other fixes and upkeep don't stand in for a feature that users never had" 
   expect outcomes_on(:ios, [other, enable, release, hidden, hidden_fix])[3..] == [:added, :folded]
 }
 
-test "nor does a fix for such a feature count as something that users had" {
+test "a fix for a feature that users never had doesn't count as something that they had" {
   lines = ["{hidden}; Platform: ios"[..], hidden_fix, enable, release, fix(1)]
   expect outcomes_on(:ios, lines)[4] == :fixed and outcomes_on(:android, lines)[4] == :folded
 }
 
-test "nor does upkeep stand in for a feat that's hidden by a broken marker" {
+test "upkeep doesn't stand in for a feat that's hidden by a broken marker" {
   lines: List<Str> = [
     "test: Colors; Feature: dark",
     enable,
@@ -156,7 +156,7 @@ test "a fix with a switch to itself is announced, whatever reversals or misspell
   expect outcomes_on(:ios, [feat, other, hidden_fix, release, enable])[2] == :fixed
 }
 
-test "any other message with that feature makes it what the fix is about" {
+test "a feature is a fix's topic if anything but a fix, a speed-up, a switch or a reversal has it" {
   other: Str = each(
     hidden,
     "chore: Colors; Feature: dark",
@@ -275,7 +275,7 @@ test "a change that's landed again takes the place of the one that users lose" {
     == [:replaced(3), :earlier, :reversal, :replaces(0)]
 }
 
-test "it doesn't matter why users lose a change, or which of the two comes first" {
+test "a change takes another's place however users lose that one, and whichever comes first" {
   expect outcomes_on(:ios, [
     "feat: Dark mode",
     undo(0),
@@ -407,7 +407,7 @@ test "neither a hidden message's heading nor a line above prose is an unknown cl
   expect outcomes_on(:ios, [feat, "feat: Search", reversal])[..2] == [:held(2), :added]
 }
 
-test "nor is a heading below a mistyped marker, which holds only its labels once it's released" {
+test "a heading below a mistyped marker is no label, and holds only by name once it's released" {
   reversal: Str = "revert: Undo; Reverts: 0; == 3; chore: Tidy"
   expect not messages.parse("=== a\n{reversal.replace("; ", "\n")}")[0].has_unreadable_label
   expect outcomes_on(:ios, [feat, reversal, release, fix(0), "feat: Search"])[3..]
