@@ -1,20 +1,6 @@
-import ./history
-import ./messages
-import ./platforms { Platform }
-import ./releases
-
-// Each message is on one line, with "; " for a line break, and its id is its position.
-fn outcomes_on(platform: Platform, lines: [Str]) -> List<Outcome> {
-  var text = ""
-  for at, line in lines { text.add("=== {at}\n{line.replace("; ", "\n")}\n") }
-  changes = history.link(messages.parse(text))
-  judge(changes, Map(), releases.baseline(changes, platform, none))
+import ./shorthand {
+  dark_feat, dark_fix, disable, enable, feat, fix, nameless, off, outcomes_on, release, undo,
 }
-
-const feat: Str = "feat: Maps"
-const release: Str = "release: 1.0"
-
-fn undo(at: Int) -> Text { "revert: Undo; Reverts: {at}" }
 
 test "a change that's made and undone within one release has no news" {
   change = each(feat, "fix: Crash", "perf: Quicker")
@@ -52,8 +38,6 @@ test "a reversal can be for one platform" {
   expect outcomes_on(:android, lines) == [:out(:undone(1)), :reversal]
 }
 
-fn fix(at: Int) -> Text { "fix: Mend; Fixes: {at}" }
-
 test "a fix is announced only if users had what it fixes" {
   expect outcomes_on(:ios, [feat, release, fix(0)])[2] == :fixed
   expect outcomes_on(:ios, [release, feat, fix(1)]) == [:earlier, :added, :folded]
@@ -85,40 +69,34 @@ test "a fix is announced on just the platform whose users had the change" {
   expect outcomes[2] == if platform is :ios { :fixed } else { :folded }
 }
 
-const hidden: Str = "feat: Dark mode; Feature: dark"
-const hidden_fix: Str = "fix: Contrast; Feature: dark"
-const enable: Str = "enable: Launch; Feature: dark"
-const disable: Str = "disable: Pause; Feature: dark"
-const off: Outcome = :out(:switched_off("dark"))
-
-test "a hidden feature and its fixes wait, from one release to the next" {
-  expect outcomes_on(:ios, [hidden, release, hidden_fix, fix(0)]) == [off, :earlier, off, off]
+test "a switched-off feature and its fixes wait, from one release to the next" {
+  expect outcomes_on(:ios, [dark_feat, release, dark_fix, fix(0)]) == [off, :earlier, off, off]
 }
 
 test "a feature is announced in the release that switches it on, without its fixes" {
-  expect outcomes_on(:ios, [hidden, hidden_fix, release, fix(0), enable])
+  expect outcomes_on(:ios, [dark_feat, dark_fix, release, fix(0), enable])
     == [:added, :folded, :earlier, :folded, :switch]
 }
 
 test "once users have a feature, its additions and fixes are news" {
-  expect outcomes_on(:ios, [hidden, enable, release, hidden, hidden_fix])
+  expect outcomes_on(:ios, [dark_feat, enable, release, dark_feat, dark_fix])
     == [:earlier, :earlier, :earlier, :added, :fixed]
 }
 
 test "a switch that was on with nothing behind it gave users nothing to fix" {
-  expect outcomes_on(:ios, [enable, release, hidden, hidden_fix])[2..] == [:added, :folded]
+  expect outcomes_on(:ios, [enable, release, dark_feat, dark_fix])[2..] == [:added, :folded]
 }
 
 test "other fixes and upkeep don't stand in for a feature that users never had" {
-  other = each(hidden_fix, "test: Colors; Feature: dark")
-  for_ios = ["{hidden}; Platform: ios"[..], other, enable, release, hidden_fix]
+  other = each(dark_fix, "test: Colors; Feature: dark")
+  for_ios = ["{dark_feat}; Platform: ios"[..], other, enable, release, dark_fix]
   expect outcomes_on(:ios, for_ios)[4] == :fixed and outcomes_on(:android, for_ios)[4] == :folded
-  expect outcomes_on(:ios, [hidden, other, enable, undo(0), release, hidden_fix])[5] == :folded
-  expect outcomes_on(:ios, [other, enable, release, hidden, hidden_fix])[3..] == [:added, :folded]
+  expect outcomes_on(:ios, [dark_feat, other, enable, undo(0), release, dark_fix])[5] == :folded
+  expect outcomes_on(:ios, [other, enable, release, dark_feat, dark_fix])[3..] == [:added, :folded]
 }
 
 test "a fix for a feature that users never had doesn't count as something that they had" {
-  lines = ["{hidden}; Platform: ios"[..], hidden_fix, enable, release, fix(1)]
+  lines = ["{dark_feat}; Platform: ios"[..], dark_fix, enable, release, fix(1)]
   expect outcomes_on(:ios, lines)[4] == :fixed and outcomes_on(:android, lines)[4] == :folded
 }
 
@@ -129,18 +107,18 @@ test "upkeep doesn't stand in for a feat that's hidden by a broken marker" {
     release,
     "ci: Tidy; == 9; feat: Dark mode; Feature: dark",
     enable,
-    hidden_fix,
+    dark_fix,
   ]
   expect outcomes_on(:ios, lines)[5] == :folded
 }
 
 test "users can have work behind a switch that's no feat" {
   cache: Str = "refactor: Cache; Feature: dark"
-  expect outcomes_on(:ios, [each(cache, hidden_fix), enable, release, hidden_fix])[3] == :fixed
-  expect outcomes_on(:ios, [cache, enable, release, hidden, fix(0)])[4] == :fixed
+  expect outcomes_on(:ios, [each(cache, dark_fix), enable, release, dark_fix])[3] == :fixed
+  expect outcomes_on(:ios, [cache, enable, release, dark_feat, fix(0)])[4] == :fixed
 }
 
-test "a hidden fix to something that users have is announced when it's switched on" {
+test "a switched-off fix to something that users have is announced when it's switched on" {
   gated: Str = "fix: Mend; Fixes: 0; Feature: dark"
   expect outcomes_on(:ios, [feat, release, gated])[2] == off
   expect outcomes_on(:ios, [feat, gated, release, enable])[1] == :fixed
@@ -153,12 +131,12 @@ test "a fix with a switch to itself is announced, whatever reversals or misspell
     "feat: Dark mode; Featrue: dark",
     "feat: Dark mode; Feature flag: dark",
   )
-  expect outcomes_on(:ios, [feat, other, hidden_fix, release, enable])[2] == :fixed
+  expect outcomes_on(:ios, [feat, other, dark_fix, release, enable])[2] == :fixed
 }
 
 test "a feature is a fix's topic if anything but a fix, a speed-up, a switch or a reversal has it" {
   other: Str = each(
-    hidden,
+    dark_feat,
     "chore: Colors; Feature: dark",
     "feat: Dark mode; Feature: dark; Platform: android",
     "feat: Dark mode; Feature dark",
@@ -167,24 +145,25 @@ test "a feature is a fix's topic if anything but a fix, a speed-up, a switch or 
     "fix: Crash; == 9; feat: Dark mode; Feature: dark",
     "enable: Launch; chore: Colors; Feature: dark",
   )
-  expect outcomes_on(:ios, [other, undo(0), hidden_fix, release, enable])[2] == :folded
+  expect outcomes_on(:ios, [other, undo(0), dark_fix, release, enable])[2] == :folded
 }
 
 test "a follow-up with a switch to itself is announced unless it names what it fixes" {
-  expect outcomes_on(:ios, [feat, hidden_fix, "{hidden_fix}; Fixes: 0", enable])
+  expect outcomes_on(:ios, [feat, dark_fix, "{dark_fix}; Fixes: 0", enable])
     == [:added, :fixed, :folded, :switch]
 }
 
 test "the last switch that hasn't been undone decides" {
-  expect outcomes_on(:ios, [hidden, enable, disable])[0] == off
-  expect outcomes_on(:ios, [hidden, enable, undo(1)])[0] == off
-  expect outcomes_on(:ios, [hidden, enable, disable, undo(2)])[0] == :added
-  expect outcomes_on(:ios, [hidden, enable, release, disable])[0] == :removed(:switched_off("dark"))
-  expect outcomes_on(:ios, [hidden, enable, release, disable, enable])[0] == :earlier
+  expect outcomes_on(:ios, [dark_feat, enable, disable])[0] == off
+  expect outcomes_on(:ios, [dark_feat, enable, undo(1)])[0] == off
+  expect outcomes_on(:ios, [dark_feat, enable, disable, undo(2)])[0] == :added
+  expect outcomes_on(:ios, [dark_feat, enable, release, disable])[0]
+    == :removed(:switched_off("dark"))
+  expect outcomes_on(:ios, [dark_feat, enable, release, disable, enable])[0] == :earlier
 }
 
 test "a switch can be for one platform" {
-  lines = [hidden, "enable: Launch; Feature: dark; Platform: ios"]
+  lines = [dark_feat, "enable: Launch; Feature: dark; Platform: ios"]
   expect outcomes_on(:ios, lines)[0] == :added and outcomes_on(:android, lines)[0] == off
 }
 
@@ -193,8 +172,8 @@ test "a change with two features waits for both" {
     == :out(:switched_off("maps"))
 }
 
-test "a hidden change that's undone doesn't launch with its feature" {
-  expect outcomes_on(:ios, [hidden, release, undo(0), enable])[0] == :out(:undone(2))
+test "a switched-off change that's undone doesn't launch with its feature" {
+  expect outcomes_on(:ios, [dark_feat, release, undo(0), enable])[0] == :out(:undone(2))
 }
 
 test "a change isn't announced if an unclear message may have undone it" {
@@ -225,8 +204,8 @@ test "an unclear switch holds its feature back, until a later switch settles it"
     "chore: Tidy; disable: Pause; Feature: dark",
     "Oops; Reverts: 1",
   )
-  expect outcomes_on(:ios, [hidden, enable, unclear])[0] == :held(2)
-  expect outcomes_on(:ios, [hidden, enable, unclear, enable])[0] == :added
+  expect outcomes_on(:ios, [dark_feat, enable, unclear])[0] == :held(2)
+  expect outcomes_on(:ios, [dark_feat, enable, unclear, enable])[0] == :added
 }
 
 // README.md gives this as a limit.
@@ -239,14 +218,14 @@ test "a fix isn't held just because an unclear message may take away its feature
     "enable: Launch; {both}",
     release,
     unclear,
-    hidden_fix,
+    dark_fix,
   ])[4] == :fixed
 }
 
-// This is a limit too.
+// README.md gives this as a limit.
 test "a released switch has no effect while the only change with one of its features is hidden" {
   lines: List<Str> = [
-    hidden,
+    dark_feat,
     "enable: Both; Feature: dark, maps",
     release,
     "enable: Maps; feat: Maps; Feature: maps",
@@ -257,16 +236,16 @@ test "a released switch has no effect while the only change with one of its feat
 
 test "an unclear message that a release went out with holds only what it names" {
   unclear: Str = "revert: Undo; Reverts: 0; Oops: a label"
-  expect outcomes_on(:ios, [hidden, enable, unclear, release, fix(0), hidden_fix])[4..]
+  expect outcomes_on(:ios, [dark_feat, enable, unclear, release, fix(0), dark_fix])[4..]
     == [:held(2), :fixed]
 }
 
 test "an old unclear message comes up for review when its feature launches" {
   unclear: Str = "feat: Dark icons; Feature: dark; Platform: iphone"
-  expect outcomes_on(:ios, [hidden, unclear, release])[1] == :earlier
-  expect outcomes_on(:ios, [hidden, unclear, release, enable])[..2]
+  expect outcomes_on(:ios, [dark_feat, unclear, release])[1] == :earlier
+  expect outcomes_on(:ios, [dark_feat, unclear, release, enable])[..2]
     == [:added, :unclear(:unknown_platform("iphone"))]
-  expect outcomes_on(:ios, [hidden, unclear, enable, release])[1] == :earlier
+  expect outcomes_on(:ios, [dark_feat, unclear, enable, release])[1] == :earlier
 }
 
 test "a change that's landed again takes the place of the one that users lose" {
@@ -279,7 +258,7 @@ test "a change takes another's place however users lose that one, and whichever 
   expect outcomes_on(:ios, [
     "feat: Dark mode",
     undo(0),
-    hidden,
+    dark_feat,
     enable,
     release,
     disable,
@@ -347,8 +326,6 @@ test "a fix or a speed-up is taken back even if users keep one like it" {
   expect outcomes_on(:ios, [change, change, release, undo(0)])[0] == :taken_back(:undone(3))
 }
 
-const nameless: Str = "revert: Undo"
-
 test "a change that's held by name points to that message, and the rest to the first open one" {
   outcomes = outcomes_on(:ios, [
     nameless,
@@ -379,7 +356,7 @@ test "a label with no colon holds what it names" {
   reversal = "revert: Undo; Reverts: 0; Reverts {each("1", "1.", "0, 1")}"
   expect outcomes_on(:ios, [feat, "feat: Search", "feat: Pan", reversal])[..3]
     == [:held(3), :held(3), :added]
-  expect outcomes_on(:ios, [hidden, enable, "disabel: Pause; Feature dark"])[0] == :held(2)
+  expect outcomes_on(:ios, [dark_feat, enable, "disabel: Pause; Feature dark"])[0] == :held(2)
 }
 
 test "a reversal whose only label has no colon still holds everything" {
@@ -390,7 +367,7 @@ test "a reversal whose only label has no colon still holds everything" {
 test "a label in the heading's place holds what it names" {
   headless = each("Reverts: 0", "Reverts 0", "This reverts commit 0.")
   expect outcomes_on(:ios, [feat, "feat: Search", headless])[..2] == [:held(2), :added]
-  expect outcomes_on(:ios, [hidden, enable, "Feature: dark"])[0] == :held(2)
+  expect outcomes_on(:ios, [dark_feat, enable, "Feature: dark"])[0] == :held(2)
 }
 
 test "a reversal with a misspelled label holds everything, whatever else is wrong with it" {
@@ -427,7 +404,7 @@ test "an id between two subjects isn't dropped" {
 
 test "a switch with a broken marker holds its feature, whatever else is wrong above it" {
   above = each("chore: Tidy; Platform: ios", "chore:", "chore: Tidy; Platform ios")
-  expect outcomes_on(:ios, [hidden, enable, "{above}; == 3; {disable}"])[0] == :held(2)
+  expect outcomes_on(:ios, [dark_feat, enable, "{above}; == 3; {disable}"])[0] == :held(2)
 }
 
 test "a message with a broken marker doesn't pass for prose, however its heading is written" {

@@ -332,7 +332,7 @@ test "the brackets in a feature's or a platform's subject needn't pair up" {
   expect not report_with_label(start, each(`("A :)")`, `("A :( B")`)).entries[3].needs_review()
 }
 
-test "a mistake in a reversal or a switch never lets a hidden change out" (
+test "a mistake in a reversal or a switch never announces a change that users don't get" (
   seed: u64,
   fault: Fault,
 ) {
