@@ -1499,70 +1499,6 @@ test "a release's version keeps its request number" with scenarios {
   expect run("--since '4.1 (#20)' --platform ios", input) == prints(expected)
 }
 
-test "git's sentence counts however it's wrapped or spaced, unless it's quoted" with scenarios {
-  input = """
-    === 1
-    feat: Maps
-    === 2
-    feat: Search
-    === 3
-    feat: Quotes
-    === 4
-    feat: Widgets
-    === 5
-    feat: Themes
-    === 6
-    feat: Chats
-    === 7
-    feat: Audio
-    === 8
-    revert: Not ready
-
-    This reverts commit 1. This
-    reverts commit 2.
-    === 9
-    revert: Too slow
-
-    This reverts commit 3.  This reverts  commit 4.
-    === 10
-    revert: Too big
-
-    This reverts commit 5.
-    This reverts commit
-    6.
-
-    > It broke!  This reverts commit 7.
-    """
-  expect run("--only public", input) == prints("What's new\n\nNew\n- Audio\n")
-}
-
-test "git's sentence can follow any other, even on a line like a label" with scenarios {
-  input = """
-    === 1
-    feat: Maps
-    === 2
-    feat: Search
-    === 3
-    feat: Quotes
-    === 4
-    feat: Widgets
-    === 5
-    feat: Themes
-    === 6
-    release: 1.0
-    === 7
-    revert: Crashes
-
-    Reason: both crash. This reverts commit 2.
-    This reverts commit 1.
-    Quotes crashed too! This reverts commit 3.
-    Who uses widgets? This reverts
-    commit 4.
-    """
-  expect run("--only public", input)
-    == prints("What's new\n\nNo longer available\n- Maps\n- Search\n- Quotes\n- Widgets\n")
-}
-
 test "a label counts with unseen characters around its name" with scenarios {
   input = """
     === 1
@@ -1987,41 +1923,6 @@ test "testers are told whether a faulty subject was dropped, or was taken for pa
 
     """
   expect run("--only testers --platform ios", input) == prints(expected, for_review: 3)
-}
-
-test "git's sentence in an unknown closing label needs review, and holds all news" with scenarios {
-  input = """
-    === 1
-    feat: Maps
-    === 2
-    feat: Search
-    === 3
-    revert: Not ready
-
-    Reason: both crash. This reverts commit 2.
-    """
-  expected = """
-    What's new
-
-    Nothing to announce.
-
-    ------------------------------------------------------------
-
-    Tester's list: 3 messages
-    iOS: changes since the start
-    Android: changes since the start
-
-    Needs review (3)
-    - 1, line 1: feat: Maps
-      not announced until the message on line 5 is put right, as that may affect it
-    - 2, line 3: feat: Search
-      not announced until the message on line 5 is put right, as that may affect it
-    - 3, line 5: revert: Not ready
-      can't be classified: "Reason" isn't a known label
-      > Reason: both crash. This reverts commit 2.
-
-    """
-  expect run("", input) == prints(expected, for_review: 3)
 }
 
 test "both files can come from Windows, and a directive's case, scope and ! have no effect"

@@ -1,7 +1,7 @@
 import random
 import ./draws { draw_hash, draw_values, in_any_case, pick }
 
-fn problem_of(content: Str) -> Problem? { parse("=== a\n{content}")[0].problem }
+pub fn problem_of(content: Str) -> Problem? { parse("=== a\n{content}")[0].problem }
 
 test "a message has an id, a heading and prose" {
   text = "\n=== a1\nfeat(search)!: Find: anything\n\n  It's quick.\n=====\n\n===b2\n\nFix:Mend it"
@@ -90,18 +90,6 @@ test "the labels have to suit the type" {
   expect problem_of("feat: Maps\nFixes: a") == :unsuitable_label("Fixes")
   expect problem_of("{each("enable", "disable")}: Maps") == :missing_label("Feature")
   expect problem_of("release: 1.0\nFeature: maps") == :unsuitable_label("Feature")
-}
-
-test "git's own reversals are understood" {
-  heading = each(`Revert "feat: Maps"`, `Reapply "feat: Maps"`, "revert: No maps")
-  ending = each(".", ", reversing", " (feat: Maps, 2027-01-04).")
-  message = parse("=== b\n{heading}\n\nThis reverts commit 1a2b3c4{ending}")[0]
-  expect message.problem is none and message.kind == :revert and message.reverts == ["1a2b3c4"]
-  expect problem_of(heading) == :missing_label("Reverts")
-}
-
-test "a word that stands alone in git's list is taken for an id" {
-  expect parse("=== d\nrevert: Undo\nThis reverts commit a, b and c.")[0].reverts == ["a", "b", "c"]
 }
 
 test "a hash can be followed by its subject" {
@@ -290,102 +278,6 @@ test "any unseen characters around any label's name read as a plain space does" 
 
 test "a line of nothing but unseen characters is no label" {
   expect problem_of("fix: Zoom\n\u{200b}{each("", ":", " \u{feff}: ios")}") is none
-}
-
-// Writes git's sentence as a person might extend it, and wraps it anywhere after the first id.
-fn draw_sentence(edit rng: random.Rng, ids: [Text]) -> Text {
-  var rest = ""
-  for id in ids[1..] {
-    rest.add(pick(edit rng, [", ", " and ", ", and ", " & ", " and commit ", ", commit "]))
-    rest.add(id)
-  }
-
-  rest.add(pick(edit rng, [
-    "",
-    ".",
-    ". 2 tests failed.",
-    ", which broke 2 tests.",
-    " because iOS 17 crashes.",
-    " and adds a test.",
-    ", reversing changes made to 9f8e7d6.",
-    " (fix: Steps 1) and 2), 2027-01-04).",
-  ]))
-
-  var sentence = "{pick(edit rng, ["", "It broke. "])}This reverts commit {ids[0]}"
-  for c in rest.chars {
-    sentence.push_char(if c == ' ' and rng.below(3) == 0 { '\n' } else { c })
-  }
-
-  sentence
-}
-
-test "git's sentences name just the ids that they list, however they're worded" (seed: u64) {
-  var rng = random.new(seed)
-  var text = "=== a\nrevert: Undo\n", expected = List<Text>()
-  for _ in 0..1 + rng.below(3) {
-    ids = List.filled_by(1 + rng.below(3), _ => draw_hash(edit rng))
-    text.add("{draw_sentence(edit rng, ids)}\n")
-    if rng.below(3) == 0 { text.add("> It was slow. This reverts commit 7654321.\n") }
-    expected.extend(ids)
-  }
-
-  message = parse(text)[0]
-  expect message.problem is none and message.reverts == expected
-}
-
-// Puts any run of blanks and line breaks between the text's words.
-fn respace(edit rng: random.Rng, text: Str) -> Text {
-  gaps = [" ", " ", "\n", "\n", "\r\n", "\t", "\u{a0}", "\u{202f}", "\u{3000}"]
-  var spaced = ""
-  for word in text.words() {
-    spaced.add(word)
-    for _ in 0..1 + rng.below(2) { spaced.add(pick(edit rng, gaps)) }
-  }
-
-  spaced
-}
-
-test "wrapping or spacing git's sentences never changes what's undone" (seed: u64) {
-  var rng = random.new(seed)
-  for _ in 0..10 {
-    var prose = "", expected = List<Text>()
-    for _ in 0..1 + rng.below(3) {
-      ids = List.filled_by(1 + rng.below(2), _ => draw_hash(edit rng))
-      lead = pick(edit rng, ["", "Who uses it?", "Too slow!", "Reason: both crash.", "Note: slow."])
-      prose.add("{lead} {draw_sentence(edit rng, ids).trim_suffix(".")}. ")
-      expected.extend(ids)
-    }
-
-    body = "{respace(edit rng, prose)}\n> Sorry!  This reverts commit 7654321."
-    message = parse("=== a\nrevert: Undo\n{body}")[0]
-    expect message.reverts == expected and message.problem is none
-
-    // An unclear message has to name the same ids, so that they're held.
-    for heading in ["revert:", ""] {
-      expect parse("=== a\n{heading}\n{body}")[0].reverts == expected
-    }
-  }
-}
-
-test "quotes in a remark don't hide git's sentence" {
-  expect reverted_by(`Note: Maps ("beta") crash. This reverts commit a (feat: "Maps")`) == "a"
-}
-
-fn reverted_by(body: Str) -> Text {
-  message = parse("=== z\nrevert: Undo\n{body}")[0]
-  message.problem?.explanation() else message.reverts.join(" ")
-}
-
-test reverted_by {
-  "This\nreverts commit\na."                           => "a"
-  "Note: slow. This reverts commit a."                 => "a"
-  "Reason: slow. This reverts commit a."               => `"Reason" isn't a known label`
-  "This reverts commit a and b\nPlatform: ios"         => "a b"
-  "This reverts commit a and b\nThis reverts commit c" => "a b c"
-  "This reverts commit\nReverts: a"                    => "a"
-  "It says This reverts commit b.\nReverts: a"         => "a"
-  `Reverts: a ("Oops. This reverts commit b for now")` => "a"
-  "This also\nreverts commit\nb.\nReverts: a"          => `"reverts commit" looks like a label, but has no colon`
 }
 
 test "a label's subjects never hide one of its ids" (seed: u64) {

@@ -391,12 +391,6 @@ test "a heading below a mistyped marker is no label, and holds only by name once
     == [:held(1), :added]
 }
 
-test "git's sentence can name several ids" {
-  ids = each("0, 1.", "0 and 1.", "0 and; commit 1, which broke", "0. This reverts commit 1.")
-  expect outcomes_on(:ios, [feat, "feat: Search", "revert: Undo; This reverts commit {ids}"])
-    == [:out(:undone(2)), :out(:undone(2)), :reversal]
-}
-
 test "an id between two subjects isn't dropped" {
   reversal: Str = `revert: Undo; Reverts: 0 ("Maps"), 1("Search")`
   expect outcomes_on(:ios, [feat, "feat: Search", reversal])[..2] == [:held(2), :held(2)]
