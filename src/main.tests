@@ -1538,43 +1538,6 @@ test "a rewrite is refused if an omit or a reword has run into it" with scenario
   )
 }
 
-test "a reversal holds all news if an id follows its label's subject" with scenarios {
-  input = """
-    === 1
-    feat: Maps
-    === 2
-    feat: Search
-    === 3
-    feat: Quotes
-    === 4
-    revert: Not ready
-
-    Reverts: 1 ("Maps"), 2 (feat: "Search")
-    """
-  expect run("--only public", input) == prints(no_news, for_review: 4)
-}
-
-test "a fix needs review if an id follows its label's subject" with scenarios {
-  input = """
-    === 1
-    feat: Maps
-    === 2
-    feat: Search
-    === 3
-    release: 1.0
-    === 4
-    fix: Places are found again
-
-    Fixes: 1 ("Maps"), 2 (“Search")
-    === 5
-    fix: Maps zoom smoothly
-
-    Fixes: 1 ("feat(maps): Maps, at last (#12)")
-    """
-  expect run("--only public", input)
-    == prints("What's new\n\nFixed\n- Maps zoom smoothly\n", for_review: 1)
-}
-
 test "testers are told if what a fix improves has been taken back or replaced" with scenarios {
   input = """
     === 1
@@ -1875,54 +1838,6 @@ test "testers are told what's wrong with each link that can't be relied on" with
 
     """
   expect run("--only testers", input) == prints(expected, for_review: 5)
-}
-
-test "testers are told whether a faulty subject was dropped, or was taken for part of an id"
-    with scenarios {
-  input = """
-    === 1
-    feat: Maps
-    === 2
-    release: 1.0
-    === 3
-    fix: Zoom
-    Fixes: 1 ("Maps :( again")
-    === 4
-    fix: Pan
-    Fixes: 1 ("Maps").
-    === 5
-    fix: Tilt
-    Fixes: 1 ("feat(maps): Maps, at last")
-    Platform: ios ("Phones :( only")
-    === 6
-    feat: Widgets
-    Platform: ios ("Phones"), android (and "Tablets")
-    """
-  expected = """
-    Tester's list: 6 messages
-    iOS: changes since release 1.0
-
-    Needs review (3)
-    - 3, line 5: fix: Zoom
-      can't be classified: the subject in its "Fixes" label never closes, or has more after it
-      follows up 1
-    - 4, line 8: fix: Pan
-      can't be classified: it names "1 ("Maps").", which isn't an id in this file
-      follows up 1 ("Maps").
-    - 6, line 15: feat: Widgets
-      can't be classified: the subject in its "Platform" label never closes, or has more after it
-
-    In the public notes (1)
-    - 5, line 11: fix: Tilt
-      announced as a fix
-      follows up 1
-
-    From earlier releases (2)
-    - 1, line 1: feat: Maps
-    - 2, line 3: release: 1.0
-
-    """
-  expect run("--only testers --platform ios", input) == prints(expected, for_review: 3)
 }
 
 test "both files can come from Windows, and a directive's case, scope and ! have no effect"

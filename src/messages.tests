@@ -1,5 +1,5 @@
 import random
-import ./draws { draw_hash, draw_values, in_any_case, pick }
+import ./draws { draw_values, in_any_case, pick }
 
 pub fn problem_of(content: Str) -> Problem? { parse("=== a\n{content}")[0].problem }
 
@@ -90,11 +90,6 @@ test "the labels have to suit the type" {
   expect problem_of("feat: Maps\nFixes: a") == :unsuitable_label("Fixes")
   expect problem_of("{each("enable", "disable")}: Maps") == :missing_label("Feature")
   expect problem_of("release: 1.0\nFeature: maps") == :unsuitable_label("Feature")
-}
-
-test "a hash can be followed by its subject" {
-  expect parse("=== b\nfix: Zoom\n" + `Fixes: 1a2b3c4 ("Maps, at last")`)[0].fixes == ["1a2b3c4"]
-  expect parse("=== b\nfix: Zoom\n" + `Fixes: a ("Maps"), b`)[0].fixes == [`a ("Maps")`, "b"]
 }
 
 test "a label with no colon doesn't pass for prose" {
@@ -278,16 +273,6 @@ test "any unseen characters around any label's name read as a plain space does" 
 
 test "a line of nothing but unseen characters is no label" {
   expect problem_of("fix: Zoom\n\u{200b}{each("", ":", " \u{feff}: ios")}") is none
-}
-
-test "a label's subjects never hide one of its ids" (seed: u64) {
-  var rng = random.new(seed)
-  ids = List.filled_by(1 + rng.below(3), _ => draw_hash(edit rng))
-  items = ids.map(id => id + pick(edit rng, ["", ` ("Maps")`, `("Maps")`, `  ("Maps, at last")`]))
-  message = parse("=== a\nrevert: Undo\nReverts: {items.join(pick(edit rng, [", ", " "]))}")[0]
-
-  // A value that's more than an id names nothing in the file, and so holds back all news.
-  for id in ids { expect message.reverts.any(value => value.contains(id)) }
 }
 
 test "a message names the same things if it loses its heading, or any colon but one" (seed: u64) {

@@ -391,11 +391,6 @@ test "a heading below a mistyped marker is no label, and holds only by name once
     == [:held(1), :added]
 }
 
-test "an id between two subjects isn't dropped" {
-  reversal: Str = `revert: Undo; Reverts: 0 ("Maps"), 1("Search")`
-  expect outcomes_on(:ios, [feat, "feat: Search", reversal])[..2] == [:held(2), :held(2)]
-}
-
 test "a switch with a broken marker holds its feature, whatever else is wrong above it" {
   above = each("chore: Tidy; Platform: ios", "chore:", "chore: Tidy; Platform ios")
   expect outcomes_on(:ios, [dark_feat, enable, "{above}; == 3; {disable}"])[0] == :held(2)

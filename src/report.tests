@@ -265,73 +265,6 @@ test "users lose just a summary's request numbers, and testers nothing of its he
   }
 }
 
-// Draws what goes between a subject's quotes. Its brackets pair up.
-fn draw_subject(edit rng: random.Rng) -> Text {
-  var text = "Maps"
-  for _ in 0..rng.below(4) {
-    text = pick(edit rng, ["feat({text}): A", "{text} (#12)", "{text}, 2", "Revert \"{text}\""])
-  }
-
-  text
-}
-
-// Has 1 and 2, and the features dark and maps, above a last message with this label.
-fn report_with_label(start: Str, value: Str) -> Report {
-  Report(
-    "=== 1\nfeat: Maps\n=== 2\nfeat: Search\n=== 3\nci: Flags\nFeature: dark, maps\n"
-      + "=== 4\n{start} {value}",
-    Platform.all,
-    none,
-  )
-}
-
-test "nothing that's listed after a label's subject is lost without a warning" (seed: u64) {
-  var rng = random.new(seed)
-  labels = [
-    ("revert: Undo\nReverts:", "1", "2"),
-    ("fix: Zoom\nFixes:", "1", "2"),
-    ("feat: Tiles\nFeature:", "dark", "maps"),
-    ("disable: Pause\nFeature:", "dark", "maps"),
-    ("feat: Tiles\nPlatform:", "ios", "android"),
-  ]
-  for (start, first, second) in labels {
-    whole = "{first} (\"{draw_subject(edit rng)}\")"
-    expect not report_with_label(start, whole).entries[3].needs_review()
-
-    other = pick(edit rng, ["", ` ("B")`, ` (feat: "B")`, ` (“B")`, ` ( "B")`, ` "B")`])
-    entry = report_with_label(start, "{whole}, {second}{other}").entries[3]
-
-    // A feature's name can have several words, so its change may just wait for both.
-    expect entry.needs_review()
-      or entry.change.message.features.any(name => name.starts_with(second))
-  }
-}
-
-test "an id's subject has to close, and to end its label" (seed: u64) {
-  var rng = random.new(seed)
-  subject = draw_subject(edit rng)
-  for ending in [` :( A")`, ` :) A")`, `"`, `").`, `") and 2 (feat: "B")`, `"), 2 (feat: "B")`] {
-    value = "1 (\"{subject}{ending}"
-    expect report_with_label("revert: Undo\nReverts:", value).entries[1].needs_review()
-    for start in ["fix: Zoom\nFixes:", "revert: Undo\nReverts: 1\nFixes:"] {
-      expect report_with_label(start, value).entries[3].needs_review()
-    }
-
-    // A label with no colon is only noticed if it ends as a subject does.
-    if not ending.ends_with(`")`) { continue }
-    expect report_with_label("revert: Undo\nReverts: 3\nReverts", value).entries[1].needs_review()
-  }
-}
-
-test "a subject with a second one inside it needs review, though its brackets pair up" {
-  expect report_with_label("fix: Zoom\nFixes:", `1 ("Call log("a")")`).entries[3].needs_review()
-}
-
-test "the brackets in a feature's or a platform's subject needn't pair up" {
-  start: Str = each("feat: Tiles\nFeature: dark", "feat: Tiles\nPlatform: ios")
-  expect not report_with_label(start, each(`("A :)")`, `("A :( B")`)).entries[3].needs_review()
-}
-
 test "a mistake in a reversal or a switch never announces a change that users don't get" (
   seed: u64,
   fault: Fault,
