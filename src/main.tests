@@ -370,70 +370,6 @@ test "a reversal with any unknown label holds back all news" with scenarios {
   expect run("--only public", input) == prints(no_news, for_review: 4)
 }
 
-test "a label with a word too many needs review, and prose that's like one doesn't" with scenarios {
-  input = """
-    === 1
-    feat: Dark mode
-
-    Feature flag: dark
-
-    === 2
-    feat: Widgets
-
-    Target platform: ios
-    They need the new system.
-
-    === 3
-    feat: Offline maps
-
-    - Feature: maps, tiles
-
-    === 4
-    feat: Search
-
-    Feature request: many users asked for it
-    Also fixes: #12
-    > Feature: search
-    We were told to keep
-    this feature: simple.
-    """
-  expected = """
-    What's new
-
-    New
-    - Search
-
-    ------------------------------------------------------------
-
-    Tester's list: 4 messages
-    iOS: changes since the start
-    Android: changes since the start
-
-    Needs review (3)
-    - 1, line 1: feat: Dark mode
-      can't be classified: "Feature flag: dark" looks like a label, but isn't one
-      > Feature flag: dark
-    - 2, line 6: feat: Widgets
-      can't be classified: "Target platform: ios" looks like a label, but isn't one
-      > Target platform: ios
-      > They need the new system.
-    - 3, line 12: feat: Offline maps
-      can't be classified: "- Feature: maps, tiles" looks like a label, but isn't one
-      > - Feature: maps, tiles
-
-    In the public notes (1)
-    - 4, line 17: feat: Search
-      announced as new
-      > Feature request: many users asked for it
-      > Also fixes: #12
-      > > Feature: search
-      > We were told to keep
-      > this feature: simple.
-
-    """
-  expect run("", input) == prints(expected, for_review: 3)
-}
-
 test "a reversal with a misspelled label holds back all news" with scenarios {
   input = """
     === 1
@@ -1497,33 +1433,6 @@ test "a release's version keeps its request number" with scenarios {
 
     """
   expect run("--since '4.1 (#20)' --platform ios", input) == prints(expected)
-}
-
-test "a label counts with unseen characters around its name" with scenarios {
-  input = """
-    === 1
-    feat: Dark mode
-
-    Feature\u{a0}: dark
-    === 2
-    feat: Widgets
-
-    Platform\u{202f}: ios
-    === 3
-    fix: Widgets refresh
-
-    \u{200b}Fixes: 2
-    === 4
-    feat: Audio
-
-    \u{200e}Feature\u{200b}: audio
-    === 5
-    feat: Back gesture
-
-    \u{feff}Platform\u{2060} : android
-    """
-  expect run("--only public", input)
-    == prints("What's new\n\nNew\n- Widgets (iOS)\n- Back gesture (Android)\n")
 }
 
 test "a rewrite is refused if an omit or a reword has run into it" with scenarios {

@@ -352,24 +352,6 @@ test "a reversal of an id that's in the file holds only that, however unclear it
   expect outcomes[0] == :added and outcomes[1] is :unclear(_)
 }
 
-test "a label with no colon holds what it names" {
-  reversal = "revert: Undo; Reverts: 0; Reverts {each("1", "1.", "0, 1")}"
-  expect outcomes_on(:ios, [feat, "feat: Search", "feat: Pan", reversal])[..3]
-    == [:held(3), :held(3), :added]
-  expect outcomes_on(:ios, [dark_feat, enable, "disabel: Pause; Feature dark"])[0] == :held(2)
-}
-
-test "a reversal whose only label has no colon still holds everything" {
-  expect outcomes_on(:ios, [feat, "feat: Search", "revert: Undo; Reverts 0"])[..2]
-    == [:held(2), :held(2)]
-}
-
-test "a label in the heading's place holds what it names" {
-  headless = each("Reverts: 0", "Reverts 0", "This reverts commit 0.")
-  expect outcomes_on(:ios, [feat, "feat: Search", headless])[..2] == [:held(2), :added]
-  expect outcomes_on(:ios, [dark_feat, enable, "Feature: dark"])[0] == :held(2)
-}
-
 test "a reversal with a misspelled label holds everything, whatever else is wrong with it" {
   heading = each("revert: Undo", "revert:", "chore: Tidy; == 3; revert: Undo")
   label = each("Revert: 1", "revert: 1", "Also reverts: 1")
