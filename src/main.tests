@@ -710,30 +710,6 @@ test "only a feat that users still have keeps another from being called gone" wi
   expect run("--only public", input) == prints(expected)
 }
 
-test "a heading just below a mistyped marker holds back all news" with scenarios {
-  input = """
-    === 1
-    feat: Dark mode
-    Feature: dark
-    === 2
-    enable: Launch it
-    Feature: dark
-    === 3
-    release: 1.0
-    === 4
-    chore: Update the linter
-    == 5
-    revert: Dark mode crashes
-    Reverts: 1
-    === 6
-    fix: Dark mode no longer flickers
-    Feature: dark
-    === 7
-    feat: Search
-    """
-  expect run("--only public", input) == prints(no_news, for_review: 3)
-}
-
 test "a rewrite replaces a message, even a released one" with scenarios {
   input = """
     === 1

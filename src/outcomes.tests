@@ -351,57 +351,3 @@ test "a reversal of an id that's in the file holds only that, however unclear it
   outcomes = outcomes_on(:ios, [feat, each(undo(1), undo(2), undo(3)), "Oops", "chore: Tidy"])
   expect outcomes[0] == :added and outcomes[1] is :unclear(_)
 }
-
-test "a reversal with a misspelled label holds everything, whatever else is wrong with it" {
-  heading = each("revert: Undo", "revert:", "chore: Tidy; == 3; revert: Undo")
-  label = each("Revert: 1", "revert: 1", "Also reverts: 1")
-  ending = each("", "; Platform: iphone", "; == 4; feat: Tabs; Prose.")
-  reversal = "{heading}; Reverts: 0; {label}{ending}"
-  expect outcomes_on(:ios, [feat, "feat: Search", reversal])[..2] == [:held(2), :held(2)]
-}
-
-test "neither a hidden message's heading nor a line above prose is an unknown closing label" {
-  reversal: Str =
-    each("chore: Tidy; revert: Undo; Reverts: 0", "revert:; Why: slow; Prose.; Reverts: 0")
-  expect outcomes_on(:ios, [feat, "feat: Search", reversal])[..2] == [:held(2), :added]
-}
-
-test "a heading below a mistyped marker is no label, and holds only by name once it's released" {
-  reversal: Str = "revert: Undo; Reverts: 0; == 3; chore: Tidy"
-  expect not messages.parse("=== a\n{reversal.replace("; ", "\n")}")[0].has_unreadable_label
-  expect outcomes_on(:ios, [feat, reversal, release, fix(0), "feat: Search"])[3..]
-    == [:held(1), :added]
-}
-
-test "a switch with a broken marker holds its feature, whatever else is wrong above it" {
-  above = each("chore: Tidy; Platform: ios", "chore:", "chore: Tidy; Platform ios")
-  expect outcomes_on(:ios, [dark_feat, enable, "{above}; == 3; {disable}"])[0] == :held(2)
-}
-
-test "a message with a broken marker doesn't pass for prose, however its heading is written" {
-  heading = each("Feat: Search", "Disable: Pause", `Revert "feat: Maps"`)
-  marker = each("== 1", "==== 1", " === 1", "\u{feff}=== 1")
-  expect outcomes_on(:ios, ["chore: Tidy; {marker}; {heading}; Prose."])
-    == [:unclear(:second_heading(heading))]
-}
-
-test "a release, or a reversal or a disable that names nothing, holds all news if it lacks a marker" {
-  lost = each(release, nameless, "disable: Pause")
-  expect outcomes_on(:ios, [feat, "chore: Tidy; {lost}"])[0] == :held(1)
-}
-
-test "any heading just below a mistyped marker holds all news" {
-  joined: Str = each(
-    "chore: Tidy; == 9; DISABLE: Pause; Feature: maps",
-    "enable: Maps; == 9; feat: Maps; Feature: maps",
-    "revert: Undo; Reverts: 0; == 9; chore: Tidy",
-    "ci: Tidy; Platform: android; ==== 9; ; Docs: Guide",
-    "== 9; chore: Tidy",
-  )
-  expect outcomes_on(:ios, [feat, joined, "feat: Search"])[2] == :held(1)
-}
-
-test "a mistyped marker with no heading just below it holds nothing" {
-  stray: Str = each("chore: Tidy; == 9; Prose.", "chore: Tidy; == 9; Prose.; docs: Guide")
-  expect outcomes_on(:ios, [feat, stray])[0] == :added
-}

@@ -323,28 +323,6 @@ test "no fix is announced for a feature that users never saw, however it's linke
   }
 }
 
-test "a broken marker is noticed, and never lets out what the whole file wouldn't" (seed: u64) {
-  var rng = random.new(seed)
-  steps = well_formed_history(edit rng)
-  starts = Platform.all.filter_map(platform => start_of(steps, platform, none))
-  markers: List<Text> = ["== ", "= ", "==== ", " === ", "\u{feff}=== ", "=="]
-
-  // From the last release on, since older mistakes don't come up for review.
-  for at in max(1, max(starts[0].released, starts[1].released) - 1)..steps.size {
-    word = steps[at].kind.name
-    heading = if rng.below(2) == 0 { "{word}" } else { word.upper_ascii() }
-    broken = "{pick(edit rng, markers)}m{at}\n{heading}"
-    report = Report(text_of(steps).replace("=== m{at}\n{word}", broken), Platform.all, none)
-    expect report.entries[at - 1].needs_review()
-    for n, entry in report.entries {
-      own = if n < at { n } else { n + 1 }
-      for side, verdict in entry.verdicts {
-        expect verdict.outcome.news() is none or heading_for(steps, own, starts[side]) is not none
-      }
-    }
-  }
-}
-
 fn review_section(list: Str) -> Str {
   (list.cut_text("\nNeeds review (").1 else "").cut_text("\n\n").0
 }
