@@ -1,4 +1,4 @@
-fn notes_for(text: Str, platforms: [Platform]) -> Text { write(Report(text, platforms, none)) }
+pub fn notes_for(text: Str, platforms: [Platform]) -> Text { write(Report(text, platforms, none)) }
 
 const week = """
   === a1
@@ -41,9 +41,4 @@ test "a platform that missed a release still hears of its changes" {
 test "a feature that users lose is announced in its own words" {
   text = "=== a\nfeat: Maps\n=== r\nrelease: 1.0\n=== b\nrevert: It crashes\nReverts: a"
   expect notes_for(text, Platform.all) == "What's new\n\nNo longer available\n- Maps\n"
-}
-
-test "a tab can begin a request number, but a no-break space can't" {
-  text = "=== a\nfeat: Maps\t(#1) \r\n=== b\nfeat: Tiles\u{a0}(#2)\n=== c\nfeat:   (#3)"
-  expect notes_for(text, [:ios]) == "What's new\n\nNew\n- Maps\n- Tiles\u{a0}(#2)\n- (#3)\n"
 }

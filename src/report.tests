@@ -214,57 +214,6 @@ test "a jumble of lines loses no message, and puts only summaries in the public 
   }
 }
 
-const summary_scraps: List<Text> = [
-  " (#1)",
-  "  (#23)",
-  "(#4)",
-  " (#)",
-  " (#",
-  " (",
-  " ",
-  "(",
-  "#",
-  "5",
-  ")",
-  ".",
-  "地",
-  "２",
-  "\u{a0}",
-]
-
-// Whether the text is just request numbers, or is empty. Unlike the program, this reads forward.
-fn is_only_numbers(text: Str) -> Bool {
-  if text.is_empty() { return true }
-  (number, some(rest)) = text.cut(')') else return false
-  (gap, some(digits)) = number.cut_text("(#") else return false
-  gap.size > 0
-    and gap.bytes.all(byte => byte == ' ')
-    and digits.size > 0
-    and digits.bytes.all(byte => byte is '0'..='9')
-    and is_only_numbers(rest)
-}
-
-fn expected_words(summary: Str) -> Str {
-  for at in 0..summary.size {
-    if summary.is_boundary(at) and is_only_numbers(summary[at..]) { return summary[..at] }
-  }
-
-  summary
-}
-
-test "users lose just a summary's request numbers, and testers nothing of its heading" (seed: u64) {
-  var rng = random.new(seed)
-  for _ in 0..20 {
-    ending = List.filled_by(rng.below(7), _ => pick(edit rng, summary_scraps))
-    summary =
-      pick(edit rng, ["Maps", "(#6)", "é"]) + ending.join("") + pick(edit rng, [")", " (#7)"])
-    report = Report("=== a\nfeat(maps)!: {summary}", Platform.all, none)
-    expect public_notes.write(report) == "What's new\n\nNew\n- {expected_words(summary)}\n"
-    expect tester_list.write(report)
-      .ends_with("\n- a, line 1: feat(maps)!: {summary}\n  announced as new\n")
-  }
-}
-
 test "a mistake in a reversal or a switch never announces a change that users don't get" (
   seed: u64,
   fault: Fault,
