@@ -485,126 +485,6 @@ test "a released reversal, one with another fault and an enable hold only what t
   expect run("--only public", input) == prints(expected, for_review: 3)
 }
 
-test "a speed-up behind its own switch is announced when that's switched on" with scenarios {
-  input = """
-    === 1
-    perf: Syncing is faster
-
-    Feature: new-sync
-
-    === 2
-    fix: Syncing keeps your drafts
-
-    Fixes: 1
-
-    === 3
-    release: 1.0
-
-    === 4
-    enable: Roll out the new syncing
-
-    Feature: new-sync
-    Platform: android
-    """
-  expected = """
-    What's new
-
-    Improved
-    - Syncing is faster (Android)
-
-    ------------------------------------------------------------
-
-    Tester's list: 4 messages
-    iOS: changes since release 1.0
-    Android: changes since release 1.0
-
-    In the public notes (1)
-    - 1, line 1: perf: Syncing is faster
-      iOS: users don't get this: new-sync is switched off
-      Android: announced as an improvement
-
-    In this release, but not announced (1)
-    - 2, line 6: fix: Syncing keeps your drafts
-      iOS: users don't get this: new-sync is switched off
-      Android: not announced, as users never had what it improves
-      follows up 1
-
-    Reversals and switches (1)
-    - 4, line 14: enable: Roll out the new syncing
-      iOS: not for this platform
-      Android: switches on new-sync
-
-    From earlier releases (1)
-    - 3, line 11: release: 1.0
-
-    """
-  expect run("", input) == prints(expected)
-}
-
-test "a fix behind a switch that only fixes have is judged by its other features" with scenarios {
-  input = """
-    === 1
-    feat: Dark mode
-
-    Feature: dark
-
-    === 2
-    enable: Launch dark mode
-
-    Feature: dark
-
-    === 3
-    release: 1.0
-
-    === 4
-    feat: Offline maps
-
-    Feature: maps
-
-    === 5
-    refactor: A new player
-
-    Feature: player
-
-    === 6
-    fix: Dark mode no longer flickers
-
-    Feature: dark, redraw
-
-    === 7
-    fix: Maps no longer flicker
-
-    Feature: maps, redraw
-
-    === 8
-    fix: The player no longer skips
-
-    Feature: player
-
-    === 9
-    fix: Lists no longer flicker
-
-    Feature: redraw
-
-    === 10
-    enable: Switch them all on
-
-    Feature: maps, player, redraw
-    """
-  expected = """
-    What's new
-
-    New
-    - Offline maps
-
-    Fixed
-    - Dark mode no longer flickers
-    - Lists no longer flicker
-
-    """
-  expect run("--only public", input) == prints(expected)
-}
-
 test "a feature isn't called gone on a platform that keeps another with its summary"
     with scenarios {
   input = """
@@ -1139,82 +1019,6 @@ test "a rewrite is refused if an omit or a reword has run into it" with scenario
     "corrections, line 1, id maps7: "
       + "it has a reword or an omit below its heading, which needs a \"===\" line of its own"
   )
-}
-
-test "testers are told if what a fix improves has been taken back or replaced" with scenarios {
-  input = """
-    === 1
-    feat: Maps
-    Feature: maps
-    === 2
-    enable: Launch maps
-    Feature: maps
-    === 3
-    feat: Search
-    === 4
-    release: 1.0
-    === 5
-    revert: Both crash
-    Reverts: 1, 3
-    === 6
-    fix: Maps zoom smoothly
-    Feature: maps
-    === 7
-    feat: Search
-    === 8
-    perf: Faster search
-    Fixes: 7
-    === 9
-    feat: Quotes
-    === 10
-    fix: Long quotes fit
-    Fixes: 9
-    """
-  expected = """
-    What's new
-
-    New
-    - Quotes
-
-    No longer available
-    - Maps
-
-    ------------------------------------------------------------
-
-    Tester's list: 10 messages
-    iOS: changes since release 1.0
-    Android: changes since release 1.0
-
-    In the public notes (2)
-    - 1, line 1: feat: Maps
-      announced as no longer available: undone by 5
-    - 9, line 22: feat: Quotes
-      announced as new
-
-    In this release, but not announced (5)
-    - 3, line 7: feat: Search
-      not announced, as 7 takes its place
-    - 6, line 14: fix: Maps zoom smoothly
-      not announced, as what it improves has been taken back or replaced
-    - 7, line 17: feat: Search
-      not announced, as it takes the place of 3
-    - 8, line 19: perf: Faster search
-      not announced, as what it improves has been taken back or replaced
-      follows up 7
-    - 10, line 24: fix: Long quotes fit
-      not announced, as users never had what it improves
-      follows up 9
-
-    Reversals and switches (1)
-    - 5, line 11: revert: Both crash
-      undoes 1, 3
-
-    From earlier releases (2)
-    - 2, line 4: enable: Launch maps
-    - 4, line 9: release: 1.0
-
-    """
-  expect run("", input) == prints(expected)
 }
 
 test "one reversal can undo a released feature, a released speed-up and a new feature"

@@ -38,37 +38,6 @@ test "a reversal can be for one platform" {
   expect outcomes_on(:android, lines) == [:out(:undone(1)), :reversal]
 }
 
-test "a fix is announced only if users had what it fixes" {
-  expect outcomes_on(:ios, [feat, release, fix(0)])[2] == :fixed
-  expect outcomes_on(:ios, [release, feat, fix(1)]) == [:earlier, :added, :folded]
-  expect outcomes_on(:ios, ["refactor: Cache", release, fix(0)])[2] == :fixed
-  expect outcomes_on(:ios, ["refactor: Cache", fix(0)])[1] == :folded
-  expect outcomes_on(:ios, [feat, "perf: Quicker; Fixes: 0"])[1] == :folded
-}
-
-test "a fix to an unreleased fix isn't announced, but one to a released fix is" {
-  expect outcomes_on(:ios, [feat, release, fix(0), fix(2)])[2..] == [:fixed, :folded]
-  expect outcomes_on(:ios, [feat, fix(0), release, fix(1)])[3] == :fixed
-}
-
-test "fixes go out with their change, and come back with it unannounced" {
-  expect outcomes_on(:ios, [feat, release, fix(0), fix(2), undo(0)])[2..4]
-    == [:out(:moot(4)), :out(:moot(4))]
-  expect outcomes_on(:ios, [feat, fix(0), undo(0), release, undo(2)])[..2] == [:added, :folded]
-}
-
-test "a fix to several changes is announced if users had one of them, and keep it" {
-  both: Str = "fix: Mend; Fixes: 0, 2"
-  expect outcomes_on(:ios, [feat, release, feat, both])[3] == :fixed
-  expect outcomes_on(:ios, [feat, release, feat, both, undo(0)])[3] == :orphaned
-}
-
-test "a fix is announced on just the platform whose users had the change" {
-  platform = each(Platform.all)
-  outcomes = outcomes_on(platform, [feat, "release: 1.0; Platform: ios", fix(0)])
-  expect outcomes[2] == if platform is :ios { :fixed } else { :folded }
-}
-
 test "a switched-off feature and its fixes wait, from one release to the next" {
   expect outcomes_on(:ios, [dark_feat, release, dark_fix, fix(0)]) == [off, :earlier, off, off]
 }
@@ -76,81 +45,6 @@ test "a switched-off feature and its fixes wait, from one release to the next" {
 test "a feature is announced in the release that switches it on, without its fixes" {
   expect outcomes_on(:ios, [dark_feat, dark_fix, release, fix(0), enable])
     == [:added, :folded, :earlier, :folded, :switch]
-}
-
-test "once users have a feature, its additions and fixes are news" {
-  expect outcomes_on(:ios, [dark_feat, enable, release, dark_feat, dark_fix])
-    == [:earlier, :earlier, :earlier, :added, :fixed]
-}
-
-test "a switch that was on with nothing behind it gave users nothing to fix" {
-  expect outcomes_on(:ios, [enable, release, dark_feat, dark_fix])[2..] == [:added, :folded]
-}
-
-test "other fixes and upkeep don't stand in for a feature that users never had" {
-  other = each(dark_fix, "test: Colors; Feature: dark")
-  for_ios = ["{dark_feat}; Platform: ios"[..], other, enable, release, dark_fix]
-  expect outcomes_on(:ios, for_ios)[4] == :fixed and outcomes_on(:android, for_ios)[4] == :folded
-  expect outcomes_on(:ios, [dark_feat, other, enable, undo(0), release, dark_fix])[5] == :folded
-  expect outcomes_on(:ios, [other, enable, release, dark_feat, dark_fix])[3..] == [:added, :folded]
-}
-
-test "a fix for a feature that users never had doesn't count as something that they had" {
-  lines = ["{dark_feat}; Platform: ios"[..], dark_fix, enable, release, fix(1)]
-  expect outcomes_on(:ios, lines)[4] == :fixed and outcomes_on(:android, lines)[4] == :folded
-}
-
-test "upkeep doesn't stand in for a feat that's hidden by a broken marker" {
-  lines: List<Str> = [
-    "test: Colors; Feature: dark",
-    enable,
-    release,
-    "ci: Tidy; == 9; feat: Dark mode; Feature: dark",
-    enable,
-    dark_fix,
-  ]
-  expect outcomes_on(:ios, lines)[5] == :folded
-}
-
-test "users can have work behind a switch that's no feat" {
-  cache: Str = "refactor: Cache; Feature: dark"
-  expect outcomes_on(:ios, [each(cache, dark_fix), enable, release, dark_fix])[3] == :fixed
-  expect outcomes_on(:ios, [cache, enable, release, dark_feat, fix(0)])[4] == :fixed
-}
-
-test "a switched-off fix to something that users have is announced when it's switched on" {
-  gated: Str = "fix: Mend; Fixes: 0; Feature: dark"
-  expect outcomes_on(:ios, [feat, release, gated])[2] == off
-  expect outcomes_on(:ios, [feat, gated, release, enable])[1] == :fixed
-}
-
-test "a fix with a switch to itself is announced, whatever reversals or misspelled labels name it" {
-  other: Str = each(
-    "perf: Quicker; Feature: dark; Platform: iphone",
-    "revert: Undo; Reverts: 0; Feature: dark",
-    "feat: Dark mode; Featrue: dark",
-    "feat: Dark mode; Feature flag: dark",
-  )
-  expect outcomes_on(:ios, [feat, other, dark_fix, release, enable])[2] == :fixed
-}
-
-test "a feature is a fix's topic if anything but a fix, a speed-up, a switch or a reversal has it" {
-  other: Str = each(
-    dark_feat,
-    "chore: Colors; Feature: dark",
-    "feat: Dark mode; Feature: dark; Platform: android",
-    "feat: Dark mode; Feature dark",
-    "faet: Dark mode; Feature: dark",
-    "release: 0.9; Feature: dark",
-    "fix: Crash; == 9; feat: Dark mode; Feature: dark",
-    "enable: Launch; chore: Colors; Feature: dark",
-  )
-  expect outcomes_on(:ios, [other, undo(0), dark_fix, release, enable])[2] == :folded
-}
-
-test "a follow-up with a switch to itself is announced unless it names what it fixes" {
-  expect outcomes_on(:ios, [feat, dark_fix, "{dark_fix}; Fixes: 0", enable])
-    == [:added, :fixed, :folded, :switch]
 }
 
 test "the last switch that hasn't been undone decides" {

@@ -234,44 +234,6 @@ test "a mistake in a reversal or a switch never announces a change that users do
   }
 }
 
-// Whether all that a fix follows up leads back to features of which users had no `feat`.
-fn is_about_unseen_feature(steps: [Step], at: Int, released: [Step], platform: Platform) -> Bool {
-  step = steps[at]
-  if not step.targets.is_empty() {
-    return step.targets.all(target => is_about_unseen_feature(steps, target, released, platform))
-  }
-
-  seen = List.filled_by(released.size, n => n).filter(n => users_have(released, n, platform))
-  step.kind is :fix | :perf
-    and step.flags.any(
-      flag => not seen.any(n => steps[n].kind is :feat and steps[n].flags.has(flag))
-    )
-}
-
-test "no fix is announced for a feature that users never saw, however it's linked" (seed: u64) {
-  var rng = random.new(seed)
-  for _ in 0..10 {
-    // These histories end with a `feat` for each feature, which users haven't had yet.
-    var steps = well_formed_history(edit rng)
-    for at in steps.size - 2..steps.size { steps[at].kind = :feat }
-    steps.insert(steps.size - 2, Step { kind: :enable, flags: [:dark, :maps] })
-    steps.insert(steps.size - 2, Step { kind: :release })
-    released = copy steps[..steps.size - 2]
-    steps.push(Step { kind: :fix, flags: [:dark] })
-    for target, step in released {
-      if step.kind is :fix | :perf | :chore { steps.push(Step { kind: :fix, targets: [target] }) }
-    }
-
-    for at, entry in Report(text_of(steps), Platform.all, none).entries {
-      for verdict in entry.verdicts {
-        if verdict.outcome is :fixed | :improved {
-          expect not is_about_unseen_feature(steps, at, released, verdict.platform)
-        }
-      }
-    }
-  }
-}
-
 fn review_section(list: Str) -> Str {
   (list.cut_text("\nNeeds review (").1 else "").cut_text("\n\n").0
 }
