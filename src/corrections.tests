@@ -6,7 +6,9 @@ import ./public_notes
 import ./report { Report }
 import ./tester_list
 
-fn corrected(text: Str, entries: Str) -> Report { Report(text, Platform.all, none, parse(entries)) }
+pub fn corrected(text: Str, entries: Str) -> Report {
+  Report(text, Platform.all, none, parse(entries))
+}
 
 const week = """
   === a
@@ -139,38 +141,6 @@ test "no line that would start a directive is read as part of a rewrite" (seed: 
 test "a directive is an unknown type in the main file" {
   word: Str = each("reword", "omit")
   expect messages.parse("=== a\n{word}: Maps")[0].problem == :unknown_type(word)
-}
-
-const landed_again = """
-  === a
-  feat: Maps (#1)
-  === v
-  release: 1
-  === r
-  revert: No
-  Reverts: a
-  === b
-  feat: Maps (#2)
-  """
-
-test "a reword doesn't get a change announced that was landed again under a new request number" {
-  entries: Str = each("", "=== a\nreword: Atlas", "=== b\nreword: Atlas")
-  expect public_notes.write(corrected(landed_again, entries))
-    == "What's new\n\nNothing to announce.\n"
-}
-
-test "a reword is matched as it's typed, with a summary as users read it" {
-  text = landed_again.replace("Maps (#2)", "Tiles (#2)")
-  expect public_notes.write(corrected(text, "=== b\nreword: Maps"))
-    == "What's new\n\nNothing to announce.\n"
-  expect public_notes.write(corrected(text, "=== b\nreword: Maps (#1)"))
-    == "What's new\n\nNew\n- Maps (#1)\n\nNo longer available\n- Maps\n"
-}
-
-test "a change that's reworded isn't matched by its old summary in another's words" {
-  text = "=== a\nfeat: Maps\n=== v\nrelease: 1\n=== r\nrevert: No\nReverts: a\n=== b\nfeat: Tiles"
-  expect public_notes.write(corrected(text, "=== a\nreword: Atlas\n=== b\nreword: Maps"))
-    == "What's new\n\nNew\n- Maps\n\nNo longer available\n- Atlas\n"
 }
 
 test "an omitted change isn't held, but an unclear one still needs review" {

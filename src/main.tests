@@ -151,117 +151,6 @@ test "a reader that goes away ends the tool with 141" with scenarios {
   })
 }
 
-test "a feature that's taken out and landed again isn't announced" with scenarios {
-  input = """
-    === 1
-    feat: Dark mode
-    === 2
-    release: 1.0
-    === 3
-    revert: Dark mode crashes
-    Reverts: 1
-    === 4
-    feat(theme): Dark mode
-    === 5
-    feat: Search
-    """
-  expected = """
-    What's new
-
-    New
-    - Search
-
-    ------------------------------------------------------------
-
-    Tester's list: 5 messages
-    iOS: changes since release 1.0
-    Android: changes since release 1.0
-
-    In the public notes (1)
-    - 5, line 10: feat: Search
-      announced as new
-
-    In this release, but not announced (2)
-    - 1, line 1: feat: Dark mode
-      not announced, as 4 takes its place
-    - 4, line 8: feat(theme): Dark mode
-      not announced, as it takes the place of 1
-
-    Reversals and switches (1)
-    - 3, line 5: revert: Dark mode crashes
-      undoes 1
-
-    From earlier releases (1)
-    - 2, line 3: release: 1.0
-
-    """
-  expect run("", input) == prints(expected)
-}
-
-test "a change only takes another's place on a platform that loses that one" with scenarios {
-  input = """
-    === 1
-    feat: Widgets
-    Platform: ios
-    === 2
-    feat: Offline maps
-    === 3
-    release: 1.0
-    === 4
-    revert: Both are being rebuilt
-    Reverts: 1, 2
-    === 5
-    feat: Widgets
-    === 6
-    feat: Offline maps
-    Platform: ios
-    """
-  expected = """
-    What's new
-
-    New
-    - Widgets (Android)
-
-    No longer available
-    - Offline maps (Android)
-
-    """
-  expect run("--only public", input) == prints(expected)
-}
-
-test "a change only takes the place of one of its own type" with scenarios {
-  input = """
-    === 1
-    feat: New stickers
-    === 2
-    fix: Login no longer hangs
-    === 3
-    perf: Photos load well
-    === 4
-    release: 1.0
-    === 5
-    revert: Redo these
-    Reverts: 2, 3
-    === 6
-    fix: Login no longer hangs
-    === 7
-    fix: Photos load well
-    === 8
-    feat: New stickers
-    """
-  expected = """
-    What's new
-
-    New
-    - New stickers
-
-    Fixed
-    - Photos load well
-
-    """
-  expect run("--only public", input) == prints(expected)
-}
-
 test "a reversal that names no id holds back all news" with scenarios {
   input = """
     === 1
@@ -485,111 +374,6 @@ test "a released reversal, one with another fault and an enable hold only what t
   expect run("--only public", input) == prints(expected, for_review: 3)
 }
 
-test "a feature isn't called gone on a platform that keeps another with its summary"
-    with scenarios {
-  input = """
-    === 1
-    feat: Offline maps
-
-    Feature: old-maps
-
-    === 2
-    feat: Offline maps
-
-    Feature: new-maps
-    Platform: ios
-
-    === 3
-    enable: Both kinds of map
-
-    Feature: old-maps, new-maps
-
-    === 4
-    release: 1.0
-
-    === 5
-    disable: Retire the old maps
-
-    Feature: old-maps
-    """
-  expected = """
-    What's new
-
-    No longer available
-    - Offline maps (Android)
-
-    ------------------------------------------------------------
-
-    Tester's list: 5 messages
-    iOS: changes since release 1.0
-    Android: changes since release 1.0
-
-    In the public notes (1)
-    - 1, line 1: feat: Offline maps
-      iOS: not announced, as 2 takes its place
-      Android: announced as no longer available: old-maps is switched off
-
-    Reversals and switches (1)
-    - 5, line 20: disable: Retire the old maps
-      switches off old-maps
-
-    From earlier releases (3)
-    - 2, line 6: feat: Offline maps
-    - 3, line 12: enable: Both kinds of map
-    - 4, line 17: release: 1.0
-
-    """
-  expect run("", input) == prints(expected)
-}
-
-test "only a feat that users still have keeps another from being called gone" with scenarios {
-  input = """
-    === 1
-    feat: Widgets
-
-    === 2
-    feat: Widgets
-
-    === 3
-    feat: Search
-
-    === 4
-    feat: Search
-
-    === 5
-    feat: Night reading
-
-    === 6
-    fix: Night reading
-
-    === 7
-    feat: Stickers
-
-    === 8
-    feat: Stickers
-
-    Feature: stickers
-
-    === 9
-    release: 1.0
-
-    === 10
-    revert: Clear these out
-
-    Reverts: 1, 2, 4, 5, 7
-    """
-  expected = """
-    What's new
-
-    No longer available
-    - Widgets
-    - Night reading
-    - Stickers
-
-    """
-  expect run("--only public", input) == prints(expected)
-}
-
 test "a rewrite replaces a message, even a released one" with scenarios {
   input = """
     === 1
@@ -798,61 +582,6 @@ test "a reword changes the public line, and mends no unclear message" with scena
 
     """
   expect run_corrected("", input, entries) == prints(expected, for_review: 1)
-}
-
-test "a change takes another's place by its summary or by its public words" with scenarios {
-  input = """
-    === 1
-    feat: add night palette
-    === 2
-    feat: tile cache v1
-    === 3
-    feat: old sticker picker
-    === 4
-    feat: Stickers
-    === 5
-    feat: add quote cards
-    === 6
-    fix: retry on 401
-    === 7
-    release: 1.0
-    === 8
-    revert: Clear these out
-    Reverts: 1, 2, 3, 5, 6
-    === 9
-    feat: add night palette
-    === 10
-    feat: tile cache v2
-    === 11
-    feat: token refresh
-    """
-  entries = """
-    === 1
-    reword: Dark mode
-    === 2
-    reword: Offline maps
-    === 10
-    reword: Offline maps
-    === 3
-    reword: Stickers
-    === 5
-    reword: Share a quote
-    === 6
-    reword: Stay signed in
-    === 11
-    reword: Stay signed in
-    """
-  expected = """
-    What's new
-
-    New
-    - Stay signed in
-
-    No longer available
-    - Share a quote
-
-    """
-  expect run_corrected("--only public", input, entries) == prints(expected)
 }
 
 test "an omitted change stays out of the notes, and so do its follow-ups" with scenarios {

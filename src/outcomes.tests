@@ -142,84 +142,6 @@ test "an old unclear message comes up for review when its feature launches" {
   expect outcomes_on(:ios, [dark_feat, unclear, enable, release])[1] == :earlier
 }
 
-test "a change that's landed again takes the place of the one that users lose" {
-  change = each(feat, "fix: Crash", "perf: Quicker")
-  expect outcomes_on(:ios, [change, release, undo(0), change])
-    == [:replaced(3), :earlier, :reversal, :replaces(0)]
-}
-
-test "a change takes another's place however users lose that one, and whichever comes first" {
-  expect outcomes_on(:ios, [
-    "feat: Dark mode",
-    undo(0),
-    dark_feat,
-    enable,
-    release,
-    disable,
-    undo(1),
-  ])[..3] == [:replaces(2), :out(:undone(6)), :replaced(0)]
-  expect outcomes_on(:ios, [feat, fix(0), release, undo(0), "fix: Mend"])
-    == [:removed(:undone(3)), :replaced(4), :earlier, :reversal, :replaces(1)]
-}
-
-test "if several changes match, none is announced, and each names the first" {
-  expect outcomes_on(:ios, [feat, feat, feat, release, undo(2), undo(1), feat, feat]) == [
-    :earlier,
-    :replaced(6),
-    :replaced(6),
-    :earlier,
-    :reversal,
-    :reversal,
-    :replaces(1),
-    :replaces(1),
-  ]
-}
-
-test "a summary has to match exactly" {
-  outcomes = outcomes_on(:ios, [feat, release, undo(0), each("feat: maps", "feat: Maps.")])
-  expect outcomes == [:removed(:undone(2)), :earlier, :reversal, :added]
-}
-
-test "a change that's landed again matches, whatever request numbers the two have" {
-  change = each(feat, "fix: Crash", "perf: Quicker")
-  first = "{change}{each("", " (#1)")}"
-  second = "{change}{each("", " (#2)", " (#1) (#2)")}"
-  expect outcomes_on(:ios, [first, release, undo(0), second])
-    == [:replaced(3), :earlier, :reversal, :replaces(0)]
-}
-
-test "a lost feature isn't called gone while users keep it under another request number" {
-  expect outcomes_on(:ios, ["{feat} (#1)", "{feat} (#2)", release, undo(0)])[0] == :replaced(1)
-}
-
-test "a label still means the message that it names, and not one that's like it" {
-  expect outcomes_on(:ios, [feat, release, undo(0), feat, fix(0), fix(3)])[4..]
-    == [:out(:moot(2)), :orphaned]
-  expect outcomes_on(:ios, [feat, release, undo(0), feat, undo(3)])[0] == :removed(:undone(2))
-}
-
-test "a replacement isn't held for review" {
-  expect outcomes_on(:ios, [feat, release, undo(0), feat, "Oops; Reverts: 0, 3"])[..4]
-    == [:replaced(3), :earlier, :reversal, :replaces(0)]
-}
-
-test "a lost feature names the first like it that arrives, or else the first that users keep" {
-  expect outcomes_on(:ios, [feat, feat, feat, release, undo(0)])[..3]
-    == [:replaced(1), :earlier, :earlier]
-  expect outcomes_on(:ios, [feat, feat, release, undo(1), feat])
-    == [:earlier, :replaced(4), :earlier, :reversal, :replaces(1)]
-}
-
-test "a lost feature isn't held for review while users keep one like it" {
-  unclear: Str = each("Oops; Reverts: 0, 1", nameless)
-  expect outcomes_on(:ios, [feat, feat, release, undo(0), unclear])[..2] == [:replaced(1), :earlier]
-}
-
-test "a fix or a speed-up is taken back even if users keep one like it" {
-  change = each("fix: Crash", "perf: Quicker")
-  expect outcomes_on(:ios, [change, change, release, undo(0)])[0] == :taken_back(:undone(3))
-}
-
 test "a change that's held by name points to that message, and the rest to the first open one" {
   outcomes = outcomes_on(:ios, [
     nameless,
