@@ -331,49 +331,6 @@ test "a disable with a line that looks like a label holds back all news" with sc
   expect run("--only public", input) == prints(no_news, for_review: 4)
 }
 
-test "a released reversal, one with another fault and an enable hold only what they name"
-    with scenarios {
-  input = """
-    === 1
-    feat: Widgets
-
-    === 2
-    revert: Take the widgets out
-
-    Reverts: 1
-    Build: 4411
-
-    === 3
-    release: 1.0
-
-    === 4
-    feat: Search
-
-    === 5
-    feat: Share a quote
-
-    === 6
-    revert: Quotes aren't ready
-
-    Reverts: 5
-    Platform: windows
-    Signed-off-by: Release crew
-
-    === 7
-    feat: Dark mode
-
-    Feature: dark
-
-    === 8
-    enable: Launch it
-
-    Feature: dark
-    Build: 4412
-    """
-  expected = "What's new\n\nNew\n- Search\n"
-  expect run("--only public", input) == prints(expected, for_review: 3)
-}
-
 test "a rewrite replaces a message, even a released one" with scenarios {
   input = """
     === 1

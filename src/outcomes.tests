@@ -70,70 +70,6 @@ test "a switched-off change that's undone doesn't launch with its feature" {
   expect outcomes_on(:ios, [dark_feat, release, undo(0), enable])[0] == :out(:undone(2))
 }
 
-test "a change isn't announced if an unclear message may have undone it" {
-  unclear: Str = each(
-    "revert: Undo; Reverts: 0, 99",
-    "revert: Undo; Reverts: 0; Platform: iphone",
-    "revert: Undo; Reverts: 0; More prose",
-    "fix: Back it out; Reverts: 0",
-    "Back it out; Reverts: 0",
-  )
-  expect outcomes_on(:ios, [feat, unclear])[0] == :held(1)
-  expect outcomes_on(:ios, [feat, release, unclear, fix(0)])[3] == :held(2)
-}
-
-test "doubt follows a chain of reversals, but only holds back news" {
-  expect outcomes_on(:ios, [feat, undo(0), undo(1), "Oops; Reverts: 2"])[..3]
-    == [:held(3), :out(:undone(2)), :reversal]
-}
-
-test "a file that's newest first doesn't announce what was undone" {
-  expect outcomes_on(:ios, [undo(1), feat]) == [:unclear(:later_reference("1")), :held(0)]
-}
-
-test "an unclear switch holds its feature back, until a later switch settles it" {
-  unclear: Str = each(
-    "disable: Pause; Feature: dark; Platform: iphone",
-    "disabel: Pause; Feature: dark",
-    "chore: Tidy; disable: Pause; Feature: dark",
-    "Oops; Reverts: 1",
-  )
-  expect outcomes_on(:ios, [dark_feat, enable, unclear])[0] == :held(2)
-  expect outcomes_on(:ios, [dark_feat, enable, unclear, enable])[0] == :added
-}
-
-// README.md gives this as a limit.
-test "a fix isn't held just because an unclear message may take away its feature's feat" {
-  both: Str = "Feature: dark, maps"
-  unclear: Str =
-    each("chore: Tidy; disable: Pause; Feature: maps", "revert: Undo; Reverts: 0; Platform: iphone")
-  expect outcomes_on(:ios, [
-    "feat: Night maps; {both}",
-    "enable: Launch; {both}",
-    release,
-    unclear,
-    dark_fix,
-  ])[4] == :fixed
-}
-
-// README.md gives this as a limit.
-test "a released switch has no effect while the only change with one of its features is hidden" {
-  lines: List<Str> = [
-    dark_feat,
-    "enable: Both; Feature: dark, maps",
-    release,
-    "enable: Maps; feat: Maps; Feature: maps",
-    enable,
-  ]
-  expect outcomes_on(:ios, lines)[0] == :added
-}
-
-test "an unclear message that a release went out with holds only what it names" {
-  unclear: Str = "revert: Undo; Reverts: 0; Oops: a label"
-  expect outcomes_on(:ios, [dark_feat, enable, unclear, release, fix(0), dark_fix])[4..]
-    == [:held(2), :fixed]
-}
-
 test "an old unclear message comes up for review when its feature launches" {
   unclear: Str = "feat: Dark icons; Feature: dark; Platform: iphone"
   expect outcomes_on(:ios, [dark_feat, unclear, release])[1] == :earlier
@@ -161,9 +97,4 @@ test "a message that may affect anything holds a removal too, but no replacement
   expect outcomes_on(:ios, [feat, release, undo(0), nameless])[0] == :held(3)
   expect outcomes_on(:ios, [feat, release, undo(0), nameless, feat])
     == [:replaced(4), :earlier, :reversal, :unclear(:missing_label("Reverts")), :replaces(0)]
-}
-
-test "a reversal of an id that's in the file holds only that, however unclear it is" {
-  outcomes = outcomes_on(:ios, [feat, each(undo(1), undo(2), undo(3)), "Oops", "chore: Tidy"])
-  expect outcomes[0] == :added and outcomes[1] is :unclear(_)
 }

@@ -1,23 +1,15 @@
 // Compares the documents with the model, on generated histories.
 import random
+import ./doubts { held_line, line_about }
 import ./draws { pick }
 import ./histories {
   add_directives, add_late_fixes, add_request_numbers, corrections_of, draw_since, draw_step,
   history_with_follow_ups, history_with_repeats, marker_lines, spoil, text_of, well_formed_history,
 }
-import ./model {
-  Fault, Step, expected_list, expected_notes, heading_for, holders, is_omitted, is_up_for_review,
-  start_of, users_have,
-}
+import ./model { Step, expected_list, expected_notes, heading_for, is_omitted, start_of }
 import ./public_notes
 import ./releases { UnknownRelease }
 import ./tester_list
-
-// Returns the line that follows a message's own in the tester's list.
-fn line_about(list: Str, at: Int) -> Str {
-  (_, rest) = list.cut_text("\n- m{at}, ")
-  (rest else panic("each message is listed")).split('\n').get(1) else panic("a line ends")
-}
 
 fn expect_each_listed_once(report: Report, count: Int) {
   items =
@@ -211,67 +203,6 @@ test "a jumble of lines loses no message, and puts only summaries in the public 
   for line in public_notes.write(report).lines() {
     expect line is "What's new" | "" | "Nothing to announce." | "New" | "Improved" | "Fixed"
       | "No longer available" | "- Maps" | "- Maps (iOS)" | "- Maps (Android)"
-  }
-}
-
-test "a mistake in a reversal or a switch never announces a change that users don't get" (
-  seed: u64,
-  fault: Fault,
-) {
-  var rng = random.new(seed)
-  steps = well_formed_history(edit rng)
-  for at, step in steps {
-    if step.kind is not :revert | :enable | :disable { continue }
-    heading = ": Change {at}\n\nSecret prose.\n\n"
-    text = text_of(steps).replace(heading, "{heading}{fault.line}\n")
-    for other, entry in Report(text, Platform.all, none).entries {
-      for verdict in entry.verdicts {
-        if verdict.outcome is :added | :improved | :fixed {
-          expect users_have(steps, other, verdict.platform)
-        }
-      }
-    }
-  }
-}
-
-fn review_section(list: Str) -> Str {
-  (list.cut_text("\nNeeds review (").1 else "").cut_text("\n\n").0
-}
-
-fn held_line(line_number: Int) -> Text {
-  "  not announced until the message on line {line_number} is put right, as that may affect it"
-}
-
-test "an unclear message holds the news that its labels lead to, and no other" (seed: u64) {
-  var rng = random.new(seed)
-  for _ in 0..5 {
-    var steps = history_with_repeats(edit rng)
-    spoil(edit rng, edit steps)
-    text = text_of(steps)
-    line_numbers = marker_lines(text)
-    since = draw_since(edit rng, steps)
-    for platform in Platform.all {
-      version = if start_of(steps, platform, since) is none { none } else { since }
-      start = start_of(steps, platform, version) else panic("the platform had that release")
-      report = Report(text, [platform], version)
-      expect public_notes.write(report) == expected_notes(steps, [start])
-
-      list = tester_list.write(report)
-      for at in 0..steps.size {
-        held_for = if heading_for(steps, at, start) is none {
-          []
-        } else {
-          holders(steps, at, start)
-        }
-
-        is_in_review = not held_for.is_empty() or is_up_for_review(steps, at, start)
-        expect review_section(list).contains("\n- m{at}, ") == is_in_review
-        expect report.entries[at].needs_review() == is_in_review
-        if not held_for.is_empty() {
-          expect held_for.any(by => line_about(list, at) == held_line(line_numbers[by]))
-        }
-      }
-    }
   }
 }
 
