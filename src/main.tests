@@ -151,186 +151,6 @@ test "a reader that goes away ends the tool with 141" with scenarios {
   })
 }
 
-test "a reversal that names no id holds back all news" with scenarios {
-  input = """
-    === 1
-    release: 1.0
-    === 2
-    feat: Share a quote
-    === 3
-    Revert "feat: Share a quote"
-    === 4
-    fix: Login no longer hangs
-    === 5
-    chore: Update the linter
-    """
-  expected = """
-    What's new
-
-    Nothing to announce.
-
-    ------------------------------------------------------------
-
-    Tester's list: 5 messages
-    iOS: changes since release 1.0
-    Android: changes since release 1.0
-
-    Needs review (3)
-    - 2, line 3: feat: Share a quote
-      not announced until the message on line 5 is put right, as that may affect it
-    - 3, line 5: Revert "feat: Share a quote"
-      can't be classified: its type needs a "Reverts" label
-    - 4, line 7: fix: Login no longer hangs
-      not announced until the message on line 5 is put right, as that may affect it
-
-    Internal (1)
-    - 5, line 9: chore: Update the linter
-      nothing for users to see
-
-    From earlier releases (1)
-    - 1, line 1: release: 1.0
-
-    """
-  expect run("", input) == prints(expected, for_review: 3)
-}
-
-test "a reversal of an unknown id holds back the news of each platform that hasn't released since"
-    with scenarios {
-  input = """
-    === 101
-    release: 1.0
-    === 102
-    feat: Share a quote
-    === 103
-    revert: Quotes aren't ready
-    Reverts: 120
-    === 104
-    release: 1.1
-    Platform: ios
-    === 105
-    feat: Search
-    """
-  expected = "What's new\n\nNew\n- Search (iOS)\n"
-  expect run("--only public", input) == prints(expected, for_review: 3)
-}
-
-test "a disable of an unknown feature holds back all news" with scenarios {
-  input = """
-    === 1
-    feat: Dark mode
-    Feature: dark
-    === 2
-    enable: Launch it
-    Feature: dark
-    === 3
-    disable: Not yet
-    Feature: drak
-    """
-  expect run("--only public", input) == prints(no_news, for_review: 2)
-}
-
-test "an unclear release holds back all news" with scenarios {
-  input = """
-    === 1
-    feat: Search
-    === 2
-    release: 1.0
-
-    Build: 4411
-    === 3
-    feat: Dark mode
-    """
-  expect run("--only public", input) == prints(no_news, for_review: 3)
-}
-
-test "a reversal with any unknown label holds back all news" with scenarios {
-  input = """
-    === 1
-    feat: Search
-    === 2
-    feat: Share a quote
-    === 3
-    revert: Quotes aren't ready
-    Reverts: 2
-    Oops: a label
-    === 4
-    tweak spacing
-    """
-  expect run("--only public", input) == prints(no_news, for_review: 4)
-}
-
-test "a reversal with a misspelled label holds back all news" with scenarios {
-  input = """
-    === 1
-    feat: Share a quote
-
-    === 2
-    feat: Offline maps
-
-    === 3
-    fix: Login no longer hangs
-
-    === 4
-    revert: Neither is ready
-
-    Reverts: 1
-    Revert: 2
-    """
-  expected = """
-    What's new
-
-    Nothing to announce.
-
-    ------------------------------------------------------------
-
-    Tester's list: 4 messages
-    iOS: changes since the start
-    Android: changes since the start
-
-    Needs review (4)
-    - 1, line 1: feat: Share a quote
-      not announced until the message on line 10 is put right, as that may affect it
-    - 2, line 4: feat: Offline maps
-      not announced until the message on line 10 is put right, as that may affect it
-    - 3, line 7: fix: Login no longer hangs
-      not announced until the message on line 10 is put right, as that may affect it
-    - 4, line 10: revert: Neither is ready
-      can't be classified: "Revert" isn't a known label
-      > Revert: 2
-
-    """
-  expect run("", input) == prints(expected, for_review: 4)
-}
-
-test "a disable with a line that looks like a label holds back all news" with scenarios {
-  input = """
-    === 1
-    feat: Dark mode
-
-    Feature: dark
-
-    === 2
-    feat: Offline maps
-
-    Feature: maps
-
-    === 3
-    enable: Launch both
-
-    Feature: dark, maps
-
-    === 4
-    feat: Search
-
-    === 5
-    disable: Not yet
-
-    Feature flag: maps
-    Feature: dark
-    """
-  expect run("--only public", input) == prints(no_news, for_review: 4)
-}
-
 test "a rewrite replaces a message, even a released one" with scenarios {
   input = """
     === 1

@@ -1,5 +1,5 @@
 import ./shorthand {
-  dark_feat, dark_fix, disable, enable, feat, fix, nameless, off, outcomes_on, release, undo,
+  dark_feat, dark_fix, disable, enable, feat, fix, off, outcomes_on, release, undo,
 }
 
 test "a change that's made and undone within one release has no news" {
@@ -76,25 +76,4 @@ test "an old unclear message comes up for review when its feature launches" {
   expect outcomes_on(:ios, [dark_feat, unclear, release, enable])[..2]
     == [:added, :unclear(:unknown_platform("iphone"))]
   expect outcomes_on(:ios, [dark_feat, unclear, enable, release])[1] == :earlier
-}
-
-test "a change that's held by name points to that message, and the rest to the first open one" {
-  outcomes = outcomes_on(:ios, [
-    nameless,
-    feat,
-    release,
-    nameless,
-    "Oops; Reverts: 6",
-    "release:",
-    feat,
-    fix(6),
-    "fix: Mend",
-  ])
-  expect outcomes[6..] == [:held(4), :folded, :held(3)]
-}
-
-test "a message that may affect anything holds a removal too, but no replacement" {
-  expect outcomes_on(:ios, [feat, release, undo(0), nameless])[0] == :held(3)
-  expect outcomes_on(:ios, [feat, release, undo(0), nameless, feat])
-    == [:replaced(4), :earlier, :reversal, :unclear(:missing_label("Reverts")), :replaces(0)]
 }

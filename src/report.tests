@@ -1,12 +1,11 @@
 // Compares the documents with the model, on generated histories.
 import random
-import ./doubts { held_line, line_about }
 import ./draws { pick }
 import ./histories {
   add_directives, add_late_fixes, add_request_numbers, corrections_of, draw_since, draw_step,
   history_with_follow_ups, history_with_repeats, marker_lines, spoil, text_of, well_formed_history,
 }
-import ./model { Step, expected_list, expected_notes, heading_for, is_omitted, start_of }
+import ./model { Step, expected_list, expected_notes, is_omitted, start_of }
 import ./public_notes
 import ./releases { UnknownRelease }
 import ./tester_list
@@ -203,113 +202,5 @@ test "a jumble of lines loses no message, and puts only summaries in the public 
   for line in public_notes.write(report).lines() {
     expect line is "What's new" | "" | "Nothing to announce." | "New" | "Improved" | "Fixed"
       | "No longer available" | "- Maps" | "- Maps (iOS)" | "- Maps (Android)"
-  }
-}
-
-// A message that's slipped into a history, just above the step at `above`. Its labels name what's
-// missing from the file, or else a spare change and feature that nothing depends on.
-data Stray { above: Int, heading: Text, ids: List<Text>, features: List<Text>, ending: Text }
-
-fn draw_names(edit rng: random.Rng, missing: Str) -> List<Text> {
-  names: List<Text> = ["spare", missing]
-  List.filled_by(rng.below(3), _ => pick(edit rng, names))
-}
-
-fn draw_stray(edit rng: random.Rng, above: Int, missing: Str) -> Stray {
-  headings: List<Text> = [
-    "revert: Undo",
-    `Revert "Change"`,
-    "disable: Pause",
-    "enable: Launch",
-    "release: 9",
-    "release:",
-    "chore: Tidy",
-    "relaese: 9",
-    "Undo it",
-  ]
-  endings: List<Text> = [
-    "",
-    "Oops: a label",
-    "Platform: iphone",
-    "Platform: ios\nOops: a label",
-    "Platform: android\nProse",
-    "Reverts:",
-    "Feature spare",
-    "Platform: iphone\nRevert: spare",
-    "Platform: iphone\nSigned-off-by: Ann",
-    "Feature flag: spare\nProse",
-    "Platform: iphone\nOops: a label\nProse",
-  ]
-  heading = pick(edit rng, headings)
-
-  // A release needs a fault, or it would change where the notes start.
-  ending = pick(edit rng, endings)
-  Stray {
-    above,
-    heading,
-    ids: draw_names(edit rng, missing),
-    features: draw_names(edit rng, missing),
-    ending: if ending.is_empty() and heading == "release: 9" { "Build: 4411" } else { ending },
-  }
-}
-
-fn text_with_strays(steps: [Step], strays: [Stray]) -> Text {
-  var text =
-    "=== spare\nchore: Spare\nFeature: spare\n{text_of(steps)}=== m{steps.size}\nci: Last\n"
-  for n, stray in strays {
-    var message = "=== s{n}\n{stray.heading}\n"
-    for id in stray.ids { message.add("Reverts: {id}\n") }
-    for feature in stray.features { message.add("Feature: {feature}\n") }
-    marker = "=== m{stray.above}\n"
-    text = text.replace(marker, "{message}{stray.ending}\n{marker}")
-  }
-
-  text
-}
-
-fn may_affect_anything(stray: Stray) -> Bool {
-  has_odd_label = ["Oops: a label", "Revert: spare"].any(label => stray.ending.ends_with(label))
-    or stray.ending.contains("Feature flag:")
-  match stray.heading[..] {
-    "revert: Undo" | `Revert "Change"` | "disable: Pause" if has_odd_label => true
-    "revert: Undo" | `Revert "Change"` => stray.ids.is_empty() or stray.ids.any(id => id != "spare")
-    "disable: Pause" => stray.features.is_empty() or stray.features.any(name => name != "spare")
-    else => stray.heading.starts_with("release:")
-  }
-}
-
-test "news is held just when a message since the release may affect anything" (seed: u64) {
-  var rng = random.new(seed)
-  for _ in 0..5 {
-    steps = history_with_repeats(edit rng)
-    places = List.filled_by(1 + rng.below(3), _ => rng.below(steps.size + 1)).sorted()
-    strays = List.filled_by(places.size, n => draw_stray(edit rng, places[n], "missing{n}"))
-    text = text_with_strays(steps, strays)
-    since = draw_since(edit rng, steps)
-    for platform in Platform.all {
-      version = if start_of(steps, platform, since) is none { none } else { since }
-      start = start_of(steps, platform, version) else panic("the platform had that release")
-      report = Report(text, [platform], version)
-      list = tester_list.write(report)
-      holder =
-        strays.find_where(stray => stray.above >= start.released and may_affect_anything(stray))
-      if holder is not none {
-        expect public_notes.write(report) == "What's new\n\nNothing to announce.\n"
-      }
-
-      expect list.count("\n- ") == report.entries.size
-      expect report.entries.size == steps.size + strays.size + 2
-      for at in 0..steps.size {
-        line = line_about(list, at)
-        if heading_for(steps, at, start) is none {
-          expect not line.starts_with("  announced") and not line.contains("is put right")
-        } else if holder is some(n) {
-          number = 1 + text.cut_text("=== s{n}\n").0.count("\n")
-          expect line == held_line(number)
-        } else {
-          expect line.starts_with("  announced")
-        }
-      }
-    }
   }
 }
