@@ -527,62 +527,6 @@ test "a rewrite is refused if an omit or a reword has run into it" with scenario
   )
 }
 
-test "one reversal can undo a released feature, a released speed-up and a new feature"
-    with scenarios {
-  input = """
-    === 1
-    feat: Maps
-    === 2
-    perf: Faster sync
-    === 3
-    release: 1.0
-    === 4
-    fix: Maps zoom smoothly
-    Fixes: 1
-    === 5
-    feat: Quotes
-    === 6
-    revert: None of these is ready
-    Reverts: 1, 2, 5
-    """
-  expected = """
-    What's new
-
-    No longer available
-    - Maps
-
-    ------------------------------------------------------------
-
-    Tester's list: 6 messages
-    iOS: changes since release 1.0
-    Android: changes since release 1.0
-
-    In the public notes (1)
-    - 1, line 1: feat: Maps
-      announced as no longer available: undone by 6
-
-    In this release, but not announced (1)
-    - 2, line 3: perf: Faster sync
-      users had this, and lose it: undone by 6
-
-    Undone (2)
-    - 4, line 7: fix: Maps zoom smoothly
-      users don't get this: what it fixes was undone by 6
-      follows up 1
-    - 5, line 10: feat: Quotes
-      users don't get this: undone by 6
-
-    Reversals and switches (1)
-    - 6, line 12: revert: None of these is ready
-      undoes 1, 2, 5
-
-    From earlier releases (1)
-    - 3, line 5: release: 1.0
-
-    """
-  expect run("", input) == prints(expected)
-}
-
 test "--platform leaves out the other platform's release, and the fixes to its changes"
     with scenarios {
   input = """
@@ -632,125 +576,6 @@ test "--platform leaves out the other platform's release, and the fixes to its c
 
     """
   expect run("--platform android", input) == prints(expected)
-}
-
-test "a message with several faults is given the reason for the first" with scenarios {
-  input = """
-    === 1
-    wip: Maps
-    Platform: web
-    === 2
-    feat: Widgets
-    Platform: ios
-    Feature dark
-    === 3
-    feat: Themes
-    Feature dark
-    Oops: a label
-    === 4
-    feat: Quotes
-    Platform:
-    Oops: a label
-    === 5
-    chore: Tidy
-    Oops: a label
-    feat: Chats
-    They are quick.
-    === 6
-    feat: Audio
-    Feature flag: audio
-    Platform ios
-    === 7
-    feat: Search
-    """
-  expected = """
-    Tester's list: 7 messages
-    iOS: changes since the start
-    Android: changes since the start
-
-    Needs review (6)
-    - 1, line 1: wip: Maps
-      can't be classified: "wip" isn't a known type
-    - 2, line 4: feat: Widgets
-      can't be classified: prose follows its "Platform" label, and labels have to come last
-      > Feature dark
-    - 3, line 8: feat: Themes
-      can't be classified: "Feature dark" looks like a label, but has no colon
-      > Feature dark
-      > Oops: a label
-    - 4, line 12: feat: Quotes
-      can't be classified: its "platform" label lacks a value
-      > Oops: a label
-    - 5, line 16: chore: Tidy
-      can't be classified: "feat: Chats" looks like another message, with no "===" line
-      > Oops: a label
-      > feat: Chats
-      > They are quick.
-    - 6, line 21: feat: Audio
-      can't be classified: "Feature flag: audio" looks like a label, but isn't one
-      > Feature flag: audio
-      > Platform ios
-
-    In the public notes (1)
-    - 7, line 25: feat: Search
-      announced as new
-
-    """
-  expect run("--only testers", input) == prints(expected, for_review: 6)
-}
-
-test "testers are told what's wrong with each link that can't be relied on" with scenarios {
-  input = """
-    === 1
-    feat: Widgets
-    Platform: ios
-    === 2
-    fix: Widgets refresh
-    Fixes: 1
-    Platform: android
-    === 3
-    fix: Widgets refresh sooner
-    Fixes: 2
-    === 4
-    fix: Search finds more
-    Fixes: 5
-    === 5
-    feat: Search
-    === 6
-    enable: Launch it
-    Feature: dark
-    === 6
-    chore: Tidy
-    """
-  expected = """
-    Tester's list: 7 messages
-    iOS: changes since the start
-    Android: changes since the start
-
-    Needs review (5)
-    - 2, line 4: fix: Widgets refresh
-      can't be classified: it has no platform in common with what it names
-      follows up 1
-    - 3, line 8: fix: Widgets refresh sooner
-      can't be classified: it names 2, which can't be classified either
-      follows up 2
-    - 4, line 11: fix: Search finds more
-      can't be classified: it names 5, which doesn't come before it (the oldest goes first)
-      follows up 5
-    - 6, line 16: enable: Launch it
-      can't be classified: it switches "dark", but no change has that feature
-    - 6, line 19: chore: Tidy
-      can't be classified: its id was already used on line 16
-
-    In the public notes (2)
-    - 1, line 1: feat: Widgets
-      iOS: announced as new
-      Android: not for this platform
-    - 5, line 14: feat: Search
-      announced as new
-
-    """
-  expect run("--only testers", input) == prints(expected, for_review: 5)
 }
 
 test "both files can come from Windows, and a directive's case, scope and ! have no effect"

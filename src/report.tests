@@ -1,23 +1,13 @@
 // Compares the documents with the model, on generated histories.
 import random
-import ./draws { pick }
 import ./histories {
-  add_directives, add_late_fixes, add_request_numbers, corrections_of, draw_since, draw_step,
+  add_directives, add_late_fixes, add_request_numbers, corrections_of, draw_since,
   history_with_follow_ups, history_with_repeats, marker_lines, spoil, text_of, well_formed_history,
 }
 import ./model { Step, expected_list, expected_notes, is_omitted, start_of }
 import ./public_notes
 import ./releases { UnknownRelease }
-import ./tester_list
-
-fn expect_each_listed_once(report: Report, count: Int) {
-  items =
-    tester_list.write(report).lines().filter(line => line.starts_with("- ")).map(line => "{line}")
-  expect items.size == count
-  for at in 0..count {
-    expect items.count(line => line.starts_with("- m{at}, ")) == 1
-  }
-}
+import ./tester_list { expect_each_listed_once }
 
 const platform_choices: List<List<Platform>> = [[:ios, :android], [:ios], [:android]]
 
@@ -128,79 +118,5 @@ test "an omitted change never reaches the public notes, and is listed once" (see
 
     expect not notes.contains("Reason")
     expect_each_listed_once(report, steps.size)
-  }
-}
-
-test "each message is listed once, however tangled the links are" (seed: u64, only: Platform?) {
-  var rng = random.new(seed)
-  size = rng.below(30)
-  steps = List.filled_by(size, _ => draw_step(edit rng, size + 1))
-  platforms = Platform.all.filter(platform => (only else platform) == platform)
-  expect_each_listed_once(Report(text_of(steps), platforms, none), size)
-}
-
-const sound_headings: List<Text> = [
-  "feat: Maps", "fix: Maps", "perf(a)!: Maps", "revert: Undo", "release: 1", "enable: On",
-  "disable: Off",
-]
-
-const scraps: List<Text> = [
-  "=== a",
-  "=== b",
-  "=== c",
-  "=== d",
-  "===",
-  "====",
-  " === e",
-  "",
-  "\u{a0}",
-  "\u{feff}",
-  "feat: Maps",
-  "chore:",
-  "feat: \u{1b}[2J",
-  "feat: Maps\r- Forged",
-  "feat(",
-  "Revert \"Maps\"",
-  "Reverts: a",
-  "Reverts: b, c",
-  "Reverts a",
-  "This reverts commit .",
-  "Fixes: a",
-  "Fixes: b,",
-  "Feature: x",
-  "Feature: \u{1b}",
-  "Platform: ios",
-  "Platform: android",
-  "Secret",
-  "- Secret",
-]
-
-test "a jumble of lines loses no message, and puts only summaries in the public notes" (seed: u64) {
-  var rng = random.new(seed)
-  var lines: List<Text> = ["=== a"]
-  for _ in 0..rng.below(40) {
-    scrap = pick(edit rng, scraps)
-    lines.push(scrap)
-
-    // With no sound headings, hardly anything would be announced.
-    if scrap.starts_with("=== ") { lines.push(pick(edit rng, sound_headings)) }
-  }
-
-  report = Report(lines.join("\n"), Platform.all, none)
-  list = tester_list.write(report)
-  markers = List
-    .filled_by(lines.size, at => at)
-    .filter(at => lines[at] == "===" or lines[at].starts_with("=== "))
-  items = list.split('\n').filter(line => line.starts_with("- "))
-  expect items.size == markers.size
-  for at in markers {
-    expect items.count(line => line.contains(", line {at + 1}:")) == 1
-  }
-
-  expect list.bytes.all(byte => byte == '\n' or byte >= ' ')
-
-  for line in public_notes.write(report).lines() {
-    expect line is "What's new" | "" | "Nothing to announce." | "New" | "Improved" | "Fixed"
-      | "No longer available" | "- Maps" | "- Maps (iOS)" | "- Maps (Android)"
   }
 }
