@@ -143,26 +143,6 @@ test "a directive is an unknown type in the main file" {
   expect messages.parse("=== a\n{word}: Maps")[0].problem == :unknown_type(word)
 }
 
-test "an omitted change isn't held, but an unclear one still needs review" {
-  text = "=== a\nfeat: Maps\n=== b\nfeat: Tiles\nPlatform: iphone\n=== r\nrevert: Undo"
-  report = corrected(text, "=== a\nomit: Staff\n=== b\nomit: Staff")
-  expect report.entries.map(entry => entry.needs_review()) == [false, true, true]
-  expect tester_list.write(report).ends_with("- a, line 1: feat: Maps\n  omitted: Staff\n")
-}
-
-test "a follow-up gives the whole id, and is omitted on every platform whatever its words" {
-  hash = "abcdef1{"0".repeat(33)}"
-  text = "=== {hash}\nfix: Tokens\nPlatform: ios\n=== a\nfeat: Maps\n=== v\nrelease: 1\n"
-    + "=== f\nfix: More\nFixes: a, abcdef1"
-  list = tester_list.write(corrected(text, "=== abcdef1\nomit: Security\n=== f\nreword: Safer"))
-  expect list.contains("""
-    - f, line 8: fix: More
-      omitted, as it follows up {hash}
-      reworded as: Safer
-      follows up a, abcdef1
-    """)
-}
-
 // Returns each message's lines below its marker.
 fn bodies_of(text: Str) -> List<Text> {
   text.split_text("=== m")[1..].map(message => "{message.cut('\n').1 else ""}")

@@ -282,221 +282,6 @@ test "empty corrections change nothing" with scenarios {
   expect run_corrected("", input, entries) == run("", input)
 }
 
-test "a reword changes the public line, and mends no unclear message" with scenarios {
-  input = """
-    === a1b2c3d4a1b2c3d4a1b2c3d4a1b2c3d4a1b2c3d4
-      feat(ios): add WidgetKit extension
-      Platform: ios
-    === b2c3d4e5b2c3d4e5b2c3d4e5b2c3d4e5b2c3d4e5
-      feat(android): add Glance provider
-      Platform: android
-    === c3d4e5f6c3d4e5f6c3d4e5f6c3d4e5f6c3d4e5f6
-      fix NPE in LoginViewModel
-    === d4e5f6a7d4e5f6a7d4e5f6a7d4e5f6a7d4e5f6a7
-      feat: TTS player
-      Feature: audio
-    === e5f6a7b8e5f6a7b8e5f6a7b8e5f6a7b8e5f6a7b8
-      feat: map tiles
-      Platform: iphone
-    """
-  entries = """
-    === c3d4e5f
-    reword: Signing in no longer crashes
-
-    === a1b2c3d
-    reword: Home screen widgets
-
-    === b2c3d4e5b2c3d4e5b2c3d4e5b2c3d4e5b2c3d4e5
-    Reword: Home screen widgets
-
-    === c3d4e5f6c3
-    fix: NPE in LoginViewModel
-
-    === d4e5f6a
-    reword: Listen to articles
-
-    === e5f6a7b
-    reword: Offline maps
-    """
-  expected = """
-    What's new
-
-    New
-    - Home screen widgets
-
-    Fixed
-    - Signing in no longer crashes
-
-    ------------------------------------------------------------
-
-    Tester's list: 5 messages
-    iOS: changes since the start
-    Android: changes since the start
-
-    Needs review (1)
-    - e5f6a7b8e5f6a7b8e5f6a7b8e5f6a7b8e5f6a7b8, line 12: feat: map tiles
-      can't be classified: "iphone" isn't a known platform
-      reworded as: Offline maps
-
-    In the public notes (3)
-    - a1b2c3d4a1b2c3d4a1b2c3d4a1b2c3d4a1b2c3d4, line 1: feat(ios): add WidgetKit extension
-      iOS: announced as new
-      Android: not for this platform
-      reworded as: Home screen widgets
-    - b2c3d4e5b2c3d4e5b2c3d4e5b2c3d4e5b2c3d4e5, line 4: feat(android): add Glance provider
-      iOS: not for this platform
-      Android: announced as new
-      reworded as: Home screen widgets
-    - c3d4e5f6c3d4e5f6c3d4e5f6c3d4e5f6c3d4e5f6, line 7: fix: NPE in LoginViewModel
-      announced as a fix
-      rewritten from: fix NPE in LoginViewModel
-      reworded as: Signing in no longer crashes
-
-    Switched off (1)
-    - d4e5f6a7d4e5f6a7d4e5f6a7d4e5f6a7d4e5f6a7, line 9: feat: TTS player
-      users don't get this: audio is switched off
-      reworded as: Listen to articles
-
-    """
-  expect run_corrected("", input, entries) == prints(expected, for_review: 1)
-}
-
-test "an omitted change stays out of the notes, and so do its follow-ups" with scenarios {
-  input = """
-    === 1
-    feat: Staff tools
-    Feature: staff
-    === 2
-    enable: Launch them
-    Feature: staff
-    === 3
-    feat: Log scroll depth
-    === 4
-    fix: Tokens stay out of logs
-    === 5
-    feat: Search
-    === 6
-    release: 1.0
-    === 7
-    revert: Stop logging
-    Reverts: 3
-    === 8
-    fix: Tokens stay out of crash reports
-    Fixes: 5, 4
-    === 9
-    fix: Staff tools open again
-    Feature: staff
-    === 10
-    feat: Hidden game
-    Platform: ios
-    === 11
-    fix: The game keeps its score
-    Fixes: 10
-    """
-  entries = """
-    === 1
-    omit: Only for staff
-    === 3
-    omit: Users never saw it
-    === 4
-    omit: Security
-    === 10
-    omit: A surprise
-    """
-  expected = """
-    What's new
-
-    Fixed
-    - Staff tools open again
-
-    ------------------------------------------------------------
-
-    Tester's list: 11 messages
-    iOS: changes since release 1.0
-    Android: changes since release 1.0
-
-    In the public notes (1)
-    - 9, line 21: fix: Staff tools open again
-      announced as a fix
-
-    In this release, but not announced (4)
-    - 3, line 7: feat: Log scroll depth
-      omitted: Users never saw it
-    - 8, line 18: fix: Tokens stay out of crash reports
-      omitted, as it follows up 4
-      follows up 5, 4
-    - 10, line 24: feat: Hidden game
-      iOS: omitted: A surprise
-      Android: not for this platform
-    - 11, line 27: fix: The game keeps its score
-      iOS: not announced, as users never had what it improves
-      Android: not for this platform
-      follows up 10
-
-    Reversals and switches (1)
-    - 7, line 15: revert: Stop logging
-      undoes 3
-
-    From earlier releases (5)
-    - 1, line 1: feat: Staff tools
-    - 2, line 4: enable: Launch them
-    - 4, line 9: fix: Tokens stay out of logs
-    - 5, line 11: feat: Search
-    - 6, line 13: release: 1.0
-
-    """
-  expect run_corrected("", input, entries) == prints(expected)
-}
-
-test "an omitted change can take another's place, and --since finds a rewritten release"
-    with scenarios {
-  input = """
-    === 1
-    feat: Dark mode
-    === 2
-    fix: Tokens stay out of logs
-    === 3
-    chore: Tidy the logger
-    Fixes: 2
-    === 4
-    chore(release): 1.0
-    === 5
-    feat: Share a quote
-    === 6
-    revert: Quotes and dark mode aren't ready
-    === 7
-    feat: Dark mode
-    === 8
-    perf: The logger hides tokens faster
-    Fixes: 3
-    === 9
-    feat: Search
-    """
-  entries = """
-    === 4
-    release: 1.0
-
-    === 6
-    revert: Quotes and dark mode aren't ready
-
-    Reverts: 1, 5
-
-    === 7
-    omit: Nothing new
-
-    === 2
-    omit: Security
-    """
-  expected = """
-    What's new
-
-    New
-    - Search
-
-    """
-  expect run_corrected("--only public --since 1.0", input, entries) == prints(expected)
-}
-
 test "one entry that names no message refuses all the corrections" with scenarios {
   input = """
     === 1

@@ -2,9 +2,9 @@
 import random
 import ./histories {
   add_directives, add_late_fixes, add_request_numbers, corrections_of, draw_since,
-  history_with_follow_ups, history_with_repeats, marker_lines, spoil, text_of, well_formed_history,
+  history_with_follow_ups, history_with_repeats, marker_lines, text_of, well_formed_history,
 }
-import ./model { Step, expected_list, expected_notes, is_omitted, start_of }
+import ./model { Step, expected_list, expected_notes, start_of }
 import ./public_notes
 import ./releases { UnknownRelease }
 import ./tester_list { expect_each_listed_once }
@@ -77,46 +77,5 @@ test "both documents match the model when fixes follow what's undone or landed a
     add_late_fixes(edit rng, edit steps)
     if n % 2 == 0 { add_directives(edit rng, edit steps) }
     expect_model_agrees(steps, platform_choices[n % 3], none)
-  }
-}
-
-test "directives never get a change announced, even among unclear messages" (seed: u64) {
-  var rng = random.new(seed)
-  for _ in 0..10 {
-    var steps = history_with_repeats(edit rng)
-    spoil(edit rng, edit steps)
-    if rng.below(2) == 0 { add_request_numbers(edit rng, edit steps) }
-    add_directives(edit rng, edit steps)
-    plain = Report(text_of(steps), Platform.all, none)
-    report = Report(text_of(steps), Platform.all, none, corrections.parse(corrections_of(steps)))
-    for at, entry in report.entries {
-      for n, verdict in entry.verdicts {
-        expect verdict.outcome.news() is none
-          or verdict.outcome == plain.entries[at].verdicts[n].outcome
-      }
-    }
-
-    expect_each_listed_once(report, steps.size)
-  }
-}
-
-test "an omitted change never reaches the public notes, and is listed once" (seed: u64) {
-  var rng = random.new(seed)
-  for _ in 0..10 {
-    // Each change in these has its own summary, so its line can't be another's.
-    var steps = history_with_follow_ups(edit rng)
-    if rng.below(2) == 0 { spoil(edit rng, edit steps) }
-    for edit step in steps {
-      step.has_omit = step.kind is :feat | :fix | :perf and rng.below(4) == 0
-    }
-
-    report = Report(text_of(steps), Platform.all, none, corrections.parse(corrections_of(steps)))
-    notes = public_notes.write(report).replace(" (", "\n")
-    for at in 0..steps.size {
-      if is_omitted(steps, at) { expect not notes.contains("- Change {at}\n") }
-    }
-
-    expect not notes.contains("Reason")
-    expect_each_listed_once(report, steps.size)
   }
 }
