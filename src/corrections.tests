@@ -1,6 +1,8 @@
 import random
+import server/scenarios
 import ./draws { pick }
 import ./histories { history_with_repeats, spoil, text_of }
+import ./main { prints, refuses, run_corrected }
 import ./platforms { Platform }
 import ./public_notes
 import ./report { Report }
@@ -192,4 +194,155 @@ test "rewrites give the notes of the file edited by hand, unless one is unclear 
     expect report.entries.map(entry => entry.needs_review())
       == by_hand.entries.map(entry => entry.needs_review())
   }
+}
+
+test "a rewrite replaces a message, even a released one" with scenarios {
+  input = """
+    === 1
+    Add offline reading
+    === 2
+    release: 1.0
+    === 3
+    fix: Offline articles keep their pictures
+    Fixes: 1
+    === 4
+    feat: Listen to articles
+    Still rough.
+    Featrue: audio
+    === 5
+    feat: Search
+    Platform: ios
+    === 6
+    fix(search): An empty search no longer crashes
+    === 7
+    Bump the linter
+    """
+  entries = """
+    === 7
+    chore: Bump the linter
+
+    === 1
+    feat: Read offline
+
+    === 4
+    feat: Listen to articles
+
+    Try it with headphones.
+
+    Feature: audio
+
+    === 5
+    feat: Search
+
+    === 6
+    fix(search): An empty search no longer crashes
+
+    Fixes: 5
+    """
+  expected = """
+    What's new
+
+    New
+    - Search
+
+    Fixed
+    - Offline articles keep their pictures
+
+    ------------------------------------------------------------
+
+    Tester's list: 7 messages
+    iOS: changes since release 1.0
+    Android: changes since release 1.0
+
+    In the public notes (2)
+    - 3, line 5: fix: Offline articles keep their pictures
+      announced as a fix
+      follows up 1
+    - 5, line 12: feat: Search
+      announced as new
+      rewritten from: feat: Search
+
+    In this release, but not announced (1)
+    - 6, line 15: fix(search): An empty search no longer crashes
+      not announced, as users never had what it improves
+      rewritten from: fix(search): An empty search no longer crashes
+      follows up 5
+
+    Switched off (1)
+    - 4, line 8: feat: Listen to articles
+      users don't get this: audio is switched off
+      rewritten from: feat: Listen to articles
+      > Try it with headphones.
+
+    Internal (1)
+    - 7, line 17: chore: Bump the linter
+      nothing for users to see
+      rewritten from: Bump the linter
+
+    From earlier releases (2)
+    - 1, line 1: feat: Read offline
+    - 2, line 3: release: 1.0
+
+    """
+  expect run_corrected("", input, entries) == prints(expected)
+}
+
+test "a rewrite that can't be classified is refused, even for a released message" with scenarios {
+  input = """
+    === widgets
+    Add widgets
+    === 2
+    release: 1.0
+    === 3
+    feat: Search
+    """
+  entries = """
+    === widgets
+    feat: Widgets
+
+    Platform: iphone
+    """
+  expect run_corrected("", input, entries) == refuses(
+    "corrections, line 1, id widgets: "
+      + "the rewritten message can't be classified: \"iphone\" isn't a known platform"
+  )
+}
+
+test "of two unclear rewrites, the refusal blames the first in the main file" with scenarios {
+  input = "=== maps7\nAdd maps\n=== zoom8\nMend the zoom\n"
+  entries = "=== zoom8\nfix: Maps zoom smoothly\nFixes: maps7\n\n=== maps7\nfaet: Maps\n"
+  expect run_corrected("", input, entries) == refuses(
+    "corrections, line 5, id maps7: "
+      + "the rewritten message can't be classified: \"faet\" isn't a known type"
+  )
+}
+
+test "a rewrite is refused if an omit or a reword has run into it" with scenarios {
+  input = "=== maps7\nAdd maps\n=== 2\nfix: Tokens stay out of logs\n"
+  entries: Str = each(
+    "=== maps7\nfeat: Maps\n\n== 2\nomit: Keep this quiet\nuntil everyone has updated\n",
+    "=== maps7\nfeat: Tile cache\n\nReword: Maps now work\nwithout a connection\n",
+  )
+  expect run_corrected("", input, entries) == refuses(
+    "corrections, line 1, id maps7: "
+      + "it has a reword or an omit below its heading, which needs a \"===\" line of its own"
+  )
+}
+
+test "one entry that names no message refuses all the corrections" with scenarios {
+  input = """
+    === 1
+    feat: Search
+    === 2
+    fix: Tokens stay out of logs
+    """
+  entries = """
+    === 1
+    reword: Search your articles
+
+    === nowhere
+    omit: Security
+    """
+  expect run_corrected("", input, entries)
+    == refuses("corrections, line 4, id nowhere: no message has that id")
 }

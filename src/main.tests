@@ -122,196 +122,6 @@ test "--platform keeps the other platform's changes in the tester's list" with s
   })
 }
 
-test "--since starts from an earlier release" with scenarios {
-  input = "=== r1\nrelease: 1.0\n{week}\n=== r2\nrelease: 1.1"
-  expect run("--only public", input).stdout.contains("Nothing to announce.")
-  expect run("--only public --since 1.0", input).stdout == week_notes
-  expect run("--since 0.9", input) == refuses("there's no release 0.9 for iOS")
-}
-
-test "--since brings back the hold of an unclear message that a later release had ended"
-    with scenarios {
-  input = "=== r1\nrelease: 1.0\n=== x\nrevert: Undo\n=== r2\nrelease: 1.1\n{week}"
-  expect run("--only public", input) == prints(week_notes)
-  expect run("--only public --since 1.0", input) == prints(no_news, for_review: 4)
-}
-
-test "a missing file or a wrong option exits with 2" with scenarios {
-  with_tool(() => {
-    expect run_command("x") == refuses("\"x\": no such file or folder")
-    expect run_command("--loud week").exit_code == 2
-  })
-}
-
-test "a reader that goes away ends the tool with 141" with scenarios {
-  with_tool(() => {
-    process = start_command("week")
-    process.close_output()
-    expect process.wait_for_exit(1m) == 141
-  })
-}
-
-test "a rewrite replaces a message, even a released one" with scenarios {
-  input = """
-    === 1
-    Add offline reading
-    === 2
-    release: 1.0
-    === 3
-    fix: Offline articles keep their pictures
-    Fixes: 1
-    === 4
-    feat: Listen to articles
-    Still rough.
-    Featrue: audio
-    === 5
-    feat: Search
-    Platform: ios
-    === 6
-    fix(search): An empty search no longer crashes
-    === 7
-    Bump the linter
-    """
-  entries = """
-    === 7
-    chore: Bump the linter
-
-    === 1
-    feat: Read offline
-
-    === 4
-    feat: Listen to articles
-
-    Try it with headphones.
-
-    Feature: audio
-
-    === 5
-    feat: Search
-
-    === 6
-    fix(search): An empty search no longer crashes
-
-    Fixes: 5
-    """
-  expected = """
-    What's new
-
-    New
-    - Search
-
-    Fixed
-    - Offline articles keep their pictures
-
-    ------------------------------------------------------------
-
-    Tester's list: 7 messages
-    iOS: changes since release 1.0
-    Android: changes since release 1.0
-
-    In the public notes (2)
-    - 3, line 5: fix: Offline articles keep their pictures
-      announced as a fix
-      follows up 1
-    - 5, line 12: feat: Search
-      announced as new
-      rewritten from: feat: Search
-
-    In this release, but not announced (1)
-    - 6, line 15: fix(search): An empty search no longer crashes
-      not announced, as users never had what it improves
-      rewritten from: fix(search): An empty search no longer crashes
-      follows up 5
-
-    Switched off (1)
-    - 4, line 8: feat: Listen to articles
-      users don't get this: audio is switched off
-      rewritten from: feat: Listen to articles
-      > Try it with headphones.
-
-    Internal (1)
-    - 7, line 17: chore: Bump the linter
-      nothing for users to see
-      rewritten from: Bump the linter
-
-    From earlier releases (2)
-    - 1, line 1: feat: Read offline
-    - 2, line 3: release: 1.0
-
-    """
-  expect run_corrected("", input, entries) == prints(expected)
-}
-
-test "a rewrite that can't be classified is refused, even for a released message" with scenarios {
-  input = """
-    === widgets
-    Add widgets
-    === 2
-    release: 1.0
-    === 3
-    feat: Search
-    """
-  entries = """
-    === widgets
-    feat: Widgets
-
-    Platform: iphone
-    """
-  expect run_corrected("", input, entries) == refuses(
-    "corrections, line 1, id widgets: "
-      + "the rewritten message can't be classified: \"iphone\" isn't a known platform"
-  )
-}
-
-test "corrections that can't be read, or have text above the first entry, are refused"
-    with scenarios {
-  with_tool(() => {
-    expect run_command("--corrections missing week")
-      == refuses("\"missing\": no such file or folder")
-  })
-
-  expect run_corrected("", week, "Ours\n=== a2\nci: Tidy") == refuses(
-    "corrections, line 1: there's text above the first entry, "
-      + "which begins with a line such as \"=== a1\""
-  )
-}
-
-test "empty corrections change nothing" with scenarios {
-  entries: Str = each("", "\u{feff} \r\n\n")
-  input = example.utf8_lossy()
-  expect run_corrected("", input, entries) == run("", input)
-}
-
-test "one entry that names no message refuses all the corrections" with scenarios {
-  input = """
-    === 1
-    feat: Search
-    === 2
-    fix: Tokens stay out of logs
-    """
-  entries = """
-    === 1
-    reword: Search your articles
-
-    === nowhere
-    omit: Security
-    """
-  expect run_corrected("", input, entries)
-    == refuses("corrections, line 4, id nowhere: no message has that id")
-}
-
-test "a rewrite is refused if an omit or a reword has run into it" with scenarios {
-  input = "=== maps7\nAdd maps\n=== 2\nfix: Tokens stay out of logs\n"
-  entries: Str = each(
-    "=== maps7\nfeat: Maps\n\n== 2\nomit: Keep this quiet\nuntil everyone has updated\n",
-    "=== maps7\nfeat: Tile cache\n\nReword: Maps now work\nwithout a connection\n",
-  )
-  expect run_corrected("", input, entries) == refuses(
-    "corrections, line 1, id maps7: "
-      + "it has a reword or an omit below its heading, which needs a \"===\" line of its own"
-  )
-}
-
 test "--platform leaves out the other platform's release, and the fixes to its changes"
     with scenarios {
   input = """
@@ -363,6 +173,54 @@ test "--platform leaves out the other platform's release, and the fixes to its c
   expect run("--platform android", input) == prints(expected)
 }
 
+test "--since starts from an earlier release" with scenarios {
+  input = "=== r1\nrelease: 1.0\n{week}\n=== r2\nrelease: 1.1"
+  expect run("--only public", input).stdout.contains("Nothing to announce.")
+  expect run("--only public --since 1.0", input).stdout == week_notes
+  expect run("--since 0.9", input) == refuses("there's no release 0.9 for iOS")
+}
+
+test "--since brings back the hold of an unclear message that a later release had ended"
+    with scenarios {
+  input = "=== r1\nrelease: 1.0\n=== x\nrevert: Undo\n=== r2\nrelease: 1.1\n{week}"
+  expect run("--only public", input) == prints(week_notes)
+  expect run("--only public --since 1.0", input) == prints(no_news, for_review: 4)
+}
+
+test "a missing file or a wrong option exits with 2" with scenarios {
+  with_tool(() => {
+    expect run_command("x") == refuses("\"x\": no such file or folder")
+    expect run_command("--loud week").exit_code == 2
+  })
+}
+
+test "a reader that goes away ends the tool with 141" with scenarios {
+  with_tool(() => {
+    process = start_command("week")
+    process.close_output()
+    expect process.wait_for_exit(1m) == 141
+  })
+}
+
+test "corrections that can't be read, or have text above the first entry, are refused"
+    with scenarios {
+  with_tool(() => {
+    expect run_command("--corrections missing week")
+      == refuses("\"missing\": no such file or folder")
+  })
+
+  expect run_corrected("", week, "Ours\n=== a2\nci: Tidy") == refuses(
+    "corrections, line 1: there's text above the first entry, "
+      + "which begins with a line such as \"=== a1\""
+  )
+}
+
+test "empty corrections change nothing" with scenarios {
+  entries: Str = each("", "\u{feff} \r\n\n")
+  input = example.utf8_lossy()
+  expect run_corrected("", input, entries) == run("", input)
+}
+
 test "both files can come from Windows, and a directive's case, scope and ! have no effect"
     with scenarios {
   input = """
@@ -387,15 +245,6 @@ test "both files can come from Windows, and a directive's case, scope and ! have
     expect run_command("changes.txt --corrections corrections.txt --only public")
       == prints("What's new\n\nNew\n- Offline maps\n")
   })
-}
-
-test "of two unclear rewrites, the refusal blames the first in the main file" with scenarios {
-  input = "=== maps7\nAdd maps\n=== zoom8\nMend the zoom\n"
-  entries = "=== zoom8\nfix: Maps zoom smoothly\nFixes: maps7\n\n=== maps7\nfaet: Maps\n"
-  expect run_corrected("", input, entries) == refuses(
-    "corrections, line 5, id maps7: "
-      + "the rewritten message can't be classified: \"faet\" isn't a known type"
-  )
 }
 
 test "the options and the exit code agree with the model" (

@@ -301,9 +301,7 @@ test "news is held just when a message since the release may affect anything" (s
       list = tester_list.write(report)
       holder =
         strays.find_where(stray => stray.above >= start.released and may_affect_anything(stray))
-      if holder is not none {
-        expect public_notes.write(report) == "What's new\n\nNothing to announce.\n"
-      }
+      if holder is not none { expect public_notes.write(report) == no_news }
 
       expect list.count("\n- ") == report.entries.size
       expect report.entries.size == steps.size + strays.size + 2

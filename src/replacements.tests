@@ -1,7 +1,7 @@
 // Tests of one change taking another's place.
 import server/scenarios
 import ./corrections { corrected }
-import ./main { prints, run, run_corrected }
+import ./main { no_news, prints, run, run_corrected }
 import ./public_notes
 import ./shorthand { dark_feat, disable, enable, feat, fix, nameless, outcomes_on, release, undo }
 
@@ -368,14 +368,12 @@ const landed_again = """
 
 test "a reword doesn't get a change announced that was landed again under a new request number" {
   entries: Str = each("", "=== a\nreword: Atlas", "=== b\nreword: Atlas")
-  expect public_notes.write(corrected(landed_again, entries))
-    == "What's new\n\nNothing to announce.\n"
+  expect public_notes.write(corrected(landed_again, entries)) == no_news
 }
 
 test "a reword is matched as it's typed, with a summary as users read it" {
   text = landed_again.replace("Maps (#2)", "Tiles (#2)")
-  expect public_notes.write(corrected(text, "=== b\nreword: Maps"))
-    == "What's new\n\nNothing to announce.\n"
+  expect public_notes.write(corrected(text, "=== b\nreword: Maps")) == no_news
   expect public_notes.write(corrected(text, "=== b\nreword: Maps (#1)"))
     == "What's new\n\nNew\n- Maps (#1)\n\nNo longer available\n- Maps\n"
 }
