@@ -4,7 +4,7 @@ import server/scenarios
 import ./draws { draw_values, in_any_case, pick }
 import ./main { prints, run }
 import ./messages { parse, problem_of }
-import ./shorthand { dark_feat, disable, enable, feat, fix, outcomes_on }
+import ./shorthand { dark_feat, enable, feat, outcomes_on }
 
 test "closing labels are read, and remarks are kept as prose" {
   [message] = parse("""

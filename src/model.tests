@@ -113,7 +113,7 @@ fn own_heading(steps: [Step], at: Int, start: Start) -> Str? {
 
   if had or step.kind is :chore { return none }
 
-  if not knows_subject(steps, at, start, :kept) { return none }
+  if not knows_topic(steps, at, start, :kept) { return none }
   if step.kind is :fix { "Fixed" } else { "Improved" }
 }
 
@@ -136,7 +136,7 @@ fn knows_flag(steps: [Step], flag: Flag, start: Start, known: Known) -> Bool {
   (if feats.is_empty() { flagged } else { feats }).any(at => is_known(steps, at, start, known))
 }
 
-fn knows_subject(steps: [Step], at: Int, start: Start, known: Known) -> Bool {
+fn knows_topic(steps: [Step], at: Int, start: Start, known: Known) -> Bool {
   step = steps[at]
   if step.targets.is_empty() {
     return step.flags.all(flag => knows_flag(steps, flag, start, known))
@@ -145,7 +145,7 @@ fn knows_subject(steps: [Step], at: Int, start: Start, known: Known) -> Bool {
   step.targets.any(target => {
     is_follow_up = steps[target].kind is :fix | :perf or not steps[target].targets.is_empty()
     is_known(steps, target, start, known)
-      and (not is_follow_up or knows_subject(steps, target, start, known))
+      and (not is_follow_up or knows_topic(steps, target, start, known))
   })
 }
 
@@ -296,8 +296,8 @@ fn obstacle_to(
 ) -> Obstacle? {
   for later, step in steps {
     if step.kind is :revert and step.targets.has(at) and stands(steps, later, platform) {
-      subject = if is_inherited { "what it fixes was " } else { "" }
-      return Obstacle { is_switch: false, reason: "{subject}undone by m{later}" }
+      opening = if is_inherited { "what it fixes was " } else { "" }
+      return Obstacle { is_switch: false, reason: "{opening}undone by m{later}" }
     }
   }
 
@@ -355,7 +355,7 @@ fn fate_on_arrival(steps: [Step], at: Int, start: Start) -> Fate {
   flags = step.flags.map(flag => flag.name).join(", ")
   match step.kind {
     :feat => fate(:announced, "announced as new")
-    :fix | :perf if not knows_subject(steps, at, start, :once_had) =>
+    :fix | :perf if not knows_topic(steps, at, start, :once_had) =>
       fate(:unannounced, "not announced, as users never had what it improves")
     :fix | :perf if own_heading(steps, at, start) is none =>
       fate(:unannounced, "not announced, as what it improves has been taken back or replaced")

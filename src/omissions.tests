@@ -4,8 +4,8 @@ import server/scenarios
 import ./corrections { corrected }
 import ./histories { corrections_of, history_with_follow_ups, spoil, text_of }
 import ./main { prints, run_corrected }
-import ./platforms { Platform }
 import ./model
+import ./platforms { Platform }
 import ./public_notes
 import ./report { Report }
 import ./tester_list { expect_each_listed_once }
